@@ -1,0 +1,40 @@
+# Notes
+
+## Open questions for the owner
+- **Are the most demanded grade's odd bags discounted?** Seven fine bags at three to a batch leave two over. The brief discounts "the other grades", so those two stay at full price. If another grade catches up, the one that got there first is still the most demanded.
+- **May a trader cancel the very order that made their own discounted bags spare?** The brief protects a price when *someone else* cancels. Here the trader has to cancel their discounted bags first, or anyone could have any grade cheaply. A manager can still cancel it for them, and two traders working together aren't stopped.
+- **What if a trader wants more bags than are on offer?** They get the spare ones at the discount and the rest at full price, just as if they had ordered twice. Only the rest can add a batch.
+- **Does a batch sift into whole bags?** The manager enters the proportions as whole bags to a batch, with at least one of each grade.
+
+## Who may see and do what
+- A **visitor** can join, sign in and reset a password, and sees nothing else.
+- A **trader** is anyone who has joined. They see each week's prices, offers and totals, and their own orders. They order bags, and cancel their own orders while the week is taking orders.
+- A **manager** opens a week and sets its terms, sees every order and the roots to harvest, cancels orders, stops and reopens ordering, closes the week, and ticks off the orders that are collected. They invite and disable traders.
+- An **admin** is a manager who also gives out roles.
+
+## Rules that always hold
+1. The batch count is the smallest that covers every grade's orders, discounted bags included.
+2. Discounted bags never force an extra batch when they're ordered.
+3. A trader pays the price that they accepted, whoever cancels and however the week's prices change.
+4. An order is placed at the week's prices of that moment. If the trader saw others, nothing is ordered.
+5. A week's totals are the sum of its orders that aren't cancelled.
+6. A week never needs more batches than the manager says can be made.
+7. Orders are placed and cancelled only while the week is open. Once its Sunday has passed, a trader can do neither.
+8. A closed week never changes.
+9. Only a manager opens a week, changes its terms or its stage, or removes it.
+10. Nobody orders in another's name, and managers, who set the prices, don't order at all.
+11. Only its trader or a manager sees or cancels an order.
+12. An order is never erased, and a cancelled one never comes back.
+13. Only a manager marks an order as collected, and only after its week is closed.
+
+## Other rules that a user would notice
+- A week runs from Monday to Sunday, by Nigeria's clock. There's one book for each, which can be opened up to a year ahead.
+- A week is open, then in production, then closed. Production freezes the orders, so that the harvest doesn't move. It can be reopened, but closing is final.
+- Prices are whole naira. A discounted price is rounded down, in the trader's favor.
+- Nobody pays full price for a bag that's on offer.
+- After a cancellation, discounted bags can be all that keeps a batch on the plan. It's still made, and the manager is shown how many such batches there are.
+- The manager can correct a week's terms until it's closed, and the batch count follows.
+- A new week's form starts from the latest week's terms.
+- A week can be removed only if it's open and nobody has ever ordered from it.
+- An order has one grade, and is changed by cancelling it and ordering again.
+- The app takes no payments.

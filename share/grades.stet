@@ -1,0 +1,18 @@
+// The three grades that every batch of gari sifts into.
+
+pub table Grade | label: Str {
+  fine          | "Fine"
+  medium        | "Medium"
+  coarse        | "Coarse"
+}
+
+// One value for each grade, such as a price or a number of bags.
+pub data PerGrade<T> { fine: T, medium: T, coarse: T }
+
+pub fn PerGrade.get<T: Copy>(self, grade: Grade) -> T {
+  match grade {
+    :fine => @fine
+    :medium => @medium
+    :coarse => @coarse
+  }
+}

@@ -1,0 +1,17 @@
+// What the manager enters for a week. The upper limits are far beyond any cooperative's needs, and
+// are there to catch a slip of the finger.
+import ./grades { PerGrade }
+
+pub type BagsPerBatch = Int where 1 <= it <= 1_000, "Enter from 1 to 1,000 bags."
+pub type RootsKg = Int where 1 <= it <= 1_000_000, "Enter from 1 to 1,000,000 kg."
+pub type BatchLimit = Int where 1 <= it <= 1_000, "Enter from 1 to 1,000 batches."
+pub type Price = Int where 100 <= it <= 10_000_000, "Enter a price from ₦100 to ₦10,000,000."
+pub type Discount = Int where 1 <= it <= 90, "Enter a discount from 1% to 90%."
+
+pub data Terms {
+  per_batch: PerGrade<BagsPerBatch>,
+  roots_kg_per_batch: RootsKg,
+  max_batches: BatchLimit,
+  prices: PerGrade<Price>,  // in naira, for one bag
+  discount_percent: Discount,
+}

@@ -11,15 +11,15 @@ fn is_allowed(user_id: Str, role: Int = 0, make_edit: fn(edit State)) -> Bool {
   tx.broken_rule is none  // It's an Error, whose text() is the rule's message, or else its name.
 }
 
-test "only staff can set someone else's name" {
+test "only a manager can set someone else's name" {
   expect is_allowed("ann", current => current.names.put("ann", "Ann"))
   expect not is_allowed("bo", current => current.names.put("ann", "Ann"))
-  expect is_allowed("bo", Role.staff.rank(), current => current.names.put("ann", "Ann"))
+  expect is_allowed("bo", Role.manager.rank(), current => current.names.put("ann", "Ann"))
 }
 
 test "only a manager runs a week" {
   (monday, week) =
     (Date { year: 2027, month: 3, day: 1 }, Week { stage: :open, terms: sample_terms })
-  expect is_allowed("ngozi", Role.staff.rank(), current => current.weeks.put(monday, week))
+  expect is_allowed("ngozi", Role.manager.rank(), current => current.weeks.put(monday, week))
   expect not is_allowed("ada", current => current.weeks.put(monday, week))
 }

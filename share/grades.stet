@@ -16,3 +16,11 @@ pub fn PerGrade.get<T: Copy>(self, grade: Grade) -> T {
     :coarse => @coarse
   }
 }
+
+pub fn PerGrade.set<T>(edit self, grade: Grade, take value: T) {
+  match grade {
+    :fine => @fine = value
+    :medium => @medium = value
+    :coarse => @coarse = value
+  }
+}

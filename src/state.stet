@@ -4,7 +4,7 @@ import time { Date }
 import server/members
 import server/saved_state
 import server/store
-import ../share/terms { Terms }
+import ../share/book { Book }
 import ./roles { Role }
 
 // A form shows the message that follows each `where`.
@@ -14,7 +14,7 @@ pub type UserName = Text
 // A week takes orders while it's open. Production freezes them, so that the harvest doesn't move.
 pub type Stage = open | in_production | closed
 
-pub data Week { stage: Stage, terms: Terms }
+pub data Week { stage: Stage, book: Book }
 
 pub type State {
   // By user id. Show these to others, and not email addresses.

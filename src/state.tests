@@ -18,8 +18,10 @@ test "only a manager can set someone else's name" {
 }
 
 test "only a manager runs a week" {
-  (monday, week) =
-    (Date { year: 2027, month: 3, day: 1 }, Week { stage: :open, terms: sample_terms })
+  (monday, week) = (
+    Date { year: 2027, month: 3, day: 1 },
+    Week { stage: :open, book: Book { terms: sample_terms } },
+  )
   expect is_allowed("ngozi", Role.manager.rank(), current => current.weeks.put(monday, week))
   expect not is_allowed("ada", current => current.weeks.put(monday, week))
 }

@@ -6,6 +6,9 @@ pub table Grade | label: Str {
   coarse        | "Coarse"
 }
 
+// A grade's bags in a week. The limit is the most batches, of the most bags each.
+pub type BagCount = Int where 0 <= it <= 1_000_000
+
 // One value for each grade, such as a price or a number of bags.
 pub data PerGrade<T> { fine: T, medium: T, coarse: T }
 

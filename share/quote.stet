@@ -1,0 +1,23 @@
+// What an order costs. A trader accepts a quote, and their order then keeps it for good.
+import ./grades { BagCount, Grade }
+import ./terms { max_price }
+
+pub type OrderSize = BagCount
+  where 1 <= it <= 10_000, "Enter a whole number of bags, from 1 to 10,000."
+
+type LotPrice = Int where 0 <= it <= max_price
+
+// Some bags at one price each.
+pub data Lot { bags: BagCount, price: LotPrice }
+
+// An empty lot has no price, so a quote doesn't change with a price that it doesn't charge.
+pub fn Lot.new(bags: BagCount, price: LotPrice) -> Lot {
+  Lot { bags, price: if bags == 0 { 0 } else { price } }
+}
+
+pub fn Lot.total(self) -> Int { @bags * @price }
+
+pub data Quote { grade: Grade, discounted: Lot, full_price: Lot }
+
+pub fn Quote.bags(self) -> Int { @discounted.bags + @full_price.bags }
+pub fn Quote.total(self) -> Int { @discounted.total() + @full_price.total() }

@@ -6,6 +6,7 @@ import server/saved_state
 import server/store
 import ../share/book { Book }
 import ./roles { Role }
+import ./rules
 
 // A form shows the message that follows each `where`.
 pub type UserName = Text
@@ -43,19 +44,28 @@ pub State is saved_state.Stored {
   staff_role = Role.manager.rank()  // The lowest rank for an export that takes `Staff`.
 
   // This runs after every change, whichever mutation, job or sign-up made it. If a rule is broken,
-  // nothing is saved.
+  // nothing is saved. rules.stet spells them out.
   fn rules(before: State, after: State, edit tx: saved_state.Tx) {
-    State { names, weeks } = after
+    State { names, weeks: _ } = after
+    is_manager = tx.role >= Role.manager.rank()
 
     only_own_name = names.all_changes(before.names, (member_id, _, _) => member_id == tx.user_id)
-    tx.guard_rule(
-      "only a manager can set someone else's name",
-      only_own_name or tx.role >= Role.manager.rank(),
-    )
+    tx.guard_rule("only a manager can set someone else's name", only_own_name or is_manager)
 
-    tx.guard_rule(
+    kept_managed = tx.keeps_rule(
       "only a manager runs a week",
-      tx.role >= Role.manager.rank() or weeks.all_changes(before.weeks, (_, _, _) => false),
+      is_manager or rules.terms_and_stages_stay(before, after),
     )
+    proved require kept_managed
+
+    kept_closed =
+      tx.keeps_rule("a closed week never changes", rules.closed_weeks_stay(before, after))
+    proved require kept_closed
+
+    kept_limit = tx.keeps_rule(
+      "a week never needs more batches than can be made",
+      rules.batches_can_be_made(before, after),
+    )
+    proved require kept_limit
   }
 }

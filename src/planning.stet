@@ -1,0 +1,44 @@
+// How a manager opens a week and sets its terms.
+import calls { Edit }
+import time { Date }
+import server/backend { Now, Staff }
+import ../share/book { Book }
+import ../share/calendar
+import ../share/terms { Terms }
+import ./access
+import ./state { State, Week }
+
+// What the form for a new week starts from.
+pub data Choices { mondays: List<Date>, latest_terms: Terms? }
+
+export query choices(_: Staff, db: State, now: Now) -> Choices {
+  Choices {
+    mondays: calendar.coming_mondays(now).filter(monday => not db.weeks.has(monday)),
+    latest_terms: db.weeks.all().reversed().limit(1).values().first()?.book.terms,
+  }
+}
+
+export mutation open_week(_: Staff, edit db: State, now: Now, monday: Date, terms: Terms) {
+  if db.weeks.has(monday) {
+    fail calls.invalid("That week has already been opened.", field: "monday")
+  }
+
+  if not calendar.coming_mondays(now).has(monday) {
+    fail calls.invalid("Choose this week, or one in the coming year.", field: "monday")
+  }
+
+  db.weeks.insert(monday, Week { stage: :open, book: Book { terms } })
+}
+
+// The orders that have been placed keep their prices.
+export mutation change_terms(_: Staff, edit db: State, monday: Date, change: Edit<Terms>) -> Terms {
+  var week = access.unclosed_week(db, monday)
+  week.book.terms = change.over(week.book.terms)
+  batches = week.book.batches()
+  if batches > week.book.terms.max_batches {
+    fail calls.invalid("The orders so far would need {batches} batches, which is over the limit.")
+  }
+
+  db.weeks.put(monday, week)
+  week.book.terms
+}

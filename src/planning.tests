@@ -1,0 +1,45 @@
+import server/scenarios { TestClient }
+import ../share/calendar { days_after, next_monday, this_monday }
+import ../share/terms { sample_terms }
+import ./account { joined, signed_in }
+import ./main { play }
+import ./weeks
+
+// Opens this week on the sample terms, and returns the manager who did.
+pub fn open_this_week() -> TestClient {
+  manager = signed_in("admin")
+  manager.send(Server.planning.open_week(this_monday, sample_terms))
+  manager
+}
+
+test "a week is opened once, and the next one starts from its terms" with scenarios {
+  play(() => {
+    manager = open_this_week()
+    expect joined("ada").send(Server.weeks.list())[0].book.terms == sample_terms
+    expect manager.send(Server.planning.open_week(this_monday, sample_terms)) fails e
+      and e.message == "That week has already been opened."
+    next = manager.send(Server.planning.choices())
+    expect next.mondays[0] == next_monday and next.latest_terms == sample_terms
+  })
+}
+
+test "a week can't be in the past, start on a Tuesday or be over a year away" with scenarios {
+  play(() => {
+    manager = signed_in("admin")
+    for days in [-7, 1, 53 * 7] {
+      opening = Server.planning.open_week(days_after(this_monday, days), sample_terms)
+      expect manager.send(opening) fails e and e.message.starts_with("Choose this week")
+    }
+  })
+}
+
+test "a form that's out of date doesn't undo another manager's change" with scenarios {
+  play(() => {
+    manager = open_this_week()
+    first = Edit.of(sample_terms, Terms { ..sample_terms, discount_percent: 20 })
+    second = Edit.of(sample_terms, Terms { ..sample_terms, max_batches: 9 })
+    _ = manager.send(Server.planning.change_terms(this_monday, first))
+    expect manager.send(Server.planning.change_terms(this_monday, second)) fails e
+      and e.code == "changed_elsewhere"
+  })
+}

@@ -2,7 +2,15 @@
 // takes `Staff` is only for managers and admins.
 import calls
 import time { Date }
-import ./state { State, Week }
+import server/backend { User }
+import server/private_rows { Private }
+import ../share/calendar
+import ./roles { Role }
+import ./state { Order, Stage, State, Week }
+
+pub fn is_manager(user: User) -> Bool { user.role >= Role.manager.rank() }
+
+// ## Weeks
 
 // Everyone who is signed in may see every week.
 pub fn week(db: State, monday: Date) -> Week {
@@ -16,4 +24,42 @@ pub fn unclosed_week(db: State, monday: Date) -> Week {
   }
 
   found
+}
+
+// Returns why `user` can't order from a week, or none if they can. The page is sent this too, so it
+// offers only what the server would allow.
+pub fn order_refusal(user: User, monday: Date, stage: Stage, now: Moment) -> Str? {
+  order_rules(stage, calendar.has_ended(monday, now), is_manager(user))
+}
+
+table order_rules(stage: Stage, has_ended: Bool, by_manager: Bool) -> Str? {
+  :closed        | _     | _     => "This week is closed. Its batches have been made."
+  :in_production | _     | _     => "Orders have stopped, because this week's batches are being made."
+  :open          | true  | _     => "This week has ended."
+  :open          | false | true  => "Managers set the prices, so they can't place orders."
+  :open          | false | false => none
+}
+
+pub fn week_to_order_from(db: State, user: User, monday: Date, now: Moment) -> Week {
+  found = week(db, monday)
+  if order_refusal(user, monday, found.stage, now) is some(reason) { fail calls.forbidden(reason) }
+  found
+}
+
+// ## Orders
+
+// This is the only way for a query or a mutation to look inside an order.
+pub fn read_order(user: User, stored: Private<Order>) -> Order? {
+  claim (result is not none) == (stored.owner == user.id or user.role >= Role.manager.rank())
+
+  stored.read(private_rows.read_as(if is_manager(user) { stored.owner } else { user.id }))
+}
+
+// Gives each with its id, oldest first.
+pub fn own_orders(db: State, user: User) -> List<(Text, Order)> {
+  readable(user, db.orders.all_with_key(it => it.trader, user.id).to_list())
+}
+
+fn readable(user: User, rows: [(Text, Private<Order>)]) -> List<(Text, Order)> {
+  rows.filter_map(((id, stored)) => (id, try read_order(user, stored)))
 }

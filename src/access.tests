@@ -1,12 +1,14 @@
 import server/access_test { Customer }
-import server/scenarios { anonymous }
+import server/scenarios { TestClient, anonymous }
 import server/two_worlds
+import ../share/book { Book }
 import ../share/calendar { next_monday, this_monday }
 import ../share/terms { sample_terms }
 import ./account { joined, signed_in }
 import ./main { play }
+import ./orders { buy }
 import ./people { invited }
-import ./planning
+import ./planning { open_this_week }
 
 // This fails if a user can see or change what's another's, or use what's only for staff. It finds
 // each export by itself.
@@ -15,25 +17,48 @@ test "each route keeps users apart" with scenarios {
   access_test.run(play, set_up_users, [
     :shared("/_calls/account/join"),
     :shared("/_calls/reset/*"),
+
+    // Every trader sees the same weeks, orders from them, and so changes their totals.
     :shared("/_calls/weeks/*"),
+    :shared_input("/_calls/orders/place", "monday"),
+    :shared_table("weeks"),
   ])
 }
 
 // The test above lets a `:shared` route send anything. This one plays a scene twice, changing only
-// a secret, and fails if any route then sends an outsider something different. Copy it for each
-// thing that your app hides, such as a private title or a bid.
+// a secret, and fails if any route then sends an outsider something different.
 test "only managers can tell what a trader's email address is" with scenarios {
   set_time_limit(5m)
   two_worlds.run(play, worlds => {
-    (admin, (bo, _)) = (signed_in("admin"), invited("bo"))
+    (admin, (bo, _)) = (open_this_week(), invited("bo"))
     _ = worlds.secretly_either(
       owner: admin,
       outsiders: [bo, anonymous()],
       () => admin.post_call(Server.people.invite("Ann", "ann@example.com", :trader)),
       () => admin.post_call(Server.people.invite("Ann", "amy@example.com", :trader)),
     )
+    trade(bo)
   })
 }
+
+test "a trader can't tell whose orders make up a week's totals" with scenarios {
+  set_time_limit(5m)
+  two_worlds.run(play, worlds => {
+    (_, ada, bola, chidi) = (open_this_week(), joined("ada"), joined("bola"), joined("chidi"))
+    _ = worlds.secretly_either(
+      owner: ada,
+      outsiders: [chidi, anonymous()],
+      () => ada.post_call(Server.orders.place(this_monday, first_order)),
+      () => bola.post_call(Server.orders.place(this_monday, first_order)),
+    )
+    trade(chidi)
+  })
+}
+
+const first_order = Book { terms: sample_terms }.quote(:fine, 7)
+
+// Sends the writes whose arguments two_worlds can't make up.
+fn trade(trader: TestClient) { buy(trader, 2, :coarse) }
 
 // List what a lower role may use after `except`, so that a route that's added later is refused too.
 const only_for_admins = """
@@ -50,6 +75,7 @@ fn set_up_users(name: Str) -> Customer {
     (invited("clerk-{name}", :manager), invited("left-{name}", :manager))
   monday = if name == access_test.names[0] { this_monday } else { next_monday }
   admin.send(Server.planning.open_week(monday, sample_terms))
+  user.send(Server.orders.place(monday, first_order))
   Customer {
     people: [user],
     staff: [copy admin, copy clerk],  // They may see every user's data.

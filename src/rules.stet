@@ -1,6 +1,16 @@
 // What each rule in state.stet means. Each function compares the saved data before a change with
 // the data after it, and says whether its rule was kept.
-import ./state { State }
+import server/private_rows { Private }
+import ../share/book { Book }
+import ../share/calendar
+import ../share/grades { Grade }
+import ../share/quote { OrderSize }
+import ./state { Order, State, Week }
+
+// The rules look inside every order, but all that they give out is yes or no.
+fn inside(stored: Private<Order>) -> Order {
+  stored.read(private_rows.read_as(stored.owner)) else panic("a row opens for its owner")
+}
 
 // ## Weeks
 
@@ -14,10 +24,75 @@ pub fn closed_weeks_stay(before: State, after: State) -> Bool {
   after.weeks.all_old_rows(before.weeks, week => week.stage != :closed)
 }
 
+// No change takes a week over its limit, and none starts there.
 pub fn batches_can_be_made(before: State, after: State) -> Bool {
-  after.weeks.all_new_values(
-    before.weeks,
-    week => week.book,
-    book => book.batches() <= book.terms.max_batches,
+  after.weeks.all_changes(before.weeks, (_, old_week, new_week) => {
+    is_over_limit(old_week) or not is_over_limit(new_week)
+  })
+}
+
+fn is_over_limit(week: Week?) -> Bool {
+  week?.book is some(book) and book.batches() > book.terms.max_batches
+}
+
+// Had a change added only its discounted bags, the batch count would be no higher.
+pub fn discounts_come_from_surplus(before: State, after: State) -> Bool {
+  after.weeks.all_changes(before.weeks, (_, old_week, new_week) => {
+    new_book = new_week?.book else return true
+    old_book = old_week?.book else Book { terms: new_book.terms }
+    Book { ..old_book, discounted: new_book.discounted }.batches() <= old_book.batches()
+  })
+}
+
+// ## Orders
+
+// An order is never erased, and nothing about it changes but its status.
+pub fn orders_keep_their_quotes(before: State, after: State) -> Bool {
+  after.orders.all_changes(before.orders, (_, old_row, new_row) => {
+    was = old_row else return true
+    now = new_row else return false
+    now.owner == was.owner and inside(now) == Order { ..inside(was), status: inside(now).status }
+  })
+}
+
+pub fn new_orders_are_quoted(before: State, after: State, now: Moment) -> Bool {
+  after.orders.all_changes(before.orders, (_, old_row, new_row) => {
+    (none, some(added)) = (old_row, new_row) else return true
+    Order { monday, quote, status } = inside(added)
+    week = before.weeks.get(monday) else return false
+    bags = OrderSize.of(quote.bags()) else return false
+    status is :placed
+      and week.stage is :open
+      and not calendar.has_ended(monday, now)
+      and quote == week.book.quote(quote.grade, bags)
+  })
+}
+
+pub fn totals_add_up(before: State, after: State, grade: Grade) -> Bool {
+  total_adds_up(before, after, grade, :full_price)
+    and total_adds_up(before, after, grade, :discounted)
+}
+
+type Rate = full_price | discounted
+
+fn total_adds_up(before: State, after: State, grade: Grade, rate: Rate) -> Bool {
+  after.orders.totals_match(
+    before.orders,
+    key: stored => inside(stored).monday,
+    amount: stored => bags_counted(inside(stored), grade, rate),
+    totals: after.weeks,
+    totals_before: before.weeks,
+    total: week => match rate {
+      :full_price => week.book.full_price.get(grade)
+      :discounted => week.book.discounted.get(grade)
+    },
   )
+}
+
+fn bags_counted(order: Order, grade: Grade, rate: Rate) -> Int {
+  if order.status is :cancelled or order.quote.grade != grade { return 0 }
+  match rate {
+    :full_price => order.quote.full_price.bags
+    :discounted => order.quote.discounted.bags
+  }
 }

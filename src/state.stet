@@ -2,9 +2,11 @@
 // synced to a log on disk before the reply is sent.
 import time { Date }
 import server/members
+import server/private_rows { Private }
 import server/saved_state
 import server/store
 import ../share/book { Book }
+import ../share/quote { Quote }
 import ./roles { Role }
 import ./rules
 
@@ -17,10 +19,26 @@ pub type Stage = open | in_production | closed
 
 pub data Week { stage: Stage, book: Book }
 
+pub type Status = placed | cancelled | collected
+
+pub data Order { monday: Date, quote: Quote, status: Status }
+
+pub data OrderIndexes { trader: store.Index<Text>, week: store.Index<Date> }
+
+pub OrderIndexes is store.Indexes<Text, Private<Order>> {
+  fn add_keys(edit self, _id: Text, stored: Private<Order>) {
+    @trader.add(stored.owner)
+    @week.add(stored.read_for_index(@week).monday)
+  }
+}
+
 pub type State {
   // By user id. Show these to others, and not email addresses.
   pub names: store.Table<Text, UserName> = store.Table(),
   pub weeks: store.Table<Date, Week> = store.Table(),  // by their Mondays
+
+  // By id. Each one's owner is the trader who placed it.
+  pub orders: store.Table<Text, Private<Order>, store.InMemory, OrderIndexes> = store.Table(),
 }
 
 pub State is store.Tables
@@ -46,7 +64,7 @@ pub State is saved_state.Stored {
   // This runs after every change, whichever mutation, job or sign-up made it. If a rule is broken,
   // nothing is saved. rules.stet spells them out.
   fn rules(before: State, after: State, edit tx: saved_state.Tx) {
-    State { names, weeks: _ } = after
+    State { names, weeks: _, orders: _ } = after
     is_manager = tx.role >= Role.manager.rank()
 
     only_own_name = names.all_changes(before.names, (member_id, _, _) => member_id == tx.user_id)
@@ -67,5 +85,42 @@ pub State is saved_state.Stored {
       rules.batches_can_be_made(before, after),
     )
     proved require kept_limit
+
+    kept_discounts = tx.keeps_rule(
+      "discounted bags never force an extra batch",
+      rules.discounts_come_from_surplus(before, after),
+    )
+    proved require kept_discounts
+
+    kept_prices = tx.keeps_rule(
+      "a trader keeps the price that they accepted",
+      rules.orders_keep_their_quotes(before, after),
+    )
+    proved require kept_prices
+
+    kept_quotes = tx.keeps_rule(
+      "an order is placed at the prices of a week that's taking orders",
+      rules.new_orders_are_quoted(before, after, tx.now),
+    )
+    proved require kept_quotes
+
+    is_own = after.orders.all_new_values(
+      before.orders,
+      stored => stored.owner,
+      owner => owner == tx.user_id and not is_manager,
+    )
+    kept_own = tx.keeps_rule("only a trader orders, and only in their own name", is_own)
+    proved require kept_own
+  }
+
+  // This also runs on the rows that a new release starts with.
+  fn invariants(before: State, after: State, edit checks: saved_state.Checks) {
+    // This is checked on every change. The prover didn't follow a sum through private rows.
+    checks.guard_rule(
+      "a week's totals are the sum of its orders",
+      rules.totals_add_up(before, after, :fine)
+        and rules.totals_add_up(before, after, :medium)
+        and rules.totals_add_up(before, after, :coarse),
+    )
   }
 }

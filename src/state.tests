@@ -1,13 +1,19 @@
 // These tests break each rule in `State.rules` on purpose. The mutations never do, so nothing else
 // would notice if a rule were weakened or removed.
 import ../share/calendar { next_monday, this_monday }
+import ../share/quote { Lot }
 import ../share/terms { sample_terms }
 
 // Ngozi is a manager, and everyone else is a trader.
-fn broken_rule(before: State, user_id: Str, make_edit: fn(edit State)) -> Text? {
+fn broken_rule(
+  before: State,
+  user_id: Str,
+  day: Date = this_monday,
+  make_edit: fn(edit State),
+) -> Text? {
   role = if user_id == "ngozi" { Role.manager } else { Role.trader }
   var after = copy before
-  var tx = saved_state.fake_tx(user_id, this_monday.start_of_day(), role.rank())
+  var tx = saved_state.fake_tx(user_id, day.start_of_day(), role.rank())
   make_edit(edit after)
   saved_state.run_rules(before, after, edit tx)
   tx.broken_rule.map(rule => "{rule.text()}")
@@ -15,10 +21,31 @@ fn broken_rule(before: State, user_id: Str, make_edit: fn(edit State)) -> Text? 
 
 const new_week = Week { stage: :open, book: Book { terms: sample_terms } }
 
+// Ada has ordered 7 bags of fine. That takes 3 batches, which leave 6 bags of coarse.
 fn sample(stage: Stage) -> State {
   var db = State {}
   db.weeks.insert(this_monday, Week { ..new_week, stage })
+  force_order(edit db, "ada", fine(7))
   db
+}
+
+fn fine(bags: Int, price: Int = 40_000) -> Quote {
+  Quote { grade: :fine, discounted: Lot(0, 0), full_price: Lot(bags, price) }
+}
+
+fn discounted_coarse(bags: Int) -> Quote {
+  Quote { grade: :coarse, discounted: Lot(bags, 25_500), full_price: Lot(0, 0) }
+}
+
+// Saves an order under its trader's id, and leaves the week's totals alone.
+fn put_order(edit db: State, trader: Str, quote: Quote, status: Status = :placed) {
+  db.orders.put(trader, Private(trader, Order { monday: this_monday, quote, status }))
+}
+
+// Saves an order and counts it, without any of the mutation's checks.
+fn force_order(edit db: State, trader: Str, quote: Quote) {
+  put_order(edit db, trader, quote)
+  edit_week(edit db, week => { week.book = week.book.with_order(quote) })
 }
 
 fn edit_week(edit db: State, change: fn(edit Week)) { _ = db.weeks.update(this_monday, change) }
@@ -46,8 +73,51 @@ test "a closed week never changes" {
   })) == "a closed week never changes"
 }
 
+// Gives the rule that Bola would break with this order.
+fn broken_by_order(quote: Quote, stage: Stage = :open) -> Text? {
+  broken_rule(sample(stage), "bola", db => force_order(edit db, "bola", quote))
+}
+
 test "a week never needs more batches than can be made" {
-  expect broken_rule(sample(:open), "ada", db => edit_week(edit db, week => {
-    week.book.full_price.fine = 37
-  })) == "a week never needs more batches than can be made"
+  expect broken_by_order(fine(29)) is none
+  expect broken_by_order(fine(30)) == "a week never needs more batches than can be made"
+}
+
+test "discounted bags never force an extra batch" {
+  expect broken_by_order(discounted_coarse(6)) is none
+  expect broken_by_order(discounted_coarse(7)) == "discounted bags never force an extra batch"
+}
+
+test "a trader keeps the price that they accepted" {
+  (open, rule) = (sample(:open), "a trader keeps the price that they accepted")
+  expect broken_rule(open, "ngozi", db => put_order(edit db, "ada", fine(7, price: 45_000))) == rule
+  expect broken_rule(open, "ngozi", db => {
+    db.orders.remove("ada")
+    db.weeks.put(this_monday, new_week)
+  }) == rule
+}
+
+test "an order is placed at the prices of a week that's taking orders" {
+  rule = "an order is placed at the prices of a week that's taking orders"
+  expect broken_by_order(fine(1, price: 39_999)) == rule
+  expect broken_by_order(fine(1), :in_production) == rule
+  expect broken_rule(
+    sample(:open),
+    "bola",
+    day: next_monday,
+    db => force_order(edit db, "bola", fine(1)),
+  ) == rule
+}
+
+test "only a trader orders, and only in their own name" {
+  (open, rule) = (sample(:open), "only a trader orders, and only in their own name")
+  expect broken_rule(open, "ada", db => force_order(edit db, "bola", fine(1))) == rule
+  expect broken_rule(open, "ngozi", db => force_order(edit db, "ngozi", fine(1))) == rule
+}
+
+test "a week's totals are the sum of its orders" {
+  (open, rule) = (sample(:open), "a week's totals are the sum of its orders")
+  uncounted = each(fine(1), discounted_coarse(1))
+  expect broken_rule(open, "bola", db => put_order(edit db, "bola", uncounted)) == rule
+  expect broken_rule(open, "ngozi", db => db.weeks.put(this_monday, new_week)) == rule
 }

@@ -95,6 +95,9 @@ pub fn Book.with_order(self, order: Quote) -> Book {
 }
 
 pub fn Book.without_order(self, order: Quote) -> Book {
+  // A cancellation never adds a batch.
+  claim result.batches() <= @batches() and result.terms == @terms
+
   grade = order.grade
   var book = self
   book.full_price.set(grade, @full_price.get(grade) - order.full_price.bags)
@@ -103,7 +106,7 @@ pub fn Book.without_order(self, order: Quote) -> Book {
 }
 
 pub proof fn discounted_bags_force_no_batch(book: Book, grade: Grade, bags: OrderSize) {
-  spec discounted_part = Quote { ..book.quote(grade, bags), full_price: Lot(0, 0) }
+  spec discounted_part = book.quote(grade, bags).discounted_part()
   claim if bags <= book.room_for(grade) {
     book.with_order(discounted_part).batches() == book.batches()
   }

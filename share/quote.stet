@@ -21,3 +21,4 @@ pub data Quote { grade: Grade, discounted: Lot, full_price: Lot }
 
 pub fn Quote.bags(self) -> Int { @discounted.bags + @full_price.bags }
 pub fn Quote.total(self) -> Int { @discounted.total() + @full_price.total() }
+pub fn Quote.discounted_part(self) -> Quote { Quote { ..self, full_price: Lot(0, 0) } }

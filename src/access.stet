@@ -55,11 +55,33 @@ pub fn read_order(user: User, stored: Private<Order>) -> Order? {
   stored.read(private_rows.read_as(if is_manager(user) { stored.owner } else { user.id }))
 }
 
-// Gives each with its id, oldest first.
-pub fn own_orders(db: State, user: User) -> List<(Text, Order)> {
-  readable(user, db.orders.all_with_key(it => it.trader, user.id).to_list())
+pub data OpenedOrder { id: Text, trader_id: Text, saved: Order }
+
+fn opened(user: User, id: Str, stored: Private<Order>) -> OpenedOrder? {
+  OpenedOrder { id, trader_id: stored.owner, saved: try read_order(user, stored) }
 }
 
-fn readable(user: User, rows: [(Text, Private<Order>)]) -> List<(Text, Order)> {
-  rows.filter_map(((id, stored)) => (id, try read_order(user, stored)))
+// Gives the oldest first.
+pub fn own_orders(db: State, user: User) -> List<OpenedOrder> {
+  rows = db.orders.all_with_key(it => it.trader, user.id).to_list()
+  rows.filter_map(((id, stored)) => opened(user, id, stored))
+}
+
+// Someone else's order gets the same answer as one that doesn't exist.
+pub fn order(db: State, user: User, id: Str) -> OpenedOrder {
+  stored = db.orders.get(id) else fail calls.not_found("There's no such order.")
+  opened(user, id, stored) else fail calls.not_found("There's no such order.")
+}
+
+// Returns why `user` can't cancel an order that they may see, or none if they can.
+pub fn cancel_refusal(db: State, user: User, saved: Order, now: Moment) -> Text? {
+  if saved.status.is_cancelled() { return "That order has already been cancelled." }
+  if saved.status is :collected { return "That order has already been collected." }
+  match week(db, saved.monday).stage {
+    :closed => "It's too late to cancel, because the bags have been made."
+    :in_production => "It's too late to cancel, because the bags are being made."
+    :open if calendar.has_ended(saved.monday, now) and not is_manager(user) =>
+      "That week has ended, so only a manager can cancel its orders."
+    :open => none
+  }
 }

@@ -6,7 +6,7 @@ import ../share/calendar { next_monday, this_monday }
 import ../share/terms { sample_terms }
 import ./account { joined, signed_in }
 import ./main { play }
-import ./orders { buy }
+import ./orders { buy, cancel_newest }
 import ./people { invited }
 import ./planning { open_this_week }
 
@@ -58,7 +58,10 @@ test "a trader can't tell whose orders make up a week's totals" with scenarios {
 const first_order = Book { terms: sample_terms }.quote(:fine, 7)
 
 // Sends the writes whose arguments two_worlds can't make up.
-fn trade(trader: TestClient) { buy(trader, 2, :coarse) }
+fn trade(trader: TestClient) {
+  buy(trader, 2, :coarse)
+  cancel_newest(trader)
+}
 
 // List what a lower role may use after `except`, so that a route that's added later is refused too.
 const only_for_admins = """

@@ -1,25 +1,59 @@
 // A trader's orders.
 import calls
 import time { Date }
-import server/backend { Tx, User }
+import server/backend { Now, Tx, User }
 import server/private_rows { Private }
 import ../share/book { Book }
 import ../share/quote { OrderSize, Quote }
 import ../share/words
-import ./access
-import ./state { State }
+import ./access { OpenedOrder }
+import ./account
+import ./cancelling
+import ./state { Stage, State, Status }
 
-pub type Status = state.Status
+// How far an order has got, which depends on its week as well as on itself.
+pub table Progress     | label: Str {
+  ordered              | "Ordered"
+  being_made           | "Being made"
+  ready                | "Ready to collect"
+  collected            | "Collected"
+  cancelled            | "Cancelled"
+  cancelled_by_manager | "Cancelled by manager"
+}
 
-pub data Order { key id: Text, monday: Date, quote: Quote, status: Status }
+pub data Order {
+  key id: Text,
+  trader: Text,
+  monday: Date,
+  quote: Quote,
+  progress: Progress,
+  may_cancel: Bool,
+}
 
-pub fn Order.new(id: Str, saved: state.Order) -> Order {
-  Order { id, monday: saved.monday, quote: saved.quote, status: saved.status }
+pub fn shown(db: State, user: User, order: OpenedOrder, now: Moment) -> Order {
+  state.Order { monday, quote, status } = order.saved
+  Order {
+    id: order.id,
+    trader: account.name_of(db, order.trader_id),
+    monday,
+    quote,
+    progress: progress_of(status, access.week(db, monday).stage),
+    may_cancel: access.cancel_refusal(db, user, order.saved, now) is none,
+  }
+}
+
+table progress_of(status: Status, stage: Stage) -> Progress {
+  :placed               | :open          => :ordered
+  :placed               | :in_production => :being_made
+  :placed               | :closed        => :ready
+  :collected            | _              => :collected
+  :cancelled            | _              => :cancelled
+  :cancelled_by_manager | _              => :cancelled_by_manager
 }
 
 // Gives the newest first.
-export query mine(user: User, db: State) -> List<Order> {
-  access.own_orders(db, user).reversed().map(((id, saved)) => Order(id, saved))
+export query mine(user: User, db: State, now: Now) -> List<Order> {
+  access.own_orders(db, user).reversed().map(order => shown(db, user, order, now))
 }
 
 // `accepted` is the quote that the trader agreed to. It comes from the browser, so it's only
@@ -49,4 +83,39 @@ fn current_quote(book: Book, accepted: Quote) -> Quote {
   }
 
   quote
+}
+
+// An order's bags and price never change, so its id says all that the person decided on.
+export mutation cancel(user: User, edit db: State, edit tx: Tx, id: Text) {
+  order = access.order(db, user, id)
+  if access.cancel_refusal(db, user, order.saved, tx.now) is some(reason) {
+    fail calls.forbidden(reason)
+  }
+
+  var week = access.week(db, order.saved.monday)
+  by_manager = access.is_manager(user)
+  if not by_manager {
+    check_own_discounts(week.book, order, access.own_orders(db, user))
+  }
+
+  week.book = week.book.without_order(order.saved.quote)
+  db.weeks.put(order.saved.monday, week)
+  set_status(edit db, order, if by_manager { :cancelled_by_manager } else { :cancelled })
+}
+
+fn check_own_discounts(book: Book, order: OpenedOrder, own_orders: [OpenedOrder]) {
+  standing =
+    own_orders.filter(it => it.saved.monday == order.saved.monday and it.saved.status is :placed)
+  earlier = standing.filter(it => it.id < order.id).map(it => it.saved.quote)
+  later = standing.filter(it => it.id > order.id).map(it => it.saved.quote)
+  if cancelling.strands_discounts(book, earlier, order.saved.quote, later) {
+    fail calls.invalid(
+      "Without this order, the discounted bags that you took later wouldn't be spare. "
+        + "Cancel those first, or ask a manager."
+    )
+  }
+}
+
+pub fn set_status(edit db: State, order: OpenedOrder, status: Status) {
+  db.orders.put(order.id, Private(order.trader_id, state.Order { ..order.saved, status }))
 }

@@ -113,3 +113,56 @@ test "managers can't order, and nobody can from a week that's over or not opened
       and e.kind is :not_found
   })
 }
+
+// ## Cancelling
+
+pub fn cancel_newest(trader: TestClient) {
+  trader.send(Server.orders.cancel(orders_of(trader)[0].id))
+}
+
+test "a discount is kept, and its bags are still made, when someone else cancels" with scenarios {
+  play(() => {
+    (_, ada, bola) = (open_this_week(), joined("ada"), joined("bola"))
+    buy(ada, 12, :fine)
+    buy(bola, 5, :coarse)
+    cancel_newest(ada)
+    expect orders_of(bola)[0].quote.discounted == Lot(5, 25_500)
+    expect this_book(bola).batches() == 3 and this_book(bola).on_offer(:fine) == 9
+    expect cancel_newest(ada) fails e and e.message == "That order has already been cancelled."
+  })
+}
+
+test "a trader gives up their own discount before the order that made it" with scenarios {
+  play(() => {
+    (manager, ada) = (open_this_week(), joined("ada"))
+    manager.send(Server.planning.open_week(next_monday, sample_terms))
+    buy(ada, 9, :fine)
+    cancel_fine = Server.orders.cancel(orders_of(ada)[0].id)
+    buy(ada, 6, :coarse)
+    expect ada.send(cancel_fine) fails e and e.message.contains("Cancel those first")
+    cancel_newest(ada)
+
+    // A discount in another week has nothing to do with it.
+    for grade in [Grade.fine, Grade.coarse] {
+      next_book = ada.send(Server.weeks.list())[1].book
+      ada.send(Server.orders.place(next_monday, next_book.quote(grade, 2)))
+    }
+
+    ada.send(cancel_fine)
+    expect this_book(ada).batches() == 0
+  })
+}
+
+test "only a manager can cancel another's order, or one whose week has ended" with scenarios {
+  play(() => {
+    (manager, ada, bola) = (open_this_week(), joined("ada"), joined("bola"))
+    buy(ada, 9, :fine)
+    cancel_fine = Server.orders.cancel(orders_of(ada)[0].id)
+    expect bola.send(cancel_fine) fails e and e.kind is :not_found
+    wait(24h * 7)
+    expect not orders_of(ada)[0].may_cancel
+    expect ada.send(cancel_fine) fails e and e.message.starts_with("That week has ended")
+    manager.send(cancel_fine)
+    expect orders_of(ada)[0].progress is :cancelled_by_manager
+  })
+}

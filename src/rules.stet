@@ -68,6 +68,28 @@ pub fn new_orders_are_quoted(before: State, after: State, now: Moment) -> Bool {
   })
 }
 
+pub fn statuses_move_properly(
+  before: State,
+  after: State,
+  user_id: Str,
+  is_manager: Bool,
+  now: Moment,
+) -> Bool {
+  after.orders.all_changes(before.orders, (_, old_row, new_row) => {
+    (some(stored), some(changed)) = (old_row, new_row) else return true
+    order = inside(stored)
+    stage = before.weeks.get(order.monday)?.stage
+    match (order.status, inside(changed).status) {
+      (:placed, :cancelled) =>
+        stored.owner == user_id and stage == :open and not calendar.has_ended(order.monday, now)
+      (:placed, :cancelled_by_manager) => is_manager and stage == :open
+      (old_status, new_status) => old_status == new_status
+    }
+  })
+}
+
+// ## Totals
+
 pub fn totals_add_up(before: State, after: State, grade: Grade) -> Bool {
   total_adds_up(before, after, grade, :full_price)
     and total_adds_up(before, after, grade, :discounted)
@@ -90,7 +112,7 @@ fn total_adds_up(before: State, after: State, grade: Grade, rate: Rate) -> Bool 
 }
 
 fn bags_counted(order: Order, grade: Grade, rate: Rate) -> Int {
-  if order.status is :cancelled or order.quote.grade != grade { return 0 }
+  if order.status.is_cancelled() or order.quote.grade != grade { return 0 }
   match rate {
     :full_price => order.quote.full_price.bags
     :discounted => order.quote.discounted.bags

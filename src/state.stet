@@ -19,7 +19,9 @@ pub type Stage = open | in_production | closed
 
 pub data Week { stage: Stage, book: Book }
 
-pub type Status = placed | cancelled | collected
+pub type Status = placed | cancelled | cancelled_by_manager | collected
+
+pub fn Status.is_cancelled(self) -> Bool { self is :cancelled | :cancelled_by_manager }
 
 pub data Order { monday: Date, quote: Quote, status: Status }
 
@@ -111,6 +113,12 @@ pub State is saved_state.Stored {
     )
     kept_own = tx.keeps_rule("only a trader orders, and only in their own name", is_own)
     proved require kept_own
+
+    kept_statuses = tx.keeps_rule(
+      "an order is only cancelled or collected by the right person, at the right time",
+      rules.statuses_move_properly(before, after, tx.user_id, is_manager, tx.now),
+    )
+    proved require kept_statuses
   }
 
   // This also runs on the rows that a new release starts with.

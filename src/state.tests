@@ -121,3 +121,30 @@ test "a week's totals are the sum of its orders" {
   expect broken_rule(open, "bola", db => put_order(edit db, "bola", uncounted)) == rule
   expect broken_rule(open, "ngozi", db => db.weeks.put(this_monday, new_week)) == rule
 }
+
+// Whether the rules let someone give Ada's order that status.
+fn may_set(before: State, user_id: Str, status: Status, day: Date = this_monday) -> Bool {
+  broken_rule(before, user_id, day: day, db => set_status(edit db, status)) is none
+}
+
+fn set_status(edit db: State, status: Status) {
+  put_order(edit db, "ada", fine(7), status)
+  edit_week(edit db, week => {
+    week.book.full_price.fine = if status.is_cancelled() { 0 } else { 7 }
+  })
+}
+
+test "only its trader or a manager cancels an order, and only while its week is open" {
+  expect may_set(sample(:open), "ada", :cancelled)
+  expect may_set(sample(:open), "ngozi", :cancelled_by_manager)
+  expect not may_set(sample(:open), "ada", :cancelled, day: next_monday)
+  expect not may_set(sample(:open), "bola", each(:cancelled, :cancelled_by_manager))
+  expect not may_set(sample(:in_production), "ada", :cancelled)
+  expect not may_set(sample(:in_production), "ngozi", :cancelled_by_manager)
+}
+
+test "a cancelled order never comes back" {
+  var cancelled = sample(:open)
+  set_status(edit cancelled, :cancelled)
+  expect not may_set(cancelled, each("ada", "ngozi"), :placed)
+}

@@ -1,0 +1,85 @@
+// A batch makes 3 bags of fine, 5 of medium and 2 of coarse.
+import ../share/quote { OrderSize }
+import ../share/terms { sample_terms }
+
+// A book, and one trader's orders in it, oldest first.
+type Trader { book: Book = Book { terms: sample_terms }, orders: List<Quote> = [] }
+
+fn Trader.place(edit self, bags: OrderSize, grade: Grade) {
+  order = @book.quote(grade, bags)
+  @book = @book.with_order(order)
+  @orders.push(order)
+}
+
+// Gives the order, which is somebody else's.
+fn Trader.sees_ordered(edit self, bags: OrderSize, grade: Grade) -> Quote {
+  @place(bags, grade)
+  @orders.pop() else panic("it was just placed")
+}
+
+fn Trader.may_cancel(self, at: Int) -> Bool {
+  not strands_discounts(@book, @orders[..at], @orders[at], @orders[at + 1..])
+}
+
+test "the order behind a discount can't be cancelled until someone else's takes its place" {
+  var ada = Trader {}
+  ada.place(9, :fine)
+  ada.place(6, :coarse)
+  expect not ada.may_cancel(0) and ada.may_cancel(1)
+  _ = ada.sees_ordered(6, :fine)
+  expect not ada.may_cancel(0)
+  _ = ada.sees_ordered(1, :fine)
+  expect ada.may_cancel(0)
+}
+
+test "adding full-price bags to a discounted order doesn't hide its discount" {
+  var ada = Trader {}
+  ada.place(9, :fine)
+  ada.place(20, :coarse)
+  expect not ada.may_cancel(0)
+}
+
+test "a newer order, which could be cancelled next, can't stand in for the first" {
+  var ada = Trader {}
+  ada.place(1, :fine)
+  ada.place(1, :medium)
+  ada.place(1, :fine)
+  expect not ada.may_cancel(0) and ada.may_cancel(2)
+}
+
+test "a discounted order that a trader has built on is held too" {
+  var ada = Trader {}
+  _ = ada.sees_ordered(9, :fine)
+  ada.place(6, :coarse)
+  ada.place(6, :coarse)
+  ada.place(30, :medium)
+  expect not ada.may_cancel(0) and not ada.may_cancel(1)
+}
+
+test "someone else's cancellation doesn't trap a trader who only took offers" {
+  var ada = Trader {}
+  fine = ada.sees_ordered(9, :fine)
+  ada.place(1, :medium)
+  ada.place(6, :coarse)
+  ada.book = ada.book.without_order(fine)
+  expect ada.may_cancel(0) and ada.may_cancel(1)
+}
+
+type Few = Int where 1 <= it <= 9
+type Step = place(Few, Grade) | cancel(u8)
+
+test "a trader alone never has a batch made for nothing but discounted bags" (steps: List<Step>) {
+  var ada = Trader {}
+  for step in steps {
+    match step {
+      :place(bags, grade) => ada.place(bags, grade)
+      :cancel(choice) => {
+        if ada.orders.is_empty() { continue }
+        at = choice % ada.orders.size
+        if ada.may_cancel(at) { ada.book = ada.book.without_order(ada.orders.remove(at)) }
+      }
+    }
+
+    expect ada.book.batches() == 0 or ada.orders.any(order => order.full_price.bags > 0)
+  }
+}

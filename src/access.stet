@@ -67,6 +67,12 @@ pub fn own_orders(db: State, user: User) -> List<OpenedOrder> {
   rows.filter_map(((id, stored)) => opened(user, id, stored))
 }
 
+// Gives those of a week's orders that `user` may see, oldest first.
+pub fn orders_in(db: State, user: User, monday: Date) -> List<OpenedOrder> {
+  rows = db.orders.all_with_key(it => it.week, monday).to_list()
+  rows.filter_map(((id, stored)) => opened(user, id, stored))
+}
+
 // Someone else's order gets the same answer as one that doesn't exist.
 pub fn order(db: State, user: User, id: Str) -> OpenedOrder {
   stored = db.orders.get(id) else fail calls.not_found("There's no such order.")

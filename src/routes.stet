@@ -6,6 +6,7 @@ import ./account_mail
 import ./orders
 import ./people
 import ./planning
+import ./production
 import ./reset
 import ./state { database }
 import ./weeks
@@ -23,6 +24,7 @@ pub fn add(edit router: backend.Router) {
   orders.add_routes(edit router)
   people.add_routes(edit router)
   planning.add_routes(edit router)
+  production.add_routes(edit router)
   reset.add_routes(edit router)
   weeks.add_routes(edit router)
   backend.add_sign_out(edit router, database)

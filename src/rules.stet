@@ -83,6 +83,7 @@ pub fn statuses_move_properly(
       (:placed, :cancelled) =>
         stored.owner == user_id and stage == :open and not calendar.has_ended(order.monday, now)
       (:placed, :cancelled_by_manager) => is_manager and stage == :open
+      (:placed, :collected) | (:collected, :placed) => is_manager and stage == :closed
       (old_status, new_status) => old_status == new_status
     }
   })

@@ -148,3 +148,9 @@ test "a cancelled order never comes back" {
   set_status(edit cancelled, :cancelled)
   expect not may_set(cancelled, each("ada", "ngozi"), :placed)
 }
+
+test "only a manager marks an order as collected, and only after its week is closed" {
+  expect may_set(sample(:closed), "ngozi", :collected)
+  expect not may_set(sample(:closed), "ada", :collected)
+  expect not may_set(sample(each(:open, :in_production)), "ngozi", :collected)
+}

@@ -1,0 +1,48 @@
+// How a manager takes a week from its orders to its last bag being collected.
+import calls { Seen }
+import time { Date }
+import server/backend { Now, Staff, User }
+import ./access
+import ./orders { Order }
+import ./state { State, Week }
+import ./weeks { Stage }
+
+// What a manager goes by when they stop a week's orders or close it.
+pub data Plan { monday: Date, stage: Stage, batches: Int, roots_kg: Int }
+
+fn Plan.new(monday: Date, week: Week) -> Plan {
+  Plan { monday, stage: week.stage, batches: week.book.batches(), roots_kg: week.book.roots_kg() }
+}
+
+// The orders are newest first, and include the cancelled ones.
+pub data Sheet { plan: Plan, orders: List<Order> }
+
+export query sheet(staff: Staff, db: State, now: Now, monday: Date) -> Sheet {
+  user = User.of_staff(staff)
+  newest_first = access.orders_in(db, user, monday).reversed()
+  Sheet {
+    plan: Plan(monday, access.week(db, monday)),
+    orders: newest_first.map(order => orders.shown(db, user, order, now)),
+  }
+}
+
+export mutation move_to(_: Staff, edit db: State, seen: Seen<Plan>, stage: Stage) {
+  monday = seen.value.monday
+  week = access.unclosed_week(db, monday)
+  seen.check_unchanged(Plan(monday, week))
+  if week.stage is :open and stage is :closed {
+    fail calls.invalid("Stop the week's orders and make its batches before you close it.")
+  }
+
+  db.weeks.put(monday, Week { ..week, stage })
+}
+
+export mutation set_collected(staff: Staff, edit db: State, id: Text, is_collected: Bool) {
+  order = access.order(db, User.of_staff(staff), id)
+  if order.saved.status.is_cancelled() { fail calls.invalid("That order was cancelled.") }
+  if access.week(db, order.saved.monday).stage is not :closed {
+    fail calls.invalid("Bags can't be collected until their week is closed.")
+  }
+
+  orders.set_status(edit db, order, if is_collected { :collected } else { :placed })
+}

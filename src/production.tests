@@ -1,0 +1,89 @@
+import calls { Edit }
+import tasks
+import server/scenarios { TestClient }
+import ../share/calendar { this_monday }
+import ../share/terms { sample_terms, Terms }
+import ./account { joined }
+import ./main { play }
+import ./orders { buy, cancel_newest, orders_of, this_book }
+import ./planning { open_this_week }
+
+fn this_plan(manager: TestClient) -> Plan {
+  manager.send(Server.production.sheet(this_monday)).plan
+}
+
+pub fn move_this_week(manager: TestClient, stage: Stage) {
+  manager.send(Server.production.move_to(Seen.of(this_plan(manager)), stage))
+}
+
+test "production freezes the orders until the week is reopened" with scenarios {
+  play(() => {
+    (manager, ada) = (open_this_week(), joined("ada"))
+    buy(ada, 7, :fine)
+    move_this_week(manager, :in_production)
+    expect buy(ada, 1, :fine) fails e and e.message.starts_with("Orders have stopped")
+    cancelling = Server.orders.cancel(orders_of(ada)[0].id)
+    for person in [ada, manager] {
+      expect person.send(cancelling) fails e and e.message.starts_with("It's too late to cancel")
+    }
+
+    move_this_week(manager, :open)
+    cancel_newest(ada)
+  })
+}
+
+test "a week is closed only after production, and then for good" with scenarios {
+  play(() => {
+    (manager, ada) = (open_this_week(), joined("ada"))
+    buy(ada, 7, :fine)
+    expect move_this_week(manager, :closed) fails e and e.message.starts_with("Stop the week's")
+    move_this_week(manager, :in_production)
+    move_this_week(manager, :closed)
+
+    change = Edit.of(sample_terms, Terms { ..sample_terms, max_batches: 9 })
+    expect manager.send(Server.planning.change_terms(this_monday, change)) fails e
+      and e.message.starts_with("That week is closed")
+    expect move_this_week(manager, :open) fails e and e.message.starts_with("That week is closed")
+    expect buy(ada, 1, :coarse) fails e and e.message.starts_with("This week is closed")
+    expect cancel_newest(ada) fails e and e.message.starts_with("It's too late to cancel")
+  })
+}
+
+test "if an order races with the stop, only the plan that was seen is frozen" with scenarios {
+  play(() => {
+    simulate(only: [], () => {
+      (manager, ada) = (open_this_week(), joined("ada"))
+      stopping = Server.production.move_to(Seen.of(this_plan(manager)), :in_production)
+      placing = Server.orders.place(this_monday, this_book(ada).quote(:fine, 7))
+      replies = tasks.map_index(2, i => if i == 0 {
+        manager.post_call(stopping)
+      } else {
+        ada.post_call(placing)
+      })
+
+      expect replies.count(reply => reply.status() == 200) == 1
+      plan = this_plan(manager)
+      expect (plan.stage, plan.batches) is (:in_production, 0) | (:open, 3)
+    })
+  })
+}
+
+test "a manager ticks off a standing order once its week is closed" with scenarios {
+  play(() => {
+    (manager, ada) = (open_this_week(), joined("ada"))
+    buy(ada, 1, :medium)
+    cancel_newest(ada)
+    buy(ada, 7, :fine)
+    (standing, cancelled) = (orders_of(ada)[0].id, orders_of(ada)[1].id)
+    collecting = Server.production.set_collected(standing, true)
+    expect manager.send(collecting) fails e and e.message.contains("until their week is closed")
+
+    move_this_week(manager, :in_production)
+    move_this_week(manager, :closed)
+    expect ada.send(collecting) fails e and e.kind is :forbidden
+    expect manager.send(Server.production.set_collected(cancelled, true)) fails e
+      and e.message == "That order was cancelled."
+    manager.send(collecting)
+    expect orders_of(ada)[0].progress is :collected
+  })
+}

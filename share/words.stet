@@ -1,7 +1,12 @@
-// How amounts are written, on the page and in the server's refusals.
+// How amounts and dates are written, on the page and in the server's refusals.
+import time { Date }
+import zone
+import ./calendar
 import ./grades { Grade }
 
 pub fn naira(amount: Int) -> Text { "₦{amount.with_commas()}" }
+pub fn kg(weight: Int) -> Text { "{weight.with_commas()} kg" }
+pub fn batches(count: Int) -> Text { count.with_noun("batch", "batches") }
 pub fn bags(count: Int) -> Text { count.with_noun("bag", "bags") }
 pub fn bags_of(count: Int, grade: Grade) -> Text { "{bags(count)} of {grade.name}" }
 
@@ -10,5 +15,15 @@ pub fn room_left(count: Int, grade: Grade) -> Text {
   "This week has room for only {bags_of(count, grade)}."
 }
 
+pub fn week_name(monday: Date) -> Text { zone.format("Week of %-d %B", monday.start_of_day()) }
+
+pub fn week_span(monday: Date) -> Text {
+  sunday = calendar.days_after(monday, 6)
+  zone.format("Mon %-d %b", monday.start_of_day()) + " to Sun {date(sunday)}"
+}
+
+pub fn date(day: Date) -> Text { zone.format("%-d %b %Y", day.start_of_day()) }
+
+expect week_span(Date { year: 2027, month: 12, day: 27 }) == "Mon 27 Dec to Sun 2 Jan 2028"
 expect naira(1_250_000) == "₦1,250,000"
 expect bags_of(1, :fine) == "1 bag of fine" and bags(1_200) == "1,200 bags"

@@ -1,14 +1,59 @@
-// The first screen, which lists the production weeks.
-import ../../src/weeks
-import ./layout { Layout }
+// The first screen. It leads a trader to the offers, and a manager to the harvests.
+import ../../share/grades { Grade }
+import ../../share/words
+import ../../src/account
+import ../../src/weeks { Week }
+import ./layout { Shell }
+import ./sieve { Sieve }
+import ./week_parts { BagPrice, StageBadge }
 
-view WeeksScreen() at "/" in Layout {
+view WeeksScreen() at "/" in Shell {
   live all_weeks = await Server.weeks.list()
+  live is_manager = await Server.account.is_manager()
+  live unclosed = @all_weeks.filter(week => week.stage is not :closed)
 
+  <title>"Production weeks"</title>
   <header>
-    <h1>"Production weeks"</h1>
-    <button on.click={Server.sign_out("/")}>"Sign out"</button>
+    <hgroup>
+      <h1>"Production weeks"</h1>
+      <p>"Every batch sifts into all three grades. What the orders leave over sells for less."</p>
+    </hgroup>
   </header>
-  if @all_weeks.is_empty() { <p class="empty">"No week is taking orders yet."</p> }
-  for week in @all_weeks { <p>"Week of {week.monday}"</p> }
+  if @unclosed.is_empty() { <p class="empty">"No week is taking orders yet."</p> }
+  <ul class="weeks">
+    for week in @unclosed { <WeekCard week={week} is_manager={@is_manager}/> }
+  </ul>
+}
+
+view WeekCard(week: Week, is_manager: Bool) {
+  <li class="card week">
+    <header>
+      <hgroup><h2>{words.week_name(week.monday)}</h2><p>{words.week_span(week.monday)}</p></hgroup>
+      <StageBadge week={week}/>
+    </header>
+    for grade in Grade.all { <GradeLine week={week} grade={grade}/> }
+    <footer>
+      <p class="muted">
+        {words.batches(week.book.batches())}
+        if is_manager { ", {words.kg(week.book.roots_kg())} of roots" }
+      </p>
+    </footer>
+  </li>
+}
+
+view GradeLine(week: Week, grade: Grade) {
+  live on_offer = week_parts.bags_on_offer(week, grade)
+
+  <div class="grade-line" class.offered={@on_offer > 0}>
+    <Sieve grade={grade}/>
+    <p>
+      <strong>{grade.label}</strong>
+      if @on_offer > 0 {
+        <small>"{words.bags(@on_offer)} at {week.book.terms.discount_percent}% off"</small>
+      } else if week.is_taking_orders and week.book.room_for(grade) == 0 {
+        <small>"Sold out"</small>
+      }
+    </p>
+    <BagPrice week={week} grade={grade}/>
+  </div>
 }

@@ -1,0 +1,32 @@
+// What several screens say about a week.
+import ../../share/grades { Grade }
+import ../../share/words
+import ../../src/weeks { Week }
+
+pub view StageBadge(week: Week) {
+  match week.stage {
+    :open if week.is_taking_orders => <span class="badge success">"Taking orders"</span>
+    :open => <span class="badge danger">"Ended"</span>
+    :in_production => <span class="badge warning">"In production"</span>
+    :closed => <span class="badge">"Closed"</span>
+  }
+}
+
+// An offer isn't shown once nobody can take it.
+pub fn bags_on_offer(week: Week, grade: Grade) -> Int {
+  if week.is_taking_orders { week.book.on_offer(grade) } else { 0 }
+}
+
+// What the next bag of a grade costs.
+pub view BagPrice(week: Week, grade: Grade) {
+  live full_price = words.naira(week.book.terms.prices.get(grade))
+
+  <span class="bag-price">
+    if bags_on_offer(week, grade) > 0 {
+      <strong>{words.naira(week.book.terms.discounted_price(grade))}</strong>
+      <del>{@full_price}</del>
+    } else {
+      <strong>{@full_price}</strong>
+    }
+  </span>
+}

@@ -1,0 +1,47 @@
+import test_tabs { css, open_tab }
+import server/scenarios { anonymous, wait }
+import ../account { join_by_form, joined }
+import ../main { play }
+import ../orders { buy }
+import ../planning { open_this_week }
+import ../production { move_this_week }
+import ../weeks
+
+test "a visitor has to join, and then finds that no week is open yet" with scenarios, test_tabs {
+  play(() => {
+    expect anonymous().send(Server.weeks.list()) fails e and e.kind is :signed_out
+    tab = open_tab("/")
+    join_by_form(tab, "ada")
+    expect tab.is_visible("No week is taking orders yet.") and not tab.is_visible("People")
+    tab.click("Account menu")
+    tab.click("Sign out")
+    expect tab.is_visible("Sign in")
+  })
+}
+
+test "a week's card shows its offers, and a manager its harvest" with scenarios, test_tabs {
+  play(() => {
+    (manager, ada) = (open_this_week(), joined("ada"))
+    buy(ada, 36, :fine)
+    buy(ada, 4, :medium)
+    tab = ada.open_tab("/")
+    expect tab.texts(css(".week hgroup > *")) == ["Week of 1 March", "Mon 1 Mar to Sun 7 Mar 2027"]
+    expect tab.texts(css(".grade-line small"))
+      == ["Sold out", "56 bags at 15% off", "24 bags at 15% off"]
+    expect tab.texts(css(".bag-price strong")) == ["₦40,000", "₦28,900", "₦25,500"]
+    expect tab.texts(css(".bag-price del")) == ["₦34,000", "₦30,000"]
+    expect manager.open_tab("/").is_visible("12 batches, 26,400 kg of roots")
+  })
+}
+
+test "no offer is shown for a week that's in production or has ended" with scenarios, test_tabs {
+  play(() => {
+    (manager, ada) = (open_this_week(), joined("ada"))
+    buy(ada, 7, :fine)
+    badge = each("In production", "Ended")
+    if badge == "Ended" { wait(24h * 7) } else { move_this_week(manager, :in_production) }
+    tab = ada.open_tab("/")
+    expect tab.texts(css(".badge")) == [badge] and tab.count(css(".offered")) == 0
+    expect tab.texts(css(".bag-price")) == ["₦40,000", "₦34,000", "₦30,000"]
+  })
+}

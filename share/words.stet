@@ -3,12 +3,17 @@ import time { Date }
 import zone
 import ./calendar
 import ./grades { Grade }
+import ./quote { Quote }
 
 pub fn naira(amount: Int) -> Text { "₦{amount.with_commas()}" }
 pub fn kg(weight: Int) -> Text { "{weight.with_commas()} kg" }
 pub fn batches(count: Int) -> Text { count.with_noun("batch", "batches") }
 pub fn bags(count: Int) -> Text { count.with_noun("bag", "bags") }
 pub fn bags_of(count: Int, grade: Grade) -> Text { "{bags(count)} of {grade.name}" }
+
+pub fn order_summary(order: Quote) -> Text {
+  "{bags_of(order.bags(), order.grade)} for {naira(order.total())}"
+}
 
 pub fn room_left(count: Int, grade: Grade) -> Text {
   if count == 0 { return "{grade.label} is sold out for this week." }

@@ -3,6 +3,13 @@ import ../../share/grades { Grade }
 import ../../share/words
 import ../../src/weeks { Week }
 
+pub view WeekHeading(week: Week) {
+  <hgroup>
+    <h1>{words.week_name(week.monday)}</h1>
+    <p class="row">{words.week_span(week.monday)} <StageBadge week={week}/></p>
+  </hgroup>
+}
+
 pub view StageBadge(week: Week) {
   match week.stage {
     :open if week.is_taking_orders => <span class="badge success">"Taking orders"</span>

@@ -26,9 +26,11 @@ view WeeksScreen() at "/" in Shell {
 }
 
 view WeekCard(week: Week, is_manager: Bool) {
+  live name = words.week_name(week.monday)
+
   <li class="card week">
     <header>
-      <hgroup><h2>{words.week_name(week.monday)}</h2><p>{words.week_span(week.monday)}</p></hgroup>
+      <hgroup><h2>{@name}</h2><p>{words.week_span(week.monday)}</p></hgroup>
       <StageBadge week={week}/>
     </header>
     for grade in Grade.all { <GradeLine week={week} grade={grade}/> }
@@ -37,6 +39,13 @@ view WeekCard(week: Week, is_manager: Bool) {
         {words.batches(week.book.batches())}
         if is_manager { ", {words.kg(week.book.roots_kg())} of roots" }
       </p>
+      if week.order_refusal is none {
+        <a class="button primary" href="/weeks/{week.monday}" aria-label="Order bags: {@name}">
+          "Order bags"
+        </a>
+      } else {
+        <a class="button" href="/weeks/{week.monday}" aria-label="View: {@name}">"View"</a>
+      }
     </footer>
   </li>
 }

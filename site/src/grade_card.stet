@@ -1,0 +1,95 @@
+// One grade's price and offer in a week, and the form that orders it.
+import widgets/dialog
+import widgets/toasts
+import ../../share/grades { Grade }
+import ../../share/quote { Lot, OrderSize, Quote }
+import ../../share/words
+import ../../src/orders
+import ../../src/weeks { Week }
+import ./sieve { Sieve }
+import ./week_parts { BagPrice }
+
+pub view GradeCard(week: Week, grade: Grade) {
+  live on_offer = week_parts.bags_on_offer(week, grade)
+
+  <article class="card grade-card grade-{grade.name}" class.offered={@on_offer > 0}>
+    <header>
+      <Sieve grade={grade}/>
+      <h2>{grade.label}</h2>
+      <BagPrice week={week} grade={grade}/>
+    </header>
+    if week.is_taking_orders { <p class="offer">{offer_text(week, grade)}</p> }
+    if week.order_refusal is none and week.book.room_for(grade) > 0 {
+      <OrderForm week={week} grade={grade}/>
+    }
+  </article>
+}
+
+fn offer_text(week: Week, grade: Grade) -> Text {
+  book = week.book
+  if book.on_offer(grade) > 0 {
+    return "{words.bags(book.on_offer(grade))} spare, at {book.terms.discount_percent}% off"
+  }
+
+  if book.room_for(grade) == 0 { return "Sold out for this week" }
+  if book.batches() > 0 and book.most_demanded() == grade {
+    return "Most in demand, so no discount"
+  }
+
+  "None spare right now"
+}
+
+view OrderForm(week: Week, grade: Grade) {
+  var bags: OrderSize? = none
+  live quote = @bags.map(count => week.book.quote(grade, count))
+  live room = week.book.room_for(grade)
+  live is_too_many = @bags is some(count) and count > @room
+
+  // The quote that's sent is the one in the question, even if the screen behind it has moved on.
+  fn place(take accepted: Quote) {
+    summary = words.order_summary(accepted)
+    detail = "{words.week_name(week.monday)}. This price is yours, whoever else orders or cancels."
+    if not await dialog.confirm(
+      "Order {summary}?",
+      detail: detail,
+      accept: "Place order",
+      decline: "Not now",
+    ) {
+      return
+    }
+
+    await Server.orders.place(week.monday, accepted)
+    @bags = none
+    toasts.show("You've ordered {summary}.", kind: :success)
+  }
+
+  <form on.submit={if @quote is some(quote) { await place(quote) }}>
+    <div>
+      <label>
+        "Bags of {grade.name}"
+        <input inputmode="numeric" autocomplete="off" required value={edit @bags}/>
+      </label>
+    </div>
+    if @is_too_many {
+      <p class="danger" role="alert">{words.room_left(@room, grade)}</p>
+    } else if @quote is some(quote) {
+      <dl class="quote" aria-live="polite">
+        <LotLine lot={quote.discounted}/>
+        <LotLine lot={quote.full_price}/>
+        <div class="total"><dt>"Total"</dt><dd>{words.naira(quote.total())}</dd></div>
+      </dl>
+    }
+    <button class.primary={week.book.on_offer(grade) > 0} disabled={@is_too_many}>
+      "Order {grade.name}"
+    </button>
+  </form>
+}
+
+view LotLine(lot: Lot) {
+  if lot.bags > 0 {
+    <div>
+      <dt>"{words.bags(lot.bags)} at {words.naira(lot.price)}"</dt>
+      <dd>{words.naira(lot.total())}</dd>
+    </div>
+  }
+}

@@ -1,0 +1,19 @@
+// A week as a trader sees it, with a card for ordering each grade.
+import time { Date }
+import ../../share/grades { Grade }
+import ../../share/words
+import ../../src/weeks
+import ./grade_card { GradeCard }
+import ./layout { Shell }
+import ./week_parts { WeekHeading }
+
+view OrderScreen(monday: Date) at "/weeks/{monday}" in Shell {
+  live week = await Server.weeks.one(monday)
+
+  <title>{words.week_name(monday)}</title>
+  <header><WeekHeading week={@week}/></header>
+  if @week.order_refusal is some(reason) { <p class="alert">{reason}</p> }
+  <div class="grade-cards">
+    for grade in Grade.all { <GradeCard week={@week} grade={grade}/> }
+  </div>
+}

@@ -1,0 +1,97 @@
+// A batch makes 3 bags of fine at ₦40,000, 5 of medium at ₦34,000 and 2 of coarse at ₦30,000. The
+// discount is 15%, and at most 12 batches can be made.
+import test_tabs { BrowserTab, css }
+import server/scenarios { TestClient, becomes_true, wait }
+import ../account { joined }
+import ../main { play }
+import ../orders { buy, orders_of }
+import ../planning { open_this_week }
+import ../production { move_this_week }
+
+// Ada orders 7 bags of fine, which leaves 15 of medium and 6 of coarse. Bola then opens the week.
+fn market() -> (TestClient, TestClient, BrowserTab) {
+  (_, ada, bola) = (open_this_week(), joined("ada"), joined("bola"))
+  buy(ada, 7, :fine)
+  tab = bola.open_tab("/")
+  tab.click("Order bags: Week of 1 March")
+  (ada, bola, tab)
+}
+
+test "a trader sees what an order costs before placing it, and the offers follow"
+    with scenarios, test_tabs {
+  play(() => {
+    (_, bola, tab) = market()
+    expect tab.texts(css(".offer"))
+      == ["Most in demand, so no discount", "15 bags spare, at 15% off", "6 bags spare, at 15% off"]
+    tab.type("Bags of coarse", "9")
+    expect tab.texts(css(".quote dt")) == ["6 bags at ₦25,500", "3 bags at ₦30,000", "Total"]
+    expect tab.texts(css(".quote dd")) == ["₦153,000", "₦90,000", "₦243,000"]
+
+    tab.click("Order coarse")
+    tab.click("Not now")
+    expect orders_of(bola).is_empty()
+    tab.click("Order coarse")
+    tab.click("Place order")
+    expect tab.is_visible("You've ordered 9 bags of coarse for ₦243,000.")
+    expect tab.value("Bags of coarse") == ""
+    expect tab.texts(css(".offer"))
+      == ["8 bags spare, at 15% off", "25 bags spare, at 15% off", "Most in demand, so no discount"]
+  })
+}
+
+test "if an offer goes while a trader is deciding, they aren't charged more"
+    with scenarios, test_tabs {
+  play(() => {
+    (ada, bola, tab) = market()
+    tab.type("Bags of coarse", "6")
+    tab.click("Order coarse")
+    buy(ada, 2, :coarse)
+    wait(20s)
+    expect tab.is_visible("Order 6 bags of coarse for ₦153,000?")
+    tab.click("Place order")
+    expect tab.has_text(css("body"), "nothing was ordered. It's now ₦162,000 for 6 bags of coarse.")
+    expect orders_of(bola).is_empty()
+
+    tab.click("Order coarse")
+    tab.click("Place order")
+    expect orders_of(bola).map(order => order.quote.total()) == [162_000]
+  })
+}
+
+test "an order is placed once, whatever the network does" with scenarios, test_tabs {
+  play(() => {
+    (_, bola, tab) = market()
+    tab.type("Bags of medium", "2")
+    tab.click("Order medium")
+    tab.set_network(each(:lost_request(1), :lost_reply(1), :repeat(5s)))
+    tab.click("Place order")
+    wait(45s)
+    expect orders_of(bola).size == 1 and tab.value("Bags of medium") == ""
+  })
+}
+
+test "a number of bags that can't be ordered is explained" with scenarios, test_tabs {
+  play(() => {
+    (_, _, tab) = market()
+    tab.type("Bags of fine", "30")
+    expect tab.is_visible("This week has room for only 29 bags of fine.")
+      and tab.is_disabled("Order fine")
+    tab.type("Bags of fine", "29")
+    expect tab.is_enabled("Order fine")
+    tab.type("Bags of fine", each("0", "-1", "2.5"))
+    tab.click("Order fine")
+    expect not tab.is_visible("Place order") and tab.count(css(".quote")) == 0
+  })
+}
+
+test "the forms go, with the reason, when the manager stops orders" with scenarios, test_tabs {
+  play(() => {
+    (manager, tab) = (open_this_week(), joined("ada").open_tab("/weeks/2027-03-01"))
+    expect tab.texts(css(".offer")) == List.filled(3, "None spare right now")
+    move_this_week(manager, :in_production)
+    expect becomes_true(15s, () => tab.count(css("form")) == 0)
+    expect tab.is_visible("Orders have stopped, because this week's batches are being made.")
+    tab.visit("/weeks/2027-03-08")
+    expect tab.is_visible("There's no order book for that week.")
+  })
+}

@@ -3,6 +3,7 @@ import time { Date }
 import ../../share/grades { Grade }
 import ../../share/words
 import ../../src/weeks
+import ./batch_chart { BatchChart }
 import ./grade_card { GradeCard }
 import ./layout { Shell }
 import ./week_parts { WeekHeading }
@@ -16,4 +17,5 @@ view OrderScreen(monday: Date) at "/weeks/{monday}" in Shell {
   <div class="grade-cards">
     for grade in Grade.all { <GradeCard week={@week} grade={grade}/> }
   </div>
+  <BatchChart book={@week.book}/>
 }

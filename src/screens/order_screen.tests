@@ -95,3 +95,21 @@ test "the forms go, with the reason, when the manager stops orders" with scenari
     expect tab.is_visible("There's no order book for that week.")
   })
 }
+
+test "the chart divides each grade's bags into full price, discounted and spare"
+    with scenarios, test_tabs {
+  play(() => {
+    (_, bola, tab) = market()
+    buy(bola, 5, :medium)
+    buy(bola, 9, :coarse)
+    expect becomes_true(15s, () => tab.is_visible("The orders for coarse take 5 batches"))
+    expect tab.is_visible("A batch sifts into 3 bags of fine, 5 of medium and 2 of coarse.")
+    expect tab.texts(css(".grade-bar p")) == ["Fine 15 bags", "Medium 25 bags", "Coarse 10 bags"]
+    expect tab.texts(css(".grade-fine .key li")) == ["7 full price", "0 discounted", "8 spare"]
+    expect tab.texts(css(".grade-medium .key li")) == ["0 full price", "5 discounted", "20 spare"]
+    expect tab.texts(css(".grade-coarse .key li")) == ["3 full price", "6 discounted", "1 spare"]
+    expect tab.attribute(css(".grade-coarse .bar .full-price"), "style") == "width: 30%;"
+    expect tab.attribute(css(".grade-coarse .bar .discounted"), "style") == "width: 60%;"
+    expect tab.count(css(".grade-coarse .batches i")) == 5
+  })
+}

@@ -12,13 +12,13 @@ import ./cancelling
 import ./state { Stage, State, Status }
 
 // How far an order has got, which depends on its week as well as on itself.
-pub table Progress     | label: Str {
-  ordered              | "Ordered"
-  being_made           | "Being made"
-  ready                | "Ready to collect"
-  collected            | "Collected"
-  cancelled            | "Cancelled"
-  cancelled_by_manager | "Cancelled by manager"
+pub table Progress     | label: Str             | stands: Bool {
+  ordered              | "Ordered"              | true
+  being_made           | "Being made"           | true
+  ready                | "Ready to collect"     | true
+  collected            | "Collected"            | true
+  cancelled            | "Cancelled"            | false
+  cancelled_by_manager | "Cancelled by manager" | false
 }
 
 pub data Order {

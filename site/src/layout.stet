@@ -63,6 +63,10 @@ view Sections(is_manager: Bool) {
       <a href="/people" aria-current={if @section == "people" { "page" }}>
         <Icon name={icons.users}/>"People"
       </a>
+    } else {
+      <a href="/orders" aria-current={if @section == "orders" { "page" }}>
+        <Icon name={icons.receipt_text}/>"My orders"
+      </a>
     }
   </nav>
 }

@@ -1,0 +1,35 @@
+// The buttons at the end of an order's row.
+import widgets/dialog
+import widgets/toasts
+import ../../share/words
+import ../../src/orders { Order }
+
+pub view OrderActions(order: Order) {
+  live name = "{order.trader}'s {words.bags_of(order.quote.bags(), order.quote.grade)}"
+
+  if order.may_cancel {
+    <button class="small" aria-label="Cancel {@name}" on.click={await cancel(order)}>
+      "Cancel"
+    </button>
+  }
+}
+
+fn cancel(take order: Order) {
+  warning = if order.quote.discounted.bags > 0 {
+    " Its discount may not be offered again."
+  } else {
+    ""
+  }
+
+  is_sure = await dialog.confirm(
+    "Cancel {words.order_summary(order.quote)}?",
+    detail: "{words.week_name(order.monday)}, ordered by {order.trader}.{warning}",
+    accept: "Cancel order",
+    decline: "Keep it",
+    is_destructive: true,
+  )
+  if not is_sure { return }
+
+  await Server.orders.cancel(order.id)
+  toasts.show("The order has been cancelled.")
+}

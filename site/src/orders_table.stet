@@ -1,0 +1,101 @@
+// The table of orders that traders and managers both use.
+import fields
+import time { Date }
+import extra/data_table { Column, column }
+import ../../share/quote { Quote }
+import ../../share/words
+import ../../src/orders { Order, Progress }
+import ./order_actions { OrderActions }
+
+// Whose orders a table has, which decides its first column.
+pub type Scope = own_in_week | own | everyones_in_week
+
+// What the table sorts, searches and filters an order by.
+data Row { id: Text, trader: Text, week: Date, grade: Text, bags: Int, total: Int, status: Text }
+
+Row is fields.Fields
+
+fn Row.new(order: Order) -> Row {
+  Row {
+    id: order.id,
+    trader: order.trader,
+    week: order.monday,
+    grade: order.quote.grade.label,
+    bags: order.quote.bags(),
+    total: order.quote.total(),
+    status: order.progress.label,
+  }
+}
+
+fn columns_for(scope: Scope) -> List<Column> {
+  first: List<Column> = match scope {
+    :own_in_week => []
+    :own => [column("week", "Week of")]
+    :everyones_in_week => [column("trader", "Trader")]
+  }
+
+  first + [
+    column("grade", "Grade", filter: true),
+    column("bags", "Bags"),
+    column("price", "Price a bag", numeric: true, has_data: false),
+    column("total", "Total"),
+    column("status", "Status", filter: true, cell_class: "card-top"),
+    data_table.actions_column("Actions", width: 140),
+  ]
+}
+
+// A few rows are easier to read than to search.
+const few_rows = 8
+
+pub view OrdersTable(list: List<Order>, scope: Scope, empty: Str) {
+  live by_id = Map.of(list, order => (order.id, order))
+  live table = data_table.table(list.map(order => Row(order)), row => row.id, columns_for(scope))
+
+  if list.is_empty() {
+    <p class="empty">{empty}</p>
+    return
+  }
+  <div class="stack orders">
+    if list.size > few_rows { <data_table.Toolbar table={@table}/> }
+    <data_table.Table table={@table} label="Orders">
+      view cell(row, field) {
+        if @by_id.get(row.id) is some(order) { <Cell order={order} field={field}/> }
+      }
+    </data_table.Table>
+    if list.size > few_rows { <data_table.Footer table={@table}/> }
+  </div>
+}
+
+view Cell(order: Order, field: Str) {
+  live quote = order.quote
+
+  match field {
+    "trader" => "{order.trader}"
+    "week" => <a href="/weeks/{order.monday}">{words.date(order.monday)}</a>
+    "grade" => <span class="grade-name grade-{@quote.grade.name}">{@quote.grade.label}</span>
+    "bags" => "{@quote.bags().with_commas()}"
+    "price" => <Prices quote={@quote}/>
+    "total" => <span class.void={not order.progress.stands}>{words.naira(@quote.total())}</span>
+    "status" => <span class="badge {tone(order.progress)}">{order.progress.label}</span>
+    else => <OrderActions order={order}/>
+  }
+}
+
+view Prices(quote: Quote) {
+  <span class="prices">
+    for i, lot in [quote.discounted, quote.full_price] if lot.bags > 0 key i {
+      <span class.discounted={i == 0}>
+        if lot.bags < quote.bags() { "{lot.bags.with_commas()} at " }
+        {words.naira(lot.price)}
+      </span>
+    }
+  </span>
+}
+
+table tone(progress: Progress) -> Literal {
+  :ordered                 => "primary"
+  :being_made              => "warning"
+  :ready                   => "success"
+  :cancelled_by_manager    => "danger"
+  :collected or :cancelled => ""
+}

@@ -1,0 +1,73 @@
+import test_tabs { BrowserTab, css }
+import server/scenarios
+import ../../share/book { Book }
+import ../../share/calendar { next_monday }
+import ../../share/terms { sample_terms }
+import ../account { joined }
+import ../main { play }
+import ../orders { buy, cancel_newest, orders_of }
+import ../planning { open_this_week }
+import ../production { move_this_week }
+
+// Gives each row of the table on the screen, with bars between its cells.
+pub fn rows(tab: BrowserTab) -> List<Text> {
+  List.filled_by(tab.count(css("tbody tr")), i => {
+    tab.texts(css("tbody tr:nth-child({i + 1}) > *")).filter(cell => cell != "").join(" | ")
+  })
+}
+
+test "a trader sees their own orders, and totals that leave out the cancelled"
+    with scenarios, test_tabs {
+  play(() => {
+    (manager, ada) = (open_this_week(), joined("ada"))
+    expect ada.open_tab("/orders").is_visible("You haven't ordered yet. Choose a week to begin.")
+    buy(joined("bola"), 7, :fine)
+    buy(ada, 9, :coarse)
+    buy(ada, 1, :medium)
+    cancel_newest(ada)
+    buy(ada, 2, :medium)
+    move_this_week(manager, :in_production)
+    move_this_week(manager, :closed)
+    manager.send(Server.production.set_collected(orders_of(ada)[0].id, true))
+    manager.send(Server.planning.open_week(next_monday, sample_terms))
+    ada.send(Server.orders.place(next_monday, Book { terms: sample_terms }.quote(:fine, 4)))
+
+    tab = ada.open_tab("/")
+    tab.click("My orders")
+    expect tab.texts(css(".stats dt")) == ["Ready to collect", "On order", "Collected"]
+    expect tab.texts(css(".stats dd"))
+      == ["9 bags", "₦243,000", "4 bags", "₦160,000", "2 bags", "₦57,800"]
+    expect rows(tab) == [
+      "8 Mar 2027 | Fine | 4 | ₦40,000 | ₦160,000 | Ordered | Cancel",
+      "1 Mar 2027 | Medium | 2 | ₦28,900 | ₦57,800 | Collected",
+      "1 Mar 2027 | Medium | 1 | ₦28,900 | ₦28,900 | Cancelled",
+      "1 Mar 2027 | Coarse | 9 | 6 at ₦25,500 3 at ₦30,000 | ₦243,000 | Ready to collect",
+    ]
+
+    tab.click("8 Mar 2027")
+    expect rows(tab) == ["Fine | 4 | ₦40,000 | ₦160,000 | Ordered | Cancel"]
+  })
+}
+
+test "a trader is asked before cancelling, and is told if a discount is in the way"
+    with scenarios, test_tabs {
+  play(() => {
+    (_, ada) = (open_this_week(), joined("ada"))
+    buy(ada, 7, :fine)
+    buy(ada, 2, :coarse)
+    tab = ada.open_tab("/weeks/2027-03-01")
+    tab.click("Cancel ada's 2 bags of coarse")
+    tab.click("Keep it")
+    tab.click("Cancel ada's 7 bags of fine")
+    tab.click("Cancel order")
+    expect tab.has_text(css("body"), "Cancel those first, or ask a manager.")
+
+    for order in ["2 bags of coarse", "7 bags of fine"] {
+      tab.click("Cancel ada's {order}")
+      tab.click("Cancel order")
+    }
+
+    expect tab.texts(css("td .badge")) == ["Cancelled", "Cancelled"]
+    expect tab.is_visible("No orders, so no batches")
+  })
+}

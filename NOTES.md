@@ -32,7 +32,7 @@
 - A week is open, then in production, then closed. Production freezes the orders, so that the harvest doesn't move. It can be reopened, but closing is final.
 - Prices are whole naira. A discounted price is rounded down, in the trader's favor.
 - Nobody pays full price for a bag that's on offer.
-- After a cancellation, discounted bags can be all that keeps a batch on the plan. It's still made, and the manager is shown how many such batches there are.
+- After a cancellation, discounted bags can be all that keeps a batch on the plan. It's still made.
 - The manager can correct a week's terms until it's closed, and the batch count follows.
 - A new week's form starts from the latest week's terms.
 - A week can be removed only if it's open and nobody has ever ordered from it.

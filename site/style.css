@@ -21,7 +21,9 @@
 .brand { --sieve-size: 1.75rem; font-family: var(--font-heading) }
 .my-name { max-width: 14rem; overflow: hidden; text-overflow: ellipsis; white-space: nowrap }
 .grade-cards { display: grid; grid-template-columns: repeat(auto-fit, minmax(min(18rem, 100%), 1fr)); gap: 1rem; align-items: start }
+.error-page { max-width: 36rem; margin-inline: auto; padding: 4rem 1.5rem; text-align: center }
 .short-form { max-width: 28rem }
+@media print { .screen-only { display: none !important } }
 
 .welcome { display: grid; gap: 2rem 4rem; align-content: center; align-items: center; max-width: 60rem; min-height: 100dvh; margin-inline: auto; padding: 1.5rem }
 .welcome h1 { font-size: clamp(2rem, 5vw, 3rem); line-height: 1.1 }

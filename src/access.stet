@@ -91,3 +91,11 @@ pub fn cancel_refusal(db: State, user: User, saved: Order, now: Moment) -> Text?
     :open => none
   }
 }
+
+// Returns why `user` can't say whether an order has been collected, or none if they can.
+pub fn collection_refusal(db: State, user: User, saved: Order) -> Text? {
+  if not is_manager(user) { return "Only a manager can hand over bags." }
+  if saved.status.is_cancelled() { return "That order was cancelled." }
+  if week(db, saved.monday).stage is :closed { return none }
+  "Bags can't be collected until their week is closed."
+}

@@ -1,14 +1,19 @@
+import calls { Seen }
+import time { Date }
 import server/access_test { Customer }
 import server/scenarios { TestClient, anonymous }
 import server/two_worlds
 import ../share/book { Book }
-import ../share/calendar { next_monday, this_monday }
+import ../share/calendar { days_after, next_monday, this_monday }
+import ../share/grades { Grade }
 import ../share/terms { sample_terms }
 import ./account { joined, signed_in }
 import ./main { play }
-import ./orders { buy, cancel_newest }
+import ./orders { buy, cancel_newest, orders_of }
 import ./people { invited }
 import ./planning { open_this_week }
+import ./production
+import ./weeks { Stage }
 
 // This fails if a user can see or change what's another's, or use what's only for staff. It finds
 // each export by itself.
@@ -76,9 +81,11 @@ fn set_up_users(name: Str) -> Customer {
   expect signed_out.post("/_calls/sign_out", "").status() == 204
   ((clerk, _), (leaver, leaver_id)) =
     (invited("clerk-{name}", :manager), invited("left-{name}", :manager))
-  monday = if name == access_test.names[0] { this_monday } else { next_monday }
-  admin.send(Server.planning.open_week(monday, sample_terms))
-  user.send(Server.orders.place(monday, first_order))
+  trade_for_two_weeks(
+    admin,
+    user,
+    if name == access_test.names[0] { this_monday } else { next_monday },
+  )
   Customer {
     people: [user],
     staff: [copy admin, copy clerk],  // They may see every user's data.
@@ -86,4 +93,25 @@ fn set_up_users(name: Str) -> Customer {
     refused: [(signed_out, "/_calls/account/my_name"), (clerk, only_for_admins)],
     leavers: [(leaver, admin.new_call(Server.people.set_disabled(leaver_id, true)))],
   }
+}
+
+// Leaves the trader with an order in an open week, and others in a closed one.
+fn trade_for_two_weeks(manager: TestClient, trader: TestClient, open: Date) {
+  closed = days_after(open, 14)
+  for monday in [open, closed] {
+    manager.send(Server.planning.open_week(monday, sample_terms))
+    trader.send(Server.orders.place(monday, first_order))
+  }
+
+  for grade in [Grade.medium, Grade.coarse] {
+    book = trader.send(Server.weeks.one(closed)).book
+    trader.send(Server.orders.place(closed, book.quote(grade, 2)))
+  }
+
+  for stage in [Stage.in_production, Stage.closed] {
+    plan = manager.send(Server.production.sheet(closed)).plan
+    manager.send(Server.production.move_to(Seen.of(plan), stage))
+  }
+
+  manager.send(Server.production.set_collected(orders_of(trader)[0].id, true))
 }

@@ -28,6 +28,7 @@ pub data Order {
   quote: Quote,
   progress: Progress,
   may_cancel: Bool,
+  may_tick_off: Bool,
 }
 
 pub fn shown(db: State, user: User, order: OpenedOrder, now: Moment) -> Order {
@@ -39,6 +40,7 @@ pub fn shown(db: State, user: User, order: OpenedOrder, now: Moment) -> Order {
     quote,
     progress: progress_of(status, access.week(db, monday).stage),
     may_cancel: access.cancel_refusal(db, user, order.saved, now) is none,
+    may_tick_off: access.collection_refusal(db, user, order.saved) is none,
   }
 }
 

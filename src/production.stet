@@ -38,10 +38,10 @@ export mutation move_to(_: Staff, edit db: State, seen: Seen<Plan>, stage: Stage
 }
 
 export mutation set_collected(staff: Staff, edit db: State, id: Text, is_collected: Bool) {
-  order = access.order(db, User.of_staff(staff), id)
-  if order.saved.status.is_cancelled() { fail calls.invalid("That order was cancelled.") }
-  if access.week(db, order.saved.monday).stage is not :closed {
-    fail calls.invalid("Bags can't be collected until their week is closed.")
+  user = User.of_staff(staff)
+  order = access.order(db, user, id)
+  if access.collection_refusal(db, user, order.saved) is some(reason) {
+    fail calls.forbidden(reason)
   }
 
   orders.set_status(edit db, order, if is_collected { :collected } else { :placed })

@@ -8,6 +8,7 @@ import ./my_orders_screen
 import ./order_screen
 import ./people_screen
 import ./reset_screens
+import ./sheet_screen
 import ./sign_in { Welcome }
 import ./weeks_screen
 
@@ -21,9 +22,9 @@ view ErrorPage(error: CallError) at else in Layout {
   if error.kind is :signed_out and not Server.session_ended {
     <Welcome/>
   } else {
-    <main class="flow narrow">
+    <div class="stack error-page">
       <h1>{error.message}</h1>
       <a href="/">"Go to the weeks"</a>
-    </main>
+    </div>
   }
 }

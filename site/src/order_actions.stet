@@ -3,13 +3,31 @@ import widgets/dialog
 import widgets/toasts
 import ../../share/words
 import ../../src/orders { Order }
+import ../../src/production
 
 pub view OrderActions(order: Order) {
   live name = "{order.trader}'s {words.bags_of(order.quote.bags(), order.quote.grade)}"
 
   if order.may_cancel {
-    <button class="small" aria-label="Cancel {@name}" on.click={await cancel(order)}>
+    <button class="screen-only small" aria-label="Cancel {@name}" on.click={await cancel(order)}>
       "Cancel"
+    </button>
+  }
+  if order.may_tick_off and order.progress is :collected {
+    <button
+      class="screen-only small ghost"
+      aria-label="Undo handing over {@name}"
+      on.click={await Server.production.set_collected(order.id, false)}
+    >
+      "Undo"
+    </button>
+  } else if order.may_tick_off {
+    <button
+      class="screen-only small"
+      aria-label="Hand over {@name}"
+      on.click={await Server.production.set_collected(order.id, true)}
+    >
+      "Hand over"
     </button>
   }
 }

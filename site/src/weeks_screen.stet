@@ -39,7 +39,11 @@ view WeekCard(week: Week, is_manager: Bool) {
         {words.batches(week.book.batches())}
         if is_manager { ", {words.kg(week.book.roots_kg())} of roots" }
       </p>
-      if week.order_refusal is none {
+      if is_manager {
+        <a class="button" href="/weeks/{week.monday}/sheet" aria-label="Manage: {@name}">
+          "Manage"
+        </a>
+      } else if week.order_refusal is none {
         <a class="button primary" href="/weeks/{week.monday}" aria-label="Order bags: {@name}">
           "Order bags"
         </a>

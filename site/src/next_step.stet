@@ -1,0 +1,50 @@
+// Tells a manager what a week needs next, and has the buttons that move it on.
+import calls
+import widgets/dialog
+import ../../share/words
+import ../../src/production { Plan }
+
+// `waiting` is how many orders are ready to collect.
+pub view NextStep(plan: Plan, waiting: Int) {
+  live decision = calls.deciding_on(plan)
+
+  fn close() {
+    is_sure = await dialog.confirm(
+      "Close this week?",
+      detail: "This records {words.batches(plan.batches)} as made, and shows traders that their bags are ready. It can't be undone.",
+      accept: "Close it",
+      decline: "Not yet",
+    )
+    if is_sure { await Server.production.move_to(@decision.seen, :closed) }
+  }
+
+  <div class="card next-step screen-only">
+    match plan.stage {
+      :open => {
+        <p>
+          <strong>"Ready to harvest? "</strong>
+          "Stop the orders first, so that these figures can't change."
+        </p>
+        <button
+          class="primary"
+          on.click={await Server.production.move_to(@decision.seen, :in_production)}
+        >
+          "Stop orders"
+        </button>
+      }
+      :in_production => {
+        <p><strong>"Orders have stopped. "</strong>"Close the week once the batches are made."</p>
+        <button on.click={await Server.production.move_to(@decision.seen, :open)}>
+          "Reopen orders"
+        </button>
+        <button class="primary" on.click={await close()}>"Close the week"</button>
+      }
+      :closed => <p><strong>"This week is closed. "</strong>{collection_text(waiting)}</p>
+    }
+  </div>
+}
+
+fn collection_text(waiting: Int) -> Text {
+  if waiting == 0 { return "No order is waiting to be collected." }
+  "{waiting.with_noun("order is", "orders are")} waiting to be collected."
+}

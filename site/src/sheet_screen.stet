@@ -1,0 +1,78 @@
+// A week as a manager sees it: what to harvest and make, and who it's for.
+import icons { Icon }
+import time { Date }
+import widgets/menus
+import ../../share/book { Book }
+import ../../share/grades { Grade }
+import ../../share/words
+import ../../src/orders { Order }
+import ../../src/production
+import ../../src/weeks { Week }
+import ./batch_chart { BatchChart }
+import ./layout { Shell }
+import ./next_step { NextStep }
+import ./orders_table { OrdersTable }
+import ./week_parts { WeekHeading }
+
+view SheetScreen(monday: Date) at "/weeks/{monday}/sheet" in Shell {
+  live week = await Server.weeks.one(monday)
+  live sheet = await Server.production.sheet(monday)
+
+  <title>{words.week_name(monday)}</title>
+  <header>
+    <WeekHeading week={@week}/>
+    <menus.Menu class="screen-only">
+      view label() { "More" <Icon name={icons.chevron_down}/> }
+      <menus.MenuLink href="/weeks/{monday}">"See what traders see"</menus.MenuLink>
+      <menus.MenuItem on.click={Window.print()}>"Print this sheet"</menus.MenuItem>
+    </menus.Menu>
+  </header>
+  <dl class="stats">
+    <Harvest week={@week}/>
+    <Sales book={@week.book} list={@sheet.orders}/>
+  </dl>
+  <NextStep plan={@sheet.plan} waiting={@sheet.orders.count(order => order.progress is :ready)}/>
+  <BatchChart book={@week.book}/>
+  <section>
+    <h2>"Orders"</h2>
+    <OrdersTable
+      list={@sheet.orders}
+      scope={:everyones_in_week}
+      empty="Nobody has ordered from this week."
+    />
+  </section>
+}
+
+view Harvest(week: Week) {
+  live terms = week.book.terms
+
+  <div>
+    <dt>
+      if week.stage is :closed { "Roots harvested" } else { "Roots to harvest" }
+    </dt>
+    <dd>{words.kg(week.book.roots_kg())}</dd>
+    <dd>"{words.kg(@terms.roots_kg_per_batch)} a batch"</dd>
+  </div>
+  <div>
+    <dt>
+      if week.stage is :closed { "Batches made" } else { "Batches to make" }
+    </dt>
+    <dd>{week.book.batches().with_commas()}</dd>
+    <dd>"of {@terms.max_batches.with_commas()} at most"</dd>
+  </div>
+}
+
+view Sales(book: Book, list: List<Order>) {
+  <div>
+    <dt>"Bags ordered"</dt>
+    <dd>{Grade.all.sum(grade => book.ordered(grade)).with_commas()}</dd>
+    <dd>"and {Grade.all.sum(grade => book.spare(grade)).with_commas()} spare"</dd>
+  </div>
+  <div>
+    <dt>"Sales"</dt>
+    <dd>{worth(list.filter(order => order.progress.stands))}</dd>
+    <dd>"{worth(list.filter(order => order.progress is :collected))} collected"</dd>
+  </div>
+}
+
+fn worth(list: [Order]) -> Text { words.naira(list.sum(order => order.quote.total())) }

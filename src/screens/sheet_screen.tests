@@ -1,0 +1,98 @@
+import test_tabs { BrowserTab, css }
+import server/scenarios { TestClient, becomes_true, wait }
+import ../account { joined }
+import ../main { play }
+import ../orders { buy, cancel_newest }
+import ../planning { open_this_week }
+import ./my_orders_screen { rows }
+
+// Ada has 10 bags of fine, and Bola 5 of coarse at the discount, having cancelled some medium.
+// Gives Ada and the manager's sheet.
+fn busy_week() -> (TestClient, BrowserTab) {
+  (manager, ada, bola) = (open_this_week(), joined("ada"), joined("bola"))
+  buy(ada, 10, :fine)
+  buy(bola, 3, :medium)
+  cancel_newest(bola)
+  buy(bola, 5, :coarse)
+  tab = manager.open_tab("/")
+  tab.click("Manage: Week of 1 March")
+  (ada, tab)
+}
+
+fn figures(tab: BrowserTab) -> List<Text> { tab.texts(css(".stats dt + dd")) }
+fn small_print(tab: BrowserTab) -> List<Text> { tab.texts(css(".stats dd + dd")) }
+
+test "the sheet has the harvest, the sales and every order" with scenarios, test_tabs {
+  play(() => {
+    (_, tab) = busy_week()
+    expect tab.texts(css(".stats dt"))
+      == ["Roots to harvest", "Batches to make", "Bags ordered", "Sales"]
+    expect figures(tab) == ["8,800 kg", "4", "15", "₦527,500"]
+    expect small_print(tab) == ["2,200 kg a batch", "of 12 at most", "and 25 spare", "₦0 collected"]
+    expect rows(tab) == [
+      "bola | Coarse | 5 | ₦25,500 | ₦127,500 | Ordered | Cancel",
+      "bola | Medium | 3 | ₦28,900 | ₦86,700 | Cancelled",
+      "ada | Fine | 10 | ₦40,000 | ₦400,000 | Ordered | Cancel",
+    ]
+
+    // Bola's bags still need three batches, and still cost what they did.
+    tab.click("Cancel ada's 10 bags of fine")
+    tab.click("Cancel order")
+    expect figures(tab) == ["6,600 kg", "3", "5", "₦127,500"]
+  })
+}
+
+test "a manager stops orders, closes the week and ticks off a collection"
+    with scenarios, test_tabs {
+  play(() => {
+    (ada, tab) = busy_week()
+    adas_tab = ada.open_tab("/orders")
+    for button in ["Stop orders", "Reopen orders", "Stop orders", "Close the week", "Not yet"] {
+      tab.click(button)
+    }
+
+    expect becomes_true(15s, () => adas_tab.texts(css("td .badge")) == ["Being made"])
+
+    tab.click("Close the week")
+    expect tab.has_text(css("dialog"), "This records 4 batches as made")
+    tab.click("Close it")
+    tab.click("Hand over ada's 10 bags of fine")
+    expect tab.is_visible("This week is closed. 1 order is waiting to be collected.")
+    expect small_print(tab)[3] == "₦400,000 collected" and figures(tab)[3] == "₦527,500"
+    tab.click("Undo handing over ada's 10 bags of fine")
+    expect tab.texts(css("td .badge")) == ["Ready to collect", "Cancelled", "Ready to collect"]
+  })
+}
+
+test "a manager is told if the harvest grew just before they stopped orders"
+    with scenarios, test_tabs {
+  play(() => {
+    (ada, tab) = busy_week()
+    tab.set_network(:late_request(2s))
+    tab.click("Stop orders")
+    buy(ada, 3, :fine)
+    wait(20s)
+    expect tab.has_text(css("body"), "changed since") and tab.is_visible("Taking orders")
+    expect figures(tab)[0] == "11,000 kg"
+  })
+}
+
+test "a long list of orders can be searched by trader" with scenarios, test_tabs {
+  play(() => {
+    (ada, tab) = busy_week()
+    for _ in 0..6 { buy(ada, 1, :medium) }
+    tab.reload()
+    tab.type("Search", "bola")
+    wait(1s)
+    expect tab.texts(css("td .grade-name")) == ["Coarse", "Medium"]
+  })
+}
+
+test "a trader who types the sheet's address sees nobody's orders" with scenarios, test_tabs {
+  play(() => {
+    (ada, _) = busy_week()
+    tab = ada.open_tab("/weeks/2027-03-01/sheet")
+    expect tab.texts(css("h1")) == ["You don't have permission to do that."]
+    expect not tab.received_text().contains("bola")
+  })
+}

@@ -23,6 +23,7 @@
 .grade-cards { display: grid; grid-template-columns: repeat(auto-fit, minmax(min(18rem, 100%), 1fr)); gap: 1rem; align-items: start }
 .error-page { max-width: 36rem; margin-inline: auto; padding: 4rem 1.5rem; text-align: center }
 .short-form { max-width: 28rem }
+.long-form { max-width: 42rem }
 @media print { .screen-only { display: none !important } }
 
 .welcome { display: grid; gap: 2rem 4rem; align-content: center; align-items: center; max-width: 60rem; min-height: 100dvh; margin-inline: auto; padding: 1.5rem }

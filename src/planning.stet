@@ -30,6 +30,10 @@ export mutation open_week(_: Staff, edit db: State, now: Now, monday: Date, term
   db.weeks.insert(monday, Week { stage: :open, book: Book { terms } })
 }
 
+export query book_to_change(_: Staff, db: State, monday: Date) -> Book {
+  access.unclosed_week(db, monday).book
+}
+
 // The orders that have been placed keep their prices.
 export mutation change_terms(_: Staff, edit db: State, monday: Date, change: Edit<Terms>) -> Terms {
   var week = access.unclosed_week(db, monday)

@@ -21,11 +21,7 @@ view SheetScreen(monday: Date) at "/weeks/{monday}/sheet" in Shell {
   <title>{words.week_name(monday)}</title>
   <header>
     <WeekHeading week={@week}/>
-    <menus.Menu class="screen-only">
-      view label() { "More" <Icon name={icons.chevron_down}/> }
-      <menus.MenuLink href="/weeks/{monday}">"See what traders see"</menus.MenuLink>
-      <menus.MenuItem on.click={Window.print()}>"Print this sheet"</menus.MenuItem>
-    </menus.Menu>
+    <SheetTools week={@week}/>
   </header>
   <dl class="stats">
     <Harvest week={@week}/>
@@ -41,6 +37,19 @@ view SheetScreen(monday: Date) at "/weeks/{monday}/sheet" in Shell {
       empty="Nobody has ordered from this week."
     />
   </section>
+}
+
+view SheetTools(week: Week) {
+  <div class="row screen-only">
+    if week.stage is not :closed {
+      <a class="button" href="/weeks/{week.monday}/terms">"Change the terms"</a>
+    }
+    <menus.Menu>
+      view label() { "More" <Icon name={icons.chevron_down}/> }
+      <menus.MenuLink href="/weeks/{week.monday}">"See what traders see"</menus.MenuLink>
+      <menus.MenuItem on.click={Window.print()}>"Print this sheet"</menus.MenuItem>
+    </menus.Menu>
+  </div>
 }
 
 view Harvest(week: Week) {

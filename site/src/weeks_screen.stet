@@ -1,4 +1,5 @@
 // The first screen. It leads a trader to the offers, and a manager to the harvests.
+import icons { Icon }
 import ../../share/grades { Grade }
 import ../../share/words
 import ../../src/account
@@ -18,6 +19,9 @@ view WeeksScreen() at "/" in Shell {
       <h1>"Production weeks"</h1>
       <p>"Every batch sifts into all three grades. What the orders leave over sells for less."</p>
     </hgroup>
+    if @is_manager {
+      <a class="button primary" href="/new-week"><Icon name={icons.plus}/>"Open a week"</a>
+    }
   </header>
   if @unclosed.is_empty() { <p class="empty">"No week is taking orders yet."</p> }
   <ul class="weeks">

@@ -1,0 +1,84 @@
+// The screens where a manager opens a week, and corrects its terms.
+import editing { Draft }
+import router
+import time { Date }
+import ../../share/book { Book }
+import ../../share/terms { Terms }
+import ../../share/words
+import ../../src/planning
+import ./layout { Shell }
+import ./terms_fields { TermsFields }
+
+view NewWeekScreen() at "/new-week" in Shell {
+  live choices = await Server.planning.choices()
+  var draft = Draft<Terms>.blank()
+    .preset((edit new) => if @choices.latest_terms is some(latest) { new.set(latest) })
+
+  action open_week(monday: Date, terms: Terms) {
+    skip if running
+
+    await Server.planning.open_week(monday, terms)
+    router.push("/weeks/{monday}/sheet")
+  }
+
+  <title>"Open a week"</title>
+  <h1>"Open a week"</h1>
+  <form class="card long-form" edits={edit @draft} key={1} on.submit={open_week(form)}>
+    <div>
+      <label>
+        "Production week"
+        <select name="monday">
+          for monday in @choices.mondays key monday {
+            <option value="{monday}">{words.week_span(monday)}</option>
+          }
+        </select>
+      </label>
+    </div>
+    <TermsFields draft={edit @draft}/>
+    <footer>
+      <button class="primary">"Open for orders"</button>
+      <button type="button" on.click={router.push("/")}>"Cancel"</button>
+    </footer>
+  </form>
+}
+
+view TermsScreen(monday: Date) at "/weeks/{monday}/terms" in Shell {
+  live book = await Server.planning.book_to_change(monday)
+  var draft = Draft.of(@book.terms)
+
+  <title>"Change the terms"</title>
+  <hgroup>
+    <h1>"Change the terms"</h1>
+    <p>"{words.week_name(monday)}. The orders that have been placed keep their prices."</p>
+  </hgroup>
+  <form
+    class="card long-form"
+    edits={edit @draft}
+    key={monday}
+    on.submit={
+      await Server.planning.change_terms(monday, form)
+      router.push("/weeks/{monday}/sheet")
+    }
+  >
+    <TermsFields draft={edit @draft}/>
+    if @draft.value() is some(typed) {
+      <HarvestChange before={@book} after={Book { ..@book, terms: typed }}/>
+    }
+    <footer>
+      <button class="primary">"Save"</button>
+      <button type="button" on.click={router.push("/weeks/{monday}/sheet")}>"Cancel"</button>
+    </footer>
+  </form>
+}
+
+view HarvestChange(before: Book, after: Book) {
+  if harvest(after) != harvest(before) {
+    <p class="alert warning" role="status">
+      "The orders would take {harvest(after)}, in place of {harvest(before)}."
+    </p>
+  }
+}
+
+fn harvest(book: Book) -> Text {
+  "{words.batches(book.batches())} and {words.kg(book.roots_kg())}"
+}

@@ -1,0 +1,75 @@
+import test_tabs { BrowserTab, css }
+import server/scenarios
+import ../../share/terms { sample_terms }
+import ../account { joined, signed_in }
+import ../main { play }
+import ../orders { buy, this_book }
+import ../planning { open_this_week }
+import ../weeks
+
+fn type_sample_terms(tab: BrowserTab) {
+  tab.type("Bags of fine", "3")
+  tab.type("Bags of medium", "5")
+  tab.type("Bags of coarse", "2")
+  tab.type("Roots for a batch (kg)", "2200")
+  tab.type("Most batches in the week", "12")
+  tab.type("Fine (₦)", "40,000")
+  tab.type("Medium (₦)", "34000")
+  tab.type("Coarse (₦)", "30000")
+  tab.type("Off spare bags (%)", "15")
+}
+
+test "a manager opens the first week, after mending a mistake" with scenarios, test_tabs {
+  play(() => {
+    manager = signed_in("admin")
+    tab = manager.open_tab("/")
+    tab.click("Open a week")
+    type_sample_terms(tab)
+    expect tab.is_visible("Spare bags will cost: fine ₦34,000, medium ₦28,900, coarse ₦25,500.")
+    tab.type("Bags of coarse", "0")
+    tab.click("Open for orders")
+    expect tab.is_visible("Enter from 1 to 1,000 bags.")
+    tab.type("Bags of coarse", "2")
+    tab.click("Open for orders")
+    expect tab.address() == "/weeks/2027-03-01/sheet" and this_book(manager).terms == sample_terms
+  })
+}
+
+test "a later week needs only its date" with scenarios, test_tabs {
+  play(() => {
+    manager = open_this_week()
+    tab = manager.open_tab("/new-week")
+    expect tab.value("Production week") == "2027-03-08"
+    tab.type("Production week", "2027-03-15")
+    tab.click("Open for orders")
+    expect tab.address() == "/weeks/2027-03-15/sheet"
+    expect manager.send(Server.weeks.list())[1].book.terms == sample_terms
+  })
+}
+
+test "a manager sees what new proportions would do to the harvest" with scenarios, test_tabs {
+  play(() => {
+    manager = open_this_week()
+    buy(joined("ada"), 7, :fine)
+    tab = manager.open_tab("/weeks/2027-03-01/sheet")
+    tab.click("Change the terms")
+    expect tab.count(css(".alert")) == 0
+    tab.type("Bags of fine", "2")
+    expect tab.is_visible(
+      "The orders would take 4 batches and 8,800 kg, in place of 3 batches and 6,600 kg."
+    )
+    tab.click("Save")
+    expect tab.is_visible("The orders for fine take 4 batches")
+  })
+}
+
+test "a trader is offered neither form, and can't reach them" with scenarios, test_tabs {
+  play(() => {
+    (_, tab) = (open_this_week(), joined("ada").open_tab("/"))
+    expect not tab.is_visible("Open a week")
+    for address in ["/new-week", "/weeks/2027-03-01/terms"] {
+      tab.visit(address)
+      expect tab.is_visible("You don't have permission to do that.")
+    }
+  })
+}

@@ -46,6 +46,8 @@ pub fn Book.spare(self, grade: Grade) -> Int {
   @made(grade) - @ordered(grade)
 }
 
+pub fn Book.total_ordered(self) -> Int { Grade.all.sum(grade => @ordered(grade)) }
+pub fn Book.total_spare(self) -> Int { Grade.all.sum(grade => @spare(grade)) }
 pub fn Book.roots_kg(self) -> Int { @batches() * @terms.roots_kg_per_batch }
 
 // ## Offers

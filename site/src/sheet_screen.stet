@@ -3,7 +3,6 @@ import icons { Icon }
 import time { Date }
 import widgets/menus
 import ../../share/book { Book }
-import ../../share/grades { Grade }
 import ../../share/words
 import ../../src/orders { Order }
 import ../../src/production
@@ -74,8 +73,8 @@ view Harvest(week: Week) {
 view Sales(book: Book, list: List<Order>) {
   <div>
     <dt>"Bags ordered"</dt>
-    <dd>{Grade.all.sum(grade => book.ordered(grade)).with_commas()}</dd>
-    <dd>"and {Grade.all.sum(grade => book.spare(grade)).with_commas()} spare"</dd>
+    <dd>{book.total_ordered().with_commas()}</dd>
+    <dd>"and {book.total_spare().with_commas()} spare"</dd>
   </div>
   <div>
     <dt>"Sales"</dt>

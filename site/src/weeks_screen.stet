@@ -3,7 +3,9 @@ import icons { Icon }
 import ../../share/grades { Grade }
 import ../../share/words
 import ../../src/account
+import ../../src/orders
 import ../../src/weeks { Week }
+import ./closed_weeks { ClosedWeeks }
 import ./layout { Shell }
 import ./sieve { Sieve }
 import ./week_parts { BagPrice, StageBadge }
@@ -11,7 +13,10 @@ import ./week_parts { BagPrice, StageBadge }
 view WeeksScreen() at "/" in Shell {
   live all_weeks = await Server.weeks.list()
   live is_manager = await Server.account.is_manager()
+  live mine = await Server.orders.mine()
+  live bags_ready = @mine.filter(it => it.progress is :ready).sum(it => it.quote.bags())
   live unclosed = @all_weeks.filter(week => week.stage is not :closed)
+  live closed = @all_weeks.filter(week => week.stage is :closed)
 
   <title>"Production weeks"</title>
   <header>
@@ -23,10 +28,16 @@ view WeeksScreen() at "/" in Shell {
       <a class="button primary" href="/new-week"><Icon name={icons.plus}/>"Open a week"</a>
     }
   </header>
+  if @bags_ready > 0 {
+    <p class="alert success">
+      <a href="/orders">"You have {words.bags(@bags_ready)} ready to collect."</a>
+    </p>
+  }
   if @unclosed.is_empty() { <p class="empty">"No week is taking orders yet."</p> }
   <ul class="weeks">
     for week in @unclosed { <WeekCard week={week} is_manager={@is_manager}/> }
   </ul>
+  if @is_manager and not @closed.is_empty() { <ClosedWeeks list={@closed}/> }
 }
 
 view WeekCard(week: Week, is_manager: Bool) {

@@ -6,6 +6,7 @@ import ../orders { buy }
 import ../planning { open_this_week }
 import ../production { move_this_week }
 import ../weeks
+import ./my_orders_screen { rows }
 
 test "a visitor has to join, and then finds that no week is open yet" with scenarios, test_tabs {
   play(() => {
@@ -43,5 +44,23 @@ test "no offer is shown for a week that's in production or has ended" with scena
     tab = ada.open_tab("/")
     expect tab.texts(css(".badge")) == [badge] and tab.count(css(".offered")) == 0
     expect tab.texts(css(".bag-price")) == ["₦40,000", "₦34,000", "₦30,000"]
+  })
+}
+
+test "a closed week goes in the manager's record, and its traders are told"
+    with scenarios, test_tabs {
+  play(() => {
+    (manager, ada) = (open_this_week(), joined("ada"))
+    buy(ada, 7, :fine)
+    buy(joined("bola"), 2, :coarse)
+    move_this_week(manager, :in_production)
+    expect ada.open_tab("/").count(css(".alert")) == 0
+    move_this_week(manager, :closed)
+    expect ada.open_tab("/").is_visible("You have 7 bags ready to collect.")
+
+    tab = manager.open_tab("/")
+    expect tab.count(css(".week")) == 0 and rows(tab) == ["1 Mar 2027 | 3 | 6,600 | 9 | 21"]
+    tab.click("1 Mar 2027")
+    expect tab.is_visible("Roots harvested") and not tab.is_visible("Change the terms")
   })
 }

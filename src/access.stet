@@ -46,6 +46,12 @@ pub fn week_to_order_from(db: State, user: User, monday: Date, now: Moment) -> W
   found
 }
 
+pub fn removal_refusal(db: State, monday: Date) -> Text? {
+  if week(db, monday).stage is not :open { return "Only an open week can be removed." }
+  if db.orders.count_by(it => it.week, monday) == 0 { return none }
+  "Someone has ordered from that week, so it can't be removed."
+}
+
 // ## Orders
 
 // This is the only way for a query or a mutation to look inside an order.

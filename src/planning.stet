@@ -46,3 +46,9 @@ export mutation change_terms(_: Staff, edit db: State, monday: Date, change: Edi
   db.weeks.put(monday, week)
   week.book.terms
 }
+
+// This is for a week that was opened by mistake.
+export mutation remove_week(_: Staff, edit db: State, monday: Date) {
+  if access.removal_refusal(db, monday) is some(reason) { fail calls.invalid(reason) }
+  db.weeks.remove(monday)
+}

@@ -15,7 +15,7 @@ fn Plan.new(monday: Date, week: Week) -> Plan {
 }
 
 // The orders are newest first, and include the cancelled ones.
-pub data Sheet { plan: Plan, orders: List<Order> }
+pub data Sheet { plan: Plan, orders: List<Order>, may_remove: Bool }
 
 export query sheet(staff: Staff, db: State, now: Now, monday: Date) -> Sheet {
   user = User.of_staff(staff)
@@ -23,6 +23,7 @@ export query sheet(staff: Staff, db: State, now: Now, monday: Date) -> Sheet {
   Sheet {
     plan: Plan(monday, access.week(db, monday)),
     orders: newest_first.map(order => orders.shown(db, user, order, now)),
+    may_remove: access.removal_refusal(db, monday) is none,
   }
 }
 

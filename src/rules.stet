@@ -89,7 +89,18 @@ pub fn statuses_move_properly(
   })
 }
 
-// ## Totals
+// ## How weeks and orders agree
+
+pub fn orders_have_weeks(before: State, after: State) -> Bool {
+  after.orders.all_new_values(
+    before.orders,
+    stored => stored,
+    stored => after.weeks.has(inside(stored).monday),
+  )
+    and after.weeks.all_changes(before.weeks, (monday, _, week) => {
+      week is not none or after.orders.count_by(it => it.week, monday) == 0
+    })
+}
 
 pub fn totals_add_up(before: State, after: State, grade: Grade) -> Bool {
   total_adds_up(before, after, grade, :full_price)

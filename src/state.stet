@@ -123,6 +123,8 @@ pub State is saved_state.Stored {
 
   // This also runs on the rows that a new release starts with.
   fn invariants(before: State, after: State, edit checks: saved_state.Checks) {
+    checks.guard_rule("every order has its week", rules.orders_have_weeks(before, after))
+
     // This is checked on every change. The prover didn't follow a sum through private rows.
     checks.guard_rule(
       "a week's totals are the sum of its orders",

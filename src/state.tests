@@ -154,3 +154,10 @@ test "only a manager marks an order as collected, and only after its week is clo
   expect not may_set(sample(:closed), "ada", :collected)
   expect not may_set(sample(each(:open, :in_production)), "ngozi", :collected)
 }
+
+test "every order has its week, even if it's cancelled" {
+  var cancelled = sample(:open)
+  set_status(edit cancelled, :cancelled)
+  expect broken_rule(cancelled, "ngozi", db => db.weeks.remove(this_monday))
+    == "every order has its week"
+}

@@ -1,10 +1,13 @@
 // A week as a manager sees it: what to harvest and make, and who it's for.
 import icons { Icon }
+import router
 import time { Date }
+import widgets/dialog
 import widgets/menus
 import ../../share/book { Book }
 import ../../share/words
 import ../../src/orders { Order }
+import ../../src/planning
 import ../../src/production
 import ../../src/weeks { Week }
 import ./batch_chart { BatchChart }
@@ -20,7 +23,7 @@ view SheetScreen(monday: Date) at "/weeks/{monday}/sheet" in Shell {
   <title>{words.week_name(monday)}</title>
   <header>
     <WeekHeading week={@week}/>
-    <SheetTools week={@week}/>
+    <SheetTools week={@week} may_remove={@sheet.may_remove}/>
   </header>
   <dl class="stats">
     <Harvest week={@week}/>
@@ -38,7 +41,14 @@ view SheetScreen(monday: Date) at "/weeks/{monday}/sheet" in Shell {
   </section>
 }
 
-view SheetTools(week: Week) {
+view SheetTools(week: Week, may_remove: Bool) {
+  fn remove() {
+    if await dialog.confirm("Remove this week?", accept: "Remove it", is_destructive: true) {
+      await Server.planning.remove_week(week.monday)
+      router.replace("/")
+    }
+  }
+
   <div class="row screen-only">
     if week.stage is not :closed {
       <a class="button" href="/weeks/{week.monday}/terms">"Change the terms"</a>
@@ -47,6 +57,9 @@ view SheetTools(week: Week) {
       view label() { "More" <Icon name={icons.chevron_down}/> }
       <menus.MenuLink href="/weeks/{week.monday}">"See what traders see"</menus.MenuLink>
       <menus.MenuItem on.click={Window.print()}>"Print this sheet"</menus.MenuItem>
+      if may_remove {
+        <menus.MenuItem on.click={await remove()}>"Remove this week"</menus.MenuItem>
+      }
     </menus.Menu>
   </div>
 }

@@ -96,3 +96,19 @@ test "a trader who types the sheet's address sees nobody's orders" with scenario
     expect not tab.received_text().contains("bola")
   })
 }
+
+test "a week can be removed, unless an order arrives first" with scenarios, test_tabs {
+  play(() => {
+    tab = open_this_week().open_tab("/weeks/2027-03-01/sheet")
+    tab.click("More")
+    tab.click("Remove this week")
+    if each(false, true) {
+      buy(joined("ada"), 1, :fine)
+      tab.click("Remove it")
+      expect tab.has_text(css("body"), "Someone has ordered from that week")
+    } else {
+      tab.click("Remove it")
+      expect tab.address() == "/" and tab.is_visible("No week is taking orders yet.")
+    }
+  })
+}

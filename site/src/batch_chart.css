@@ -1,4 +1,6 @@
 .grade-bar { display: flex; flex-wrap: wrap; justify-content: space-between; align-items: baseline; gap: 0.375rem 1rem; print-color-adjust: exact }
+.grade-bar + .grade-bar { margin-top: 1.25rem }
+.grade-bar p { margin: 0 }
 
 .bar { position: relative; display: flex; width: 100%; height: 1.75rem; border-radius: 0.375rem; overflow: hidden }
 .batches { position: absolute; inset: 0; display: grid; grid-auto-flow: column; grid-auto-columns: 1fr }

@@ -46,7 +46,7 @@ view OrderForm(week: Week, grade: Grade) {
   live is_too_many = @bags is some(count) and count > @room
 
   // The quote that's sent is the one in the question, even if the screen behind it has moved on.
-  fn place(take accepted: Quote) {
+  fn place(accepted: Quote) {
     summary = words.order_summary(accepted)
     detail = "{words.week_name(week.monday)}. This price is yours, whoever else orders or cancels."
     if not await dialog.confirm(

@@ -32,7 +32,7 @@ pub view OrderActions(order: Order) {
   }
 }
 
-fn cancel(take order: Order) {
+fn cancel(order: Order) {
   warning = if order.quote.discounted.bags > 0 {
     " Its discount may not be offered again."
   } else {

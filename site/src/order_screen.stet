@@ -22,12 +22,14 @@ view OrderScreen(monday: Date) at "/weeks/{monday}" in Shell {
     for grade in Grade.all { <GradeCard week={@week} grade={grade}/> }
   </div>
   <BatchChart book={@week.book}/>
-  <section>
-    <h2>"Your orders"</h2>
-    <OrdersTable
-      list={@mine_this_week}
-      scope={:own_in_week}
-      empty="You have no orders in this week."
-    />
-  </section>
+  if @week.order_refusal is none or not @mine_this_week.is_empty() {
+    <section>
+      <h2>"Your orders"</h2>
+      <OrdersTable
+        list={@mine_this_week}
+        scope={:own_in_week}
+        empty="You have no orders in this week."
+      />
+    </section>
+  }
 }

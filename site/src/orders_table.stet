@@ -93,7 +93,7 @@ view Prices(quote: Quote) {
 }
 
 table tone(progress: Progress) -> Literal {
-  :ordered                 => "primary"
+  :ordered                 => "hue-1"
   :being_made              => "warning"
   :ready                   => "success"
   :cancelled_by_manager    => "danger"

@@ -26,7 +26,7 @@ pub view TermsFields(edit draft: Draft<Terms>) {
       <Number label="Fine (₦)" value={edit @draft.prices.fine}/>
       <Number label="Medium (₦)" value={edit @draft.prices.medium}/>
       <Number label="Coarse (₦)" value={edit @draft.prices.coarse}/>
-      <Number label="Off spare bags (%)" value={edit @draft.discount_percent}/>
+      <Number label="Discount on spare bags (%)" value={edit @draft.discount_percent}/>
     </div>
     if @draft.value() is some(typed) {
       prices = Grade.all.map(grade => "{grade.name} {words.naira(typed.discounted_price(grade))}")

@@ -34,6 +34,7 @@ pub view BagPrice(week: Week, grade: Grade) {
       <del>{@full_price}</del>
     } else {
       <strong>{@full_price}</strong>
+      <span>"a bag"</span>
     }
   </span>
 }

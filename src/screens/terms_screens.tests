@@ -16,7 +16,7 @@ fn type_sample_terms(tab: BrowserTab) {
   tab.type("Fine (₦)", "40,000")
   tab.type("Medium (₦)", "34000")
   tab.type("Coarse (₦)", "30000")
-  tab.type("Off spare bags (%)", "15")
+  tab.type("Discount on spare bags (%)", "15")
 }
 
 test "a manager opens the first week, after mending a mistake" with scenarios, test_tabs {

@@ -43,7 +43,7 @@ test "no offer is shown for a week that's in production or has ended" with scena
     if badge == "Ended" { wait(24h * 7) } else { move_this_week(manager, :in_production) }
     tab = ada.open_tab("/")
     expect tab.texts(css(".badge")) == [badge] and tab.count(css(".offered")) == 0
-    expect tab.texts(css(".bag-price")) == ["₦40,000", "₦34,000", "₦30,000"]
+    expect tab.texts(css(".bag-price strong, .bag-price del")) == ["₦40,000", "₦34,000", "₦30,000"]
   })
 }
 

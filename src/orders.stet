@@ -24,6 +24,7 @@ pub table Progress     | label: Str             | stands: Bool {
 pub data Order {
   key id: Text,
   trader: Text,
+  trader_email: Text,
   monday: Date,
   quote: Quote,
   progress: Progress,
@@ -32,10 +33,11 @@ pub data Order {
 }
 
 pub fn shown(db: State, user: User, order: OpenedOrder, now: Moment) -> Order {
-  state.Order { monday, quote, status } = order.saved
+  state.Order { monday, quote, status, trader_email } = order.saved
   Order {
     id: order.id,
     trader: account.name_of(db, order.trader_id),
+    trader_email,
     monday,
     quote,
     progress: progress_of(status, access.week(db, monday).stage),
@@ -65,7 +67,10 @@ export mutation place(user: User, edit db: State, edit tx: Tx, monday: Date, acc
   quote = current_quote(week.book, accepted)
   week.book = week.book.with_order(quote)
   db.weeks.put(monday, week)
-  db.orders.insert(tx.new_id(), Private(user.id, state.Order { monday, quote, status: :placed }))
+
+  trader_email = tx.members.get(user.id)?.name else panic("whoever is signed in has an account")
+  order = state.Order { monday, quote, status: :placed, trader_email }
+  db.orders.insert(tx.new_id(), Private(user.id, order))
 }
 
 fn current_quote(book: Book, accepted: Quote) -> Quote {

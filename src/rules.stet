@@ -58,7 +58,7 @@ pub fn orders_keep_their_quotes(before: State, after: State) -> Bool {
 pub fn new_orders_are_quoted(before: State, after: State, now: Moment) -> Bool {
   after.orders.all_changes(before.orders, (_, old_row, new_row) => {
     (none, some(added)) = (old_row, new_row) else return true
-    Order { monday, quote, status } = inside(added)
+    Order { monday, quote, status, .. } = inside(added)
     week = before.weeks.get(monday) else return false
     bags = OrderSize.of(quote.bags()) else return false
     status is :placed

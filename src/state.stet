@@ -23,7 +23,8 @@ pub type Status = placed | cancelled | cancelled_by_manager | collected
 
 pub fn Status.is_cancelled(self) -> Bool { self is :cancelled | :cancelled_by_manager }
 
-pub data Order { monday: Date, quote: Quote, status: Status }
+// Anyone can join under any name, so a manager needs the address to tell two traders apart.
+pub data Order { monday: Date, quote: Quote, status: Status, trader_email: Text }
 
 pub data OrderIndexes { trader: store.Index<Text>, week: store.Index<Date> }
 

@@ -39,7 +39,12 @@ fn discounted_coarse(bags: Int) -> Quote {
 
 // Saves an order under its trader's id, and leaves the week's totals alone.
 fn put_order(edit db: State, trader: Str, quote: Quote, status: Status = :placed) {
-  db.orders.put(trader, Private(trader, Order { monday: this_monday, quote, status }))
+  db.orders.put(trader, Private(trader, Order {
+    monday: this_monday,
+    quote,
+    status,
+    trader_email: "",
+  }))
 }
 
 // Saves an order and counts it, without any of the mutation's checks.

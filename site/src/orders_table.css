@@ -2,3 +2,5 @@
 .prices { display: inline-grid; justify-items: end; padding-block: 0.125rem }
 .discounted { margin-inline-end: -0.375rem; padding-inline: 0.375rem; border-radius: 0.375rem; background: var(--offer-background); color: var(--offer-text) }
 .void { color: var(--muted-foreground); text-decoration: line-through }
+.trader { display: inline-grid; padding-block: 0.125rem }
+.trader small { color: var(--muted-foreground); font-weight: normal; overflow-wrap: anywhere }

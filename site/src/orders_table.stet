@@ -70,7 +70,7 @@ view Cell(order: Order, field: Str) {
   live quote = order.quote
 
   match field {
-    "trader" => "{order.trader}"
+    "trader" => <span class="trader">{order.trader}<small>{order.trader_email}</small></span>
     "week" => <a href="/weeks/{order.monday}">{words.date(order.monday)}</a>
     "grade" => <span class="grade-name grade-{@quote.grade.name}">{@quote.grade.label}</span>
     "bags" => "{@quote.bags().with_commas()}"

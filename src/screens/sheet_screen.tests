@@ -30,9 +30,9 @@ test "the sheet has the harvest, the sales and every order" with scenarios, test
     expect figures(tab) == ["8,800 kg", "4", "15", "₦527,500"]
     expect small_print(tab) == ["2,200 kg a batch", "of 12 at most", "and 25 spare", "₦0 collected"]
     expect rows(tab) == [
-      "bola | Coarse | 5 | ₦25,500 | ₦127,500 | Ordered | Cancel",
-      "bola | Medium | 3 | ₦28,900 | ₦86,700 | Cancelled",
-      "ada | Fine | 10 | ₦40,000 | ₦400,000 | Ordered | Cancel",
+      "bola bola@example.com | Coarse | 5 | ₦25,500 | ₦127,500 | Ordered | Cancel",
+      "bola bola@example.com | Medium | 3 | ₦28,900 | ₦86,700 | Cancelled",
+      "ada ada@example.com | Fine | 10 | ₦40,000 | ₦400,000 | Ordered | Cancel",
     ]
 
     // Bola's bags still need three batches, and still cost what they did.

@@ -21,10 +21,11 @@
 .brand { --sieve-size: 1.75rem; font-family: var(--font-heading) }
 .my-name { max-width: 14rem; overflow: hidden; text-overflow: ellipsis; white-space: nowrap }
 .grade-cards { display: grid; grid-template-columns: repeat(auto-fit, minmax(min(18rem, 100%), 1fr)); gap: 1rem; align-items: start }
+.alert { max-width: none }
 .stats { margin-bottom: 1.75rem }
 .error-page { max-width: 36rem; margin-inline: auto; padding: 4rem 1.5rem; text-align: center }
-.short-form { max-width: 28rem }
-.long-form { max-width: 42rem }
+.small-width { max-width: 28rem }
+.medium-width { max-width: 42rem }
 @media print { .screen-only { display: none !important } }
 
 .welcome { display: grid; gap: 2rem 4rem; align-content: center; align-items: center; max-width: 60rem; min-height: 100dvh; margin-inline: auto; padding: 1.5rem }

@@ -23,7 +23,7 @@ view NewWeekScreen() at "/new-week" in Shell {
 
   <title>"Open a week"</title>
   <h1>"Open a week"</h1>
-  <form class="card long-form" edits={edit @draft} key={1} on.submit={open_week(form)}>
+  <form class="card medium-width" edits={edit @draft} key={1} on.submit={open_week(form)}>
     <div>
       <label>
         "Production week"
@@ -52,7 +52,7 @@ view TermsScreen(monday: Date) at "/weeks/{monday}/terms" in Shell {
     <p>"{words.week_name(monday)}. The orders that have been placed keep their prices."</p>
   </hgroup>
   <form
-    class="card long-form"
+    class="card medium-width"
     edits={edit @draft}
     key={monday}
     on.submit={

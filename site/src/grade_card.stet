@@ -48,7 +48,7 @@ view OrderForm(week: Week, grade: Grade) {
   // The quote that's sent is the one in the question, even if the screen behind it has moved on.
   fn place(accepted: Quote) {
     summary = words.order_summary(accepted)
-    detail = "{words.week_name(week.monday)}. This price is yours, whoever else orders or cancels."
+    detail = "{words.week_name(week.monday)}. Once it's placed, its price never changes."
     if not await dialog.confirm(
       "Order {summary}?",
       detail: detail,

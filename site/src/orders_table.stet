@@ -1,7 +1,7 @@
 // The table of orders that traders and managers both use.
 import fields
 import time { Date }
-import extra/data_table { Column, column }
+import extra/data_table { Column, Query, column }
 import ../../share/quote { Quote }
 import ../../share/words
 import ../../src/orders { Order, Progress }
@@ -49,20 +49,29 @@ const few_rows = 8
 
 pub view OrdersTable(list: List<Order>, scope: Scope, empty: Str) {
   live by_id = Map.of(list, order => (order.id, order))
-  live table = data_table.table(list.map(order => Row(order)), row => row.id, columns_for(scope))
+
+  // A week's orders go on one long page, so that a printout has them all.
+  var query = Query { page_size: if scope is :own { 25 } else { 1_000 } }
+  live table = data_table.table(
+    list.map(order => Row(order)),
+    row => row.id,
+    columns_for(scope),
+    @query,
+    on.query: @query = value,
+  )
 
   if list.is_empty() {
     <p class="empty">{empty}</p>
     return
   }
-  <div class="stack orders">
-    if list.size > few_rows { <data_table.Toolbar table={@table}/> }
+  <div class="stack">
+    if list.size > few_rows { <data_table.Toolbar table={@table} class="screen-only"/> }
     <data_table.Table table={@table} label="Orders">
       view cell(row, field) {
         if @by_id.get(row.id) is some(order) { <Cell order={order} field={field}/> }
       }
     </data_table.Table>
-    if list.size > few_rows { <data_table.Footer table={@table}/> }
+    if @table.page_count > 1 { <data_table.Footer table={@table}/> }
   </div>
 }
 

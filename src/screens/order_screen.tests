@@ -113,3 +113,26 @@ test "the chart divides each grade's bags into full price, discounted and spare"
     expect tab.count(css(".grade-coarse .batches i")) == 5
   })
 }
+
+test "a trader is told if orders stop while they're deciding" with scenarios, test_tabs {
+  play(() => {
+    (manager, tab) = (open_this_week(), joined("ada").open_tab("/weeks/2027-03-01"))
+    tab.type("Bags of fine", "3")
+    tab.click("Order fine")
+    move_this_week(manager, :in_production)
+    wait(20s)
+    expect not tab.is_visible("Place order")
+    expect tab.has_text(css("body"), "This page changed before you could answer")
+  })
+}
+
+test "whoever takes a week's last bags is told that they have them" with scenarios, test_tabs {
+  play(() => {
+    (_, _, tab) = market()
+    tab.type("Bags of fine", "29")
+    tab.click("Order fine")
+    tab.click("Place order")
+    expect tab.is_visible("You've ordered 29 bags of fine for ₦1,160,000.")
+    expect tab.is_visible("Sold out for this week") and not tab.is_visible("Order fine")
+  })
+}

@@ -112,3 +112,13 @@ test "a week can be removed, unless an order arrives first" with scenarios, test
     }
   })
 }
+
+test "a printed sheet has every order, and not just a page of them" with scenarios, test_tabs {
+  play(() => {
+    (ada, tab) = busy_week()
+    for _ in 0..40 { buy(ada, 1, :medium) }
+    tab.reload()
+    tab.set_printing(true)
+    expect tab.count(css("td .grade-name")) == 43
+  })
+}

@@ -44,6 +44,10 @@ test "a trader sees their own orders, and totals that leave out the cancelled"
       "1 Mar 2027 | Coarse | 9 | 6 at ₦25,500 3 at ₦30,000 | ₦243,000 | Ready to collect",
     ]
 
+    expect tab.texts(css("td .discounted")) == ["₦28,900", "₦28,900", "6 at ₦25,500"]
+    tab.click("Total")
+    expect tab.texts(css("td .badge")) == ["Cancelled", "Collected", "Ordered", "Ready to collect"]
+
     tab.click("8 Mar 2027")
     expect rows(tab) == ["Fine | 4 | ₦40,000 | ₦160,000 | Ordered | Cancel"]
   })
@@ -59,6 +63,7 @@ test "a trader is asked before cancelling, and is told if a discount is in the w
     tab.click("Cancel ada's 2 bags of coarse")
     tab.click("Keep it")
     tab.click("Cancel ada's 7 bags of fine")
+    expect tab.is_visible("Cancel 7 bags of fine for ₦280,000?")
     tab.click("Cancel order")
     expect tab.has_text(css("body"), "Cancel those first, or ask a manager.")
 

@@ -52,6 +52,7 @@ test "a manager stops orders, closes the week and ticks off a collection"
     }
 
     expect becomes_true(15s, () => adas_tab.texts(css("td .badge")) == ["Being made"])
+    expect figures(adas_tab) == ["0 bags", "10 bags", "0 bags"]
 
     tab.click("Close the week")
     expect tab.has_text(css("dialog"), "This records 4 batches as made")

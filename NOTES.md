@@ -2,14 +2,14 @@
 
 ## Open questions for the owner
 - **Are the most demanded grade's odd bags discounted?** Seven fine bags at three to a batch leave two over. The brief discounts "the other grades", so those two stay at full price. If another grade catches up, the one that got there first is still the most demanded.
-- **May a trader cancel the very order that made their own discounted bags spare?** The brief protects a price when *someone else* cancels. Here the trader has to cancel their discounted bags first, or anyone could have any grade cheaply. A manager can still cancel it for them, and two traders working together aren't stopped.
+- **May a trader cancel the very order that made their own discounted bags spare?** The brief protects a price when *someone else* cancels. Here, if the discounted bags that they took later wouldn't have been spare without it, they have to cancel those first, or anyone could have any grade cheaply. A manager can still cancel it for them, and two traders working together aren't stopped.
 - **What if a trader wants more bags than are on offer?** They get the spare ones at the discount and the rest at full price, just as if they had ordered twice. Only the rest can add a batch.
 - **Does a batch sift into whole bags?** The manager enters the proportions as whole bags to a batch, with at least one of each grade.
 
 ## Who may see and do what
 - A **visitor** can join, sign in and reset a password, and sees nothing else.
-- A **trader** is anyone who has joined. They see each week's prices, offers and totals, and their own orders. They order bags, and cancel their own orders while the week is taking orders.
-- A **manager** opens a week and sets its terms, sees every order and the roots to harvest, cancels orders, stops and reopens ordering, closes the week, and ticks off the orders that are collected. They invite and disable traders.
+- A **trader** is anyone who has joined. They see each week's terms, offers and totals, and their own orders. They order bags, and cancel their own orders while the week is taking orders.
+- A **manager** opens a week and sets its terms, sees every order with its trader's name and email address, sees the roots to harvest, cancels orders, stops and reopens ordering, closes the week, and ticks off the orders that are collected. They invite and disable traders.
 - An **admin** is a manager who also gives out roles.
 
 ## Rules that always hold
@@ -36,5 +36,7 @@
 - The manager can correct a week's terms until it's closed, and the batch count follows.
 - A new week's form starts from the latest week's terms.
 - A week can be removed only if it's open and nobody has ever ordered from it.
-- An order has one grade, and is changed by cancelling it and ordering again.
-- The app takes no payments.
+- An order is for up to 10,000 bags of one grade, and is changed by cancelling it and ordering again.
+- Disabling a trader leaves their orders in the book, for a manager to cancel.
+- Bags that are still spare when orders stop are counted, but can't be ordered.
+- The app takes no payments, and sends no mail about orders.

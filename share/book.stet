@@ -1,16 +1,24 @@
 // A week's order book: how many bags of each grade are ordered, and what has to be made for them.
 // The server decides with this, and the page uses it to show what an order or a change would do.
-import ./grades { BagCount, Grade, PerGrade }
+import ./grades { BagCount, Grade, PerGrade, max_bags }
 import ./quote { Lot, OrderSize, Quote }
 import ./terms { Terms }
 
 pub const no_bags: PerGrade<BagCount> = PerGrade { fine: 0, medium: 0, coarse: 0 }
+const no_places: PerGrade<List<Int>> = PerGrade { fine: [], medium: [], coarse: [] }
 
 pub data Book {
   terms: Terms,
   full_price: PerGrade<BagCount> = no_bags,
   discounted: PerGrade<BagCount> = no_bags,
-  last_leader: Grade = :fine,  // the most demanded grade before the latest order, which wins a tie
+
+  // The grades queue for each batch in the order that they come to need it. This is each grade's
+  // place in the queue for the first batch, the second and so on. A cancellation can bring back a
+  // tie at any earlier batch, so it isn't enough to remember one leader.
+  places: PerGrade<List<Int>> = no_places,
+
+  // The most demanded grade when `places` was last emptied. It wins a tie between equal places.
+  last_leader: Grade = :fine,
 }
 
 pub fn Book.ordered(self, grade: Grade) -> Int { @full_price.get(grade) + @discounted.get(grade) }
@@ -24,6 +32,9 @@ pub spec fn Book.is_covered_by(self, batches: Int) -> Bool {
 
 // How many batches one grade's orders would need by themselves.
 pub fn Book.batches_for(self, grade: Grade) -> Int {
+  claim (result - 1) * @terms.per_batch.get(grade) < @ordered(grade)
+  claim @ordered(grade) <= result * @terms.per_batch.get(grade)
+
   @ordered(grade).ceil_div(@terms.per_batch.get(grade))
 }
 
@@ -50,17 +61,79 @@ pub fn Book.total_ordered(self) -> Int { Grade.all.sum(grade => @ordered(grade))
 pub fn Book.total_spare(self) -> Int { Grade.all.sum(grade => @spare(grade)) }
 pub fn Book.roots_kg(self) -> Int { @batches() * @terms.roots_kg_per_batch }
 
-// ## Offers
+// ## The most demanded grade
 
-// The grade that forces the batch count. In a tie the earlier leader stays, or else taking part of
-// an offer could withdraw the rest of it.
+// Batches count from 1. A grade with no place has needed the batch since before there was a queue.
+fn Book.place(self, grade: Grade, batch: Int) -> Int { @places.get(grade).get(batch - 1) else 0 }
+
+fn Book.next_place(self, batch: Int) -> Int {
+  max(@place(:fine, batch), max(@place(:medium, batch), @place(:coarse, batch))) + 1
+}
+
+// A grade joins the back of the queue for each batch that it didn't need before.
+fn Book.places_after_joining(self, grade: Grade, needed_before: Int) -> List<Int> {
+  List.filled_by(@batches_for(grade), at => {
+    if at < needed_before { @place(grade, at + 1) } else { @next_place(at + 1) }
+  })
+}
+
+fn Book.is_ahead(self, grade: Grade, other: Grade) -> Bool {
+  batches = @batches_for(grade)
+  if batches != @batches_for(other) { return batches > @batches_for(other) }
+  @place(grade, batches) < @place(other, batches)
+}
+
+// Whether `grade` came to need that many batches before `other` did, or `other` has yet to.
+spec fn Book.got_there_first(self, grade: Grade, other: Grade, batches: Size) -> Bool {
+  @batches_for(grade) >= batches
+    and (@batches_for(other) < batches or @place(grade, batches) < @place(other, batches))
+}
+
+// A grade that got to a batch first stays first, for as long as it needs that batch.
+spec fn Book.keeps_queues_of(self, earlier: Book) -> Bool {
+  every grade: Grade {
+    every other: Grade {
+      every batches: Size {
+        if earlier.got_there_first(grade, other, batches) and @batches_for(grade) >= batches {
+          @got_there_first(grade, other, batches)
+        }
+      }
+    }
+  }
+}
+
+// The grade that forces the batch count. In a tie it's the one that got there first, or else taking
+// part of an offer could withdraw the rest of it.
 pub fn Book.most_demanded(self) -> Grade {
   claim @batches_for(result) == @batches()
+  claim every other: Grade { not @got_there_first(other, result, @batches()) }
 
-  if @batches_for(@last_leader) == @batches() { return @last_leader }
-  if @batches_for(:fine) == @batches() { return :fine }
-  if @batches_for(:medium) == @batches() { :medium } else { :coarse }
+  var leader = @last_leader
+  if @is_ahead(:fine, leader) { leader = :fine }
+  if @is_ahead(:medium, leader) { leader = :medium }
+  if @is_ahead(:coarse, leader) { leader = :coarse }
+  leader
 }
+
+// New proportions give the batches other bags, so the queues start again.
+pub fn Book.with_terms(take self, terms: Terms) -> Book {
+  claim result.terms == terms
+  claim result.full_price == old @full_price and result.discounted == old @discounted
+  claim if terms.per_batch == old @terms.per_batch { result.keeps_queues_of(old self) }
+
+  // The leader stays, unless another grade now needs more batches.
+  spec leader = old @most_demanded()
+  claim if result.batches_for(leader) == result.batches() { result.most_demanded() == leader }
+
+  if terms.per_batch != @terms.per_batch {
+    @last_leader = @most_demanded()
+    @places = no_places
+  }
+
+  Book { ..self, terms }
+}
+
+// ## Offers
 
 // How many bags are for sale at the discount.
 pub fn Book.on_offer(self, grade: Grade) -> Int {
@@ -88,23 +161,60 @@ pub fn Book.quote(self, grade: Grade, bags: OrderSize) -> Quote {
 
 // ## Orders
 
-pub fn Book.with_order(self, order: Quote) -> Book {
-  grade = order.grade
-  var book = Book { ..self, last_leader: @most_demanded() }
-  book.full_price.set(grade, @full_price.get(grade) + order.full_price.bags)
-  book.discounted.set(grade, @discounted.get(grade) + order.discounted.bags)
-  book
+// Whether this book has the terms and the bags of `smaller`, and the bags of `order` besides.
+pub spec fn Book.is_sum_of(self, smaller: Book, order: Quote) -> Bool {
+  @terms == smaller.terms
+    and is_raised(@full_price, smaller.full_price, order.grade, order.full_price.bags)
+    and is_raised(@discounted, smaller.discounted, order.grade, order.discounted.bags)
 }
 
-pub fn Book.without_order(self, order: Quote) -> Book {
-  // A cancellation never adds a batch.
-  claim result.batches() <= @batches() and result.terms == @terms
+spec fn is_raised(
+  to: PerGrade<BagCount>,
+  from: PerGrade<BagCount>,
+  grade: Grade,
+  bags: Int,
+) -> Bool {
+  to.fine - from.fine == (if grade is :fine { bags } else { 0 })
+    and to.medium - from.medium == (if grade is :medium { bags } else { 0 })
+    and to.coarse - from.coarse == (if grade is :coarse { bags } else { 0 })
+}
+
+pub fn Book.with_order(take self, order: Quote) -> Book {
+  require @ordered(order.grade) + order.bags() <= max_bags
+
+  claim result.is_sum_of(old self, order)
+
+  // An order adds a batch just if it's for more bags than are spare.
+  claim result.batches() >= old @batches()
+  claim (result.batches() > old @batches()) == (order.bags() > old @spare(order.grade))
+
+  // A grade only takes the lead by adding a batch, and never passes one that it catches up with.
+  claim if result.batches() == old @batches() { result.most_demanded() == old @most_demanded() }
+  claim result.keeps_queues_of(old self)
 
   grade = order.grade
-  var book = self
-  book.full_price.set(grade, @full_price.get(grade) - order.full_price.bags)
-  book.discounted.set(grade, @discounted.get(grade) - order.discounted.bags)
-  book
+  needed_before = @batches_for(grade)
+  @full_price.set(grade, @full_price.get(grade) + order.full_price.bags)
+  @discounted.set(grade, @discounted.get(grade) + order.discounted.bags)
+  @places.set(grade, @places_after_joining(grade, needed_before))
+  self
+}
+
+pub fn Book.without_order(take self, order: Quote) -> Book {
+  claim (old self).is_sum_of(result, order)
+  claim result.keeps_queues_of(old self)
+
+  // A cancellation never adds a batch.
+  claim result.batches() <= old @batches() and result.terms == old @terms
+
+  // While the batch count stays, a grade only loses the lead by needing fewer batches.
+  spec leader = old @most_demanded()
+  claim if result.batches_for(leader) == old @batches() { result.most_demanded() == leader }
+
+  grade = order.grade
+  @full_price.set(grade, @full_price.get(grade) - order.full_price.bags)
+  @discounted.set(grade, @discounted.get(grade) - order.discounted.bags)
+  self
 }
 
 pub proof fn discounted_bags_force_no_batch(book: Book, grade: Grade, bags: OrderSize) {
@@ -121,4 +231,15 @@ pub proof fn all_surplus_is_offered(book: Book, grade: Grade, bags: OrderSize) {
   claim if grade != book.most_demanded() and bags <= book.room_for(grade) {
     (order.full_price.bags > 0) == (book.with_order(order).batches() > book.batches())
   }
+}
+
+// Nobody can change the offers by placing an order and cancelling it straight away.
+pub fn a_cancelled_order_leaves_no_trace(book: Book, order: Quote, grade: Grade) -> Bool {
+  claim result
+
+  if order.bags() > book.room_for(order.grade) { return true }
+  cancelled = book.with_order(order).without_order(order)
+  prove cancelled.full_price == book.full_price and cancelled.discounted == book.discounted
+  prove cancelled.most_demanded() == book.most_demanded()
+  cancelled.on_offer(grade) == book.on_offer(grade)
 }

@@ -50,6 +50,36 @@ test "taking part of an offer leaves the rest of it" {
   expect offers(after(book, :fine, 1)) == [2, 5, 0]
 }
 
+test "a grade that falls back into a tie loses it to the one that got there first" {
+  tied = after(after(book_of(0, 0, 0), :fine, 7), :coarse, 5)
+  overtaking = tied.quote(:coarse, 4)
+  overtaken = tied.with_order(overtaking)
+  expect offers(overtaken) == [8, 25, 0]
+  expect offers(overtaken.without_order(overtaking)) == [0, 15, 1]
+  expect offers(after(overtaken, :medium, 1).without_order(overtaking)) == [0, 14, 1]
+}
+
+test "when the leader's order is cancelled, the grade that got there second leads" {
+  first = book_of(0, 0, 0).quote(:medium, 15)
+  tied = after(after(book_of(0, 0, 0).with_order(first), :coarse, 5), :fine, 7)
+  expect offers(tied.without_order(first)) == [2, 15, 0]
+}
+
+test "the leader wins a tie that new proportions make, whatever was ordered last" {
+  overtaken = after(after(book_of(0, 0, 0), :fine, 7), :coarse, 10)
+  var terms = sample_terms
+  terms.per_batch.coarse = 4
+  expect offers(overtaken.with_terms(terms)) == [2, 15, 0]
+  expect offers(after(overtaken, :medium, 1).with_terms(terms)) == [2, 14, 0]
+}
+
+test "new prices don't change which grade got there first" {
+  tied = after(after(book_of(0, 0, 0), :medium, 14), :coarse, 5)
+  overtaking = tied.quote(:coarse, 4)
+  repriced = tied.with_order(overtaking).with_terms(Terms { ..sample_terms, discount_percent: 20 })
+  expect offers(repriced.without_order(overtaking)) == [9, 0, 1]
+}
+
 type Few = Int where 1 <= it <= 9
 type Step = place(Grade, Few) | cancel(u8)
 
@@ -64,23 +94,52 @@ fn batches_by_hand(per_batch: PerGrade<Few>, orders: [Quote]) -> Int {
   batches
 }
 
+// Fills the bags one at a time, in the order that they were asked for, and gives the grade of the
+// last one that had to wait for a new batch.
+pub fn leader_by_hand(terms: Terms, bags: [Grade]) -> Grade? {
+  var in_stock = [0, 0, 0], leader: Grade? = none
+  for bag in bags {
+    if in_stock[Int(bag)] == 0 {
+      leader = bag
+      for grade in Grade.all { in_stock[Int(grade)] += terms.per_batch.get(grade) }
+    }
+
+    in_stock[Int(bag)] -= 1
+  }
+
+  leader
+}
+
+// A grade's later bags move up into the turns of those that are cancelled.
+pub fn strike_out(edit bags: List<Grade>, cancelled: Quote) {
+  for _ in 0..cancelled.bags() {
+    bags.remove(bags.find_last_where(bag => bag == cancelled.grade) else panic("it was ordered"))
+  }
+}
+
 test "a book agrees with a plain list of orders" (per_batch: PerGrade<Few>, steps: List<Step>) {
   PerGrade { fine, medium, coarse } = per_batch
   var book = Book { terms: Terms { ..sample_terms, per_batch: PerGrade { fine, medium, coarse } } }
-  var orders = List<Quote>()
+  var orders = List<Quote>(), asked_for = List<Grade>()
   for step in steps {
     match step {
       :place(grade, bags) => {
         orders.push(book.quote(grade, bags))
+        asked_for.grow_by(bags, grade)
         book = after(book, grade, bags)
       }
       :cancel(choice) => {
         if not orders.is_empty() {
-          book = book.without_order(orders.remove(choice % orders.size))
+          cancelled = orders.remove(choice % orders.size)
+          strike_out(edit asked_for, cancelled)
+          book = book.without_order(cancelled)
         }
       }
     }
 
     expect book.batches() == batches_by_hand(per_batch, orders)
+    if not orders.is_empty() {
+      expect leader_by_hand(book.terms, asked_for) == book.most_demanded()
+    }
   }
 }

@@ -6,8 +6,10 @@ pub table Grade | label: Str {
   coarse        | "Coarse"
 }
 
-// A grade's bags in a week. The limit is the most batches, of the most bags each.
-pub type BagCount = Int where 0 <= it <= 1_000_000
+pub const max_bags = 1_000_000  // the most batches, of the most bags each
+
+// A grade's bags in a week.
+pub type BagCount = Int where 0 <= it <= max_bags
 
 // One value for each grade, such as a price or a number of bags.
 pub data PerGrade<T> { fine: T, medium: T, coarse: T }

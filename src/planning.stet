@@ -37,7 +37,7 @@ export query book_to_change(_: Staff, db: State, monday: Date) -> Book {
 // The orders that have been placed keep their prices.
 export mutation change_terms(_: Staff, edit db: State, monday: Date, change: Edit<Terms>) -> Terms {
   var week = access.unclosed_week(db, monday)
-  week.book.terms = change.over(week.book.terms)
+  week.book = week.book.with_terms(change.over(week.book.terms))
   batches = week.book.batches()
   if batches > week.book.terms.max_batches {
     fail calls.invalid("The orders so far would need {batches} batches, which is over the limit.")

@@ -62,7 +62,7 @@ view TermsScreen(monday: Date) at "/weeks/{monday}/terms" in Shell {
   >
     <TermsFields draft={edit @draft}/>
     if @draft.value() is some(typed) {
-      <HarvestChange before={@book} after={Book { ..@book, terms: typed }}/>
+      <HarvestChange before={@book} after={@book.with_terms(typed)}/>
     }
     <footer>
       <button class="primary">"Save"</button>

@@ -53,6 +53,8 @@ pub fn Book.made(self, grade: Grade) -> Int { @batches() * @terms.per_batch.get(
 pub fn Book.spare(self, grade: Grade) -> Int {
   // No bag is promised that won't be made.
   claim result >= 0
+  claim @full_price.get(grade) + @discounted.get(grade) + result
+    == @batches() * @terms.per_batch.get(grade)
 
   @made(grade) - @ordered(grade)
 }
@@ -146,7 +148,21 @@ pub fn Book.room_for(self, grade: Grade) -> Int {
 }
 
 pub fn Book.quote(self, grade: Grade, bags: OrderSize) -> Quote {
-  claim result.grade == grade and result.bags() == bags
+  spec discounted = result.discounted
+  spec full_price = result.full_price
+  claim result.grade == grade and result.bags() == bags == discounted.bags + full_price.bags
+
+  // The most demanded grade has no discount. Any other has it on all the spare bags that it takes.
+  claim discounted.bags == if grade == @most_demanded() { 0 } else { min(bags, @spare(grade)) }
+
+  // Each bag costs the week's price for its kind.
+  claim if full_price.bags > 0 { full_price.price == @terms.prices.get(grade) }
+  claim if discounted.bags > 0 { discounted.price == @terms.discounted_price(grade) }
+
+  // However ties are settled, a grade that alone needs the last batch is never discounted.
+  claim if discounted.bags > 0 {
+    any other: Grade { other != grade and @batches_for(other) == @batches() }
+  }
 
   // Nobody is asked for more than the list price.
   claim result.total() <= bags * @terms.prices.get(grade)
@@ -240,6 +256,10 @@ pub fn a_cancelled_order_leaves_no_trace(book: Book, order: Quote, grade: Grade)
   if order.bags() > book.room_for(order.grade) { return true }
   cancelled = book.with_order(order).without_order(order)
   prove cancelled.full_price == book.full_price and cancelled.discounted == book.discounted
+  prove every other: Grade {
+    cancelled.place(other, book.batches_for(other)) == book.place(other, book.batches_for(other))
+  }
+
   prove cancelled.most_demanded() == book.most_demanded()
   cancelled.on_offer(grade) == book.on_offer(grade)
 }

@@ -15,6 +15,9 @@ pub type BagCount = Int where 0 <= it <= max_bags
 pub data PerGrade<T> { fine: T, medium: T, coarse: T }
 
 pub fn PerGrade.get<T: Copy>(self, grade: Grade) -> T {
+  // Most other claims read a grade's value with this, so only this one would notice a mix-up.
+  claim identical(result, [@fine, @medium, @coarse][Int(grade)])
+
   match grade {
     :fine => @fine
     :medium => @medium

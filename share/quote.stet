@@ -20,5 +20,11 @@ pub fn Lot.total(self) -> Int { @bags * @price }
 pub data Quote { grade: Grade, discounted: Lot, full_price: Lot }
 
 pub fn Quote.bags(self) -> Int { @discounted.bags + @full_price.bags }
-pub fn Quote.total(self) -> Int { @discounted.total() + @full_price.total() }
+pub fn Quote.total(self) -> Int {
+  // A trader pays for each bag once, at its own price.
+  claim result == @discounted.bags * @discounted.price + @full_price.bags * @full_price.price
+
+  @discounted.total() + @full_price.total()
+}
+
 pub fn Quote.discounted_part(self) -> Quote { Quote { ..self, full_price: Lot(0, 0) } }

@@ -22,5 +22,9 @@ pub fn Terms.discounted_price(self, grade: Grade) -> Int {
   // A discounted bag is always cheaper, and never free.
   claim 0 < result < @prices.get(grade)
 
+  // The trader saves the week's percentage, rounded up to the naira.
+  spec saving = @prices.get(grade) - result
+  claim (saving - 1) * 100 < @prices.get(grade) * @discount_percent <= saving * 100
+
   @prices.get(grade) * (100 - @discount_percent) / 100
 }

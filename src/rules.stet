@@ -55,6 +55,7 @@ pub fn orders_keep_their_quotes(before: State, after: State) -> Bool {
   })
 }
 
+// `Book.quote` also made the order, so it's that function's claims that say what the prices are.
 pub fn new_orders_are_quoted(before: State, after: State, now: Moment) -> Bool {
   after.orders.all_changes(before.orders, (_, old_row, new_row) => {
     (none, some(added)) = (old_row, new_row) else return true

@@ -32,9 +32,6 @@ pub spec fn Book.is_covered_by(self, batches: Int) -> Bool {
 
 // How many batches one grade's orders would need by themselves.
 pub fn Book.batches_for(self, grade: Grade) -> Int {
-  claim (result - 1) * @terms.per_batch.get(grade) < @ordered(grade)
-  claim @ordered(grade) <= result * @terms.per_batch.get(grade)
-
   @ordered(grade).ceil_div(@terms.per_batch.get(grade))
 }
 
@@ -93,6 +90,7 @@ spec fn Book.got_there_first(self, grade: Grade, other: Grade, batches: Size) ->
 
 // A grade that got to a batch first stays first, for as long as it needs that batch.
 spec fn Book.keeps_queues_of(self, earlier: Book) -> Bool {
+  opaque
   every grade: Grade {
     every other: Grade {
       every batches: Size {
@@ -180,33 +178,18 @@ pub fn Book.quote(self, grade: Grade, bags: OrderSize) -> Quote {
 // Whether this book has the terms and the bags of `smaller`, and the bags of `order` besides.
 pub spec fn Book.is_sum_of(self, smaller: Book, order: Quote) -> Bool {
   @terms == smaller.terms
-    and is_raised(@full_price, smaller.full_price, order.grade, order.full_price.bags)
-    and is_raised(@discounted, smaller.discounted, order.grade, order.discounted.bags)
-}
-
-spec fn is_raised(
-  to: PerGrade<BagCount>,
-  from: PerGrade<BagCount>,
-  grade: Grade,
-  bags: Int,
-) -> Bool {
-  to.fine - from.fine == (if grade is :fine { bags } else { 0 })
-    and to.medium - from.medium == (if grade is :medium { bags } else { 0 })
-    and to.coarse - from.coarse == (if grade is :coarse { bags } else { 0 })
+    and @full_price.fine == smaller.full_price.fine + order.full_price_bags(:fine)
+    and @full_price.medium == smaller.full_price.medium + order.full_price_bags(:medium)
+    and @full_price.coarse == smaller.full_price.coarse + order.full_price_bags(:coarse)
+    and @discounted.fine == smaller.discounted.fine + order.discounted_bags(:fine)
+    and @discounted.medium == smaller.discounted.medium + order.discounted_bags(:medium)
+    and @discounted.coarse == smaller.discounted.coarse + order.discounted_bags(:coarse)
 }
 
 pub fn Book.with_order(take self, order: Quote) -> Book {
   require @ordered(order.grade) + order.bags() <= max_bags
 
   claim result.is_sum_of(old self, order)
-
-  // An order adds a batch just if it's for more bags than are spare.
-  claim result.batches() >= old @batches()
-  claim (result.batches() > old @batches()) == (order.bags() > old @spare(order.grade))
-
-  // A grade only takes the lead by adding a batch, and never passes one that it catches up with.
-  claim if result.batches() == old @batches() { result.most_demanded() == old @most_demanded() }
-  claim result.keeps_queues_of(old self)
 
   grade = order.grade
   needed_before = @batches_for(grade)
@@ -216,21 +199,45 @@ pub fn Book.with_order(take self, order: Quote) -> Book {
   self
 }
 
+spec fn Book.needs_no_more_batches_than(self, other: Book) -> Bool {
+  opaque
+  @batches() <= other.batches()
+}
+
 pub fn Book.without_order(take self, order: Quote) -> Book {
   claim (old self).is_sum_of(result, order)
-  claim result.keeps_queues_of(old self)
 
   // A cancellation never adds a batch.
-  claim result.batches() <= old @batches() and result.terms == old @terms
-
-  // While the batch count stays, a grade only loses the lead by needing fewer batches.
-  spec leader = old @most_demanded()
-  claim if result.batches_for(leader) == old @batches() { result.most_demanded() == leader }
+  claim result.needs_no_more_batches_than(old self)
 
   grade = order.grade
   @full_price.set(grade, @full_price.get(grade) - order.full_price.bags)
   @discounted.set(grade, @discounted.get(grade) - order.discounted.bags)
   self
+}
+
+// ## What an order or a cancellation can do
+// These aren't claims of the two functions above, where they'd slow every proof about the store.
+
+pub proof fn only_a_new_batch_takes_the_lead(book: Book, order: Quote) {
+  require order.bags() <= book.room_for(order.grade)
+
+  claim if book.with_order(order) returns after { after.keeps_queues_of(book) }
+  claim if order.bags() <= book.spare(order.grade) and book.with_order(order) returns after {
+    after.batches() == book.batches() and after.most_demanded() == book.most_demanded()
+  }
+
+  claim if order.bags() > book.spare(order.grade) and book.with_order(order) returns after {
+    after.batches() > book.batches() and after.most_demanded() == order.grade
+  }
+}
+
+pub proof fn only_falling_back_loses_the_lead(book: Book, order: Quote) {
+  spec leader = book.most_demanded()
+  claim if book.without_order(order) returns after { after.keeps_queues_of(book) }
+  claim if book.without_order(order) returns after and after.batches_for(leader) == book.batches() {
+    after.most_demanded() == leader
+  }
 }
 
 pub proof fn discounted_bags_force_no_batch(book: Book, grade: Grade, bags: OrderSize) {

@@ -15,9 +15,6 @@ pub type BagCount = Int where 0 <= it <= max_bags
 pub data PerGrade<T> { fine: T, medium: T, coarse: T }
 
 pub fn PerGrade.get<T: Copy>(self, grade: Grade) -> T {
-  // Most other claims read a grade's value with this, so only this one would notice a mix-up.
-  claim identical(result, [@fine, @medium, @coarse][Int(grade)])
-
   match grade {
     :fine => @fine
     :medium => @medium
@@ -31,4 +28,11 @@ pub fn PerGrade.set<T>(edit self, grade: Grade, take value: T) {
     :medium => @medium = value
     :coarse => @coarse = value
   }
+}
+
+// Most claims read a grade's value by `get`, as the code does, so only this would notice a mix-up.
+pub proof fn each_grade_gets_its_own_value(values: PerGrade<Int>) {
+  claim values.get(:fine) == values.fine
+  claim values.get(:medium) == values.medium
+  claim values.get(:coarse) == values.coarse
 }

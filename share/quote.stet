@@ -20,6 +20,7 @@ pub fn Lot.total(self) -> Int { @bags * @price }
 pub data Quote { grade: Grade, discounted: Lot, full_price: Lot }
 
 pub fn Quote.bags(self) -> Int { @discounted.bags + @full_price.bags }
+
 pub fn Quote.total(self) -> Int {
   // A trader pays for each bag once, at its own price.
   claim result == @discounted.bags * @discounted.price + @full_price.bags * @full_price.price
@@ -28,3 +29,12 @@ pub fn Quote.total(self) -> Int {
 }
 
 pub fn Quote.discounted_part(self) -> Quote { Quote { ..self, full_price: Lot(0, 0) } }
+
+// What an order adds to a week's totals for one grade.
+pub fn Quote.full_price_bags(self, grade: Grade) -> BagCount {
+  if grade == @grade { @full_price.bags } else { 0 }
+}
+
+pub fn Quote.discounted_bags(self, grade: Grade) -> BagCount {
+  if grade == @grade { @discounted.bags } else { 0 }
+}

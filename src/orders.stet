@@ -9,6 +9,7 @@ import ../share/words
 import ./access { OpenedOrder }
 import ./account
 import ./cancelling
+import ./requests
 import ./state { Stage, State, Status }
 
 // How far an order has got, which depends on its week as well as on itself.
@@ -63,6 +64,10 @@ export query mine(user: User, db: State, now: Now) -> List<Order> {
 // `accepted` is the quote that the trader agreed to. It comes from the browser, so it's only
 // compared with the server's own.
 export mutation place(user: User, edit db: State, edit tx: Tx, monday: Date, accepted: Quote) {
+  claim if succeeds {
+    any id: Text { requests.is_placed(old db, db, id, user, monday, accepted) }
+  }
+
   var week = access.week_to_order_from(db, user, monday, tx.now)
   quote = current_quote(week.book, accepted)
   week.book = week.book.with_order(quote)
@@ -70,7 +75,9 @@ export mutation place(user: User, edit db: State, edit tx: Tx, monday: Date, acc
 
   trader_email = tx.members.get(user.id)?.name else panic("whoever is signed in has an account")
   order = state.Order { monday, quote, status: :placed, trader_email }
-  db.orders.insert(tx.new_id(), Private(user.id, order))
+  id = tx.new_id()
+  db.orders.insert(id, Private(user.id, order))
+  prove requests.is_placed(old db, db, id, user, monday, accepted)
 }
 
 fn current_quote(book: Book, accepted: Quote) -> Quote {
@@ -94,6 +101,9 @@ fn current_quote(book: Book, accepted: Quote) -> Quote {
 
 // An order's bags and price never change, so its id says all that the person decided on.
 export mutation cancel(user: User, edit db: State, edit tx: Tx, id: Text) {
+  claim if succeeds { requests.may_cancel(old db, user, id, old tx.now) }
+  claim if succeeds { requests.is_cancelled(old db, db, user, id) }
+
   order = access.order(db, user, id)
   if access.cancel_refusal(db, user, order.saved, tx.now) is some(reason) {
     fail calls.forbidden(reason)

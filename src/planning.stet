@@ -50,5 +50,8 @@ export mutation change_terms(_: Staff, edit db: State, monday: Date, change: Edi
 // This is for a week that was opened by mistake.
 export mutation remove_week(_: Staff, edit db: State, monday: Date) {
   if access.removal_refusal(db, monday) is some(reason) { fail calls.invalid(reason) }
+
+  // A proof starts from any rows, so it doesn't know that the totals were right before.
+  if access.week(db, monday).book.batches() > 0 { panic("a week with no orders has no bags") }
   db.weeks.remove(monday)
 }

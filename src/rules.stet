@@ -1,5 +1,6 @@
 // What each rule in state.stet means. Each function compares the saved data before a change with
 // the data after it, and says whether its rule was kept.
+import time { Date }
 import server/private_rows { Private }
 import ../share/book { Book }
 import ../share/calendar
@@ -7,8 +8,13 @@ import ../share/grades { Grade }
 import ../share/quote { OrderSize }
 import ./state { Order, State, Week }
 
-// The rules look inside every order, but all that they give out is yes or no.
-fn inside(stored: Private<Order>) -> Order {
+// The rules look inside every order, but all that they give out is yes or no. main.stet
+// claims that no query or mutation calls this.
+pub fn inside(stored: Private<Order>) -> read Order {
+  from stored
+
+  claim never panics
+
   stored.read(private_rows.read_as(stored.owner)) else panic("a row opens for its owner")
 }
 
@@ -103,31 +109,56 @@ pub fn orders_have_weeks(before: State, after: State) -> Bool {
     })
 }
 
-pub fn totals_add_up(before: State, after: State, grade: Grade) -> Bool {
-  total_adds_up(before, after, grade, :full_price)
-    and total_adds_up(before, after, grade, :discounted)
+pub fn totals_add_up(before: State, after: State) -> Bool {
+  total_adds_up(before, after, full_price_fine, book => book.full_price.fine)
+    and total_adds_up(before, after, full_price_medium, book => book.full_price.medium)
+    and total_adds_up(before, after, full_price_coarse, book => book.full_price.coarse)
+    and total_adds_up(before, after, discounted_fine, book => book.discounted.fine)
+    and total_adds_up(before, after, discounted_medium, book => book.discounted.medium)
+    and total_adds_up(before, after, discounted_coarse, book => book.discounted.coarse)
 }
 
-type Rate = full_price | discounted
-
-fn total_adds_up(before: State, after: State, grade: Grade, rate: Rate) -> Bool {
+inline fn total_adds_up(
+  before: State,
+  after: State,
+  bags: pure fn(Private<Order>) -> Int,
+  total: pure fn(Book) -> Int,
+) -> Bool {
   after.orders.totals_match(
     before.orders,
-    key: stored => inside(stored).monday,
-    amount: stored => bags_counted(inside(stored), grade, rate),
+    key: monday_of,
+    amount: bags,
     totals: after.weeks,
     totals_before: before.weeks,
-    total: week => match rate {
-      :full_price => week.book.full_price.get(grade)
-      :discounted => week.book.discounted.get(grade)
-    },
+    total: week => total(week.book),
   )
 }
 
-fn bags_counted(order: Order, grade: Grade, rate: Rate) -> Int {
-  if order.status.is_cancelled() or order.quote.grade != grade { return 0 }
-  match rate {
-    :full_price => order.quote.full_price.bags
-    :discounted => order.quote.discounted.bags
-  }
+// The prover follows a sum through private rows if each amount is a named function, and not a
+// closure.
+fn full_price_fine(stored: Private<Order>) -> Int {
+  if stands(stored) { inside(stored).quote.full_price_bags(:fine) } else { 0 }
 }
+
+fn full_price_medium(stored: Private<Order>) -> Int {
+  if stands(stored) { inside(stored).quote.full_price_bags(:medium) } else { 0 }
+}
+
+fn full_price_coarse(stored: Private<Order>) -> Int {
+  if stands(stored) { inside(stored).quote.full_price_bags(:coarse) } else { 0 }
+}
+
+fn discounted_fine(stored: Private<Order>) -> Int {
+  if stands(stored) { inside(stored).quote.discounted_bags(:fine) } else { 0 }
+}
+
+fn discounted_medium(stored: Private<Order>) -> Int {
+  if stands(stored) { inside(stored).quote.discounted_bags(:medium) } else { 0 }
+}
+
+fn discounted_coarse(stored: Private<Order>) -> Int {
+  if stands(stored) { inside(stored).quote.discounted_bags(:coarse) } else { 0 }
+}
+
+fn monday_of(stored: Private<Order>) -> Date { inside(stored).monday }
+fn stands(stored: Private<Order>) -> Bool { inside(stored).status is :placed | :collected }

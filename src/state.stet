@@ -124,14 +124,14 @@ pub State is saved_state.Stored {
 
   // This also runs on the rows that a new release starts with.
   fn invariants(before: State, after: State, edit checks: saved_state.Checks) {
-    checks.guard_rule("every order has its week", rules.orders_have_weeks(before, after))
+    kept_weeks =
+      checks.keeps_rule("every order has its week", rules.orders_have_weeks(before, after))
+    proved require kept_weeks
 
-    // This is checked on every change. The prover didn't follow a sum through private rows.
-    checks.guard_rule(
+    kept_totals = checks.keeps_rule(
       "a week's totals are the sum of its orders",
-      rules.totals_add_up(before, after, :fine)
-        and rules.totals_add_up(before, after, :medium)
-        and rules.totals_add_up(before, after, :coarse),
+      rules.totals_add_up(before, after),
     )
+    proved require kept_totals
   }
 }

@@ -1,6 +1,7 @@
 // These tests break each rule in `State.rules` on purpose. The mutations never do, so nothing else
 // would notice if a rule were weakened or removed.
 import ../share/calendar { next_monday, this_monday }
+import ../share/grades { Grade }
 import ../share/quote { Lot }
 import ../share/terms { sample_terms }
 
@@ -125,6 +126,14 @@ test "a week's totals are the sum of its orders" {
   uncounted = each(fine(1), discounted_coarse(1))
   expect broken_rule(open, "bola", db => put_order(edit db, "bola", uncounted)) == rule
   expect broken_rule(open, "ngozi", db => db.weeks.put(this_monday, new_week)) == rule
+}
+
+test "no total can gain a bag that nobody ordered" {
+  (grade, is_discounted) = (each(Grade.fine, Grade.medium, Grade.coarse), each(false, true))
+  expect broken_rule(sample(:open), "ngozi", db => edit_week(edit db, week => {
+    edit totals = if is_discounted { week.book.discounted } else { week.book.full_price }
+    totals.set(grade, totals.get(grade) + 1)
+  })) == "a week's totals are the sum of its orders"
 }
 
 // Whether the rules let someone give Ada's order that status.

@@ -1,0 +1,71 @@
+// When each request is valid, and what it then does. Only the mutations' claims use these. The
+// rules in state.stet can't see a request, so they'd pass a server that refused it or saved
+// something else.
+import time { Date }
+import server/backend { User }
+import ../share/calendar
+import ../share/quote { Quote }
+import ./roles { Role }
+import ./rules { inside }
+import ./state { Order, State, Status }
+
+spec fn is_manager(user: User) -> Bool { user.role >= Role.manager.rank() }
+
+// ## Ordering
+
+// One order is added, with the quote that the trader accepted, and its bags join its week's totals.
+pub spec fn is_placed(
+  before: State,
+  after: State,
+  id: Text,
+  user: User,
+  monday: Date,
+  accepted: Quote,
+) -> Bool {
+  added = after.orders.row(id) else return false
+  old_week = before.weeks.row(monday) else return false
+  new_week = after.weeks.row(monday) else return false
+  before.orders.row(id) is none
+    and after.orders.differs_only_at(before.orders, id)
+    and added.owner == user.id
+    and identical(inside(added), Order {
+      ..inside(added),
+      monday,
+      quote: accepted,
+      status: :placed,
+    })
+    and after.weeks.differs_only_at(before.weeks, monday)
+    and new_week.stage == old_week.stage
+    and new_week.book.is_sum_of(old_week.book, accepted)
+}
+
+// ## Cancelling
+
+pub spec fn may_cancel(db: State, user: User, id: Text, now: Moment) -> Bool {
+  stored = db.orders.row(id) else return false
+  monday = inside(stored).monday
+  inside(stored).status is :placed
+    and db.weeks.row(monday)?.stage == :open
+    and (is_manager(user) or (stored.owner == user.id and not calendar.has_ended(monday, now)))
+}
+
+// Just that order is cancelled, and its bags leave its week's totals.
+pub spec fn is_cancelled(before: State, after: State, user: User, id: Text) -> Bool {
+  stored = before.orders.row(id) else return false
+  monday = inside(stored).monday
+  old_week = before.weeks.row(monday) else return false
+  new_week = after.weeks.row(monday) else return false
+  is_marked(before, after, id, if is_manager(user) { :cancelled_by_manager } else { :cancelled })
+    and after.weeks.differs_only_at(before.weeks, monday)
+    and new_week.stage == old_week.stage
+    and old_week.book.is_sum_of(new_week.book, inside(stored).quote)
+}
+
+// That order has the status, and nothing else about any order has changed.
+pub spec fn is_marked(before: State, after: State, id: Text, status: Status) -> Bool {
+  was = before.orders.row(id) else return false
+  now = after.orders.row(id) else return false
+  after.orders.differs_only_at(before.orders, id)
+    and now.owner == was.owner
+    and identical(inside(now), Order { ..inside(was), status })
+}

@@ -64,6 +64,7 @@ export query mine(user: User, db: State, now: Now) -> List<Order> {
 // `accepted` is the quote that the trader agreed to. It comes from the browser, so it's only
 // compared with the server's own.
 export mutation place(user: User, edit db: State, edit tx: Tx, monday: Date, accepted: Quote) {
+  claim succeeds == requests.may_order(old db, user, monday, accepted, old tx.now)
   claim if succeeds {
     any id: Text { requests.is_placed(old db, db, id, user, monday, accepted) }
   }
@@ -83,6 +84,7 @@ export mutation place(user: User, edit db: State, edit tx: Tx, monday: Date, acc
 fn current_quote(book: Book, accepted: Quote) -> Quote {
   // A trader is never given a price that they didn't accept.
   claim if succeeds { result == accepted }
+  claim succeeds == requests.is_for_sale(book, accepted)
 
   grade = accepted.grade
   bags = OrderSize.of(accepted.bags()) else fail calls.invalid("Order from 1 to 10,000 bags.")

@@ -4,10 +4,10 @@ import calls { Edit }
 import tasks
 import server/scenarios { TestClient, kill, start, wait }
 import ../share/calendar { next_monday, this_monday }
-import ../share/grades { Grade }
+import ../share/grades { Grade, PerGrade }
 import ../share/quote { Lot }
 import ../share/terms { sample_terms, Terms }
-import ./account { joined }
+import ./account { joined, signed_in }
 import ./main { play }
 import ./planning { open_this_week }
 import ./weeks
@@ -74,6 +74,31 @@ test "neither an order nor new terms can take a week past its limit" with scenar
     fewer = Edit.of(sample_terms, Terms { ..sample_terms, max_batches: 11 })
     expect manager.send(Server.planning.change_terms(this_monday, fewer)) fails e
       and e.message.contains("would need 12 batches")
+  })
+}
+
+test "the largest orders are accepted, until they fill the largest week" with scenarios {
+  play(() => {
+    largest = Terms {
+      per_batch: PerGrade { fine: 1_000, medium: 1_000, coarse: 1_000 },
+      roots_kg_per_batch: 1_000_000,
+      max_batches: 1_000,
+      prices: PerGrade { fine: 10_000_000, medium: 10_000_000, coarse: 10_000_000 },
+      discount_percent: 90,
+    }
+
+    signed_in("admin").send(Server.planning.open_week(this_monday, largest))
+    ada = joined("ada")
+    fine = Quote { grade: :fine, discounted: Lot(0, 0), full_price: Lot(10_000, 10_000_000) }
+    too_large = Quote { ..fine, full_price: Lot(10_001, 10_000_000) }
+    expect ada.send(Server.orders.place(this_monday, too_large)) fails e
+      and e.message == "Order from 1 to 10,000 bags."
+
+    for _ in 0..100 { ada.send(Server.orders.place(this_monday, fine)) }
+    expect buy(ada, 1, :fine) fails e and e.message == "Fine is sold out for this week."
+    buy(ada, 10_000, :coarse)
+    expect orders_of(ada)[0].quote.total() == 10_000_000_000
+    expect this_book(ada).roots_kg() == 1_000_000_000
   })
 }
 

@@ -3,6 +3,7 @@
 // something else.
 import time { Date }
 import server/backend { User }
+import ../share/book { Book }
 import ../share/calendar
 import ../share/quote { Quote }
 import ./roles { Role }
@@ -12,6 +13,24 @@ import ./state { Order, State, Status }
 spec fn is_manager(user: User) -> Bool { user.role >= Role.manager.rank() }
 
 // ## Ordering
+
+// The order is at the week's present prices, and the week's batches can still be made with it.
+pub spec fn is_for_sale(book: Book, order: Quote) -> Bool {
+  grade = order.grade
+  bags = order.full_price.bags + order.discounted.bags
+  sold = book.full_price.get(grade) + book.discounted.get(grade)
+  1 <= bags <= 10_000
+    and sold + bags <= book.terms.max_batches * book.terms.per_batch.get(grade)
+    and order == book.quote(grade, bags)
+}
+
+pub spec fn may_order(db: State, user: User, monday: Date, order: Quote, now: Moment) -> Bool {
+  week = db.weeks.row(monday) else return false
+  week.stage is :open
+    and not calendar.has_ended(monday, now)
+    and not is_manager(user)
+    and is_for_sale(week.book, order)
+}
 
 // One order is added, with the quote that the trader accepted, and its bags join its week's totals.
 pub spec fn is_placed(

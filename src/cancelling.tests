@@ -68,6 +68,30 @@ test "someone else's cancellation doesn't trap a trader who only took offers" {
 type Few = Int where 1 <= it <= 9
 type Step = place(Few, Grade) | cancel(u8)
 
+// Packs each grade's bags into the batches in the order that they were asked for, and says of each
+// batch whether it was started for a full-price bag.
+fn paid_batches(orders: [Quote]) -> List<Bool> {
+  var batches = List<Bool>(), packed = [0, 0, 0]
+  for order in orders {
+    for bag in 0..order.bags() {
+      batch = packed[Int(order.grade)] / sample_terms.per_batch.get(order.grade)
+      packed[Int(order.grade)] += 1
+      if batch == batches.size { batches.push(bag >= order.discounted.bags) }
+    }
+  }
+
+  batches
+}
+
+test "one full-price bag pays for only one batch" {
+  var ada = Trader {}
+  ada.place(1, :fine)
+  ada.place(8, :fine)
+  ada.place(6, :coarse)
+  expect paid_batches([ada.orders[0], ada.orders[2]]) == [true, false, false]
+  expect ada.may_cancel(0) and not ada.may_cancel(1)
+}
+
 test "a trader alone never has a batch made for nothing but discounted bags" (steps: List<Step>) {
   var ada = Trader {}
   for step in steps {
@@ -80,6 +104,6 @@ test "a trader alone never has a batch made for nothing but discounted bags" (st
       }
     }
 
-    expect ada.book.batches() == 0 or ada.orders.any(order => order.full_price.bags > 0)
+    expect paid_batches(ada.orders) == List.filled(ada.book.batches(), true)
   }
 }

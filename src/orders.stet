@@ -103,7 +103,8 @@ fn current_quote(book: Book, accepted: Quote) -> Quote {
 
 // An order's bags and price never change, so its id says all that the person decided on.
 export mutation cancel(user: User, edit db: State, edit tx: Tx, id: Text) {
-  claim if succeeds { requests.may_cancel(old db, user, id, old tx.now) }
+  spec is_allowed = requests.may_cancel(old db, user, id, old tx.now)
+  claim succeeds == (is_allowed and not requests.is_held(old db, user, id))
   claim if succeeds { requests.is_cancelled(old db, db, user, id) }
 
   order = access.order(db, user, id)
@@ -123,6 +124,8 @@ export mutation cancel(user: User, edit db: State, edit tx: Tx, id: Text) {
 }
 
 fn check_own_discounts(book: Book, order: OpenedOrder, own_orders: [OpenedOrder]) {
+  claim fails == requests.holds_up_discounts(book, order.id, order.saved, own_orders)
+
   standing =
     own_orders.filter(it => it.saved.monday == order.saved.monday and it.saved.status is :placed)
   earlier = standing.filter(it => it.id < order.id).map(it => it.saved.quote)

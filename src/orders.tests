@@ -178,6 +178,31 @@ test "a trader gives up their own discount before the order that made it" with s
   })
 }
 
+test "a discounted order is held only if its trader paid full price for that grade" with scenarios {
+  has_paid = each(true, false)
+  play(() => {
+    (manager, ada, bola) = (open_this_week(), joined("ada"), joined("bola"))
+    buy(if has_paid { ada } else { bola }, 1, :coarse)
+    buy(bola, 11, :fine)
+    buy(ada, 5, :coarse)
+    coarse = orders_of(ada)[0]
+    expect coarse.quote.full_price.bags == 0
+    buy(ada, 15, :medium)
+    cancel_newest(bola)
+
+    // Now only Ada's discounted coarse makes her discounted medium spare.
+    cancelling = Server.orders.cancel(coarse.id)
+    if has_paid {
+      expect ada.send(cancelling) fails e and e.message.contains("Cancel those first")
+      manager.send(cancelling)
+    } else {
+      ada.send(cancelling)
+    }
+
+    expect this_book(ada).ordered(:coarse) == 1
+  })
+}
+
 test "only a manager can cancel another's order, or one whose week has ended" with scenarios {
   play(() => {
     (manager, ada, bola) = (open_this_week(), joined("ada"), joined("bola"))

@@ -6,6 +6,8 @@ import server/backend { User }
 import ../share/book { Book }
 import ../share/calendar
 import ../share/quote { Quote }
+import ./access { OpenedOrder }
+import ./cancelling
 import ./roles { Role }
 import ./rules { inside }
 import ./state { Order, State, Status }
@@ -66,6 +68,29 @@ pub spec fn may_cancel(db: State, user: User, id: Text, now: Moment) -> Bool {
   inside(stored).status is :placed
     and db.weeks.row(monday)?.stage == :open
     and (is_manager(user) or (stored.owner == user.id and not calendar.has_ended(monday, now)))
+}
+
+// Whether a trader has to give up their own discounts before they can cancel this order.
+pub spec fn is_held(db: State, user: User, id: Text) -> Bool {
+  opaque
+  stored = db.orders.row(id) else return false
+  week = db.weeks.row(inside(stored).monday) else return false
+  not is_manager(user)
+    and holds_up_discounts(week.book, id, inside(stored), access.own_orders(db, user))
+}
+
+// The trader has paid full price for this order's grade, and discounted bags that they took later
+// in the same week wouldn't have been spare without the order.
+pub spec fn holds_up_discounts(book: Book, id: Text, order: Order, own: [OpenedOrder]) -> Bool {
+  opaque
+  quote = order.quote
+  standing = own.filter(it => it.saved.monday == order.monday and it.saved.status is :placed)
+  has_paid = quote.full_price.bags > 0 or any other in standing {
+    other.id != id and other.saved.quote.full_price_bags(quote.grade) > 0
+  }
+
+  later = standing.filter(it => it.id > id).map(it => it.saved.quote)
+  has_paid and cancelling.strands_any(book, quote, later)
 }
 
 // Just that order is cancelled, and its bags leave its week's totals.

@@ -6,7 +6,14 @@ const weeks_ahead = 52
 // Nigeria is an hour ahead of UTC all year round.
 pub fn today(now: Moment) -> Date { time.date(now + 1h) }
 
-pub fn has_ended(monday: Date, now: Moment) -> Bool { time.days_between(monday, today(now)) >= 7 }
+pub fn has_ended(monday: Date, now: Moment) -> Bool {
+  // Sunday ends in Nigeria 167 hours after Monday began in UTC. The calendar itself ends in 9999.
+  claim if monday.year < 9999 {
+    result == (now.micros() >= monday.start_of_day().micros() + 167 * 3_600_000_000)
+  }
+
+  time.days_between(monday, today(now)) >= 7
+}
 
 // The weeks that can be opened, starting with this one.
 pub fn coming_mondays(now: Moment) -> List<Date> {

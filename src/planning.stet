@@ -6,6 +6,7 @@ import ../share/book { Book }
 import ../share/calendar
 import ../share/terms { Terms }
 import ./access
+import ./requests
 import ./state { State, Week }
 
 // What the form for a new week starts from.
@@ -19,6 +20,12 @@ export query choices(_: Staff, db: State, now: Now) -> Choices {
 }
 
 export mutation open_week(_: Staff, edit db: State, now: Now, monday: Date, terms: Terms) {
+  claim succeeds
+    == ((old db).weeks.row(monday) is none and calendar.coming_mondays(now).has(monday))
+  claim if succeeds {
+    requests.is_week_set(old db, db, monday, Week { stage: :open, book: Book { terms } })
+  }
+
   if db.weeks.has(monday) {
     fail calls.invalid("That week has already been opened.", field: "monday")
   }
@@ -36,6 +43,14 @@ export query book_to_change(_: Staff, db: State, monday: Date) -> Book {
 
 // The orders that have been placed keep their prices.
 export mutation change_terms(_: Staff, edit db: State, monday: Date, change: Edit<Terms>) -> Terms {
+  claim succeeds == requests.may_change_terms(old db, monday, change)
+  claim if succeeds and (old db).weeks.row(monday) is some(was) {
+    result == change.over(was.book.terms) and requests.is_week_set(old db, db, monday, Week {
+      ..was,
+      book: was.book.with_terms(result),
+    })
+  }
+
   var week = access.unclosed_week(db, monday)
   week.book = week.book.with_terms(change.over(week.book.terms))
   batches = week.book.batches()
@@ -49,6 +64,10 @@ export mutation change_terms(_: Staff, edit db: State, monday: Date, change: Edi
 
 // This is for a week that was opened by mistake.
 export mutation remove_week(_: Staff, edit db: State, monday: Date) {
+  spec is_unused = (old db).orders.count_by(it => it.week, monday) == 0
+  claim succeeds == ((old db).weeks.row(monday)?.stage == :open and is_unused)
+  claim if succeeds { requests.is_week_set(old db, db, monday, none) }
+
   if access.removal_refusal(db, monday) is some(reason) { fail calls.invalid(reason) }
 
   // A proof starts from any rows, so it doesn't know that the totals were right before.

@@ -4,6 +4,7 @@ import time { Date }
 import server/backend { Now, Staff, User }
 import ./access
 import ./orders { Order }
+import ./requests
 import ./state { State, Week }
 import ./weeks { Stage }
 
@@ -28,6 +29,15 @@ export query sheet(staff: Staff, db: State, now: Now, monday: Date) -> Sheet {
 }
 
 export mutation move_to(_: Staff, edit db: State, seen: Seen<Plan>, stage: Stage) {
+  spec found = (old db).weeks.row(seen.value.monday)
+  claim succeeds
+    == (found is some(was)
+      and seen.value == Plan(seen.value.monday, was)
+      and requests.may_move(was.stage, stage))
+  claim if succeeds and found is some(was) {
+    requests.is_week_set(old db, db, seen.value.monday, Week { ..was, stage })
+  }
+
   monday = seen.value.monday
   week = access.unclosed_week(db, monday)
   seen.check_unchanged(Plan(monday, week))
@@ -39,6 +49,12 @@ export mutation move_to(_: Staff, edit db: State, seen: Seen<Plan>, stage: Stage
 }
 
 export mutation set_collected(staff: Staff, edit db: State, id: Text, is_collected: Bool) {
+  claim succeeds == requests.may_tick_off(old db, User.of_staff(staff), id)
+  claim if succeeds {
+    requests.is_marked(old db, db, id, if is_collected { :collected } else { :placed })
+      and identical(db.weeks, old db.weeks)
+  }
+
   user = User.of_staff(staff)
   order = access.order(db, user, id)
   if access.collection_refusal(db, user, order.saved) is some(reason) {

@@ -1,16 +1,18 @@
 // When each request is valid, and what it then does. Only the mutations' claims use these. The
 // rules in state.stet can't see a request, so they'd pass a server that refused it or saved
 // something else.
+import calls { Edit }
 import time { Date }
 import server/backend { User }
 import ../share/book { Book }
 import ../share/calendar
 import ../share/quote { Quote }
+import ../share/terms { Terms }
 import ./access { OpenedOrder }
 import ./cancelling
 import ./roles { Role }
 import ./rules { inside }
-import ./state { Order, State, Status }
+import ./state { Order, Stage, State, Status, Week }
 
 spec fn is_manager(user: User) -> Bool { user.role >= Role.manager.rank() }
 
@@ -112,4 +114,32 @@ pub spec fn is_marked(before: State, after: State, id: Text, status: Status) -> 
   after.orders.differs_only_at(before.orders, id)
     and now.owner == was.owner
     and identical(inside(now), Order { ..inside(was), status })
+}
+
+// ## Running a week
+
+// That week is now `week`, or has gone if that's none, and no other week or order has changed.
+pub spec fn is_week_set(before: State, after: State, monday: Date, week: Week?) -> Bool {
+  identical(after.weeks.row(monday), week)
+    and after.weeks.differs_only_at(before.weeks, monday)
+    and identical(after.orders, before.orders)
+}
+
+// The form is up to date, and the new limit covers what's been ordered.
+pub spec fn may_change_terms(db: State, monday: Date, change: Edit<Terms>) -> Bool {
+  week = db.weeks.row(monday) else return false
+  week.stage is not :closed
+    and change.over(week.book.terms) returns terms
+    and Book { ..week.book, terms }.is_covered_by(terms.max_batches)
+}
+
+pub spec fn may_move(from: Stage, to: Stage) -> Bool {
+  from is :in_production or (from is :open and to is not :closed)
+}
+
+pub spec fn may_tick_off(db: State, user: User, id: Text) -> Bool {
+  stored = db.orders.row(id) else return false
+  is_manager(user)
+    and inside(stored).status is :placed | :collected
+    and db.weeks.row(inside(stored).monday)?.stage == :closed
 }

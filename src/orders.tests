@@ -157,6 +157,22 @@ test "a discount is kept, and its bags are still made, when someone else cancels
   })
 }
 
+test "after a cancellation and a restart, a tie goes to the grade that got there first"
+    with scenarios {
+  has_order_between = each(false, true)
+  play(() => {
+    (_, ada, bola) = (open_this_week(), joined("ada"), joined("bola"))
+    buy(ada, 5, :coarse)
+    buy(bola, 7, :fine)
+    buy(bola, 4, :fine)
+    if has_order_between { buy(ada, 1, :medium) }
+    kill()
+    start([])
+    cancel_newest(bola)
+    expect this_book(ada).on_offer(:fine) == 2 and this_book(ada).on_offer(:coarse) == 0
+  })
+}
+
 test "a trader gives up their own discount before the order that made it" with scenarios {
   play(() => {
     (manager, ada) = (open_this_week(), joined("ada"))

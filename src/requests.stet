@@ -37,6 +37,7 @@ pub spec fn may_order(db: State, user: User, monday: Date, order: Quote, now: Mo
 }
 
 // One order is added, with the quote that the trader accepted, and its bags join its week's totals.
+// The last line carries what's proved about ties over to the saved book.
 pub spec fn is_placed(
   before: State,
   after: State,
@@ -60,6 +61,7 @@ pub spec fn is_placed(
     and after.weeks.differs_only_at(before.weeks, monday)
     and new_week.stage == old_week.stage
     and new_week.book.is_sum_of(old_week.book, accepted)
+    and identical(new_week.book, old_week.book.with_order(accepted))
 }
 
 // ## Cancelling
@@ -105,6 +107,7 @@ pub spec fn is_cancelled(before: State, after: State, user: User, id: Text) -> B
     and after.weeks.differs_only_at(before.weeks, monday)
     and new_week.stage == old_week.stage
     and old_week.book.is_sum_of(new_week.book, inside(stored).quote)
+    and identical(new_week.book, old_week.book.without_order(inside(stored).quote))
 }
 
 // That order has the status, and nothing else about any order has changed.

@@ -1,4 +1,4 @@
-import calls { Seen }
+import calls { Edit, Seen }
 import time { Date }
 import server/access_test { Customer }
 import server/request_search
@@ -7,13 +7,14 @@ import server/two_worlds
 import ../share/book { Book }
 import ../share/calendar { days_after, next_monday, this_monday }
 import ../share/grades { Grade }
-import ../share/terms { sample_terms }
+import ../share/terms { sample_terms, Terms }
 import ./account { joined, signed_in }
 import ./main { play }
 import ./orders { buy, cancel_newest, orders_of }
 import ./people { invited }
 import ./planning { open_this_week }
 import ./production
+import ./roles { Role }
 import ./weeks { Stage }
 
 // This fails if a user can see or change what's another's, or use what's only for staff. It finds
@@ -86,13 +87,12 @@ const only_for_admins = """
 fn set_up_users(name: Str) -> Customer {
   (user, signed_out, admin) = (joined(name), joined("old-{name}"), signed_in("admin"))
   expect signed_out.post("/_calls/sign_out", "").status() == 204
-  ((clerk, _), (leaver, leaver_id)) =
+  ((clerk, clerk_id), (leaver, leaver_id)) =
     (invited("clerk-{name}", :manager), invited("left-{name}", :manager))
-  trade_for_two_weeks(
-    admin,
-    user,
-    if name == access_test.names[0] { this_monday } else { next_monday },
-  )
+  monday = if name == access_test.names[0] { this_monday } else { next_monday }
+  trade_for_two_weeks(admin, user, monday)
+  manage_and_undo(admin, monday)
+  for role in [Role.trader, Role.manager] { admin.send(Server.people.set_role(clerk_id, role)) }
   Customer {
     people: [user],
     staff: [copy admin, copy clerk],  // They may see every user's data.
@@ -115,10 +115,32 @@ fn trade_for_two_weeks(manager: TestClient, trader: TestClient, open: Date) {
     trader.send(Server.orders.place(closed, book.quote(grade, 2)))
   }
 
-  for stage in [Stage.in_production, Stage.closed] {
-    plan = manager.send(Server.production.sheet(closed)).plan
-    manager.send(Server.production.move_to(Seen.of(plan), stage))
+  move_through(manager, closed, [:in_production, :closed])
+  manager.send(Server.production.set_collected(orders_of(trader)[0].id, true))
+}
+
+// The search replays the set-up's requests on the data that it left. So each of these is undone,
+// which lets it work a second time.
+fn manage_and_undo(manager: TestClient, open: Date) {
+  // These terms only just cover the first order, so a few more requests can reach the limit.
+  var tight = Terms { ..sample_terms, max_batches: 2 }
+  tight.per_batch.fine = 4
+  _ = manager.send(Server.planning.change_terms(open, Edit.of(sample_terms, tight)))
+  _ = manager.send(Server.planning.change_terms(open, Edit.of(tight, sample_terms)))
+  move_through(manager, open, [:in_production, :open])
+
+  (left_unopened, left_empty) = (days_after(open, 28), days_after(open, 42))
+  for monday in [left_unopened, left_empty] {
+    manager.send(Server.planning.open_week(monday, sample_terms))
+    manager.send(Server.planning.remove_week(monday))
   }
 
-  manager.send(Server.production.set_collected(orders_of(trader)[0].id, true))
+  manager.send(Server.planning.open_week(left_empty, sample_terms))
+}
+
+fn move_through(manager: TestClient, monday: Date, stages: [Stage]) {
+  for stage in stages {
+    plan = manager.send(Server.production.sheet(monday)).plan
+    manager.send(Server.production.move_to(Seen.of(plan), stage))
+  }
 }

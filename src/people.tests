@@ -60,3 +60,17 @@ test "an admin can disable another, even the first, but not themselves" with sce
     expect ann.send(Server.people.set_disabled(ann_id, true)) fails e and e.kind is :forbidden
   })
 }
+
+test "a withdrawn invitation's link doesn't work, and an accepted one can't be withdrawn"
+    with scenarios {
+  play(() => {
+    (admin, (_, ann_id), since) = (signed_in("admin"), invited("ann"), checkpoint())
+    admin.send(Server.people.invite("bo", "bo@example.com", :manager))
+    code = mailed_code("bo", since)
+    admin.send(Server.people.withdraw(id_of(admin, "bo")))
+    expect anonymous().send(Server.reset.set_password(code, "a-password")) fails e
+      and e.code == "bad-link"
+    expect admin.post_call(Server.people.withdraw(ann_id)).status() == 409
+    expect admin.send(Server.people.list()).map(person => person.name) == ["Admin", "ann"]
+  })
+}

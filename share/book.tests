@@ -73,6 +73,14 @@ test "the leader wins a tie that new proportions make, whatever was ordered last
   expect offers(after(overtaken, :medium, 1).with_terms(terms)) == [2, 14, 0]
 }
 
+test "a cancellation doesn't move a tie that new proportions made" {
+  medium = book_of(7, 0, 10).quote(:medium, 1)
+  var terms = sample_terms
+  terms.per_batch.coarse = 4
+  tied = book_of(7, 0, 10).with_order(medium).with_terms(terms)
+  expect offers(tied.without_order(medium)) == [2, 15, 0]
+}
+
 test "new prices don't change which grade got there first" {
   tied = after(after(book_of(0, 0, 0), :medium, 14), :coarse, 5)
   overtaking = tied.quote(:coarse, 4)

@@ -65,6 +65,16 @@ test "someone else's cancellation doesn't trap a trader who only took offers" {
   expect ada.may_cancel(0) and ada.may_cancel(1)
 }
 
+test "the most demanded grade's odd bags count as spare, so they hold no order" {
+  var ada = Trader {}
+  _ = ada.sees_ordered(7, :fine)
+  ada.place(7, :coarse)
+  ada.place(2, :fine)
+  expect ada.orders[1].discounted.bags == 2 and ada.may_cancel(0)
+  ada.place(1, :fine)
+  expect not ada.may_cancel(0)
+}
+
 type Few = Int where 1 <= it <= 9
 type Step = place(Few, Grade) | cancel(u8)
 

@@ -2,8 +2,9 @@
 
 ## Open questions for the owner
 - **Are the most demanded grade's odd bags discounted?** Seven fine bags at three to a batch leave two over. The brief discounts "the other grades", so those two stay at full price.
-- **Which grade is the most demanded in a tie?** The one that got there first, which means that it has needed that many batches for the longest. So a grade that overtakes another and then falls back by a cancellation is second again. If the manager changes the proportions, the leader of that moment counts as first to every batch that it then needs.
+- **Which grade is the most demanded in a tie?** The one that got there first, which means that it has needed that many batches for the longest. So a grade that overtakes another and then falls back by a cancellation is second again. If the manager changes the proportions, the leader of that moment counts as first to every batch that it then needs, and the finer of the other two as second.
 - **May a trader cancel the very order that made their own discounted bags spare?** The brief protects a price when *someone else* cancels. Here, if the discounted bags that they took later wouldn't have been spare without it, they have to cancel those first, or anyone could have any grade cheaply. A manager can still cancel it for them, and two traders working together aren't stopped.
+- **Do the most demanded grade's odd bags count as spare there?** They do. So a trader can overtake that grade, take its odd bags at the discount, and cancel the order that overtook it. That gains less than one batch's bags, and adds no batch.
 - **What if a trader wants more bags than are on offer?** They get the spare ones at the discount and the rest at full price, just as if they had ordered twice. Only the rest can add a batch.
 - **Does a batch sift into whole bags?** The manager enters the proportions as whole bags to a batch, with at least one of each grade.
 
@@ -27,6 +28,9 @@
 11. Only its trader or a manager sees or cancels an order.
 12. An order is never erased, and a cancelled one never comes back.
 13. Only a manager marks an order as collected, and only after its week is closed.
+14. A full-price bag costs the list price, and a discounted one costs that less the week's discount. The most demanded grade is never discounted.
+15. In a tie, the grade that got there first is the most demanded, even after a cancellation.
+16. An order or a cancellation that no rule in these notes forbids is accepted.
 
 ## Other rules that a user would notice
 - A week runs from Monday to Sunday, by Nigeria's clock. There's one book for each, which can be opened up to a year ahead.

@@ -16,26 +16,42 @@ Sign in at http://127.0.0.1:8081 with those details, and open a week. Managers c
 Anyone can join as a trader, unless share/joining.stet says otherwise. Admins give out roles, and can demote or disable each other.
 
 ## Reading it
-NOTES.md has the rules, and the questions that the brief left open. share/book.stet works out batches, offers and quotes. src/state.stet has the saved data and its rules, and src/access.stet says who may do what. The screens are in site/src/, and their tests in src/screens/.
+NOTES.md has the rules, and the questions that the brief left open. share/book.stet works out batches, offers and quotes. src/state.stet has the saved data and its rules, src/access.stet says who may do what, and src/requests.stet says when each request is valid and what it saves. The screens are in site/src/, and their tests in src/screens/.
 
 ## What's proved, and what's tested
-**Proved of the arithmetic,** for any proportions and totals:
+**Proved of the arithmetic,** for any terms and totals:
 - The batch count is the smallest that covers every grade's total.
-- An order's discounted bags add no batch. Outside the most demanded grade, an order has full-price bags only if it does add one.
-- A discounted price is below the full price, and is never zero.
+- An order's discounted bags add no batch. Outside the most demanded grade, an order has full-price bags only if it does add one. A cancellation never adds one.
+- A quote's full-price bags cost the list price. Its discounted bags cost that less the week's percentage, rounded down, and are never free. Its total is the sum of the two.
+- The most demanded grade has no discounted bags. Any other has as many as are spare.
+- A grade that came to need a batch before another stays ahead of it for as long as it needs that batch, whatever is ordered or cancelled, and wins a tie there. After new proportions, the leader stays unless another grade needs more batches. An order that's cancelled straight away leaves the offers as they were.
+- A week ends at midnight on Sunday in Nigeria.
 
-**Proved of every change that the server can save,** given that Stet's store works as its authors say:
+**Proved of every change that the server can save,** by any route that's added later too:
+- A week's totals are the sum of its orders that aren't cancelled, and every order has its week. So the arithmetic above is about the real orders.
 - Discounted bags never force an extra batch as they're added, and no week goes over its batch limit.
 - An order is never erased, and its trader, bags and prices never change.
 - A new order has its week's quote of that moment, and is placed by a trader, in their own name, while the week is open.
 - Only its trader or a manager cancels an order, only while its week is open, and for good. Only a manager marks one as collected, once its week is closed.
 - Only a manager adds or removes a week or changes its terms or its stage, and a closed week never changes.
 
-Two smaller things are proved too. The check that placing an order goes through refuses any quote but the one that the trader sent. The one function by which a query can open an order opens it just for its trader or a manager.
+**Proved of each request that changes a week or an order:** it's refused just when it isn't valid. Otherwise it saves what was asked, and touches no other week or order.
+- A trader's order is valid if it's for 1 to 10,000 bags at the present quote, the week is open and hasn't ended, and the batches can be made. It's saved with the quote that they sent.
+- While a week is open, a manager can cancel any standing order. So can its trader, until the week ends, unless they've paid full price for that grade and their later discounted bags wouldn't have been spare without the order. Finding their other orders is only tested.
+- The same goes for opening and removing a week, changing its terms or its stage, and ticking off an order. Which Mondays can be opened, and spotting a form of terms that's out of date, are only tested.
 
-**Checked on every change,** but not proved: a week's totals are the sum of its orders, and every order has its week.
+It's also proved that the one function by which a query can open an order opens it just for its trader or a manager.
 
-**Only tested:** everything on the page, including that it sends the quote that it showed; the exact discounted price, the sums of money and the weight of roots; when a week ends; that a trader can't cancel the order behind their own discount, or tell who else has ordered; accounts; and what happens in races, lost replies and crashes.
+**Where the proofs stop.** They take it that Stet's store works as its authors say, that sign-in finds the right person, and that the ranks in src/roles.stet are right. They're about calls that finish, so a valid request could still panic. The tests look for that with generated requests, and with the largest orders and weeks.
+
+**Checked at run time,** but not proved: only a manager sets someone else's name; a week that's being removed has no bags; and the rows that a new release starts with have their weeks and add up.
+
+**Only tested:**
+- Everything on the page, including that it sends the quote that it showed, and what the queries send it, such as the sums of several orders and the weight of roots.
+- A trader who is alone in a week, on terms that don't change, never has a batch started for a discounted bag.
+- A trader can't tell who else has ordered, or another's email address.
+- Accounts. The generated requests never manage to set a password by a link or to withdraw an invitation, so those have only a scene each.
+- What happens in races, lost replies and crashes.
 
 ## Stet's parts
 The page uses the starter's look, data_table, dialog, menus, toasts, avatar and icons. The batch chart and the pictures of the grades are drawn by hand, since there's no part for charts. Tabs were left out, so that the manager's sheet reads and prints as one page. People are in the starter's list and not a table, since each has only a name and a line under it.

@@ -102,6 +102,27 @@ test "the largest orders are accepted, until they fill the largest week" with sc
   })
 }
 
+test "a trader can't bury a week in cancelled orders" with scenarios {
+  set_time_limit(2m)
+  play(() => {
+    (manager, ada) = (open_this_week(), joined("ada"))
+    one_bag = this_book(ada).quote(:fine, 1)
+    for round in 0..20 {
+      for _ in 0..25 { ada.send(Server.orders.place(this_monday, one_bag)) }
+      if round == 19 { break }
+      for order in orders_of(ada)[..25] { ada.send(Server.orders.cancel(order.id)) }
+    }
+
+    expect buy(ada, 1, :fine) fails e and e.message.starts_with("You've placed 500 orders")
+
+    // That doesn't stop a cancellation, another trader or another week.
+    cancel_newest(ada)
+    buy(joined("bola"), 1, :fine)
+    manager.send(Server.planning.open_week(next_monday, sample_terms))
+    ada.send(Server.orders.place(next_monday, one_bag))
+  })
+}
+
 test "an order keeps its price through a price rise and a restart" with scenarios {
   play(() => {
     (manager, ada) = (open_this_week(), joined("ada"))

@@ -6,7 +6,7 @@ import ../share/book { Book }
 import ../share/calendar
 import ../share/grades { Grade }
 import ../share/quote { OrderSize }
-import ./state { Order, State, Week }
+import ./state { Order, State, Week, max_orders_a_week }
 
 // The rules look inside every order, but all that they give out is yes or no. main.stet
 // claims that no query or mutation calls this.
@@ -72,6 +72,15 @@ pub fn new_orders_are_quoted(before: State, after: State, now: Moment) -> Bool {
       and week.stage is :open
       and not calendar.has_ended(monday, now)
       and quote == week.book.quote(quote.grade, bags)
+  })
+}
+
+// Cancelled orders count too. One that's already saved can always change its status.
+pub fn orders_are_few(before: State, after: State) -> Bool {
+  after.orders.all_changes(before.orders, (_, old_row, new_row) => {
+    (none, some(added)) = (old_row, new_row) else return true
+    placed = after.orders.count_by(it => it.trader_and_week, (added.owner, monday_of(added)))
+    placed <= max_orders_a_week
   })
 }
 

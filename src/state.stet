@@ -26,12 +26,21 @@ pub fn Status.is_cancelled(self) -> Bool { self is :cancelled | :cancelled_by_ma
 // Anyone can join under any name, so a manager needs the address to tell two traders apart.
 pub data Order { monday: Date, quote: Quote, status: Status, trader_email: Text }
 
-pub data OrderIndexes { trader: store.Index<Text>, week: store.Index<Date> }
+// An order is never erased, and a manager's sheet lists them all, so nobody may add them without
+// end. 300 orders are enough to buy every bag of the largest week.
+pub const max_orders_a_week = 500
+
+pub data OrderIndexes {
+  trader: store.Index<Text>,
+  week: store.Index<Date>,
+  trader_and_week: store.Index<(Text, Date)>,
+}
 
 pub OrderIndexes is store.Indexes<Text, Private<Order>> {
   fn add_keys(edit self, _id: Text, stored: Private<Order>) {
     @trader.add(stored.owner)
     @week.add(stored.read_for_index(@week).monday)
+    @trader_and_week.add((stored.owner, stored.read_for_index(@trader_and_week).monday))
   }
 }
 
@@ -114,6 +123,12 @@ pub State is saved_state.Stored {
     )
     kept_own = tx.keeps_rule("only a trader orders, and only in their own name", is_own)
     proved require kept_own
+
+    kept_count = tx.keeps_rule(
+      "a trader has a limited number of orders in a week",
+      rules.orders_are_few(before, after),
+    )
+    proved require kept_count
 
     kept_statuses = tx.keeps_rule(
       "an order is only cancelled or collected by the right person, at the right time",

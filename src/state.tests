@@ -121,6 +121,20 @@ test "only a trader orders, and only in their own name" {
   expect broken_rule(open, "ngozi", db => force_order(edit db, "ngozi", fine(1))) == rule
 }
 
+test "a trader has a limited number of orders in a week, even if they're cancelled" {
+  (saved, is_limit_reached) = each((499, false), (500, true))
+  var db = sample(:open)
+  order = Order { monday: this_monday, quote: fine(1), status: :cancelled, trader_email: "" }
+  for i in 0..saved { db.orders.insert("{i}", Private("bola", order)) }
+  rule = broken_rule(db, "bola", after => force_order(edit after, "bola", fine(1)))
+  expect rule
+    == if is_limit_reached {
+      some("a trader has a limited number of orders in a week")
+    } else {
+      none
+    }
+}
+
 test "a week's totals are the sum of its orders" {
   (open, rule) = (sample(:open), "a week's totals are the sum of its orders")
   uncounted = each(fine(1), discounted_coarse(1))

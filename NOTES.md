@@ -30,7 +30,8 @@
 13. Only a manager marks an order as collected, and only after its week is closed.
 14. A full-price bag costs the list price, and a discounted one costs that less the week's discount. The most demanded grade is never discounted.
 15. In a tie, the grade that got there first is the most demanded, even after a cancellation.
-16. An order or a cancellation that no rule in these notes forbids is accepted.
+16. A trader places at most 500 orders for one week, counting those that are cancelled.
+17. An order or a cancellation that no rule in these notes forbids is accepted.
 
 ## Other rules that a user would notice
 - A week runs from Monday to Sunday, by Nigeria's clock. There's one book for each, which can be opened up to a year ahead.

@@ -31,12 +31,12 @@ NOTES.md has the rules, and the questions that the brief left open. share/book.s
 - A week's totals are the sum of its orders that aren't cancelled, and every order has its week. So the arithmetic above is about the real orders.
 - Discounted bags never force an extra batch as they're added, and no week goes over its batch limit.
 - An order is never erased, and its trader, bags and prices never change.
-- A new order has its week's quote of that moment, and is placed by a trader, in their own name, while the week is open.
+- A new order has its week's quote of that moment, and is placed by a trader, in their own name, while the week is open. No trader gets past 500 orders in a week.
 - Only its trader or a manager cancels an order, only while its week is open, and for good. Only a manager marks one as collected, once its week is closed.
 - Only a manager adds or removes a week or changes its terms or its stage, and a closed week never changes.
 
 **Proved of each request that changes a week or an order:** it's refused just when it isn't valid. Otherwise it saves what was asked, and touches no other week or order.
-- A trader's order is valid if it's for 1 to 10,000 bags at the present quote, the week is open and hasn't ended, and the batches can be made. It's saved with the quote that they sent.
+- A trader's order is valid if it's for 1 to 10,000 bags at the present quote, the week is open and hasn't ended, they've placed fewer than 500 orders for it, and the batches can be made. It's saved with the quote that they sent.
 - While a week is open, a manager can cancel any standing order. So can its trader, until the week ends, unless they've paid full price for that grade and their later discounted bags wouldn't have been spare without the order. Finding their other orders is only tested.
 - The same goes for opening and removing a week, changing its terms or its stage, and ticking off an order. Which Mondays can be opened, and spotting a form of terms that's out of date, are only tested.
 

@@ -6,7 +6,7 @@ import server/backend { User }
 import server/private_rows { Private }
 import ../share/calendar
 import ./roles { Role }
-import ./state { Order, Stage, State, Week }
+import ./state { Order, Stage, State, Week, max_orders_a_week }
 
 pub fn is_manager(user: User) -> Bool { user.role >= Role.manager.rank() }
 
@@ -43,6 +43,13 @@ table order_rules(stage: Stage, has_ended: Bool, by_manager: Bool) -> Str? {
 pub fn week_to_order_from(db: State, user: User, monday: Date, now: Moment) -> Week {
   found = week(db, monday)
   if order_refusal(user, monday, found.stage, now) is some(reason) { fail calls.forbidden(reason) }
+  if db.orders.count_by(it => it.trader_and_week, (user.id, monday)) >= max_orders_a_week {
+    fail calls.forbidden(
+      "You've placed {max_orders_a_week} orders for this week, counting the cancelled ones, "
+        + "which is the most that anyone can."
+    )
+  }
+
   found
 }
 

@@ -78,6 +78,7 @@ test "neither an order nor new terms can take a week past its limit" with scenar
 }
 
 test "the largest orders are accepted, until they fill the largest week" with scenarios {
+  set_time_limit(2m)
   play(() => {
     largest = Terms {
       per_batch: PerGrade { fine: 1_000, medium: 1_000, coarse: 1_000 },
@@ -99,6 +100,12 @@ test "the largest orders are accepted, until they fill the largest week" with sc
     buy(ada, 10_000, :coarse)
     expect orders_of(ada)[0].quote.total() == 10_000_000_000
     expect this_book(ada).roots_kg() == 1_000_000_000
+
+    // The limit on a trader's orders leaves room to buy the whole week.
+    for _ in 0..99 { buy(ada, 10_000, :coarse) }
+    medium = this_book(ada).quote(:medium, 10_000)
+    for _ in 0..100 { ada.send(Server.orders.place(this_monday, medium)) }
+    expect this_book(ada).total_ordered() == 3_000_000
   })
 }
 

@@ -33,6 +33,7 @@ pub spec fn may_order(db: State, user: User, monday: Date, order: Quote, now: Mo
   week.stage is :open
     and not calendar.has_ended(monday, now)
     and not is_manager(user)
+    and db.orders.count_by(it => it.trader_and_week, (user.id, monday)) < 500
     and is_for_sale(week.book, order)
 }
 

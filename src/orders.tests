@@ -222,6 +222,19 @@ test "a trader gives up their own discount before the order that made it" with s
   })
 }
 
+test "a trader can't overtake the most demanded grade just to have it at the discount"
+    with scenarios {
+  play(() => {
+    (_, ada) = (open_this_week(), joined("ada"))
+    buy(ada, 1, :fine)
+    buy(ada, 3, :coarse)
+    cancel_coarse = Server.orders.cancel(orders_of(ada)[0].id)
+    buy(ada, 2, :fine)
+    expect orders_of(ada)[0].quote.discounted.bags == 2
+    expect ada.send(cancel_coarse) fails e and e.message.contains("Cancel those first")
+  })
+}
+
 test "a discounted order is held only if its trader paid full price for that grade" with scenarios {
   has_paid = each(true, false)
   play(() => {

@@ -78,6 +78,17 @@ test "the most demanded grade's odd bags count as spare, so they hold no order" 
 type Few = Int where 1 <= it <= 9
 type Step = place(Few, Grade) | cancel(u8)
 
+fn Trader.attempt(edit self, step: Step) {
+  match step {
+    :place(bags, grade) => @place(bags, grade)
+    :cancel(choice) => {
+      if @orders.is_empty() { return }
+      at = choice % @orders.size
+      if @may_cancel(at) { @book = @book.without_order(@orders.remove(at)) }
+    }
+  }
+}
+
 // Packs each grade's bags into the batches in the order that they were asked for, and says of each
 // batch whether it was started for a full-price bag.
 fn paid_batches(orders: [Quote]) -> List<Bool> {
@@ -105,15 +116,24 @@ test "one full-price bag pays for only one batch" {
 test "a trader alone never has a batch made for nothing but discounted bags" (steps: List<Step>) {
   var ada = Trader {}
   for step in steps {
-    match step {
-      :place(bags, grade) => ada.place(bags, grade)
-      :cancel(choice) => {
-        if ada.orders.is_empty() { continue }
-        at = choice % ada.orders.size
-        if ada.may_cancel(at) { ada.book = ada.book.without_order(ada.orders.remove(at)) }
-      }
-    }
-
+    ada.attempt(step)
     expect paid_batches(ada.orders) == List.filled(ada.book.batches(), true)
+  }
+}
+
+test "cancelling never gets a trader a discount that ordering alone wouldn't" (
+  others: List<(Few, Grade)>,
+  steps: List<Step>,
+) {
+  var ada = Trader {}
+  for (bags, grade) in others { _ = ada.sees_ordered(bags, grade) }
+  before_ada = copy ada.book
+  for step in steps {
+    ada.attempt(step)
+    var honest = before_ada
+    for order in ada.orders {
+      expect order.discounted.bags <= honest.on_offer(order.grade)
+      honest = honest.with_order(order)
+    }
   }
 }

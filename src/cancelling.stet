@@ -4,12 +4,13 @@ import ../share/book { Book }
 import ../share/grades { Grade }
 import ../share/quote { Quote }
 
-// Whether discounted bags that the trader took later would have forced a batch without `order`.
+// Whether discounted bags that the trader took later wouldn't be on offer without `order`.
 // `earlier` and `later` are their other orders in the book, oldest first. Their newest order has
 // nothing later, so they can always cancel their way back.
 pub fn strands_discounts(book: Book, earlier: [Quote], order: Quote, later: [Quote]) -> Bool {
-  claim result
-    == (has_paid_for(order.grade, earlier + [order] + later) and strands_any(book, order, later))
+  spec has_paid = has_paid_for(order.grade, earlier + [order] + later)
+  claim if has_paid and strands_any(book, order, later, :offered) { result }
+  claim if result { has_paid and strands_any(book, order, later, :not_offered) }
 
   // Only a grade that they've paid full price for can have added batches, and so made any surplus.
   made_surplus = order.full_price.bags > 0
@@ -26,10 +27,10 @@ pub fn strands_discounts(book: Book, earlier: [Quote], order: Quote, later: [Quo
 
   for at, other in later {
     invariant is_left(replayed, book, order, later[at..])
-    invariant every i in 0..at { not is_stranded(book, order, later, i) }
+    invariant every i in 0..at { not is_stranded(book, order, later, i, :offered) }
 
-    proof spare_is_what_is_left(replayed, book, order, later[at..], other.grade)
-    if other.discounted.bags > replayed.spare(other.grade) { return true }
+    proof offer_is_what_is_left(replayed, book, order, later[at..], other.grade)
+    if other.discounted.bags > replayed.on_offer(other.grade) { return true }
     replayed = replayed.with_order(other)
   }
 
@@ -46,25 +47,39 @@ spec fn has_paid_for(grade: Grade, orders: [Quote]) -> Bool {
   any order in orders { order.grade == grade and order.full_price.bags > 0 }
 }
 
-pub spec fn strands_any(book: Book, order: Quote, later: [Quote]) -> Bool {
-  any at in 0..later.size { is_stranded(book, order, later, at) }
+// These go by totals, which don't say who wins a tie for the most demanded grade. So a claim says
+// what it takes a tied grade to be.
+pub type InTie = offered | not_offered
+
+pub spec fn strands_any(book: Book, order: Quote, later: [Quote], tie: InTie) -> Bool {
+  any at in 0..later.size { is_stranded(book, order, later, at, tie) }
 }
 
-// Whether `later[at]` has discounted bags that don't fit in the batches which are left once it,
-// the orders after it and `order` have gone.
-spec fn is_stranded(book: Book, order: Quote, later: [Quote], at: Int) -> Bool {
+// Whether `later[at]` has more discounted bags than are on offer once it, the orders after it and
+// `order` have gone.
+spec fn is_stranded(book: Book, order: Quote, later: [Quote], at: Int, tie: InTie) -> Bool {
   require 0 <= at < later.size
 
-  later[at].discounted.bags > spare_left(book, order, later[at..], later[at].grade)
+  later[at].discounted.bags > offer_left(book, order, later[at..], later[at].grade, tie)
 }
 
-spec fn spare_left(book: Book, order: Quote, gone: [Quote], grade: Grade) -> Int {
+spec fn offer_left(book: Book, order: Quote, gone: [Quote], grade: Grade, tie: InTie) -> Int {
   opaque
-  per_batch = book.terms.per_batch
-  fine = bags_left(book, order, gone, :fine).ceil_div(per_batch.fine)
-  medium = bags_left(book, order, gone, :medium).ceil_div(per_batch.medium)
-  coarse = bags_left(book, order, gone, :coarse).ceil_div(per_batch.coarse)
-  max(fine, max(medium, coarse)) * per_batch.get(grade) - bags_left(book, order, gone, grade)
+  fine = batches_left(book, order, gone, :fine)
+  medium = batches_left(book, order, gone, :medium)
+  coarse = batches_left(book, order, gone, :coarse)
+  (own, others) = match grade {
+    :fine => (fine, max(medium, coarse))
+    :medium => (medium, max(fine, coarse))
+    :coarse => (coarse, max(fine, medium))
+  }
+
+  if own > others or (own == others and tie is :not_offered) { return 0 }
+  others * book.terms.per_batch.get(grade) - bags_left(book, order, gone, grade)
+}
+
+spec fn batches_left(book: Book, order: Quote, gone: [Quote], grade: Grade) -> Int {
+  bags_left(book, order, gone, grade).ceil_div(book.terms.per_batch.get(grade))
 }
 
 spec fn bags_left(book: Book, order: Quote, gone: [Quote], grade: Grade) -> Int {
@@ -82,10 +97,16 @@ spec fn is_left(left: Book, book: Book, order: Quote, gone: [Quote]) -> Bool {
     and left.ordered(:coarse) == bags_left(book, order, gone, :coarse)
 }
 
-proof fn spare_is_what_is_left(left: Book, book: Book, order: Quote, gone: [Quote], grade: Grade) {
+proof fn offer_is_what_is_left(left: Book, book: Book, order: Quote, gone: [Quote], grade: Grade) {
   require is_left(left, book, order, gone)
 
-  claim left.spare(grade) == spare_left(book, order, gone, grade)
+  claim offer_left(book, order, gone, grade, :not_offered) <= left.on_offer(grade)
+  claim left.on_offer(grade) <= offer_left(book, order, gone, grade, :offered)
 
-  unfold spare_left(book, order, gone, grade)
+  prove left.batches_for(:fine) == batches_left(book, order, gone, :fine)
+  prove left.batches_for(:medium) == batches_left(book, order, gone, :medium)
+  prove left.batches_for(:coarse) == batches_left(book, order, gone, :coarse)
+
+  unfold offer_left(book, order, gone, grade, :not_offered)
+  unfold offer_left(book, order, gone, grade, :offered)
 }

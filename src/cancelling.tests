@@ -65,14 +65,21 @@ test "someone else's cancellation doesn't trap a trader who only took offers" {
   expect ada.may_cancel(0) and ada.may_cancel(1)
 }
 
-test "the most demanded grade's odd bags count as spare, so they hold no order" {
+test "the most demanded grade's odd bags hold the order that overtook it" {
   var ada = Trader {}
   _ = ada.sees_ordered(7, :fine)
   ada.place(7, :coarse)
   ada.place(2, :fine)
-  expect ada.orders[1].discounted.bags == 2 and ada.may_cancel(0)
-  ada.place(1, :fine)
-  expect not ada.may_cancel(0)
+  expect ada.orders[1].discounted.bags == 2 and not ada.may_cancel(0)
+}
+
+test "in a tie, only the grade that got there first has its odd bags hold an order" {
+  (first, second) = each((Grade.fine, Grade.medium), (Grade.medium, Grade.fine))
+  var ada = Trader {}
+  for grade in [first, second] { _ = ada.sees_ordered(1, grade) }
+  ada.place(3, :coarse)
+  ada.place(2, :fine)
+  expect ada.may_cancel(0) == (first is :medium)
 }
 
 type Few = Int where 1 <= it <= 9

@@ -104,7 +104,11 @@ fn current_quote(book: Book, accepted: Quote) -> Quote {
 // An order's bags and price never change, so its id says all that the person decided on.
 export mutation cancel(user: User, edit db: State, edit tx: Tx, id: Text) {
   spec is_allowed = requests.may_cancel(old db, user, id, old tx.now)
-  claim succeeds == (is_allowed and not requests.is_held(old db, user, id))
+  claim if is_allowed and not requests.is_held(old db, user, id, :not_offered) { succeeds }
+  claim if succeeds {
+    is_allowed and not requests.is_held(old db, user, id, :offered)
+  }
+
   claim if succeeds { requests.is_cancelled(old db, db, user, id) }
 
   order = access.order(db, user, id)
@@ -124,7 +128,10 @@ export mutation cancel(user: User, edit db: State, edit tx: Tx, id: Text) {
 }
 
 fn check_own_discounts(book: Book, order: OpenedOrder, own_orders: [OpenedOrder]) {
-  claim fails == requests.holds_up_discounts(book, order.id, order.saved, own_orders)
+  claim if requests.holds_up_discounts(book, order.id, order.saved, own_orders, :offered) { fails }
+  claim if fails {
+    requests.holds_up_discounts(book, order.id, order.saved, own_orders, :not_offered)
+  }
 
   standing =
     own_orders.filter(it => it.saved.monday == order.saved.monday and it.saved.status is :placed)
@@ -132,7 +139,7 @@ fn check_own_discounts(book: Book, order: OpenedOrder, own_orders: [OpenedOrder]
   later = standing.filter(it => it.id > order.id).map(it => it.saved.quote)
   if cancelling.strands_discounts(book, earlier, order.saved.quote, later) {
     fail calls.invalid(
-      "Without this order, the discounted bags that you took later wouldn't be spare. "
+      "Without this order, the discounted bags that you took later wouldn't be on offer. "
         + "Cancel those first, or ask a manager."
     )
   }

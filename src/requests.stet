@@ -9,7 +9,7 @@ import ../share/calendar
 import ../share/quote { Quote }
 import ../share/terms { Terms }
 import ./access { OpenedOrder }
-import ./cancelling
+import ./cancelling { InTie }
 import ./roles { Role }
 import ./rules { inside }
 import ./state { Order, Stage, State, Status, Week }
@@ -76,17 +76,23 @@ pub spec fn may_cancel(db: State, user: User, id: Text, now: Moment) -> Bool {
 }
 
 // Whether a trader has to give up their own discounts before they can cancel this order.
-pub spec fn is_held(db: State, user: User, id: Text) -> Bool {
+pub spec fn is_held(db: State, user: User, id: Text, tie: InTie) -> Bool {
   opaque
   stored = db.orders.row(id) else return false
   week = db.weeks.row(inside(stored).monday) else return false
   not is_manager(user)
-    and holds_up_discounts(week.book, id, inside(stored), access.own_orders(db, user))
+    and holds_up_discounts(week.book, id, inside(stored), access.own_orders(db, user), tie)
 }
 
 // The trader has paid full price for this order's grade, and discounted bags that they took later
-// in the same week wouldn't have been spare without the order.
-pub spec fn holds_up_discounts(book: Book, id: Text, order: Order, own: [OpenedOrder]) -> Bool {
+// in the same week wouldn't be on offer without the order.
+pub spec fn holds_up_discounts(
+  book: Book,
+  id: Text,
+  order: Order,
+  own: [OpenedOrder],
+  tie: InTie,
+) -> Bool {
   opaque
   quote = order.quote
   standing = own.filter(it => it.saved.monday == order.monday and it.saved.status is :placed)
@@ -95,7 +101,7 @@ pub spec fn holds_up_discounts(book: Book, id: Text, order: Order, own: [OpenedO
   }
 
   later = standing.filter(it => it.id > id).map(it => it.saved.quote)
-  has_paid and cancelling.strands_any(book, quote, later)
+  has_paid and cancelling.strands_any(book, quote, later, tie)
 }
 
 // Just that order is cancelled, and its bags leave its week's totals.

@@ -235,6 +235,29 @@ test "a trader can't overtake the most demanded grade just to have it at the dis
   })
 }
 
+test "what others do later doesn't tie an order to a discount that never needed it" with scenarios {
+  play(() => {
+    (manager, ada, bola) = (open_this_week(), joined("ada"), joined("bola"))
+    buy(bola, 30, :fine)
+    buy(ada, 1, :fine)
+    cancel_fine = Server.orders.cancel(orders_of(ada)[0].id)
+    buy(ada, 20, :coarse)
+    var more_fine = sample_terms
+    more_fine.per_batch.fine = 6
+    match each("a cancellation", "an order", "new proportions") {
+      "a cancellation" => cancel_newest(bola)
+      "an order" => buy(bola, 3, :coarse)
+      else => _ =
+        manager.send(Server.planning.change_terms(this_monday, Edit.of(sample_terms, more_fine)))
+    }
+
+    kill()
+    start([])
+    ada.send(cancel_fine)
+    expect orders_of(ada)[0].quote.discounted == Lot(20, 25_500)
+  })
+}
+
 test "a discounted order is held only if its trader paid full price for that grade" with scenarios {
   has_paid = each(true, false)
   play(() => {

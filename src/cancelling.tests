@@ -1,6 +1,7 @@
 // A batch makes 3 bags of fine, 5 of medium and 2 of coarse.
+import ../share/grades { PerGrade }
 import ../share/quote { OrderSize }
-import ../share/terms { sample_terms }
+import ../share/terms { sample_terms, Terms }
 
 // A book, and one trader's orders in it, oldest first.
 type Trader { book: Book = Book { terms: sample_terms }, orders: List<Quote> = [] }
@@ -16,6 +17,8 @@ fn Trader.sees_ordered(edit self, bags: OrderSize, grade: Grade) -> Quote {
   @place(bags, grade)
   @orders.pop() else panic("it was just placed")
 }
+
+fn Trader.cancel(edit self, at: Int) { @book = @book.without_order(@orders.remove(at)) }
 
 fn Trader.may_cancel(self, at: Int) -> Bool {
   not strands_discounts(@book, @orders[..at], @orders[at], @orders[at + 1..])
@@ -91,7 +94,7 @@ fn Trader.attempt(edit self, step: Step) {
     :cancel(choice) => {
       if @orders.is_empty() { return }
       at = choice % @orders.size
-      if @may_cancel(at) { @book = @book.without_order(@orders.remove(at)) }
+      if @may_cancel(at) { @cancel(at) }
     }
   }
 }
@@ -141,6 +144,69 @@ test "cancelling never gets a trader a discount that ordering alone wouldn't" (
     for order in ada.orders {
       expect order.discounted.bags <= honest.on_offer(order.grade)
       honest = honest.with_order(order)
+    }
+  }
+}
+
+// ## With other people
+
+type Event = own(Step) | others(Step) | manager_cancels(u8) | proportions(Few, Few, Few)
+
+// `taken_from` has the whole book that each of Ada's orders was priced by, less the orders that
+// she has since cancelled.
+type Market { ada: Trader = Trader {}, taken_from: List<Book> = [], others: List<Quote> = [] }
+
+// An order of the same grade can't have made the offer, so it's left in.
+fn Market.taken_from_without(self, later: Int, at: Int) -> Book {
+  gone = @ada.orders[at]
+  book = @taken_from[later]
+  if gone.grade == @ada.orders[later].grade { book } else { book.without_order(gone) }
+}
+
+// Whether Ada's later order would have been offered its discount without the order at `at`.
+fn Market.was_on_offer(self, later: Int, at: Int) -> Bool {
+  taken = @ada.orders[later]
+  taken.discounted.bags <= @taken_from_without(later, at).on_offer(taken.grade)
+}
+
+fn Market.apply(edit self, event: Event) {
+  count = @ada.orders.size
+  match event {
+    :own(:place(bags, grade)) => {
+      @taken_from.push(@ada.book)
+      @ada.place(bags, grade)
+    }
+    :own(:cancel(choice)) if count > 0 and @ada.may_cancel(choice % count) => {
+      at = choice % count
+      for later in at + 1..count { @taken_from[later] = @taken_from_without(later, at) }
+      @taken_from.remove(at)
+      @ada.cancel(at)
+    }
+    :manager_cancels(choice) if count > 0 => {
+      @taken_from.remove(choice % count)
+      @ada.cancel(choice % count)
+    }
+    :others(:place(bags, grade)) => @others.push(@ada.sees_ordered(bags, grade))
+    :others(:cancel(choice)) if not @others.is_empty() =>
+      @ada.book = @ada.book.without_order(@others.remove(choice % @others.size))
+    :proportions(fine, medium, coarse) => @ada.book =
+      @ada.book.with_terms(Terms { ..sample_terms, per_batch: PerGrade { fine, medium, coarse } })
+    else => {}
+  }
+}
+
+test "an order that no discount needed can be cancelled, whatever others do" (events: List<Event>) {
+  var market = Market {}
+  for event in events {
+    market.apply(event)
+    count = market.ada.orders.size
+    for at in 0..count {
+      var is_needed = false
+      for later in at + 1..count {
+        if not market.was_on_offer(later, at) { is_needed = true }
+      }
+
+      expect is_needed or market.ada.may_cancel(at)
     }
   }
 }

@@ -3,7 +3,7 @@
 ## Open questions for the owner
 - **Are the most demanded grade's odd bags discounted?** Seven fine bags at three to a batch leave two over. The brief discounts "the other grades", so those two stay at full price.
 - **Which grade is the most demanded in a tie?** The one that got there first, which means that it has needed that many batches for the longest. So a grade that overtakes another and then falls back by a cancellation is second again. If the manager changes the proportions, the leader of that moment counts as first to every batch that it then needs, and the finer of the other two as second.
-- **May a trader cancel the very order that made their own discounted bags spare?** The brief protects a price when *someone else* cancels. Here, if the discounted bags that they took later wouldn't be on offer without it, they have to cancel those first, or anyone could have any grade cheaply. A manager can still cancel it for them, and two traders working together aren't stopped.
+- **May a trader cancel the very order that made their own discounted bags spare?** The brief protects a price when *someone else* cancels. Here they have to cancel those bags first, or anyone could have any grade cheaply. That applies only if, without the order and the others that they've cancelled, the bags wouldn't have been on offer when they were taken, and wouldn't be now. A manager can still cancel it for them, and two traders working together aren't stopped.
 - **What if a trader wants more bags than are on offer?** They get the spare ones at the discount and the rest at full price, just as if they had ordered twice. Only the rest can add a batch.
 - **Does a batch sift into whole bags?** The manager enters the proportions as whole bags to a batch, with at least one of each grade.
 

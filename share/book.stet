@@ -82,6 +82,13 @@ fn Book.is_ahead(self, grade: Grade, other: Grade) -> Bool {
   @place(grade, batches) < @place(other, batches)
 }
 
+// Whether `grade` would come before `other` if both needed that many batches.
+fn Book.wins_tie(self, grade: Grade, other: Grade, batches: Int) -> Bool {
+  (place, others_place) = (@place(grade, batches), @place(other, batches))
+  if place != others_place { return place < others_place }
+  grade == @last_leader or (other != @last_leader and Int(grade) < Int(other))
+}
+
 // Whether `grade` came to need that many batches before `other` did, or `other` has yet to.
 spec fn Book.got_there_first(self, grade: Grade, other: Grade, batches: Size) -> Bool {
   @batches_for(grade) >= batches
@@ -171,6 +178,17 @@ pub fn Book.quote(self, grade: Grade, bags: OrderSize) -> Quote {
     discounted: Lot(discounted_bags, @terms.discounted_price(grade)),
     full_price: Lot(bags - discounted_bags, @terms.prices.get(grade)),
   }
+}
+
+// How many bags of `other` could be cancelled, with that grade alone still keeping the discounted
+// bags of `order` on offer. It's negative if that grade doesn't do so now.
+pub fn Book.slack(self, order: Quote, other: Grade) -> Int {
+  grade = order.grade
+  if other == grade { return -1 }
+  filled = (@ordered(grade) + order.discounted.bags).ceil_div(@terms.per_batch.get(grade))
+  loses_tie = filled == @batches_for(grade) and not @wins_tie(other, grade, filled)
+  batches = if loses_tie { filled + 1 } else { filled }
+  @ordered(other) - ((batches - 1) * @terms.per_batch.get(other) + 1)
 }
 
 // ## Orders
@@ -269,4 +287,58 @@ pub fn a_cancelled_order_leaves_no_trace(book: Book, order: Quote, grade: Grade)
 
   prove cancelled.most_demanded() == book.most_demanded()
   cancelled.on_offer(grade) == book.on_offer(grade)
+}
+
+// ## What keeps an offer open
+
+// `slack` says exactly which cancellations in the other grades a discount would have survived.
+pub proof fn slack_is_exact(book: Book, smaller: Book, order: Quote) {
+  require order.discounted.bags > 0
+  require smaller.terms == book.terms and smaller.last_leader == book.last_leader
+  require identical(smaller.places, book.places)
+  require smaller.ordered(order.grade) == book.ordered(order.grade)
+
+  claim (order.discounted.bags <= smaller.on_offer(order.grade)) == any other: Grade {
+    book.ordered(other) - smaller.ordered(other) <= book.slack(order, other)
+  }
+
+  offered_if_a_grade_makes_it(smaller, order)
+  slack_keeps_the_offer(book, smaller, order, :fine)
+  slack_keeps_the_offer(book, smaller, order, :medium)
+  slack_keeps_the_offer(book, smaller, order, :coarse)
+}
+
+// Whether `other` comes before the order's grade, and needs enough batches for its discounted bags.
+spec fn Book.makes_offer(self, order: Quote, other: Grade) -> Bool {
+  opaque
+  grade = order.grade
+  batches = @batches_for(other)
+  other != grade
+    and @ordered(grade) + order.discounted.bags <= batches * @terms.per_batch.get(grade)
+    and (batches > @batches_for(grade) or @wins_tie(other, grade, batches))
+}
+
+proof fn offered_if_a_grade_makes_it(book: Book, order: Quote) {
+  require order.discounted.bags > 0
+
+  claim (order.discounted.bags <= book.on_offer(order.grade))
+    == (book.makes_offer(order, :fine)
+      or book.makes_offer(order, :medium)
+      or book.makes_offer(order, :coarse))
+
+  unfold book.makes_offer(order, :fine)
+  unfold book.makes_offer(order, :medium)
+  unfold book.makes_offer(order, :coarse)
+}
+
+proof fn slack_keeps_the_offer(book: Book, smaller: Book, order: Quote, other: Grade) {
+  require order.discounted.bags > 0
+  require smaller.terms == book.terms and smaller.last_leader == book.last_leader
+  require identical(smaller.places, book.places)
+  require smaller.ordered(order.grade) == book.ordered(order.grade)
+
+  claim smaller.makes_offer(order, other)
+    == (book.ordered(other) - smaller.ordered(other) <= book.slack(order, other))
+
+  unfold smaller.makes_offer(order, other)
 }

@@ -21,6 +21,10 @@ pub data Quote { grade: Grade, discounted: Lot, full_price: Lot }
 
 pub fn Quote.bags(self) -> Int { @discounted.bags + @full_price.bags }
 
+pub fn Quote.bags_of(self, grade: Grade) -> Int {
+  if grade == @grade { @bags() } else { 0 }
+}
+
 pub fn Quote.total(self) -> Int {
   // A trader pays for each bag once, at its own price.
   claim result == @discounted.bags * @discounted.price + @full_price.bags * @full_price.price

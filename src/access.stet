@@ -80,6 +80,12 @@ pub fn own_orders(db: State, user: User) -> List<OpenedOrder> {
   rows.filter_map(((id, stored)) => opened(user, id, stored))
 }
 
+// Gives the oldest first, with the cancelled ones.
+pub fn own_orders_in(db: State, user: User, monday: Date) -> List<OpenedOrder> {
+  rows = db.orders.all_with_key(it => it.trader_and_week, (user.id, monday)).to_list()
+  rows.filter_map(((id, stored)) => opened(user, id, stored))
+}
+
 // Gives those of a week's orders that `user` may see, oldest first.
 pub fn orders_in(db: State, user: User, monday: Date) -> List<OpenedOrder> {
   rows = db.orders.all_with_key(it => it.week, monday).to_list()

@@ -1,69 +1,104 @@
 // A trader could order plenty of fine, take the coarse that it leaves at the discount, and then
 // cancel the fine. This spots that cancellation.
 import ../share/book { Book }
-import ../share/grades { Grade }
+import ../share/grades { Grade, PerGrade }
 import ../share/quote { Quote }
+import ./access { OpenedOrder }
 
-// Whether discounted bags that the trader took later wouldn't be on offer without `order`.
-// `earlier` and `later` are their other orders in the book, oldest first. Their newest order has
-// nothing later, so they can always cancel their way back.
-pub fn strands_discounts(book: Book, earlier: [Quote], order: Quote, later: [Quote]) -> Bool {
-  spec has_paid = has_paid_for(order.grade, earlier + [order] + later)
-  claim if has_paid and strands_any(book, order, later, :offered) { result }
-  claim if result { has_paid and strands_any(book, order, later, :not_offered) }
+// Whether discounted bags that the trader took later depend on `order`. They don't if they'd have
+// been on offer without it when they were taken, or if they would be now. `own` is all of the
+// trader's orders in the week, oldest first. Their newest has nothing later, so they can always
+// cancel their way back.
+pub fn strands_discounts(book: Book, order: OpenedOrder, own: [OpenedOrder]) -> Bool {
+  claim if is_holding(book, order, own, :offered) { result }
+  claim if result { is_holding(book, order, own, :not_offered) }
+
+  quote = order.saved.quote
 
   // Only a grade that they've paid full price for can have added batches, and so made any surplus.
-  made_surplus = order.full_price.bags > 0
-    or has_full_price(earlier, order.grade)
-    or has_full_price(later, order.grade)
-  if not made_surplus { return false }
+  if not has_paid_for(quote.grade, own) { return false }
 
-  var replayed = book.without_order(order)
+  later = own.filter(it => it.saved.status is :placed and it.id > order.id)
+  var replayed = book.without_order(quote)
   for at, other in later {
-    invariant is_left(replayed, book, order, later[..at])
+    invariant is_left(replayed, book, quote, later[..at])
 
-    replayed = replayed.without_order(other)
+    replayed = replayed.without_order(other.saved.quote)
   }
 
   for at, other in later {
-    invariant is_left(replayed, book, order, later[at..])
-    invariant every i in 0..at { not is_stranded(book, order, later, i, :offered) }
+    invariant is_left(replayed, book, quote, later[at..])
+    invariant every i in 0..at { not is_stranded(book, quote, own, later, i, :offered) }
 
-    proof offer_is_what_is_left(replayed, book, order, later[at..], other.grade)
-    if other.discounted.bags > replayed.on_offer(other.grade) { return true }
-    replayed = replayed.with_order(other)
+    taken = other.saved.quote
+    proof offer_is_what_is_left(replayed, book, quote, later[at..], taken.grade)
+    is_on_offer = taken.discounted.bags <= replayed.on_offer(taken.grade)
+    if not is_on_offer and not was_on_offer(other, quote, own) { return true }
+    replayed = replayed.with_order(taken)
   }
 
   false
 }
 
-fn has_full_price(orders: [Quote], grade: Grade) -> Bool {
-  orders.any(order => order.grade == grade and order.full_price.bags > 0)
+fn has_paid_for(grade: Grade, own: [OpenedOrder]) -> Bool {
+  own.any(it => it.saved.status is :placed and it.saved.quote.full_price_bags(grade) > 0)
+}
+
+// ## What a discount relied on
+
+// What's saved with a new order. For each grade, it's how many bags the trader's own cancellations
+// may come to, counting those so far, before that grade would no longer have made this offer.
+pub fn leeway(book: Book, order: Quote, own: [OpenedOrder]) -> PerGrade<Int> {
+  PerGrade {
+    fine: withdrawn(own, :fine) + book.slack(order, :fine),
+    medium: withdrawn(own, :medium) + book.slack(order, :medium),
+    coarse: withdrawn(own, :coarse) + book.slack(order, :coarse),
+  }
+}
+
+// Whether `taken` would have been offered its discount without `order`, and without the other
+// orders before it that its trader has cancelled.
+fn was_on_offer(taken: OpenedOrder, order: Quote, own: [OpenedOrder]) -> Bool {
+  allowed = taken.saved.leeway else return false
+  earlier = own.filter(it => it.id < taken.id)
+  Grade.all.any(grade => withdrawn(earlier, grade) + order.bags_of(grade) <= allowed.get(grade))
+}
+
+// What a manager cancels isn't held against the trader.
+fn withdrawn(orders: [OpenedOrder], grade: Grade) -> Int {
+  orders.sum(it => if it.saved.status is :cancelled { it.saved.quote.bags_of(grade) } else { 0 })
 }
 
 // ## The same rule, for claims
-
-spec fn has_paid_for(grade: Grade, orders: [Quote]) -> Bool {
-  any order in orders { order.grade == grade and order.full_price.bags > 0 }
-}
 
 // These go by totals, which don't say who wins a tie for the most demanded grade. So a claim says
 // what it takes a tied grade to be.
 pub type InTie = offered | not_offered
 
-pub spec fn strands_any(book: Book, order: Quote, later: [Quote], tie: InTie) -> Bool {
-  any at in 0..later.size { is_stranded(book, order, later, at, tie) }
+pub spec fn is_holding(book: Book, order: OpenedOrder, own: [OpenedOrder], tie: InTie) -> Bool {
+  later = own.filter(it => it.saved.status is :placed and it.id > order.id)
+  has_paid_for(order.saved.quote.grade, own)
+    and any at in 0..later.size { is_stranded(book, order.saved.quote, own, later, at, tie) }
 }
 
-// Whether `later[at]` has more discounted bags than are on offer once it, the orders after it and
-// `order` have gone.
-spec fn is_stranded(book: Book, order: Quote, later: [Quote], at: Int, tie: InTie) -> Bool {
+// Whether `later[at]` relied on `order`, and has more discounted bags than are on offer once it,
+// the orders after it and `order` have gone.
+spec fn is_stranded(
+  book: Book,
+  order: Quote,
+  own: [OpenedOrder],
+  later: [OpenedOrder],
+  at: Int,
+  tie: InTie,
+) -> Bool {
   require 0 <= at < later.size
 
-  later[at].discounted.bags > offer_left(book, order, later[at..], later[at].grade, tie)
+  taken = later[at].saved.quote
+  not was_on_offer(later[at], order, own)
+    and taken.discounted.bags > offer_left(book, order, later[at..], taken.grade, tie)
 }
 
-spec fn offer_left(book: Book, order: Quote, gone: [Quote], grade: Grade, tie: InTie) -> Int {
+spec fn offer_left(book: Book, order: Quote, gone: [OpenedOrder], grade: Grade, tie: InTie) -> Int {
   opaque
   fine = batches_left(book, order, gone, :fine)
   medium = batches_left(book, order, gone, :medium)
@@ -78,26 +113,32 @@ spec fn offer_left(book: Book, order: Quote, gone: [Quote], grade: Grade, tie: I
   others * book.terms.per_batch.get(grade) - bags_left(book, order, gone, grade)
 }
 
-spec fn batches_left(book: Book, order: Quote, gone: [Quote], grade: Grade) -> Int {
+spec fn batches_left(book: Book, order: Quote, gone: [OpenedOrder], grade: Grade) -> Int {
   bags_left(book, order, gone, grade).ceil_div(book.terms.per_batch.get(grade))
 }
 
-spec fn bags_left(book: Book, order: Quote, gone: [Quote], grade: Grade) -> Int {
-  book.ordered(grade) - bags_in(order, grade) - gone.sum(other => bags_in(other, grade))
+spec fn bags_left(book: Book, order: Quote, gone: [OpenedOrder], grade: Grade) -> Int {
+  book.ordered(grade) - bags_in(order, grade) - gone.sum(other => bags_in(other.saved.quote, grade))
 }
 
 spec fn bags_in(order: Quote, grade: Grade) -> Int {
   order.full_price_bags(grade) + order.discounted_bags(grade)
 }
 
-spec fn is_left(left: Book, book: Book, order: Quote, gone: [Quote]) -> Bool {
+spec fn is_left(left: Book, book: Book, order: Quote, gone: [OpenedOrder]) -> Bool {
   left.terms == book.terms
     and left.ordered(:fine) == bags_left(book, order, gone, :fine)
     and left.ordered(:medium) == bags_left(book, order, gone, :medium)
     and left.ordered(:coarse) == bags_left(book, order, gone, :coarse)
 }
 
-proof fn offer_is_what_is_left(left: Book, book: Book, order: Quote, gone: [Quote], grade: Grade) {
+proof fn offer_is_what_is_left(
+  left: Book,
+  book: Book,
+  order: Quote,
+  gone: [OpenedOrder],
+  grade: Grade,
+) {
   require is_left(left, book, order, gone)
 
   claim offer_left(book, order, gone, grade, :not_offered) <= left.on_offer(grade)

@@ -1,27 +1,46 @@
 // A batch makes 3 bags of fine, 5 of medium and 2 of coarse.
-import ../share/grades { PerGrade }
+import ../share/calendar { this_monday }
 import ../share/quote { OrderSize }
 import ../share/terms { sample_terms, Terms }
+import ./state { Order, Status }
 
-// A book, and one trader's orders in it, oldest first.
-type Trader { book: Book = Book { terms: sample_terms }, orders: List<Quote> = [] }
+// A book, and one trader's orders in it, oldest first. `saved` has the cancelled ones too.
+type Trader { book: Book = Book { terms: sample_terms }, saved: List<OpenedOrder> = [] }
+
+fn Trader.standing(self) -> List<OpenedOrder> { @saved.filter(it => it.saved.status is :placed) }
+fn Trader.orders(self) -> List<Quote> { @standing().map(it => it.saved.quote) }
 
 fn Trader.place(edit self, bags: OrderSize, grade: Grade) {
-  order = @book.quote(grade, bags)
-  @book = @book.with_order(order)
-  @orders.push(order)
+  quote = @book.quote(grade, bags)
+  order = Order {
+    monday: this_monday,
+    quote,
+    status: :placed,
+    trader_email: "",
+    leeway: leeway(@book, quote, @saved),
+  }
+
+  @saved.push(OpenedOrder { id: @saved.size.zero_pad(6), trader_id: "ada", saved: order })
+  @book = @book.with_order(quote)
 }
 
 // Gives the order, which is somebody else's.
 fn Trader.sees_ordered(edit self, bags: OrderSize, grade: Grade) -> Quote {
-  @place(bags, grade)
-  @orders.pop() else panic("it was just placed")
+  order = @book.quote(grade, bags)
+  @book = @book.with_order(order)
+  order
 }
 
-fn Trader.cancel(edit self, at: Int) { @book = @book.without_order(@orders.remove(at)) }
+fn Trader.cancel(edit self, at: Int, status: Status = :cancelled) {
+  order = @standing()[at]
+  @book = @book.without_order(order.saved.quote)
+  for edit it in @saved {
+    if it.id == order.id { it.saved.status = status }
+  }
+}
 
 fn Trader.may_cancel(self, at: Int) -> Bool {
-  not strands_discounts(@book, @orders[..at], @orders[at], @orders[at + 1..])
+  not strands_discounts(@book, @standing()[at], @saved)
 }
 
 test "the order behind a discount can't be cancelled until someone else's takes its place" {
@@ -73,7 +92,7 @@ test "the most demanded grade's odd bags hold the order that overtook it" {
   _ = ada.sees_ordered(7, :fine)
   ada.place(7, :coarse)
   ada.place(2, :fine)
-  expect ada.orders[1].discounted.bags == 2 and not ada.may_cancel(0)
+  expect ada.orders()[1].discounted.bags == 2 and not ada.may_cancel(0)
 }
 
 test "in a tie, only the grade that got there first has its odd bags hold an order" {
@@ -85,6 +104,17 @@ test "in a tie, only the grade that got there first has its odd bags hold an ord
   expect ada.may_cancel(0) == (first is :medium)
 }
 
+test "an order from before leeway was saved is judged by the book as it is now" {
+  var ada = Trader {}
+  fine = ada.sees_ordered(30, :fine)
+  ada.place(1, :fine)
+  ada.place(20, :coarse)
+  ada.saved[1].saved.leeway = none
+  expect ada.may_cancel(0)
+  ada.book = ada.book.without_order(fine)
+  expect not ada.may_cancel(0)
+}
+
 type Few = Int where 1 <= it <= 9
 type Step = place(Few, Grade) | cancel(u8)
 
@@ -92,8 +122,8 @@ fn Trader.attempt(edit self, step: Step) {
   match step {
     :place(bags, grade) => @place(bags, grade)
     :cancel(choice) => {
-      if @orders.is_empty() { return }
-      at = choice % @orders.size
+      if @orders().is_empty() { return }
+      at = choice % @orders().size
       if @may_cancel(at) { @cancel(at) }
     }
   }
@@ -119,7 +149,7 @@ test "one full-price bag pays for only one batch" {
   ada.place(1, :fine)
   ada.place(8, :fine)
   ada.place(6, :coarse)
-  expect paid_batches([ada.orders[0], ada.orders[2]]) == [true, false, false]
+  expect paid_batches([ada.orders()[0], ada.orders()[2]]) == [true, false, false]
   expect ada.may_cancel(0) and not ada.may_cancel(1)
 }
 
@@ -127,7 +157,7 @@ test "a trader alone never has a batch made for nothing but discounted bags" (st
   var ada = Trader {}
   for step in steps {
     ada.attempt(step)
-    expect paid_batches(ada.orders) == List.filled(ada.book.batches(), true)
+    expect paid_batches(ada.orders()) == List.filled(ada.book.batches(), true)
   }
 }
 
@@ -141,7 +171,7 @@ test "cancelling never gets a trader a discount that ordering alone wouldn't" (
   for step in steps {
     ada.attempt(step)
     var honest = before_ada
-    for order in ada.orders {
+    for order in ada.orders() {
       expect order.discounted.bags <= honest.on_offer(order.grade)
       honest = honest.with_order(order)
     }
@@ -158,19 +188,19 @@ type Market { ada: Trader = Trader {}, taken_from: List<Book> = [], others: List
 
 // An order of the same grade can't have made the offer, so it's left in.
 fn Market.taken_from_without(self, later: Int, at: Int) -> Book {
-  gone = @ada.orders[at]
+  gone = @ada.orders()[at]
   book = @taken_from[later]
-  if gone.grade == @ada.orders[later].grade { book } else { book.without_order(gone) }
+  if gone.grade == @ada.orders()[later].grade { book } else { book.without_order(gone) }
 }
 
 // Whether Ada's later order would have been offered its discount without the order at `at`.
 fn Market.was_on_offer(self, later: Int, at: Int) -> Bool {
-  taken = @ada.orders[later]
+  taken = @ada.orders()[later]
   taken.discounted.bags <= @taken_from_without(later, at).on_offer(taken.grade)
 }
 
 fn Market.apply(edit self, event: Event) {
-  count = @ada.orders.size
+  count = @ada.orders().size
   match event {
     :own(:place(bags, grade)) => {
       @taken_from.push(@ada.book)
@@ -184,7 +214,7 @@ fn Market.apply(edit self, event: Event) {
     }
     :manager_cancels(choice) if count > 0 => {
       @taken_from.remove(choice % count)
-      @ada.cancel(choice % count)
+      @ada.cancel(choice % count, status: :cancelled_by_manager)
     }
     :others(:place(bags, grade)) => @others.push(@ada.sees_ordered(bags, grade))
     :others(:cancel(choice)) if not @others.is_empty() =>
@@ -199,7 +229,7 @@ test "an order that no discount needed can be cancelled, whatever others do" (ev
   var market = Market {}
   for event in events {
     market.apply(event)
-    count = market.ada.orders.size
+    count = market.ada.orders().size
     for at in 0..count {
       var is_needed = false
       for later in at + 1..count {

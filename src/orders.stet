@@ -34,7 +34,7 @@ pub data Order {
 }
 
 pub fn shown(db: State, user: User, order: OpenedOrder, now: Moment) -> Order {
-  state.Order { monday, quote, status, trader_email } = order.saved
+  state.Order { monday, quote, status, trader_email, leeway: _ } = order.saved
   Order {
     id: order.id,
     trader: account.name_of(db, order.trader_id),
@@ -71,11 +71,12 @@ export mutation place(user: User, edit db: State, edit tx: Tx, monday: Date, acc
 
   var week = access.week_to_order_from(db, user, monday, tx.now)
   quote = current_quote(week.book, accepted)
+  leeway = cancelling.leeway(week.book, quote, access.own_orders_in(db, user, monday))
   week.book = week.book.with_order(quote)
   db.weeks.put(monday, week)
 
   trader_email = tx.members.get(user.id)?.name else panic("whoever is signed in has an account")
-  order = state.Order { monday, quote, status: :placed, trader_email }
+  order = state.Order { monday, quote, status: :placed, trader_email, leeway }
   id = tx.new_id()
   db.orders.insert(id, Private(user.id, order))
   prove requests.is_placed(old db, db, id, user, monday, accepted)
@@ -118,31 +119,17 @@ export mutation cancel(user: User, edit db: State, edit tx: Tx, id: Text) {
 
   var week = access.week(db, order.saved.monday)
   by_manager = access.is_manager(user)
-  if not by_manager {
-    check_own_discounts(week.book, order, access.own_orders(db, user))
-  }
-
-  week.book = week.book.without_order(order.saved.quote)
-  db.weeks.put(order.saved.monday, week)
-  set_status(edit db, order, if by_manager { :cancelled_by_manager } else { :cancelled })
-}
-
-fn check_own_discounts(book: Book, order: OpenedOrder, own_orders: [OpenedOrder]) {
-  claim if requests.holds_up_discounts(book, order.id, order.saved, own_orders, :offered) { fails }
-  claim if fails {
-    requests.holds_up_discounts(book, order.id, order.saved, own_orders, :not_offered)
-  }
-
-  standing =
-    own_orders.filter(it => it.saved.monday == order.saved.monday and it.saved.status is :placed)
-  earlier = standing.filter(it => it.id < order.id).map(it => it.saved.quote)
-  later = standing.filter(it => it.id > order.id).map(it => it.saved.quote)
-  if cancelling.strands_discounts(book, earlier, order.saved.quote, later) {
+  own = access.own_orders_in(db, user, order.saved.monday)
+  if not by_manager and cancelling.strands_discounts(week.book, order, own) {
     fail calls.invalid(
       "Without this order, the discounted bags that you took later wouldn't be on offer. "
         + "Cancel those first, or ask a manager."
     )
   }
+
+  week.book = week.book.without_order(order.saved.quote)
+  db.weeks.put(order.saved.monday, week)
+  set_status(edit db, order, if by_manager { :cancelled_by_manager } else { :cancelled })
 }
 
 pub fn set_status(edit db: State, order: OpenedOrder, status: Status) {

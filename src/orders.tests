@@ -267,10 +267,10 @@ test "a discounted order is held only if its trader paid full price for that gra
     buy(ada, 5, :coarse)
     coarse = orders_of(ada)[0]
     expect coarse.quote.full_price.bags == 0
-    buy(ada, 15, :medium)
     cancel_newest(bola)
 
-    // Now only Ada's discounted coarse makes her discounted medium spare.
+    // Now only Ada's discounted coarse makes the medium spare.
+    buy(ada, 15, :medium)
     cancelling = Server.orders.cancel(coarse.id)
     if has_paid {
       expect ada.send(cancelling) fails e and e.message.contains("Cancel those first")

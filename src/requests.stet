@@ -58,6 +58,11 @@ pub spec fn is_placed(
       monday,
       quote: accepted,
       status: :placed,
+      leeway: cancelling.leeway(
+        old_week.book,
+        accepted,
+        access.own_orders_in(before, user, monday),
+      ),
     })
     and after.weeks.differs_only_at(before.weeks, monday)
     and new_week.stage == old_week.stage
@@ -80,28 +85,9 @@ pub spec fn is_held(db: State, user: User, id: Text, tie: InTie) -> Bool {
   opaque
   stored = db.orders.row(id) else return false
   week = db.weeks.row(inside(stored).monday) else return false
-  not is_manager(user)
-    and holds_up_discounts(week.book, id, inside(stored), access.own_orders(db, user), tie)
-}
-
-// The trader has paid full price for this order's grade, and discounted bags that they took later
-// in the same week wouldn't be on offer without the order.
-pub spec fn holds_up_discounts(
-  book: Book,
-  id: Text,
-  order: Order,
-  own: [OpenedOrder],
-  tie: InTie,
-) -> Bool {
-  opaque
-  quote = order.quote
-  standing = own.filter(it => it.saved.monday == order.monday and it.saved.status is :placed)
-  has_paid = quote.full_price.bags > 0 or any other in standing {
-    other.id != id and other.saved.quote.full_price_bags(quote.grade) > 0
-  }
-
-  later = standing.filter(it => it.id > id).map(it => it.saved.quote)
-  has_paid and cancelling.strands_any(book, quote, later, tie)
+  order = OpenedOrder { id, trader_id: stored.owner, saved: inside(stored) }
+  own = access.own_orders_in(db, user, order.saved.monday)
+  not is_manager(user) and cancelling.is_holding(week.book, order, own, tie)
 }
 
 // Just that order is cancelled, and its bags leave its week's totals.

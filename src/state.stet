@@ -6,6 +6,7 @@ import server/private_rows { Private }
 import server/saved_state
 import server/store
 import ../share/book { Book }
+import ../share/grades { PerGrade }
 import ../share/quote { Quote }
 import ./roles { Role }
 import ./rules
@@ -23,8 +24,17 @@ pub type Status = placed | cancelled | cancelled_by_manager | collected
 
 pub fn Status.is_cancelled(self) -> Bool { self is :cancelled | :cancelled_by_manager }
 
-// Anyone can join under any name, so a manager needs the address to tell two traders apart.
-pub data Order { monday: Date, quote: Quote, status: Status, trader_email: Text }
+pub data Order {
+  monday: Date,
+  quote: Quote,
+  status: Status,
+
+  // Anyone can join under any name, so a manager needs the address to tell two traders apart.
+  trader_email: Text,
+
+  // What its discount relied on (cancelling.stet). An order from an earlier release has none.
+  leeway: PerGrade<Int>? = none,
+}
 
 // An order is never erased, and a manager's sheet lists them all, so nobody may add them without
 // end. 300 orders are enough to buy every bag of the largest week.

@@ -258,7 +258,7 @@ test "what others do later doesn't tie an order to a discount that never needed 
   })
 }
 
-test "a discounted order is held only if its trader paid full price for that grade" with scenarios {
+test "a discounted order is held too, if it's all that made a later discount" with scenarios {
   has_paid = each(true, false)
   play(() => {
     (manager, ada, bola) = (open_this_week(), joined("ada"), joined("bola"))
@@ -272,13 +272,8 @@ test "a discounted order is held only if its trader paid full price for that gra
     // Now only Ada's discounted coarse makes the medium spare.
     buy(ada, 15, :medium)
     cancelling = Server.orders.cancel(coarse.id)
-    if has_paid {
-      expect ada.send(cancelling) fails e and e.message.contains("Cancel those first")
-      manager.send(cancelling)
-    } else {
-      ada.send(cancelling)
-    }
-
+    expect ada.send(cancelling) fails e and e.message.contains("Cancel those first")
+    manager.send(cancelling)
     expect this_book(ada).ordered(:coarse) == 1
   })
 }

@@ -225,7 +225,17 @@ fn Market.apply(edit self, event: Event) {
   }
 }
 
-test "an order that no discount needed can be cancelled, whatever others do" (events: List<Event>) {
+// Whether she'd be offered that discount now, if she cancelled back to the order at `at` and placed
+// the rest again.
+fn Market.is_on_offer_again(self, later: Int, at: Int) -> Bool {
+  orders = @ada.orders()
+  var book = @ada.book
+  for order in orders[at..] { book = book.without_order(order) }
+  for order in orders[at + 1..later] { book = book.with_order(order) }
+  orders[later].discounted.bags <= book.on_offer(orders[later].grade)
+}
+
+test "an order is held just when a discount needs it, whatever others do" (events: List<Event>) {
   var market = Market {}
   for event in events {
     market.apply(event)
@@ -233,10 +243,12 @@ test "an order that no discount needed can be cancelled, whatever others do" (ev
     for at in 0..count {
       var is_needed = false
       for later in at + 1..count {
-        if not market.was_on_offer(later, at) { is_needed = true }
+        if not market.was_on_offer(later, at) and not market.is_on_offer_again(later, at) {
+          is_needed = true
+        }
       }
 
-      expect is_needed or market.ada.may_cancel(at)
+      expect market.ada.may_cancel(at) == not is_needed
     }
   }
 }

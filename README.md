@@ -25,6 +25,7 @@ NOTES.md has the rules, and the questions that the brief left open. share/book.s
 - A quote's full-price bags cost the list price. Its discounted bags cost that less the week's percentage, rounded down, and are never free. Its total is the sum of the two.
 - The most demanded grade has no discounted bags. Any other has as many as are spare.
 - A grade that came to need a batch before another stays ahead of it for as long as it needs that batch, whatever is ordered or cancelled, and wins a tie there. After new proportions, the leader stays unless another grade needs more batches. An order that's cancelled straight away leaves the offers as they were.
+- The figures by which a discount is later judged say exactly which cancellations in the other grades it would have survived.
 - A week ends at midnight on Sunday in Nigeria.
 
 **Proved of every change that the server can save,** by any route that's added later too:
@@ -37,7 +38,7 @@ NOTES.md has the rules, and the questions that the brief left open. share/book.s
 
 **Proved of each request that changes a week or an order:** it's refused just when it isn't valid. Otherwise it saves what was asked, and touches no other week or order.
 - A trader's order is valid if it's for 1 to 10,000 bags at the present quote, the week is open and hasn't ended, they've placed fewer than 500 orders for it, and the batches can be made. It's saved with the quote that they sent.
-- While a week is open, a manager can cancel any standing order. So can its trader, until the week ends, unless they've paid full price for that grade and their later discounted bags wouldn't have been spare without the order. Finding their other orders is only tested.
+- While a week is open, a manager can cancel any standing order. So can its trader, until the week ends, unless discounted bags that they took later depend on it: without it they wouldn't have been on offer then, and wouldn't be now. Three parts of that are only tested: finding their other orders, adding up what they've cancelled to judge "then", and a tie for the most demanded grade "now".
 - The same goes for opening and removing a week, changing its terms or its stage, and ticking off an order. Which Mondays can be opened, and spotting a form of terms that's out of date, are only tested.
 
 It's also proved that the one function by which a query can open an order opens it just for its trader or a manager.
@@ -48,7 +49,7 @@ It's also proved that the one function by which a query can open an order opens 
 
 **Only tested:**
 - Everything on the page, including that it sends the quote that it showed, and what the queries send it, such as the sums of several orders and the weight of roots.
-- A trader who is alone in a week, on terms that don't change, never has a batch started for a discounted bag.
+- A trader who is alone in a week, on terms that don't change, never has a batch started for a discounted bag. If nobody else acts meanwhile, cancelling never gets a trader a discount that ordering alone wouldn't.
 - A trader can't tell who else has ordered, or another's email address.
 - Accounts. The generated requests never manage to set a password by a link or to withdraw an invitation, so those have only a scene each.
 - What happens in races, lost replies and crashes.

@@ -7,17 +7,19 @@ import ./access { OpenedOrder }
 
 // Whether discounted bags that the trader took later depend on `order`. They don't if they'd have
 // been on offer without it when they were taken, or if they would be now. `own` is all of the
-// trader's orders in the week, oldest first. Their newest has nothing later, so they can always
-// cancel their way back.
+// trader's orders in the week, oldest first.
 pub fn strands_discounts(book: Book, order: OpenedOrder, own: [OpenedOrder]) -> Bool {
   claim if is_holding(book, order, own, :offered) { result }
   claim if result { is_holding(book, order, own, :not_offered) }
 
+  // Nobody is trapped in an order unless they have a later discount to give up.
+  claim if result {
+    any it in own {
+      it.id > order.id and it.saved.status is :placed and it.saved.quote.discounted.bags > 0
+    }
+  }
+
   quote = order.saved.quote
-
-  // Only a grade that they've paid full price for can have added batches, and so made any surplus.
-  if not has_paid_for(quote.grade, own) { return false }
-
   later = own.filter(it => it.saved.status is :placed and it.id > order.id)
   var replayed = book.without_order(quote)
   for at, other in later {
@@ -38,10 +40,6 @@ pub fn strands_discounts(book: Book, order: OpenedOrder, own: [OpenedOrder]) -> 
   }
 
   false
-}
-
-fn has_paid_for(grade: Grade, own: [OpenedOrder]) -> Bool {
-  own.any(it => it.saved.status is :placed and it.saved.quote.full_price_bags(grade) > 0)
 }
 
 // ## What a discount relied on
@@ -77,8 +75,7 @@ pub type InTie = offered | not_offered
 
 pub spec fn is_holding(book: Book, order: OpenedOrder, own: [OpenedOrder], tie: InTie) -> Bool {
   later = own.filter(it => it.saved.status is :placed and it.id > order.id)
-  has_paid_for(order.saved.quote.grade, own)
-    and any at in 0..later.size { is_stranded(book, order.saved.quote, own, later, at, tie) }
+  any at in 0..later.size { is_stranded(book, order.saved.quote, own, later, at, tie) }
 }
 
 // Whether `later[at]` relied on `order`, and has more discounted bags than are on offer once it,

@@ -181,6 +181,7 @@ test "cancelling never gets a trader a discount that ordering alone wouldn't" (
 // ## With other people
 
 type Event = own(Step) | others(Step) | manager_cancels(u8) | proportions(Few, Few, Few)
+type Events = List<Event> where it.size <= 60  // The model is too slow for hundreds.
 
 // `taken_from` has the whole book that each of Ada's orders was priced by, less the orders that
 // she has since cancelled.
@@ -235,7 +236,7 @@ fn Market.is_on_offer_again(self, later: Int, at: Int) -> Bool {
   orders[later].discounted.bags <= book.on_offer(orders[later].grade)
 }
 
-test "an order is held just when a discount needs it, whatever others do" (events: List<Event>) {
+test "an order is held just when a discount needs it, whatever others do" (events: Events) {
   var market = Market {}
   for event in events {
     market.apply(event)

@@ -6,6 +6,7 @@ import ../share/terms { sample_terms, Terms }
 import ./account { joined }
 import ./main { play }
 import ./orders { buy, cancel_newest, orders_of, this_book }
+import ./people { invited }
 import ./planning { open_this_week }
 
 fn this_plan(manager: TestClient) -> Plan {
@@ -85,5 +86,21 @@ test "a manager ticks off a standing order once its week is closed" with scenari
       and e.message == "That order was cancelled."
     manager.send(collecting)
     expect orders_of(ada)[0].progress is :collected
+  })
+}
+
+test "if two managers hand over the same order, one is told that it's gone" with scenarios {
+  play(() => {
+    simulate(only: [], () => {
+      (manager, (clerk, _), ada) = (open_this_week(), invited("clerk", :manager), joined("ada"))
+      buy(ada, 7, :fine)
+      move_this_week(manager, :in_production)
+      move_this_week(manager, :closed)
+      collecting = Server.production.set_collected(orders_of(ada)[0].id, true)
+      managers = [manager, clerk]
+      replies = tasks.map_index(2, i => managers[i].post_call(collecting))
+      expect replies.count(reply => reply.status() == 200) == 1
+      expect replies.count(reply => reply.contains("has already been collected")) == 1
+    })
   })
 }

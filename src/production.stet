@@ -49,7 +49,7 @@ export mutation move_to(_: Staff, edit db: State, seen: Seen<Plan>, stage: Stage
 }
 
 export mutation set_collected(staff: Staff, edit db: State, id: Text, is_collected: Bool) {
-  claim succeeds == requests.may_tick_off(old db, User.of_staff(staff), id)
+  claim succeeds == requests.may_tick_off(old db, User.of_staff(staff), id, is_collected)
   claim if succeeds {
     requests.is_marked(old db, db, id, if is_collected { :collected } else { :placed })
       and identical(db.weeks, old db.weeks)

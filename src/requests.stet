@@ -133,9 +133,11 @@ pub spec fn may_move(from: Stage, to: Stage) -> Bool {
   from is :in_production or (from is :open and to is not :closed)
 }
 
-pub spec fn may_tick_off(db: State, user: User, id: Text) -> Bool {
+// Bags are handed over only if they're still waiting.
+pub spec fn may_tick_off(db: State, user: User, id: Text, is_collected: Bool) -> Bool {
   stored = db.orders.row(id) else return false
+  status = inside(stored).status
   is_manager(user)
-    and inside(stored).status is :placed | :collected
+    and (status is :placed or (status is :collected and not is_collected))
     and db.weeks.row(inside(stored).monday)?.stage == :closed
 }

@@ -26,7 +26,7 @@
 10. Nobody orders in another's name, and managers, who set the prices, don't order at all.
 11. Only its trader or a manager sees or cancels an order.
 12. An order is never erased, and a cancelled one never comes back.
-13. Only a manager marks an order as collected, and only after its week is closed.
+13. Only a manager marks an order as collected, and only after its week is closed. It isn't handed over again unless that's been undone.
 14. A full-price bag costs the list price, and a discounted one costs that less the week's discount. The most demanded grade is never discounted.
 15. In a tie, the grade that got there first is the most demanded, even after a cancellation.
 16. A trader places at most 500 orders for one week, counting those that are cancelled.

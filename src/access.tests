@@ -117,6 +117,11 @@ fn trade_for_two_weeks(manager: TestClient, trader: TestClient, open: Date) {
 
   move_through(manager, closed, [:in_production, :closed])
   manager.send(Server.production.set_collected(orders_of(trader)[0].id, true))
+
+  // This one is handed over and taken back, so that the search can hand it over again.
+  for is_collected in [true, false] {
+    manager.send(Server.production.set_collected(orders_of(trader)[1].id, is_collected))
+  }
 }
 
 // The search replays the set-up's requests on the data that it left. So each of these is undone,

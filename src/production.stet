@@ -61,5 +61,10 @@ export mutation set_collected(staff: Staff, edit db: State, id: Text, is_collect
     fail calls.forbidden(reason)
   }
 
+  // Another manager may have handed it over since this one's sheet was drawn.
+  if is_collected and order.saved.status is :collected {
+    fail calls.invalid("That order has already been collected.")
+  }
+
   orders.set_status(edit db, order, if is_collected { :collected } else { :placed })
 }

@@ -78,12 +78,13 @@ test "a manager is told if the harvest grew just before they stopped orders"
   })
 }
 
-test "a long list of orders can be searched by trader" with scenarios, test_tabs {
+test "a long list of orders can be searched by a trader's name or address"
+    with scenarios, test_tabs {
   play(() => {
     (ada, tab) = busy_week()
     for _ in 0..6 { buy(ada, 1, :medium) }
     tab.reload()
-    tab.type("Search", "bola")
+    tab.type("Search", each("bola", "bola@example.com"))
     wait(1s)
     expect tab.texts(css("td .grade-name")) == ["Coarse", "Medium"]
   })

@@ -11,7 +11,7 @@ import ./order_actions { OrderActions }
 pub type Scope = own_in_week | own | everyones_in_week
 
 // What the table sorts, searches and filters an order by.
-data Row { id: Text, trader: Text, week: Date, grade: Text, bags: Int, total: Int, status: Text }
+data Row { id: Text, trader: Text, email: Text, week: Date, grade: Text, bags: Int, total: Int, status: Text }
 
 Row is fields.Fields
 
@@ -19,6 +19,7 @@ fn Row.new(order: Order) -> Row {
   Row {
     id: order.id,
     trader: order.trader,
+    email: order.trader_email,
     week: order.monday,
     grade: order.quote.grade.label,
     bags: order.quote.bags(),
@@ -31,7 +32,7 @@ fn columns_for(scope: Scope) -> List<Column> {
   first: List<Column> = match scope {
     :own_in_week => []
     :own => [column("week", "Week of")]
-    :everyones_in_week => [column("trader", "Trader")]
+    :everyones_in_week => [column("trader", "Trader", also_shows: ["email"])]
   }
 
   first + [

@@ -104,6 +104,19 @@ test "in a tie, only the grade that got there first has its odd bags hold an ord
   expect ada.may_cancel(0) == (first is :medium)
 }
 
+test "a discounted order is held if new proportions leave it behind a later discount" {
+  var ada = Trader {}
+  ada.place(1, :coarse)
+  ada.place(2, :fine)
+  ada.book = ada.book.with_terms(Terms {
+    ..sample_terms,
+    per_batch: PerGrade { fine: 1, medium: 1, coarse: 1 },
+  })
+
+  ada.place(2, :medium)
+  expect not ada.may_cancel(1)
+}
+
 test "an order from before leeway was saved is judged by the book as it is now" {
   var ada = Trader {}
   fine = ada.sees_ordered(30, :fine)

@@ -222,6 +222,21 @@ test "a trader gives up their own discount before the order that made it" with s
   })
 }
 
+test "neither a cancelled order nor a newer one stands in for the one behind a discount"
+    with scenarios {
+  play(() => {
+    (_, ada) = (open_this_week(), joined("ada"))
+    for (bags, grade) in [(9, Grade.fine), (9, Grade.fine), (6, Grade.coarse), (9, Grade.fine)] {
+      buy(ada, bags, grade)
+    }
+
+    [_, _, second, first] = orders_of(ada) else panic("she has four orders")
+    ada.send(Server.orders.cancel(first.id))
+    expect ada.send(Server.orders.cancel(second.id)) fails e
+      and e.message.contains("Cancel those first")
+  })
+}
+
 test "a trader can't overtake the most demanded grade just to have it at the discount"
     with scenarios {
   play(() => {

@@ -3,7 +3,9 @@
 ## Open questions for the owner
 - **Are the most demanded grade's odd bags discounted?** Seven fine bags at three to a batch leave two over. The brief discounts "the other grades", so those two stay at full price.
 - **Which grade is the most demanded in a tie?** The one that got there first, which means that it has needed that many batches for the longest. So a grade that overtakes another and then falls back by a cancellation is second again. If the manager changes the proportions, the leader of that moment counts as first to every batch that it then needs, and the finer of the other two as second.
-- **May a trader cancel the very order that made their own discounted bags spare?** The brief protects a price when *someone else* cancels. Here they have to cancel those bags first, or anyone could have any grade cheaply. That applies only if, without the order and the others that they've cancelled, the bags wouldn't have been on offer when they were taken, and wouldn't be now. A manager can still cancel it for them, and two traders working together aren't stopped.
+- **May a trader cancel the very order that made their own discounted bags spare?** The brief protects a price when *someone else* cancels. Here they have to cancel those bags first, or anyone could have any grade cheaply. That applies only if, without the order and the others that they've cancelled, the bags wouldn't have been on offer when they were taken, and wouldn't be now. A manager can still cancel it for them.
+- **Should anyone be able to join?** They can, and nobody pays in advance, so a stranger can order a whole week's bags. With two accounts, one can order fine, the other take the coarse at the discount, and the first cancel: the brief lets that price stand. With some 800, they could add enough orders to stop a week's sheet from loading. The alternative is by invitation only, in share/joining.stet.
+- **Is 500 orders a week enough for one trader?** The brief has no limit, but without one a single account could stop the sheet from loading. A trader who reaches it can't order again from that week, even after cancelling.
 - **What if a trader wants more bags than are on offer?** They get the spare ones at the discount and the rest at full price, just as if they had ordered twice. Only the rest can add a batch.
 - **Does a batch sift into whole bags?** The manager enters the proportions as whole bags to a batch, with at least one of each grade.
 
@@ -30,13 +32,15 @@
 14. A full-price bag costs the list price, and a discounted one costs that less the week's discount. The most demanded grade is never discounted.
 15. In a tie, the grade that got there first is the most demanded, even after a cancellation.
 16. A trader places at most 500 orders for one week, counting those that are cancelled.
-17. An order or a cancellation that no rule in these notes forbids is accepted.
+17. A trader can't cancel an order that their own later discount depends on, as the open questions define it.
+18. An order or a cancellation that no rule in these notes forbids is accepted.
 
 ## Other rules that a user would notice
 - A week runs from Monday to Sunday, by Nigeria's clock. There's one book for each, which can be opened up to a year ahead.
 - A week is open, then in production, then closed. Production freezes the orders, so that the harvest doesn't move. It can be reopened, but closing is final.
 - Prices are whole naira. A discounted price is rounded down, in the trader's favor.
 - Nobody pays full price for a bag that's on offer.
+- A discount that was taken before the app saved what each one relied on is judged only by the present book, when its trader cancels an earlier order.
 - After a cancellation, discounted bags can be all that keeps a batch on the plan. It's still made.
 - The manager can correct a week's terms until it's closed, and the batch count follows.
 - A new week's form starts from the latest week's terms.
@@ -44,4 +48,5 @@
 - An order is for up to 10,000 bags of one grade, and is changed by cancelling it and ordering again.
 - Disabling a trader leaves their orders in the book, for a manager to cancel.
 - Bags that are still spare when orders stop are counted, but can't be ordered.
+- The sheet shows and prints up to 1,000 orders at a time, and only those that match its search and filters.
 - The app takes no payments, and sends no mail about orders.

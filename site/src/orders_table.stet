@@ -11,7 +11,16 @@ import ./order_actions { OrderActions }
 pub type Scope = own_in_week | own | everyones_in_week
 
 // What the table sorts, searches and filters an order by.
-data Row { id: Text, trader: Text, email: Text, week: Date, grade: Text, bags: Int, total: Int, status: Text }
+data Row {
+  id: Text,
+  trader: Text,
+  email: Text,
+  week: Date,
+  grade: Text,
+  bags: Int,
+  total: Int,
+  status: Text,
+}
 
 Row is fields.Fields
 

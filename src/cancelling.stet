@@ -74,6 +74,7 @@ fn withdrawn(orders: [OpenedOrder], grade: Grade) -> Int {
 pub type InTie = offered | not_offered
 
 pub spec fn is_holding(book: Book, order: OpenedOrder, own: [OpenedOrder], tie: InTie) -> Bool {
+  opaque
   later = own.filter(it => it.saved.status is :placed and it.id > order.id)
   any at in 0..later.size { is_stranded(book, order.saved.quote, own, later, at, tie) }
 }

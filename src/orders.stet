@@ -119,17 +119,27 @@ export mutation cancel(user: User, edit db: State, edit tx: Tx, id: Text) {
 
   var week = access.week(db, order.saved.monday)
   by_manager = access.is_manager(user)
-  own = access.own_orders_in(db, user, order.saved.monday)
-  if not by_manager and cancelling.strands_discounts(week.book, order, own) {
+  if not by_manager {
+    check_own_discounts(week.book, order, access.own_orders_in(db, user, order.saved.monday))
+  }
+
+  week.book = week.book.without_order(order.saved.quote)
+  db.weeks.put(order.saved.monday, week)
+  status: Status = if by_manager { :cancelled_by_manager } else { :cancelled }
+  set_status(edit db, order, status)
+  prove requests.is_marked(old db, db, id, status)
+}
+
+fn check_own_discounts(book: Book, order: OpenedOrder, own: [OpenedOrder]) {
+  claim if cancelling.is_holding(book, order, own, :offered) { fails }
+  claim if fails { cancelling.is_holding(book, order, own, :not_offered) }
+
+  if cancelling.strands_discounts(book, order, own) {
     fail calls.invalid(
       "Without this order, the discounted bags that you took later wouldn't be on offer. "
         + "Cancel those first, or ask a manager."
     )
   }
-
-  week.book = week.book.without_order(order.saved.quote)
-  db.weeks.put(order.saved.monday, week)
-  set_status(edit db, order, if by_manager { :cancelled_by_manager } else { :cancelled })
 }
 
 pub fn set_status(edit db: State, order: OpenedOrder, status: Status) {

@@ -1,17 +1,11 @@
 # Notes
 
 ## Open questions for the owner
-- **Are the most demanded grade's odd bags discounted?** Seven fine bags at three to a batch leave two over. The brief discounts "the other grades", so those two stay at full price.
-- **Which grade is the most demanded in a tie?** The one that got there first, which means that it has needed that many batches for the longest. So a grade that overtakes another and then falls back by a cancellation is second again. If the manager changes the proportions, the leader of that moment counts as first to every batch that it then needs, and the finer of the other two as second.
-- **May a trader cancel the very order that made their own discounted bags spare?** The brief protects a price when *someone else* cancels. Here they have to cancel those bags first, or anyone could have any grade cheaply. That applies only if, without the order and the others that they've cancelled, the bags wouldn't have been on offer when they were taken, and wouldn't be now. A manager can still cancel it for them.
-- **Should anyone be able to join?** They can, and nobody pays in advance, so a stranger can order a whole week's bags. With two accounts, one can order fine, the other take the coarse at the discount, and the first cancel: the brief lets that price stand. With some 800, they could add enough orders to stop a week's sheet from loading. The alternative is by invitation only, in share/joining.stet.
-- **Is 500 orders a week enough for one trader?** The brief has no limit, but without one a single account could stop the sheet from loading. A trader who reaches it can't order again from that week, even after cancelling.
-- **What if a trader wants more bags than are on offer?** They get the spare ones at the discount and the rest at full price, just as if they had ordered twice. Only the rest can add a batch.
-- **Does a batch sift into whole bags?** The manager enters the proportions as whole bags to a batch, with at least one of each grade.
+There are none.
 
 ## Who may see and do what
-- A **visitor** can join, sign in and reset a password, and sees nothing else.
-- A **trader** is anyone who has joined. They see each week's terms, offers and totals, and their own orders. They order bags, and cancel their own orders while the week is taking orders.
+- A **visitor** can sign in, reset a password and accept an invitation, and sees nothing else. The sign-in page tells them to ask the cooperative's manager for an invitation.
+- A **trader** is someone whom a manager has invited, or who joined before that was needed. They see each week's terms, offers and totals, and their own orders. They order bags, and cancel their own orders while the week is taking orders.
 - A **manager** opens a week and sets its terms, sees every order with its trader's name and email address, sees the roots to harvest, cancels orders, stops and reopens ordering, closes the week, and ticks off the orders that are collected. They invite and disable traders.
 - An **admin** is a manager who also gives out roles.
 
@@ -29,17 +23,22 @@
 11. Only its trader or a manager sees or cancels an order.
 12. An order is never erased, and a cancelled one never comes back.
 13. Only a manager marks an order as collected, and only after its week is closed. It isn't handed over again unless that's been undone.
-14. A full-price bag costs the list price, and a discounted one costs that less the week's discount. The most demanded grade is never discounted.
-15. In a tie, the grade that got there first is the most demanded, even after a cancellation.
-16. A trader places at most 500 orders for one week, counting those that are cancelled.
-17. A trader can't cancel an order that their own later discount depends on, as the open questions define it.
-18. An order or a cancellation that no rule in these notes forbids is accepted.
+14. A full-price bag costs the list price, and a discounted one costs that less the week's discount. The most demanded grade is never discounted, not even the odd bags that its last batch leaves over.
+15. In a tie, the grade that got there first is the most demanded, which means that it has needed that many batches for the longest. So a grade that overtakes another and then falls back by a cancellation is second again. If the manager changes the proportions, the leader of that moment counts as first to every batch that it then needs, and the finer of the other two as second.
+16. A trader places at most 500 orders for one week, counting those that are cancelled. After that they can't order from it, even if they cancel.
+17. A trader can't cancel an order that their own later discounted bags depend on. They have to cancel those first, or ask a manager. The bags depend on it if, without it, they wouldn't have been on offer then, and wouldn't be now.
+    - *Then* is the book that the bags were taken from, less this order and the other earlier ones that the trader has since cancelled themselves. Orders of the discounted grade itself are never taken out, so cancelling those earns no credit.
+    - *Now* is the present book, less this order, the one with those bags, and the trader's orders after that.
+18. An order or a cancellation that no rule in these notes forbids is accepted. So a trader can always cancel their latest standing order while the week takes orders.
+19. Nobody joins without an invitation.
 
 ## Other rules that a user would notice
 - A week runs from Monday to Sunday, by Nigeria's clock. There's one book for each, which can be opened up to a year ahead.
 - A week is open, then in production, then closed. Production freezes the orders, so that the harvest doesn't move. It can be reopened, but closing is final.
+- The manager enters the proportions as whole bags to a batch, with at least one of each grade.
 - Prices are whole naira. A discounted price is rounded down, in the trader's favor.
 - Nobody pays full price for a bag that's on offer.
+- A trader who wants more bags than are on offer gets the spare ones at the discount and the rest at full price, in one order. Only the rest can add a batch.
 - A discount that was taken before the app saved what each one relied on is judged only by the present book, when its trader cancels an earlier order.
 - After a cancellation, discounted bags can be all that keeps a batch on the plan. It's still made.
 - The manager can correct a week's terms until it's closed, and the batch count follows.

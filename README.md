@@ -16,7 +16,7 @@ Sign in at http://127.0.0.1:8081 with those details, and open a week. Managers c
 Anyone can join as a trader, unless share/joining.stet says otherwise. Admins give out roles, and can demote or disable each other.
 
 ## Reading it
-NOTES.md has the rules, and the questions that the brief left open. share/book.stet works out batches, offers and quotes, and src/cancelling.stet whether a discount depends on an order. src/state.stet has the saved data and its rules, src/access.stet says who may do what, and src/requests.stet says when each request is valid and what it saves. The screens are in site/src/, and their tests in src/screens/.
+NOTES.md has the rules. share/book.stet works out batches, offers and quotes, and src/cancelling.stet whether a discount depends on an order. src/state.stet has the saved data and its rules, src/access.stet says who may do what, and src/requests.stet says when each request is valid and what it saves. The screens are in site/src/, and their tests in src/screens/.
 
 ## What's proved, and what's tested
 **Proved of the arithmetic,** for any terms and totals:
@@ -38,7 +38,7 @@ NOTES.md has the rules, and the questions that the brief left open. share/book.s
 
 **Proved of each request that changes a week or an order:** it's refused just when it isn't valid. Otherwise it saves what was asked, and touches no other week or order.
 - A trader's order is valid if it's for 1 to 10,000 bags at the present quote, the week is open and hasn't ended, they've placed fewer than 500 orders for it, and the batches can be made. It's saved with the quote that they sent.
-- While a week is open, a manager can cancel any standing order. So can its trader, until the week ends, unless discounted bags that they took later depend on it: without it they wouldn't have been on offer then, and wouldn't be now. Three parts of that are only tested: finding their other orders, adding up what they've cancelled to judge "then", and a tie for the most demanded grade "now".
+- While a week is open, a manager can cancel any standing order. So can its trader, until the week ends, unless discounted bags that they took later depend on it: without it they wouldn't have been on offer then, and wouldn't be now. "Then" also leaves out the earlier orders of the other two grades that the trader has since cancelled, and gives no credit for those of the discounted grade itself. Three parts of that are only tested: finding their other orders, adding up what they've cancelled to judge "then", and a tie for the most demanded grade "now".
 - The same goes for opening and removing a week, changing its terms or its stage, and ticking off an order. An order that's marked as collected can't be handed over again. Which Mondays can be opened, and spotting a form of terms or a harvest that's out of date, are only tested.
 
 It's also proved that the one function by which a query can open an order opens it just for its trader or a manager.

@@ -55,7 +55,7 @@ pub fn leeway(book: Book, order: Quote, own: [OpenedOrder]) -> PerGrade<Int> {
 }
 
 // Whether `taken` would have been offered its discount without `order`, and without the other
-// orders before it that its trader has cancelled.
+// orders before it that its trader has cancelled. Orders of its own grade are never left out.
 fn was_on_offer(taken: OpenedOrder, order: Quote, own: [OpenedOrder]) -> Bool {
   allowed = taken.saved.leeway else return false
   earlier = own.filter(it => it.id < taken.id)

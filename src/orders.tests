@@ -293,6 +293,26 @@ test "a discounted order is held too, if it's all that made a later discount" wi
   })
 }
 
+test "cancelling bags of the discounted grade itself earns no credit" with scenarios {
+  play(() => {
+    (_, ada) = (open_this_week(), joined("ada"))
+    buy(joined("bola"), 30, :fine)
+    for (bags, grade) in [(4, Grade.coarse), (3, Grade.fine), (18, Grade.coarse)] {
+      buy(ada, bags, grade)
+    }
+
+    [_, fine, first_coarse] = orders_of(ada) else panic("she has three orders")
+    expect orders_of(ada).map(order => order.quote.discounted.bags) == [18, 0, 4]
+    ada.send(Server.orders.cancel(first_coarse.id))
+    buy(joined("chidi"), 4, :coarse)
+    expect this_book(ada).discounted.coarse == 22 and this_book(ada).batches() == 11
+
+    // The eleventh batch would be made for discounted bags alone.
+    expect ada.send(Server.orders.cancel(fine.id)) fails e
+      and e.message.contains("Cancel those first")
+  })
+}
+
 test "only a manager can cancel another's order, or one whose week has ended" with scenarios {
   play(() => {
     (manager, ada, bola) = (open_this_week(), joined("ada"), joined("bola"))

@@ -7,13 +7,18 @@ It's written in Stet, and its tests and `stet run --watch` need Node 22.15 or la
 
     ADMIN_EMAIL=you@example.com ADMIN_PASSWORD=a-long-password stet run --watch
 
-Sign in at http://127.0.0.1:8081 with those details, and open a week. Managers can't order, so to try that, create a trader's account in a private window. The code that it would mail is printed in the terminal.
+Sign in at http://127.0.0.1:8081 with those details, and open a week. Managers can't order, so to try that, you need a trader:
+1. Go to People, and invite someone as a trader, with any email address.
+2. With no mail relay, the invitation is printed in the terminal. Open its link, such as `http://127.0.0.1:8080/reset#…`, in a private window.
+3. Choose a password there, and sign in with that address.
+
+While you work on it:
 
     stet test           # checks the code and runs its tests
     stet prove          # proves its claims
     stet accept         # records the stored types, after they change
 
-Anyone can join as a trader, unless share/joining.stet says otherwise. Admins give out roles, and can demote or disable each other.
+Joining is by a manager's invitation only. Admins give out roles, and can demote or disable each other.
 
 ## Reading it
 NOTES.md has the rules. share/book.stet works out batches, offers and quotes, and src/cancelling.stet whether a discount depends on an order. src/state.stet has the saved data and its rules, src/access.stet says who may do what, and src/requests.stet says when each request is valid and what it saves. The screens are in site/src/, and their tests in src/screens/.
@@ -41,7 +46,7 @@ NOTES.md has the rules. share/book.stet works out batches, offers and quotes, an
 - While a week is open, a manager can cancel any standing order. So can its trader, until the week ends, unless discounted bags that they took later depend on it: without it they wouldn't have been on offer then, and wouldn't be now. "Then" also leaves out the earlier orders of the other two grades that the trader has since cancelled, and gives no credit for those of the discounted grade itself. Three parts of that are only tested: finding their other orders, adding up what they've cancelled to judge "then", and a tie for the most demanded grade "now".
 - The same goes for opening and removing a week, changing its terms or its stage, and ticking off an order. An order that's marked as collected can't be handed over again. Which Mondays can be opened, and spotting a form of terms or a harvest that's out of date, are only tested.
 
-It's also proved that the one function by which a query can open an order opens it just for its trader or a manager.
+It's also proved that the one function by which a query can open an order opens it just for its trader or a manager, and that a visitor's request to join is always refused.
 
 **Where the proofs stop.** They take it that Stet's store works as its authors say, that sign-in finds the right person, and that the ranks in src/roles.stet are right. They're about calls that finish, so a valid request could still panic. The tests look for that with generated requests, and with the largest orders and weeks. What's proved of each request wouldn't bind a new route, which could cancel an order that a discount depends on, change who wins a tie, or close a week that's still open.
 
@@ -51,7 +56,7 @@ It's also proved that the one function by which a query can open an order opens 
 - Everything on the page, including that it sends the quote that it showed, and what the queries send it, such as the sums of several orders and the weight of roots.
 - A trader who is alone in a week, on terms that don't change, never has a batch started for a discounted bag. If nobody else acts meanwhile, cancelling never gets a trader a discount that ordering alone wouldn't.
 - A trader can't tell who else has ordered, or another's email address.
-- Accounts. The generated requests never manage to set a password by a link or to withdraw an invitation, so those have only a scene each.
+- Accounts, including that no other request lets a visitor in without an invitation. The generated requests never manage to set a password by a link or to withdraw an invitation, so those have only a scene each.
 - What happens in races, lost replies and crashes.
 
 ## Stet's parts
@@ -65,4 +70,4 @@ For a hosting service, run `stet release --verify --target x86_64-linux-gnu` and
 - STET_BEHIND_PROXY=https says that a proxy in front of it handles TLS. With no proxy, as on a local network, set it to `none`. Passwords and cookies then travel unencrypted.
 - DATA is the folder that it saves in, which has to be on a disk that lasts. After the first start, set DATA_THERE=1, so that it won't start empty if that disk is missing. Back it up with `out/backup --from FOLDER --to NEW_FOLDER`, and never with cp.
 - ADMIN_EMAIL and ADMIN_PASSWORD add an admin. Use an address that's yours, since its mail can reset the password. If no admin can sign in, a new address adds another.
-- SMTP is the mail relay's HOST:PORT, and SMTP_LOGIN is user:password@HOST if it needs a login. MAIL_FROM is the sender's address, and SITE_URL is where a mail's links lead.
+- SMTP is the mail relay's HOST:PORT, and SMTP_LOGIN is user:password@HOST if it needs a login. MAIL_FROM is the sender's address, and SITE_URL is where a mail's links lead. Invitations go by mail, so no trader can be added without these.

@@ -1,8 +1,9 @@
 import test_tabs { open_tab }
 import server/scenarios { TestClient, anonymous, checkpoint }
-import ./account { mailed_code, signed_in }
+import ./account { mailed_code, sign_in_by_form, signed_in }
 import ./main { play }
 import ./people
+import ./planning { open_this_week }
 import ./reset
 import ./roles { Role }
 
@@ -38,6 +39,28 @@ test "an admin invites someone as a manager, demotes them, and disables them"
     office.click("Change ann@example.com")
     office.click("Disable")
     expect ann.send(Server.people.list()) fails e and e.kind is :signed_out
+  })
+}
+
+test "a manager invites a trader, who chooses a password, signs in and orders"
+    with scenarios, test_tabs {
+  play(() => {
+    (_, (manager, _)) = (open_this_week(), invited("ngozi", :manager))
+    (office, since) = (manager.open_tab("/people"), checkpoint())
+    office.type("Their name", "Ada")
+    office.type("Their email", "ada@example.com")
+    office.click("Invite")
+
+    tab = open_tab("/reset#{mailed_code("ada", since)}", browser: "Ada's phone")
+    tab.type("Password", "her-own-password")
+    tab.click("Set password")
+    tab.click("Sign in with it")
+    sign_in_by_form(tab, "ada", "her-own-password")
+    tab.click("Order bags: Week of 1 March")
+    tab.type("Bags of fine", "3")
+    tab.click("Order fine")
+    tab.click("Place order")
+    expect tab.is_visible("You've ordered 3 bags of fine for ₦120,000.")
   })
 }
 

@@ -29,7 +29,7 @@ pub data Order {
   quote: Quote,
   status: Status,
 
-  // Anyone can join under any name, so a manager needs the address to tell two traders apart.
+  // Two traders can have the same name, so a manager needs the address to tell them apart.
   trader_email: Text,
 
   // What its discount relied on (cancelling.stet). An order from an earlier release has none.

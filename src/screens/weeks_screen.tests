@@ -8,7 +8,7 @@ import ../production { move_this_week }
 import ../weeks
 import ./my_orders_screen { rows }
 
-test "a visitor has to join, and then finds that no week is open yet" with scenarios, test_tabs {
+test "a visitor has to sign in, and then finds that no week is open yet" with scenarios, test_tabs {
   play(() => {
     expect anonymous().send(Server.weeks.list()) fails e and e.kind is :signed_out
     tab = open_tab("/")

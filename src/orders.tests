@@ -326,3 +326,50 @@ test "only a manager can cancel another's order, or one whose week has ended" wi
     expect orders_of(ada)[0].progress is :cancelled_by_manager
   })
 }
+
+// ## Giving up a discount
+
+fn order_at(trader: TestClient, grade: Grade, discounted: Lot, full_price: Lot) {
+  trader.send(Server.orders.place(this_monday, Quote { grade, discounted, full_price }))
+}
+
+test "a trader who cancels full-price bags can't have them back at the discount" with scenarios {
+  play(() => {
+    (_, ada, bola) = (open_this_week(), joined("ada"), joined("bola"))
+    buy(ada, 30, :fine)
+    order_at(bola, :coarse, Lot(20, 25_500), Lot(0, 0))
+    cancel_newest(ada)
+    kill()
+    start([])
+    expect this_book(ada).batches() == 10
+    expect order_at(ada, :fine, Lot(30, 34_000), Lot(0, 0)) fails e
+      and e.message.ends_with("It's now ₦1,200,000 for 30 bags of fine.")
+    order_at(ada, :fine, Lot(0, 0), Lot(30, 40_000))
+    expect this_book(ada).batches() == 10
+
+    // She still has the other grades' discounts.
+    order_at(ada, :medium, Lot(50, 28_900), Lot(0, 0))
+  })
+}
+
+test "a trader can't take the discount first, and then cancel the full-price bags" with scenarios {
+  play(() => {
+    (_, ada, bola) = (open_this_week(), joined("ada"), joined("bola"))
+    buy(ada, 18, :fine)
+    buy(bola, 12, :coarse)
+    buy(ada, 12, :coarse)
+    buy(ada, 18, :fine)
+    (placed, book) = (orders_of(ada), this_book(ada))
+    expect placed.map(order => order.quote.total()) == [612_000, 360_000, 720_000]
+    expect book.batches() == 12
+
+    cancel_first = Server.orders.cancel(placed[2].id)
+    expect ada.send(cancel_first) fails e
+      and e.message.ends_with("Cancel that order first, or ask a manager.")
+    expect orders_of(ada) == placed and this_book(ada) == book
+
+    cancel_newest(ada)
+    ada.send(cancel_first)
+    order_at(ada, :fine, Lot(0, 0), Lot(18, 40_000))
+  })
+}

@@ -105,6 +105,31 @@ pub fn statuses_move_properly(
   })
 }
 
+// No trader comes to hold discounted bags in place of full-price ones that they cancelled. Those
+// who did so under an earlier release keep theirs.
+pub spec fn cancelling_buys_no_discount(before: State, after: State) -> Bool {
+  every first: Text {
+    every later: Text {
+      if is_swapped(after, first, later) { is_swapped(before, first, later) }
+    }
+  }
+}
+
+// Whether a trader has cancelled the full-price bags of `first`, and holds discounted bags of the
+// same grade and week by `later`. Ids sort in the order that they were given out.
+spec fn is_swapped(db: State, first: Text, later: Text) -> Bool {
+  gone = db.orders.row(first) else return false
+  held = db.orders.row(later) else return false
+  first < later
+    and gone.owner == held.owner
+    and inside(gone).monday == inside(held).monday
+    and inside(gone).quote.grade == inside(held).quote.grade
+    and inside(gone).status is :cancelled
+    and inside(gone).quote.full_price.bags > 0
+    and stands(held)
+    and inside(held).quote.discounted.bags > 0
+}
+
 // ## How weeks and orders agree
 
 pub fn orders_have_weeks(before: State, after: State) -> Bool {

@@ -145,6 +145,11 @@ pub State is saved_state.Stored {
       rules.statuses_move_properly(before, after, tx.user_id, is_manager, tx.now),
     )
     proved require kept_statuses
+
+    // This one is only proved, since it's about every pair of orders.
+    if not tx.skips_proof {
+      proved require rules.cancelling_buys_no_discount(before, after)
+    }
   }
 
   // This also runs on the rows that a new release starts with.

@@ -13,7 +13,7 @@ There are none.
 1. The batch count is the smallest that covers every grade's orders, discounted bags included.
 2. Discounted bags never force an extra batch when they're ordered.
 3. A trader pays the price that they accepted, whoever cancels and however the week's prices change.
-4. An order is placed at the week's prices of that moment. If the trader saw others, nothing is ordered.
+4. An order is placed at its trader's prices of that moment. If the trader saw others, nothing is ordered.
 5. A week's totals are the sum of its orders that aren't cancelled.
 6. A week never needs more batches than the manager says can be made.
 7. Orders are placed and cancelled only while the week is open. Once its Sunday has passed, a trader can do neither.
@@ -31,13 +31,14 @@ There are none.
     - *Now* is the present book, less this order, the one with those bags, and the trader's orders after that.
 18. An order or a cancellation that no rule in these notes forbids is accepted. So a trader can always cancel their latest standing order while the week takes orders.
 19. Nobody joins without an invitation.
+20. A trader who cancels an order that has any full-price bags gives up that grade's discount for that week, and pays the list price even for spare bags. Other grades, weeks and traders are unaffected. Cancelling a wholly discounted order gives up nothing, and nor does a cancellation by a manager. Cancellations from before this rule count too.
 
 ## Other rules that a user would notice
 - A week runs from Monday to Sunday, by Nigeria's clock. There's one book for each, which can be opened up to a year ahead.
 - A week is open, then in production, then closed. Production freezes the orders, so that the harvest doesn't move. It can be reopened, but closing is final.
 - The manager enters the proportions as whole bags to a batch, with at least one of each grade.
 - Prices are whole naira. A discounted price is rounded down, in the trader's favor.
-- Nobody pays full price for a bag that's on offer.
+- Nobody pays full price for a bag that's on offer, unless they've given up its discount. Then no screen offers it to them, and the grade's card says why. The week's totals and spare bags read the same for everyone.
 - A trader who wants more bags than are on offer gets the spare ones at the discount and the rest at full price, in one order. Only the rest can add a batch.
 - A discount that was taken before the app saved what each one relied on is judged only by the present book, when its trader cancels an earlier order.
 - After a cancellation, discounted bags can be all that keeps a batch on the plan. It's still made.

@@ -152,13 +152,16 @@ pub fn Book.room_for(self, grade: Grade) -> Int {
   @terms.max_batches * @terms.per_batch.get(grade) - @ordered(grade)
 }
 
-pub fn Book.quote(self, grade: Grade, bags: OrderSize) -> Quote {
+// `has_given_up` is for a trader who has given up this grade's discount by cancelling.
+pub fn Book.quote(self, grade: Grade, bags: OrderSize, has_given_up: Bool = false) -> Quote {
   spec discounted = result.discounted
   spec full_price = result.full_price
   claim result.grade == grade and result.bags() == bags == discounted.bags + full_price.bags
 
-  // The most demanded grade has no discount. Any other has it on all the spare bags that it takes.
-  claim discounted.bags == if grade == @most_demanded() { 0 } else { min(bags, @spare(grade)) }
+  // The most demanded grade has no discount. Any other has it on all the spare bags that it takes,
+  // unless the trader has given it up.
+  claim discounted.bags
+    == if has_given_up or grade == @most_demanded() { 0 } else { min(bags, @spare(grade)) }
 
   // Each bag costs the week's price for its kind.
   claim if full_price.bags > 0 { full_price.price == @terms.prices.get(grade) }
@@ -172,7 +175,7 @@ pub fn Book.quote(self, grade: Grade, bags: OrderSize) -> Quote {
   // Nobody is asked for more than the list price.
   claim result.total() <= bags * @terms.prices.get(grade)
 
-  discounted_bags = min(bags, @on_offer(grade))
+  discounted_bags = if has_given_up { 0 } else { min(bags, @on_offer(grade)) }
   Quote {
     grade,
     discounted: Lot(discounted_bags, @terms.discounted_price(grade)),

@@ -70,7 +70,7 @@ export mutation place(user: User, edit db: State, edit tx: Tx, monday: Date, acc
   }
 
   var week = access.week_to_order_from(db, user, monday, tx.now)
-  quote = current_quote(week.book, accepted)
+  quote = current_quote(week.book, accepted, db.has_given_up(user.id, monday, accepted.grade))
   leeway = cancelling.leeway(week.book, quote, access.own_orders_in(db, user, monday))
   week.book = week.book.with_order(quote)
   db.weeks.put(monday, week)
@@ -82,10 +82,10 @@ export mutation place(user: User, edit db: State, edit tx: Tx, monday: Date, acc
   prove requests.is_placed(old db, db, id, user, monday, accepted)
 }
 
-fn current_quote(book: Book, accepted: Quote) -> Quote {
+fn current_quote(book: Book, accepted: Quote, has_given_up: Bool) -> Quote {
   // A trader is never given a price that they didn't accept.
   claim if succeeds { result == accepted }
-  claim succeeds == requests.is_for_sale(book, accepted)
+  claim succeeds == requests.is_for_sale(book, accepted, has_given_up)
 
   grade = accepted.grade
   bags = OrderSize.of(accepted.bags()) else fail calls.invalid("Order from 1 to 10,000 bags.")
@@ -93,7 +93,7 @@ fn current_quote(book: Book, accepted: Quote) -> Quote {
     fail calls.invalid(words.room_left(book.room_for(grade), grade))
   }
 
-  quote = book.quote(grade, bags)
+  quote = book.quote(grade, bags, has_given_up: has_given_up)
   if quote != accepted {
     new_price = "{words.naira(quote.total())} for {words.bags_of(bags, grade)}"
     fail calls.invalid("The price has changed, so nothing was ordered. It's now {new_price}.")

@@ -14,9 +14,11 @@ import ./weeks
 
 pub fn this_book(client: TestClient) -> Book { client.send(Server.weeks.list())[0].book }
 
-// Orders from this week at its present prices.
+// Orders from this week at the trader's present prices.
 pub fn buy(trader: TestClient, bags: OrderSize, grade: Grade) {
-  trader.send(Server.orders.place(this_monday, this_book(trader).quote(grade, bags)))
+  week = trader.send(Server.weeks.list())[0]
+  quote = week.book.quote(grade, bags, has_given_up: week.has_given_up.get(grade))
+  trader.send(Server.orders.place(this_monday, quote))
 }
 
 pub fn orders_of(trader: TestClient) -> List<Order> { trader.send(Server.orders.mine()) }
@@ -371,5 +373,47 @@ test "a trader can't take the discount first, and then cancel the full-price bag
     cancel_newest(ada)
     ada.send(cancel_first)
     order_at(ada, :fine, Lot(0, 0), Lot(18, 40_000))
+  })
+}
+
+test "a trader gives up nothing when a manager cancels their order" with scenarios {
+  play(() => {
+    (manager, ada) = (open_this_week(), joined("ada"))
+    buy(ada, 30, :fine)
+    buy(joined("bola"), 20, :coarse)
+    manager.send(Server.orders.cancel(orders_of(ada)[0].id))
+    buy(ada, 30, :fine)
+    expect orders_of(ada)[0].quote.total() == 1_020_000
+  })
+}
+
+test "cancelling a wholly discounted order gives up nothing" with scenarios {
+  play(() => {
+    (_, ada) = (open_this_week(), joined("ada"))
+    buy(joined("bola"), 30, :fine)
+    buy(ada, 10, :coarse)
+    cancel_newest(ada)
+    buy(ada, 10, :coarse)
+    expect orders_of(ada).map(order => order.quote.total()) == [255_000, 255_000]
+  })
+}
+
+test "cancelling a partly discounted order gives up the discount, for that week alone"
+    with scenarios {
+  play(() => {
+    (manager, ada, bola) = (open_this_week(), joined("ada"), joined("bola"))
+    buy(bola, 30, :fine)
+    buy(ada, 24, :coarse)
+    expect orders_of(ada)[0].quote.total() == 630_000 and this_book(ada).batches() == 12
+    cancel_newest(ada)
+    buy(ada, 20, :coarse)
+    expect orders_of(ada)[0].quote.total() == 600_000 and this_book(ada).batches() == 10
+
+    manager.send(Server.planning.open_week(next_monday, sample_terms))
+    bola.send(Server.orders.place(next_monday, Book { terms: sample_terms }.quote(:fine, 30)))
+    next_week = ada.send(Server.weeks.one(next_monday))
+    expect not next_week.has_given_up.coarse
+    ada.send(Server.orders.place(next_monday, next_week.book.quote(:coarse, 20)))
+    expect orders_of(ada)[0].quote.total() == 510_000
   })
 }

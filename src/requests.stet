@@ -18,14 +18,14 @@ spec fn is_manager(user: User) -> Bool { user.role >= Role.manager.rank() }
 
 // ## Ordering
 
-// The order is at the week's present prices, and the week's batches can still be made with it.
-pub spec fn is_for_sale(book: Book, order: Quote) -> Bool {
+// The order is at the trader's present prices, and the week's batches can still be made with it.
+pub spec fn is_for_sale(book: Book, order: Quote, has_given_up: Bool) -> Bool {
   grade = order.grade
   bags = order.full_price.bags + order.discounted.bags
   sold = book.full_price.get(grade) + book.discounted.get(grade)
   1 <= bags <= 10_000
     and sold + bags <= book.terms.max_batches * book.terms.per_batch.get(grade)
-    and order == book.quote(grade, bags)
+    and order == book.quote(grade, bags, has_given_up: has_given_up)
 }
 
 pub spec fn may_order(db: State, user: User, monday: Date, order: Quote, now: Moment) -> Bool {
@@ -34,7 +34,7 @@ pub spec fn may_order(db: State, user: User, monday: Date, order: Quote, now: Mo
     and not calendar.has_ended(monday, now)
     and not is_manager(user)
     and db.orders.count_by(it => it.trader_and_week, (user.id, monday)) < 500
-    and is_for_sale(week.book, order)
+    and is_for_sale(week.book, order, db.has_given_up(user.id, monday, order.grade))
 }
 
 // One order is added, with the quote that the trader accepted, and its bags join its week's totals.

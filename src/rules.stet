@@ -68,10 +68,11 @@ pub fn new_orders_are_quoted(before: State, after: State, now: Moment) -> Bool {
     Order { monday, quote, status, .. } = inside(added)
     week = before.weeks.get(monday) else return false
     bags = OrderSize.of(quote.bags()) else return false
+    has_given_up = before.has_given_up(added.owner, monday, quote.grade)
     status is :placed
       and week.stage is :open
       and not calendar.has_ended(monday, now)
-      and quote == week.book.quote(quote.grade, bags)
+      and quote == week.book.quote(quote.grade, bags, has_given_up: has_given_up)
   })
 }
 

@@ -6,7 +6,7 @@ import server/private_rows { Private }
 import server/saved_state
 import server/store
 import ../share/book { Book }
-import ../share/grades { PerGrade }
+import ../share/grades { Grade, PerGrade }
 import ../share/quote { Quote }
 import ./roles { Role }
 import ./rules
@@ -44,6 +44,9 @@ pub data OrderIndexes {
   trader: store.Index<Text>,
   week: store.Index<Date>,
   trader_and_week: store.Index<(Text, Date)>,
+
+  // The discounts that traders have given up, by trader, week and grade.
+  given_up: store.Index<(Text, Date, Int)>,
 }
 
 pub OrderIndexes is store.Indexes<Text, Private<Order>> {
@@ -51,6 +54,11 @@ pub OrderIndexes is store.Indexes<Text, Private<Order>> {
     @trader.add(stored.owner)
     @week.add(stored.read_for_index(@week).monday)
     @trader_and_week.add((stored.owner, stored.read_for_index(@trader_and_week).monday))
+
+    Order { monday, quote, status, .. } = stored.read_for_index(@given_up)
+    if status is :cancelled and quote.full_price.bags > 0 {
+      @given_up.add((stored.owner, monday, Int(quote.grade)))
+    }
   }
 }
 
@@ -64,6 +72,12 @@ pub type State {
 }
 
 pub State is store.Tables
+
+// Whether a trader has themselves cancelled full-price bags of that grade and week, and so pays the
+// list price for it.
+pub fn State.has_given_up(self, trader_id: Text, monday: Date, grade: Grade) -> Bool {
+  @orders.count_by(it => it.given_up, (trader_id, monday, Int(grade))) > 0
+}
 
 pub const database = saved_state.Database<State>.new()
 

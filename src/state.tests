@@ -115,6 +115,21 @@ test "an order is placed at the prices of a week that's taking orders" {
   ) == rule
 }
 
+test "a trader who has given up a discount orders at the list price" {
+  var db = sample(:open)
+  force_order(edit db, "bola", discounted_coarse(6))
+  set_status(edit db, :cancelled)
+
+  // Her next order is saved under "ada" too, so the cancelled one makes way.
+  db.orders.put("a cancelled order", db.orders.get("ada") else panic("she has ordered"))
+  db.orders.remove("ada")
+  spare_fine = Quote { grade: :fine, discounted: Lot(7, 34_000), full_price: Lot(0, 0) }
+  expect broken_rule(db, "ada", after => force_order(edit after, "ada", fine(7))) is none
+  expect broken_rule(db, "chidi", after => force_order(edit after, "chidi", spare_fine)) is none
+  expect broken_rule(db, "ada", after => force_order(edit after, "ada", spare_fine))
+    == "an order is placed at the prices of a week that's taking orders"
+}
+
 test "only a trader orders, and only in their own name" {
   (open, rule) = (sample(:open), "only a trader orders, and only in their own name")
   expect broken_rule(open, "ada", db => force_order(edit db, "bola", fine(1))) == rule

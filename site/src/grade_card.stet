@@ -19,6 +19,11 @@ pub view GradeCard(week: Week, grade: Grade) {
       <BagPrice week={week} grade={grade}/>
     </header>
     if week.is_taking_orders { <p class="offer">{offer_text(week, grade)}</p> }
+    if week.is_taking_orders and week.has_given_up.get(grade) {
+      <p class="muted given-up">
+        "You gave up this week's discount on {grade.name} when you cancelled full-price bags of it."
+      </p>
+    }
     if week.order_refusal is none and week.book.room_for(grade) > 0 {
       <OrderForm week={week} grade={grade}/>
     }
@@ -28,7 +33,9 @@ pub view GradeCard(week: Week, grade: Grade) {
 fn offer_text(week: Week, grade: Grade) -> Text {
   book = week.book
   if book.on_offer(grade) > 0 {
-    return "{words.bags(book.on_offer(grade))} spare, at {book.terms.discount_percent}% off"
+    spare = "{words.bags(book.on_offer(grade))} spare"
+    if week.has_given_up.get(grade) { return "{spare}, at the list price" }
+    return "{spare}, at {book.terms.discount_percent}% off"
   }
 
   if book.room_for(grade) == 0 { return "Sold out for this week" }
@@ -41,7 +48,8 @@ fn offer_text(week: Week, grade: Grade) -> Text {
 
 view OrderForm(week: Week, grade: Grade) {
   var bags: OrderSize? = none
-  live quote = @bags.map(count => week.book.quote(grade, count))
+  live has_given_up = week.has_given_up.get(grade)
+  live quote = @bags.map(count => week.book.quote(grade, count, has_given_up: @has_given_up))
   live room = week.book.room_for(grade)
   live is_too_many = @bags is some(count) and count > @room
 
@@ -79,7 +87,7 @@ view OrderForm(week: Week, grade: Grade) {
         <div class="total"><dt>"Total"</dt><dd>{words.naira(quote.total())}</dd></div>
       </dl>
     }
-    <button class.primary={week.book.on_offer(grade) > 0} disabled={@is_too_many}>
+    <button class.primary={week_parts.bags_on_offer(week, grade) > 0} disabled={@is_too_many}>
       "Order {grade.name}"
     </button>
   </form>

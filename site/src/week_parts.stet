@@ -19,9 +19,13 @@ pub view StageBadge(week: Week) {
   }
 }
 
-// An offer isn't shown once nobody can take it.
+// An offer isn't shown once nobody can take it, or to a trader who has given it up.
 pub fn bags_on_offer(week: Week, grade: Grade) -> Int {
-  if week.is_taking_orders { week.book.on_offer(grade) } else { 0 }
+  if week.is_taking_orders and not week.has_given_up.get(grade) {
+    week.book.on_offer(grade)
+  } else {
+    0
+  }
 }
 
 // What the next bag of a grade costs.

@@ -4,7 +4,7 @@ import test_tabs { BrowserTab, css }
 import server/scenarios { TestClient, becomes_true, wait }
 import ../account { joined }
 import ../main { play }
-import ../orders { buy, orders_of }
+import ../orders { buy, cancel_newest, orders_of }
 import ../planning { open_this_week }
 import ../production { move_this_week }
 
@@ -135,4 +135,43 @@ test "whoever takes a week's last bags is told that they have them" with scenari
     expect tab.is_visible("You've ordered 29 bags of fine for ₦1,160,000.")
     expect tab.is_visible("Sold out for this week") and not tab.is_visible("Order fine")
   })
+}
+
+test "a trader who has given up a discount isn't offered it, and is told why"
+    with scenarios, test_tabs {
+  play(() => {
+    (_, ada) = (open_this_week(), joined("ada"))
+    buy(ada, 30, :fine)
+    buy(joined("bola"), 20, :coarse)
+    cancel_newest(ada)
+
+    (tab, chidis) = (ada.open_tab("/"), joined("chidi").open_tab("/"))
+    expect chidis.texts(css(".grade-line small")) == ["30 bags at 15% off", "50 bags at 15% off"]
+    expect tab.texts(css(".grade-line small")) == ["50 bags at 15% off"]
+    expect_fine_is_dearer(tab, chidis)
+
+    for it in [tab, chidis] { it.click("Order bags: Week of 1 March") }
+    expect_fine_is_dearer(tab, chidis)
+    expect chidis.texts(css(".grade-fine .offer")) == ["30 bags spare, at 15% off"]
+    expect tab.texts(css(".grade-fine .offer")) == ["30 bags spare, at the list price"]
+    expect tab.texts(css(".given-up"))
+      == ["You gave up this week's discount on fine when you cancelled full-price bags of it."]
+    expect chidis.count(css(".given-up")) == 0
+    expect tab.texts(css(".grade-card .primary")) == ["Order medium"]
+    expect tab.texts(css(".grade-fine .key li")) == ["0 full price", "0 discounted", "30 spare"]
+    expect tab.texts(css(".key li")) == chidis.texts(css(".key li"))
+
+    tab.type("Bags of fine", "30")
+    expect tab.texts(css(".quote dt")) == ["30 bags at ₦40,000", "Total"]
+    tab.click("Order fine")
+    tab.click("Place order")
+    expect tab.is_visible("You've ordered 30 bags of fine for ₦1,200,000.")
+    expect tab.is_visible("The orders for coarse take 10 batches")
+  })
+}
+
+fn expect_fine_is_dearer(tab: BrowserTab, others: BrowserTab) {
+  prices = css(".bag-price strong")
+  expect tab.texts(prices) == ["₦40,000", "₦28,900", "₦30,000"] and tab.count(css(".offered")) == 1
+  expect others.texts(prices) == ["₦34,000", "₦28,900", "₦30,000"]
 }

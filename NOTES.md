@@ -32,6 +32,8 @@ There are none.
 18. An order or a cancellation that no rule in these notes forbids is accepted. So a trader can always cancel their latest standing order while the week takes orders.
 19. Nobody joins without an invitation.
 20. A trader who cancels an order that has any full-price bags gives up that grade's discount for that week, and pays the list price even for spare bags. Other grades, weeks and traders are unaffected. Cancelling a wholly discounted order gives up nothing, and nor does a cancellation by a manager. Cancellations from before this rule count too.
+21. A trader can't cancel an order that has any full-price bags while a later order of theirs, for the same grade and week, stands with discounted bags. They have to cancel that one first, or ask a manager.
+22. So no trader comes to hold discounted bags that they ordered after full-price bags of the same grade and week which they themselves cancelled. Any that they held before this rule keep their price.
 
 ## Other rules that a user would notice
 - A week runs from Monday to Sunday, by Nigeria's clock. There's one book for each, which can be opened up to a year ahead.

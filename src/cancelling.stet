@@ -1,5 +1,6 @@
 // A trader could order plenty of fine, take the coarse that it leaves at the discount, and then
-// cancel the fine. This spots that cancellation.
+// cancel the fine. Or they could take more fine at the discount, and cancel what they'd paid full
+// price for. This spots those cancellations.
 import ../share/book { Book }
 import ../share/grades { Grade, PerGrade }
 import ../share/quote { Quote }
@@ -40,6 +41,17 @@ pub fn strands_discounts(book: Book, order: OpenedOrder, own: [OpenedOrder]) -> 
   }
 
   false
+}
+
+// Whether `order` has full-price bags, and the trader holds discounted ones of its grade that they
+// took later.
+pub fn swaps_for_discount(order: OpenedOrder, own: [OpenedOrder]) -> Bool {
+  quote = order.saved.quote
+  quote.full_price.bags > 0 and own.any(it => {
+    it.id > order.id
+      and not it.saved.status.is_cancelled()
+      and it.saved.quote.discounted_bags(quote.grade) > 0
+  })
 }
 
 // ## What a discount relied on

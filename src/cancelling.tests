@@ -11,7 +11,12 @@ fn Trader.standing(self) -> List<OpenedOrder> { @saved.filter(it => it.saved.sta
 fn Trader.orders(self) -> List<Quote> { @standing().map(it => it.saved.quote) }
 
 fn Trader.place(edit self, bags: OrderSize, grade: Grade) {
-  quote = @book.quote(grade, bags)
+  has_given_up =
+    @saved.any(it => it.saved.status is :cancelled and it.saved.quote.full_price_bags(grade) > 0)
+  @accept(@book.quote(grade, bags, has_given_up: has_given_up))
+}
+
+fn Trader.accept(edit self, quote: Quote) {
   order = Order {
     monday: this_monday,
     quote,
@@ -40,7 +45,8 @@ fn Trader.cancel(edit self, at: Int, status: Status = :cancelled) {
 }
 
 fn Trader.may_cancel(self, at: Int) -> Bool {
-  not strands_discounts(@book, @standing()[at], @saved)
+  order = @standing()[at]
+  not strands_discounts(@book, order, @saved) and not swaps_for_discount(order, @saved)
 }
 
 test "the order behind a discount can't be cancelled until someone else's takes its place" {
@@ -128,6 +134,21 @@ test "an order from before leeway was saved is judged by the book as it is now" 
   expect not ada.may_cancel(0)
 }
 
+test "a discount holds only the full-price bags of its grade that came before it" {
+  var ada = Trader {}
+  _ = ada.sees_ordered(6, :coarse)
+  ada.place(2, :fine)
+  ada.place(10, :fine)
+  _ = ada.sees_ordered(20, :coarse)
+  ada.place(1, :medium)
+  expect ada.orders().map(it => it.full_price.bags) == [0, 3, 0]
+  expect ada.may_cancel(0) and ada.may_cancel(1)
+  ada.place(1, :fine)
+  expect ada.may_cancel(0) and not ada.may_cancel(1)
+  ada.cancel(3, status: each(:cancelled, :cancelled_by_manager))
+  expect ada.may_cancel(1)
+}
+
 type Few = Int where 1 <= it <= 9
 type Step = place(Few, Grade) | cancel(u8)
 
@@ -193,7 +214,15 @@ test "cancelling never gets a trader a discount that ordering alone wouldn't" (
 
 // ## With other people
 
-type Event = own(Step) | others(Step) | manager_cancels(u8) | proportions(Few, Few, Few)
+// An earlier release gave the discount whatever a trader had cancelled, and its orders are still
+// saved.
+type Event =
+  | own(Step)
+  | old_order(Few, Grade)
+  | others(Step)
+  | manager_cancels(u8)
+  | proportions(Few, Few, Few)
+
 type Events = List<Event> where it.size <= 60  // The model is too slow for hundreds.
 
 // `taken_from` has the whole book that each of Ada's orders was priced by, less the orders that
@@ -219,6 +248,10 @@ fn Market.apply(edit self, event: Event) {
     :own(:place(bags, grade)) => {
       @taken_from.push(@ada.book)
       @ada.place(bags, grade)
+    }
+    :old_order(bags, grade) => {
+      @taken_from.push(@ada.book)
+      @ada.accept(@ada.book.quote(grade, bags))
     }
     :own(:cancel(choice)) if count > 0 and @ada.may_cancel(choice % count) => {
       at = choice % count
@@ -249,7 +282,9 @@ fn Market.is_on_offer_again(self, later: Int, at: Int) -> Bool {
   orders[later].discounted.bags <= book.on_offer(orders[later].grade)
 }
 
-test "an order is held just when a discount needs it, whatever others do" (events: Events) {
+test "an order is held just when a discount needs it or would replace it, whatever others do" (
+  events: Events,
+) {
   var market = Market {}
   for event in events {
     market.apply(event)
@@ -262,7 +297,10 @@ test "an order is held just when a discount needs it, whatever others do" (event
         }
       }
 
-      expect market.ada.may_cancel(at) == not is_needed
+      orders = market.ada.orders()
+      is_replaced = orders[at].full_price.bags > 0
+        and orders[at + 1..].any(it => it.grade == orders[at].grade and it.discounted.bags > 0)
+      expect market.ada.may_cancel(at) == not (is_needed or is_replaced)
     }
   }
 }

@@ -105,6 +105,7 @@ fn current_quote(book: Book, accepted: Quote, has_given_up: Bool) -> Quote {
 // An order's bags and price never change, so its id says all that the person decided on.
 export mutation cancel(user: User, edit db: State, edit tx: Tx, id: Text) {
   spec is_allowed = requests.may_cancel(old db, user, id, old tx.now)
+    and not requests.is_before_own_discount(old db, user, id)
   claim if is_allowed and not requests.is_held(old db, user, id, :not_offered) { succeeds }
   claim if succeeds {
     is_allowed and not requests.is_held(old db, user, id, :offered)
@@ -131,13 +132,23 @@ export mutation cancel(user: User, edit db: State, edit tx: Tx, id: Text) {
 }
 
 fn check_own_discounts(book: Book, order: OpenedOrder, own: [OpenedOrder]) {
-  claim if cancelling.is_holding(book, order, own, :offered) { fails }
-  claim if fails { cancelling.is_holding(book, order, own, :not_offered) }
+  spec is_swap = cancelling.swaps_for_discount(order, own)
+  claim if is_swap or cancelling.is_holding(book, order, own, :offered) { fails }
+  claim if fails {
+    is_swap or cancelling.is_holding(book, order, own, :not_offered)
+  }
 
   if cancelling.strands_discounts(book, order, own) {
     fail calls.invalid(
       "Without this order, the discounted bags that you took later wouldn't be on offer. "
         + "Cancel those first, or ask a manager."
+    )
+  }
+
+  if cancelling.swaps_for_discount(order, own) {
+    fail calls.invalid(
+      "This order has full-price bags, and you ordered {order.saved.quote.grade.name} at the "
+        + "discount after it. Cancel that order first, or ask a manager."
     )
   }
 }

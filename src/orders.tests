@@ -417,3 +417,20 @@ test "cancelling a partly discounted order gives up the discount, for that week 
     expect orders_of(ada)[0].quote.total() == 510_000
   })
 }
+
+test "cancelling and taking the discount at the same time wins just one of them" with scenarios {
+  play(() => {
+    simulate(only: [], () => {
+      (_, ada) = (open_this_week(), joined("ada"))
+      buy(ada, 18, :fine)
+      buy(joined("bola"), 24, :coarse)
+      cancelling = Server.orders.cancel(orders_of(ada)[0].id)
+      placing = Server.orders.place(this_monday, this_book(ada).quote(:fine, 18))
+      replies = tasks.map_index(2, i => ada.post_call(if i == 0 { cancelling } else { placing }))
+      expect replies.count(reply => reply.status() == 200) == 1
+      standing = orders_of(ada).filter(order => order.progress.stands)
+      expect standing.map(order => order.quote.total())
+        == if replies[0].status() == 200 { [] } else { [612_000, 720_000] }
+    })
+  })
+}

@@ -90,6 +90,27 @@ pub spec fn is_held(db: State, user: User, id: Text, tie: InTie) -> Bool {
   not is_manager(user) and cancelling.is_holding(week.book, order, own, tie)
 }
 
+// Whether a trader's order has full-price bags, and a later one of theirs stands with discounted
+// bags of the same grade and week.
+pub spec fn is_before_own_discount(db: State, user: User, id: Text) -> Bool {
+  stored = db.orders.row(id) else return false
+  order = inside(stored)
+  not is_manager(user) and order.quote.full_price.bags > 0 and any later: Text {
+    later > id
+      and standing_quote(db, user, order.monday, later) is some(quote)
+      and quote.grade == order.quote.grade
+      and quote.discounted.bags > 0
+  }
+}
+
+// Gives none unless that order is the user's, is in that week, and isn't cancelled.
+spec fn standing_quote(db: State, user: User, monday: Date, id: Text) -> Quote? {
+  stored = try db.orders.row(id)
+  order = inside(stored)
+  if stored.owner != user.id or order.monday != monday { return none }
+  if order.status is :placed | :collected { order.quote } else { none }
+}
+
 // Just that order is cancelled, and its bags leave its week's totals.
 pub spec fn is_cancelled(before: State, after: State, user: User, id: Text) -> Bool {
   stored = before.orders.row(id) else return false

@@ -41,6 +41,7 @@ There are none.
 - The manager enters the proportions as whole bags to a batch, with at least one of each grade.
 - Prices are whole naira. A discounted price is rounded down, in the trader's favor.
 - Nobody pays full price for a bag that's on offer, unless they've given up its discount. Then no screen offers it to them, and the grade's card says why. The week's totals and spare bags read the same for everyone.
+- The question before a cancellation warns a trader if it would give up a discount that they still have.
 - A trader who wants more bags than are on offer gets the spare ones at the discount and the rest at full price, in one order. Only the rest can add a batch.
 - A discount that was taken before the app saved what each one relied on is judged only by the present book, when its trader cancels an earlier order.
 - After a cancellation, discounted bags can be all that keeps a batch on the plan. It's still made.

@@ -111,6 +111,13 @@ pub fn cancel_refusal(db: State, user: User, saved: Order, now: Moment) -> Text?
   }
 }
 
+// Whether `user` would lose a discount that they still have, by cancelling an order that they may.
+pub fn cancelling_gives_up_discount(db: State, user: User, saved: Order) -> Bool {
+  not is_manager(user)
+    and saved.quote.full_price.bags > 0
+    and not db.has_given_up(user.id, saved.monday, saved.quote.grade)
+}
+
 // Returns why `user` can't say whether an order has been collected, or none if they can.
 pub fn collection_refusal(db: State, user: User, saved: Order) -> Text? {
   if not is_manager(user) { return "Only a manager can hand over bags." }

@@ -30,6 +30,7 @@ pub data Order {
   quote: Quote,
   progress: Progress,
   may_cancel: Bool,
+  cancelling_gives_up_discount: Bool,
   may_tick_off: Bool,
 }
 
@@ -43,6 +44,7 @@ pub fn shown(db: State, user: User, order: OpenedOrder, now: Moment) -> Order {
     quote,
     progress: progress_of(status, access.week(db, monday).stage),
     may_cancel: access.cancel_refusal(db, user, order.saved, now) is none,
+    cancelling_gives_up_discount: access.cancelling_gives_up_discount(db, user, order.saved),
     may_tick_off: access.collection_refusal(db, user, order.saved) is none,
   }
 }

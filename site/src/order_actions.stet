@@ -33,7 +33,10 @@ pub view OrderActions(order: Order) {
 }
 
 fn cancel(order: Order) {
-  warning = if order.quote.discounted.bags > 0 {
+  warning = if order.cancelling_gives_up_discount {
+    " You'll give up that week's discount on {order.quote.grade.name}, and pay the list price "
+      + "even for spare bags."
+  } else if order.quote.discounted.bags > 0 {
     " Its discount may not be offered again."
   } else {
     ""

@@ -76,3 +76,36 @@ test "a trader is asked before cancelling, and is told if a discount is in the w
     expect tab.is_visible("No orders, so no batches")
   })
 }
+
+// Gives what's said under the question before that order is cancelled, and leaves it unanswered.
+fn ask_to_cancel(tab: BrowserTab, order: Str) -> List<Text> {
+  tab.click("Cancel ada's {order}")
+  tab.texts(css("dialog p"))
+}
+
+test "a trader is warned just when cancelling would give up a discount" with scenarios, test_tabs {
+  play(() => {
+    (manager, ada) = (open_this_week(), joined("ada"))
+    buy(ada, 30, :fine)
+    buy(ada, 24, :coarse)
+    buy(ada, 7, :medium)
+    about = "Week of 1 March, ordered by ada."
+    sheet = manager.open_tab("/weeks/2027-03-01/sheet")
+    expect ask_to_cancel(sheet, "30 bags of fine") == [about]
+
+    tab = ada.open_tab(each("/orders", "/weeks/2027-03-01"))
+    expect ask_to_cancel(tab, "7 bags of medium")
+      == ["{about} Its discount may not be offered again."]
+    tab.click("Cancel order")
+    for (bags, grade) in [(24, "coarse"), (30, "fine")] {
+      warning = "You'll give up that week's discount on {grade}, and pay the list price even for spare bags."
+      expect ask_to_cancel(tab, "{bags} bags of {grade}") == ["{about} {warning}"]
+      tab.click("Cancel order")
+    }
+
+    // There's nothing left to give up.
+    buy(ada, 2, :fine)
+    tab.reload()
+    expect ask_to_cancel(tab, "2 bags of fine") == [about]
+  })
+}

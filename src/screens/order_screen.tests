@@ -175,3 +175,26 @@ fn expect_fine_is_dearer(tab: BrowserTab, others: BrowserTab) {
   expect tab.texts(prices) == ["₦40,000", "₦28,900", "₦30,000"] and tab.count(css(".offered")) == 1
   expect others.texts(prices) == ["₦34,000", "₦28,900", "₦30,000"]
 }
+
+// The browser draws these in red.
+const marked = "input:user-invalid, input[aria-invalid=true]"
+
+test "a field isn't marked as wrong once its order is placed" with scenarios, test_tabs {
+  play(() => {
+    (_, ada) = (open_this_week(), joined("ada"))
+    buy(ada, 19, :fine)
+    tab = joined("bola").open_tab("/weeks/2027-03-01")
+    tab.type("Bags of medium", "8")
+    if each(false, true) { tab.press("enter") } else { tab.click("Order medium") }
+    tab.click("Place order")
+    expect tab.is_visible("You've ordered 8 bags of medium for ₦231,200.")
+    tab.type("Bags of coarse", "2")
+    expect tab.value("Bags of medium") == "" and tab.count(css(marked)) == 0
+
+    // The next mistake is marked again.
+    mistake = each("", "0", "many")
+    if mistake != "" { tab.type("Bags of medium", mistake) }
+    tab.click("Order medium")
+    expect tab.count(css(marked)) == 1 and tab.count(css(".grade-medium :is({marked})")) == 1
+  })
+}

@@ -68,6 +68,7 @@ test "signing in takes the right password, which its owner can change" with scen
     tab.type("New password", "another-password")
     tab.click("Change password")
     expect tab.is_visible("Your password has been changed.")
+    expect tab.count(css("input:user-invalid")) == 0
   })
 }
 

@@ -1,4 +1,4 @@
-import test_tabs { open_tab }
+import test_tabs { css, open_tab }
 import server/scenarios { TestClient, anonymous, checkpoint }
 import ./account { mailed_code, sign_in_by_form, signed_in }
 import ./main { play }
@@ -50,6 +50,7 @@ test "a manager invites a trader, who chooses a password, signs in and orders"
     office.type("Their name", "Ada")
     office.type("Their email", "ada@example.com")
     office.click("Invite")
+    expect office.value("Their name") == "" and office.count(css("input:user-invalid")) == 0
 
     tab = open_tab("/reset#{mailed_code("ada", since)}", browser: "Ada's phone")
     tab.type("Password", "her-own-password")

@@ -54,7 +54,8 @@ view OrderForm(week: Week, grade: Grade) {
   live is_too_many = @bags is some(count) and count > @room
 
   // The quote that's sent is the one in the question, even if the screen behind it has moved on.
-  fn place(accepted: Quote) {
+  // Returns whether the order was placed.
+  fn place(accepted: Quote) -> Bool {
     summary = words.order_summary(accepted)
     detail = "{words.week_name(week.monday)}. Once it's placed, its price never changes."
     if not await dialog.confirm(
@@ -63,15 +64,17 @@ view OrderForm(week: Week, grade: Grade) {
       accept: "Place order",
       decline: "Not now",
     ) {
-      return
+      return false
     }
 
     await Server.orders.place(week.monday, accepted)
     @bags = none
     toasts.show("You've ordered {summary}.", kind: :success)
+    true
   }
 
-  <form on.submit={if @quote is some(quote) { await place(quote) }}>
+  // Without the reset, the browser would mark the emptied field as missing.
+  <form on.submit={if @quote is some(quote) and await place(quote) { form.reset() }}>
     <div>
       <label>
         "Bags of {grade.name}"

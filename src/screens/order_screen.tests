@@ -29,7 +29,7 @@ test "a trader sees what an order costs before placing it, and the offers follow
 
     tab.click("Order coarse")
     tab.click("Not now")
-    expect orders_of(bola).is_empty()
+    expect orders_of(bola).is_empty() and tab.value("Bags of coarse") == "9"
     tab.click("Order coarse")
     tab.click("Place order")
     expect tab.is_visible("You've ordered 9 bags of coarse for ₦243,000.")

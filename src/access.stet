@@ -6,6 +6,7 @@ import server/backend { User }
 import server/private_rows { Private }
 import ../share/calendar
 import ./roles { Role }
+import ./rules { inside }
 import ./state { Order, Stage, State, Week, max_orders_a_week }
 
 pub fn is_manager(user: User) -> Bool { user.role >= Role.manager.rank() }
@@ -82,8 +83,30 @@ pub fn own_orders(db: State, user: User) -> List<OpenedOrder> {
 
 // Gives the oldest first, with the cancelled ones.
 pub fn own_orders_in(db: State, user: User, monday: Date) -> List<OpenedOrder> {
+  // It finds all of the user's orders in that week, and no others.
+  claim every it in result {
+    db.orders.row(it.id) is some(stored)
+      and stored.owner == user.id
+      and identical(it.saved, inside(stored))
+      and it.saved.monday == monday
+  }
+
+  claim every id: Text {
+    if db.orders.row(id) is some(stored)
+        and stored.owner == user.id
+        and inside(stored).monday == monday {
+      any it in result { it.id == id }
+    }
+  }
+
   rows = db.orders.all_with_key(it => it.trader_and_week, (user.id, monday)).to_list()
-  rows.filter_map(((id, stored)) => opened(user, id, stored))
+  own = rows.filter_map(((id, stored)) => opened(user, id, stored))
+  prove every id: Text {
+    if db.orders.rows_with(it => it.trader_and_week, (user.id, monday)).has(id) { rows.map(row => row.0).has(id) }
+  }
+  prove every row in rows { any it in own { it.id == row.0 } }
+
+  own
 }
 
 // Gives those of a week's orders that `user` may see, oldest first.

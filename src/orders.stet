@@ -113,6 +113,12 @@ export mutation cancel(user: User, edit db: State, edit tx: Tx, id: Text) {
     is_allowed and not requests.is_held(old db, user, id, :offered)
   }
 
+  // No rule about discounts can trap a trader, since their latest standing order is never held.
+  claim if requests.may_cancel(old db, user, id, old tx.now)
+      and requests.is_latest(old db, user, id) {
+    succeeds
+  }
+
   claim if succeeds { requests.is_cancelled(old db, db, user, id) }
 
   order = access.order(db, user, id)

@@ -103,6 +103,16 @@ pub spec fn is_before_own_discount(db: State, user: User, id: Text) -> Bool {
   }
 }
 
+// Whether no later order of the user's stands in that order's week.
+pub spec fn is_latest(db: State, user: User, id: Text) -> Bool {
+  stored = db.orders.row(id) else return false
+  every later: Text {
+    if later > id {
+      standing_quote(db, user, inside(stored).monday, later) is none
+    }
+  }
+}
+
 // Gives none unless that order is the user's, is in that week, and isn't cancelled.
 spec fn standing_quote(db: State, user: User, monday: Date, id: Text) -> Quote? {
   stored = try db.orders.row(id)

@@ -76,6 +76,18 @@ pub State is store.Tables
 // Whether a trader has themselves cancelled full-price bags of that grade and week, and so pays the
 // list price for it.
 pub fn State.has_given_up(self, trader_id: Text, monday: Date, grade: Grade) -> Bool {
+  claim result == any id: Text {
+    @orders.row(id) is some(stored)
+      and stored.owner == trader_id
+      and rules.inside(stored).monday == monday
+      and rules.inside(stored).quote.grade == grade
+      and rules.inside(stored).status is :cancelled
+      and rules.inside(stored).quote.full_price.bags > 0
+  }
+
+  spec found = @orders.rows_with(it => it.given_up, (trader_id, monday, Int(grade)))
+  prove if found.size() > 0 { found.has(found.keys()[0]) }
+
   @orders.count_by(it => it.given_up, (trader_id, monday, Int(grade))) > 0
 }
 

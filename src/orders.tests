@@ -434,3 +434,64 @@ test "cancelling and taking the discount at the same time wins just one of them"
     })
   })
 }
+
+// ## Several traders, against a plain list
+
+type Who = ada | bola
+type Few = Int where 1 <= it <= 9
+type Action = order(Who, Grade, Few) | cancel(Who, u8) | manager_cancels(Who, u8) | restart
+type Actions = List<Action> where it.size <= 24
+
+// `withdrawn` has the orders that the trader cancelled themselves.
+fn expect_no_discount_bought(trader: TestClient, withdrawn: [Order]) {
+  week = trader.send(Server.weeks.one(this_monday))
+  for grade in Grade.all {
+    lost = withdrawn.filter(it => it.quote.grade == grade and it.quote.full_price.bags > 0)
+    expect week.has_given_up.get(grade) == not lost.is_empty()
+    for order in orders_of(trader).filter(it => it.progress.stands and it.quote.grade == grade) {
+      expect order.quote.discounted.bags == 0 or lost.all(it => it.id > order.id)
+      expect order.cancelling_gives_up_discount
+        == (lost.is_empty() and order.quote.full_price.bags > 0)
+    }
+  }
+}
+
+test "a discount is given up just by cancelling full-price bags, whoever else acts" (
+  actions: Actions,
+) with scenarios {
+  set_time_limit(2m)
+  play(() => {
+    (manager, traders) = (open_this_week(), [joined("ada"), joined("bola")])
+    var withdrawn = List.filled(2, List<Order>())
+    for action in actions {
+      match action {
+        :order(who, grade, bags) => if bags <= this_book(manager).room_for(grade) {
+          buy(traders[Int(who)], bags, grade)
+        }
+        :cancel(who, choice) => if standing_order(traders[Int(who)], choice) is some(order) {
+          reply = traders[Int(who)].post_call(Server.orders.cancel(order.id))
+          if reply.status() == 200 {
+            withdrawn[Int(who)].push(order)
+          } else {
+            expect reply.contains("first, or ask a manager.")
+          }
+        }
+        :manager_cancels(who, choice) => if standing_order(traders[Int(who)], choice)
+            is some(order) {
+          manager.send(Server.orders.cancel(order.id))
+        }
+        :restart => {
+          kill()
+          start([])
+        }
+      }
+
+      for i, trader in traders { expect_no_discount_bought(trader, withdrawn[i]) }
+    }
+  })
+}
+
+fn standing_order(trader: TestClient, choice: u8) -> Order? {
+  standing = orders_of(trader).filter(order => order.progress.stands)
+  if standing.is_empty() { none } else { standing[choice % standing.size] }
+}

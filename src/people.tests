@@ -1,7 +1,8 @@
 import test_tabs { css, open_tab }
-import server/scenarios { TestClient, anonymous, checkpoint }
+import server/scenarios { TestClient, anonymous, checkpoint, kill, start }
 import ./account { mailed_code, sign_in_by_form, signed_in }
 import ./main { play }
+import ./orders { buy }
 import ./people
 import ./planning { open_this_week }
 import ./reset
@@ -62,6 +63,22 @@ test "a manager invites a trader, who chooses a password, signs in and orders"
     tab.click("Order fine")
     tab.click("Place order")
     expect tab.is_visible("You've ordered 3 bags of fine for ₦120,000.")
+  })
+}
+
+test "a trader who was never invited still signs in, and sees their orders"
+    with scenarios, test_tabs {
+  play(() => {
+    // This is the only way left to make such an account, as joining did in earlier releases.
+    admin = open_this_week()
+    kill()
+    start(["ADMIN_EMAIL=ada@example.com"])
+    admin.send(Server.people.set_role(id_of(admin, "ada"), :trader))
+    buy(signed_in("ada"), 3, :fine)
+
+    tab = open_tab("/orders")
+    sign_in_by_form(tab, "ada", "a-password")
+    expect tab.texts(css(".stats dd"))[2..4] == ["3 bags", "₦120,000"]
   })
 }
 

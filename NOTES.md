@@ -28,12 +28,12 @@ There are none.
 16. A trader places at most 500 orders for one week, counting those that are cancelled. After that they can't order from it, even if they cancel.
 17. A trader can't cancel an order that their own later discounted bags depend on. They have to cancel those first, or ask a manager. The bags depend on it if, without it, they wouldn't have been on offer then, and wouldn't be now.
     - *Then* is the book that the bags were taken from, less this order and the other earlier ones that the trader has since cancelled themselves. Orders of the discounted grade itself are never taken out, so cancelling those earns no credit.
-    - *Now* is the present book, less this order, the one with those bags, and the trader's orders after that.
+    - *Now* is the present book, less this order, the one with those bags, and the trader's orders after that. It goes by what's on offer to everyone, even if this trader has since given up the discount.
 18. An order or a cancellation that no rule in these notes forbids is accepted. So a trader can always cancel their latest standing order while the week takes orders.
 19. Nobody joins without an invitation.
-20. A trader who cancels an order that has any full-price bags gives up that grade's discount for that week, and pays the list price even for spare bags. Other grades, weeks and traders are unaffected. Cancelling a wholly discounted order gives up nothing, and nor does a cancellation by a manager. Cancellations from before this rule count too.
+20. A trader who cancels an order that has any full-price bags gives up that grade's discount for that week, and pays the list price even for spare bags. Other grades, weeks and traders are unaffected. Cancelling a wholly discounted order gives up nothing, and nor does a cancellation by a manager. Every saved cancellation counts, however old.
 21. A trader can't cancel an order that has any full-price bags while a later order of theirs, for the same grade and week, stands with discounted bags. They have to cancel that one first, or ask a manager.
-22. So no trader comes to hold discounted bags that they ordered after full-price bags of the same grade and week which they themselves cancelled. Any that they held before this rule keep their price.
+22. So no trader comes to hold discounted bags that they ordered after full-price bags of the same grade and week which they themselves cancelled. Any that an earlier release allowed keep their price.
 
 ## Other rules that a user would notice
 - A week runs from Monday to Sunday, by Nigeria's clock. There's one book for each, which can be opened up to a year ahead.

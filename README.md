@@ -21,14 +21,14 @@ While you work on it:
 Joining is by a manager's invitation only. Admins give out roles, and can demote or disable each other.
 
 ## Reading it
-NOTES.md has the rules. share/book.stet works out batches, offers and quotes, and src/cancelling.stet whether a discount depends on an order. src/state.stet has the saved data and its rules, src/access.stet says who may do what, and src/requests.stet says when each request is valid and what it saves. The screens are in site/src/, and their tests in src/screens/.
+NOTES.md has the rules. share/book.stet works out batches, offers and quotes, and src/cancelling.stet whether a trader's later discount holds an order. src/state.stet has the saved data and its rules, src/access.stet says who may do what, and src/requests.stet says when each request is valid and what it saves. The screens are in site/src/, and their tests in src/screens/.
 
 ## What's proved, and what's tested
 **Proved of the arithmetic,** for any terms and totals:
 - The batch count is the smallest that covers every grade's total.
-- An order's discounted bags add no batch. Outside the most demanded grade, an order has full-price bags only if it does add one. A cancellation never adds one.
+- An order's discounted bags add no batch. Outside the most demanded grade, an order has full-price bags only if it does add one, unless its trader has given up the discount. A cancellation never adds one.
 - A quote's full-price bags cost the list price. Its discounted bags cost that less the week's percentage, rounded down, and are never free. Its total is the sum of the two.
-- The most demanded grade has no discounted bags. Any other has as many as are spare.
+- The most demanded grade has no discounted bags. Any other has as many as are spare, or none for a trader who has given up its discount.
 - A grade that came to need a batch before another stays ahead of it for as long as it needs that batch, whatever is ordered or cancelled, and wins a tie there. After new proportions, the leader stays unless another grade needs more batches. An order that's cancelled straight away leaves the offers as they were.
 - How many bags of the other grades could go, with a discount still on offer, is worked out exactly, even in a tie.
 - A week ends at midnight on Sunday in Nigeria.
@@ -37,23 +37,27 @@ NOTES.md has the rules. share/book.stet works out batches, offers and quotes, an
 - A week's totals are the sum of its orders that aren't cancelled, and every order has its week. So the arithmetic above is about the real orders.
 - Discounted bags never force an extra batch as they're added, and no week goes over its batch limit.
 - An order is never erased, and its trader, bags and prices never change.
-- A new order has its week's quote of that moment, and is placed by a trader, in their own name, while the week is open. No trader gets past 500 orders in a week.
+- A new order has its trader's quote of that moment, and is placed by them, in their own name, while the week is open. No trader gets past 500 orders in a week.
+- That quote leaves out the discount that's on offer just if the trader has themselves cancelled an order with full-price bags of that grade and week, however long ago.
+- No trader comes to hold discounted bags that they ordered after full-price bags of the same grade and week which they themselves cancelled, whichever way round they order and cancel. Any that an earlier release allowed are kept.
 - Only its trader or a manager cancels an order, only while its week is open, and for good. Only a manager marks one as collected, once its week is closed.
 - Only a manager adds or removes a week or changes its terms or its stage, and a closed week never changes.
 
 **Proved of each request that changes a week or an order:** it's refused just when it isn't valid. Otherwise it saves what was asked, and touches no other week or order.
-- A trader's order is valid if it's for 1 to 10,000 bags at the present quote, the week is open and hasn't ended, they've placed fewer than 500 orders for it, and the batches can be made. It's saved with the quote that they sent.
-- While a week is open, a manager can cancel any standing order. So can its trader, until the week ends, unless discounted bags that they took later depend on it: without it they wouldn't have been on offer then, and wouldn't be now. "Then" also leaves out the earlier orders of the other two grades that the trader has since cancelled, and gives no credit for those of the discounted grade itself. Three parts of that are only tested: finding their other orders, adding up what they've cancelled to judge "then", and a tie for the most demanded grade "now".
+- A trader's order is valid if it's for 1 to 10,000 bags at their present quote, the week is open and hasn't ended, they've placed fewer than 500 orders for it, and the batches can be made. It's saved with the quote that they sent.
+- While a week is open, a manager can cancel any standing order. Until the week ends, so can its trader, who can always cancel their latest. They're refused an earlier one in just two cases:
+  - It has full-price bags, and a later order of theirs stands with discounted bags of the same grade and week.
+  - Discounted bags that they took later depend on it: without it they wouldn't have been on offer then, and wouldn't be now. "Then" also leaves out the earlier orders of the other two grades that the trader has since cancelled, and gives no credit for those of the discounted grade itself. Three parts of that are only tested: listing their orders once each and oldest first, adding up what they've cancelled to judge "then", and a tie for the most demanded grade "now".
 - The same goes for opening and removing a week, changing its terms or its stage, and ticking off an order. An order that's marked as collected can't be handed over again. Which Mondays can be opened, and spotting a form of terms or a harvest that's out of date, are only tested.
 
 It's also proved that the one function by which a query can open an order opens it just for its trader or a manager, and that a visitor's request to join is always refused.
 
-**Where the proofs stop.** They take it that Stet's store works as its authors say, that sign-in finds the right person, and that the ranks in src/roles.stet are right. They're about calls that finish, so a valid request could still panic. The tests look for that with generated requests, and with the largest orders and weeks. What's proved of each request wouldn't bind a new route, which could cancel an order that a discount depends on, change who wins a tie, or close a week that's still open.
+**Where the proofs stop.** They take it that Stet's store works as its authors say, that later orders get later ids, that sign-in finds the right person, and that the ranks in src/roles.stet are right. They're about calls that finish, so a valid request could still panic. The tests look for that with generated requests, and with the largest orders and weeks. What's proved of each request wouldn't bind a new route, which could cancel an order that a discount depends on, change who wins a tie, or close a week that's still open.
 
 **Checked at run time,** but not proved: only a manager sets someone else's name; a week that's being removed has no bags; and the rows that a new release starts with have their weeks and add up.
 
 **Only tested:**
-- Everything on the page, including that it sends the quote that it showed, and what the queries send it, such as the sums of several orders and the weight of roots.
+- Everything on the page, including that it sends the quote that it showed, and what the queries send it, such as the sums of several orders and the weight of roots. That covers the warning before a discount is given up, and hiding it afterwards.
 - A trader who is alone in a week, on terms that don't change, never has a batch started for a discounted bag. If nobody else acts meanwhile, cancelling never gets a trader a discount that ordering alone wouldn't.
 - A trader can't tell who else has ordered, or another's email address.
 - Accounts, including that no other request lets a visitor in without an invitation. The generated requests never manage to set a password by a link or to withdraw an invitation, so those have only a scene each.

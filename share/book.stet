@@ -269,7 +269,8 @@ pub proof fn discounted_bags_force_no_batch(book: Book, grade: Grade, bags: Orde
 }
 
 // The claim above would hold if nothing were ever discounted. This one says that all of the other
-// grades' surplus is: an order of one costs full price only if it takes another batch.
+// grades' surplus is: an order of one costs full price only if it takes another batch, for a trader
+// who still has the discount.
 pub proof fn all_surplus_is_offered(book: Book, grade: Grade, bags: OrderSize) {
   spec order = book.quote(grade, bags)
   claim if grade != book.most_demanded() and bags <= book.room_for(grade) {

@@ -102,9 +102,14 @@ pub fn own_orders_in(db: State, user: User, monday: Date) -> List<OpenedOrder> {
   rows = db.orders.all_with_key(it => it.trader_and_week, (user.id, monday)).to_list()
   own = rows.filter_map(((id, stored)) => opened(user, id, stored))
   prove every id: Text {
-    if db.orders.rows_with(it => it.trader_and_week, (user.id, monday)).has(id) { rows.map(row => row.0).has(id) }
+    if db.orders.rows_with(it => it.trader_and_week, (user.id, monday)).has(id) {
+      rows.map(row => row.0).has(id)
+    }
   }
-  prove every row in rows { any it in own { it.id == row.0 } }
+
+  prove every row in rows {
+    any it in own { it.id == row.0 }
+  }
 
   own
 }

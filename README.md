@@ -37,7 +37,7 @@ NOTES.md has the rules. share/book.stet works out batches, offers and quotes, an
 - A week's totals are the sum of its orders that aren't cancelled, and every order has its week. So the arithmetic above is about the real orders.
 - Discounted bags never force an extra batch as they're added, and no week goes over its batch limit.
 - An order is never erased, and its trader, bags and prices never change.
-- A new order has its trader's quote of that moment, and is placed by them, in their own name, while the week is open. No trader gets past 500 orders in a week.
+- A new order is placed by a trader, in their own name, while the week is open, and has their quote of that moment. No trader gets past 500 orders in a week.
 - That quote leaves out the discount that's on offer just if the trader has themselves cancelled an order with full-price bags of that grade and week, however long ago.
 - No trader comes to hold discounted bags that they ordered after full-price bags of the same grade and week which they themselves cancelled, whichever way round they order and cancel. Any that an earlier release allowed are kept.
 - Only its trader or a manager cancels an order, only while its week is open, and for good. Only a manager marks one as collected, once its week is closed.
@@ -74,4 +74,4 @@ For a hosting service, run `stet release --verify --target x86_64-linux-gnu` and
 - STET_BEHIND_PROXY=https says that a proxy in front of it handles TLS. With no proxy, as on a local network, set it to `none`. Passwords and cookies then travel unencrypted.
 - DATA is the folder that it saves in, which has to be on a disk that lasts. After the first start, set DATA_THERE=1, so that it won't start empty if that disk is missing. Back it up with `out/backup --from FOLDER --to NEW_FOLDER`, and never with cp.
 - ADMIN_EMAIL and ADMIN_PASSWORD add an admin. Use an address that's yours, since its mail can reset the password. If no admin can sign in, a new address adds another.
-- SMTP is the mail relay's HOST:PORT, and SMTP_LOGIN is user:password@HOST if it needs a login. MAIL_FROM is the sender's address, and SITE_URL is where a mail's links lead. Invitations go by mail, so no trader can be added without these.
+- SMTP is the mail relay's HOST:PORT, and SMTP_LOGIN is user:password@HOST if it needs a login. MAIL_FROM is the sender's address, and SITE_URL is where a mail's links lead. Invitations go by mail, so set these before you invite anyone.

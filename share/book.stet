@@ -1,9 +1,12 @@
 // A week's order book: how many bags of each grade are ordered, and what has to be made for them.
 // The server decides with this, and the page uses it to show what an order or a change would do.
-import ./grades { BagCount, Grade, PerGrade, max_bags }
+import ./grades { BagCount, Grade, PerGrade, StockSize, max_bags }
 import ./quote { Lot, OrderSize, Quote }
 import ./terms { Terms }
 
+pub type Stock = PerGrade<StockSize>
+
+pub const no_stock: Stock = PerGrade { fine: 0, medium: 0, coarse: 0 }
 pub const no_bags: PerGrade<BagCount> = PerGrade { fine: 0, medium: 0, coarse: 0 }
 const no_places: PerGrade<List<Int>> = PerGrade { fine: [], medium: [], coarse: [] }
 
@@ -19,27 +22,34 @@ pub data Book {
 
   // The most demanded grade when `places` was last emptied. It wins a tie between equal places.
   last_leader: Grade = :fine,
+
+  // Bags from the store, which are used before anything is made.
+  stock: Stock = no_stock,
 }
 
 pub fn Book.ordered(self, grade: Grade) -> Int { @full_price.get(grade) + @discounted.get(grade) }
 
-// Whether that many batches make enough of every grade. It shares no code with what it judges.
+// Whether the stock and that many batches are enough of every grade. It shares no code with what it
+// judges.
 pub spec fn Book.is_covered_by(self, batches: Int) -> Bool {
-  batches * @terms.per_batch.fine >= @full_price.fine + @discounted.fine
-    and batches * @terms.per_batch.medium >= @full_price.medium + @discounted.medium
-    and batches * @terms.per_batch.coarse >= @full_price.coarse + @discounted.coarse
+  @stock.fine + batches * @terms.per_batch.fine >= @full_price.fine + @discounted.fine
+    and @stock.medium + batches * @terms.per_batch.medium >= @full_price.medium + @discounted.medium
+    and @stock.coarse + batches * @terms.per_batch.coarse >= @full_price.coarse + @discounted.coarse
 }
 
 // How many batches one grade's orders would need by themselves.
-pub fn Book.batches_for(self, grade: Grade) -> Int {
-  @ordered(grade).ceil_div(@terms.per_batch.get(grade))
+pub fn Book.batches_for(self, grade: Grade) -> Int { @batches_to_fill(grade, @ordered(grade)) }
+
+// Only the bags beyond the stock have to be made.
+fn Book.batches_to_fill(self, grade: Grade, bags: Int) -> Int {
+  max(0, bags - @stock.get(grade)).ceil_div(@terms.per_batch.get(grade))
 }
 
 pub fn Book.batches(self) -> Int {
-  // The batch count is the smallest that covers every grade's orders.
-  claim @is_covered_by(result)
+  // The batch count is the smallest that, with the stock, covers every grade's orders.
+  claim result >= 0 and @is_covered_by(result)
   claim every fewer: Int {
-    if fewer < result { not @is_covered_by(fewer) }
+    if 0 <= fewer < result { not @is_covered_by(fewer) }
   }
 
   max(@batches_for(:fine), max(@batches_for(:medium), @batches_for(:coarse)))
@@ -48,12 +58,12 @@ pub fn Book.batches(self) -> Int {
 pub fn Book.made(self, grade: Grade) -> Int { @batches() * @terms.per_batch.get(grade) }
 
 pub fn Book.spare(self, grade: Grade) -> Int {
-  // No bag is promised that won't be made.
+  // No bag is promised that isn't in stock and won't be made.
   claim result >= 0
   claim @full_price.get(grade) + @discounted.get(grade) + result
-    == @batches() * @terms.per_batch.get(grade)
+    == @stock.get(grade) + @batches() * @terms.per_batch.get(grade)
 
-  @made(grade) - @ordered(grade)
+  @stock.get(grade) + @made(grade) - @ordered(grade)
 }
 
 pub fn Book.total_ordered(self) -> Int { Grade.all.sum(grade => @ordered(grade)) }
@@ -109,12 +119,16 @@ spec fn Book.keeps_queues_of(self, earlier: Book) -> Bool {
   }
 }
 
-// The grade that forces the batch count. In a tie it's the one that got there first, or else taking
-// part of an offer could withdraw the rest of it.
-pub fn Book.most_demanded(self) -> Grade {
-  claim @batches_for(result) == @batches()
-  claim every other: Grade { not @got_there_first(other, result, @batches()) }
+// The grade that forces the batch count, if there are any batches. In a tie it's the one that got
+// there first, or else taking part of an offer could withdraw the rest of it.
+pub fn Book.most_demanded(self) -> Grade? {
+  claim (result is none) == (@batches() == 0)
+  claim if result is some(grade) {
+    @batches_for(grade) == @batches()
+      and every other: Grade { not @got_there_first(other, grade, @batches()) }
+  }
 
+  if @batches() == 0 { return none }
   var leader = @last_leader
   if @is_ahead(:fine, leader) { leader = :fine }
   if @is_ahead(:medium, leader) { leader = :medium }
@@ -122,34 +136,57 @@ pub fn Book.most_demanded(self) -> Grade {
   leader
 }
 
+// The leader comes first in the new queues. If there's none, the finer grade does.
+fn Book.restart_queues(edit self) {
+  @last_leader = @most_demanded() else :fine
+  @places = no_places
+}
+
+// The leader stays, unless another grade now needs more batches or none needs any.
+spec fn Book.keeps_leader_of(self, earlier: Book) -> Bool {
+  leader = earlier.most_demanded() else return true
+  if @batches_for(leader) == @batches() > 0 { @most_demanded() == leader } else { true }
+}
+
 // New proportions give the batches other bags, so the queues start again.
 pub fn Book.with_terms(take self, terms: Terms) -> Book {
-  claim result.terms == terms
+  claim result.terms == terms and result.stock == old @stock
   claim result.full_price == old @full_price and result.discounted == old @discounted
   claim if terms.per_batch == old @terms.per_batch { result.keeps_queues_of(old self) }
+  claim result.keeps_leader_of(old self)
 
-  // The leader stays, unless another grade now needs more batches.
-  spec leader = old @most_demanded()
-  claim if result.batches_for(leader) == result.batches() { result.most_demanded() == leader }
+  if terms.per_batch != @terms.per_batch { @restart_queues() }
+  Book { ..self, terms }
+}
 
-  if terms.per_batch != @terms.per_batch {
-    @last_leader = @most_demanded()
-    @places = no_places
+// A change of stock settles ties as new proportions do.
+pub fn Book.with_stock(take self, stock: Stock) -> Book {
+  claim result.stock == stock and result.terms == old @terms
+  claim result.full_price == old @full_price and result.discounted == old @discounted
+  claim if stock == old @stock { identical(result, old self) }
+  claim result.keeps_leader_of(old self)
+
+  // If no grade led, the finer comes first.
+  claim if old @batches() == 0 and result.most_demanded() is some(leader) {
+    every other: Grade {
+      if result.batches_for(other) == result.batches() { Int(leader) <= Int(other) }
+    }
   }
 
-  Book { ..self, terms }
+  if stock != @stock { @restart_queues() }
+  Book { ..self, stock }
 }
 
 // ## Offers
 
 // How many bags are for sale at the discount.
 pub fn Book.on_offer(self, grade: Grade) -> Int {
-  if grade == @most_demanded() { 0 } else { @spare(grade) }
+  if @most_demanded() == grade { 0 } else { @spare(grade) }
 }
 
 // How many more bags can be ordered before the week would need more batches than can be made.
 pub fn Book.room_for(self, grade: Grade) -> Int {
-  @terms.max_batches * @terms.per_batch.get(grade) - @ordered(grade)
+  @stock.get(grade) + @terms.max_batches * @terms.per_batch.get(grade) - @ordered(grade)
 }
 
 // `has_given_up` is for a trader who has given up this grade's discount by cancelling.
@@ -161,7 +198,7 @@ pub fn Book.quote(self, grade: Grade, bags: OrderSize, has_given_up: Bool = fals
   // The most demanded grade has no discount. Any other has it on all the spare bags that it takes,
   // unless the trader has given it up.
   claim discounted.bags
-    == if has_given_up or grade == @most_demanded() { 0 } else { min(bags, @spare(grade)) }
+    == if has_given_up or @most_demanded() == grade { 0 } else { min(bags, @spare(grade)) }
 
   // Each bag costs the week's price for its kind.
   claim if full_price.bags > 0 { full_price.price == @terms.prices.get(grade) }
@@ -196,9 +233,10 @@ pub fn Book.slack(self, order: Quote, other: Grade) -> Int {
 
 // ## Orders
 
-// Whether this book has the terms and the bags of `smaller`, and the bags of `order` besides.
+// Whether this book has the terms, stock and bags of `smaller`, and the bags of `order` besides.
 pub spec fn Book.is_sum_of(self, smaller: Book, order: Quote) -> Bool {
   @terms == smaller.terms
+    and @stock == smaller.stock
     and @full_price.fine == smaller.full_price.fine + order.full_price_bags(:fine)
     and @full_price.medium == smaller.full_price.medium + order.full_price_bags(:medium)
     and @full_price.coarse == smaller.full_price.coarse + order.full_price_bags(:coarse)
@@ -254,9 +292,10 @@ pub proof fn only_a_new_batch_takes_the_lead(book: Book, order: Quote) {
 }
 
 pub proof fn only_falling_back_loses_the_lead(book: Book, order: Quote) {
-  spec leader = book.most_demanded()
   claim if book.without_order(order) returns after { after.keeps_queues_of(book) }
-  claim if book.without_order(order) returns after and after.batches_for(leader) == book.batches() {
+  claim if book.most_demanded() is some(leader)
+      and book.without_order(order) returns after
+      and after.batches_for(leader) == book.batches() {
     after.most_demanded() == leader
   }
 }
@@ -273,7 +312,7 @@ pub proof fn discounted_bags_force_no_batch(book: Book, grade: Grade, bags: Orde
 // who still has the discount.
 pub proof fn all_surplus_is_offered(book: Book, grade: Grade, bags: OrderSize) {
   spec order = book.quote(grade, bags)
-  claim if grade != book.most_demanded() and bags <= book.room_for(grade) {
+  claim if book.most_demanded() != grade and bags <= book.room_for(grade) {
     (order.full_price.bags > 0) == (book.with_order(order).batches() > book.batches())
   }
 }

@@ -88,15 +88,56 @@ test "new prices don't change which grade got there first" {
   expect offers(repriced.without_order(overtaking)) == [9, 0, 1]
 }
 
+// ## Stock
+
+pub fn stock_of(fine: StockSize, medium: StockSize, coarse: StockSize) -> Stock {
+  PerGrade { fine, medium, coarse }
+}
+
+test "a grade needs batches only for the orders beyond its stock" {
+  book = book_of(0, 0, 20).with_stock(stock_of(2, 27, 14))
+  expect book.batches() == 3 and book.roots_kg() == 6_600 and offers(book) == [11, 42, 0]
+  expect Grade.all.map(grade => book.room_for(grade)) == [38, 87, 18]
+}
+
+test "while a week needs no batch, all of its stock is on offer" {
+  book = book_of(0, 0, 0).with_stock(stock_of(2, 27, 14))
+  expect book.most_demanded() is none and offers(book) == [2, 27, 14]
+  expect offers(after(book, :fine, 1)) == [1, 27, 14]
+  expect offers(after(book, :fine, 3)) == [0, 32, 16]
+  expect book.quote(:fine, 2, has_given_up: true).full_price == Lot(2, 40_000)
+}
+
+test "the leader wins a tie that a change of stock makes" {
+  coarse_leads = after(after(book_of(0, 0, 0), :fine, 10), :coarse, 11)
+  expect offers(coarse_leads.with_stock(stock_of(0, 0, 4))) == [2, 20, 0]
+}
+
+test "if no grade led before a change of stock, the finer wins the tie" {
+  covered = after(after(book_of(0, 0, 0), :coarse, 1), :medium, 1).with_stock(stock_of(1, 1, 1))
+  expect covered.with_stock(no_stock).most_demanded() == :medium
+  expect after(covered, :fine, 1).with_stock(no_stock).most_demanded() == :fine
+}
+
+test "setting the same stock doesn't change which grade got there first" {
+  tied = after(after(book_of(0, 0, 0), :medium, 14), :coarse, 5)
+  overtaking = tied.quote(:coarse, 4)
+  saved_again = tied.with_order(overtaking).with_stock(no_stock)
+  expect offers(saved_again.without_order(overtaking)) == [9, 0, 1]
+}
+
+// ## Against a plain list
+
+type Some = Int where 0 <= it <= 9
 type Few = Int where 1 <= it <= 9
 type Step = place(Grade, Few) | cancel(u8)
 
 // Makes one batch after another until every order can be filled.
-fn batches_by_hand(per_batch: PerGrade<Few>, orders: [Quote]) -> Int {
+fn batches_by_hand(per_batch: PerGrade<Few>, stock: Stock, orders: [Quote]) -> Int {
   var batches = 0
   for grade in Grade.all {
     wanted = orders.filter(order => order.grade == grade).sum(order => order.bags())
-    while batches * per_batch.get(grade) < wanted { batches += 1 }
+    while stock.get(grade) + batches * per_batch.get(grade) < wanted { batches += 1 }
   }
 
   batches
@@ -104,8 +145,8 @@ fn batches_by_hand(per_batch: PerGrade<Few>, orders: [Quote]) -> Int {
 
 // Fills the bags one at a time, in the order that they were asked for, and gives the grade of the
 // last one that had to wait for a new batch.
-pub fn leader_by_hand(terms: Terms, bags: [Grade]) -> Grade? {
-  var in_stock = [0, 0, 0], leader: Grade? = none
+pub fn leader_by_hand(terms: Terms, stock: Stock, bags: [Grade]) -> Grade? {
+  var in_stock = [Int(stock.fine), stock.medium, stock.coarse], leader: Grade? = none
   for bag in bags {
     if in_stock[Int(bag)] == 0 {
       leader = bag
@@ -125,9 +166,15 @@ pub fn strike_out(edit bags: List<Grade>, cancelled: Quote) {
   }
 }
 
-test "a book agrees with a plain list of orders" (per_batch: PerGrade<Few>, steps: List<Step>) {
+test "a book agrees with a plain list of orders" (
+  per_batch: PerGrade<Few>,
+  given: PerGrade<Some>?,
+  steps: List<Step>,
+) {
+  stock = if given is some(it) { stock_of(it.fine, it.medium, it.coarse) } else { no_stock }
   PerGrade { fine, medium, coarse } = per_batch
   var book = Book { terms: Terms { ..sample_terms, per_batch: PerGrade { fine, medium, coarse } } }
+  book = book.with_stock(stock)
   var orders = List<Quote>(), asked_for = List<Grade>()
   for step in steps {
     match step {
@@ -145,9 +192,7 @@ test "a book agrees with a plain list of orders" (per_batch: PerGrade<Few>, step
       }
     }
 
-    expect book.batches() == batches_by_hand(per_batch, orders)
-    if not orders.is_empty() {
-      expect leader_by_hand(book.terms, asked_for) == book.most_demanded()
-    }
+    expect book.batches() == batches_by_hand(per_batch, stock, orders)
+    expect leader_by_hand(book.terms, stock, asked_for) == book.most_demanded()
   }
 }

@@ -6,10 +6,14 @@ pub table Grade | label: Str {
   coarse        | "Coarse"
 }
 
-pub const max_bags = 1_000_000  // the most batches, of the most bags each
+pub const max_stock = 10_000
+pub const max_bags = 1_000_000 + max_stock  // the most batches of the most bags, and the most stock
 
 // A grade's bags in a week.
 pub type BagCount = Int where 0 <= it <= max_bags
+
+// A grade's bags that a week has been given from the store.
+pub type StockSize = Int where 0 <= it <= max_stock, "Enter from 0 to 10,000 bags."
 
 // One value for each grade, such as a price or a number of bags.
 pub data PerGrade<T> { fine: T, medium: T, coarse: T }

@@ -37,7 +37,7 @@ pub data Order {
 }
 
 // An order is never erased, and a manager's sheet lists them all, so nobody may add them without
-// end. 300 orders are enough to buy every bag of the largest week.
+// end. 303 orders are enough to buy every bag of the largest week.
 pub const max_orders_a_week = 500
 
 pub data OrderIndexes {

@@ -24,8 +24,8 @@ pub view BatchChart(book: Book) {
 }
 
 fn headline(book: Book) -> Text {
-  if book.batches() == 0 { return "No orders, so no batches" }
-  "The orders for {book.most_demanded().name} take {words.batches(book.batches())}"
+  leader = book.most_demanded() else return "No orders, so no batches"
+  "The orders for {leader.name} take {words.batches(book.batches())}"
 }
 
 view GradeBar(book: Book, grade: Grade) {

@@ -39,10 +39,7 @@ fn offer_text(week: Week, grade: Grade) -> Text {
   }
 
   if book.room_for(grade) == 0 { return "Sold out for this week" }
-  if book.batches() > 0 and book.most_demanded() == grade {
-    return "Most in demand, so no discount"
-  }
-
+  if book.most_demanded() == grade { return "Most in demand, so no discount" }
   "None spare right now"
 }
 

@@ -221,14 +221,16 @@ pub fn Book.quote(self, grade: Grade, bags: OrderSize, has_given_up: Bool = fals
 }
 
 // How many bags of `other` could be cancelled, with that grade alone still keeping the discounted
-// bags of `order` on offer. It's negative if that grade doesn't do so now.
+// bags of `order` on offer. It's negative if that grade doesn't do so now. If the stock alone covers
+// them, every bag could go.
 pub fn Book.slack(self, order: Quote, other: Grade) -> Int {
   grade = order.grade
   if other == grade { return -1 }
-  filled = (@ordered(grade) + order.discounted.bags).ceil_div(@terms.per_batch.get(grade))
+  filled = @batches_to_fill(grade, @ordered(grade) + order.discounted.bags)
+  if filled == 0 { return @ordered(other) }
   loses_tie = filled == @batches_for(grade) and not @wins_tie(other, grade, filled)
   batches = if loses_tie { filled + 1 } else { filled }
-  @ordered(other) - ((batches - 1) * @terms.per_batch.get(other) + 1)
+  @ordered(other) - (@stock.get(other) + (batches - 1) * @terms.per_batch.get(other) + 1)
 }
 
 // ## Orders
@@ -338,7 +340,7 @@ pub fn a_cancelled_order_leaves_no_trace(book: Book, order: Quote, grade: Grade)
 pub proof fn slack_is_exact(book: Book, smaller: Book, order: Quote) {
   require order.discounted.bags > 0
   require smaller.terms == book.terms and smaller.last_leader == book.last_leader
-  require identical(smaller.places, book.places)
+  require smaller.stock == book.stock and identical(smaller.places, book.places)
   require smaller.ordered(order.grade) == book.ordered(order.grade)
 
   claim (order.discounted.bags <= smaller.on_offer(order.grade)) == any other: Grade {
@@ -352,13 +354,15 @@ pub proof fn slack_is_exact(book: Book, smaller: Book, order: Quote) {
 }
 
 // Whether `other` comes before the order's grade, and needs enough batches for its discounted bags.
+// Those that the stock covers need no grade to come before theirs.
 spec fn Book.makes_offer(self, order: Quote, other: Grade) -> Bool {
   opaque
   grade = order.grade
   batches = @batches_for(other)
+  to_make = @ordered(grade) + order.discounted.bags - @stock.get(grade)
   other != grade
-    and @ordered(grade) + order.discounted.bags <= batches * @terms.per_batch.get(grade)
-    and (batches > @batches_for(grade) or @wins_tie(other, grade, batches))
+    and to_make <= batches * @terms.per_batch.get(grade)
+    and (to_make <= 0 or batches > @batches_for(grade) or @wins_tie(other, grade, batches))
 }
 
 proof fn offered_if_a_grade_makes_it(book: Book, order: Quote) {
@@ -377,7 +381,7 @@ proof fn offered_if_a_grade_makes_it(book: Book, order: Quote) {
 proof fn slack_keeps_the_offer(book: Book, smaller: Book, order: Quote, other: Grade) {
   require order.discounted.bags > 0
   require smaller.terms == book.terms and smaller.last_leader == book.last_leader
-  require identical(smaller.places, book.places)
+  require smaller.stock == book.stock and identical(smaller.places, book.places)
   require smaller.ordered(order.grade) == book.ordered(order.grade)
 
   claim smaller.makes_offer(order, other)

@@ -119,12 +119,15 @@ spec fn offer_left(book: Book, order: Quote, gone: [OpenedOrder], grade: Grade, 
     :coarse => (coarse, max(fine, medium))
   }
 
-  if own > others or (own == others and tie is :not_offered) { return 0 }
-  others * book.terms.per_batch.get(grade) - bags_left(book, order, gone, grade)
+  // With no batches there's no tie, since no grade is most demanded.
+  if own > others or (own == others and own > 0 and tie is :not_offered) { return 0 }
+  made = others * book.terms.per_batch.get(grade)
+  book.stock.get(grade) + made - bags_left(book, order, gone, grade)
 }
 
 spec fn batches_left(book: Book, order: Quote, gone: [OpenedOrder], grade: Grade) -> Int {
-  bags_left(book, order, gone, grade).ceil_div(book.terms.per_batch.get(grade))
+  to_make = max(0, bags_left(book, order, gone, grade) - book.stock.get(grade))
+  to_make.ceil_div(book.terms.per_batch.get(grade))
 }
 
 spec fn bags_left(book: Book, order: Quote, gone: [OpenedOrder], grade: Grade) -> Int {
@@ -137,6 +140,7 @@ spec fn bags_in(order: Quote, grade: Grade) -> Int {
 
 spec fn is_left(left: Book, book: Book, order: Quote, gone: [OpenedOrder]) -> Bool {
   left.terms == book.terms
+    and left.stock == book.stock
     and left.ordered(:fine) == bags_left(book, order, gone, :fine)
     and left.ordered(:medium) == bags_left(book, order, gone, :medium)
     and left.ordered(:coarse) == bags_left(book, order, gone, :coarse)

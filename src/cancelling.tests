@@ -1,4 +1,5 @@
 // A batch makes 3 bags of fine, 5 of medium and 2 of coarse.
+import ../share/book { no_stock, stock_of }
 import ../share/calendar { this_monday }
 import ../share/quote { OrderSize }
 import ../share/terms { sample_terms, Terms }
@@ -149,6 +150,38 @@ test "a discount holds only the full-price bags of its grade that came before it
   expect ada.may_cancel(1)
 }
 
+test "discounted bags that the stock alone covers depend on no order" {
+  (coarse, is_covered) = each((14, true), (15, false))
+  var ada = Trader {}
+  ada.book = ada.book.with_stock(stock_of(0, 0, 14))
+  ada.place(30, :fine)
+  ada.place(coarse, :coarse)
+  expect ada.may_cancel(0) == is_covered
+
+  // They were covered then, whatever happens to the stock.
+  ada.book = ada.book.with_stock(no_stock)
+  expect ada.may_cancel(0) == is_covered
+}
+
+test "stock that comes later frees an order, for as long as it's there" {
+  var ada = Trader {}
+  ada.place(30, :fine)
+  ada.place(14, :coarse)
+  for (coarse, is_covered) in [(13, false), (14, true), (0, false)] {
+    ada.book = ada.book.with_stock(stock_of(0, 0, coarse))
+    expect ada.may_cancel(0) == is_covered
+  }
+}
+
+test "a discount on stock can't take the place of full-price bags either" {
+  var ada = Trader {}
+  ada.place(10, :coarse)
+  ada.book = ada.book.with_stock(stock_of(0, 0, 20))
+  ada.place(10, :coarse)
+  expect ada.orders()[1].discounted.bags == 10 and not ada.may_cancel(0)
+}
+
+type Some = Int where 0 <= it <= 9
 type Few = Int where 1 <= it <= 9
 type Step = place(Few, Grade) | cancel(u8)
 
@@ -196,10 +229,15 @@ test "a trader alone never has a batch made for nothing but discounted bags" (st
 }
 
 test "cancelling never gets a trader a discount that ordering alone wouldn't" (
+  stock: (Some, Some, Some)?,
   others: List<(Few, Grade)>,
   steps: List<Step>,
 ) {
   var ada = Trader {}
+  if stock is some((fine, medium, coarse)) {
+    ada.book = ada.book.with_stock(stock_of(fine, medium, coarse))
+  }
+
   for (bags, grade) in others { _ = ada.sees_ordered(bags, grade) }
   before_ada = copy ada.book
   for step in steps {
@@ -222,6 +260,7 @@ type Event =
   | others(Step)
   | manager_cancels(u8)
   | proportions(Few, Few, Few)
+  | stock(Some, Some, Some)
 
 type Events = List<Event> where it.size <= 60  // The model is too slow for hundreds.
 
@@ -268,6 +307,7 @@ fn Market.apply(edit self, event: Event) {
       @ada.book = @ada.book.without_order(@others.remove(choice % @others.size))
     :proportions(fine, medium, coarse) => @ada.book =
       @ada.book.with_terms(Terms { ..sample_terms, per_batch: PerGrade { fine, medium, coarse } })
+    :stock(fine, medium, coarse) => @ada.book = @ada.book.with_stock(stock_of(fine, medium, coarse))
     else => {}
   }
 }

@@ -18,6 +18,10 @@ pub type StockSize = Int where 0 <= it <= max_stock, "Enter from 0 to 10,000 bag
 // One value for each grade, such as a price or a number of bags.
 pub data PerGrade<T> { fine: T, medium: T, coarse: T }
 
+pub inline fn per_grade<T>(value_of: fn(Grade) -> T) -> PerGrade<T> {
+  PerGrade { fine: value_of(:fine), medium: value_of(:medium), coarse: value_of(:coarse) }
+}
+
 pub fn PerGrade.get<T: Copy>(self, grade: Grade) -> T {
   match grade {
     :fine => @fine

@@ -20,6 +20,11 @@ pub fn room_left(count: Int, grade: Grade) -> Text {
   "This week has room for only {bags_of(count, grade)}."
 }
 
+pub fn free_left(count: Int, grade: Grade) -> Text {
+  if count == 0 { return "The store has no free bags of {grade.name}." }
+  "The store has only {bags_of(count, grade)} free."
+}
+
 pub fn week_name(monday: Date) -> Text { zone.format("Week of %-d %B", monday.start_of_day()) }
 
 pub fn week_span(monday: Date) -> Text {

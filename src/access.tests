@@ -15,6 +15,7 @@ import ./people { invited }
 import ./planning { open_this_week }
 import ./production
 import ./roles { Role }
+import ./storehouse { add_bags }
 import ./weeks { Stage }
 
 // This fails if a user can see or change what's another's, or use what's only for staff. It finds
@@ -91,12 +92,13 @@ fn set_up_users(name: Str) -> Customer {
     (invited("clerk-{name}", :manager), invited("left-{name}", :manager))
   monday = if name == access_test.names[0] { this_monday } else { next_monday }
   trade_for_two_weeks(admin, user, monday)
+  add_bags(admin, 20, :coarse)
   manage_and_undo(admin, monday)
   for role in [Role.trader, Role.manager] { admin.send(Server.people.set_role(clerk_id, role)) }
   Customer {
     people: [user],
     staff: [copy admin, copy clerk],  // They may see every user's data.
-    staff_only: ["/_calls/people/*", "/_calls/planning/*", "/_calls/production/*"],
+    staff_only: ["/_calls/people/*", "/_calls/planning/*", "/_calls/production/*", "/_calls/storehouse/*"],
     refused: [(signed_out, "/_calls/account/my_name"), (clerk, only_for_admins)],
     leavers: [(leaver, admin.new_call(Server.people.set_disabled(leaver_id, true)))],
   }

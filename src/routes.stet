@@ -9,6 +9,7 @@ import ./planning
 import ./production
 import ./reset
 import ./state { database }
+import ./storehouse
 import ./weeks
 
 // To keep one user from filling the server, add `calls_per_tenant` (`stet doc OVERLOAD`).
@@ -26,6 +27,7 @@ pub fn add(edit router: backend.Router) {
   planning.add_routes(edit router)
   production.add_routes(edit router)
   reset.add_routes(edit router)
+  storehouse.add_routes(edit router)
   weeks.add_routes(edit router)
   backend.add_sign_out(edit router, database)
   router.background(() => account_mail.send_codes(database))

@@ -197,3 +197,20 @@ fn discounted_coarse(stored: Private<Order>) -> Int {
 
 fn monday_of(stored: Private<Order>) -> Date { inside(stored).monday }
 fn stands(stored: Private<Order>) -> Bool { inside(stored).status is :placed | :collected }
+
+// ## The store
+
+pub fn movements_add_up(before: State, after: State) -> Bool {
+  movements_add_up_for(before, after, :fine)
+    and movements_add_up_for(before, after, :medium)
+    and movements_add_up_for(before, after, :coarse)
+}
+
+inline fn movements_add_up_for(before: State, after: State, grade: Grade) -> Bool {
+  freed(before, after, grade)
+    == after.movements.total_change(before.movements, movement => movement.bags.get(grade))
+}
+
+fn freed(before: State, after: State, grade: Grade) -> i128 {
+  i128(after.storehouse.free.get(grade)) - i128(before.storehouse.free.get(grade))
+}

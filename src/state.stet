@@ -62,6 +62,20 @@ pub OrderIndexes is store.Indexes<Text, Private<Order>> {
   }
 }
 
+pub type FreeBags = Int where 0 <= it
+
+// The cooperative's store. Its free bags are those that no week holds.
+pub data Storehouse { free: PerGrade<FreeBags> = PerGrade { fine: 0, medium: 0, coarse: 0 } }
+
+pub type Reason = Text
+  where not it.is_blank() and it.char_count() <= 200, "Give a reason, of up to 200 characters."
+
+// A week is known by its Monday.
+pub type Cause = week_closed(Date) | stock_set(Date) | week_removed(Date) | corrected(Reason)
+
+// `bags` is what the store's free bags gained, so it's negative for any that left.
+pub data Movement { at: Moment, manager_id: Text, bags: PerGrade<Int>, cause: Cause }
+
 pub type State {
   // By user id. Show these to others, and not email addresses.
   pub names: store.Table<Text, UserName> = store.Table(),
@@ -69,6 +83,9 @@ pub type State {
 
   // By id. Each one's owner is the trader who placed it.
   pub orders: store.Table<Text, Private<Order>, store.InMemory, OrderIndexes> = store.Table(),
+
+  pub storehouse: Storehouse = Storehouse {},
+  pub movements: store.Table<Text, Movement> = store.Table(),  // by id
 }
 
 pub State is store.Tables
@@ -112,7 +129,7 @@ pub State is saved_state.Stored {
   // This runs after every change, whichever mutation, job or sign-up made it. If a rule is broken,
   // nothing is saved. rules.stet spells them out.
   fn rules(before: State, after: State, edit tx: saved_state.Tx) {
-    State { names, weeks: _, orders: _ } = after
+    State { names, weeks: _, orders: _, storehouse: _, movements } = after
     is_manager = tx.role >= Role.manager.rank()
 
     only_own_name = names.all_changes(before.names, (member_id, _, _) => member_id == tx.user_id)
@@ -172,6 +189,20 @@ pub State is saved_state.Stored {
     )
     proved require kept_statuses
 
+    is_signed = movements.all_new_values(
+      before.movements,
+      movement => movement,
+      movement => is_manager and movement.manager_id == tx.user_id and movement.at == tx.now,
+    )
+    kept_signed = tx.keeps_rule("only a manager moves bags, under their name and date", is_signed)
+    proved require kept_signed
+
+    kept_movements = tx.keeps_rule(
+      "a movement is never changed or erased",
+      movements.all_old_rows(before.movements, _ => false),
+    )
+    proved require kept_movements
+
     // This one is only proved, since it's about every pair of orders.
     if not tx.skips_proof {
       proved require rules.cancelling_buys_no_discount(before, after)
@@ -189,5 +220,11 @@ pub State is saved_state.Stored {
       rules.totals_add_up(before, after),
     )
     proved require kept_totals
+
+    kept_free = checks.keeps_rule(
+      "the free bags are the sum of the movements",
+      rules.movements_add_up(before, after),
+    )
+    proved require kept_free
   }
 }

@@ -204,3 +204,50 @@ test "every order has its week, even if it's cancelled" {
   expect broken_rule(cancelled, "ngozi", db => db.weeks.remove(this_monday))
     == "every order has its week"
 }
+
+// ## The store
+
+// Moves bags of coarse on Monday, without any of the mutations' checks.
+fn force_movement(edit db: State, bags: Int, cause: Cause, manager_id: Str = "ngozi") {
+  db.storehouse.free.coarse += bags
+  db.movements.insert("{db.movements.size()}", Movement {
+    at: this_monday.start_of_day(),
+    manager_id,
+    bags: PerGrade { fine: 0, medium: 0, coarse: bags },
+    cause,
+  })
+}
+
+const found = Cause.corrected("found")
+
+test "only a manager moves bags, under their name and date" {
+  (empty, rule) = (State {}, "only a manager moves bags, under their name and date")
+  expect broken_rule(empty, "ngozi", db => force_movement(edit db, 5, found)) is none
+  expect broken_rule(empty, each("ada", "ngozi"), db => {
+    force_movement(edit db, 5, found, manager_id: "ada")
+  }) == rule
+
+  expect broken_rule(empty, "ngozi", day: next_monday, db => force_movement(edit db, 5, found))
+    == rule
+}
+
+test "a movement is never changed or erased" {
+  var stocked = State {}
+  force_movement(edit stocked, 5, found)
+  is_replaced = each(false, true)
+  expect broken_rule(stocked, "ngozi", db => {
+    db.movements.remove("0")
+    db.storehouse.free.coarse = 0
+    if is_replaced { force_movement(edit db, 5, :corrected("a gift")) }
+  }) == "a movement is never changed or erased"
+}
+
+test "the free bags are the sum of the movements" {
+  grade = each(Grade.fine, Grade.medium, Grade.coarse)
+  expect broken_rule(State {}, "ngozi", db => db.movements.insert("0", Movement {
+    at: this_monday.start_of_day(),
+    manager_id: "ngozi",
+    bags: grades.per_grade(it => if it == grade { 1 } else { 0 }),
+    cause: :week_closed(this_monday),
+  })) == "the free bags are the sum of the movements"
+}

@@ -1,0 +1,77 @@
+// The cooperative's store of leftover bags, which only managers see.
+import calls
+import time { Date }
+import server/backend { Staff, Tx }
+import ../share/calendar
+import ../share/grades { Grade, PerGrade, per_grade }
+import ../share/words
+import ./account
+import ./state { Movement, State }
+
+pub type Cause = state.Cause
+pub type Reason = state.Reason
+
+// What one movement did to one grade's free bags.
+pub data Line { key id: Text, date: Date, manager: Text, grade: Grade, bags: Int, cause: Cause }
+
+// The lines are newest first.
+pub data Contents { free: PerGrade<Int>, lines: List<Line> }
+
+export query contents(_: Staff, db: State) -> Contents {
+  newest_first = db.movements.all().reversed().to_list()
+  Contents {
+    free: per_grade(grade => Int(db.storehouse.free.get(grade))),
+    lines: newest_first.flat_map(((id, movement)) => lines_of(db, id, movement)),
+  }
+}
+
+fn lines_of(db: State, id: Str, movement: Movement) -> List<Line> {
+  Grade.all.filter(grade => movement.bags.get(grade) != 0).map(grade => Line {
+    id: "{id}-{grade.name}",
+    date: calendar.today(movement.at),
+    manager: account.name_of(db, movement.manager_id),
+    grade,
+    bags: movement.bags.get(grade),
+    cause: movement.cause,
+  })
+}
+
+pub type Correction = add | write_off
+
+pub type CorrectionSize = Int
+  where 1 <= it <= 10_000, "Enter a whole number of bags, from 1 to 10,000."
+
+export mutation correct(
+  _: Staff,
+  edit db: State,
+  edit tx: Tx,
+  correction: Correction,
+  bags: CorrectionSize,
+  grade: Grade,
+  reason: Reason,
+) {
+  gained: Int = if correction is :add { bags } else { -bags }
+  move_bags(
+    edit db,
+    edit tx,
+    per_grade(it => if it == grade { gained } else { 0 }),
+    :corrected(reason),
+  )
+}
+
+// Adds to the free bags, or takes from them, and records why.
+pub fn move_bags(edit db: State, edit tx: Tx, bags: PerGrade<Int>, cause: Cause) {
+  if bags.fine == 0 and bags.medium == 0 and bags.coarse == 0 { return }
+  db.storehouse.free = PerGrade {
+    fine: free_after(db, bags, :fine),
+    medium: free_after(db, bags, :medium),
+    coarse: free_after(db, bags, :coarse),
+  }
+
+  db.movements.insert(tx.new_id(), Movement { at: tx.now, manager_id: tx.user_id, bags, cause })
+}
+
+fn free_after(db: State, bags: PerGrade<Int>, grade: Grade) -> state.FreeBags {
+  free = db.storehouse.free.get(grade)
+  state.FreeBags.of(free + bags.get(grade)) else fail calls.invalid(words.free_left(free, grade))
+}

@@ -1,6 +1,6 @@
 // A week's order book: how many bags of each grade are ordered, and what has to be made for them.
 // The server decides with this, and the page uses it to show what an order or a change would do.
-import ./grades { BagCount, Grade, PerGrade, StockSize, max_bags }
+import ./grades { BagCount, Grade, PerGrade, StockSize, max_bags, per_grade }
 import ./quote { Lot, OrderSize, Quote }
 import ./terms { Terms }
 
@@ -66,6 +66,7 @@ pub fn Book.spare(self, grade: Grade) -> Int {
   @stock.get(grade) + @made(grade) - @ordered(grade)
 }
 
+pub fn Book.spare_bags(self) -> PerGrade<Int> { per_grade(grade => @spare(grade)) }
 pub fn Book.total_ordered(self) -> Int { Grade.all.sum(grade => @ordered(grade)) }
 pub fn Book.total_spare(self) -> Int { Grade.all.sum(grade => @spare(grade)) }
 pub fn Book.roots_kg(self) -> Int { @batches() * @terms.roots_kg_per_batch }

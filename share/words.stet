@@ -2,7 +2,7 @@
 import time { Date }
 import zone
 import ./calendar
-import ./grades { Grade }
+import ./grades { Grade, PerGrade }
 import ./quote { Quote }
 
 pub fn naira(amount: Int) -> Text { "₦{amount.with_commas()}" }
@@ -10,6 +10,10 @@ pub fn kg(weight: Int) -> Text { "{weight.with_commas()} kg" }
 pub fn batches(count: Int) -> Text { count.with_noun("batch", "batches") }
 pub fn bags(count: Int) -> Text { count.with_noun("bag", "bags") }
 pub fn bags_of(count: Int, grade: Grade) -> Text { "{bags(count)} of {grade.name}" }
+
+pub fn bags_of_each(counts: PerGrade<Int>) -> Text {
+  "{bags_of(counts.fine, :fine)}, {counts.medium.with_commas()} of medium and {counts.coarse.with_commas()} of coarse"
+}
 
 pub fn order_summary(order: Quote) -> Text {
   "{bags_of(order.bags(), order.grade)} for {naira(order.total())}"

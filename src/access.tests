@@ -1,4 +1,4 @@
-import calls { Edit, Seen }
+import calls { Edit }
 import time { Date }
 import server/access_test { Customer }
 import server/request_search
@@ -13,10 +13,10 @@ import ./main { play }
 import ./orders { buy, cancel_newest, orders_of }
 import ./people { invited }
 import ./planning { open_this_week }
-import ./production
+import ./production { move_through }
 import ./roles { Role }
 import ./storehouse { add_bags }
-import ./weeks { Stage }
+import ./weeks
 
 // This fails if a user can see or change what's another's, or use what's only for staff. It finds
 // each export by itself.
@@ -143,11 +143,4 @@ fn manage_and_undo(manager: TestClient, open: Date) {
   }
 
   manager.send(Server.planning.open_week(left_empty, sample_terms))
-}
-
-fn move_through(manager: TestClient, monday: Date, stages: [Stage]) {
-  for stage in stages {
-    plan = manager.send(Server.production.sheet(monday)).plan
-    manager.send(Server.production.move_to(Seen.of(plan), stage))
-  }
 }

@@ -1,11 +1,14 @@
 // How a manager takes a week from its orders to its last bag being collected.
 import calls { Seen }
 import time { Date }
-import server/backend { Now, Staff, User }
+import server/backend { Now, Staff, Tx, User }
+import ../share/grades { PerGrade }
+import ../share/words
 import ./access
 import ./orders { Order }
 import ./requests
 import ./state { State, Week }
+import ./storehouse
 import ./weeks { Stage }
 
 // What a manager goes by when they stop a week's orders or close it.
@@ -28,12 +31,22 @@ export query sheet(staff: Staff, db: State, now: Now, monday: Date) -> Sheet {
   }
 }
 
-export mutation move_to(_: Staff, edit db: State, seen: Seen<Plan>, stage: Stage) {
+// To close a week, `to_store` has to be its spare bags, as the manager was told them. They aren't
+// part of the plan, since an order that adds no batch mustn't get in the way of stopping orders.
+export mutation move_to(
+  _: Staff,
+  edit db: State,
+  edit tx: Tx,
+  seen: Seen<Plan>,
+  stage: Stage,
+  to_store: PerGrade<Int>? = none,
+) {
   spec found = (old db).weeks.row(seen.value.monday)
   claim succeeds
     == (found is some(was)
       and seen.value == Plan(seen.value.monday, was)
-      and requests.may_move(was.stage, stage))
+      and requests.may_move(was.stage, stage)
+      and (stage is not :closed or to_store == was.book.spare_bags()))
   claim if succeeds and found is some(was) {
     requests.is_week_set(old db, db, seen.value.monday, Week { ..was, stage })
   }
@@ -43,6 +56,17 @@ export mutation move_to(_: Staff, edit db: State, seen: Seen<Plan>, stage: Stage
   seen.check_unchanged(Plan(monday, week))
   if week.stage is :open and stage is :closed {
     fail calls.invalid("Stop the week's orders and make its batches before you close it.")
+  }
+
+  if stage is :closed {
+    spare = week.book.spare_bags()
+    if to_store != spare {
+      fail calls.invalid(
+        "The spare bags have changed, so the week wasn't closed. It now has {words.bags_of_each(spare)}."
+      )
+    }
+
+    storehouse.move_bags(edit db, edit tx, spare, :week_closed(monday))
   }
 
   db.weeks.put(monday, Week { ..week, stage })

@@ -14,7 +14,17 @@ fn this_plan(manager: TestClient) -> Plan {
 }
 
 pub fn move_this_week(manager: TestClient, stage: Stage) {
-  manager.send(Server.production.move_to(Seen.of(this_plan(manager)), stage))
+  move_through(manager, this_monday, [stage])
+}
+
+pub fn move_through(manager: TestClient, monday: Date, stages: [Stage]) {
+  for stage in stages {
+    plan = manager.send(Server.production.sheet(monday)).plan
+    spare = manager.send(Server.weeks.one(monday)).book.spare_bags()
+    manager.send(
+      Server.production.move_to(Seen.of(plan), stage, if stage is :closed { spare } else { none })
+    )
+  }
 }
 
 test "production freezes the orders until the week is reopened" with scenarios {
@@ -66,6 +76,31 @@ test "if an order races with the stop, only the plan that was seen is frozen" wi
       plan = this_plan(manager)
       expect (plan.stage, plan.batches) is (:in_production, 0) | (:open, 3)
     })
+  })
+}
+
+test "an order that adds no batch doesn't get in the way of stopping orders" with scenarios {
+  play(() => {
+    (manager, ada) = (open_this_week(), joined("ada"))
+    buy(ada, 7, :fine)
+    stopping = Server.production.move_to(Seen.of(this_plan(manager)), :in_production)
+    buy(ada, 2, :coarse)
+    manager.send(stopping)
+  })
+}
+
+test "a week isn't closed with other spare bags than the manager was told" with scenarios {
+  play(() => {
+    manager = open_this_week()
+    buy(joined("ada"), 7, :fine)
+    move_this_week(manager, :in_production)
+    (seen, spare) = (Seen.of(this_plan(manager)), this_book(manager).spare_bags())
+    var less_medium = sample_terms
+    less_medium.per_batch.medium = 4
+    _ = manager.send(Server.planning.change_terms(this_monday, Edit.of(sample_terms, less_medium)))
+    expect manager.send(Server.production.move_to(seen, :closed, spare)) fails e
+      and e.message.ends_with("It now has 2 bags of fine, 12 of medium and 6 of coarse.")
+    expect this_plan(manager).stage is :in_production
   })
 }
 

@@ -6,7 +6,7 @@ import ../share/book { Book }
 import ../share/calendar
 import ../share/grades { Grade }
 import ../share/quote { OrderSize }
-import ./state { Order, State, Week, max_orders_a_week }
+import ./state { Movement, Order, State, Week, max_orders_a_week }
 
 // The rules look inside every order, but all that they give out is yes or no. main.stet
 // claims that no query or mutation calls this.
@@ -199,6 +199,34 @@ fn monday_of(stored: Private<Order>) -> Date { inside(stored).monday }
 fn stands(stored: Private<Order>) -> Bool { inside(stored).status is :placed | :collected }
 
 // ## The store
+
+// The free bags and the stock of unclosed weeks gain just what the weeks that close have made, less
+// their orders, and what's corrected. This is about each change, and not about all the rows, since
+// the weeks that were closed before there was a store added nothing.
+pub fn bags_are_accounted_for(before: State, after: State) -> Bool {
+  is_accounted_for(before, after, :fine)
+    and is_accounted_for(before, after, :medium)
+    and is_accounted_for(before, after, :coarse)
+}
+
+inline fn is_accounted_for(before: State, after: State, grade: Grade) -> Bool {
+  held = after.weeks.total_change(before.weeks, week => held_by(week, grade))
+  made = after.weeks.total_change(before.weeks, week => made_less_orders(week, grade))
+  corrected = after.movements.total_change(before.movements, it => corrected_by(it, grade))
+  freed(before, after, grade) + held == made + corrected
+}
+
+fn held_by(week: Week, grade: Grade) -> Int {
+  if week.stage is :closed { 0 } else { week.book.stock.get(grade) }
+}
+
+fn made_less_orders(week: Week, grade: Grade) -> Int {
+  if week.stage is :closed { week.book.made(grade) - week.book.ordered(grade) } else { 0 }
+}
+
+fn corrected_by(movement: Movement, grade: Grade) -> Int {
+  if movement.cause is :corrected(_) { movement.bags.get(grade) } else { 0 }
+}
 
 pub fn movements_add_up(before: State, after: State) -> Bool {
   movements_add_up_for(before, after, :fine)

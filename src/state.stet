@@ -203,6 +203,10 @@ pub State is saved_state.Stored {
     )
     proved require kept_movements
 
+    kept_bags =
+      tx.keeps_rule("every bag is accounted for", rules.bags_are_accounted_for(before, after))
+    proved require kept_bags
+
     // This one is only proved, since it's about every pair of orders.
     if not tx.skips_proof {
       proved require rules.cancelling_buys_no_discount(before, after)

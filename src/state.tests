@@ -251,3 +251,23 @@ test "the free bags are the sum of the movements" {
     cause: :week_closed(this_monday),
   })) == "the free bags are the sum of the movements"
 }
+
+// Closes Ada's week, which has 2 bags of fine, 15 of medium and 6 of coarse spare.
+fn force_close(edit db: State, stored: PerGrade<FreeBags>) {
+  edit_week(edit db, week => { week.stage = :closed })
+  db.storehouse.free = stored
+  db.movements.insert("closing", Movement {
+    at: this_monday.start_of_day(),
+    manager_id: "ngozi",
+    bags: grades.per_grade(grade => Int(stored.get(grade))),
+    cause: :week_closed(this_monday),
+  })
+}
+
+test "a week that closes gives the store neither more nor less than its spare bags" {
+  var stored: PerGrade<FreeBags> = PerGrade { fine: 2, medium: 15, coarse: 6 }
+  (grade, slip) = (each(Grade.fine, Grade.medium, Grade.coarse), each(-1, 0, 1))
+  stored.set(grade, stored.get(grade) + slip)
+  expect broken_rule(sample(:in_production), "ngozi", db => force_close(edit db, stored))
+    == if slip == 0 { none } else { some("every bag is accounted for") }
+}

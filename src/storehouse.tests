@@ -1,10 +1,15 @@
 // A batch makes 3 bags of fine at ₦40,000, 5 of medium at ₦34,000 and 2 of coarse at ₦30,000, from
 // 2,200 kg of roots. The discount is 15%, and at most 12 batches can be made.
+import calls { Seen }
+import tasks
 import server/scenarios { TestClient, kill, start, wait }
 import ../share/calendar { days_after, this_monday }
-import ./account { signed_in }
+import ./account { joined, signed_in }
 import ./main { play }
+import ./orders { buy, orders_of }
 import ./people { invited }
+import ./planning { open_this_week }
+import ./production { move_this_week }
 
 // Gives the fine, the medium and the coarse.
 pub fn free_bags(manager: TestClient) -> List<Int> {
@@ -84,5 +89,46 @@ test "a correction is saved once, even if the server crashes or its disk fails" 
     _ = simulate(() => same_call.post_call(adding))
     same_call.send(adding)
     expect free_bags(manager) == [5, 0, 0] and movements(manager).size == 1
+  })
+}
+
+// ## Closing a week
+
+// Leaves this week in production, with 7 batches. Gives the manager and Ada.
+pub fn make_first_week() -> (TestClient, TestClient) {
+  (manager, ada) = (open_this_week(), joined("ada"))
+  buy(ada, 19, :fine)
+  buy(joined("bola"), 8, :medium)
+  move_this_week(manager, :in_production)
+  (manager, ada)
+}
+
+test "closing a week frees its spare bags, and never those awaiting collection" with scenarios {
+  play(() => {
+    (manager, ada) = make_first_week()
+    expect free_bags(manager) == [0, 0, 0]
+    move_this_week(manager, :closed)
+    closed = Cause.week_closed(this_monday)
+    expect free_bags(manager) == [2, 27, 14]
+    for is_collected in [true, false] {
+      manager.send(Server.production.set_collected(orders_of(ada)[0].id, is_collected))
+      expect free_bags(manager) == [2, 27, 14]
+      expect movements(manager)
+        == [(:fine, 2, closed), (:medium, 27, closed), (:coarse, 14, closed)]
+    }
+  })
+}
+
+test "if two managers close a week at once, its bags are stored once" with scenarios {
+  play(() => {
+    simulate(only: [], () => {
+      managers = [make_first_week().0, invited("clerk", :manager).0]
+      plan = managers[0].send(Server.production.sheet(this_monday)).plan
+      spare = PerGrade { fine: 2, medium: 27, coarse: 14 }
+      closing = Server.production.move_to(Seen.of(plan), :closed, spare)
+      replies = tasks.map_index(2, i => managers[i].post_call(closing))
+      expect replies.count(reply => reply.status() == 200) == 1
+      expect free_bags(managers[0]) == [2, 27, 14]
+    })
   })
 }

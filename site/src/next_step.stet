@@ -1,21 +1,23 @@
 // Tells a manager what a week needs next, and has the buttons that move it on.
 import calls
 import widgets/dialog
+import ../../share/book { Book }
 import ../../share/words
 import ../../src/production { Plan }
 
 // `waiting` is how many orders are ready to collect.
-pub view NextStep(plan: Plan, waiting: Int) {
+pub view NextStep(plan: Plan, book: Book, waiting: Int) {
   live decision = calls.deciding_on(plan)
 
   fn close() {
+    to_store = book.spare_bags()
     is_sure = await dialog.confirm(
       "Close this week?",
-      detail: "This records {words.batches(plan.batches)} as made, and shows traders that their bags are ready. It can't be undone.",
+      detail: "This records {words.batches(plan.batches)} as made, and shows traders that their bags are ready. The store gets {words.bags_of_each(to_store)}. It can't be undone.",
       accept: "Close it",
       decline: "Not yet",
     )
-    if is_sure { await Server.production.move_to(@decision.seen, :closed) }
+    if is_sure { await Server.production.move_to(@decision.seen, :closed, to_store) }
   }
 
   <div class="card next-step screen-only">

@@ -56,6 +56,10 @@ test "a manager stops orders, closes the week and ticks off a collection"
 
     tab.click("Close the week")
     expect tab.has_text(css("dialog"), "This records 4 batches as made")
+    expect tab.has_text(
+      css("dialog"),
+      "The store gets 2 bags of fine, 20 of medium and 3 of coarse.",
+    )
     tab.click("Close it")
     tab.click("Hand over ada's 10 bags of fine")
     expect tab.is_visible("This week is closed. 1 order is waiting to be collected.")

@@ -24,6 +24,10 @@ pub fn room_left(count: Int, grade: Grade) -> Text {
   "This week has room for only {bags_of(count, grade)}."
 }
 
+pub fn over_limit(count: Int) -> Text {
+  "The orders so far would need {count} batches, which is over the limit."
+}
+
 pub fn free_left(count: Int, grade: Grade) -> Text {
   if count == 0 { return "The store has no free bags of {grade.name}." }
   "The store has only {bags_of(count, grade)} free."

@@ -27,6 +27,15 @@ pub fn unclosed_week(db: State, monday: Date) -> Week {
   found
 }
 
+pub fn week_to_stock(db: State, monday: Date) -> Week {
+  found = unclosed_week(db, monday)
+  if found.stage is :in_production {
+    fail calls.invalid("That week is in production, so its stock can't be changed.")
+  }
+
+  found
+}
+
 // Returns why `user` can't order from a week, or none if they can. The page is sent this too, so it
 // offers only what the server would allow.
 pub fn order_refusal(user: User, monday: Date, stage: Stage, now: Moment) -> Str? {

@@ -4,7 +4,7 @@ import server/access_test { Customer }
 import server/request_search
 import server/scenarios { TestClient, anonymous }
 import server/two_worlds
-import ../share/book { Book }
+import ../share/book { Book, no_stock, stock_of }
 import ../share/calendar { days_after, next_monday, this_monday }
 import ../share/grades { Grade }
 import ../share/terms { sample_terms, Terms }
@@ -15,7 +15,7 @@ import ./people { invited }
 import ./planning { open_this_week }
 import ./production { move_through }
 import ./roles { Role }
-import ./storehouse { add_bags }
+import ./storehouse { add_bags, give }
 import ./weeks
 
 // This fails if a user can see or change what's another's, or use what's only for staff. It finds
@@ -135,6 +135,7 @@ fn manage_and_undo(manager: TestClient, open: Date) {
   _ = manager.send(Server.planning.change_terms(open, Edit.of(sample_terms, tight)))
   _ = manager.send(Server.planning.change_terms(open, Edit.of(tight, sample_terms)))
   move_through(manager, open, [:in_production, :open])
+  for stock in [stock_of(0, 0, 14), no_stock] { give(manager, stock, open) }
 
   (left_unopened, left_empty) = (days_after(open, 28), days_after(open, 42))
   for monday in [left_unopened, left_empty] {

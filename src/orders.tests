@@ -14,11 +14,11 @@ import ./weeks
 
 pub fn this_book(client: TestClient) -> Book { client.send(Server.weeks.list())[0].book }
 
-// Orders from this week at the trader's present prices.
-pub fn buy(trader: TestClient, bags: OrderSize, grade: Grade) {
-  week = trader.send(Server.weeks.list())[0]
+// Orders at the trader's present prices.
+pub fn buy(trader: TestClient, bags: OrderSize, grade: Grade, monday: Date = this_monday) {
+  week = trader.send(Server.weeks.one(monday))
   quote = week.book.quote(grade, bags, has_given_up: week.has_given_up.get(grade))
-  trader.send(Server.orders.place(this_monday, quote))
+  trader.send(Server.orders.place(monday, quote))
 }
 
 pub fn orders_of(trader: TestClient) -> List<Order> { trader.send(Server.orders.mine()) }

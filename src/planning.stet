@@ -1,13 +1,16 @@
 // How a manager opens a week and sets its terms.
 import calls { Edit }
 import time { Date }
-import server/backend { Now, Staff }
+import server/backend { Now, Staff, Tx }
 import ../share/book { Book }
 import ../share/calendar
+import ../share/grades { per_grade }
 import ../share/terms { Terms }
+import ../share/words
 import ./access
 import ./requests
 import ./state { State, Week }
+import ./storehouse
 
 // What the form for a new week starts from.
 pub data Choices { mondays: List<Date>, latest_terms: Terms? }
@@ -54,16 +57,14 @@ export mutation change_terms(_: Staff, edit db: State, monday: Date, change: Edi
   var week = access.unclosed_week(db, monday)
   week.book = week.book.with_terms(change.over(week.book.terms))
   batches = week.book.batches()
-  if batches > week.book.terms.max_batches {
-    fail calls.invalid("The orders so far would need {batches} batches, which is over the limit.")
-  }
+  if batches > week.book.terms.max_batches { fail calls.invalid(words.over_limit(batches)) }
 
   db.weeks.put(monday, week)
   week.book.terms
 }
 
-// This is for a week that was opened by mistake.
-export mutation remove_week(_: Staff, edit db: State, monday: Date) {
+// This is for a week that was opened by mistake. Its stock goes back to the free bags.
+export mutation remove_week(_: Staff, edit db: State, edit tx: Tx, monday: Date) {
   spec is_unused = (old db).orders.count_by(it => it.week, monday) == 0
   claim succeeds == ((old db).weeks.row(monday)?.stage == :open and is_unused)
   claim if succeeds { requests.is_week_set(old db, db, monday, none) }
@@ -71,6 +72,9 @@ export mutation remove_week(_: Staff, edit db: State, monday: Date) {
   if access.removal_refusal(db, monday) is some(reason) { fail calls.invalid(reason) }
 
   // A proof starts from any rows, so it doesn't know that the totals were right before.
-  if access.week(db, monday).book.batches() > 0 { panic("a week with no orders has no bags") }
+  removed = access.week(db, monday).book
+  if removed.total_ordered() > 0 { panic("a week with no orders has no bags ordered") }
+  stock = per_grade(grade => Int(removed.stock.get(grade)))
+  storehouse.move_bags(edit db, edit tx, stock, :week_removed(monday))
   db.weeks.remove(monday)
 }

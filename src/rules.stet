@@ -20,9 +20,18 @@ pub fn inside(stored: Private<Order>) -> read Order {
 
 // ## Weeks
 
-pub fn terms_and_stages_stay(before: State, after: State) -> Bool {
+pub fn terms_stock_and_stages_stay(before: State, after: State) -> Bool {
   after.weeks.all_changes(before.weeks, (_, old_week, new_week) => {
-    old_week?.stage == new_week?.stage and old_week?.book.terms == new_week?.book.terms
+    old_week?.stage == new_week?.stage
+      and old_week?.book.terms == new_week?.book.terms
+      and old_week?.book.stock == new_week?.book.stock
+  })
+}
+
+pub fn only_open_weeks_change_stock(before: State, after: State) -> Bool {
+  after.weeks.all_changes(before.weeks, (_, old_week, new_week) => {
+    was = old_week else return true
+    was.stage is :open or new_week?.book.stock == was.book.stock
   })
 }
 

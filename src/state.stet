@@ -137,13 +137,19 @@ pub State is saved_state.Stored {
 
     kept_managed = tx.keeps_rule(
       "only a manager runs a week",
-      is_manager or rules.terms_and_stages_stay(before, after),
+      is_manager or rules.terms_stock_and_stages_stay(before, after),
     )
     proved require kept_managed
 
     kept_closed =
       tx.keeps_rule("a closed week never changes", rules.closed_weeks_stay(before, after))
     proved require kept_closed
+
+    kept_stock = tx.keeps_rule(
+      "a week's stock changes only while it's open",
+      rules.only_open_weeks_change_stock(before, after),
+    )
+    proved require kept_stock
 
     kept_limit = tx.keeps_rule(
       "a week never needs more batches than can be made",

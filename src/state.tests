@@ -71,6 +71,9 @@ test "only a manager runs a week" {
   expect broken_rule(open, "ada", db => edit_week(edit db, week => {
     week.book.terms.prices.fine = 100
   })) == rule
+
+  expect broken_rule(open, "ada", db => edit_week(edit db, week => { week.book.stock.fine = 1 }))
+    == rule
 }
 
 test "a closed week never changes" {
@@ -270,4 +273,28 @@ test "a week that closes gives the store neither more nor less than its spare ba
   stored.set(grade, stored.get(grade) + slip)
   expect broken_rule(sample(:in_production), "ngozi", db => force_close(edit db, stored))
     == if slip == 0 { none } else { some("every bag is accounted for") }
+}
+
+// Gives the rule that a manager would break by giving Ada's week 5 bags of coarse.
+fn broken_by_stocking(stage: Stage, taken_from_store: Int) -> Text? {
+  var before = sample(stage)
+  force_movement(edit before, 9, found)
+  broken_rule(before, "ngozi", db => {
+    edit_week(edit db, week => { week.book.stock.coarse = 5 })
+    force_movement(edit db, -taken_from_store, :stock_set(this_monday))
+  })
+}
+
+test "a week's stock comes out of the free bags, and only while it's open" {
+  expect broken_by_stocking(:open, 5) is none
+  expect broken_by_stocking(:open, each(0, 4, 6)) == "every bag is accounted for"
+  expect broken_by_stocking(:in_production, 5) == "a week's stock changes only while it's open"
+}
+
+test "a week's stock isn't lost when the week is removed" {
+  var stocked = State {}
+  stocked.weeks.insert(this_monday, new_week)
+  edit_week(edit stocked, week => { week.book.stock.medium = 5 })
+  expect broken_rule(stocked, "ngozi", db => db.weeks.remove(this_monday))
+    == "every bag is accounted for"
 }

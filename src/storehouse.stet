@@ -1,10 +1,12 @@
 // The cooperative's store of leftover bags, which only managers see.
-import calls
+import calls { Edit }
 import time { Date }
 import server/backend { Staff, Tx }
+import ../share/book { Stock }
 import ../share/calendar
 import ../share/grades { Grade, PerGrade, per_grade }
 import ../share/words
+import ./access
 import ./account
 import ./state { Movement, State }
 
@@ -57,6 +59,27 @@ export mutation correct(
     per_grade(it => if it == grade { gained } else { 0 }),
     :corrected(reason),
   )
+}
+
+// The orders that have been placed keep their prices.
+export mutation set_stock(
+  _: Staff,
+  edit db: State,
+  edit tx: Tx,
+  monday: Date,
+  change: Edit<Stock>,
+) -> Stock {
+  var week = access.week_to_stock(db, monday)
+  was = copy week.book.stock
+  stock = change.over(was)
+  week.book = week.book.with_stock(stock)
+  batches = week.book.batches()
+  if batches > week.book.terms.max_batches { fail calls.invalid(words.over_limit(batches)) }
+
+  returned = per_grade(grade => Int(was.get(grade)) - stock.get(grade))
+  move_bags(edit db, edit tx, returned, :stock_set(monday))
+  db.weeks.put(monday, week)
+  stock
 }
 
 // Adds to the free bags, or takes from them, and records why.

@@ -3,13 +3,16 @@
 import calls { Seen }
 import tasks
 import server/scenarios { TestClient, kill, start, wait }
-import ../share/calendar { days_after, this_monday }
+import ../share/book { Book, no_stock, stock_of }
+import ../share/calendar { days_after, next_monday, this_monday }
+import ../share/terms { sample_terms }
 import ./account { joined, signed_in }
 import ./main { play }
-import ./orders { buy, orders_of }
+import ./orders { buy, cancel_newest, orders_of, this_book }
 import ./people { invited }
 import ./planning { open_this_week }
-import ./production { move_this_week }
+import ./production { move_this_week, move_through }
+import ./weeks
 
 // Gives the fine, the medium and the coarse.
 pub fn free_bags(manager: TestClient) -> List<Int> {
@@ -130,5 +133,184 @@ test "if two managers close a week at once, its bags are stored once" with scena
       expect replies.count(reply => reply.status() == 200) == 1
       expect free_bags(managers[0]) == [2, 27, 14]
     })
+  })
+}
+
+// ## A week's stock
+
+fn book_for(client: TestClient, monday: Date) -> Book { client.send(Server.weeks.one(monday)).book }
+fn offers(book: Book) -> List<Int> { Grade.all.map(grade => book.on_offer(grade)) }
+fn totals(trader: TestClient) -> List<Int> { orders_of(trader).map(order => order.quote.total()) }
+
+pub fn give(manager: TestClient, stock: Stock, monday: Date = this_monday) {
+  change = Edit.of(book_for(manager, monday).stock, stock)
+  saved = manager.send(Server.storehouse.set_stock(monday, change))
+  expect saved == stock
+}
+
+// Opens this week with that stock, and leaves nothing free. Gives the manager.
+pub fn open_with_stock(stock: Stock) -> TestClient {
+  manager = open_this_week()
+  for grade in Grade.all {
+    if stock.get(grade) > 0 { add_bags(manager, stock.get(grade), grade) }
+  }
+
+  give(manager, stock)
+  manager
+}
+
+test "one week's leftovers save the next week's batches" with scenarios {
+  play(() => {
+    ((manager, _), chidi) = (make_first_week(), joined("chidi"))
+    move_this_week(manager, :closed)
+    (first_week, third_monday) = (this_book(manager), days_after(next_monday, 7))
+    for monday in [next_monday, third_monday] {
+      manager.send(Server.planning.open_week(monday, sample_terms))
+    }
+
+    buy(chidi, 20, :coarse, next_monday)
+    expect book_for(chidi, next_monday).roots_kg() == 22_000
+    give(manager, stock_of(2, 27, 14), next_monday)
+    stocked = book_for(chidi, next_monday)
+    expect stocked.batches() == 3 and stocked.roots_kg() == 6_600 and offers(stocked) == [11, 42, 0]
+    expect totals(chidi) == [600_000] and free_bags(manager) == [0, 0, 0]
+    expect give(manager, stock_of(0, 0, 1), third_monday) fails e
+      and e.message == "The store has no free bags of coarse."
+
+    move_through(manager, next_monday, [:in_production, :closed])
+    expect free_bags(manager) == [11, 42, 0] and this_book(manager) == first_week
+    (given, closed) = (Cause.stock_set(next_monday), Cause.week_closed(next_monday))
+    expect movements(manager)[..5] == [
+      (:fine, 11, closed),
+      (:medium, 42, closed),
+      (:fine, -2, given),
+      (:medium, -27, given),
+      (:coarse, -14, given),
+    ]
+  })
+}
+
+test "stock is sold at the discount before any batch is needed" with scenarios {
+  play(() => {
+    (_, ada, bola) = (open_with_stock(stock_of(2, 27, 14)), joined("ada"), joined("bola"))
+    expect this_book(ada).batches() == 0 and offers(this_book(ada)) == [2, 27, 14]
+    buy(ada, 14, :coarse)
+    expect totals(ada) == [357_000] and this_book(ada).batches() == 0
+    buy(bola, 5, :fine)
+    book = this_book(bola)
+    expect totals(bola) == [188_000] and book.batches() == 1 and book.most_demanded() == :fine
+    expect offers(book) == [0, 32, 2]
+    expect buy(bola, 34, :fine) fails e
+      and e.message == "This week has room for only 33 bags of fine."
+    buy(bola, 33, :fine)
+  })
+}
+
+test "taking stock back adds batches, as far as the week's limit" with scenarios {
+  play(() => {
+    (manager, ada) = (open_with_stock(stock_of(0, 0, 14)), joined("ada"))
+    buy(ada, 30, :coarse)
+    expect totals(ada) == [837_000] and this_book(ada).batches() == 8
+    expect give(manager, stock_of(0, 0, 5)) fails e and e.message.contains("would need 13 batches")
+    give(manager, stock_of(0, 0, 6))
+    expect this_book(ada).batches() == 12 and free_bags(manager) == [0, 0, 8]
+    expect totals(ada) == [837_000]
+    expect write_off(manager, 9, :coarse) fails e and e.message.starts_with("The store has only 8")
+    no_reason = `{"correction":"write_off","grade":"coarse","bags":8,"reason":""}`
+    expect manager.post("/_calls/storehouse/correct", no_reason).status() == 400
+    write_off(manager, 8, :coarse)
+    expect free_bags(manager) == [0, 0, 0]
+  })
+}
+
+test "an order isn't held by discounted bags that the stock alone covers" with scenarios {
+  play(() => {
+    (_, ada) = (open_with_stock(stock_of(0, 0, 14)), joined("ada"))
+    buy(ada, 30, :fine)
+    cancel_fine = Server.orders.cancel(orders_of(ada)[0].id)
+    buy(ada, each(14, 15), :coarse)
+    if totals(ada)[0] == 357_000 {
+      ada.send(cancel_fine)
+      expect this_book(ada).batches() == 0
+    } else {
+      expect totals(ada)[0] == 382_500
+      expect ada.send(cancel_fine) fails e and e.message.contains("Cancel those first")
+    }
+  })
+}
+
+test "the most demanded grade stays so when its stock brings a tie" with scenarios {
+  play(() => {
+    (manager, ada, bola) = (open_this_week(), joined("ada"), joined("bola"))
+    buy(bola, 7, :coarse)
+    buy(ada, 17, :fine)
+    expect totals(ada) == [608_000] and this_book(ada).batches() == 6
+    add_bags(manager, 6, :fine)
+    give(manager, stock_of(6, 0, 0))
+    book = this_book(ada)
+    expect book.batches_for(:fine) == 4 and book.batches_for(:coarse) == 4
+    expect book.most_demanded() == :fine and book.spare(:fine) == 1 and book.spare(:coarse) == 1
+    for grade in [Grade.fine, Grade.coarse] { buy(bola, 1, grade) }
+    expect totals(bola)[..2] == [25_500, 40_000]
+  })
+}
+
+test "a trader who has given up a discount pays the list price for stock" with scenarios {
+  play(() => {
+    (_, ada) = (open_with_stock(stock_of(0, 0, 14)), joined("ada"))
+    buy(ada, 15, :coarse)
+    cancel_newest(ada)
+    buy(ada, 14, :coarse)
+    expect totals(ada)[0] == 420_000 and this_book(ada).batches() == 0
+  })
+}
+
+test "if two managers give the same bags to two weeks at once, one gets them" with scenarios {
+  play(() => {
+    simulate(only: [], () => {
+      (managers, mondays) =
+        ([open_this_week(), invited("clerk", :manager).0], [this_monday, next_monday])
+      manager = managers[0]
+      manager.send(Server.planning.open_week(next_monday, sample_terms))
+      add_bags(manager, 14, :coarse)
+      all = Edit.of(no_stock, stock_of(0, 0, 14))
+      replies =
+        tasks.map_index(2, i => managers[i].post_call(Server.storehouse.set_stock(mondays[i], all)))
+      expect replies.count(reply => reply.status() == 200) == 1
+      expect mondays.map(monday => book_for(manager, monday).stock.coarse)
+        == replies.map(reply => if reply.status() == 200 { 14 } else { 0 })
+      expect free_bags(manager) == [0, 0, 0]
+    })
+  })
+}
+
+test "production freezes a week's stock, and removing the week frees it" with scenarios {
+  play(() => {
+    manager = open_with_stock(stock_of(0, 0, 14))
+    move_this_week(manager, :in_production)
+    expect give(manager, no_stock) fails e and e.message.starts_with("That week is in production")
+    move_this_week(manager, :open)
+    manager.send(Server.planning.remove_week(this_monday))
+    expect free_bags(manager) == [0, 0, 14]
+    expect movements(manager)[0] == (:coarse, 14, :week_removed(this_monday))
+  })
+}
+
+test "a form of stock that's out of date is refused" with scenarios {
+  play(() => {
+    manager = open_with_stock(stock_of(0, 0, 14))
+    add_bags(manager, 14, :coarse)
+    stale = Edit.of(no_stock, stock_of(0, 0, each(5, 14)))
+    expect manager.send(Server.storehouse.set_stock(this_monday, stale)) fails e
+      and e.code == "changed_elsewhere"
+  })
+}
+
+test "a trader can't read the store, correct it or set a week's stock" with scenarios {
+  play(() => {
+    (_, ada) = (open_with_stock(stock_of(0, 0, 14)), joined("ada"))
+    expect ada.send(Server.storehouse.contents()) fails e and e.kind is :forbidden
+    expect add_bags(ada, 1, :fine) fails e and e.kind is :forbidden
+    expect give(ada, no_stock) fails e and e.kind is :forbidden
   })
 }

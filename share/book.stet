@@ -222,8 +222,8 @@ pub fn Book.quote(self, grade: Grade, bags: OrderSize, has_given_up: Bool = fals
 }
 
 // How many bags of `other` could be cancelled, with that grade alone still keeping the discounted
-// bags of `order` on offer. It's negative if that grade doesn't do so now. If the stock alone covers
-// them, every bag could go.
+// bags of `order` on offer. It's negative if that grade doesn't do so now. If the stock alone
+// covers them, every bag could go.
 pub fn Book.slack(self, order: Quote, other: Grade) -> Int {
   grade = order.grade
   if other == grade { return -1 }

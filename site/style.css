@@ -21,6 +21,7 @@
 .brand { --sieve-size: 1.75rem; font-family: var(--font-heading) }
 .my-name { max-width: 14rem; overflow: hidden; text-overflow: ellipsis; white-space: nowrap }
 .grade-cards { display: grid; grid-template-columns: repeat(auto-fit, minmax(min(18rem, 100%), 1fr)); gap: 1rem; align-items: start }
+.three-across { display: grid; grid-template-columns: repeat(auto-fill, minmax(11rem, 1fr)); gap: 1rem; width: 100% }
 .alert { max-width: none }
 .stats { margin-bottom: 1.75rem }
 .error-page { max-width: 36rem; margin-inline: auto; padding: 4rem 1.5rem; text-align: center }

@@ -24,7 +24,8 @@ pub spec fn is_for_sale(book: Book, order: Quote, has_given_up: Bool) -> Bool {
   bags = order.full_price.bags + order.discounted.bags
   sold = book.full_price.get(grade) + book.discounted.get(grade)
   1 <= bags <= 10_000
-    and sold + bags <= book.stock.get(grade) + book.terms.max_batches * book.terms.per_batch.get(grade)
+    and sold + bags
+      <= book.stock.get(grade) + book.terms.max_batches * book.terms.per_batch.get(grade)
     and order == book.quote(grade, bags, has_given_up: has_given_up)
 }
 

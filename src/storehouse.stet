@@ -9,6 +9,7 @@ import ../share/words
 import ./access
 import ./account
 import ./state { Movement, State }
+import ./weeks { Stage }
 
 pub type Cause = state.Cause
 pub type Reason = state.Reason
@@ -16,13 +17,22 @@ pub type Reason = state.Reason
 // What one movement did to one grade's free bags.
 pub data Line { key id: Text, date: Date, manager: Text, grade: Grade, bags: Int, cause: Cause }
 
-// The lines are newest first.
-pub data Contents { free: PerGrade<Int>, lines: List<Line> }
+// The stock of a week that isn't closed.
+pub data Holding { key monday: Date, stage: Stage, stock: Stock }
+
+// The weeks are earliest first, and the lines newest first.
+pub data Contents { free: PerGrade<Int>, held: List<Holding>, lines: List<Line> }
 
 export query contents(_: Staff, db: State) -> Contents {
+  unclosed = db.weeks.all().to_list().filter(((_, week)) => week.stage is not :closed)
   newest_first = db.movements.all().reversed().to_list()
   Contents {
     free: per_grade(grade => Int(db.storehouse.free.get(grade))),
+    held: unclosed.map(((monday, week)) => Holding {
+      monday,
+      stage: week.stage,
+      stock: week.book.stock,
+    }),
     lines: newest_first.flat_map(((id, movement)) => lines_of(db, id, movement)),
   }
 }

@@ -60,6 +60,9 @@ view Sections(is_manager: Bool) {
       <Icon name={icons.calendar_days}/>"Weeks"
     </a>
     if is_manager {
+      <a href="/store" aria-current={if @section == "store" { "page" }}>
+        <Icon name={icons.warehouse}/>"Store"
+      </a>
       <a href="/people" aria-current={if @section == "people" { "page" }}>
         <Icon name={icons.users}/>"People"
       </a>

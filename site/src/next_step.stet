@@ -17,7 +17,9 @@ pub view NextStep(plan: Plan, book: Book, waiting: Int) {
       accept: "Close it",
       decline: "Not yet",
     )
-    if is_sure { await Server.production.move_to(@decision.seen, :closed, to_store) }
+    if is_sure {
+      await Server.production.move_to(@decision.seen, :closed, to_store)
+    }
   }
 
   <div class="card next-step screen-only">

@@ -29,7 +29,11 @@ view SheetScreen(monday: Date) at "/weeks/{monday}/sheet" in Shell {
     <Harvest week={@week}/>
     <Sales book={@week.book} list={@sheet.orders}/>
   </dl>
-  <NextStep plan={@sheet.plan} book={@week.book} waiting={@sheet.orders.count(order => order.progress is :ready)}/>
+  <NextStep
+    plan={@sheet.plan}
+    book={@week.book}
+    waiting={@sheet.orders.count(order => order.progress is :ready)}
+  />
   <BatchChart book={@week.book}/>
   <section>
     <h2>"Orders"</h2>

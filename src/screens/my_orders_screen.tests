@@ -10,9 +10,11 @@ import ../planning { open_this_week }
 import ../production { move_this_week }
 
 // Gives each row of the table on the screen, with bars between its cells.
-pub fn rows(tab: BrowserTab) -> List<Text> {
-  List.filled_by(tab.count(css("tbody tr")), i => {
-    tab.texts(css("tbody tr:nth-child({i + 1}) > *")).filter(cell => cell != "").join(" | ")
+pub fn rows(tab: BrowserTab, within: Str = "") -> List<Text> {
+  List.filled_by(tab.count(css("{within} tbody tr")), i => {
+    tab.texts(css("{within} tbody tr:nth-child({i + 1}) > *"))
+      .filter(cell => cell != "")
+      .join(" | ")
   })
 }
 

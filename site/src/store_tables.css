@@ -1,0 +1,1 @@
+.why { white-space: normal; overflow-wrap: anywhere }

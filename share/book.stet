@@ -1,6 +1,6 @@
 // A week's order book: how many bags of each grade are ordered, and what has to be made for them.
 // The server decides with this, and the page uses it to show what an order or a change would do.
-import ./grades { BagCount, Grade, PerGrade, StockSize, max_bags, per_grade }
+import ./grades { BagCount, Grade, PerGrade, StockSize, max_bags, max_stock, per_grade }
 import ./quote { Lot, OrderSize, Quote }
 import ./terms { Terms }
 
@@ -176,6 +176,12 @@ pub fn Book.with_stock(take self, stock: Stock) -> Book {
 
   if stock != @stock { @restart_queues() }
   Book { ..self, stock }
+}
+
+// How many fewer batches the week would need with as many of those bags as it may hold.
+pub fn Book.batches_saved_by(self, free: PerGrade<Int>) -> Int {
+  most = per_grade(grade => StockSize(min(max_stock, @stock.get(grade) + free.get(grade))))
+  @batches() - Book { ..self, stock: most }.batches()
 }
 
 // ## Offers

@@ -108,6 +108,14 @@ test "while a week needs no batch, all of its stock is on offer" {
   expect book.quote(:fine, 2, has_given_up: true).full_price == Lot(2, 40_000)
 }
 
+test "free bags save batches only as far as a week may hold them" {
+  book = book_of(0, 0, 20)
+  expect book.batches_saved_by(PerGrade { fine: 2, medium: 27, coarse: 14 }) == 7
+  expect book.batches_saved_by(PerGrade { fine: 2, medium: 27, coarse: 1 }) == 0
+  nearly_full = book_of(0, 0, 10_020).with_stock(stock_of(0, 0, 9_996))
+  expect nearly_full.batches_saved_by(PerGrade { fine: 0, medium: 0, coarse: 500 }) == 2
+}
+
 test "the leader wins a tie that a change of stock makes" {
   coarse_leads = after(after(book_of(0, 0, 0), :fine, 10), :coarse, 11)
   expect offers(coarse_leads.with_stock(stock_of(0, 0, 4))) == [2, 20, 0]

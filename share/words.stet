@@ -8,6 +8,7 @@ import ./quote { Quote }
 pub fn naira(amount: Int) -> Text { "₦{amount.with_commas()}" }
 pub fn kg(weight: Int) -> Text { "{weight.with_commas()} kg" }
 pub fn batches(count: Int) -> Text { count.with_noun("batch", "batches") }
+pub fn harvest(count: Int, weight: Int) -> Text { "{batches(count)} and {kg(weight)}" }
 pub fn bags(count: Int) -> Text { count.with_noun("bag", "bags") }
 pub fn bags_of(count: Int, grade: Grade) -> Text { "{bags(count)} of {grade.name}" }
 

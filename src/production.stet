@@ -18,8 +18,8 @@ fn Plan.new(monday: Date, week: Week) -> Plan {
   Plan { monday, stage: week.stage, batches: week.book.batches(), roots_kg: week.book.roots_kg() }
 }
 
-// The orders are newest first, and include the cancelled ones.
-pub data Sheet { plan: Plan, orders: List<Order>, may_remove: Bool }
+// The orders are newest first, and include the cancelled ones. `free` is the store's free bags.
+pub data Sheet { plan: Plan, orders: List<Order>, may_remove: Bool, free: PerGrade<Int> }
 
 export query sheet(staff: Staff, db: State, now: Now, monday: Date) -> Sheet {
   user = User.of_staff(staff)
@@ -28,6 +28,7 @@ export query sheet(staff: Staff, db: State, now: Now, monday: Date) -> Sheet {
     plan: Plan(monday, access.week(db, monday)),
     orders: newest_first.map(order => orders.shown(db, user, order, now)),
     may_remove: access.removal_refusal(db, monday) is none,
+    free: storehouse.free_bags(db),
   }
 }
 

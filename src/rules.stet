@@ -2,7 +2,7 @@
 // the data after it, and says whether its rule was kept.
 import time { Date }
 import server/private_rows { Private }
-import ../share/book { Book }
+import ../share/book { Book, no_stock }
 import ../share/calendar
 import ../share/grades { Grade }
 import ../share/quote { OrderSize }
@@ -54,7 +54,7 @@ fn is_over_limit(week: Week?) -> Bool {
 pub fn discounts_come_from_surplus(before: State, after: State) -> Bool {
   after.weeks.all_changes(before.weeks, (_, old_week, new_week) => {
     new_book = new_week?.book else return true
-    old_book = old_week?.book else Book { terms: new_book.terms }
+    old_book = old_week?.book else Book { terms: new_book.terms, stock: no_stock }
     Book { ..old_book, discounted: new_book.discounted }.batches() <= old_book.batches()
   })
 }

@@ -2,7 +2,7 @@
 import calls { Edit }
 import time { Date }
 import server/backend { Staff, Tx }
-import ../share/book { Stock }
+import ../share/book { Book, Stock }
 import ../share/calendar
 import ../share/grades { Grade, PerGrade, per_grade }
 import ../share/words
@@ -27,7 +27,7 @@ export query contents(_: Staff, db: State) -> Contents {
   unclosed = db.weeks.all().to_list().filter(((_, week)) => week.stage is not :closed)
   newest_first = db.movements.all().reversed().to_list()
   Contents {
-    free: per_grade(grade => Int(db.storehouse.free.get(grade))),
+    free: free_bags(db),
     held: unclosed.map(((monday, week)) => Holding {
       monday,
       stage: week.stage,
@@ -35,6 +35,10 @@ export query contents(_: Staff, db: State) -> Contents {
     }),
     lines: newest_first.flat_map(((id, movement)) => lines_of(db, id, movement)),
   }
+}
+
+pub fn free_bags(db: State) -> PerGrade<Int> {
+  per_grade(grade => Int(db.storehouse.free.get(grade)))
 }
 
 fn lines_of(db: State, id: Str, movement: Movement) -> List<Line> {
@@ -69,6 +73,13 @@ export mutation correct(
     per_grade(it => if it == grade { gained } else { 0 }),
     :corrected(reason),
   )
+}
+
+// What the form for a week's stock goes by.
+pub data Stocking { book: Book, free: PerGrade<Int> }
+
+export query stocking(_: Staff, db: State, monday: Date) -> Stocking {
+  Stocking { book: access.week_to_stock(db, monday).book, free: free_bags(db) }
 }
 
 // The orders that have been placed keep their prices.

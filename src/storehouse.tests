@@ -15,7 +15,7 @@ import ./production { move_this_week, move_through }
 import ./weeks
 
 // Gives the fine, the medium and the coarse.
-pub fn free_bags(manager: TestClient) -> List<Int> {
+pub fn free_counts(manager: TestClient) -> List<Int> {
   free = manager.send(Server.storehouse.contents()).free
   [free.fine, free.medium, free.coarse]
 }
@@ -35,13 +35,13 @@ fn write_off(manager: TestClient, bags: CorrectionSize, grade: Grade) {
 test "the store starts empty, and lists each correction with its date and manager" with scenarios {
   play(() => {
     (admin, (clerk, _)) = (signed_in("admin"), invited("clerk", :manager))
-    expect free_bags(admin) == [0, 0, 0] and movements(admin).is_empty()
+    expect free_counts(admin) == [0, 0, 0] and movements(admin).is_empty()
     add_bags(admin, 40, :medium)
     wait(14h + 30m)  // It's Tuesday in Nigeria, and still Monday in UTC.
     write_off(clerk, 3, :medium)
     kill()
     start([])
-    expect free_bags(admin) == [0, 37, 0]
+    expect free_counts(admin) == [0, 37, 0]
     expect movements(admin)
       == [(:medium, -3, :corrected("damp")), (:medium, 40, :corrected("counted in the shed"))]
     expect admin.send(Server.storehouse.contents()).lines.map(line => (line.date, line.manager))
@@ -58,7 +58,7 @@ test "no more bags can be written off than are free" with scenarios {
     expect write_off(manager, 1, :fine) fails e
       and e.message == "The store has no free bags of fine."
     write_off(manager, 8, :coarse)
-    expect free_bags(manager) == [0, 0, 0] and movements(manager).size == 2
+    expect free_counts(manager) == [0, 0, 0] and movements(manager).size == 2
   })
 }
 
@@ -80,7 +80,7 @@ test "a correction is for 1 to 10,000 bags, with a reason of up to 200 character
       expect manager.post("/_calls/storehouse/correct", body).status() == status
     }
 
-    expect free_bags(manager) == [10_001, 0, 0]
+    expect free_counts(manager) == [10_001, 0, 0]
   })
 }
 
@@ -91,7 +91,7 @@ test "a correction is saved once, even if the server crashes or its disk fails" 
     same_call = manager.with_header("idempotency-key", "first-correction")
     _ = simulate(() => same_call.post_call(adding))
     same_call.send(adding)
-    expect free_bags(manager) == [5, 0, 0] and movements(manager).size == 1
+    expect free_counts(manager) == [5, 0, 0] and movements(manager).size == 1
   })
 }
 
@@ -109,13 +109,13 @@ pub fn make_first_week() -> (TestClient, TestClient) {
 test "closing a week frees its spare bags, and never those awaiting collection" with scenarios {
   play(() => {
     (manager, ada) = make_first_week()
-    expect free_bags(manager) == [0, 0, 0]
+    expect free_counts(manager) == [0, 0, 0]
     move_this_week(manager, :closed)
     closed = Cause.week_closed(this_monday)
-    expect free_bags(manager) == [2, 27, 14]
+    expect free_counts(manager) == [2, 27, 14]
     for is_collected in [true, false] {
       manager.send(Server.production.set_collected(orders_of(ada)[0].id, is_collected))
-      expect free_bags(manager) == [2, 27, 14]
+      expect free_counts(manager) == [2, 27, 14]
       expect movements(manager)
         == [(:fine, 2, closed), (:medium, 27, closed), (:coarse, 14, closed)]
     }
@@ -131,7 +131,7 @@ test "if two managers close a week at once, its bags are stored once" with scena
       closing = Server.production.move_to(Seen.of(plan), :closed, spare)
       replies = tasks.map_index(2, i => managers[i].post_call(closing))
       expect replies.count(reply => reply.status() == 200) == 1
-      expect free_bags(managers[0]) == [2, 27, 14]
+      expect free_counts(managers[0]) == [2, 27, 14]
     })
   })
 }
@@ -173,12 +173,12 @@ test "one week's leftovers save the next week's batches" with scenarios {
     give(manager, stock_of(2, 27, 14), next_monday)
     stocked = book_for(chidi, next_monday)
     expect stocked.batches() == 3 and stocked.roots_kg() == 6_600 and offers(stocked) == [11, 42, 0]
-    expect totals(chidi) == [600_000] and free_bags(manager) == [0, 0, 0]
+    expect totals(chidi) == [600_000] and free_counts(manager) == [0, 0, 0]
     expect give(manager, stock_of(0, 0, 1), third_monday) fails e
       and e.message == "The store has no free bags of coarse."
 
     move_through(manager, next_monday, [:in_production, :closed])
-    expect free_bags(manager) == [11, 42, 0] and this_book(manager) == first_week
+    expect free_counts(manager) == [11, 42, 0] and this_book(manager) == first_week
     (given, closed) = (Cause.stock_set(next_monday), Cause.week_closed(next_monday))
     expect movements(manager)[..5] == [
       (:fine, 11, closed),
@@ -213,13 +213,13 @@ test "taking stock back adds batches, as far as the week's limit" with scenarios
     expect totals(ada) == [837_000] and this_book(ada).batches() == 8
     expect give(manager, stock_of(0, 0, 5)) fails e and e.message.contains("would need 13 batches")
     give(manager, stock_of(0, 0, 6))
-    expect this_book(ada).batches() == 12 and free_bags(manager) == [0, 0, 8]
+    expect this_book(ada).batches() == 12 and free_counts(manager) == [0, 0, 8]
     expect totals(ada) == [837_000]
     expect write_off(manager, 9, :coarse) fails e and e.message.starts_with("The store has only 8")
     no_reason = `{"correction":"write_off","grade":"coarse","bags":8,"reason":""}`
     expect manager.post("/_calls/storehouse/correct", no_reason).status() == 400
     write_off(manager, 8, :coarse)
-    expect free_bags(manager) == [0, 0, 0]
+    expect free_counts(manager) == [0, 0, 0]
   })
 }
 
@@ -279,7 +279,7 @@ test "if two managers give the same bags to two weeks at once, one gets them" wi
       expect replies.count(reply => reply.status() == 200) == 1
       expect mondays.map(monday => book_for(manager, monday).stock.coarse)
         == replies.map(reply => if reply.status() == 200 { 14 } else { 0 })
-      expect free_bags(manager) == [0, 0, 0]
+      expect free_counts(manager) == [0, 0, 0]
     })
   })
 }
@@ -291,7 +291,7 @@ test "production freezes a week's stock, and removing the week frees it" with sc
     expect give(manager, no_stock) fails e and e.message.starts_with("That week is in production")
     move_this_week(manager, :open)
     manager.send(Server.planning.remove_week(this_monday))
-    expect free_bags(manager) == [0, 0, 14]
+    expect free_counts(manager) == [0, 0, 14]
     expect movements(manager)[0] == (:coarse, 14, :week_removed(this_monday))
   })
 }
@@ -310,6 +310,7 @@ test "a trader can't read the store, correct it or set a week's stock" with scen
   play(() => {
     (_, ada) = (open_with_stock(stock_of(0, 0, 14)), joined("ada"))
     expect ada.send(Server.storehouse.contents()) fails e and e.kind is :forbidden
+    expect ada.send(Server.storehouse.stocking(this_monday)) fails e and e.kind is :forbidden
     expect add_bags(ada, 1, :fine) fails e and e.kind is :forbidden
     expect give(ada, no_stock) fails e and e.kind is :forbidden
   })

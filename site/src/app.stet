@@ -10,6 +10,7 @@ import ./people_screen
 import ./reset_screens
 import ./sheet_screen
 import ./sign_in { Welcome }
+import ./stock_screen
 import ./store_screen
 import ./terms_screens
 import ./weeks_screen

@@ -5,6 +5,7 @@ import time { Date }
 import widgets/dialog
 import widgets/menus
 import ../../share/book { Book }
+import ../../share/grades { PerGrade }
 import ../../share/words
 import ../../src/orders { Order }
 import ../../src/planning
@@ -29,6 +30,7 @@ view SheetScreen(monday: Date) at "/weeks/{monday}/sheet" in Shell {
     <Harvest week={@week}/>
     <Sales book={@week.book} list={@sheet.orders}/>
   </dl>
+  if @week.stage is :open { <Saving week={@week} free={@sheet.free}/> }
   <NextStep
     plan={@sheet.plan}
     book={@week.book}
@@ -54,6 +56,9 @@ view SheetTools(week: Week, may_remove: Bool) {
   }
 
   <div class="row screen-only">
+    if week.stage is :open {
+      <a class="button" href="/weeks/{week.monday}/stock">"Set the stock"</a>
+    }
     if week.stage is not :closed {
       <a class="button" href="/weeks/{week.monday}/terms">"Change the terms"</a>
     }
@@ -85,6 +90,17 @@ view Harvest(week: Week) {
     <dd>{week.book.batches().with_commas()}</dd>
     <dd>"of {@terms.max_batches.with_commas()} at most"</dd>
   </div>
+}
+
+view Saving(week: Week, free: PerGrade<Int>) {
+  live batches = week.book.batches_saved_by(free)
+
+  if @batches > 0 {
+    saving = words.harvest(@batches, @batches * week.book.terms.roots_kg_per_batch)
+    <p class="alert success screen-only">
+      <a href="/weeks/{week.monday}/stock">"The store's free bags would save {saving} of roots."</a>
+    </p>
+  }
 }
 
 view Sales(book: Book, list: List<Order>) {

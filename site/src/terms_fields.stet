@@ -35,6 +35,6 @@ pub view TermsFields(edit draft: Draft<Terms>) {
   </fieldset>
 }
 
-view Number(label: Str, ...input) {
+pub view Number(label: Str, ...input) {
   <div><label>{label} <input inputmode="numeric" autocomplete="off" required .../></label></div>
 }

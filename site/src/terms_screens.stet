@@ -79,6 +79,4 @@ view HarvestChange(before: Book, after: Book) {
   }
 }
 
-fn harvest(book: Book) -> Text {
-  "{words.batches(book.batches())} and {words.kg(book.roots_kg())}"
-}
+fn harvest(book: Book) -> Text { words.harvest(book.batches(), book.roots_kg()) }

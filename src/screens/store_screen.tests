@@ -96,7 +96,7 @@ test "a trader isn't offered the store, and can't reach it" with scenarios, test
   play(() => {
     tab = joined("ada").open_tab("/")
     expect not tab.is_visible("Store")
-    tab.visit("/store")
+    tab.visit(each("/store", "/weeks/2027-03-01/stock"))
     expect tab.is_visible("You don't have permission to do that.")
   })
 }

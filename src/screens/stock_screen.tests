@@ -1,0 +1,79 @@
+import test_tabs { BrowserTab, css }
+import server/scenarios { wait }
+import ../../share/book { stock_of }
+import ../../share/calendar { next_monday }
+import ../../share/terms { sample_terms }
+import ../account { joined }
+import ../main { play }
+import ../orders { buy, this_book }
+import ../planning
+import ../production { move_this_week, move_through }
+import ../storehouse { add_bags, free_counts, give, make_first_week, open_with_stock }
+
+fn outcome(tab: BrowserTab) -> List<Text> { tab.texts(css("form p.alert[role=status]")) }
+
+test "a manager is told what the free bags would save, and gives them to the week"
+    with scenarios, test_tabs {
+  play(() => {
+    (manager, _) = make_first_week()
+    move_this_week(manager, :closed)
+    manager.send(Server.planning.open_week(next_monday, sample_terms))
+    buy(joined("chidi"), 20, :coarse, next_monday)
+
+    // A week that's in production can't be given them.
+    move_through(manager, next_monday, [:in_production])
+    tab = manager.open_tab("/weeks/2027-03-08/sheet")
+    expect not tab.screen().contains("would save") and not tab.is_visible("Set the stock")
+    tab.click("Reopen orders")
+    tab.click("The store's free bags would save 7 batches and 15,400 kg of roots.")
+
+    expect tab.has_text(css("form"), "It has 2 bags of fine, 27 of medium and 14 of coarse free.")
+    expect outcome(tab) == ["With this stock, the orders take 10 batches and 22,000 kg."]
+    tab.type("Stock of fine", "2")
+    tab.type("Stock of medium", "27")
+    tab.type("Stock of coarse", "14")
+    expect outcome(tab) == [
+      "With this stock, the orders take 3 batches and 6,600 kg, in place of 10 batches and 22,000 kg.",
+    ]
+    tab.click("Save")
+    expect tab.texts(css(".stats dt + dd")) == ["6,600 kg", "3", "20", "₦600,000"]
+    expect not tab.screen().contains("would save") and free_counts(manager) == [0, 0, 0]
+  })
+}
+
+test "a stock that can't be saved is explained, before and after trying" with scenarios, test_tabs {
+  (typed, warning, refusal) = each(
+    (
+      "5",
+      "The week's limit is 12 batches.",
+      "The orders so far would need 13 batches, which is over the limit.",
+    ),
+    ("15", "The store has no free bags of coarse.", "The store has no free bags of coarse."),
+    ("10001", "", "Enter from 0 to 10,000 bags."),
+    ("-1", "", "Enter from 0 to 10,000 bags."),
+  )
+  play(() => {
+    manager = open_with_stock(stock_of(0, 0, 14))
+    buy(joined("ada"), 30, :coarse)
+    tab = manager.open_tab("/weeks/2027-03-01/sheet")
+    tab.click("Set the stock")
+    tab.type("Stock of coarse", typed)
+    expect if warning == "" { outcome(tab).is_empty() } else { outcome(tab)[0].ends_with(warning) }
+    tab.click("Save")
+    expect tab.is_visible(refusal) and this_book(manager).stock.coarse == 14
+  })
+}
+
+test "the form isn't saved if the week's stock has changed meanwhile" with scenarios, test_tabs {
+  play(() => {
+    manager = open_with_stock(stock_of(0, 0, 14))
+    add_bags(manager, 3, :fine)
+    tab = manager.open_tab("/weeks/2027-03-01/stock")
+    tab.type("Stock of coarse", "6")
+    theirs = each(stock_of(0, 0, 10), stock_of(3, 0, 14))
+    give(manager, theirs)
+    if each(false, true) { wait(20s) }
+    tab.click("Save")
+    expect tab.address() == "/weeks/2027-03-01/stock" and this_book(manager).stock == theirs
+  })
+}

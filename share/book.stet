@@ -55,6 +55,9 @@ pub fn Book.batches(self) -> Int {
   max(@batches_for(:fine), max(@batches_for(:medium), @batches_for(:coarse)))
 }
 
+pub fn Book.has_stock(self) -> Bool { @stock != no_stock }
+pub fn Book.is_all_from_stock(self) -> Bool { @has_stock() and @batches() == 0 }
+
 pub fn Book.made(self, grade: Grade) -> Int { @batches() * @terms.per_batch.get(grade) }
 
 pub fn Book.spare(self, grade: Grade) -> Int {
@@ -66,6 +69,7 @@ pub fn Book.spare(self, grade: Grade) -> Int {
   @stock.get(grade) + @made(grade) - @ordered(grade)
 }
 
+pub fn Book.stock_bags(self) -> PerGrade<Int> { per_grade(grade => Int(@stock.get(grade))) }
 pub fn Book.spare_bags(self) -> PerGrade<Int> { per_grade(grade => @spare(grade)) }
 pub fn Book.total_ordered(self) -> Int { Grade.all.sum(grade => @ordered(grade)) }
 pub fn Book.total_spare(self) -> Int { Grade.all.sum(grade => @spare(grade)) }

@@ -38,8 +38,15 @@ pub fn week_to_stock(db: State, monday: Date) -> Week {
 
 // Returns why `user` can't order from a week, or none if they can. The page is sent this too, so it
 // offers only what the server would allow.
-pub fn order_refusal(user: User, monday: Date, stage: Stage, now: Moment) -> Str? {
-  order_rules(stage, calendar.has_ended(monday, now), is_manager(user))
+pub fn order_refusal(user: User, monday: Date, saved: Week, now: Moment) -> Str? {
+  if saved.book.is_all_from_stock() {
+    if saved.stage is :closed { return "This week is closed. Its bags came from stock." }
+    if saved.stage is :in_production {
+      return "Orders have stopped. This week's bags come from stock."
+    }
+  }
+
+  order_rules(saved.stage, calendar.has_ended(monday, now), is_manager(user))
 }
 
 table order_rules(stage: Stage, has_ended: Bool, by_manager: Bool) -> Str? {
@@ -52,7 +59,7 @@ table order_rules(stage: Stage, has_ended: Bool, by_manager: Bool) -> Str? {
 
 pub fn week_to_order_from(db: State, user: User, monday: Date, now: Moment) -> Week {
   found = week(db, monday)
-  if order_refusal(user, monday, found.stage, now) is some(reason) { fail calls.forbidden(reason) }
+  if order_refusal(user, monday, found, now) is some(reason) { fail calls.forbidden(reason) }
   if db.orders.count_by(it => it.trader_and_week, (user.id, monday)) >= max_orders_a_week {
     fail calls.forbidden(
       "You've placed {max_orders_a_week} orders for this week, counting the cancelled ones, "

@@ -4,7 +4,6 @@ import time { Date }
 import server/backend { Now, Staff, Tx }
 import ../share/book { Book }
 import ../share/calendar
-import ../share/grades { per_grade }
 import ../share/terms { Terms }
 import ../share/words
 import ./access
@@ -74,7 +73,6 @@ export mutation remove_week(_: Staff, edit db: State, edit tx: Tx, monday: Date)
   // A proof starts from any rows, so it doesn't know that the totals were right before.
   removed = access.week(db, monday).book
   if removed.total_ordered() > 0 { panic("a week with no orders has no bags ordered") }
-  stock = per_grade(grade => Int(removed.stock.get(grade)))
-  storehouse.move_bags(edit db, edit tx, stock, :week_removed(monday))
+  storehouse.move_bags(edit db, edit tx, removed.stock_bags(), :week_removed(monday))
   db.weeks.remove(monday)
 }

@@ -24,7 +24,7 @@ fn shown(db: State, user: User, monday: Date, saved: state.Week, now: Moment) ->
     stage: saved.stage,
     book: saved.book,
     is_taking_orders: saved.stage is :open and not calendar.has_ended(monday, now),
-    order_refusal: access.order_refusal(user, monday, saved.stage, now),
+    order_refusal: access.order_refusal(user, monday, saved, now),
     has_given_up: PerGrade {
       fine: db.has_given_up(user.id, monday, :fine),
       medium: db.has_given_up(user.id, monday, :medium),

@@ -11,9 +11,10 @@ pub view NextStep(plan: Plan, book: Book, waiting: Int) {
 
   fn close() {
     to_store = book.spare_bags()
+    made = if book.is_all_from_stock() { "no batch" } else { words.batches(plan.batches) }
     is_sure = await dialog.confirm(
       "Close this week?",
-      detail: "This records {words.batches(plan.batches)} as made, and shows traders that their bags are ready. The store gets {words.bags_of_each(to_store)}. It can't be undone.",
+      detail: "This records {made} as made, and shows traders that their bags are ready. The store gets {words.bags_of_each(to_store)}. It can't be undone.",
       accept: "Close it",
       decline: "Not yet",
     )
@@ -26,7 +27,13 @@ pub view NextStep(plan: Plan, book: Book, waiting: Int) {
     match plan.stage {
       :open => {
         <p>
-          <strong>"Ready to harvest? "</strong>
+          <strong>
+            if book.is_all_from_stock() {
+              "Ready to hand over the stock? "
+            } else {
+              "Ready to harvest? "
+            }
+          </strong>
           "Stop the orders first, so that these figures can't change."
         </p>
         <button
@@ -37,7 +44,14 @@ pub view NextStep(plan: Plan, book: Book, waiting: Int) {
         </button>
       }
       :in_production => {
-        <p><strong>"Orders have stopped. "</strong>"Close the week once the batches are made."</p>
+        <p>
+          <strong>"Orders have stopped. "</strong>
+          if book.is_all_from_stock() {
+            "No batch is needed, so the week can be closed."
+          } else {
+            "Close the week once the batches are made."
+          }
+        </p>
         <button on.click={await Server.production.move_to(@decision.seen, :open)}>
           "Reopen orders"
         </button>

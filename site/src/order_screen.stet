@@ -21,7 +21,7 @@ view OrderScreen(monday: Date) at "/weeks/{monday}" in Shell {
   <div class="grade-cards">
     for grade in Grade.all { <GradeCard week={@week} grade={grade}/> }
   </div>
-  <BatchChart book={@week.book}/>
+  <BatchChart book={@week.book} is_made={@week.stage is :closed}/>
   if @week.order_refusal is none or not @mine_this_week.is_empty() {
     <section>
       <h2>"Your orders"</h2>

@@ -36,7 +36,7 @@ view SheetScreen(monday: Date) at "/weeks/{monday}/sheet" in Shell {
     book={@week.book}
     waiting={@sheet.orders.count(order => order.progress is :ready)}
   />
-  <BatchChart book={@week.book}/>
+  <BatchChart book={@week.book} is_made={@week.stage is :closed}/>
   <section>
     <h2>"Orders"</h2>
     <OrdersTable

@@ -77,3 +77,55 @@ test "the form isn't saved if the week's stock has changed meanwhile" with scena
     expect tab.address() == "/weeks/2027-03-01/stock" and this_book(manager).stock == theirs
   })
 }
+
+test "traders and managers see a week's stock, apart from what's to be made"
+    with scenarios, test_tabs {
+  play(() => {
+    (manager, chidi) = (open_with_stock(stock_of(2, 27, 14)), joined("chidi"))
+    buy(chidi, 20, :coarse)
+    for tab in [chidi.open_tab("/weeks/2027-03-01"), manager.open_tab("/weeks/2027-03-01/sheet")] {
+      expect tab.is_visible("The orders for coarse take 3 batches")
+      expect tab.is_visible(
+        "This week's stock is 2 bags of fine, 27 of medium and 14 of coarse, which is used first."
+      )
+      expect tab.texts(css(".grade-bar p")) == ["Fine 11 bags", "Medium 42 bags", "Coarse 20 bags"]
+      expect tab.texts(css(".grade-fine .sources > span")) == ["2 from stock", "9 to be made"]
+      expect tab.texts(css(".grade-coarse .sources > span")) == ["14 from stock", "6 to be made"]
+      expect tab.texts(css(".grade-coarse .key li")) == ["6 full price", "14 discounted", "0 spare"]
+      expect tab.attribute(css(".grade-coarse .line .from-stock"), "style") == "width: 70%;"
+      expect tab.attribute(css(".grade-coarse .batches"), "style") == "width: 30%;"
+    }
+  })
+}
+
+test "a week sells its stock and is closed without making a batch" with scenarios, test_tabs {
+  play(() => {
+    (manager, ada) = (open_with_stock(stock_of(0, 27, 14)), joined("ada"))
+    tab = ada.open_tab("/weeks/2027-03-01")
+    expect tab.is_visible("No orders, so no batches")
+    expect tab.texts(css(".offer"))
+      == ["None spare right now", "27 bags spare, at 15% off", "14 bags spare, at 15% off"]
+    tab.type("Bags of coarse", "10")
+    tab.click("Order coarse")
+    tab.click("Place order")
+    expect tab.is_visible("You've ordered 10 bags of coarse for ₦255,000.")
+    expect tab.is_visible("The stock covers the orders, so no batches")
+    expect tab.texts(css(".grade-bar p")) == ["Fine 0 bags", "Medium 27 bags", "Coarse 14 bags"]
+    expect tab.texts(css(".grade-coarse .sources > span")) == ["14 from stock", "0 to be made"]
+
+    sheet = manager.open_tab("/weeks/2027-03-01/sheet")
+    sheet.click("Stop orders")
+    expect sheet.is_visible("Orders have stopped. No batch is needed, so the week can be closed.")
+    tab.reload()
+    expect tab.is_visible("Orders have stopped. This week's bags come from stock.")
+    sheet.click("Close the week")
+    expect sheet.has_text(css("dialog"), "This records no batch as made")
+    expect sheet.has_text(css("dialog"), "gets 0 bags of fine, 27 of medium and 4 of coarse.")
+    sheet.click("Close it")
+    sheet.click("Hand over ada's 10 bags of coarse")
+    expect sheet.texts(css(".grade-coarse .sources > span")) == ["14 from stock", "0 made"]
+    tab.reload()
+    expect tab.is_visible("This week is closed. Its bags came from stock.")
+    expect free_counts(manager) == [0, 27, 4]
+  })
+}

@@ -7,7 +7,7 @@ import ../share/book { Book, no_stock, stock_of }
 import ../share/calendar { days_after, next_monday, this_monday }
 import ../share/terms { sample_terms }
 import ./account { joined, signed_in }
-import ./main { play }
+import ./main { play, play_on }
 import ./orders { buy, cancel_newest, orders_of, this_book }
 import ./people { invited }
 import ./planning { open_this_week }
@@ -313,5 +313,39 @@ test "a trader can't read the store, correct it or set a week's stock" with scen
     expect ada.send(Server.storehouse.stocking(this_monday)) fails e and e.kind is :forbidden
     expect add_bags(ada, 1, :fine) fails e and e.kind is :forbidden
     expect give(ada, no_stock) fails e and e.kind is :forbidden
+  })
+}
+
+// ## Older data
+
+// The last release before the store wrote these files. Ada has 19 bags of fine and Bola 8 of medium
+// in this week, which is closed, and the same in the next, which is in production.
+const old_snapshot: [u8] = embed "before_the_store/state.0"
+const old_log: [u8] = embed "before_the_store/state.1"
+const old_end: [u8] = embed "before_the_store/state.end"
+
+test "a week that was closed before there was a store adds nothing to it" with scenarios {
+  files: [(Str, [u8])] = [
+    ("data/state.0", old_snapshot),
+    ("data/state.1", old_log),
+    ("data/state.end", old_end),
+  ]
+  play_on(files, () => {
+    manager = signed_in("admin")
+    expect free_counts(manager) == [0, 0, 0] and movements(manager).is_empty()
+    for (monday, stage) in [(this_monday, Stage.closed), (next_monday, Stage.in_production)] {
+      (sheet, book) = (manager.send(Server.production.sheet(monday)), book_for(manager, monday))
+      expect sheet.plan.stage == stage and sheet.plan.batches == 7 and sheet.plan.roots_kg == 15_400
+      expect sheet.orders.map(it => (it.trader, it.quote.total()))
+        == [("bola", 231_200), ("ada", 760_000)]
+      expect book.stock == no_stock and offers(book) == [0, 27, 14] and book.spare(:fine) == 2
+    }
+
+    add_bags(manager, 40, :medium)
+    move_through(manager, next_monday, [:closed])
+    expect free_counts(manager) == [2, 67, 14]
+    kill()
+    start([])
+    expect free_counts(manager) == [2, 67, 14]
   })
 }

@@ -5,10 +5,11 @@ import tasks
 import server/scenarios { TestClient, kill, start, wait }
 import ../share/book { Book, no_stock, stock_of }
 import ../share/calendar { days_after, next_monday, this_monday }
-import ../share/terms { sample_terms }
+import ../share/quote { Quote }
+import ../share/terms { sample_terms, Terms }
 import ./account { joined, signed_in }
 import ./main { play, play_on }
-import ./orders { buy, cancel_newest, orders_of, this_book }
+import ./orders { Order, buy, cancel_newest, orders_of, this_book }
 import ./people { invited }
 import ./planning { open_this_week }
 import ./production { move_this_week, move_through }
@@ -347,5 +348,170 @@ test "a week that was closed before there was a store adds nothing to it" with s
     kill()
     start([])
     expect free_counts(manager) == [2, 67, 14]
+  })
+}
+
+// ## The largest week
+
+test "the largest week sells all of its stock too, or stores it" with scenarios {
+  set_time_limit(2m)
+  play(() => {
+    var largest = Terms { ..sample_terms, max_batches: 1_000 }
+    largest.per_batch = PerGrade { fine: 1_000, medium: 1_000, coarse: 1_000 }
+    (manager, ada) = (open_with_stock(stock_of(10_000, 10_000, 10_000)), joined("ada"))
+    _ = manager.send(Server.planning.change_terms(this_monday, Edit.of(sample_terms, largest)))
+
+    // That gives up the discount, so that one total has all 1,010,000 bags.
+    for bags in [10_000, 1] { buy(ada, bags, :fine) }
+    for order in orders_of(ada) { ada.send(Server.orders.cancel(order.id)) }
+    for _ in 0..101 { buy(ada, 10_000, :fine) }
+    expect buy(ada, 1, :fine) fails e and e.message == "Fine is sold out for this week."
+    move_through(manager, this_monday, [:in_production, :closed])
+    expect free_counts(manager) == [0, 1_010_000, 1_010_000]
+  })
+}
+
+// ## Three weeks, against a count of the bags
+
+type Few = Int where 1 <= it <= 9
+type Some = Int where 0 <= it <= 9
+
+type Action =
+  | order(Grade, Few)
+  | cancel_newest
+  | stock(Grade, Some)
+  | correct(Correction, Grade, Few)
+  | stop_or_reopen
+  | close
+  | remove
+  | restart
+
+type WeekNumber = Int where 0 <= it <= 2
+type Actions = List<(WeekNumber, Action)> where it.size <= 24
+
+const small_terms = Terms { ..sample_terms, max_batches: 3 }
+
+// Each list has the fine, the medium and the coarse.
+type PlainWeek {
+  stage: Stage = :open,
+  stock: List<Int> = [0, 0, 0],
+  ordered: List<Int> = [0, 0, 0],
+  has_had_orders: Bool = false,
+}
+
+// Makes one batch after another, until there's enough of everything.
+fn PlainWeek.batches(self) -> Int {
+  var batches = 0
+  for i, per_batch in [3, 5, 2] {
+    while @stock[i] + batches * per_batch < @ordered[i] { batches += 1 }
+  }
+
+  batches
+}
+
+// The free bags aren't kept, but worked out as the owner would at a stocktaking.
+type Cooperative { weeks: List<PlainWeek>, corrected: List<Int> = [0, 0, 0] }
+
+fn Cooperative.free(self) -> List<Int> {
+  List.filled_by(
+    3,
+    i => @corrected[i] + @weeks.sum(week => if week.stage is :closed {
+      week.batches() * [3, 5, 2][i] - week.ordered[i]
+    } else {
+      -week.stock[i]
+    }),
+  )
+}
+
+fn Cooperative.is_possible(self) -> Bool {
+  @free().all(bags => bags >= 0) and @weeks.all(week => week.batches() <= 3)
+}
+
+// Gives what the cooperative would be after the action, or none if its week doesn't allow it.
+fn Cooperative.after(take self, number: Int, action: Action, newest: Quote?) -> Cooperative? {
+  edit week = @weeks[number]
+  match (action, week.stage) {
+    (:order(grade, bags), :open) => {
+      week.ordered[Int(grade)] += bags
+      week.has_had_orders = true
+    }
+    (:cancel_newest, :open) => if newest is some(it) { week.ordered[Int(it.grade)] -= it.bags() }
+    (:stock(grade, bags), :open) => week.stock[Int(grade)] = bags
+    (:stop_or_reopen, :open) => week.stage = :in_production
+    (:stop_or_reopen, :in_production) => week.stage = :open
+    (:close, :open | :in_production) => week.stage = :closed
+    (:remove, :open) if not week.has_had_orders => week.stock = [0, 0, 0]
+    (:correct(:add, grade, bags), _) => @corrected[Int(grade)] += bags
+    (:correct(:write_off, grade, bags), _) => @corrected[Int(grade)] -= bags
+    (:restart, _) => {}
+    (:cancel_newest, _) if newest is none => {}
+    else => return none
+  }
+
+  self
+}
+
+fn newest_order(trader: TestClient, monday: Date) -> Order? {
+  orders_of(trader).first_where(it => it.monday == monday and it.progress.stands).map(it => copy it)
+}
+
+fn attempt(manager: TestClient, ada: TestClient, monday: Date, action: Action) {
+  week = manager.send(Server.weeks.one(monday))
+  match action {
+    :order(grade, bags) => buy(ada, bags, grade, monday)
+    :cancel_newest => if newest_order(ada, monday) is some(it) {
+      ada.send(Server.orders.cancel(it.id))
+    }
+    :stock(grade, bags) => {
+      var stock = copy week.book.stock
+      stock.set(grade, bags)
+      give(manager, stock, monday)
+    }
+    :correct(correction, grade, bags) =>
+      manager.send(Server.storehouse.correct(correction, bags, grade, "counted"))
+    :stop_or_reopen =>
+      move_through(manager, monday, [if week.stage is :open { :in_production } else { :open }])
+    :close => move_through(manager, monday, [:in_production, :closed])
+    :remove => {
+      manager.send(Server.planning.remove_week(monday))
+      manager.send(Server.planning.open_week(monday, small_terms))
+    }
+    :restart => {
+      kill()
+      start([])
+    }
+  }
+}
+
+test "every bag is accounted for, and only the impossible is refused" (actions: Actions)
+    with scenarios {
+  set_time_limit(2m)
+  play(() => {
+    (manager, ada) = (signed_in("admin"), joined("ada"))
+    mondays = [this_monday, next_monday, days_after(next_monday, 7)]
+    for monday in mondays { manager.send(Server.planning.open_week(monday, small_terms)) }
+    for grade in Grade.all { add_bags(manager, 9, grade) }
+    var model = Cooperative { weeks: List.filled(3, PlainWeek {}), corrected: [9, 9, 9] }
+    for (number, action) in actions {
+      (old_totals, old_movements) = (totals(ada), movements(manager))
+      next = model.after(number, action, newest_order(ada, mondays[number])?.quote)
+      var is_done = true
+      attempt(manager, ada, mondays[number], action) catch e {
+        expect e.kind is :invalid | :forbidden
+        is_done = false
+      }
+
+      expect is_done == (next?.is_possible() == true)
+      if is_done and next is some(it) { model = it }
+      expect free_counts(manager) == model.free()
+      for i, week in manager.send(Server.weeks.list()) {
+        expect week.book.batches() == model.weeks[i].batches()
+        expect Grade.all.map(grade => Int(week.book.stock.get(grade))) == model.weeks[i].stock
+      }
+
+      // Prices and movements stay as they were, under any new ones.
+      expect totals(ada).reversed()[..old_totals.size] == old_totals.reversed()
+      expect movements(manager).reversed()[..old_movements.size] == old_movements.reversed()
+    }
   })
 }

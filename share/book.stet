@@ -330,6 +330,35 @@ pub proof fn all_surplus_is_offered(book: Book, grade: Grade, bags: OrderSize) {
   }
 }
 
+// What `State.rules` asks of an order, in the terms of its rules.
+pub proof fn an_order_fits_the_batches(book: Book, order: Quote, after: Book) {
+  require order.bags() <= book.room_for(order.grade)
+  require order.discounted.bags <= book.spare(order.grade)
+  require after.is_sum_of(book, order)
+
+  claim if book.batches() <= book.terms.max_batches { after.batches() <= after.terms.max_batches }
+  claim Book { ..book, discounted: after.discounted }.batches() <= book.batches()
+}
+
+// With no stock, a book is what it was before there was a store: each grade's orders need batches
+// of their own, and only what those make can be spare or sold.
+pub proof fn without_stock_every_bag_is_made(book: Book, grade: Grade) {
+  require book.stock == no_stock
+
+  spec (ordered, per_batch) = (book.ordered(grade), book.terms.per_batch.get(grade))
+  claim book.batches_for(grade) == ordered.ceil_div(per_batch)
+  claim book.spare(grade) == book.batches() * per_batch - ordered
+  claim book.room_for(grade) == book.terms.max_batches * per_batch - ordered
+  claim if book.most_demanded() is none { book.on_offer(grade) == 0 }
+}
+
+// Giving a week more stock never makes the cooperative harvest more.
+pub proof fn more_stock_adds_no_batch(book: Book, stock: Stock) {
+  require every grade: Grade { stock.get(grade) >= book.stock.get(grade) }
+
+  claim book.with_stock(stock).batches() <= book.batches()
+}
+
 // Nobody can change the offers by placing an order and cancelling it straight away.
 pub fn a_cancelled_order_leaves_no_trace(book: Book, order: Quote, grade: Grade) -> Bool {
   claim result
@@ -362,6 +391,11 @@ pub proof fn slack_is_exact(book: Book, smaller: Book, order: Quote) {
   slack_keeps_the_offer(book, smaller, order, :fine)
   slack_keeps_the_offer(book, smaller, order, :medium)
   slack_keeps_the_offer(book, smaller, order, :coarse)
+}
+
+// Discounted bags that the stock alone covers are on offer, whatever the other grades' orders are.
+pub proof fn stock_needs_no_other_order(book: Book, grade: Grade, bags: OrderSize) {
+  claim if book.ordered(grade) + bags <= book.stock.get(grade) { bags <= book.on_offer(grade) }
 }
 
 // Whether `other` comes before the order's grade, and needs enough batches for its discounted bags.

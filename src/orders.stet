@@ -71,10 +71,14 @@ export mutation place(user: User, edit db: State, edit tx: Tx, monday: Date, acc
     any id: Text { requests.is_placed(old db, db, id, user, monday, accepted) }
   }
 
+  claim requests.is_store_unchanged(old db, db)
+
   var week = access.week_to_order_from(db, user, monday, tx.now)
   quote = current_quote(week.book, accepted, db.has_given_up(user.id, monday, accepted.grade))
   leeway = cancelling.leeway(week.book, quote, access.own_orders_in(db, user, monday))
+  spec before = week.book
   week.book = week.book.with_order(quote)
+  proof book.an_order_fits_the_batches(before, quote, week.book)
   db.weeks.put(monday, week)
 
   trader_email = tx.members.get(user.id)?.name else panic("whoever is signed in has an account")
@@ -120,6 +124,7 @@ export mutation cancel(user: User, edit db: State, edit tx: Tx, id: Text) {
   }
 
   claim if succeeds { requests.is_cancelled(old db, db, user, id) }
+  claim requests.is_store_unchanged(old db, db)
 
   order = access.order(db, user, id)
   if access.cancel_refusal(db, user, order.saved, tx.now) is some(reason) {

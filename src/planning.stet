@@ -4,6 +4,7 @@ import time { Date }
 import server/backend { Now, Staff, Tx }
 import ../share/book { Book }
 import ../share/calendar
+import ../share/grades { Grade }
 import ../share/terms { Terms }
 import ../share/words
 import ./access
@@ -27,6 +28,8 @@ export mutation open_week(_: Staff, edit db: State, now: Now, monday: Date, term
   claim if succeeds {
     requests.is_week_set(old db, db, monday, Week { stage: :open, book: Book { terms } })
   }
+
+  claim requests.is_store_unchanged(old db, db)
 
   if db.weeks.has(monday) {
     fail calls.invalid("That week has already been opened.", field: "monday")
@@ -53,6 +56,8 @@ export mutation change_terms(_: Staff, edit db: State, monday: Date, change: Edi
     })
   }
 
+  claim requests.is_store_unchanged(old db, db)
+
   var week = access.unclosed_week(db, monday)
   week.book = week.book.with_terms(change.over(week.book.terms))
   batches = week.book.batches()
@@ -67,6 +72,11 @@ export mutation remove_week(_: Staff, edit db: State, edit tx: Tx, monday: Date)
   spec is_unused = (old db).orders.count_by(it => it.week, monday) == 0
   claim succeeds == ((old db).weeks.row(monday)?.stage == :open and is_unused)
   claim if succeeds { requests.is_week_set(old db, db, monday, none) }
+  claim if succeeds and (old db).weeks.row(monday) is some(was) {
+    requests.is_recorded(old db, db, :week_removed(monday)) and every grade: Grade {
+      requests.freed(old db, db, grade) == was.book.stock.get(grade)
+    }
+  }
 
   if access.removal_refusal(db, monday) is some(reason) { fail calls.invalid(reason) }
 

@@ -2,7 +2,7 @@
 import calls { Seen }
 import time { Date }
 import server/backend { Now, Staff, Tx, User }
-import ../share/grades { PerGrade }
+import ../share/grades { Grade, PerGrade }
 import ../share/words
 import ./access
 import ./orders { Order }
@@ -52,6 +52,13 @@ export mutation move_to(
     requests.is_week_set(old db, db, seen.value.monday, Week { ..was, stage })
   }
 
+  // Just closing stores the spare bags, and never one that's been ordered.
+  claim if stage is not :closed { requests.is_store_unchanged(old db, db) }
+  claim if succeeds and stage is :closed and found is some(was) {
+    requests.is_recorded(old db, db, :week_closed(seen.value.monday))
+      and every grade: Grade { requests.freed(old db, db, grade) == was.book.spare(grade) }
+  }
+
   monday = seen.value.monday
   week = access.unclosed_week(db, monday)
   seen.check_unchanged(Plan(monday, week))
@@ -79,6 +86,8 @@ export mutation set_collected(staff: Staff, edit db: State, id: Text, is_collect
     requests.is_marked(old db, db, id, if is_collected { :collected } else { :placed })
       and identical(db.weeks, old db.weeks)
   }
+
+  claim requests.is_store_unchanged(old db, db)
 
   user = User.of_staff(staff)
   order = access.order(db, user, id)

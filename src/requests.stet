@@ -4,15 +4,16 @@
 import calls { Edit }
 import time { Date }
 import server/backend { User }
-import ../share/book { Book }
+import ../share/book { Book, Stock }
 import ../share/calendar
+import ../share/grades { Grade }
 import ../share/quote { Quote }
 import ../share/terms { Terms }
 import ./access { OpenedOrder }
 import ./cancelling { InTie }
 import ./roles { Role }
 import ./rules { inside }
-import ./state { Order, Stage, State, Status, Week }
+import ./state { Cause, Order, Stage, State, Status, Week }
 
 spec fn is_manager(user: User) -> Bool { user.role >= Role.manager.rank() }
 
@@ -172,4 +173,43 @@ pub spec fn may_tick_off(db: State, user: User, id: Text, is_collected: Bool) ->
   is_manager(user)
     and (status is :placed or (status is :collected and not is_collected))
     and db.weeks.row(inside(stored).monday)?.stage == :closed
+}
+
+// ## The store
+
+pub spec fn is_store_unchanged(before: State, after: State) -> Bool {
+  identical(after.storehouse, before.storehouse) and identical(after.movements, before.movements)
+}
+
+// How many free bags the store has gained.
+pub spec fn freed(before: State, after: State, grade: Grade) -> Int {
+  after.storehouse.free.get(grade) - before.storehouse.free.get(grade)
+}
+
+// One movement is added, with that cause and what the free bags gained. If no bags moved, none is.
+pub spec fn is_recorded(before: State, after: State, cause: Cause) -> Bool {
+  if after.storehouse == before.storehouse { return identical(after.movements, before.movements) }
+  any id: Text { is_recorded_at(before, after, id, cause) }
+}
+
+pub spec fn is_recorded_at(before: State, after: State, id: Text, cause: Cause) -> Bool {
+  added = after.movements.row(id) else return false
+  before.movements.row(id) is none
+    and after.movements.differs_only_at(before.movements, id)
+    and added.cause == cause
+    and added.bags.fine == freed(before, after, :fine)
+    and added.bags.medium == freed(before, after, :medium)
+    and added.bags.coarse == freed(before, after, :coarse)
+}
+
+// The form is up to date, the bags are there, and the week's limit still covers what's been
+// ordered.
+pub spec fn may_set_stock(db: State, monday: Date, change: Edit<Stock>) -> Bool {
+  week = db.weeks.row(monday) else return false
+  week.stage is :open
+    and change.over(week.book.stock) returns stock
+    and Book { ..week.book, stock }.is_covered_by(week.book.terms.max_batches)
+    and every grade: Grade {
+      stock.get(grade) <= week.book.stock.get(grade) + db.storehouse.free.get(grade)
+    }
 }

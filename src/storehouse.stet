@@ -8,7 +8,8 @@ import ../share/grades { Grade, PerGrade, per_grade }
 import ../share/words
 import ./access
 import ./account
-import ./state { Movement, State }
+import ./requests
+import ./state { Movement, State, Week }
 import ./weeks { Stage }
 
 pub type Cause = state.Cause
@@ -66,6 +67,16 @@ export mutation correct(
   grade: Grade,
   reason: Reason,
 ) {
+  claim succeeds == (correction is :add or bags <= (old db).storehouse.free.get(grade))
+  claim if succeeds {
+    requests.is_recorded(old db, db, :corrected(reason)) and every it: Grade {
+      requests.freed(old db, db, it)
+        == if it != grade { 0 } else if correction is :add { Int(bags) } else { -Int(bags) }
+    }
+  }
+
+  claim identical(db.weeks, old db.weeks) and identical(db.orders, old db.orders)
+
   gained: Int = if correction is :add { bags } else { -bags }
   move_bags(
     edit db,
@@ -90,6 +101,19 @@ export mutation set_stock(
   monday: Date,
   change: Edit<Stock>,
 ) -> Stock {
+  claim succeeds == requests.may_set_stock(old db, monday, change)
+  claim if succeeds and (old db).weeks.row(monday) is some(found) {
+    result == change.over(found.book.stock)
+      and requests.is_week_set(old db, db, monday, Week {
+        ..found,
+        book: found.book.with_stock(result),
+      })
+      and requests.is_recorded(old db, db, :stock_set(monday))
+      and every grade: Grade {
+        requests.freed(old db, db, grade) == found.book.stock.get(grade) - result.get(grade)
+      }
+  }
+
   var week = access.week_to_stock(db, monday)
   was = copy week.book.stock
   stock = change.over(was)
@@ -105,6 +129,8 @@ export mutation set_stock(
 
 // Adds to the free bags, or takes from them, and records why.
 pub fn move_bags(edit db: State, edit tx: Tx, bags: PerGrade<Int>, cause: Cause) {
+  claim if succeeds { requests.is_recorded(old db, db, cause) }
+
   if bags.fine == 0 and bags.medium == 0 and bags.coarse == 0 { return }
   db.storehouse.free = PerGrade {
     fine: free_after(db, bags, :fine),
@@ -112,7 +138,9 @@ pub fn move_bags(edit db: State, edit tx: Tx, bags: PerGrade<Int>, cause: Cause)
     coarse: free_after(db, bags, :coarse),
   }
 
-  db.movements.insert(tx.new_id(), Movement { at: tx.now, manager_id: tx.user_id, bags, cause })
+  id = tx.new_id()
+  db.movements.insert(id, Movement { at: tx.now, manager_id: tx.user_id, bags, cause })
+  prove requests.is_recorded_at(old db, db, id, cause)
 }
 
 fn free_after(db: State, bags: PerGrade<Int>, grade: Grade) -> state.FreeBags {

@@ -161,7 +161,4 @@ proof fn offer_is_what_is_left(
   prove left.batches_for(:fine) == batches_left(book, order, gone, :fine)
   prove left.batches_for(:medium) == batches_left(book, order, gone, :medium)
   prove left.batches_for(:coarse) == batches_left(book, order, gone, :coarse)
-
-  unfold offer_left(book, order, gone, grade, :not_offered)
-  unfold offer_left(book, order, gone, grade, :offered)
 }

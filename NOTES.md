@@ -40,7 +40,7 @@ There are none.
 25. Closing a week makes all its spare bags free. Bags awaiting collection are never in the store.
 26. A week's stock, from 0 to 10,000 bags of each grade, comes out of the free bags. It goes back to them when it's lowered or the week is removed.
 27. Only a manager moves bags in or out of the free bags. Each movement is listed with its date and manager, and its week or a reason that isn't blank. None is ever changed or erased.
-28. A week that has never had stock has the batches, prices and refusals that it would have with no store.
+28. A week that has never had stock has the batches, prices and refusals that it would have with no store. Only closing has a new one, for a question that's out of date (below).
 
 ## Other rules that a user would notice
 - A week runs from Monday to Sunday, by Nigeria's clock. There's one book for each, which can be opened up to a year ahead.
@@ -61,9 +61,10 @@ There are none.
 - Bags that are still spare when orders stop are counted, but can't be ordered until the week is closed and they've become another week's stock.
 - A week's stock counts in its spare bags, and in how many can still be ordered. Spare stock sells at that week's prices and discount.
 - Taking stock back may add batches, and is refused if the week would go over its limit. The form is also refused if that week's stock has changed since it was shown. Saving the same stock moves nothing, and leaves ties as they were.
+- A week that needs no batch goes through the usual stages, so its orders still read "Being made" until it's closed.
 - A week that has ended but is still open keeps its stock, which a manager can still set.
 - An open week's sheet says what the free bags would save, going by as many as the week may hold.
-- The question before closing says how many bags of each grade go to the store. If those numbers have changed since the sheet was drawn, closing or reopening has to be pressed again.
+- The question before closing says how many bags of each grade go to the store. If another manager has changed those numbers meanwhile, the week isn't closed, and the manager is told the new ones.
 - A correction adds or writes off 1 to 10,000 free bags of one grade, with a reason of up to 200 characters. Spoiled stock is first taken back from its week.
 - The store's list has a line for each grade that moved, dated by Nigeria's clock. Its bags are what the free bags gained or lost.
 - The sheet shows and prints up to 1,000 orders at a time, and only those that match its search and filters.

@@ -15,7 +15,7 @@ import ./people { invited }
 import ./planning { open_this_week }
 import ./production { move_through }
 import ./roles { Role }
-import ./storehouse { add_bags, give }
+import ./storehouse { add_bags, give, write_off }
 import ./weeks
 
 // This fails if a user can see or change what's another's, or use what's only for staff. It finds
@@ -75,6 +75,10 @@ const first_order = Book { terms: sample_terms }.quote(:fine, 7)
 fn trade(trader: TestClient) {
   buy(trader, 2, :coarse)
   cancel_newest(trader)
+  change = Edit.of(sample_terms, Terms { ..sample_terms, discount_percent: 20 })
+  for outsider in [copy trader, anonymous()] {
+    _ = outsider.post_call(Server.planning.change_terms(this_monday, change))
+  }
 }
 
 // List what a lower role may use after `except`, so that a route that's added later is refused too.
@@ -93,6 +97,7 @@ fn set_up_users(name: Str) -> Customer {
   monday = if name == access_test.names[0] { this_monday } else { next_monday }
   trade_for_two_weeks(admin, user, monday)
   add_bags(admin, 20, :coarse)
+  write_off(admin, 1, :coarse)
   manage_and_undo(admin, monday)
   for role in [Role.trader, Role.manager] { admin.send(Server.people.set_role(clerk_id, role)) }
   Customer {

@@ -29,7 +29,7 @@ pub fn add_bags(manager: TestClient, bags: CorrectionSize, grade: Grade) {
   manager.send(Server.storehouse.correct(:add, bags, grade, "counted in the shed"))
 }
 
-fn write_off(manager: TestClient, bags: CorrectionSize, grade: Grade) {
+pub fn write_off(manager: TestClient, bags: CorrectionSize, grade: Grade) {
   manager.send(Server.storehouse.correct(:write_off, bags, grade, "damp"))
 }
 

@@ -85,6 +85,12 @@ export mutation place(user: User, edit db: State, edit tx: Tx, monday: Date, acc
   order = state.Order { monday, quote, status: :placed, trader_email, leeway }
   id = tx.new_id()
   db.orders.insert(id, Private(user.id, order))
+
+  // These steps only shorten the search.
+  prove db.weeks.row(monday) is some(saved)
+    and (old db).weeks.row(monday) is some(was)
+    and saved.book.is_sum_of(was.book, accepted)
+    and identical(saved.book, was.book.with_order(accepted))
   prove requests.is_placed(old db, db, id, user, monday, accepted)
 }
 

@@ -46,6 +46,11 @@ pub fn order_refusal(user: User, monday: Date, saved: Week, now: Moment) -> Str?
     }
   }
 
+  if saved.book.batches() == 0 {
+    if saved.stage is :closed { return "This week is closed. It needed no batch." }
+    if saved.stage is :in_production { return "Orders have stopped. This week needs no batch." }
+  }
+
   order_rules(saved.stage, calendar.has_ended(monday, now), is_manager(user))
 }
 
@@ -146,9 +151,13 @@ pub fn order(db: State, user: User, id: Str) -> OpenedOrder {
 pub fn cancel_refusal(db: State, user: User, saved: Order, now: Moment) -> Text? {
   if saved.status.is_cancelled() { return "That order has already been cancelled." }
   if saved.status is :collected { return "That order has already been collected." }
-  match week(db, saved.monday).stage {
-    :closed => "It's too late to cancel, because the bags have been made."
-    :in_production => "It's too late to cancel, because the bags are being made."
+  found = week(db, saved.monday)
+  needs_batch = found.book.batches() > 0
+  match found.stage {
+    :closed if needs_batch => "It's too late to cancel, because the bags have been made."
+    :closed => "It's too late to cancel, because the bags have been packed."
+    :in_production if needs_batch => "It's too late to cancel, because the bags are being made."
+    :in_production => "It's too late to cancel, because the bags are being packed."
     :open if calendar.has_ended(saved.monday, now) and not is_manager(user) =>
       "That week has ended, so only a manager can cancel its orders."
     :open => none

@@ -16,6 +16,7 @@ import ./state { Stage, State, Status }
 pub table Progress     | label: Str             | stands: Bool {
   ordered              | "Ordered"              | true
   being_made           | "Being made"           | true
+  being_packed         | "Being packed"         | true
   ready                | "Ready to collect"     | true
   collected            | "Collected"            | true
   cancelled            | "Cancelled"            | false
@@ -36,26 +37,28 @@ pub data Order {
 
 pub fn shown(db: State, user: User, order: OpenedOrder, now: Moment) -> Order {
   state.Order { monday, quote, status, trader_email, leeway: _ } = order.saved
+  week = access.week(db, monday)
   Order {
     id: order.id,
     trader: account.name_of(db, order.trader_id),
     trader_email,
     monday,
     quote,
-    progress: progress_of(status, access.week(db, monday).stage),
+    progress: progress_of(status, week.stage, week.book.batches() > 0),
     may_cancel: access.cancel_refusal(db, user, order.saved, now) is none,
     cancelling_gives_up_discount: access.cancelling_gives_up_discount(db, user, order.saved),
     may_tick_off: access.collection_refusal(db, user, order.saved) is none,
   }
 }
 
-table progress_of(status: Status, stage: Stage) -> Progress {
-  :placed               | :open          => :ordered
-  :placed               | :in_production => :being_made
-  :placed               | :closed        => :ready
-  :collected            | _              => :collected
-  :cancelled            | _              => :cancelled
-  :cancelled_by_manager | _              => :cancelled_by_manager
+table progress_of(status: Status, stage: Stage, needs_batch: Bool) -> Progress {
+  :placed               | :open          | _     => :ordered
+  :placed               | :in_production | true  => :being_made
+  :placed               | :in_production | false => :being_packed
+  :placed               | :closed        | _     => :ready
+  :collected            | _              | _     => :collected
+  :cancelled            | _              | _     => :cancelled
+  :cancelled_by_manager | _              | _     => :cancelled_by_manager
 }
 
 // Gives the newest first.

@@ -12,7 +12,10 @@ view MyOrdersScreen() at "/orders" in Shell {
   if not @mine.is_empty() {
     <dl class="stats">
       <Tally label="Ready to collect" list={@mine.filter(it => it.progress is :ready)}/>
-      <Tally label="On order" list={@mine.filter(it => it.progress is :ordered | :being_made)}/>
+      <Tally
+        label="On order"
+        list={@mine.filter(it => it.progress is :ordered | :being_made | :being_packed)}
+      />
       <Tally label="Collected" list={@mine.filter(it => it.progress is :collected)}/>
     </dl>
   }

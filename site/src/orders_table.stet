@@ -112,9 +112,9 @@ view Prices(quote: Quote) {
 }
 
 table tone(progress: Progress) -> Literal {
-  :ordered                 => "hue-1"
-  :being_made              => "warning"
-  :ready                   => "success"
-  :cancelled_by_manager    => "danger"
-  :collected or :cancelled => ""
+  :ordered                     => "hue-1"
+  :being_made or :being_packed => "warning"
+  :ready                       => "success"
+  :cancelled_by_manager        => "danger"
+  :collected or :cancelled     => ""
 }

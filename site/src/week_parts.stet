@@ -14,6 +14,9 @@ pub view StageBadge(week: Week) {
   match week.stage {
     :open if week.is_taking_orders => <span class="badge success">"Taking orders"</span>
     :open => <span class="badge danger">"Ended"</span>
+    :in_production if week.book.batches() == 0 => <span class="badge warning">
+      "Orders stopped"
+    </span>
     :in_production => <span class="badge warning">"In production"</span>
     :closed => <span class="badge">"Closed"</span>
   }

@@ -1,6 +1,6 @@
 import test_tabs { BrowserTab, css }
 import server/scenarios
-import ../../share/book { Book }
+import ../../share/book { Book, stock_of }
 import ../../share/calendar { next_monday }
 import ../../share/terms { sample_terms }
 import ../account { joined }
@@ -8,6 +8,7 @@ import ../main { play }
 import ../orders { buy, cancel_newest, orders_of }
 import ../planning { open_this_week }
 import ../production { move_this_week }
+import ../storehouse { open_with_stock }
 
 // Gives each row of the table on the screen, with bars between its cells.
 pub fn rows(tab: BrowserTab, within: Str = "") -> List<Text> {
@@ -109,5 +110,30 @@ test "a trader is warned just when cancelling would give up a discount" with sce
     buy(ada, 2, :fine)
     tab.reload()
     expect ask_to_cancel(tab, "2 bags of fine") == [about]
+  })
+}
+
+test "bags are being packed, and not made, just if their week needs no batch"
+    with scenarios, test_tabs {
+  (bags, total, work, badge) =
+    each((14, "₦357,000", "packed", "Orders stopped"), (15, "₦387,000", "made", "In production"))
+  play(() => {
+    (manager, ada) = (open_with_stock(stock_of(0, 0, 14)), joined("ada"))
+    buy(ada, bags, :coarse)
+    move_this_week(manager, :in_production)
+    tab = ada.open_tab("/")
+    expect tab.texts(css(".badge")) == [badge]
+    tab.visit("/weeks/2027-03-01")
+    expect tab.texts(css(".badge")) == [badge, "Being {work}"]
+    expect tab.screen().contains("being made") == (work == "made")
+    tab.visit("/orders")
+    expect tab.texts(css("td .badge")) == ["Being {work}"]
+    expect tab.texts(css(".stats dd"))[2..4] == ["{bags} bags", total]
+    expect cancel_newest(ada) fails e and e.message.ends_with("the bags are being {work}.")
+
+    move_this_week(manager, :closed)
+    tab.reload()
+    expect tab.texts(css("td .badge")) == ["Ready to collect"]
+    expect cancel_newest(ada) fails e and e.message.ends_with("the bags have been {work}.")
   })
 }

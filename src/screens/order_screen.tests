@@ -85,12 +85,17 @@ test "a number of bags that can't be ordered is explained" with scenarios, test_
 }
 
 test "the forms go, with the reason, when the manager stops orders" with scenarios, test_tabs {
+  (needs_batch, reason) = each(
+    (true, "Orders have stopped, because this week's batches are being made."),
+    (false, "Orders have stopped. This week needs no batch."),
+  )
   play(() => {
     (manager, tab) = (open_this_week(), joined("ada").open_tab("/weeks/2027-03-01"))
     expect tab.texts(css(".offer")) == List.filled(3, "None spare right now")
+    if needs_batch { buy(joined("bola"), 1, :fine) }
     move_this_week(manager, :in_production)
     expect becomes_true(15s, () => tab.count(css("form")) == 0)
-    expect tab.is_visible("Orders have stopped, because this week's batches are being made.")
+    expect tab.is_visible(reason)
     tab.visit("/weeks/2027-03-08")
     expect tab.is_visible("There's no order book for that week.")
   })

@@ -36,7 +36,7 @@ pub data Order {
 }
 
 pub fn shown(db: State, user: User, order: OpenedOrder, now: Moment) -> Order {
-  state.Order { monday, quote, status, trader_email, leeway: _ } = order.saved
+  state.Order { monday, quote, status, trader_email, .. } = order.saved
   week = access.week(db, monday)
   Order {
     id: order.id,

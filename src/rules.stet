@@ -61,12 +61,40 @@ pub fn discounts_come_from_surplus(before: State, after: State) -> Bool {
 
 // ## Orders
 
-// An order is never erased, and nothing about it changes but its status.
+// An order is never erased. Its status can change, or else it can lose some bags, and then it
+// remembers what was first ordered.
 pub fn orders_keep_their_quotes(before: State, after: State) -> Bool {
   after.orders.all_changes(before.orders, (_, old_row, new_row) => {
     was = old_row else return true
     now = new_row else return false
-    now.owner == was.owner and inside(now) == Order { ..inside(was), status: inside(now).status }
+    now.owner == was.owner
+      and (inside(now) == Order { ..inside(was), status: inside(now).status }
+        or is_reduction(inside(was), inside(now)))
+  })
+}
+
+fn is_reduction(was: Order, now: Order) -> Bool {
+  first = was.reduced_from else was.quote
+  now.quote.is_reduction_of(was.quote)
+    and now == Order { ..was, quote: now.quote, reduced_from: first }
+}
+
+pub fn only_own_orders_are_reduced(
+  before: State,
+  after: State,
+  user_id: Str,
+  is_manager: Bool,
+  now: Moment,
+) -> Bool {
+  after.orders.all_changes(before.orders, (_, old_row, new_row) => {
+    (some(stored), some(changed)) = (old_row, new_row) else return true
+    order = inside(stored)
+    if inside(changed).quote == order.quote { return true }
+    stored.owner == user_id
+      and not is_manager
+      and order.status is :placed
+      and before.weeks.get(order.monday)?.stage == :open
+      and not calendar.has_ended(order.monday, now)
   })
 }
 
@@ -74,11 +102,12 @@ pub fn orders_keep_their_quotes(before: State, after: State) -> Bool {
 pub fn new_orders_are_quoted(before: State, after: State, now: Moment) -> Bool {
   after.orders.all_changes(before.orders, (_, old_row, new_row) => {
     (none, some(added)) = (old_row, new_row) else return true
-    Order { monday, quote, status, .. } = inside(added)
+    Order { monday, quote, status, reduced_from, .. } = inside(added)
     week = before.weeks.get(monday) else return false
     bags = OrderSize.of(quote.bags()) else return false
     has_given_up = before.has_given_up(added.owner, monday, quote.grade)
     status is :placed
+      and reduced_from is none
       and week.stage is :open
       and not calendar.has_ended(monday, now)
       and quote == week.book.quote(quote.grade, bags, has_given_up: has_given_up)
@@ -115,8 +144,8 @@ pub fn statuses_move_properly(
   })
 }
 
-// No trader comes to hold discounted bags in place of full-price ones that they cancelled. Those
-// who did so under an earlier release keep theirs.
+// No trader comes to hold discounted bags in place of full-price ones that they cancelled or took
+// off. Those who did so under an earlier release keep theirs.
 pub spec fn cancelling_buys_no_discount(before: State, after: State) -> Bool {
   every first: Text {
     every later: Text {
@@ -125,7 +154,7 @@ pub spec fn cancelling_buys_no_discount(before: State, after: State) -> Bool {
   }
 }
 
-// Whether a trader has cancelled the full-price bags of `first`, and holds discounted bags of the
+// Whether a trader has withdrawn full-price bags of `first`, and holds discounted bags of the
 // same grade and week by `later`. Ids sort in the order that they were given out.
 spec fn is_swapped(db: State, first: Text, later: Text) -> Bool {
   gone = db.orders.row(first) else return false
@@ -134,10 +163,15 @@ spec fn is_swapped(db: State, first: Text, later: Text) -> Bool {
     and gone.owner == held.owner
     and inside(gone).monday == inside(held).monday
     and inside(gone).quote.grade == inside(held).quote.grade
-    and inside(gone).status is :cancelled
-    and inside(gone).quote.full_price.bags > 0
+    and has_withdrawn_full_price(inside(gone))
     and stands(held)
     and inside(held).quote.discounted.bags > 0
+}
+
+// Whether an order's own trader has cancelled any of its full-price bags, or taken any off.
+pub spec fn has_withdrawn_full_price(order: Order) -> Bool {
+  (order.status is :cancelled and order.quote.full_price.bags > 0)
+    or (order.reduced_from is some(first) and first.full_price.bags > order.quote.full_price.bags)
 }
 
 // ## How weeks and orders agree

@@ -26,7 +26,7 @@ pub fn Status.is_cancelled(self) -> Bool { self is :cancelled | :cancelled_by_ma
 
 pub data Order {
   monday: Date,
-  quote: Quote,
+  quote: Quote,  // the bags that are left, at the prices that were accepted
   status: Status,
 
   // Two traders can have the same name, so a manager needs the address to tell them apart.
@@ -34,6 +34,15 @@ pub data Order {
 
   // What its discount relied on (cancelling.stet). An order from an earlier release has none.
   leeway: PerGrade<Int>? = none,
+
+  // What was first ordered, if its trader has since taken bags off.
+  reduced_from: Quote? = none,
+}
+
+pub fn Order.first_quote(self) -> Quote { @reduced_from else @quote }
+
+pub fn Order.reduced_to(self, left: Quote) -> Order {
+  Order { ..self, quote: left, reduced_from: @first_quote() }
 }
 
 // An order is never erased, and a manager's sheet lists them all, so nobody may add them without
@@ -55,9 +64,11 @@ pub OrderIndexes is store.Indexes<Text, Private<Order>> {
     @week.add(stored.read_for_index(@week).monday)
     @trader_and_week.add((stored.owner, stored.read_for_index(@trader_and_week).monday))
 
-    Order { monday, quote, status, .. } = stored.read_for_index(@given_up)
-    if status is :cancelled and quote.full_price.bags > 0 {
-      @given_up.add((stored.owner, monday, Int(quote.grade)))
+    order = stored.read_for_index(@given_up)
+    full_price = order.quote.full_price.bags
+    is_full_price_reduced = full_price < order.first_quote().full_price.bags
+    if is_full_price_reduced or (order.status is :cancelled and full_price > 0) {
+      @given_up.add((stored.owner, order.monday, Int(order.quote.grade)))
     }
   }
 }
@@ -90,16 +101,15 @@ pub type State {
 
 pub State is store.Tables
 
-// Whether a trader has themselves cancelled full-price bags of that grade and week, and so pays the
-// list price for it.
+// Whether a trader has themselves cancelled or taken off full-price bags of that grade and week,
+// and so pays the list price for it.
 pub fn State.has_given_up(self, trader_id: Text, monday: Date, grade: Grade) -> Bool {
   claim result == any id: Text {
     @orders.row(id) is some(stored)
       and stored.owner == trader_id
       and rules.inside(stored).monday == monday
       and rules.inside(stored).quote.grade == grade
-      and rules.inside(stored).status is :cancelled
-      and rules.inside(stored).quote.full_price.bags > 0
+      and rules.has_withdrawn_full_price(rules.inside(stored))
   }
 
   spec found = @orders.rows_with(it => it.given_up, (trader_id, monday, Int(grade)))
@@ -168,6 +178,12 @@ pub State is saved_state.Stored {
       rules.orders_keep_their_quotes(before, after),
     )
     proved require kept_prices
+
+    kept_reductions = tx.keeps_rule(
+      "only its trader reduces an order, while its week takes orders",
+      rules.only_own_orders_are_reduced(before, after, tx.user_id, is_manager, tx.now),
+    )
+    proved require kept_reductions
 
     kept_quotes = tx.keeps_rule(
       "an order is placed at the prices of a week that's taking orders",

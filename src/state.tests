@@ -208,6 +208,85 @@ test "every order has its week, even if it's cancelled" {
     == "every order has its week"
 }
 
+// ## Reducing an order
+
+// Leaves a trader's order with those bags, without any of the mutation's checks.
+fn force_reduction(edit db: State, trader: Str, left: Quote, first: Quote?) {
+  was = copy rules.inside(db.orders.get(trader) else panic("they have ordered"))
+  db.orders.put(trader, Private(trader, Order { ..was, quote: left, reduced_from: first }))
+  if was.status.is_cancelled() { return }
+  edit_week(edit db, week => {
+    week.book = week.book.without_order(was.quote).with_order(left)
+  })
+}
+
+// Gives the rule that someone would break by reducing Ada's order to 5 bags.
+fn broken_by_reducing(before: State, user_id: Str, day: Date = this_monday) -> Text? {
+  broken_rule(before, user_id, day: day, db => force_reduction(edit db, "ada", fine(5), fine(7)))
+}
+
+test "only its trader reduces an order, while its week takes orders" {
+  (open, rule) = (sample(:open), "only its trader reduces an order, while its week takes orders")
+  expect broken_by_reducing(open, "ada") is none
+  expect broken_by_reducing(open, each("bola", "ngozi")) == rule
+  expect broken_by_reducing(open, "ada", day: next_monday) == rule
+  expect broken_by_reducing(sample(:in_production), "ada") == rule
+
+  var cancelled = sample(:open)
+  set_status(edit cancelled, :cancelled)
+  expect broken_by_reducing(cancelled, "ada") == rule
+
+  // Ngozi ordered before she became a manager.
+  var promoted = sample(:open)
+  force_order(edit promoted, "ngozi", fine(2))
+  expect broken_rule(promoted, "ngozi", db => force_reduction(edit db, "ngozi", fine(1), fine(2)))
+    == rule
+}
+
+fn mixed_coarse(discounted: Int, full_price: Int) -> Quote {
+  Quote { ..discounted_coarse(discounted), full_price: Lot(full_price, 30_000) }
+}
+
+test "a reduction takes full-price bags first, and keeps the prices and the first order" {
+  var before = sample(:open)
+  first = mixed_coarse(6, 3)
+  force_order(edit before, "bola", first)
+  force_reduction(edit before, "bola", mixed_coarse(6, 2), first)
+  for left in [mixed_coarse(6, 1), mixed_coarse(1, 0)] {
+    expect broken_rule(before, "bola", db => force_reduction(edit db, "bola", left, first)) is none
+  }
+
+  wrong: [(Quote, Quote?)] = [
+    (mixed_coarse(6, 3), first),
+    (mixed_coarse(5, 2), first),
+    (mixed_coarse(0, 0), first),
+    (Quote { ..first, full_price: Lot(1, 31_000) }, first),
+    (Quote { ..discounted_coarse(1), discounted: Lot(1, 25_000) }, first),
+    (Quote { ..mixed_coarse(6, 1), grade: :medium }, first),
+    (mixed_coarse(6, 1), mixed_coarse(6, 2)),
+    (mixed_coarse(6, 2), none),
+  ]
+  for (left, remembered) in wrong {
+    expect broken_rule(before, "bola", db => force_reduction(edit db, "bola", left, remembered))
+      == "a trader keeps the price that they accepted"
+  }
+}
+
+test "a new order hasn't been reduced" {
+  expect broken_rule(sample(:open), "bola", db => {
+    force_order(edit db, "bola", fine(1))
+    force_reduction(edit db, "bola", fine(1), fine(2))
+  }) == "an order is placed at the prices of a week that's taking orders"
+}
+
+test "taking off a full-price bag gives up the discount, and taking off a discounted one doesn't" {
+  (first, has_given_up) = each((mixed_coarse(5, 1), true), (discounted_coarse(6), false))
+  var db = sample(:open)
+  force_order(edit db, "bola", first)
+  force_reduction(edit db, "bola", discounted_coarse(5), first)
+  expect db.has_given_up("bola", this_monday, :coarse) == has_given_up
+}
+
 // ## The store
 
 // Moves bags of coarse on Monday, without any of the mutations' checks.

@@ -1,42 +1,41 @@
 // A trader could order plenty of fine, take the coarse that it leaves at the discount, and then
 // cancel the fine. Or they could take more fine at the discount, and cancel what they'd paid full
-// price for. This spots those cancellations.
+// price for. This spots those cancellations, whether of a whole order or of part of one.
 import ../share/book { Book }
 import ../share/grades { Grade, PerGrade }
 import ../share/quote { Quote }
 import ./access { OpenedOrder }
 
-// Whether discounted bags that the trader took later depend on `order`. They don't if they'd have
-// been on offer without it when they were taken, or if they would be now. `own` is all of the
-// trader's orders in the week, oldest first.
-pub fn strands_discounts(book: Book, order: OpenedOrder, own: [OpenedOrder]) -> Bool {
-  claim if is_holding(book, order, own, :offered) { result }
-  claim if result { is_holding(book, order, own, :not_offered) }
+// Whether discounted bags that the trader took later depend on `bags`, which are all or part of the
+// order `id`. They don't if they'd have been on offer without those when they were taken, or if
+// they would be now. `own` is all of the trader's orders in the week, oldest first.
+pub fn strands_discounts(book: Book, id: Text, bags: Quote, own: [OpenedOrder]) -> Bool {
+  claim if is_holding(book, id, bags, own, :offered) { result }
+  claim if result { is_holding(book, id, bags, own, :not_offered) }
 
   // Nobody is trapped in an order unless they have a later discount to give up.
   claim if result {
     any it in own {
-      it.id > order.id and it.saved.status is :placed and it.saved.quote.discounted.bags > 0
+      it.id > id and it.saved.status is :placed and it.saved.quote.discounted.bags > 0
     }
   }
 
-  quote = order.saved.quote
-  later = own.filter(it => it.saved.status is :placed and it.id > order.id)
-  var replayed = book.without_order(quote)
+  later = own.filter(it => it.saved.status is :placed and it.id > id)
+  var replayed = book.without_order(bags)
   for at, other in later {
-    invariant is_left(replayed, book, quote, later[..at])
+    invariant is_left(replayed, book, bags, later[..at])
 
     replayed = replayed.without_order(other.saved.quote)
   }
 
   for at, other in later {
-    invariant is_left(replayed, book, quote, later[at..])
-    invariant every i in 0..at { not is_stranded(book, quote, own, later, i, :offered) }
+    invariant is_left(replayed, book, bags, later[at..])
+    invariant every i in 0..at { not is_stranded(book, bags, own, later, i, :offered) }
 
     taken = other.saved.quote
-    proof offer_is_what_is_left(replayed, book, quote, later[at..], taken.grade)
+    proof offer_is_what_is_left(replayed, book, bags, later[at..], taken.grade)
     is_on_offer = taken.discounted.bags <= replayed.on_offer(taken.grade)
-    if not is_on_offer and not was_on_offer(other, quote, own) { return true }
+    if not is_on_offer and not was_on_offer(other, bags, own) { return true }
     replayed = replayed.with_order(taken)
   }
 
@@ -44,7 +43,7 @@ pub fn strands_discounts(book: Book, order: OpenedOrder, own: [OpenedOrder]) -> 
 }
 
 // Whether `order` has full-price bags, and the trader holds discounted ones of its grade that they
-// took later.
+// took later. Full-price bags come off first, so that stops any reduction too.
 pub fn swaps_for_discount(order: OpenedOrder, own: [OpenedOrder]) -> Bool {
   quote = order.saved.quote
   quote.full_price.bags > 0 and own.any(it => {
@@ -67,16 +66,20 @@ pub fn leeway(book: Book, order: Quote, own: [OpenedOrder]) -> PerGrade<Int> {
 }
 
 // Whether `taken` would have been offered its discount without `order`, and without the other
-// orders before it that its trader has cancelled. Orders of its own grade are never left out.
+// bags before it that its trader has cancelled or taken off. Orders of its own grade are never left
+// out.
 fn was_on_offer(taken: OpenedOrder, order: Quote, own: [OpenedOrder]) -> Bool {
   allowed = taken.saved.leeway else return false
   earlier = own.filter(it => it.id < taken.id)
   Grade.all.any(grade => withdrawn(earlier, grade) + order.bags_of(grade) <= allowed.get(grade))
 }
 
-// What a manager cancels isn't held against the trader.
+// What a manager cancels isn't held against the trader, but what they'd already taken off is.
 fn withdrawn(orders: [OpenedOrder], grade: Grade) -> Int {
-  orders.sum(it => if it.saved.status is :cancelled { it.saved.quote.bags_of(grade) } else { 0 })
+  orders.sum(it => {
+    kept = if it.saved.status is :cancelled { 0 } else { it.saved.quote.bags_of(grade) }
+    it.saved.first_quote().bags_of(grade) - kept
+  })
 }
 
 // ## The same rule, for claims
@@ -85,10 +88,10 @@ fn withdrawn(orders: [OpenedOrder], grade: Grade) -> Int {
 // what it takes a tied grade to be.
 pub type InTie = offered | not_offered
 
-pub spec fn is_holding(book: Book, order: OpenedOrder, own: [OpenedOrder], tie: InTie) -> Bool {
+pub spec fn is_holding(book: Book, id: Text, bags: Quote, own: [OpenedOrder], tie: InTie) -> Bool {
   opaque
-  later = own.filter(it => it.saved.status is :placed and it.id > order.id)
-  any at in 0..later.size { is_stranded(book, order.saved.quote, own, later, at, tie) }
+  later = own.filter(it => it.saved.status is :placed and it.id > id)
+  any at in 0..later.size { is_stranded(book, bags, own, later, at, tie) }
 }
 
 // Whether `later[at]` relied on `order`, and has more discounted bags than are on offer once it,

@@ -12,8 +12,11 @@ fn Trader.standing(self) -> List<OpenedOrder> { @saved.filter(it => it.saved.sta
 fn Trader.orders(self) -> List<Quote> { @standing().map(it => it.saved.quote) }
 
 fn Trader.place(edit self, bags: OrderSize, grade: Grade) {
-  has_given_up =
-    @saved.any(it => it.saved.status is :cancelled and it.saved.quote.full_price_bags(grade) > 0)
+  has_given_up = @saved.any(it => {
+    it.saved.first_quote().full_price_bags(grade) > 0
+      and (it.saved.status is :cancelled or it.saved.reduced_from is not none)
+  })
+
   @accept(@book.quote(grade, bags, has_given_up: has_given_up))
 }
 
@@ -45,10 +48,27 @@ fn Trader.cancel(edit self, at: Int, status: Status = :cancelled) {
   }
 }
 
-fn Trader.may_cancel(self, at: Int) -> Bool {
-  order = @standing()[at]
-  not strands_discounts(@book, order, @saved) and not swaps_for_discount(order, @saved)
+fn Trader.left_of(self, at: Int, bags: Int) -> Quote {
+  @orders()[at].reduced_to(bags) else panic("the order has more bags than that")
 }
+
+fn Trader.taken_off(self, at: Int, bags: Int) -> Quote { @orders()[at].less(@left_of(at, bags)) }
+
+fn Trader.reduce(edit self, at: Int, bags: Int) {
+  (id, left) = (copy @standing()[at].id, @left_of(at, bags))
+  @book = @book.without_order(@taken_off(at, bags))
+  for edit it in @saved {
+    if it.id == id { it.saved = it.saved.reduced_to(left) }
+  }
+}
+
+fn Trader.may_withdraw(self, at: Int, bags: Quote) -> Bool {
+  order = @standing()[at]
+  not strands_discounts(@book, order.id, bags, @saved) and not swaps_for_discount(order, @saved)
+}
+
+fn Trader.may_cancel(self, at: Int) -> Bool { @may_withdraw(at, @orders()[at]) }
+fn Trader.may_reduce(self, at: Int, bags: Int) -> Bool { @may_withdraw(at, @taken_off(at, bags)) }
 
 test "the order behind a discount can't be cancelled until someone else's takes its place" {
   var ada = Trader {}
@@ -181,9 +201,45 @@ test "a discount on stock can't take the place of full-price bags either" {
   expect ada.orders()[1].discounted.bags == 10 and not ada.may_cancel(0)
 }
 
+test "an order can be reduced just as far as a later discount allows, in one step or several" {
+  var ada = Trader {}
+  ada.place(30, :fine)
+  ada.place(10, :coarse)
+  for bags in each([30][..0], [20][..], [20, 14][..]) { ada.reduce(0, bags) }
+  expect ada.may_reduce(0, 13) and not ada.may_reduce(0, 12)
+}
+
+test "bags that were taken off stay off when a manager cancels the rest" {
+  var ada = Trader {}
+  ada.place(15, :fine)
+  ada.place(15, :fine)
+  ada.place(10, :coarse)
+  ada.reduce(0, 5)
+  ada.cancel(0, status: :cancelled_by_manager)
+  expect ada.may_reduce(0, 8) and not ada.may_reduce(0, 7)
+}
+
+test "bags that were taken off before a discount aren't counted against it" {
+  var ada = Trader {}
+  others = ada.sees_ordered(15, :fine)
+  ada.place(21, :fine)
+  ada.reduce(0, 6)
+  ada.place(10, :coarse)
+  ada.book = ada.book.without_order(others)
+  expect ada.may_cancel(0)
+}
+
 type Some = Int where 0 <= it <= 9
 type Few = Int where 1 <= it <= 9
-type Step = place(Few, Grade) | cancel(u8)
+type Step = place(Few, Grade) | cancel(u8) | reduce(u8, Few)
+
+// Gives the position of an order that may be reduced to that many bags, if there is one.
+fn Trader.reducible(self, choice: u8, bags: Int) -> Int? {
+  larger = List.filled_by(@orders().size, at => at).filter(at => @orders()[at].bags() > bags)
+  if larger.is_empty() { return none }
+  at = larger[choice % larger.size]
+  if @may_reduce(at, bags) { at } else { none }
+}
 
 fn Trader.attempt(edit self, step: Step) {
   match step {
@@ -193,6 +249,7 @@ fn Trader.attempt(edit self, step: Step) {
       at = choice % @orders().size
       if @may_cancel(at) { @cancel(at) }
     }
+    :reduce(choice, bags) => if @reducible(choice, bags) is some(at) { @reduce(at, bags) }
   }
 }
 
@@ -228,7 +285,7 @@ test "a trader alone never has a batch made for nothing but discounted bags" (st
   }
 }
 
-test "cancelling never gets a trader a discount that ordering alone wouldn't" (
+test "cancelling or reducing never gets a trader a discount that ordering alone wouldn't" (
   stock: (Some, Some, Some)?,
   others: List<(Few, Grade)>,
   steps: List<Step>,

@@ -155,12 +155,12 @@ export mutation cancel(user: User, edit db: State, edit tx: Tx, id: Text) {
 
 fn check_own_discounts(book: Book, order: OpenedOrder, own: [OpenedOrder]) {
   spec is_swap = cancelling.swaps_for_discount(order, own)
-  claim if is_swap or cancelling.is_holding(book, order, own, :offered) { fails }
+  claim if is_swap or cancelling.is_holding(book, order.id, order.saved.quote, own, :offered) { fails }
   claim if fails {
-    is_swap or cancelling.is_holding(book, order, own, :not_offered)
+    is_swap or cancelling.is_holding(book, order.id, order.saved.quote, own, :not_offered)
   }
 
-  if cancelling.strands_discounts(book, order, own) {
+  if cancelling.strands_discounts(book, order.id, order.saved.quote, own) {
     fail calls.invalid(
       "Without this order, the discounted bags that you took later wouldn't be on offer. "
         + "Cancel those first, or ask a manager."

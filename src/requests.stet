@@ -9,7 +9,7 @@ import ../share/calendar
 import ../share/grades { Grade }
 import ../share/quote { Quote }
 import ../share/terms { Terms }
-import ./access { OpenedOrder }
+import ./access
 import ./cancelling { InTie }
 import ./roles { Role }
 import ./rules { inside }
@@ -87,9 +87,8 @@ pub spec fn is_held(db: State, user: User, id: Text, tie: InTie) -> Bool {
   opaque
   stored = db.orders.row(id) else return false
   week = db.weeks.row(inside(stored).monday) else return false
-  order = OpenedOrder { id, trader_id: stored.owner, saved: inside(stored) }
-  own = access.own_orders_in(db, user, order.saved.monday)
-  not is_manager(user) and cancelling.is_holding(week.book, order, own, tie)
+  own = access.own_orders_in(db, user, inside(stored).monday)
+  not is_manager(user) and cancelling.is_holding(week.book, id, inside(stored).quote, own, tie)
 }
 
 // Whether a trader's order has full-price bags, and a later one of theirs stands with discounted

@@ -25,6 +25,12 @@ pub fn room_left(count: Int, grade: Grade) -> Text {
   "This week has room for only {bags_of(count, grade)}."
 }
 
+pub fn reduction_range(ordered: Int) -> Text {
+  if ordered == 1 { return "This order has only 1 bag. To keep none, cancel it." }
+  allowed = if ordered == 2 { "1 bag" } else { "from 1 to {bags(ordered - 1)}" }
+  "Enter {allowed}. To keep none, cancel the order."
+}
+
 pub fn over_limit(count: Int) -> Text {
   "The orders so far would need {count} batches, which is over the limit."
 }

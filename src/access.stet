@@ -148,23 +148,37 @@ pub fn order(db: State, user: User, id: Str) -> OpenedOrder {
 }
 
 // Returns why `user` can't cancel an order that they may see, or none if they can.
-pub fn cancel_refusal(db: State, user: User, saved: Order, now: Moment) -> Text? {
+pub fn cancel_refusal(
+  db: State,
+  user: User,
+  saved: Order,
+  now: Moment,
+  action: Str = "cancel",
+) -> Text? {
   if saved.status.is_cancelled() { return "That order has already been cancelled." }
   if saved.status is :collected { return "That order has already been collected." }
   found = week(db, saved.monday)
   needs_batch = found.book.batches() > 0
   match found.stage {
-    :closed if needs_batch => "It's too late to cancel, because the bags have been made."
-    :closed => "It's too late to cancel, because the bags have been packed."
-    :in_production if needs_batch => "It's too late to cancel, because the bags are being made."
-    :in_production => "It's too late to cancel, because the bags are being packed."
+    :closed if needs_batch => "It's too late to {action}, because the bags have been made."
+    :closed => "It's too late to {action}, because the bags have been packed."
+    :in_production if needs_batch => "It's too late to {action}, because the bags are being made."
+    :in_production => "It's too late to {action}, because the bags are being packed."
     :open if calendar.has_ended(saved.monday, now) and not is_manager(user) =>
       "That week has ended, so only a manager can cancel its orders."
     :open => none
   }
 }
 
-// Whether `user` would lose a discount that they still have, by cancelling an order that they may.
+// Returns why `user` can't reduce an order that they may see, or none if they can. Anyone but a
+// manager sees only their own.
+pub fn reduction_refusal(db: State, user: User, saved: Order, now: Moment) -> Text? {
+  if is_manager(user) { return "A manager can only cancel a whole order." }
+  cancel_refusal(db, user, saved, now, action: "reduce it")
+}
+
+// Whether `user` would lose a discount that they still have, by cancelling or reducing an order
+// that they may.
 pub fn cancelling_gives_up_discount(db: State, user: User, saved: Order) -> Bool {
   not is_manager(user)
     and saved.quote.full_price.bags > 0

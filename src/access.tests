@@ -10,7 +10,7 @@ import ../share/grades { Grade }
 import ../share/terms { sample_terms, Terms }
 import ./account { joined, signed_in }
 import ./main { play }
-import ./orders { buy, cancel_newest, orders_of }
+import ./orders { buy, cancel_newest, orders_of, reduce_newest }
 import ./people { invited }
 import ./planning { open_this_week }
 import ./production { move_through }
@@ -74,6 +74,7 @@ const first_order = Book { terms: sample_terms }.quote(:fine, 7)
 // Sends the writes whose arguments two_worlds can't make up.
 fn trade(trader: TestClient) {
   buy(trader, 2, :coarse)
+  reduce_newest(trader, 1)
   cancel_newest(trader)
   change = Edit.of(sample_terms, Terms { ..sample_terms, discount_percent: 20 })
   for outsider in [copy trader, anonymous()] {
@@ -111,7 +112,7 @@ fn set_up_users(name: Str) -> Customer {
   }
 }
 
-// Leaves the trader with an order in an open week, and others in a closed one.
+// Leaves the trader with orders in an open week, and others in a closed one.
 fn trade_for_two_weeks(manager: TestClient, trader: TestClient, open: Date) {
   closed = days_after(open, 14)
   for monday in [open, closed] {
@@ -119,6 +120,8 @@ fn trade_for_two_weeks(manager: TestClient, trader: TestClient, open: Date) {
     trader.send(Server.orders.place(monday, first_order))
   }
 
+  buy(trader, 3, :medium, open)
+  reduce_newest(trader, 2)
   for grade in [Grade.medium, Grade.coarse] {
     book = trader.send(Server.weeks.one(closed)).book
     trader.send(Server.orders.place(closed, book.quote(grade, 2)))

@@ -29,14 +29,16 @@ pub data Order {
   trader_email: Text,
   monday: Date,
   quote: Quote,
+  reduced_from: Int?,  // how many bags were first ordered, if some have been taken off
   progress: Progress,
+  may_reduce: Bool,
   may_cancel: Bool,
   cancelling_gives_up_discount: Bool,
   may_tick_off: Bool,
 }
 
 pub fn shown(db: State, user: User, order: OpenedOrder, now: Moment) -> Order {
-  state.Order { monday, quote, status, trader_email, .. } = order.saved
+  state.Order { monday, quote, status, trader_email, reduced_from, .. } = order.saved
   week = access.week(db, monday)
   Order {
     id: order.id,
@@ -44,7 +46,9 @@ pub fn shown(db: State, user: User, order: OpenedOrder, now: Moment) -> Order {
     trader_email,
     monday,
     quote,
+    reduced_from: reduced_from?.bags(),
     progress: progress_of(status, week.stage, week.book.batches() > 0),
+    may_reduce: quote.bags() > 1 and access.reduction_refusal(db, user, order.saved, now) is none,
     may_cancel: access.cancel_refusal(db, user, order.saved, now) is none,
     cancelling_gives_up_discount: access.cancelling_gives_up_discount(db, user, order.saved),
     may_tick_off: access.collection_refusal(db, user, order.saved) is none,
@@ -117,7 +121,7 @@ fn current_quote(book: Book, accepted: Quote, has_given_up: Bool) -> Quote {
   quote
 }
 
-// An order's bags and price never change, so its id says all that the person decided on.
+// An order never gains bags or changes its prices, so its id says all that the person decided on.
 export mutation cancel(user: User, edit db: State, edit tx: Tx, id: Text) {
   spec is_allowed = requests.may_cancel(old db, user, id, old tx.now)
     and not requests.is_before_own_discount(old db, user, id)
@@ -143,7 +147,8 @@ export mutation cancel(user: User, edit db: State, edit tx: Tx, id: Text) {
   var week = access.week(db, order.saved.monday)
   by_manager = access.is_manager(user)
   if not by_manager {
-    check_own_discounts(week.book, order, access.own_orders_in(db, user, order.saved.monday))
+    own = access.own_orders_in(db, user, order.saved.monday)
+    check_own_discounts(week.book, order, order.saved.quote, own)
   }
 
   week.book = week.book.without_order(order.saved.quote)
@@ -153,16 +158,37 @@ export mutation cancel(user: User, edit db: State, edit tx: Tx, id: Text) {
   prove requests.is_marked(old db, db, id, status)
 }
 
-fn check_own_discounts(book: Book, order: OpenedOrder, own: [OpenedOrder]) {
-  spec is_swap = cancelling.swaps_for_discount(order, own)
-  claim if is_swap or cancelling.is_holding(book, order.id, order.saved.quote, own, :offered) { fails }
-  claim if fails {
-    is_swap or cancelling.is_holding(book, order.id, order.saved.quote, own, :not_offered)
+// `bags` is how many the trader keeps. That says all that they decided on, since it leaves the same
+// bags however far the order has been reduced meanwhile.
+export mutation reduce(user: User, edit db: State, edit tx: Tx, id: Text, bags: OrderSize) {
+  order = access.order(db, user, id)
+  if access.reduction_refusal(db, user, order.saved, tx.now) is some(reason) {
+    fail calls.forbidden(reason)
   }
 
-  if cancelling.strands_discounts(book, order.id, order.saved.quote, own) {
+  state.Order { monday, quote, .. } = order.saved
+  left = quote.reduced_to(bags) else fail calls.invalid(words.reduction_range(quote.bags()))
+  taken_off = quote.less(left)
+  var week = access.week(db, monday)
+  check_own_discounts(week.book, order, taken_off, access.own_orders_in(db, user, monday))
+
+  week.book = week.book.without_order(taken_off)
+  db.weeks.put(monday, week)
+  db.orders.put(id, Private(order.trader_id, order.saved.reduced_to(left)))
+}
+
+// `bags` is all or part of `order`, which its trader wants to take out of the week.
+fn check_own_discounts(book: Book, order: OpenedOrder, bags: Quote, own: [OpenedOrder]) {
+  spec is_swap = cancelling.swaps_for_discount(order, own)
+  claim if is_swap or cancelling.is_holding(book, order.id, bags, own, :offered) { fails }
+  claim if fails {
+    is_swap or cancelling.is_holding(book, order.id, bags, own, :not_offered)
+  }
+
+  if cancelling.strands_discounts(book, order.id, bags, own) {
+    gone = if bags == order.saved.quote { "this order" } else { "the bags that would come off" }
     fail calls.invalid(
-      "Without this order, the discounted bags that you took later wouldn't be on offer. "
+      "Without {gone}, the discounted bags that you took later wouldn't be on offer. "
         + "Cancel those first, or ask a manager."
     )
   }

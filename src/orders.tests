@@ -3,6 +3,7 @@
 import calls { Edit }
 import tasks
 import server/scenarios { TestClient, kill, start, wait }
+import ../share/book { stock_of }
 import ../share/calendar { next_monday, this_monday }
 import ../share/grades { Grade, PerGrade }
 import ../share/quote { Lot }
@@ -10,6 +11,8 @@ import ../share/terms { sample_terms, Terms }
 import ./account { joined, signed_in }
 import ./main { play }
 import ./planning { open_this_week }
+import ./production { move_this_week }
+import ./storehouse { free_counts, open_with_stock }
 import ./weeks
 
 pub fn this_book(client: TestClient) -> Book { client.send(Server.weeks.list())[0].book }
@@ -115,16 +118,22 @@ test "a trader can't bury a week in cancelled orders" with scenarios {
   set_time_limit(2m)
   play(() => {
     (manager, ada) = (open_this_week(), joined("ada"))
-    one_bag = this_book(ada).quote(:fine, 1)
+    (one_bag, two_bags) = (this_book(ada).quote(:fine, 1), this_book(ada).quote(:fine, 2))
     for round in 0..20 {
-      for _ in 0..25 { ada.send(Server.orders.place(this_monday, one_bag)) }
+      for _ in 0..23 { ada.send(Server.orders.place(this_monday, one_bag)) }
+
+      // A reduced order counts only once.
+      ada.send(Server.orders.place(this_monday, two_bags))
+      reduce_newest(ada, 1)
+      ada.send(Server.orders.place(this_monday, two_bags))
       if round == 19 { break }
       for order in orders_of(ada)[..25] { ada.send(Server.orders.cancel(order.id)) }
     }
 
     expect buy(ada, 1, :fine) fails e and e.message.starts_with("You've placed 500 orders")
 
-    // That doesn't stop a cancellation, another trader or another week.
+    // That doesn't stop a reduction, a cancellation, another trader or another week.
+    reduce_newest(ada, 1)
     cancel_newest(ada)
     buy(joined("bola"), 1, :fine)
     manager.send(Server.planning.open_week(next_monday, sample_terms))
@@ -432,6 +441,146 @@ test "cancelling and taking the discount at the same time wins just one of them"
       expect standing.map(order => order.quote.total())
         == if replies[0].status() == 200 { [] } else { [612_000, 720_000] }
     })
+  })
+}
+
+// ## Reducing
+
+pub fn reduce_newest(trader: TestClient, bags: OrderSize) {
+  trader.send(Server.orders.reduce(orders_of(trader)[0].id, bags))
+}
+
+// Gives each order's bags, its total and what it was reduced from.
+fn summaries(trader: TestClient) -> List<(Int, Int, Int?)> {
+  orders_of(trader).map(it => (it.quote.bags(), it.quote.total(), it.reduced_from))
+}
+
+// Gives the fine, the medium and the coarse.
+fn offered_to(trader: TestClient) -> List<Int> {
+  week = trader.send(Server.weeks.one(this_monday))
+  Grade.all.map(grade => if week.has_given_up.get(grade) { 0 } else { week.book.on_offer(grade) })
+}
+
+test "an order loses its full-price bags first, and remembers its first size" with scenarios {
+  play(() => {
+    (_, ada, bola) = (open_this_week(), joined("ada"), joined("bola"))
+    buy(ada, 19, :fine)
+    order_at(bola, :coarse, Lot(14, 25_500), Lot(2, 30_000))
+    expect summaries(bola) == [(16, 417_000, none)] and this_book(bola).batches() == 8
+    reduce_newest(bola, 15)
+    expect summaries(bola) == [(15, 387_000, 16)] and this_book(bola).batches() == 8
+    reduce_newest(bola, 10)
+    expect summaries(bola) == [(10, 255_000, 16)] and this_book(bola).batches() == 7
+    expect offered_to(joined("chidi")) == [0, 35, 4]
+  })
+}
+
+test "a discount is kept, and its bags are still made, when someone else reduces" with scenarios {
+  play(() => {
+    (_, ada, bola) = (open_this_week(), joined("ada"), joined("bola"))
+    buy(ada, 30, :fine)
+    buy(bola, 20, :coarse)
+    reduce_newest(ada, 3)
+    expect summaries(ada) == [(3, 120_000, 30)] and summaries(bola) == [(20, 510_000, none)]
+    expect this_book(ada).batches() == 10 and this_book(ada).most_demanded() == :coarse
+    expect offered_to(joined("chidi")) == [27, 50, 0]
+  })
+}
+
+test "only its trader reduces an order, to fewer bags at their old price, until the week ends"
+    with scenarios {
+  play(() => {
+    (manager, ada) = (open_this_week(), joined("ada"))
+    buy(ada, 10, :fine)
+    var dearer = sample_terms
+    dearer.prices.fine = 45_000
+    _ = manager.send(Server.planning.change_terms(this_monday, Edit.of(sample_terms, dearer)))
+    reduce_newest(ada, 6)
+    (id, book) = (copy orders_of(ada)[0].id, this_book(ada))
+    for bags in ["0", "-1", "6", "7", "2.5", "10001"] {
+      expect ada.post("/_calls/orders/reduce", "\{\"id\":\"{id}\",\"bags\":{bags}\}").status()
+        == 400
+    }
+
+    expect reduce_newest(ada, 6) fails e
+      and e.message == "Enter from 1 to 5 bags. To keep none, cancel the order."
+    to_five = Server.orders.reduce(id, 5)
+    expect joined("bola").send(to_five) fails e and e.kind is :not_found
+    expect manager.send(to_five) fails e and e.message == "A manager can only cancel a whole order."
+    wait(24h * 7)
+    expect not orders_of(ada)[0].may_reduce
+    expect ada.send(to_five) fails e and e.message.starts_with("That week has ended")
+    expect summaries(ada) == [(6, 240_000, 10)] and this_book(ada) == book
+  })
+}
+
+test "after a reduction, a tie goes to the grade that got there first" with scenarios {
+  play(() => {
+    (_, ada, bola, chidi) = (open_this_week(), joined("ada"), joined("bola"), joined("chidi"))
+    buy(bola, 7, :coarse)
+    buy(ada, 17, :fine)
+    expect summaries(ada) == [(17, 608_000, none)] and this_book(ada).batches() == 6
+    reduce_newest(ada, 12)
+    book = this_book(ada)
+    expect summaries(ada) == [(12, 408_000, 17)] and book.spare(:coarse) == 1
+    expect book.batches_for(:fine) == 4 and book.batches_for(:coarse) == 4
+    order_at(chidi, :coarse, Lot(0, 0), Lot(1, 30_000))
+  })
+}
+
+test "stock that comes off an order goes back to the store when the week closes" with scenarios {
+  play(() => {
+    (manager, ada) = (open_with_stock(stock_of(0, 0, 14)), joined("ada"))
+    buy(ada, 14, :coarse)
+    reduce_newest(ada, 9)
+    move_this_week(manager, :in_production)
+    expect orders_of(ada)[0].progress.label == "Being packed"
+    expect reduce_newest(ada, 8) fails e
+      and e.message == "It's too late to reduce it, because the bags are being packed."
+    move_this_week(manager, :closed)
+    expect summaries(ada) == [(9, 229_500, 14)] and free_counts(manager) == [0, 0, 5]
+  })
+}
+
+test "a trader who takes off full-price bags can't have them back at the discount" with scenarios {
+  play(() => {
+    (manager, ada) = (open_this_week(), joined("ada"))
+    buy(ada, 30, :fine)
+    buy(joined("bola"), 20, :coarse)
+    reduce_newest(ada, 3)
+    if each(false, true) { manager.send(Server.orders.cancel(orders_of(ada)[0].id)) }
+    kill()
+    start([])
+    expect offered_to(ada) == [0, 50, 0]
+    expect order_at(ada, :fine, Lot(27, 34_000), Lot(0, 0)) fails e
+      and e.message.ends_with("It's now ₦1,080,000 for 27 bags of fine.")
+  })
+}
+
+test "a trader can't take the discount first, and then take off full-price bags" with scenarios {
+  play(() => {
+    (_, ada) = (open_this_week(), joined("ada"))
+    buy(ada, 18, :fine)
+    to_one = Server.orders.reduce(orders_of(ada)[0].id, 1)
+    buy(joined("bola"), 24, :coarse)
+    order_at(ada, :fine, Lot(17, 34_000), Lot(0, 0))
+    expect ada.send(to_one) fails e
+      and e.message.ends_with("Cancel that order first, or ask a manager.")
+    cancel_newest(ada)
+    ada.send(to_one)
+  })
+}
+
+test "a trader keeps the bags that their own later discount needs" with scenarios {
+  play(() => {
+    (_, ada) = (open_this_week(), joined("ada"))
+    buy(ada, 30, :fine)
+    fine = copy orders_of(ada)[0].id
+    buy(ada, 10, :coarse)
+    ada.send(Server.orders.reduce(fine, 13))
+    expect ada.send(Server.orders.reduce(fine, 12)) fails e
+      and e.message.starts_with("Without the bags that would come off, the discounted bags")
+    expect summaries(ada) == [(10, 255_000, none), (13, 520_000, 30)]
   })
 }
 

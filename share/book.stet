@@ -2,7 +2,7 @@
 // The server decides with this, and the page uses it to show what an order or a change would do.
 import ./grades { BagCount, Grade, PerGrade, StockSize, max_bags, max_stock, per_grade }
 import ./quote { Lot, OrderSize, Quote }
-import ./terms { Terms }
+import ./terms { BagsPerBatch, Terms }
 
 pub type Stock = PerGrade<StockSize>
 
@@ -38,11 +38,9 @@ pub spec fn Book.is_covered_by(self, batches: Int) -> Bool {
 }
 
 // How many batches one grade's orders would need by themselves.
-pub fn Book.batches_for(self, grade: Grade) -> Int { @batches_to_fill(grade, @ordered(grade)) }
-
 // Only the bags beyond the stock have to be made.
-fn Book.batches_to_fill(self, grade: Grade, bags: Int) -> Int {
-  max(0, bags - @stock.get(grade)).ceil_div(@terms.per_batch.get(grade))
+pub fn Book.batches_for(self, grade: Grade) -> Int {
+  max(0, @ordered(grade) - @stock.get(grade)).ceil_div(@terms.per_batch.get(grade))
 }
 
 pub fn Book.batches(self) -> Int {
@@ -231,17 +229,40 @@ pub fn Book.quote(self, grade: Grade, bags: OrderSize, has_given_up: Bool = fals
   }
 }
 
+// As much of a book as decides one grade's offer. Unlike a book with its queues, it's small enough
+// to save with each order.
+pub data Offer {
+  per_batch: PerGrade<BagsPerBatch>,
+  stock: Stock,
+  ordered: PerGrade<Int>,
+  wins_tie: PerGrade<Bool>,  // whether each grade comes before the one on offer, at its last batch
+}
+
+pub fn Book.offer(self, grade: Grade) -> Offer {
+  Offer {
+    per_batch: @terms.per_batch,
+    stock: @stock,
+    ordered: per_grade(other => @ordered(other)),
+    wins_tie: per_grade(other => @wins_tie(other, grade, @batches_for(grade))),
+  }
+}
+
 // How many bags of `other` could be cancelled, with that grade alone still keeping the discounted
 // bags of `order` on offer. It's negative if that grade doesn't do so now. If the stock alone
 // covers them, every bag could go.
-pub fn Book.slack(self, order: Quote, other: Grade) -> Int {
+pub fn Offer.slack(self, order: Quote, other: Grade) -> Int {
   grade = order.grade
   if other == grade { return -1 }
-  filled = @batches_to_fill(grade, @ordered(grade) + order.discounted.bags)
-  if filled == 0 { return @ordered(other) }
-  loses_tie = filled == @batches_for(grade) and not @wins_tie(other, grade, filled)
+  (to_make, per_batch) = (@ordered.get(grade) - @stock.get(grade), @per_batch.get(grade))
+  filled = max(0, to_make + order.discounted.bags).ceil_div(per_batch)
+  if filled == 0 { return @ordered.get(other) }
+  loses_tie = filled == max(0, to_make).ceil_div(per_batch) and not @wins_tie.get(other)
   batches = if loses_tie { filled + 1 } else { filled }
-  @ordered(other) - (@stock.get(other) + (batches - 1) * @terms.per_batch.get(other) + 1)
+  @ordered.get(other) - (@stock.get(other) + (batches - 1) * @per_batch.get(other) + 1)
+}
+
+pub fn Book.slack(self, order: Quote, other: Grade) -> Int {
+  @offer(order.grade).slack(order, other)
 }
 
 // ## Orders

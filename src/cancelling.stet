@@ -5,6 +5,7 @@ import ../share/book { Book }
 import ../share/grades { Grade, PerGrade }
 import ../share/quote { Quote }
 import ./access { OpenedOrder }
+import ./state { Order }
 
 // Whether discounted bags that the trader took later depend on `bags`, which are all or part of the
 // order `id`. They don't if they'd have been on offer without those when they were taken, or if
@@ -71,7 +72,16 @@ pub fn leeway(book: Book, order: Quote, own: [OpenedOrder]) -> PerGrade<Int> {
 fn was_on_offer(taken: OpenedOrder, order: Quote, own: [OpenedOrder]) -> Bool {
   allowed = taken.saved.leeway else return false
   earlier = own.filter(it => it.id < taken.id)
-  Grade.all.any(grade => withdrawn(earlier, grade) + order.bags_of(grade) <= allowed.get(grade))
+  Grade.all.any(grade => {
+    withdrawn(earlier, grade) + order.bags_of(grade)
+      <= allowed.get(grade) + gained(taken.saved, grade)
+  })
+}
+
+// How much leeway an order has gained by being reduced, since fewer discounted bags rely on less.
+fn gained(order: Order, grade: Grade) -> Int {
+  (some(first), some(offer)) = (order.reduced_from, order.taken_from) else return 0
+  offer.slack(order.quote, grade) - offer.slack(first, grade)
 }
 
 // What a manager cancels isn't held against the trader, but what they'd already taken off is.

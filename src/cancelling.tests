@@ -3,7 +3,7 @@ import ../share/book { no_stock, stock_of }
 import ../share/calendar { this_monday }
 import ../share/quote { OrderSize }
 import ../share/terms { sample_terms, Terms }
-import ./state { Order, Status }
+import ./state { Status }
 
 // A book, and one trader's orders in it, oldest first. `saved` has the cancelled ones too.
 type Trader { book: Book = Book { terms: sample_terms }, saved: List<OpenedOrder> = [] }
@@ -27,6 +27,7 @@ fn Trader.accept(edit self, quote: Quote) {
     status: :placed,
     trader_email: "",
     leeway: leeway(@book, quote, @saved),
+    taken_from: @book.offer(quote.grade),
   }
 
   @saved.push(OpenedOrder { id: @saved.size.zero_pad(6), trader_id: "ada", saved: order })
@@ -219,6 +220,30 @@ test "bags that were taken off stay off when a manager cancels the rest" {
   expect ada.may_reduce(0, 8) and not ada.may_reduce(0, 7)
 }
 
+test "discounted bags that have come off depend on nothing" {
+  var ada = Trader {}
+  others = ada.sees_ordered(3, :fine)
+  ada.place(27, :fine)
+  ada.place(20, :coarse)
+  ada.book = ada.book.without_order(others)
+  ada.reduce(1, 3)
+  expect not ada.may_cancel(0)
+  ada.reduce(1, 2)
+  expect ada.may_cancel(0)
+}
+
+test "a discount from before orders could be reduced is judged then by its first size" {
+  var ada = Trader {}
+  others = ada.sees_ordered(3, :fine)
+  ada.place(27, :fine)
+  ada.place(20, :coarse)
+  ada.saved[1].saved.taken_from = none
+  ada.reduce(1, 2)
+  expect ada.may_cancel(0)
+  ada.book = ada.book.without_order(others)
+  expect not ada.may_cancel(0)
+}
+
 test "bags that were taken off before a discount aren't counted against it" {
   var ada = Trader {}
   others = ada.sees_ordered(15, :fine)
@@ -321,21 +346,25 @@ type Event =
 
 type Events = List<Event> where it.size <= 60  // The model is too slow for hundreds.
 
-// `taken_from` has the whole book that each of Ada's orders was priced by, less the orders that
-// she has since cancelled.
+// `taken_from` has the whole book that each of Ada's orders was priced by, less the earlier bags
+// that she has since cancelled or taken off.
 type Market { ada: Trader = Trader {}, taken_from: List<Book> = [], others: List<Quote> = [] }
 
 // An order of the same grade can't have made the offer, so it's left in.
-fn Market.taken_from_without(self, later: Int, at: Int) -> Book {
-  gone = @ada.orders()[at]
+fn Market.taken_from_without(self, later: Int, gone: Quote) -> Book {
   book = @taken_from[later]
   if gone.grade == @ada.orders()[later].grade { book } else { book.without_order(gone) }
 }
 
-// Whether Ada's later order would have been offered its discount without the order at `at`.
-fn Market.was_on_offer(self, later: Int, at: Int) -> Bool {
+// Whether Ada's later order would have been offered its discount without those bags.
+fn Market.was_on_offer(self, later: Int, gone: Quote) -> Bool {
   taken = @ada.orders()[later]
-  taken.discounted.bags <= @taken_from_without(later, at).on_offer(taken.grade)
+  taken.discounted.bags <= @taken_from_without(later, gone).on_offer(taken.grade)
+}
+
+// Takes bags of the order at `at` out of the books that her later ones were priced by.
+fn Market.forget(edit self, at: Int, gone: Quote) {
+  for later in at + 1..@taken_from.size { @taken_from[later] = @taken_from_without(later, gone) }
 }
 
 fn Market.apply(edit self, event: Event) {
@@ -351,9 +380,13 @@ fn Market.apply(edit self, event: Event) {
     }
     :own(:cancel(choice)) if count > 0 and @ada.may_cancel(choice % count) => {
       at = choice % count
-      for later in at + 1..count { @taken_from[later] = @taken_from_without(later, at) }
+      @forget(at, copy @ada.orders()[at])
       @taken_from.remove(at)
       @ada.cancel(at)
+    }
+    :own(:reduce(choice, bags)) => if @ada.reducible(choice, bags) is some(at) {
+      @forget(at, @ada.taken_off(at, bags))
+      @ada.reduce(at, bags)
     }
     :manager_cancels(choice) if count > 0 => {
       @taken_from.remove(choice % count)
@@ -369,35 +402,39 @@ fn Market.apply(edit self, event: Event) {
   }
 }
 
-// Whether she'd be offered that discount now, if she cancelled back to the order at `at` and placed
-// the rest again.
-fn Market.is_on_offer_again(self, later: Int, at: Int) -> Bool {
+// Whether she'd be offered that discount now, if she cancelled back to the bags `gone` of the order
+// at `at`, and placed the rest again.
+fn Market.is_on_offer_again(self, later: Int, at: Int, gone: Quote) -> Bool {
   orders = @ada.orders()
-  var book = @ada.book
-  for order in orders[at..] { book = book.without_order(order) }
+  var book = @ada.book.without_order(gone)
+  for order in orders[at + 1..] { book = book.without_order(order) }
   for order in orders[at + 1..later] { book = book.with_order(order) }
   orders[later].discounted.bags <= book.on_offer(orders[later].grade)
 }
 
+fn Market.is_held(self, at: Int, gone: Quote) -> Bool {
+  orders = @ada.orders()
+  for later in at + 1..orders.size {
+    if not @was_on_offer(later, gone) and not @is_on_offer_again(later, at, gone) { return true }
+  }
+
+  gone.full_price.bags > 0
+    and orders[at + 1..].any(it => it.grade == gone.grade and it.discounted.bags > 0)
+}
+
 test "an order is held just when a discount needs it or would replace it, whatever others do" (
   events: Events,
+  kept: Few,
 ) {
   var market = Market {}
   for event in events {
     market.apply(event)
-    count = market.ada.orders().size
-    for at in 0..count {
-      var is_needed = false
-      for later in at + 1..count {
-        if not market.was_on_offer(later, at) and not market.is_on_offer_again(later, at) {
-          is_needed = true
-        }
+    for at, order in market.ada.orders() {
+      expect market.ada.may_cancel(at) == not market.is_held(at, order)
+      if kept < order.bags() {
+        expect market.ada.may_reduce(at, kept)
+          == not market.is_held(at, market.ada.taken_off(at, kept))
       }
-
-      orders = market.ada.orders()
-      is_replaced = orders[at].full_price.bags > 0
-        and orders[at + 1..].any(it => it.grade == orders[at].grade and it.discounted.bags > 0)
-      expect market.ada.may_cancel(at) == not (is_needed or is_replaced)
     }
   }
 }

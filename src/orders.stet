@@ -83,13 +83,14 @@ export mutation place(user: User, edit db: State, edit tx: Tx, monday: Date, acc
   var week = access.week_to_order_from(db, user, monday, tx.now)
   quote = current_quote(week.book, accepted, db.has_given_up(user.id, monday, accepted.grade))
   leeway = cancelling.leeway(week.book, quote, access.own_orders_in(db, user, monday))
+  taken_from = week.book.offer(quote.grade)
   spec before = week.book
   week.book = week.book.with_order(quote)
   proof book.an_order_fits_the_batches(before, quote, week.book)
   db.weeks.put(monday, week)
 
   trader_email = tx.members.get(user.id)?.name else panic("whoever is signed in has an account")
-  order = state.Order { monday, quote, status: :placed, trader_email, leeway }
+  order = state.Order { monday, quote, status: :placed, trader_email, leeway, taken_from }
   id = tx.new_id()
   db.orders.insert(id, Private(user.id, order))
 

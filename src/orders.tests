@@ -584,6 +584,25 @@ test "a trader keeps the bags that their own later discount needs" with scenario
   })
 }
 
+test "reducing a discount frees an order that only the bags taken off needed" with scenarios {
+  play(() => {
+    (_, ada, bola) = (open_this_week(), joined("ada"), joined("bola"))
+    buy(bola, 3, :fine)
+    buy(ada, 27, :fine)
+    cancel_fine = Server.orders.cancel(orders_of(ada)[0].id)
+    buy(ada, 20, :coarse)
+    cancel_newest(bola)
+    kill()
+    start([])
+    reduce_newest(ada, 3)
+    expect ada.send(cancel_fine) fails e and e.message.contains("Cancel those first")
+
+    // Bola's one batch had put 2 bags of coarse on offer.
+    reduce_newest(ada, 2)
+    ada.send(cancel_fine)
+  })
+}
+
 // ## Several traders, against a plain list
 
 type Who = ada | bola

@@ -65,6 +65,7 @@ pub spec fn is_placed(
         accepted,
         access.own_orders_in(before, user, monday),
       ),
+      taken_from: old_week.book.offer(accepted.grade),
     })
     and after.weeks.differs_only_at(before.weeks, monday)
     and new_week.stage == old_week.stage

@@ -5,7 +5,7 @@ import server/members
 import server/private_rows { Private }
 import server/saved_state
 import server/store
-import ../share/book { Book }
+import ../share/book { Book, Offer }
 import ../share/grades { Grade, PerGrade }
 import ../share/quote { Quote }
 import ./roles { Role }
@@ -32,8 +32,10 @@ pub data Order {
   // Two traders can have the same name, so a manager needs the address to tell them apart.
   trader_email: Text,
 
-  // What its discount relied on (cancelling.stet). An order from an earlier release has none.
+  // What its discount relied on (cancelling.stet). An order from an earlier release may have
+  // neither.
   leeway: PerGrade<Int>? = none,
+  taken_from: Offer? = none,
 
   // What was first ordered, if its trader has since taken bags off.
   reduced_from: Quote? = none,

@@ -31,6 +31,10 @@ pub fn reduction_range(ordered: Int) -> Text {
   "Enter {allowed}. To keep none, cancel the order."
 }
 
+pub fn giving_up_discount(grade: Grade) -> Text {
+  "You'll give up that week's discount on {grade.name}, and pay the list price even for spare bags."
+}
+
 pub fn over_limit(count: Int) -> Text {
   "The orders so far would need {count} batches, which is over the limit."
 }

@@ -29,6 +29,13 @@
 .medium-width { max-width: 42rem }
 @media print { .screen-only { display: none !important } }
 
+/* On a phone, Reduce and Cancel go along the foot of their order's card, big enough for a thumb. */
+.reduce { margin-inline-end: 0.25rem }
+@media screen and (max-width: 30rem) {
+  td:has(.reduce) { order: 9; display: flex; flex-basis: 100%; gap: 0.5rem; margin-block: 0.5rem 0.25rem }
+  td:has(.reduce) button { flex: 1; min-height: 2.75rem }
+}
+
 .welcome { display: grid; gap: 2rem 4rem; align-content: center; align-items: center; max-width: 60rem; min-height: 100dvh; margin-inline: auto; padding: 1.5rem }
 .welcome h1 { font-size: clamp(2rem, 5vw, 3rem); line-height: 1.1 }
 .welcome .pitch { --sieve-size: clamp(4rem, 10vw, 6.5rem); font-size: 1.125rem }

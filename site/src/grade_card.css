@@ -7,8 +7,4 @@
 .offer { padding: 0.5rem 0.75rem; border-radius: var(--radius); background: var(--muted); color: var(--muted-foreground) }
 .offered .offer { background: var(--offer-background); color: var(--offer-text); font-weight: 600 }
 
-.quote { display: grid; gap: 0.25rem; font-variant-numeric: tabular-nums }
-.quote > div { display: flex; justify-content: space-between; align-items: baseline; gap: 1rem }
-.quote .total { padding-top: 0.25rem; border-top: 1px solid var(--border) }
-.quote .total > * { color: var(--foreground); font-weight: 600 }
 form > button { width: 100% }

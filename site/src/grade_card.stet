@@ -2,10 +2,11 @@
 import widgets/dialog
 import widgets/toasts
 import ../../share/grades { Grade }
-import ../../share/quote { Lot, OrderSize, Quote }
+import ../../share/quote { OrderSize, Quote }
 import ../../share/words
 import ../../src/orders
 import ../../src/weeks { Week }
+import ./quote_lines { QuoteLines }
 import ./sieve { Sieve }
 import ./week_parts { BagPrice }
 
@@ -81,23 +82,10 @@ view OrderForm(week: Week, grade: Grade) {
     if @is_too_many {
       <p class="danger" role="alert">{words.room_left(@room, grade)}</p>
     } else if @quote is some(quote) {
-      <dl class="quote" aria-live="polite">
-        <LotLine lot={quote.discounted}/>
-        <LotLine lot={quote.full_price}/>
-        <div class="total"><dt>"Total"</dt><dd>{words.naira(quote.total())}</dd></div>
-      </dl>
+      <QuoteLines quote={quote}/>
     }
     <button class.primary={week_parts.bags_on_offer(week, grade) > 0} disabled={@is_too_many}>
       "Order {grade.name}"
     </button>
   </form>
-}
-
-view LotLine(lot: Lot) {
-  if lot.bags > 0 {
-    <div>
-      <dt>"{words.bags(lot.bags)} at {words.naira(lot.price)}"</dt>
-      <dd>{words.naira(lot.total())}</dd>
-    </div>
-  }
 }

@@ -5,9 +5,15 @@ import ../../share/words
 import ../../src/orders { Order }
 import ../../src/production
 
-pub view OrderActions(order: Order) {
+pub view OrderActions(order: Order, on.reduce) {
   live name = "{order.trader}'s {words.bags_of(order.quote.bags(), order.quote.grade)}"
 
+  if order.may_reduce {
+    <button class="screen-only small reduce" aria-label="Reduce {@name}" on.click={on.reduce()}>
+      "Reduce"
+    </button>
+    " "
+  }
   if order.may_cancel {
     <button class="screen-only small" aria-label="Cancel {@name}" on.click={await cancel(order)}>
       "Cancel"
@@ -34,8 +40,7 @@ pub view OrderActions(order: Order) {
 
 fn cancel(order: Order) {
   warning = if order.cancelling_gives_up_discount {
-    " You'll give up that week's discount on {order.quote.grade.name}, and pay the list price "
-      + "even for spare bags."
+    " {words.giving_up_discount(order.quote.grade)}"
   } else if order.quote.discounted.bags > 0 {
     " Its discount may not be offered again."
   } else {

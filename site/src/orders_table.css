@@ -3,4 +3,5 @@
 .discounted { margin-inline-end: -0.375rem; padding-inline: 0.375rem; border-radius: 0.375rem; background: var(--offer-background); color: var(--offer-text) }
 .void { color: var(--muted-foreground); text-decoration: line-through }
 .trader { display: inline-grid; padding-block: 0.125rem }
+.reduced { display: block; color: var(--muted-foreground); white-space: nowrap }
 .trader small { color: var(--muted-foreground); font-weight: normal; overflow-wrap: anywhere }

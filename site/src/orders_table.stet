@@ -6,6 +6,7 @@ import ../../share/quote { Quote }
 import ../../share/words
 import ../../src/orders { Order, Progress }
 import ./order_actions { OrderActions }
+import ./reduce_dialog { ReduceDialog }
 
 // Whose orders a table has, which decides its first column.
 pub type Scope = own_in_week | own | everyones_in_week
@@ -50,7 +51,10 @@ fn columns_for(scope: Scope) -> List<Column> {
     column("price", "Price a bag", numeric: true, has_data: false),
     column("total", "Total"),
     column("status", "Status", filter: true, cell_class: "card-top"),
-    data_table.actions_column("Actions", width: 140),
+    data_table.actions_column(
+      "Actions",
+      width: if scope is :everyones_in_week { 140 } else { 180 },
+    ),
   ]
 }
 
@@ -59,6 +63,9 @@ const few_rows = 8
 
 pub view OrdersTable(list: List<Order>, scope: Scope, empty: Str) {
   live by_id = Map.of(list, order => (order.id, order))
+
+  // The dialog keeps the order as it was shown, so it doesn't change under the trader's finger.
+  var reducing: Order? = none
 
   // A week's orders go on one long page, so that a printout has them all.
   var query = Query { page_size: if scope is :own { 25 } else { 1_000 } }
@@ -78,25 +85,35 @@ pub view OrdersTable(list: List<Order>, scope: Scope, empty: Str) {
     if list.size > few_rows { <data_table.Toolbar table={@table} class="screen-only"/> }
     <data_table.Table table={@table} label="Orders">
       view cell(row, field) {
-        if @by_id.get(row.id) is some(order) { <Cell order={order} field={field}/> }
+        if @by_id.get(row.id) is some(order) {
+          <Cell order={order} field={field} on.reduce={@reducing = order}/>
+        }
       }
     </data_table.Table>
     if @table.page_count > 1 { <data_table.Footer table={@table}/> }
   </div>
+  if @reducing is some(order) {
+    <ReduceDialog order={order} on.close={@reducing = none}/>
+  }
 }
 
-view Cell(order: Order, field: Str) {
+view Cell(order: Order, field: Str, on.reduce) {
   live quote = order.quote
 
   match field {
     "trader" => <span class="trader">{order.trader}<small>{order.trader_email}</small></span>
     "week" => <a href="/weeks/{order.monday}">{words.date(order.monday)}</a>
     "grade" => <span class="grade-name grade-{@quote.grade.name}">{@quote.grade.label}</span>
-    "bags" => "{@quote.bags().with_commas()}"
+    "bags" => <span>
+      {@quote.bags().with_commas()}
+      if order.reduced_from is some(first) {
+        <small class="reduced">"reduced from {first.with_commas()}"</small>
+      }
+    </span>
     "price" => <Prices quote={@quote}/>
     "total" => <span class.void={not order.progress.stands}>{words.naira(@quote.total())}</span>
     "status" => <span class="badge {tone(order.progress)}">{order.progress.label}</span>
-    else => <OrderActions order={order}/>
+    else => <OrderActions order={order} on.reduce={on.reduce()}/>
   }
 }
 

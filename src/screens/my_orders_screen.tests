@@ -41,7 +41,7 @@ test "a trader sees their own orders, and totals that leave out the cancelled"
     expect tab.texts(css(".stats dd"))
       == ["9 bags", "₦243,000", "4 bags", "₦160,000", "2 bags", "₦57,800"]
     expect rows(tab) == [
-      "8 Mar 2027 | Fine | 4 | ₦40,000 | ₦160,000 | Ordered | Cancel",
+      "8 Mar 2027 | Fine | 4 | ₦40,000 | ₦160,000 | Ordered | Reduce Cancel",
       "1 Mar 2027 | Medium | 2 | ₦28,900 | ₦57,800 | Collected",
       "1 Mar 2027 | Medium | 1 | ₦28,900 | ₦28,900 | Cancelled",
       "1 Mar 2027 | Coarse | 9 | 6 at ₦25,500 3 at ₦30,000 | ₦243,000 | Ready to collect",
@@ -52,7 +52,7 @@ test "a trader sees their own orders, and totals that leave out the cancelled"
     expect tab.texts(css("td .badge")) == ["Cancelled", "Collected", "Ordered", "Ready to collect"]
 
     tab.click("8 Mar 2027")
-    expect rows(tab) == ["Fine | 4 | ₦40,000 | ₦160,000 | Ordered | Cancel"]
+    expect rows(tab) == ["Fine | 4 | ₦40,000 | ₦160,000 | Ordered | Reduce Cancel"]
   })
 }
 

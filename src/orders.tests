@@ -9,7 +9,7 @@ import ../share/grades { Grade, PerGrade }
 import ../share/quote { Lot }
 import ../share/terms { sample_terms, Terms }
 import ./account { joined, signed_in }
-import ./main { play }
+import ./main { play, play_on }
 import ./planning { open_this_week }
 import ./production { move_this_week }
 import ./storehouse { free_counts, open_with_stock }
@@ -600,6 +600,35 @@ test "reducing a discount frees an order that only the bags taken off needed" wi
     // Bola's one batch had put 2 bags of coarse on offer.
     reduce_newest(ada, 2)
     ada.send(cancel_fine)
+  })
+}
+
+// The last release before orders could be reduced wrote these files. Ada has 19 bags of fine, and
+// Bola 20 of medium at the discount.
+const old_snapshot: [u8] = embed "before_reducing/state.0"
+const old_log: [u8] = embed "before_reducing/state.1"
+const old_end: [u8] = embed "before_reducing/state.end"
+
+test "an order that the last release saved can be reduced, and then cancelled" with scenarios {
+  files: [(Str, [u8])] = [
+    ("data/state.0", old_snapshot),
+    ("data/state.1", old_log),
+    ("data/state.end", old_end),
+  ]
+  play_on(files, () => {
+    wait(48h)  // Every scene draws the same idempotency keys, so let the saved ones expire.
+    (ada, bola, chidi) = (signed_in("ada"), signed_in("bola"), joined("chidi"))
+    expect summaries(bola) == [(20, 578_000, none)]
+    reduce_newest(bola, 5)
+    expect summaries(bola) == [(5, 144_500, 20)]
+    kill()
+    start([])
+    expect summaries(bola) == [(5, 144_500, 20)] and summaries(ada) == [(19, 760_000, none)]
+    expect offered_to(chidi) == [0, 30, 14]
+    cancel_newest(bola)
+    expect offered_to(chidi) == [0, 35, 14] and offered_to(bola) == [0, 35, 14]
+    expect not orders_of(bola)[0].may_reduce
+    expect reduce_newest(bola, 4) fails e and e.message == "That order has already been cancelled."
   })
 }
 

@@ -111,6 +111,8 @@ test "the largest orders are accepted, until they fill the largest week" with sc
     medium = this_book(ada).quote(:medium, 10_000)
     for _ in 0..100 { ada.send(Server.orders.place(this_monday, medium)) }
     expect this_book(ada).total_ordered() == 3_000_000
+    for bags in [9_999, 1] { reduce_newest(ada, bags) }
+    expect this_book(ada).total_ordered() == 2_990_001
   })
 }
 
@@ -603,6 +605,57 @@ test "reducing a discount frees an order that only the bags taken off needed" wi
   })
 }
 
+test "reductions and a cancellation that race take each bag off once" with scenarios {
+  is_cancelled = each(false, true)
+  play(() => {
+    simulate(only: [], () => {
+      (manager, ada) = (open_this_week(), joined("ada"))
+      buy(ada, 19, :fine)
+      (id, kept) = (copy orders_of(ada)[0].id, [12, 6, 6, 9])
+      replies = tasks.map_index(if is_cancelled { 5 } else { 4 }, i => {
+        if i == 4 { return manager.post_call(Server.orders.cancel(id)) }
+        ada.post_call(Server.orders.reduce(id, kept[i]))
+      })
+
+      expect replies.all(reply => reply.status() is 200 | 400 | 403)
+      if is_cancelled {
+        expect replies[4].status() == 200 and this_book(ada).ordered(:fine) == 0
+      } else {
+        expect replies[1..3].count(reply => reply.status() == 200) == 1
+        expect summaries(ada) == [(6, 240_000, 19)] and this_book(ada).ordered(:fine) == 6
+      }
+    })
+  })
+}
+
+test "reducing and taking the discount at the same time wins just one of them" with scenarios {
+  play(() => {
+    simulate(only: [], () => {
+      (_, ada) = (open_this_week(), joined("ada"))
+      buy(ada, 18, :fine)
+      buy(joined("bola"), 24, :coarse)
+      reducing = Server.orders.reduce(orders_of(ada)[0].id, 1)
+      placing = Server.orders.place(this_monday, this_book(ada).quote(:fine, 17))
+      replies = tasks.map_index(2, i => ada.post_call(if i == 0 { reducing } else { placing }))
+      expect replies.count(reply => reply.status() == 200) == 1
+      expect orders_of(ada).map(order => order.quote.total())
+        == if replies[0].status() == 200 { [40_000] } else { [578_000, 720_000] }
+    })
+  })
+}
+
+test "a reduction is saved once, even if the server crashes or its disk fails" with scenarios {
+  play(() => {
+    (_, ada) = (open_this_week(), joined("ada"))
+    buy(ada, 19, :fine)
+    reducing = Server.orders.reduce(orders_of(ada)[0].id, 12)
+    same_call = ada.with_header("idempotency-key", "first-reduction")
+    _ = simulate(() => same_call.post_call(reducing))
+    same_call.send(reducing)
+    expect summaries(ada) == [(12, 480_000, 19)] and this_book(ada).ordered(:fine) == 12
+  })
+}
+
 // The last release before orders could be reduced wrote these files. Ada has 19 bags of fine, and
 // Bola 20 of medium at the discount.
 const old_snapshot: [u8] = embed "before_reducing/state.0"
@@ -636,24 +689,31 @@ test "an order that the last release saved can be reduced, and then cancelled" w
 
 type Who = ada | bola
 type Few = Int where 1 <= it <= 9
-type Action = order(Who, Grade, Few) | cancel(Who, u8) | manager_cancels(Who, u8) | restart
+
+type Action =
+  | order(Who, Grade, Few)
+  | cancel(Who, u8)
+  | reduce(Who, u8, u8)
+  | manager_cancels(Who, u8)
+  | restart
+
 type Actions = List<Action> where it.size <= 24
 
-// `withdrawn` has the orders that the trader cancelled themselves.
+// `withdrawn` has the orders that the trader cancelled or reduced themselves, as they were before.
 fn expect_no_discount_bought(trader: TestClient, withdrawn: [Order]) {
   week = trader.send(Server.weeks.one(this_monday))
   for grade in Grade.all {
     lost = withdrawn.filter(it => it.quote.grade == grade and it.quote.full_price.bags > 0)
     expect week.has_given_up.get(grade) == not lost.is_empty()
     for order in orders_of(trader).filter(it => it.progress.stands and it.quote.grade == grade) {
-      expect order.quote.discounted.bags == 0 or lost.all(it => it.id > order.id)
+      expect order.quote.discounted.bags == 0 or lost.all(it => it.id >= order.id)
       expect order.cancelling_gives_up_discount
         == (lost.is_empty() and order.quote.full_price.bags > 0)
     }
   }
 }
 
-test "a discount is given up just by cancelling full-price bags, whoever else acts" (
+test "a discount is given up just by withdrawing full-price bags, whoever else acts" (
   actions: Actions,
 ) with scenarios {
   set_time_limit(2m)
@@ -673,6 +733,11 @@ test "a discount is given up just by cancelling full-price bags, whoever else ac
             expect reply.contains("first, or ask a manager.")
           }
         }
+        :reduce(who, choice, kept) => if standing_order(traders[Int(who)], choice) is some(order)
+            and order.quote.bags() > 1 {
+          bags = 1 + kept % (order.quote.bags() - 1)
+          if is_reduced(manager, traders[Int(who)], order, bags) { withdrawn[Int(who)].push(order) }
+        }
         :manager_cancels(who, choice) => if standing_order(traders[Int(who)], choice)
             is some(order) {
           manager.send(Server.orders.cancel(order.id))
@@ -686,6 +751,35 @@ test "a discount is given up just by cancelling full-price bags, whoever else ac
       for i, trader in traders { expect_no_discount_bought(trader, withdrawn[i]) }
     }
   })
+}
+
+// Gives what each of an order's bags costs, with the discounted ones first.
+fn bag_prices(quote: Quote) -> List<Int> {
+  [quote.discounted, quote.full_price].flat_map(lot => List.filled(lot.bags, Int(lot.price)))
+}
+
+// Tries a reduction, and checks that it changed just what it should.
+fn is_reduced(manager: TestClient, trader: TestClient, order: Order, bags: OrderSize) -> Bool {
+  before = manager.send(Server.production.sheet(this_monday))
+  reply = trader.post_call(Server.orders.reduce(order.id, bags))
+  after = manager.send(Server.production.sheet(this_monday))
+  if reply.status() != 200 {
+    expect reply.contains("first, or ask a manager.") and after == before
+    return false
+  }
+
+  expect after.plan.batches <= before.plan.batches and after.orders.size == before.orders.size
+  for i, was in before.orders {
+    now = after.orders[i]
+    if was.id == order.id {
+      expect now.id == was.id and bag_prices(now.quote) == bag_prices(was.quote)[..bags]
+      expect now.reduced_from == (was.reduced_from else was.quote.bags())
+    } else {
+      expect now == was
+    }
+  }
+
+  true
 }
 
 fn standing_order(trader: TestClient, choice: u8) -> Order? {

@@ -292,7 +292,7 @@ pub fn Book.with_order(take self, order: Quote) -> Book {
   self
 }
 
-spec fn Book.needs_no_more_batches_than(self, other: Book) -> Bool {
+pub spec fn Book.needs_no_more_batches_than(self, other: Book) -> Bool {
   opaque
   @batches() <= other.batches()
 }

@@ -99,6 +99,9 @@ export mutation place(user: User, edit db: State, edit tx: Tx, monday: Date, acc
     and (old db).weeks.row(monday) is some(was)
     and saved.book.is_sum_of(was.book, accepted)
     and identical(saved.book, was.book.with_order(accepted))
+  prove (old db).weeks.row(monday) is some(was)
+    and leeway == cancelling.leeway(was.book, accepted, access.own_orders_in(old db, user, monday))
+    and taken_from == was.book.offer(accepted.grade)
   prove requests.is_placed(old db, db, id, user, monday, accepted)
 }
 
@@ -126,9 +129,9 @@ fn current_quote(book: Book, accepted: Quote, has_given_up: Bool) -> Quote {
 export mutation cancel(user: User, edit db: State, edit tx: Tx, id: Text) {
   spec is_allowed = requests.may_cancel(old db, user, id, old tx.now)
     and not requests.is_before_own_discount(old db, user, id)
-  claim if is_allowed and not requests.is_held(old db, user, id, :not_offered) { succeeds }
+  claim if is_allowed and not requests.is_held(old db, user, id, 0, :not_offered) { succeeds }
   claim if succeeds {
-    is_allowed and not requests.is_held(old db, user, id, :offered)
+    is_allowed and not requests.is_held(old db, user, id, 0, :offered)
   }
 
   // No rule about discounts can trap a trader, since their latest standing order is never held.
@@ -162,6 +165,22 @@ export mutation cancel(user: User, edit db: State, edit tx: Tx, id: Text) {
 // `bags` is how many the trader keeps. That says all that they decided on, since it leaves the same
 // bags however far the order has been reduced meanwhile.
 export mutation reduce(user: User, edit db: State, edit tx: Tx, id: Text, bags: OrderSize) {
+  spec is_allowed = requests.may_reduce(old db, user, id, bags, old tx.now)
+    and not requests.is_before_own_discount(old db, user, id)
+  claim if is_allowed and not requests.is_held(old db, user, id, bags, :not_offered) { succeeds }
+  claim if succeeds {
+    is_allowed and not requests.is_held(old db, user, id, bags, :offered)
+  }
+
+  claim if requests.may_reduce(old db, user, id, bags, old tx.now)
+      and requests.is_latest(old db, user, id) {
+    succeeds
+  }
+
+  claim if succeeds { requests.is_reduced(old db, db, id, bags) }
+  claim if succeeds { requests.adds_no_batch(old db, db) }
+  claim requests.is_store_unchanged(old db, db)
+
   order = access.order(db, user, id)
   if access.reduction_refusal(db, user, order.saved, tx.now) is some(reason) {
     fail calls.forbidden(reason)

@@ -66,6 +66,7 @@ pub spec fn is_placed(
         access.own_orders_in(before, user, monday),
       ),
       taken_from: old_week.book.offer(accepted.grade),
+      reduced_from: none,
     })
     and after.weeks.differs_only_at(before.weeks, monday)
     and new_week.stage == old_week.stage
@@ -83,13 +84,16 @@ pub spec fn may_cancel(db: State, user: User, id: Text, now: Moment) -> Bool {
     and (is_manager(user) or (stored.owner == user.id and not calendar.has_ended(monday, now)))
 }
 
-// Whether a trader has to give up their own discounts before they can cancel this order.
-pub spec fn is_held(db: State, user: User, id: Text, tie: InTie) -> Bool {
+// Whether a trader has to give up their own discounts before they can cancel this order, or
+// reduce it to `kept` bags if that is more than 0.
+pub spec fn is_held(db: State, user: User, id: Text, kept: Int, tie: InTie) -> Bool {
   opaque
   stored = db.orders.row(id) else return false
   week = db.weeks.row(inside(stored).monday) else return false
   own = access.own_orders_in(db, user, inside(stored).monday)
-  not is_manager(user) and cancelling.is_holding(week.book, id, inside(stored).quote, own, tie)
+  quote = inside(stored).quote
+  bags = if quote.reduced_to(kept) is some(left) { quote.less(left) } else { quote }
+  not is_manager(user) and cancelling.is_holding(week.book, id, bags, own, tie)
 }
 
 // Whether a trader's order has full-price bags, and a later one of theirs stands with discounted
@@ -143,6 +147,44 @@ pub spec fn is_marked(before: State, after: State, id: Text, status: Status) -> 
   after.orders.differs_only_at(before.orders, id)
     and now.owner == was.owner
     and identical(inside(now), Order { ..inside(was), status })
+}
+
+// ## Reducing
+
+pub spec fn may_reduce(db: State, user: User, id: Text, bags: Int, now: Moment) -> Bool {
+  stored = db.orders.row(id) else return false
+  quote = inside(stored).quote
+  not is_manager(user)
+    and may_cancel(db, user, id, now)
+    and 1 <= bags < quote.full_price.bags + quote.discounted.bags
+}
+
+// Just that order changes. It keeps that many of its bags at their prices, and the rest leave its
+// week as a cancelled order's do.
+pub spec fn is_reduced(before: State, after: State, id: Text, bags: Int) -> Bool {
+  was = before.orders.row(id) else return false
+  now = after.orders.row(id) else return false
+  (monday, whole, left) = (inside(was).monday, inside(was).quote, inside(now).quote)
+  first = inside(was).reduced_from else whole
+  old_week = before.weeks.row(monday) else return false
+  new_week = after.weeks.row(monday) else return false
+  after.orders.differs_only_at(before.orders, id)
+    and now.owner == was.owner
+    and identical(inside(now), Order { ..inside(was), quote: left, reduced_from: first })
+    and left.bags() == bags
+    and left.is_reduction_of(whole)
+    and after.weeks.differs_only_at(before.weeks, monday)
+    and new_week.stage == old_week.stage
+    and old_week.book.is_sum_of(new_week.book, whole.less(left))
+    and identical(new_week.book, old_week.book.without_order(whole.less(left)))
+}
+
+pub spec fn adds_no_batch(before: State, after: State) -> Bool {
+  every monday: Date {
+    if after.weeks.row(monday) is some(week) {
+      before.weeks.row(monday) is some(was) and week.book.needs_no_more_batches_than(was.book)
+    }
+  }
 }
 
 // ## Running a week

@@ -1,6 +1,6 @@
 # Fine, Medium and Coarse
 
-A cassava cooperative's order book for gari. Every batch sifts into fine, medium and coarse bags, so the most demanded grade decides how many batches a week needs, and the other two are left over. Traders see that surplus at a discount as it appears. The manager sees the roots to harvest, stops the orders, closes the week when the batches are made, and ticks off each order as it's collected. A closed week's spare bags go to the store, and the manager can give them to a later week as stock, which is sold before anything more is harvested.
+A cassava cooperative's order book for gari. Every batch sifts into fine, medium and coarse bags, so the most demanded grade decides how many batches a week needs, and the other two are left over. Traders see that surplus at a discount as it appears, and can reduce or cancel an order while its week takes orders. The manager sees the roots to harvest, stops the orders, closes the week when the batches are made, and ticks off each order as it's collected. A closed week's spare bags go to the store, and the manager can give them to a later week as stock, which is sold before anything more is harvested.
 
 ## Starting it
 It's written in Stet, and its tests and `stet run --watch` need Node 22.15 or later.
@@ -21,7 +21,7 @@ While you work on it:
 Joining is by a manager's invitation only. Admins give out roles, and can demote or disable each other.
 
 ## Reading it
-NOTES.md has the rules. share/book.stet works out batches, offers and quotes, and src/cancelling.stet whether a trader's later discount holds an order. src/storehouse.stet has the cooperative's store of bags. src/state.stet has the saved data and its rules, src/access.stet says who may do what, and src/requests.stet says when each request is valid and what it saves. The screens are in site/src/, and their tests in src/screens/.
+NOTES.md has the rules. share/book.stet works out batches, offers and quotes, share/quote.stet what's left of a reduced order, and src/cancelling.stet whether a trader's later discount holds an order or part of one. src/storehouse.stet has the cooperative's store of bags. src/state.stet has the saved data and its rules, src/access.stet says who may do what, and src/requests.stet says when each request is valid and what it saves. The screens are in site/src/, and their tests in src/screens/.
 
 ## What's proved, and what's tested
 **Proved of the arithmetic,** for any terms, stock and totals:
@@ -29,18 +29,20 @@ NOTES.md has the rules. share/book.stet works out batches, offers and quotes, an
 - A grade's spare bags are its stock and what's made, less its orders. With no stock, the batches, the spare bags and the room for orders go by the batches alone, as they did before there was a store.
 - An order's discounted bags add no batch. Outside the most demanded grade, an order has full-price bags only if it does add one, unless its trader has given up the discount. A cancellation never adds one.
 - A quote's full-price bags cost the list price. Its discounted bags cost that less the week's percentage, rounded down, and are never free. Its total is the sum of the two.
+- Reducing a quote leaves just the bags asked for, each at the price that it had, and takes the full-price ones off first. The total never rises, and reducing in two steps leaves the same as in one.
 - The most demanded grade has no discounted bags. Any other has as many as are spare, or none for a trader who has given up its discount. A week has a most demanded grade just when it needs a batch, and bags that the stock alone covers are always on offer.
 - A grade that came to need a batch before another stays ahead of it for as long as it needs that batch, whatever is ordered or cancelled, and wins a tie there. After new proportions or a change of stock, the leader stays unless another grade needs more batches, or none needs any. If no grade led before a change of stock, the finer wins a tie. An order that's cancelled straight away leaves the offers as they were.
 - How many bags of the other grades could go, with a discount still on offer, is worked out exactly, even in a tie.
 - A week ends at midnight on Sunday in Nigeria.
 
 **Proved of every change that the server can save,** by any route that's added later too:
-- A week's totals are the sum of its orders that aren't cancelled, and every order has its week. So the arithmetic above is about the real orders.
+- A week's totals are the sum of the bags left in its orders that aren't cancelled, and every order has its week. So the arithmetic above is about the real orders.
 - Discounted bags never force an extra batch as they're added, and no week goes over its batch limit.
-- An order is never erased, and its trader, bags and prices never change.
+- An order is never erased, and its trader, week and grade never change. It never gains a bag, and each bag that's left keeps the price that was accepted.
+- An order loses bags only if it stands and its own trader, who isn't a manager, takes them off while the week is open and hasn't ended. It keeps at least one, loses its full-price ones first, and remembers what was first ordered.
 - A new order is placed by a trader, in their own name, while the week is open, and has their quote of that moment. No trader gets past 500 orders in a week.
-- That quote leaves out the discount that's on offer just if the trader has themselves cancelled an order with full-price bags of that grade and week, however long ago.
-- No trader comes to hold discounted bags that they ordered after full-price bags of the same grade and week which they themselves cancelled, whichever way round they order and cancel. Any that an earlier release allowed are kept.
+- That quote leaves out the discount that's on offer just if the trader has themselves cancelled or taken off full-price bags of that grade and week, however long ago.
+- No trader comes to hold discounted bags that they ordered after full-price bags of the same grade and week which they themselves cancelled or took off, whichever way round they do those. Any that an earlier release allowed are kept.
 - Only its trader or a manager cancels an order, only while its week is open, and for good. Only a manager marks one as collected, once its week is closed.
 - Only a manager adds or removes a week or changes its terms, its stock or its stage. Its stock changes only while it's open, and a closed week never changes.
 - For each grade, the free bags plus the stock of unclosed weeks change by just what the weeks that close have made, less their orders, plus additions, less write-offs. The store starts empty, so every bag is accounted for. Free bags are never negative, since their type can't hold that.
@@ -50,7 +52,8 @@ NOTES.md has the rules. share/book.stet works out batches, offers and quotes, an
 - A trader's order is valid if it's for 1 to 10,000 bags at their present quote, the week is open and hasn't ended, they've placed fewer than 500 orders for it, and the stock and the batches that can be made cover it. It's saved with the quote that they sent.
 - While a week is open, a manager can cancel any standing order. Until the week ends, so can its trader, who can always cancel their latest. They're refused an earlier one in just two cases:
   - It has full-price bags, and a later order of theirs stands with discounted bags of the same grade and week.
-  - Discounted bags that they took later depend on it: without it they wouldn't have been on offer then, and wouldn't be now, each with the stock of its time. "Then" also leaves out the earlier orders of the other two grades that the trader has since cancelled, and gives no credit for those of the discounted grade itself. Three parts of that are only tested: listing their orders once each and oldest first, adding up what they've cancelled to judge "then", and a tie for the most demanded grade "now".
+  - Discounted bags that they took later depend on it: without it they wouldn't have been on offer then, and wouldn't be now, each with the stock of its time. "Then" also leaves out the earlier bags of the other two grades that the trader has since cancelled or taken off, and gives no credit for those of the discounted grade itself. Four parts of that are only tested: listing their orders once each and oldest first, adding up what they've cancelled or taken off to judge "then", judging "then" for a discount that has itself been reduced, and a tie for the most demanded grade "now".
+- A trader can reduce an order that they could cancel, to between 1 bag and one fewer than it has, and a manager can't. The same two cases refuse it, with the second going by just the bags that come off, and the same four parts are only tested. Those bags leave the week as a cancelled order's do, so a reduction never adds a batch, and it changes no other order.
 - A week's stock can be set just if the week is open, the form is up to date, the free bags are there and the week stays within its limit. The difference comes out of the free bags or goes back to them, and no order changes.
 - A correction is refused just if it would write off more than is free. Its types limit its size and its reason.
 - Closing a week frees exactly its spare bags, which have to be the numbers that the request gave. Removing one frees its stock. Those four requests each record one movement, with its week or reason, if any bags moved. No other request about a week or an order touches the store.
@@ -58,15 +61,16 @@ NOTES.md has the rules. share/book.stet works out batches, offers and quotes, an
 
 It's also proved that the one function by which a query can open an order opens it just for its trader or a manager, and that a visitor's request to join is always refused.
 
-**Where the proofs stop.** They take it that Stet's store works as its authors say, that later orders get later ids, that sign-in finds the right person, and that the ranks in src/roles.stet are right. They're about calls that finish, so a valid request could still panic. The tests look for that with generated requests, and with the largest orders and weeks. What's proved of each request wouldn't bind a new route, which could cancel an order that a discount depends on, change who wins a tie, name the wrong week in a movement, or close a week that's still open.
+**Where the proofs stop.** They take it that Stet's store works as its authors say, that later orders get later ids, that sign-in finds the right person, and that the ranks in src/roles.stet are right. They're about calls that finish, so a valid request could still panic. The tests look for that with generated requests, and with the largest orders and weeks. What's proved of each request wouldn't bind a new route, which could cancel or reduce an order that a discount depends on, change who wins a tie, name the wrong week in a movement, or close a week that's still open.
 
 **Checked at run time,** but not proved: only a manager sets someone else's name; a week that's being removed has no bags ordered; and the rows that a new release starts with have their weeks and add up, as do its movements. That every bag is accounted for is about changes, so it isn't checked at a start.
 
 **Only tested:**
-- Everything on the page, including that it sends the quote that it showed, and what the queries send it, such as the sums of several orders and the weight of roots. That covers the warning before a discount is given up, and hiding it afterwards. It also covers the store's lists, the numbers in the question before closing, and the batches that the free bags would save.
+- Everything on the page, including that it sends the quote that it showed, and what the queries send it, such as the sums of several orders and the weight of roots. That covers the bags and total shown before a reduction, the words for a week that needs no batch, the warning before a discount is given up, and hiding it afterwards. It also covers the store's lists, the numbers in the question before closing, and the batches that the free bags would save.
 - A trader can't read the store.
 - Data from before the store still opens, and its closed weeks add nothing. That test uses the files in src/before_the_store/, which that release saved.
-- A trader who is alone in a week, on terms that don't change and with no stock, never has a batch started for a discounted bag. If nobody else acts meanwhile, cancelling never gets a trader a discount that ordering alone wouldn't.
+- Orders from before they could be reduced still open, and can be. That test uses the files in src/before_reducing/.
+- A trader who is alone in a week, on terms that don't change and with no stock, never has a batch started for a discounted bag. If nobody else acts meanwhile, cancelling or reducing never gets a trader a discount that ordering alone wouldn't.
 - A trader can't tell who else has ordered, or another's email address.
 - Accounts, including that no other request lets a visitor in without an invitation. The generated requests never manage to set a password by a link or to withdraw an invitation, so those have only a scene each.
 - What happens in races, lost replies and crashes.
@@ -84,4 +88,4 @@ For a hosting service, run `stet release --verify --target x86_64-linux-gnu` and
 - ADMIN_EMAIL and ADMIN_PASSWORD add an admin. Use an address that's yours, since its mail can reset the password. If no admin can sign in, a new address adds another.
 - SMTP is the mail relay's HOST:PORT, and SMTP_LOGIN is user:password@HOST if it needs a login. MAIL_FROM is the sender's address, and SITE_URL is where a mail's links lead. Invitations go by mail, so set these before you invite anyone.
 
-Once the store has been used, which closing a week does, a release from before it won't start on the data. So take a backup before you upgrade from one.
+Once the store has been used, which closing a week does, a release from before it won't start on the data. Nor will one from before orders could be reduced, once an order has been placed or reduced. So take a backup before you upgrade from either.

@@ -53,7 +53,7 @@ NOTES.md has the rules. share/book.stet works out batches, offers and quotes, sh
 - While a week is open, a manager can cancel any standing order. Until the week ends, so can its trader, who can always cancel their latest. They're refused an earlier one in just two cases:
   - It has full-price bags, and a later order of theirs stands with discounted bags of the same grade and week.
   - Discounted bags that they took later depend on it: without it they wouldn't have been on offer then, and wouldn't be now, each with the stock of its time. "Then" also leaves out the earlier bags of the other two grades that the trader has since cancelled or taken off, and gives no credit for those of the discounted grade itself. Four parts of that are only tested: listing their orders once each and oldest first, adding up what they've cancelled or taken off to judge "then", judging "then" for a discount that has itself been reduced, and a tie for the most demanded grade "now".
-- A trader can reduce an order that they could cancel, to between 1 bag and one fewer than it has, and a manager can't. The same two cases refuse it, with the second going by just the bags that come off, and the same four parts are only tested. Those bags leave the week as a cancelled order's do, so a reduction never adds a batch, and it changes no other order.
+- While its week takes orders, a trader can reduce their own standing order to between 1 bag and one fewer than it has, and a manager can't. The same two cases refuse it, with the second going by just the bags that come off, and the same four parts are only tested. Those bags leave the week as a cancelled order's do, so a reduction never adds a batch, and it changes no other order.
 - A week's stock can be set just if the week is open, the form is up to date, the free bags are there and the week stays within its limit. The difference comes out of the free bags or goes back to them, and no order changes.
 - A correction is refused just if it would write off more than is free. Its types limit its size and its reason.
 - Closing a week frees exactly its spare bags, which have to be the numbers that the request gave. Removing one frees its stock. Those four requests each record one movement, with its week or reason, if any bags moved. No other request about a week or an order touches the store.

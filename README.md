@@ -29,11 +29,12 @@ NOTES.md has the rules. share/book.stet works out batches, offers and quotes, sh
 - A grade's spare bags are its stock and what's made, less its orders. With no stock, the batches, the spare bags and the room for orders go by the batches alone, as they did before there was a store.
 - An order's discounted bags add no batch. Outside the most demanded grade, an order has full-price bags only if it does add one, unless its trader has given up the discount. A cancellation never adds one.
 - A quote's full-price bags cost the list price. Its discounted bags cost that less the week's percentage, rounded down, and are never free. Its total is the sum of the two.
-- Reducing a quote leaves just the bags asked for, each at the price that it had, and takes the full-price ones off first. The total never rises, and reducing in two steps leaves the same as in one.
-- The most demanded grade has no discounted bags. Any other has as many as are spare, or none for a trader who has given up its discount. A week has a most demanded grade just when it needs a batch, and bags that the stock alone covers are always on offer.
-- A grade that came to need a batch before another stays ahead of it for as long as it needs that batch, whatever is ordered or cancelled, and wins a tie there. After new proportions or a change of stock, the leader stays unless another grade needs more batches, or none needs any. If no grade led before a change of stock, the finer wins a tie. An order that's cancelled straight away leaves the offers as they were.
-- How many bags of the other grades could go, with a discount still on offer, is worked out exactly, even in a tie.
-- A week ends at midnight on Sunday in Nigeria.
+- Reducing an order leaves just the bags asked for, each at the price that it had, and takes the full-price ones off first. The total never rises, and reducing in two steps leaves the same as in one.
+- The most demanded grade is never offered at the discount. All the spare bags of the others are, except to a trader who has given up that discount. A week has a most demanded grade just when it needs a batch, and bags that the stock alone covers are always on offer.
+- In a tie for the most demanded grade, the one that came to need that many batches first wins. No order or cancellation takes that place from it while it still needs them.
+- After new proportions or a change of stock, the most demanded grade stays so, unless another needs more batches or none needs any. If there was none before a change of stock, the finer grade wins a tie.
+- An order that's cancelled straight away leaves the week's offers as they were, though its trader may have given up a discount.
+- A week ends as its Sunday does, by Nigeria's clock.
 
 **Proved of every change that the server can save,** by any route that's added later too:
 - A week's totals are the sum of the bags left in its orders that aren't cancelled, and every order has its week. So the arithmetic above is about the real orders.
@@ -41,23 +42,28 @@ NOTES.md has the rules. share/book.stet works out batches, offers and quotes, sh
 - An order is never erased, and its trader, week and grade never change. It never gains a bag, and each bag that's left keeps the price that was accepted.
 - An order loses bags only if it stands and its own trader, who isn't a manager, takes them off while the week is open and hasn't ended. It keeps at least one, loses its full-price ones first, and remembers what was first ordered.
 - A new order is placed by a trader, in their own name, while the week is open, and has their quote of that moment. No trader gets past 500 orders in a week.
-- That quote leaves out the discount that's on offer just if the trader has themselves cancelled or taken off full-price bags of that grade and week, however long ago.
-- No trader comes to hold discounted bags that they ordered after full-price bags of the same grade and week which they themselves cancelled or took off, whichever way round they do those. Any that an earlier release allowed are kept.
+- A trader gives up a grade's discount for a week by cancelling or taking off full-price bags of it, however long ago, and in no other way.
+- A trader can't swap full-price bags for discounted ones of the same grade and week, even by ordering the discounted ones before they cancel or reduce. Swaps that an earlier release allowed are kept.
 - Only its trader or a manager cancels an order, only while its week is open, and for good. Only a manager marks one as collected, once its week is closed.
 - Only a manager adds or removes a week or changes its terms, its stock or its stage. Its stock changes only while it's open, and a closed week never changes.
 - For each grade, the free bags plus the stock of unclosed weeks change by just what the weeks that close have made, less their orders, plus additions, less write-offs. The store starts empty, so every bag is accounted for. Free bags are never negative, since their type can't hold that.
 - The free bags are the sum of the movements. Each movement is made by a manager, has their id and the time, and is never changed or erased.
 
-**Proved of each request that changes a week, an order or the store:** it's refused just when it isn't valid. Otherwise it saves what was asked, and touches no other week or order.
-- A trader's order is valid if it's for 1 to 10,000 bags at their present quote, the week is open and hasn't ended, they've placed fewer than 500 orders for it, and the stock and the batches that can be made cover it. It's saved with the quote that they sent.
-- While a week is open, a manager can cancel any standing order. Until the week ends, so can its trader, who can always cancel their latest. They're refused an earlier one in just two cases:
-  - It has full-price bags, and a later order of theirs stands with discounted bags of the same grade and week.
-  - Discounted bags that they took later depend on it: without it they wouldn't have been on offer then, and wouldn't be now, each with the stock of its time. "Then" also leaves out the earlier bags of the other two grades that the trader has since cancelled or taken off, and gives no credit for those of the discounted grade itself. Four parts of that are only tested: listing their orders once each and oldest first, adding up what they've cancelled or taken off to judge "then", judging "then" for a discount that has itself been reduced, and a tie for the most demanded grade "now".
-- While its week takes orders, a trader can reduce their own standing order to between 1 bag and one fewer than it has, and a manager can't. The same two cases refuse it, with the second going by just the bags that come off, and the same four parts are only tested. Those bags leave the week as a cancelled order's do, so a reduction never adds a batch, and it changes no other order.
+**Proved of each request that changes a week, an order or the store:** if it's accepted, it saves what was asked, and touches no other week or order. These lines say just when it's accepted, apart from the gaps that they name.
+- A trader's order is accepted if it's for 1 to 10,000 bags at their present quote, the week is open and hasn't ended, they've placed fewer than 500 orders for it, and the stock and the batches that can be made cover it. It's saved with the quote that they sent.
+- While a week is open, a manager can cancel any standing order, but can't reduce one.
+- While a week takes orders, a trader can cancel their own standing order, or reduce it to between 1 bag and one fewer than it has. The bags that come off leave the week as a cancelled order's do, so a reduction never adds a batch. They can always do either to their latest standing order. An earlier one is refused only in these two cases:
+  - It has full-price bags, and a later order of theirs stands with discounted bags of the same grade and week. That's always refused.
+  - Discounted bags that they took later depend on the bags that would go, which means that without those they wouldn't have been on offer then, and wouldn't be now (rule 17 in NOTES.md).
+- **That second case is only partly proved.** Ties aside, it never refuses a trader whose discounted bags would still be on offer now. Judging "then" is only tested, and so is listing the trader's orders once each and oldest first. So it isn't proved to refuse all that it should. In a tie for the most demanded grade it has a known bug, and can be wrong either way (REVIEWS.md).
 - A week's stock can be set just if the week is open, the form is up to date, the free bags are there and the week stays within its limit. The difference comes out of the free bags or goes back to them, and no order changes.
 - A correction is refused just if it would write off more than is free. Its types limit its size and its reason.
-- Closing a week frees exactly its spare bags, which have to be the numbers that the request gave. Removing one frees its stock. Those four requests each record one movement, with its week or reason, if any bags moved. No other request about a week or an order touches the store.
-- Opening and removing a week, changing its terms or its stage, and ticking off an order are proved in the same way. An order that's marked as collected can't be handed over again. Which Mondays can be opened, and spotting a form of terms or stock or a harvest that's out of date, are only tested.
+- Closing a week frees exactly its spare bags, which have to be the numbers that the request gave. Removing one frees its stock.
+- Setting stock, correcting the free bags, closing a week and removing one each record one movement, with its week or reason, if any bags moved. No other request about a week or an order touches the store.
+- A week is opened once, and can be removed only while it's open and nobody has ever ordered from it. Its terms can change until it's closed, if its limit still covers the orders. It can be closed only after its orders have stopped.
+- A standing order can be handed over once its week is closed, and not again unless that's undone.
+
+Which Mondays can be opened is only tested. So is spotting that a manager's form, or the harvest that they saw, is out of date.
 
 It's also proved that the one function by which a query can open an order opens it just for its trader or a manager, and that a visitor's request to join is always refused.
 

@@ -685,6 +685,89 @@ test "an order that the last release saved can be reduced, and then cancelled" w
   })
 }
 
+// ## Ties, when a later discount is judged
+
+// Gives the order's id.
+fn bought(trader: TestClient, bags: OrderSize, grade: Grade) -> Text {
+  buy(trader, bags, grade)
+  copy orders_of(trader)[0].id
+}
+
+test "an order is held if the discounted grade would win the tie that it leaves" with scenarios {
+  play(() => {
+    (_, ada, bola) = (open_this_week(), joined("ada"), joined("bola"))
+    coarse = bought(ada, 3, :coarse)
+    for bags in [1, 2] { buy(ada, bags, :fine) }
+    buy(bola, 3, :medium)
+    expect ada.send(Server.orders.cancel(coarse)) fails e
+      and e.message.starts_with("Without this order, the discounted bags")
+    expect this_book(ada).batches() == 2
+
+    // With one bag left, coarse still leads.
+    ada.send(Server.orders.reduce(coarse, 1))
+    expect summaries(ada) == [(2, 68_000, none), (1, 34_000, none), (1, 30_000, 3)]
+  })
+}
+
+test "an order isn't held if someone else's grade would win the tie that it leaves" with scenarios {
+  play(() => {
+    (_, ada, bola) = (open_this_week(), joined("ada"), joined("bola"))
+    coarse = bought(ada, 3, :coarse)
+    buy(bola, 3, :medium)
+    for bags in [1, 2] { buy(ada, bags, :fine) }
+    ada.send(Server.orders.cancel(coarse))
+    expect summaries(ada)[..2] == [(2, 68_000, none), (1, 34_000, none)]
+  })
+}
+
+test "a reduction is refused if the discounted grade would win the tie that it leaves"
+    with scenarios {
+  play(() => {
+    (_, ada, bola) = (open_this_week(), joined("ada"), joined("bola"))
+    fine = bought(ada, 5, :fine)
+    buy(ada, 3, :coarse)
+    buy(bola, 9, :medium)
+    buy(ada, 2, :coarse)
+    expect ada.send(Server.orders.reduce(fine, 3)) fails e
+      and e.message.starts_with("Without the bags that would come off, the discounted bags")
+    ada.send(Server.orders.reduce(fine, 4))
+    expect summaries(ada) == [(2, 55_500, none), (3, 76_500, none), (4, 160_000, 5)]
+    expect this_book(ada).batches() == 3
+  })
+}
+
+test "an order can be cancelled if the rest of its grade would still win the tie" with scenarios {
+  is_restarted = each(false, true)
+  play(() => {
+    (_, ada, bola) = (open_this_week(), joined("ada"), joined("bola"))
+    fine = bought(ada, 27, :fine)
+    buy(ada, 3, :fine)
+    buy(bola, 4, :coarse)
+    buy(ada, 1, :coarse)
+    reduce_newest(bola, 1)
+    if is_restarted {
+      kill()
+      start([])
+    }
+
+    ada.send(Server.orders.cancel(fine))
+    expect this_book(ada).batches() == 1 and summaries(ada)[0] == (1, 25_500, none)
+  })
+}
+
+test "an order can be reduced if the rest of its grade would still win the tie" with scenarios {
+  play(() => {
+    (_, ada, bola) = (open_this_week(), joined("ada"), joined("bola"))
+    fine = bought(ada, 7, :fine)
+    buy(ada, 3, :fine)
+    buy(bola, 6, :coarse)
+    buy(ada, 1, :coarse)
+    reduce_newest(bola, 3)
+    ada.send(Server.orders.reduce(fine, 1))
+    expect this_book(ada).batches() == 2 and this_book(ada).roots_kg() == 4_400
+  })
+}
+
 // ## Several traders, against a plain list
 
 type Who = ada | bola

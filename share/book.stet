@@ -96,7 +96,7 @@ fn Book.is_ahead(self, grade: Grade, other: Grade) -> Bool {
 }
 
 // Whether `grade` would come before `other` if both needed that many batches.
-fn Book.wins_tie(self, grade: Grade, other: Grade, batches: Int) -> Bool {
+pub fn Book.wins_tie(self, grade: Grade, other: Grade, batches: Int) -> Bool {
   (place, others_place) = (@place(grade, batches), @place(other, batches))
   if place != others_place { return place < others_place }
   grade == @last_leader or (other != @last_leader and Int(grade) < Int(other))

@@ -168,9 +168,9 @@ pub fn leader_by_hand(terms: Terms, stock: Stock, bags: [Grade]) -> Grade? {
 }
 
 // A grade's later bags move up into the turns of those that are cancelled.
-pub fn strike_out(edit bags: List<Grade>, cancelled: Quote) {
-  for _ in 0..cancelled.bags() {
-    bags.remove(bags.find_last_where(bag => bag == cancelled.grade) else panic("it was ordered"))
+pub fn strike_out(edit bags: List<Grade>, grade: Grade, cancelled: Int) {
+  for _ in 0..cancelled {
+    bags.remove(bags.find_last_where(bag => bag == grade) else panic("it was ordered"))
   }
 }
 
@@ -194,7 +194,7 @@ test "a book agrees with a plain list of orders" (
       :cancel(choice) => {
         if not orders.is_empty() {
           cancelled = orders.remove(choice % orders.size)
-          strike_out(edit asked_for, cancelled)
+          strike_out(edit asked_for, cancelled.grade, cancelled.bags())
           book = book.without_order(cancelled)
         }
       }

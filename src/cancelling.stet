@@ -11,8 +11,7 @@ import ./state { Order }
 // order `id`. They don't if they'd have been on offer without those when they were taken, or if
 // they would be now. `own` is all of the trader's orders in the week, oldest first.
 pub fn strands_discounts(book: Book, id: Text, bags: Quote, own: [OpenedOrder]) -> Bool {
-  claim if is_holding(book, id, bags, own, :offered) { result }
-  claim if result { is_holding(book, id, bags, own, :not_offered) }
+  claim result == is_holding(book, id, bags, own)
 
   // Nobody is trapped in an order unless they have a later discount to give up.
   claim if result {
@@ -31,7 +30,7 @@ pub fn strands_discounts(book: Book, id: Text, bags: Quote, own: [OpenedOrder]) 
 
   for at, other in later {
     invariant is_left(replayed, book, bags, later[at..])
-    invariant every i in 0..at { not is_stranded(book, bags, own, later, i, :offered) }
+    invariant every i in 0..at { not is_stranded(book, bags, own, later, i) }
 
     taken = other.saved.quote
     proof offer_is_what_is_left(replayed, book, bags, later[at..], taken.grade)
@@ -94,14 +93,10 @@ fn withdrawn(orders: [OpenedOrder], grade: Grade) -> Int {
 
 // ## The same rule, for claims
 
-// These go by totals, which don't say who wins a tie for the most demanded grade. So a claim says
-// what it takes a tied grade to be.
-pub type InTie = offered | not_offered
-
-pub spec fn is_holding(book: Book, id: Text, bags: Quote, own: [OpenedOrder], tie: InTie) -> Bool {
+pub spec fn is_holding(book: Book, id: Text, bags: Quote, own: [OpenedOrder]) -> Bool {
   opaque
   later = own.filter(it => it.saved.status is :placed and it.id > id)
-  any at in 0..later.size { is_stranded(book, bags, own, later, at, tie) }
+  any at in 0..later.size { is_stranded(book, bags, own, later, at) }
 }
 
 // Whether `later[at]` relied on `order`, and has more discounted bags than are on offer once it,
@@ -112,30 +107,33 @@ spec fn is_stranded(
   own: [OpenedOrder],
   later: [OpenedOrder],
   at: Int,
-  tie: InTie,
 ) -> Bool {
   require 0 <= at < later.size
 
   taken = later[at].saved.quote
   not was_on_offer(later[at], order, own)
-    and taken.discounted.bags > offer_left(book, order, later[at..], taken.grade, tie)
+    and taken.discounted.bags > offer_left(book, order, later[at..], taken.grade)
 }
 
-spec fn offer_left(book: Book, order: Quote, gone: [OpenedOrder], grade: Grade, tie: InTie) -> Int {
+spec fn offer_left(book: Book, order: Quote, gone: [OpenedOrder], grade: Grade) -> Int {
   opaque
+  if leads_what_is_left(book, order, gone, grade) { return 0 }
   fine = batches_left(book, order, gone, :fine)
   medium = batches_left(book, order, gone, :medium)
   coarse = batches_left(book, order, gone, :coarse)
-  (own, others) = match grade {
-    :fine => (fine, max(medium, coarse))
-    :medium => (medium, max(fine, coarse))
-    :coarse => (coarse, max(fine, medium))
-  }
-
-  // With no batches there's no tie, since no grade is most demanded.
-  if own > others or (own == others and own > 0 and tie is :not_offered) { return 0 }
-  made = others * book.terms.per_batch.get(grade)
+  made = max(fine, max(medium, coarse)) * book.terms.per_batch.get(grade)
   book.stock.get(grade) + made - bags_left(book, order, gone, grade)
+}
+
+// Whether `grade` would be the most demanded. A tie goes to the grade that really got there first,
+// as `book` remembers it.
+spec fn leads_what_is_left(book: Book, order: Quote, gone: [OpenedOrder], grade: Grade) -> Bool {
+  own = batches_left(book, order, gone, grade)
+  own > 0 and every other: Grade {
+    other == grade
+      or own > batches_left(book, order, gone, other)
+      or (own == batches_left(book, order, gone, other) and book.wins_tie(grade, other, own))
+  }
 }
 
 spec fn batches_left(book: Book, order: Quote, gone: [OpenedOrder], grade: Grade) -> Int {
@@ -154,6 +152,8 @@ spec fn bags_in(order: Quote, grade: Grade) -> Int {
 spec fn is_left(left: Book, book: Book, order: Quote, gone: [OpenedOrder]) -> Bool {
   left.terms == book.terms
     and left.stock == book.stock
+    and left.last_leader == book.last_leader
+    and identical(left.places, book.places)
     and left.ordered(:fine) == bags_left(book, order, gone, :fine)
     and left.ordered(:medium) == bags_left(book, order, gone, :medium)
     and left.ordered(:coarse) == bags_left(book, order, gone, :coarse)
@@ -168,8 +168,7 @@ proof fn offer_is_what_is_left(
 ) {
   require is_left(left, book, order, gone)
 
-  claim offer_left(book, order, gone, grade, :not_offered) <= left.on_offer(grade)
-  claim left.on_offer(grade) <= offer_left(book, order, gone, grade, :offered)
+  claim left.on_offer(grade) == offer_left(book, order, gone, grade)
 
   prove left.batches_for(:fine) == batches_left(book, order, gone, :fine)
   prove left.batches_for(:medium) == batches_left(book, order, gone, :medium)

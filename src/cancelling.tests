@@ -1,5 +1,5 @@
 // A batch makes 3 bags of fine, 5 of medium and 2 of coarse.
-import ../share/book { no_stock, stock_of }
+import ../share/book { leader_by_hand, no_stock, stock_of, strike_out }
 import ../share/calendar { this_monday }
 import ../share/quote { OrderSize }
 import ../share/terms { sample_terms, Terms }
@@ -347,8 +347,14 @@ type Event =
 type Events = List<Event> where it.size <= 60  // The model is too slow for hundreds.
 
 // `taken_from` has the whole book that each of Ada's orders was priced by, less the earlier bags
-// that she has since cancelled or taken off.
-type Market { ada: Trader = Trader {}, taken_from: List<Book> = [], others: List<Quote> = [] }
+// that she has since cancelled or taken off. `turns` has everyone's bags, in the order that settles
+// a tie.
+type Market {
+  ada: Trader = Trader {},
+  taken_from: List<Book> = [],
+  others: List<Quote> = [],
+  turns: List<Grade> = [],
+}
 
 // An order of the same grade can't have made the offer, so it's left in.
 fn Market.taken_from_without(self, later: Int, gone: Quote) -> Book {
@@ -368,6 +374,22 @@ fn Market.forget(edit self, at: Int, gone: Quote) {
 }
 
 fn Market.apply(edit self, event: Event) {
+  before = copy @ada.book
+  @act(event)
+  after = @ada.book
+  for grade in Grade.all {
+    added = after.ordered(grade) - before.ordered(grade)
+    if added > 0 { @turns.grow_by(added, grade) } else { strike_out(edit @turns, grade, -added) }
+  }
+
+  // After new proportions or stock, the leader comes first, and then the finer grade.
+  if after.terms.per_batch != before.terms.per_batch or after.stock != before.stock {
+    leader = leader_by_hand(before.terms, before.stock, @turns)
+    @turns.sort_by(grade => (leader != grade, Int(grade)))
+  }
+}
+
+fn Market.act(edit self, event: Event) {
   count = @ada.orders().size
   match event {
     :own(:place(bags, grade)) => {
@@ -395,6 +417,12 @@ fn Market.apply(edit self, event: Event) {
     :others(:place(bags, grade)) => @others.push(@ada.sees_ordered(bags, grade))
     :others(:cancel(choice)) if not @others.is_empty() =>
       @ada.book = @ada.book.without_order(@others.remove(choice % @others.size))
+    :others(:reduce(choice, bags)) if not @others.is_empty() => {
+      at = choice % @others.size
+      left = @others[at].reduced_to(bags) else return
+      @ada.book = @ada.book.without_order(@others[at].less(left))
+      @others[at] = left
+    }
     :proportions(fine, medium, coarse) => @ada.book =
       @ada.book.with_terms(Terms { ..sample_terms, per_batch: PerGrade { fine, medium, coarse } })
     :stock(fine, medium, coarse) => @ada.book = @ada.book.with_stock(stock_of(fine, medium, coarse))
@@ -402,20 +430,33 @@ fn Market.apply(edit self, event: Event) {
   }
 }
 
-// Whether she'd be offered that discount now, if she cancelled back to the bags `gone` of the order
-// at `at`, and placed the rest again.
-fn Market.is_on_offer_again(self, later: Int, at: Int, gone: Quote) -> Bool {
-  orders = @ada.orders()
-  var book = @ada.book.without_order(gone)
-  for order in orders[at + 1..] { book = book.without_order(order) }
-  for order in orders[at + 1..later] { book = book.with_order(order) }
-  orders[later].discounted.bags <= book.on_offer(orders[later].grade)
+// Whether her later order's discount is on offer now, less the bags `gone`, that order and her
+// orders after it. It goes bag by bag, and not by the book's queues.
+fn Market.is_on_offer_now(self, later: Int, gone: Quote) -> Bool {
+  (orders, terms, stock) = (@ada.orders(), @ada.book.terms, @ada.book.stock)
+  var turns = @turns
+  for grade in Grade.all {
+    bags = gone.bags_of(grade) + orders[later..].sum(order => order.bags_of(grade))
+    strike_out(edit turns, grade, bags)
+  }
+
+  taken = orders[later]
+  leader = leader_by_hand(terms, stock, turns)
+  if leader == taken.grade { return taken.discounted.bags == 0 }
+  batches = if leader is some(grade) {
+    (turns.count(bag => bag == grade) - stock.get(grade)).ceil_div(terms.per_batch.get(grade))
+  } else {
+    0
+  }
+
+  turns.count(bag => bag == taken.grade) + taken.discounted.bags
+    <= stock.get(taken.grade) + batches * terms.per_batch.get(taken.grade)
 }
 
 fn Market.is_held(self, at: Int, gone: Quote) -> Bool {
   orders = @ada.orders()
   for later in at + 1..orders.size {
-    if not @was_on_offer(later, gone) and not @is_on_offer_again(later, at, gone) { return true }
+    if not @was_on_offer(later, gone) and not @is_on_offer_now(later, gone) { return true }
   }
 
   gone.full_price.bags > 0

@@ -129,10 +129,7 @@ fn current_quote(book: Book, accepted: Quote, has_given_up: Bool) -> Quote {
 export mutation cancel(user: User, edit db: State, edit tx: Tx, id: Text) {
   spec is_allowed = requests.may_cancel(old db, user, id, old tx.now)
     and not requests.is_before_own_discount(old db, user, id)
-  claim if is_allowed and not requests.is_held(old db, user, id, 0, :not_offered) { succeeds }
-  claim if succeeds {
-    is_allowed and not requests.is_held(old db, user, id, 0, :offered)
-  }
+  claim succeeds == (is_allowed and not requests.is_held(old db, user, id, 0))
 
   // No rule about discounts can trap a trader, since their latest standing order is never held.
   claim if requests.may_cancel(old db, user, id, old tx.now)
@@ -167,10 +164,7 @@ export mutation cancel(user: User, edit db: State, edit tx: Tx, id: Text) {
 export mutation reduce(user: User, edit db: State, edit tx: Tx, id: Text, bags: OrderSize) {
   spec is_allowed = requests.may_reduce(old db, user, id, bags, old tx.now)
     and not requests.is_before_own_discount(old db, user, id)
-  claim if is_allowed and not requests.is_held(old db, user, id, bags, :not_offered) { succeeds }
-  claim if succeeds {
-    is_allowed and not requests.is_held(old db, user, id, bags, :offered)
-  }
+  claim succeeds == (is_allowed and not requests.is_held(old db, user, id, bags))
 
   claim if requests.may_reduce(old db, user, id, bags, old tx.now)
       and requests.is_latest(old db, user, id) {
@@ -200,10 +194,7 @@ export mutation reduce(user: User, edit db: State, edit tx: Tx, id: Text, bags: 
 // `bags` is all or part of `order`, which its trader wants to take out of the week.
 fn check_own_discounts(book: Book, order: OpenedOrder, bags: Quote, own: [OpenedOrder]) {
   spec is_swap = cancelling.swaps_for_discount(order, own)
-  claim if is_swap or cancelling.is_holding(book, order.id, bags, own, :offered) { fails }
-  claim if fails {
-    is_swap or cancelling.is_holding(book, order.id, bags, own, :not_offered)
-  }
+  claim fails == (is_swap or cancelling.is_holding(book, order.id, bags, own))
 
   if cancelling.strands_discounts(book, order.id, bags, own) {
     gone = if bags == order.saved.quote { "this order" } else { "the bags that would come off" }

@@ -10,7 +10,7 @@ import ../share/grades { Grade }
 import ../share/quote { Quote }
 import ../share/terms { Terms }
 import ./access
-import ./cancelling { InTie }
+import ./cancelling
 import ./roles { Role }
 import ./rules { inside }
 import ./state { Cause, Order, Stage, State, Status, Week }
@@ -86,14 +86,14 @@ pub spec fn may_cancel(db: State, user: User, id: Text, now: Moment) -> Bool {
 
 // Whether a trader has to give up their own discounts before they can cancel this order, or
 // reduce it to `kept` bags if that is more than 0.
-pub spec fn is_held(db: State, user: User, id: Text, kept: Int, tie: InTie) -> Bool {
+pub spec fn is_held(db: State, user: User, id: Text, kept: Int) -> Bool {
   opaque
   stored = db.orders.row(id) else return false
   week = db.weeks.row(inside(stored).monday) else return false
   own = access.own_orders_in(db, user, inside(stored).monday)
   quote = inside(stored).quote
   bags = if quote.reduced_to(kept) is some(left) { quote.less(left) } else { quote }
-  not is_manager(user) and cancelling.is_holding(week.book, id, bags, own, tie)
+  not is_manager(user) and cancelling.is_holding(week.book, id, bags, own)
 }
 
 // Whether a trader's order has full-price bags, and a later one of theirs stands with discounted

@@ -29,6 +29,7 @@
 17. A trader can't cancel an order that their own later discounted bags depend on. They have to cancel those first, or ask a manager. The bags depend on it if, without it, they wouldn't have been on offer then, and wouldn't be now.
     - *Then* is the book that the bags were taken from, with the stock of that time, less this order and the other earlier ones that the trader has since cancelled themselves. Orders of the discounted grade itself are never taken out, so cancelling those earns no credit.
     - *Now* is the present book, with today's stock, less this order, the one with those bags, and the trader's orders after that. It goes by what's on offer to everyone, even if this trader has since given up the discount.
+    - In both, orders come out as if they were cancelled, so a tie goes to the grade that really got there first (rule 15).
     - So discounted bags depend on no order if the stock alone covers them, on top of the other orders of their grade, either then or now.
 18. An order, a reduction or a cancellation that no rule in these notes forbids is accepted. So a trader can always reduce or cancel their latest standing order while the week takes orders.
 19. Nobody joins without an invitation.

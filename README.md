@@ -55,7 +55,7 @@ NOTES.md has the rules. share/book.stet works out batches, offers and quotes, sh
 - While a week takes orders, a trader can cancel their own standing order, or reduce it to between 1 bag and one fewer than it has. The bags that come off leave the week as a cancelled order's do, so a reduction never adds a batch. They can always do either to their latest standing order. An earlier one is refused only in these two cases:
   - It has full-price bags, and a later order of theirs stands with discounted bags of the same grade and week. That's always refused.
   - Discounted bags that they took later depend on the bags that would go, which means that without those they wouldn't have been on offer then, and wouldn't be now (rule 17 in NOTES.md).
-- **That second case is only partly proved.** Ties aside, it never refuses a trader whose discounted bags would still be on offer now. Judging "then" is only tested, and so is listing the trader's orders once each and oldest first. So it isn't proved to refuse all that it should. In a tie for the most demanded grade it has a known bug, and can be wrong either way (REVIEWS.md).
+- **In that second case, only "now" is proved,** for ties too. Judging "then" is only tested, and so is listing the trader's orders once each and oldest first. Given those, a trader is refused just when they should be.
 - A week's stock can be set just if the week is open, the form is up to date, the free bags are there and the week stays within its limit. The difference comes out of the free bags or goes back to them, and no order changes.
 - A correction is refused just if it would write off more than is free. Its types limit its size and its reason.
 - Closing a week frees exactly its spare bags, which have to be the numbers that the request gave. Removing one frees its stock.

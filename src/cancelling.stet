@@ -20,23 +20,19 @@ pub fn strands_discounts(book: Book, id: Text, bags: Quote, own: [OpenedOrder]) 
     }
   }
 
+  // The newest goes first, so that bags are only ever taken out. Any that were put back would join
+  // the end of their queues, and lose a tie that they'd won.
   later = own.filter(it => it.saved.status is :placed and it.id > id)
-  var replayed = book.without_order(bags)
-  for at, other in later {
-    invariant is_left(replayed, book, bags, later[..at])
-
-    replayed = replayed.without_order(other.saved.quote)
-  }
-
-  for at, other in later {
-    invariant is_left(replayed, book, bags, later[at..])
-    invariant every i in 0..at { not is_stranded(book, bags, own, later, i) }
+  var left = book.without_order(bags)
+  for at, other in reverse later {
+    invariant is_left(left, book, bags, later[at..])
+    invariant every i in at..later.size { not is_stranded(book, bags, own, later, i) }
 
     taken = other.saved.quote
-    proof offer_is_what_is_left(replayed, book, bags, later[at..], taken.grade)
-    is_on_offer = taken.discounted.bags <= replayed.on_offer(taken.grade)
+    left = left.without_order(taken)
+    proof offer_is_what_is_left(left, book, bags, later[at..], taken.grade)
+    is_on_offer = taken.discounted.bags <= left.on_offer(taken.grade)
     if not is_on_offer and not was_on_offer(other, bags, own) { return true }
-    replayed = replayed.with_order(taken)
   }
 
   false

@@ -76,7 +76,7 @@ It's also proved that the one function by which a query can open an order opens 
 - A trader can't read the store.
 - Data from before the store still opens, and its closed weeks add nothing. That test uses the files in src/before_the_store/, which that release saved.
 - Orders from before they could be reduced still open, and can be. That test uses the files in src/before_reducing/.
-- A trader who is alone in a week, on terms that don't change and with no stock, never has a batch started for a discounted bag. If nobody else acts meanwhile, cancelling or reducing never gets a trader a discount that ordering alone wouldn't.
+- A trader who is alone in a week, on terms that don't change and with no stock, never has a batch started for a discounted bag. If nobody else acts meanwhile, cancelling or reducing never gets a trader a discount that ordering alone wouldn't, except that a grade keeps its place in a tie (rule 15).
 - A trader can't tell who else has ordered, or another's email address.
 - Accounts, including that no other request lets a visitor in without an invitation. The generated requests never manage to set a password by a link or to withdraw an invitation, so those have only a scene each.
 - What happens in races, lost replies and crashes.

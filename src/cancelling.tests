@@ -326,10 +326,30 @@ test "cancelling or reducing never gets a trader a discount that ordering alone 
     ada.attempt(step)
     var honest = before_ada
     for order in ada.orders() {
+      // Ties go by who really got there first.
+      honest.places = ada.book.places
       expect order.discounted.bags <= honest.on_offer(order.grade)
       honest = honest.with_order(order)
     }
   }
+}
+
+test "a grade keeps its place in a tie when the order that took it there is cancelled" {
+  var ada = Trader {}
+  ada.place(1, :coarse)
+  ada.cancel(0)
+  for bags in [1, 2] { ada.place(bags, :coarse) }
+  for bags in [6, 4] { ada.place(bags, :fine) }
+  ada.place(1, :coarse)
+  for at in [2, 0] {
+    expect ada.may_cancel(at)
+    ada.cancel(at)
+  }
+
+  // Placed afresh, these orders would take fine to 2 batches first. But coarse has never left them.
+  expect ada.orders().map(it => (it.full_price.bags, it.grade))
+    == [(2, :coarse), (4, :fine), (1, :coarse)]
+  expect ada.book.most_demanded() == :coarse and ada.book.on_offer(:fine) == 2
 }
 
 // ## With other people

@@ -1,9 +1,12 @@
 import test_tabs { BrowserTab, css }
-import server/scenarios
+import time { Date }
+import server/scenarios { TestClient, wait }
+import ../../share/calendar { days_after, next_monday, this_monday }
 import ../../share/terms { sample_terms }
 import ../account { joined, signed_in }
 import ../main { play }
 import ../orders { buy, this_book }
+import ../people { invited }
 import ../planning { open_this_week }
 import ../weeks
 
@@ -44,6 +47,74 @@ test "a later week needs only its date" with scenarios, test_tabs {
     tab.click("Open for orders")
     expect tab.address() == "/weeks/2027-03-15/sheet"
     expect manager.send(Server.weeks.list())[1].book.terms == sample_terms
+  })
+}
+
+// Gives each week's Monday, and its price for fine.
+fn opened(manager: TestClient) -> List<(Date, Int)> {
+  manager.send(Server.weeks.list()).map(week => (week.monday, Int(week.book.terms.prices.fine)))
+}
+
+const third_monday = days_after(next_monday, 7)
+
+test "a manager whose week was opened by another is told, and can pick the next"
+    with scenarios, test_tabs {
+  play(() => {
+    (manager, (clerk, _)) = (open_this_week(), invited("clerk", :manager))
+    (first, second) = (manager.open_tab("/new-week"), clerk.open_tab("/new-week"))
+    first.type("Fine (₦)", "47000")
+    second.click("Open for orders")
+    wait(10s)
+    first.click("Open for orders")
+    expect opened(manager) == [(this_monday, 40_000), (next_monday, 40_000)]
+    expect first.has_text(css("form"), "That week has already been opened.")
+    expect first.value("Fine (₦)") == "47000"
+
+    first.type("Production week", "2027-03-15")
+    first.click("Open for orders")
+    expect opened(manager)[1..] == [(next_monday, 40_000), (third_monday, 47_000)]
+  })
+}
+
+test "a form whose week has ended opens nothing, and says why" with scenarios, test_tabs {
+  play(() => {
+    wait(24h * 6 + 13h)  // That's 23:00 on Sunday in Nigeria.
+    manager = signed_in("admin")
+    tab = manager.open_tab("/new-week")
+    type_sample_terms(tab)
+    tab.hide()
+    wait(1h)
+    tab.show()
+    wait(10s)
+    tab.click("Open for orders")
+    expect opened(manager) == [] and tab.has_text(css("form"), "That week has ended.")
+  })
+}
+
+test "a form keeps its week when an earlier one is removed" with scenarios, test_tabs {
+  play(() => {
+    (manager, (clerk, _)) = (open_this_week(), invited("clerk", :manager))
+    clerk.send(Server.planning.open_week(next_monday, sample_terms))
+    tab = manager.open_tab("/new-week")
+    clerk.send(Server.planning.remove_week(next_monday))
+    wait(10s)
+    tab.click("Open for orders")
+    expect opened(manager) == [(this_monday, 40_000), (third_monday, 40_000)]
+  })
+}
+
+test "on a phone, the reason that a week wasn't opened is in view" with scenarios, test_tabs {
+  play(() => {
+    manager = open_this_week()
+    tab = manager.open_tab("/new-week")
+    tab.resize(360, 640)
+    tab.type("Fine (₦)", "47000")
+    manager.send(Server.planning.open_week(next_monday, sample_terms))
+    wait(10s)
+    tab.click("Open for orders")
+    wait(2s)
+    reason = tab.bounding_box(css("form *", text: "That week has already been opened."))
+    expect 0.0 <= reason.y and reason.y + reason.height <= tab.bounding_box(css("nav")).y
   })
 }
 

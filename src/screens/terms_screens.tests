@@ -118,6 +118,58 @@ test "on a phone, the reason that a week wasn't opened is in view" with scenario
   })
 }
 
+type Soon = Int where 0 <= it <= 2  // weeks from this one
+type Meanwhile = is_opened(Soon) | is_removed(Soon) | an_hour_passes | picks(Soon) | presses
+type Meanwhiles = List<Meanwhile> where it.size <= 8
+
+fn monday_in(weeks: Soon) -> Date { days_after(this_monday, weeks * 7) }
+
+test "only the week that a manager was first shown or then picked is opened, whatever happens" (
+  steps: Meanwhiles,
+) with scenarios, test_tabs {
+  set_time_limit(2m)
+  play(() => {
+    wait(24h * 6 + 13h)  // So this week has ended once an hour passes.
+    manager = signed_in("admin")
+    tab = manager.open_tab("/new-week")
+    type_sample_terms(tab)
+    tab.type("Fine (₦)", "47000")
+    var chosen = this_monday, has_ended = false
+    for step in steps + [:presses] {
+      weeks = opened(manager)
+      is_open = weeks.any(week => week.0 == chosen)
+      match step {
+        :is_opened(soon) =>
+          _ = manager.post_call(Server.planning.open_week(monday_in(soon), sample_terms))
+        :is_removed(soon) => _ = manager.post_call(Server.planning.remove_week(monday_in(soon)))
+        :an_hour_passes => {
+          tab.hide()
+          wait(1h)
+          tab.show()
+          has_ended = true
+        }
+        :picks(soon) => if manager.send(Server.planning.choices()).mondays.has(monday_in(soon)) {
+          chosen = monday_in(soon)
+          tab.type("Production week", "{chosen}")
+        }
+        :presses => {
+          tab.click("Open for orders")
+          if not is_open and not (has_ended and chosen == this_monday) {
+            expect opened(manager) == (weeks + [(chosen, 47_000)]).sorted()
+            return
+          }
+
+          reason = if is_open { "has already been opened." } else { "has ended." }
+          expect opened(manager) == weeks and tab.has_text(css("form"), "That week {reason}")
+        }
+      }
+
+      wait(5s)
+      expect tab.value("Production week") == "{chosen}" and tab.value("Fine (₦)") == "47000"
+    }
+  })
+}
+
 test "a manager sees what new proportions would do to the harvest" with scenarios, test_tabs {
   play(() => {
     manager = open_this_week()

@@ -45,6 +45,7 @@
 29. An order is reduced to between 1 bag and one fewer than it has. Its full-price bags come off first, and then its discounted ones. It stays one order, and can be reduced again or cancelled.
 30. Reducing an order never adds a batch, and never changes another order.
 31. The bags that a reduction takes off count as an order that their trader has cancelled, in rules 15, 17, 20, 21 and 22. That stays so if a manager later cancels the rest. Discounted bags that have come off depend on nothing.
+32. Only the week that a manager was first shown, or then picked, is opened. The form's week never changes by itself.
 
 ## Other rules that a user would notice
 - A week runs from Monday to Sunday, by Nigeria's clock. There's one book for each, which can be opened up to a year ahead.
@@ -59,7 +60,7 @@
 - After a cancellation, or when stock is taken back, discounted bags can be all that keeps a batch on the plan. It's still made.
 - Two traders acting together can get a discount by cancelling: one orders and cancels, and the other takes the bags that this left spare. The owner accepts that.
 - The manager can correct a week's terms until it's closed, and the batch count follows.
-- A new week's form starts from the latest week's terms.
+- A new week's form starts from the latest week's terms, and shows the first week that can be opened. If its week has since been opened or has ended, nothing opens, the manager is told why, and what they typed stays.
 - A week can be removed only if it's open and nobody has ever ordered from it.
 - An order is for up to 10,000 bags of one grade, and can't be increased. One that has a single bag has no Reduce button.
 - A reduced order stays where it was in each list, and says "reduced from" with the bags first ordered. Cancelling it takes whatever is left, even if it was reduced after the question was shown.

@@ -36,7 +36,8 @@ export mutation open_week(_: Staff, edit db: State, now: Now, monday: Date, term
   }
 
   if not calendar.coming_mondays(now).has(monday) {
-    fail calls.invalid("Choose this week, or one in the coming year.", field: "monday")
+    why = if calendar.has_ended(monday, now) { "That week has ended. " } else { "" }
+    fail calls.invalid("{why}Choose this week, or one in the coming year.", field: "monday")
   }
 
   db.weeks.insert(monday, Week { stage: :open, book: Book { terms } })

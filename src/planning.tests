@@ -26,9 +26,10 @@ test "a week is opened once, and the next one starts from its terms" with scenar
 test "a week can't be in the past, start on a Tuesday or be over a year away" with scenarios {
   play(() => {
     manager = signed_in("admin")
-    for days in [-7, 1, 53 * 7] {
+    advice = "Choose this week, or one in the coming year."
+    for (days, why) in [(-7, "That week has ended. "), (1, ""), (53 * 7, "")] {
       opening = Server.planning.open_week(days_after(this_monday, days), sample_terms)
-      expect manager.send(opening) fails e and e.message.starts_with("Choose this week")
+      expect manager.send(opening) fails e and e.message == why + advice
     }
   })
 }

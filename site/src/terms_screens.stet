@@ -14,6 +14,14 @@ view NewWeekScreen() at "/new-week" in Shell {
   var draft = Draft<Terms>.blank()
     .preset((edit new) => if @choices.latest_terms is some(latest) { new.set(latest) })
 
+  // The week stays in the list even once it can't be opened, or else the field would move to
+  // another by itself. The server then refuses it, and says why.
+  var chosen: Date? = @choices.mondays.first()
+  live mondays = match @chosen {
+    some(monday) if not @choices.mondays.has(monday) => (@choices.mondays + [monday]).sorted()
+    else => @choices.mondays
+  }
+
   action open_week(monday: Date, terms: Terms) {
     skip if running
 
@@ -27,8 +35,8 @@ view NewWeekScreen() at "/new-week" in Shell {
     <div>
       <label>
         "Production week"
-        <select name="monday">
-          for monday in @choices.mondays key monday {
+        <select name="monday" value={edit @chosen}>
+          for monday in @mondays key monday {
             <option value="{monday}">{words.week_span(monday)}</option>
           }
         </select>

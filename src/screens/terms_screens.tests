@@ -1,6 +1,6 @@
 import test_tabs { BrowserTab, css }
 import time { Date }
-import server/scenarios { TestClient, wait }
+import server/scenarios { TestClient, kill, start, wait }
 import ../../share/calendar { days_after, next_monday, this_monday }
 import ../../share/terms { sample_terms }
 import ../account { joined, signed_in }
@@ -76,15 +76,26 @@ test "a manager whose week was opened by another is told, and can pick the next"
   })
 }
 
+// That's five minutes before the week ends. The wait is much quicker with the server stopped.
+fn wait_until_sunday_night() {
+  kill()
+  wait(24h * 6 + 13h + 55m)
+  start([])
+}
+
+fn look_away(tab: BrowserTab) {
+  tab.hide()
+  wait(5m)
+  tab.show()
+}
+
 test "a form whose week has ended opens nothing, and says why" with scenarios, test_tabs {
   play(() => {
-    wait(24h * 6 + 13h)  // That's 23:00 on Sunday in Nigeria.
+    wait_until_sunday_night()
     manager = signed_in("admin")
     tab = manager.open_tab("/new-week")
     type_sample_terms(tab)
-    tab.hide()
-    wait(1h)
-    tab.show()
+    look_away(tab)
     wait(10s)
     tab.click("Open for orders")
     expect opened(manager) == [] and tab.has_text(css("form"), "That week has ended.")
@@ -103,6 +114,38 @@ test "a form keeps its week when an earlier one is removed" with scenarios, test
   })
 }
 
+test "a form that comes back with what was typed comes back with its week too"
+    with scenarios, test_tabs {
+  is_reloaded = each(false, true)
+  play(() => {
+    manager = open_this_week()
+    tab = manager.open_tab("/new-week")
+    tab.type("Fine (₦)", "47000")
+    if not is_reloaded { tab.click("Store") }
+    manager.send(Server.planning.open_week(next_monday, sample_terms))
+    if is_reloaded { tab.reload() } else { tab.back() }
+    wait(5s)
+    expect tab.value("Fine (₦)") == "47000"
+    tab.click("Open for orders")
+    expect opened(manager) == [(this_monday, 40_000), (next_monday, 40_000)]
+    expect tab.has_text(css("form"), "That week has already been opened.")
+  })
+}
+
+test "a week that's picked after a reload stays picked" with scenarios, test_tabs {
+  play(() => {
+    tab = open_this_week().open_tab("/new-week")
+    for week in ["2027-03-15", "2027-03-08", "2027-03-22"] {
+      tab.type("Production week", week)
+      wait(5s)
+      expect tab.value("Production week") == week
+      tab.reload()
+      wait(5s)
+      expect tab.value("Production week") == week
+    }
+  })
+}
+
 test "on a phone, the reason that a week wasn't opened is in view" with scenarios, test_tabs {
   play(() => {
     manager = open_this_week()
@@ -114,12 +157,15 @@ test "on a phone, the reason that a week wasn't opened is in view" with scenario
     tab.click("Open for orders")
     wait(2s)
     reason = tab.bounding_box(css("form *", text: "That week has already been opened."))
-    expect 0.0 <= reason.y and reason.y + reason.height <= tab.bounding_box(css("nav")).y
+    (top_bar, nav) = (tab.bounding_box(css(".shell > header")), tab.bounding_box(css("nav")))
+    expect top_bar.y + top_bar.height <= reason.y and reason.y + reason.height <= nav.y
   })
 }
 
 type Soon = Int where 0 <= it <= 2  // weeks from this one
-type Meanwhile = is_opened(Soon) | is_removed(Soon) | an_hour_passes | picks(Soon) | presses
+
+type Meanwhile = is_opened(Soon) | is_removed(Soon) | sunday_ends | reloads | picks(Soon) | presses
+
 type Meanwhiles = List<Meanwhile> where it.size <= 8
 
 fn monday_in(weeks: Soon) -> Date { days_after(this_monday, weeks * 7) }
@@ -129,10 +175,10 @@ test "only the week that a manager was first shown or then picked is opened, wha
 ) with scenarios, test_tabs {
   set_time_limit(2m)
   play(() => {
-    wait(24h * 6 + 13h)  // So this week has ended once an hour passes.
+    wait_until_sunday_night()
     manager = signed_in("admin")
+    manager.send(Server.planning.open_week(days_after(this_monday, 70), sample_terms))
     tab = manager.open_tab("/new-week")
-    type_sample_terms(tab)
     tab.type("Fine (₦)", "47000")
     var chosen = this_monday, has_ended = false
     for step in steps + [:presses] {
@@ -142,11 +188,19 @@ test "only the week that a manager was first shown or then picked is opened, wha
         :is_opened(soon) =>
           _ = manager.post_call(Server.planning.open_week(monday_in(soon), sample_terms))
         :is_removed(soon) => _ = manager.post_call(Server.planning.remove_week(monday_in(soon)))
-        :an_hour_passes => {
-          tab.hide()
-          wait(1h)
-          tab.show()
+        :sunday_ends => {
+          look_away(tab)
           has_ended = true
+        }
+        :reloads => {
+          tab.reload()
+          wait(5s)
+
+          // Stet quotes what was typed, if it can't put it back.
+          if tab.value("Fine (₦)") != "47000" {
+            expect tab.has_text(css("#notices"), "You had typed: “47000”")
+            tab.type("Fine (₦)", "47000")
+          }
         }
         :picks(soon) => if manager.send(Server.planning.choices()).mondays.has(monday_in(soon)) {
           chosen = monday_in(soon)

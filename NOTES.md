@@ -60,7 +60,7 @@
 - After a cancellation, or when stock is taken back, discounted bags can be all that keeps a batch on the plan. It's still made.
 - Two traders acting together can get a discount by cancelling: one orders and cancels, and the other takes the bags that this left spare. The owner accepts that.
 - The manager can correct a week's terms until it's closed, and the batch count follows.
-- A new week's form starts from the latest week's terms, and shows the first week that can be opened. If its week has since been opened or has ended, nothing opens, the manager is told why, and what they typed stays.
+- A new week's form starts from the latest week's terms, and shows the first week that can be opened. If its week has since been opened or has ended, nothing opens, the manager is told why, and what they typed stays. The week is in the form's address, so it outlasts a reload. If they had picked it, a reload only quotes the terms that they'd typed.
 - A week can be removed only if it's open and nobody has ever ordered from it.
 - An order is for up to 10,000 bags of one grade, and can't be increased. One that has a single bag has no Reduce button.
 - A reduced order stays where it was in each list, and says "reduced from" with the bags first ordered. Cancelling it takes whatever is left, even if it was reduced after the question was shown.

@@ -9,17 +9,26 @@ import ../../src/planning
 import ./layout { Shell }
 import ./terms_fields { TermsFields }
 
-view NewWeekScreen() at "/new-week" in Shell {
+// An address can be typed, and the calendar ends partway through a week in 9999.
+type Monday = Date where it.year < 9999 and it.monday() == it
+
+// The week is in the address, since a reload or Back brings back the terms that were typed for it.
+view NewWeekScreen(edit week: Monday? = none) at "/new-week" in Shell {
   live choices = await Server.planning.choices()
   var draft = Draft<Terms>.blank()
     .preset((edit new) => if @choices.latest_terms is some(latest) { new.set(latest) })
 
   // The week stays in the list even once it can't be opened, or else the field would move to
   // another by itself. The server then refuses it, and says why.
-  var chosen: Date? = @choices.mondays.first()
-  live mondays = match @chosen {
+  live mondays = match @week {
     some(monday) if not @choices.mondays.has(monday) => (@choices.mondays + [monday]).sorted()
     else => @choices.mondays
+  }
+
+  task show_first_week {
+    run while @week is none and not @choices.mondays.is_empty()
+
+    @week = @choices.mondays.first()
   }
 
   action open_week(monday: Date, terms: Terms) {
@@ -35,7 +44,8 @@ view NewWeekScreen() at "/new-week" in Shell {
     <div>
       <label>
         "Production week"
-        <select name="monday" value={edit @chosen}>
+        // If the page stored this field too, a reload could put back an earlier pick.
+        <select name="monday" data-never-store="" value={edit @week}>
           for monday in @mondays key monday {
             <option value="{monday}">{words.week_span(monday)}</option>
           }

@@ -146,6 +146,14 @@ test "a week that's picked after a reload stays picked" with scenarios, test_tab
   })
 }
 
+test "an address that names no week shows the first that can be opened" with scenarios, test_tabs {
+  week = each("2027-03-16", "9999-12-27", "soon")
+  play(() => {
+    tab = open_this_week().open_tab("/new-week?week={week}")
+    expect tab.value("Production week") == "2027-03-08"
+  })
+}
+
 test "on a phone, the reason that a week wasn't opened is in view" with scenarios, test_tabs {
   play(() => {
     manager = open_this_week()

@@ -3,6 +3,7 @@ import server/scenarios { TestClient, becomes_true, wait }
 import ../account { joined }
 import ../main { play }
 import ../orders { buy, cancel_newest }
+import ../people { invited }
 import ../planning { open_this_week }
 import ./my_orders_screen { rows }
 
@@ -126,5 +127,57 @@ test "a printed sheet has every order, and not just a page of them" with scenari
     tab.reload()
     tab.set_printing(true)
     expect tab.count(css("td .grade-name")) == 43
+  })
+}
+
+// ## Disabled traders
+
+// Gives the grade of each order that's marked, newest first.
+fn marked(tab: BrowserTab) -> List<Text> {
+  rows(tab)
+    .filter(row => row.contains("Trader disabled"))
+    .map(row => Text(row.split_text(" | ").list()[1]))
+}
+
+fn warnings(tab: BrowserTab) -> List<Text> { tab.texts(css(".next-step .alert")) }
+
+test "a disabled trader's order is marked and counted, until they're enabled or it's cancelled"
+    with scenarios, test_tabs {
+  play(() => {
+    (manager, (ada, adas_id), bola) = (open_this_week(), invited("ada"), joined("bola"))
+    buy(ada, 19, :fine)
+    buy(ada, 1, :medium)
+    cancel_newest(ada)
+    buy(bola, 4, :coarse)
+    tab = manager.open_tab("/weeks/2027-03-01/sheet")
+    for is_disabled in [true, false, true] {
+      manager.send(Server.people.set_disabled(adas_id, is_disabled))
+      wait(5s)
+      expect marked(tab) == if is_disabled { ["Fine"] } else { [] }
+      expect warnings(tab)
+        == if is_disabled {
+          ["1 order is a disabled trader's. It counts until you cancel it."]
+        } else {
+          []
+        }
+
+      expect figures(tab)[..2] == ["15,400 kg", "7"]
+    }
+
+    tab.click("Cancel ada's 19 bags of fine")
+    tab.click("Cancel order")
+    expect marked(tab) == [] and warnings(tab) == [] and figures(tab)[1] == "2"
+    expect rows(tab)[0].contains("| ₦102,000 |")
+  })
+}
+
+test "a disabled trader's order is marked on paper too" with scenarios, test_tabs {
+  play(() => {
+    (manager, (ada, adas_id)) = (open_this_week(), invited("ada"))
+    buy(ada, 19, :fine)
+    manager.send(Server.people.set_disabled(adas_id, true))
+    tab = manager.open_tab("/weeks/2027-03-01/sheet")
+    tab.set_printing(true)
+    expect tab.is_visible("Trader disabled")
   })
 }

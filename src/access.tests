@@ -69,6 +69,28 @@ test "a trader can't tell whose orders make up a week's totals" with scenarios {
   })
 }
 
+test "a trader can't tell who is disabled" with scenarios {
+  set_time_limit(5m)
+  two_worlds.run(
+    play,
+    worlds => {
+      (admin, (ada, adas_id), bola) = (open_this_week(), invited("ada"), joined("bola"))
+      ada.send(Server.orders.place(this_monday, first_order))
+      _ = worlds.secretly(
+        owner: admin,
+        outsiders: [bola, anonymous()],
+        () => admin.post_call(Server.people.set_disabled(adas_id, true)),
+      )
+      trade(bola)
+
+      // Signing in with Ada's own password is meant to tell, but a wrong one mustn't.
+      guess = anonymous().post_call(Server.account.sign_in("ada@example.com", "another-password"))
+      expect guess.contains("Those details don't match an account.")
+    },
+    except: ["POST /_calls/account/sign_in"],
+  )
+}
+
 const first_order = Book { terms: sample_terms }.quote(:fine, 7)
 
 // Sends the writes whose arguments two_worlds can't make up.

@@ -2,9 +2,10 @@ import test_tabs { BrowserTab, css }
 import server/scenarios { TestClient, becomes_true, wait }
 import ../account { joined }
 import ../main { play }
-import ../orders { buy, cancel_newest }
+import ../orders { buy, cancel_newest, orders_of, reduce_newest }
 import ../people { invited }
 import ../planning { open_this_week }
+import ../production { move_this_week }
 import ./my_orders_screen { rows }
 
 // Ada has 10 bags of fine, and Bola 5 of coarse at the discount, having cancelled some medium.
@@ -179,5 +180,57 @@ test "a disabled trader's order is marked on paper too" with scenarios, test_tab
     tab = manager.open_tab("/weeks/2027-03-01/sheet")
     tab.set_printing(true)
     expect tab.is_visible("Trader disabled")
+  })
+}
+
+test "just the orders that still wait for a disabled trader are marked, at every stage"
+    with scenarios, test_tabs {
+  set_time_limit(2m)
+  disabled = [each(false, true), each(false, true)]
+  play(() => {
+    (manager, traders) = (open_this_week(), [invited("ada"), invited("bola")])
+    var to_collect = List<Text>()
+    for (trader, _) in traders {
+      buy(trader, 1, :medium)
+      cancel_newest(trader)
+      buy(trader, 1, :medium)
+      manager.send(Server.orders.cancel(orders_of(trader)[0].id))
+      buy(trader, 2, :fine)
+      to_collect.push(orders_of(trader)[0].id)
+      buy(trader, 3, :coarse)
+      reduce_newest(trader, 2)
+    }
+
+    tab = manager.open_tab("/weeks/2027-03-01/sheet")
+    for i, (_, id) in traders {
+      if disabled[i] { manager.send(Server.people.set_disabled(id, true)) }
+    }
+
+    for stage in ["open", "in production", "closed", "collected", "undone"] {
+      match stage {
+        "open" => {}
+        "in production" => tab.click("Stop orders")
+        "closed" => move_this_week(manager, :closed)
+        else => for id in to_collect {
+          manager.send(Server.production.set_collected(id, stage == "collected"))
+        }
+      }
+
+      wait(5s)
+      expect rows(tab).size == 8 and tab.is_visible("Stop orders") == (stage == "open")
+      for row in rows(tab) {
+        is_waiting = not row.contains("| Cancelled") and not row.contains("| Collected")
+        is_disabled = disabled[if row.starts_with("ada") { 0 } else { 1 }]
+        expect row.contains("Trader disabled") == (is_waiting and is_disabled)
+      }
+
+      count = if stage == "open" { marked(tab).size } else { 0 }
+      expect warnings(tab)
+        == if count == 0 {
+          []
+        } else {
+          ["{count} orders are disabled traders'. They count until you cancel them."]
+        }
+    }
   })
 }

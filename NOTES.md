@@ -6,7 +6,7 @@
 ## Who may see and do what
 - A **visitor** can sign in, reset a password and accept an invitation, and sees nothing else. The sign-in page tells them to ask the cooperative's manager for an invitation.
 - A **trader** is someone whom a manager has invited, or who joined before that was needed. They see each week's terms, stock, offers and totals, and their own orders. They order bags, and reduce or cancel their own orders while the week is taking orders.
-- A **manager** opens a week and sets its terms, sees every order with its trader's name and email address, sees the roots to harvest, cancels whole orders, stops and reopens ordering, closes the week, and ticks off the orders that are collected. Only they see the store, correct its free bags and set a week's stock. They invite and disable traders.
+- A **manager** opens a week and sets its terms, sees every order with its trader's name and email address, sees the roots to harvest, cancels whole orders, stops and reopens ordering, closes the week, and ticks off the orders that are collected. Only they see the store, correct its free bags and set a week's stock. They invite and disable traders, and no trader learns who is disabled.
 - An **admin** is a manager who also gives out roles.
 
 ## Rules that always hold
@@ -64,7 +64,7 @@
 - A week can be removed only if it's open and nobody has ever ordered from it.
 - An order is for up to 10,000 bags of one grade, and can't be increased. One that has a single bag has no Reduce button.
 - A reduced order stays where it was in each list, and says "reduced from" with the bags first ordered. Cancelling it takes whatever is left, even if it was reduced after the question was shown.
-- Disabling a trader leaves their orders in the book, for a manager to cancel.
+- Disabling a trader leaves their orders in the book. They count until a manager cancels them, and don't prevent stopping orders. While the trader is disabled, the sheet marks those that aren't cancelled or collected "Trader disabled", on paper too, and an open week says beside "Stop orders" how many there are.
 - Bags that are still spare when orders stop are counted, but can't be ordered until the week is closed and they've become another week's stock.
 - A week's stock counts in its spare bags, and in how many can still be ordered. Spare stock sells at that week's prices and discount.
 - Taking stock back may add batches, and is refused if the week would go over its limit. The form is also refused if that week's stock has changed since it was shown. Saving the same stock moves nothing, and leaves ties as they were.

@@ -25,6 +25,7 @@ pub table Progress     | label: Str             | stands: Bool {
 
 pub data Order {
   key id: Text,
+  trader_id: Text,
   trader: Text,
   trader_email: Text,
   monday: Date,
@@ -42,6 +43,7 @@ pub fn shown(db: State, user: User, order: OpenedOrder, now: Moment) -> Order {
   week = access.week(db, monday)
   Order {
     id: order.id,
+    trader_id: order.trader_id,
     trader: account.name_of(db, order.trader_id),
     trader_email,
     monday,

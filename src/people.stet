@@ -49,6 +49,11 @@ export query list(staff: Staff) -> List<Person> {
   })
 }
 
+// This is apart from a week's sheet, since a query that takes `db` can't read accounts.
+export query disabled_ids(_: Staff) -> List<Text> {
+  database.members().list().items.filter(member => member.disabled).map(member => member.id)
+}
+
 // Adds a member, and mails them a link. Until they've used it, inviting them again sends a new one.
 // Checking the mail settings needs a port, which a transaction can't use. So this returns `After`,
 // and Invitation's `save` is the transaction.

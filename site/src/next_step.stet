@@ -5,8 +5,9 @@ import ../../share/book { Book }
 import ../../share/words
 import ../../src/production { Plan }
 
-// `waiting` is how many orders are ready to collect.
-pub view NextStep(plan: Plan, book: Book, waiting: Int) {
+// `waiting` is how many orders are ready to collect, and `for_disabled` how many are disabled
+// traders'.
+pub view NextStep(plan: Plan, book: Book, waiting: Int, for_disabled: Int) {
   live decision = calls.deciding_on(plan)
 
   fn close() {
@@ -36,6 +37,7 @@ pub view NextStep(plan: Plan, book: Book, waiting: Int) {
           </strong>
           "Stop the orders first, so that these figures can't change."
         </p>
+        if for_disabled > 0 { <p class="alert warning">{disabled_text(for_disabled)}</p> }
         <button
           class="primary"
           on.click={await Server.production.move_to(@decision.seen, :in_production)}
@@ -60,6 +62,11 @@ pub view NextStep(plan: Plan, book: Book, waiting: Int) {
       :closed => <p><strong>"This week is closed. "</strong>{collection_text(waiting)}</p>
     }
   </div>
+}
+
+fn disabled_text(count: Int) -> Text {
+  if count == 1 { return "1 order is a disabled trader's. It counts until you cancel it." }
+  "{count.with_commas()} orders are disabled traders'. They count until you cancel them."
 }
 
 fn collection_text(waiting: Int) -> Text {

@@ -5,3 +5,4 @@
 .trader { display: inline-grid; padding-block: 0.125rem }
 .reduced { display: block; color: var(--muted-foreground); white-space: nowrap }
 .trader small { color: var(--muted-foreground); font-weight: normal; overflow-wrap: anywhere }
+.trader .badge { justify-self: start; margin-block-start: 0.125rem }

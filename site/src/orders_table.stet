@@ -61,7 +61,8 @@ fn columns_for(scope: Scope) -> List<Column> {
 // A few rows are easier to read than to search.
 const few_rows = 8
 
-pub view OrdersTable(list: List<Order>, scope: Scope, empty: Str) {
+// `for_disabled` has the ids of the orders to mark as a disabled trader's.
+pub view OrdersTable(list: List<Order>, scope: Scope, empty: Str, for_disabled: Set<Text> = Set()) {
   live by_id = Map.of(list, order => (order.id, order))
 
   // The dialog keeps the order as it was shown, so it doesn't change under the trader's finger.
@@ -86,7 +87,7 @@ pub view OrdersTable(list: List<Order>, scope: Scope, empty: Str) {
     <data_table.Table table={@table} label="Orders">
       view cell(row, field) {
         if @by_id.get(row.id) is some(order) {
-          <Cell order={order} field={field} on.reduce={@reducing = order}/>
+          <Cell order={order} field={field} is_for_disabled={for_disabled.has(order.id)} on.reduce={@reducing = order}/>
         }
       }
     </data_table.Table>
@@ -97,11 +98,16 @@ pub view OrdersTable(list: List<Order>, scope: Scope, empty: Str) {
   }
 }
 
-view Cell(order: Order, field: Str, on.reduce) {
+view Cell(order: Order, field: Str, is_for_disabled: Bool, on.reduce) {
   live quote = order.quote
 
   match field {
-    "trader" => <span class="trader">{order.trader}<small>{order.trader_email}</small></span>
+    // The mark is in the first column, since that one can't be hidden.
+    "trader" => <span class="trader">
+      {order.trader}
+      <small>{order.trader_email}</small>
+      if is_for_disabled { <span class="badge danger">"Trader disabled"</span> }
+    </span>
     "week" => <a href="/weeks/{order.monday}">{words.date(order.monday)}</a>
     "grade" => <span class="grade-name grade-{@quote.grade.name}">{@quote.grade.label}</span>
     "bags" => <span>

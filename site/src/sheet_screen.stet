@@ -8,6 +8,7 @@ import ../../share/book { Book }
 import ../../share/grades { PerGrade }
 import ../../share/words
 import ../../src/orders { Order }
+import ../../src/people
 import ../../src/planning
 import ../../src/production
 import ../../src/weeks { Week }
@@ -20,6 +21,8 @@ import ./week_parts { WeekHeading }
 view SheetScreen(monday: Date) at "/weeks/{monday}/sheet" in Shell {
   live week = await Server.weeks.one(monday)
   live sheet = await Server.production.sheet(monday)
+  live disabled = await Server.people.disabled_ids()
+  live for_disabled = waiting_for(Set.of(@disabled), @sheet.orders)
 
   <title>{words.week_name(monday)}</title>
   <header>
@@ -35,6 +38,7 @@ view SheetScreen(monday: Date) at "/weeks/{monday}/sheet" in Shell {
     plan={@sheet.plan}
     book={@week.book}
     waiting={@sheet.orders.count(order => order.progress is :ready)}
+    for_disabled={@for_disabled.size}
   />
   <BatchChart book={@week.book} is_made={@week.stage is :closed}/>
   <section>
@@ -42,9 +46,16 @@ view SheetScreen(monday: Date) at "/weeks/{monday}/sheet" in Shell {
     <OrdersTable
       list={@sheet.orders}
       scope={:everyones_in_week}
+      for_disabled={@for_disabled}
       empty="Nobody has ordered from this week."
     />
   </section>
+}
+
+// Gives the ids of those traders' orders that aren't cancelled or collected.
+fn waiting_for(traders: Set<Text>, list: [Order]) -> Set<Text> {
+  waiting = list.filter(order => order.progress.stands and order.progress is not :collected)
+  Set.of(waiting.filter(order => traders.has(order.trader_id)).map(order => order.id))
 }
 
 view SheetTools(week: Week, may_remove: Bool) {

@@ -1,8 +1,10 @@
 import test_tabs { BrowserTab, css }
 import server/scenarios { TestClient, becomes_true, wait }
-import ../account { joined }
+import ../../share/calendar { this_monday }
+import ../../share/terms { sample_terms, Terms }
+import ../account { joined, signed_in }
 import ../main { play }
-import ../orders { buy, cancel_newest, orders_of, reduce_newest }
+import ../orders { buy, cancel_newest, orders_of, reduce_newest, this_book }
 import ../people { invited }
 import ../planning { open_this_week }
 import ../production { move_this_week }
@@ -128,6 +130,65 @@ test "a printed sheet has every order, and not just a page of them" with scenari
     tab.reload()
     tab.set_printing(true)
     expect tab.count(css("td .grade-name")) == 43
+  })
+}
+
+// ## Printing some of the orders
+
+// Gives how many orders the paper lists, and what it says above them.
+fn printed(tab: BrowserTab) -> (Int, List<Text>) {
+  wait(1s)
+  tab.set_printing(true)
+  note = css("p", showing: "Showing")
+  paper = (tab.count(css("td .grade-name")), tab.texts(note))
+  if not paper.1.is_empty() {
+    expect tab.bounding_box(note).y < tab.bounding_box(css("table")).y
+  }
+
+  tab.set_printing(false)
+  paper
+}
+
+fn toggle_filter(tab: BrowserTab, column: Str, value: Str) {
+  tab.click("Filter by {column}")
+  tab.click(value)
+  tab.press("escape")
+}
+
+test "a printed sheet says if a search or a filter has left orders out" with scenarios, test_tabs {
+  play(() => {
+    (manager, ada, bola) = (open_this_week(), joined("ada"), joined("bola"))
+    buy(ada, 19, :fine)
+    for i in 0..8 {
+      buy(bola, 1, if i < 5 { :medium } else { :coarse })
+    }
+
+    tab = manager.open_tab("/weeks/2027-03-01/sheet")
+    expect printed(tab) == (9, [])
+    tab.type("Search", "ada")
+    expect printed(tab) == (1, ["Showing 1 of 9 orders. Search: “ada”."])
+    tab.type("Search", "")
+    toggle_filter(tab, "Grade", "Coarse")
+    expect printed(tab) == (3, ["Showing 3 of 9 orders. Grade: Coarse."])
+  })
+}
+
+test "each page of a week with over 1,000 orders says so on paper" with scenarios, test_tabs {
+  set_time_limit(5m)
+  play(() => {
+    manager = signed_in("admin")
+    terms = Terms { ..sample_terms, max_batches: 1_000 }
+    manager.send(Server.planning.open_week(this_monday, terms))
+    one_bag = Server.orders.place(this_monday, this_book(manager).quote(:fine, 1))
+    for (name, count) in [("ada", 500), ("bola", 500), ("chidi", 40)] {
+      trader = joined(name)
+      for _ in 0..count { trader.send(one_bag) }
+    }
+
+    tab = manager.open_tab("/weeks/2027-03-01/sheet")
+    expect printed(tab) == (1_000, ["Showing 1,000 of 1,040 orders."])
+    tab.click("Next page")
+    expect printed(tab) == (40, ["Showing 40 of 1,040 orders."])
   })
 }
 

@@ -192,6 +192,42 @@ test "each page of a week with over 1,000 orders says so on paper" with scenario
   })
 }
 
+test "any printed list of orders has them all, or says how many and why" with scenarios, test_tabs {
+  set_time_limit(5m)
+  address = each("/weeks/2027-03-01/sheet", "/weeks/2027-03-01", "/orders")
+  play(() => {
+    (manager, ada) = (open_this_week(), joined("ada"))
+    for i in 0..27 {
+      buy(ada, 1, if i % 3 == 0 { :coarse } else { :medium })
+      if i % 4 == 0 { cancel_newest(ada) }
+    }
+
+    tab = (if address.ends_with("sheet") { manager } else { ada }).open_tab(address)
+    var checked = List<Text>()
+
+    // Each pass checks or unchecks one box. The searches match every order, some and none.
+    for (column, value) in [
+      ("Grade", "Coarse"), ("Status", "Cancelled"), ("Grade", "Medium"), ("Grade", "Coarse"),
+      ("Grade", "Medium"), ("Status", "Ordered"), ("Status", "Cancelled"), ("Status", "Ordered"),
+    ] {
+      toggle_filter(tab, column, value)
+      if checked.has(value) { checked.retain(it => it != value) } else { checked.push(value) }
+      for search in ["e", "coarse", "nobody", ""] {
+        tab.type("Search", search)
+        (listed, notes) = printed(tab)
+        expect notes.size == if listed == 27 { 0 } else { 1 }
+        for note in notes {
+          expect note.starts_with("Showing {listed} of 27 orders.")
+          expect note.contains("Search: “{search}”.") == (search != "")
+          for word in ["Medium", "Coarse", "Ordered", "Cancelled"] {
+            expect note.contains(word) == checked.has(word)
+          }
+        }
+      }
+    }
+  })
+}
+
 // ## Disabled traders
 
 // Gives the grade of each order that's marked, newest first.

@@ -46,6 +46,7 @@
 30. Reducing an order never adds a batch, and never changes another order.
 31. The bags that a reduction takes off count as an order that their trader has cancelled, in rules 15, 17, 20, 21 and 22. That stays so if a manager later cancels the rest. Discounted bags that have come off depend on nothing.
 32. Only the week that a manager was first shown, or then picked, is opened. The form's week never changes by itself.
+33. A printed sheet lists every order, or says that it doesn't.
 
 ## Other rules that a user would notice
 - A week runs from Monday to Sunday, by Nigeria's clock. There's one book for each, which can be opened up to a year ahead.
@@ -74,5 +75,5 @@
 - The question before closing says how many bags of each grade go to the store. If another manager has changed those numbers meanwhile, the week isn't closed, and the manager is told the new ones.
 - A correction adds or writes off 1 to 10,000 free bags of one grade, with a reason of up to 200 characters. Spoiled stock is first taken back from its week.
 - The store's list has a line for each grade that moved, dated by Nigeria's clock. Its bags are what the free bags gained or lost.
-- The sheet shows and prints up to 1,000 orders at a time, and only those that match its search and filters.
+- The sheet shows and prints up to 1,000 orders at a time, and only those that match its search and filters. If the paper has fewer than all of the week's orders, counting cancelled ones, it says above them how many of how many, with the search and filters. So do a trader's printed lists.
 - The app takes no payments, and sends no mail about orders.

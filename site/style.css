@@ -28,6 +28,7 @@
 .small-width { max-width: 28rem }
 .medium-width { max-width: 42rem }
 @media print { .screen-only { display: none !important } }
+@media screen { .print-only { display: none } }
 
 /* On a phone, Reduce and Cancel go along the foot of their order's card, big enough for a thumb. */
 .reduce { margin-inline-end: 0.25rem }

@@ -68,7 +68,7 @@ pub view OrdersTable(list: List<Order>, scope: Scope, empty: Str, for_disabled: 
   // The dialog keeps the order as it was shown, so it doesn't change under the trader's finger.
   var reducing: Order? = none
 
-  // A week's orders go on one long page, so that a printout has them all.
+  // A week's orders go on one long page, so that a printout seldom needs another.
   var query = Query { page_size: if scope is :own { 25 } else { 1_000 } }
   live table = data_table.table(
     list.map(order => Row(order)),
@@ -84,6 +84,14 @@ pub view OrdersTable(list: List<Order>, scope: Scope, empty: Str, for_disabled: 
   }
   <div class="stack">
     if list.size > few_rows { <data_table.Toolbar table={@table} class="screen-only"/> }
+    if @table.positions.size < list.size {
+      <p class="print-only">
+        <strong>
+          "Showing {@table.positions.size.with_commas()} of {list.size.with_commas()} orders."
+        </strong>
+        {choices_text(@table.shown_query, @table.all_columns)}
+      </p>
+    }
     <data_table.Table table={@table} label="Orders">
       view cell(row, field) {
         if @by_id.get(row.id) is some(order) {
@@ -96,6 +104,17 @@ pub view OrdersTable(list: List<Order>, scope: Scope, empty: Str, for_disabled: 
   if @reducing is some(order) {
     <ReduceDialog order={order} on.close={@reducing = none}/>
   }
+}
+
+// Names the search and the filters in use, for a printout, which has no toolbar.
+fn choices_text(query: Query, columns: [Column]) -> Text {
+  var text = if query.search.is_blank() { "" } else { " Search: “{query.search.trim()}”." }
+  for it in columns {
+    values = query.filter_values(it.field)
+    if not values.is_empty() { text += " {it.label}: {values.join(" or ")}." }
+  }
+
+  text
 }
 
 view Cell(order: Order, field: Str, is_for_disabled: Bool, on.reduce) {

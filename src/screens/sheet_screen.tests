@@ -150,7 +150,7 @@ fn printed(tab: BrowserTab) -> (Int, List<Text>) {
 }
 
 fn toggle_filter(tab: BrowserTab, column: Str, value: Str) {
-  tab.click("Filter by {column}")
+  tab.click(css(".screen-only button", showing: column))
   tab.click(value)
   tab.press("escape")
 }

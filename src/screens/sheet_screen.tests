@@ -1,6 +1,8 @@
+import calls { Edit }
 import test_tabs { BrowserTab, css }
 import server/scenarios { TestClient, becomes_true, wait }
 import ../../share/calendar { this_monday }
+import ../../share/grades { Grade }
 import ../../share/terms { sample_terms, Terms }
 import ../account { joined, signed_in }
 import ../main { play }
@@ -8,6 +10,8 @@ import ../orders { buy, cancel_newest, orders_of, reduce_newest, this_book }
 import ../people { invited }
 import ../planning { open_this_week }
 import ../production { move_this_week }
+import ../storehouse { free_counts }
+import ../weeks
 import ./my_orders_screen { rows }
 
 // Ada has 10 bags of fine, and Bola 5 of coarse at the discount, having cancelled some medium.
@@ -329,5 +333,52 @@ test "just the orders that still wait for a disabled trader are marked, at every
           ["{count} orders are disabled traders'. They count until you cancel them."]
         }
     }
+  })
+}
+
+// ## A question that goes out of date
+
+// Ada has 19 bags of fine. Gives another manager, and the sheet of one who is being asked whether
+// to close the week.
+fn asked_to_close() -> (TestClient, BrowserTab) {
+  (manager, (clerk, _)) = (open_this_week(), invited("clerk", :manager))
+  buy(joined("ada"), 19, :fine)
+  tab = manager.open_tab("/weeks/2027-03-01/sheet")
+  tab.click("Stop orders")
+  tab.click("Close the week")
+  expect tab.has_text(
+    css("dialog"),
+    "The store gets 2 bags of fine, 35 of medium and 14 of coarse.",
+  )
+  (clerk, tab)
+}
+
+fn set_terms(manager: TestClient, terms: Terms) {
+  _ = manager.send(Server.planning.change_terms(this_monday, Edit.of(sample_terms, terms)))
+}
+
+fn stage_of(manager: TestClient) -> weeks.Stage {
+  manager.send(Server.weeks.one(this_monday)).stage
+}
+
+test "a manager whose closing is refused is told the new numbers, and can then close"
+    with scenarios, test_tabs {
+  (grade, per_batch, told, stored) = each(
+    (Grade.fine, 2, "1 bag of fine, 50 of medium and 20 of coarse", [1, 50, 20]),
+    (Grade.medium, 4, "2 bags of fine, 28 of medium and 14 of coarse", [2, 28, 14]),
+  )
+  play(() => {
+    (clerk, tab) = asked_to_close()
+    var terms = sample_terms
+    terms.per_batch.set(grade, per_batch)
+    set_terms(clerk, terms)
+    wait(5s)
+    tab.click("Close it")
+    expect tab.has_text(css("#notices"), "the week wasn't closed. It now has {told}.")
+    expect stage_of(clerk) is :in_production and free_counts(clerk) == [0, 0, 0]
+
+    tab.click("Close the week")
+    tab.click("Close it")
+    expect stage_of(clerk) is :closed and free_counts(clerk) == stored
   })
 }

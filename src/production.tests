@@ -90,16 +90,20 @@ test "an order that adds no batch doesn't get in the way of stopping orders" wit
 }
 
 test "a week isn't closed with other spare bags than the manager was told" with scenarios {
+  (grade, per_batch, now) = each(
+    (Grade.medium, 4, "2 bags of fine, 12 of medium and 6 of coarse"),
+    (Grade.fine, 2, "1 bag of fine, 20 of medium and 8 of coarse"),
+  )
   play(() => {
     manager = open_this_week()
     buy(joined("ada"), 7, :fine)
     move_this_week(manager, :in_production)
     (seen, spare) = (Seen.of(this_plan(manager)), this_book(manager).spare_bags())
-    var less_medium = sample_terms
-    less_medium.per_batch.medium = 4
-    _ = manager.send(Server.planning.change_terms(this_monday, Edit.of(sample_terms, less_medium)))
+    var fewer = sample_terms
+    fewer.per_batch.set(grade, per_batch)
+    _ = manager.send(Server.planning.change_terms(this_monday, Edit.of(sample_terms, fewer)))
     expect manager.send(Server.production.move_to(seen, :closed, spare)) fails e
-      and e.message.ends_with("It now has 2 bags of fine, 12 of medium and 6 of coarse.")
+      and e.message.ends_with("It now has {now}.")
     expect this_plan(manager).stage is :in_production
   })
 }

@@ -4,6 +4,7 @@ import server/scenarios { TestClient, becomes_true, wait }
 import ../../share/calendar { this_monday }
 import ../../share/grades { Grade }
 import ../../share/terms { sample_terms, Terms }
+import ../../share/words
 import ../account { joined, signed_in }
 import ../main { play }
 import ../orders { buy, cancel_newest, orders_of, reduce_newest, this_book }
@@ -380,5 +381,49 @@ test "a manager whose closing is refused is told the new numbers, and can then c
     tab.click("Close the week")
     tab.click("Close it")
     expect stage_of(clerk) is :closed and free_counts(clerk) == stored
+  })
+}
+
+test "a closing gives the new numbers just when they differ, whatever else has changed"
+    with scenarios, test_tabs {
+  set_time_limit(2m)
+  var terms = sample_terms
+  match each("nothing", "fine", "medium", "roots", "a price") {
+    "fine" => terms.per_batch.fine = 2
+    "medium" => terms.per_batch.medium = 4
+    "roots" => terms.roots_kg_per_batch = 2_500
+    "a price" => terms.prices.fine = 47_000
+    else => {}
+  }
+
+  // A page that hears of a reopening withdraws the question.
+  orders_are = each("stopped", "reopened", "added to and stopped again")
+  has_page_heard = orders_are == "stopped" and each(false, true)
+  play(() => {
+    ((clerk, tab), bola) = (asked_to_close(), joined("bola"))
+    asked = this_book(clerk)
+    if not has_page_heard {
+      tab.set_network(:late_request(2s))
+      tab.click("Close it")
+    }
+
+    set_terms(clerk, terms)
+    if orders_are != "stopped" { move_this_week(clerk, :open) }
+    if orders_are == "added to and stopped again" {
+      buy(bola, 3, :fine)
+      move_this_week(clerk, :in_production)
+    }
+
+    now = this_book(clerk)
+    wait(10s)
+    if has_page_heard { tab.click("Close it") }
+    if orders_are != "reopened" and now.spare_bags() != asked.spare_bags() {
+      told = "the week wasn't closed. It now has {words.bags_of_each(now.spare_bags())}."
+      expect tab.has_text(css("#notices"), told) and stage_of(clerk) is :in_production
+    } else if orders_are == "reopened" or now.roots_kg() != asked.roots_kg() {
+      expect tab.has_text(css("#notices"), "changed since") and stage_of(clerk) is not :closed
+    } else {
+      expect stage_of(clerk) is :closed
+    }
   })
 }

@@ -72,7 +72,7 @@
 - A week that needs no batch goes through the usual stages, but nothing tells its traders that bags are being made, or have been. From when its orders stop until it's closed, they read "Being packed", and the week reads "Orders stopped".
 - A week that has ended but is still open keeps its stock, which a manager can still set.
 - An open week's sheet says what the free bags would save, going by as many as the week may hold.
-- The question before closing says how many bags of each grade go to the store. If another manager has changed those numbers meanwhile, the week isn't closed, and the manager is told the new ones.
+- The question before closing says how many bags of each grade go to the store. If those numbers have changed meanwhile, the week isn't closed. While it's still in production, the manager is told the new ones, whatever else has changed.
 - A correction adds or writes off 1 to 10,000 free bags of one grade, with a reason of up to 200 characters. Spoiled stock is first taken back from its week.
 - The store's list has a line for each grade that moved, dated by Nigeria's clock. Its bags are what the free bags gained or lost.
 - The sheet shows and prints up to 1,000 orders at a time, and only those that match its search and filters. If the paper has fewer than all of the week's orders, counting cancelled ones, it says above them how many of how many, with the search and filters. So do a trader's printed lists.

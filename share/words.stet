@@ -39,6 +39,10 @@ pub fn over_limit(count: Int) -> Text {
   "The orders so far would need {count} batches, which is over the limit."
 }
 
+pub fn not_closed(spare: PerGrade<Int>) -> Text {
+  "The spare bags have changed, so the week wasn't closed. It now has {bags_of_each(spare)}."
+}
+
 pub fn free_left(count: Int, grade: Grade) -> Text {
   if count == 0 { return "The store has no free bags of {grade.name}." }
   "The store has only {bags_of(count, grade)} free."

@@ -61,19 +61,19 @@ export mutation move_to(
 
   monday = seen.value.monday
   week = access.unclosed_week(db, monday)
+  spare = week.book.spare_bags()
+
+  // This comes before the plan's check, since it says more.
+  if week.stage is :in_production and stage is :closed and to_store != spare {
+    fail calls.invalid(words.not_closed(spare))
+  }
+
   seen.check_unchanged(Plan(monday, week))
   if week.stage is :open and stage is :closed {
     fail calls.invalid("Stop the week's orders and make its batches before you close it.")
   }
 
   if stage is :closed {
-    spare = week.book.spare_bags()
-    if to_store != spare {
-      fail calls.invalid(
-        "The spare bags have changed, so the week wasn't closed. It now has {words.bags_of_each(spare)}."
-      )
-    }
-
     storehouse.move_bags(edit db, edit tx, spare, :week_closed(monday))
   }
 

@@ -4,6 +4,7 @@ import widgets/dialog
 import ../../share/book { Book }
 import ../../share/words
 import ../../src/production { Plan }
+import ../../src/weeks
 
 // `waiting` is how many orders are ready to collect, and `for_disabled` how many are disabled
 // traders'.
@@ -19,8 +20,19 @@ pub view NextStep(plan: Plan, book: Book, waiting: Int, for_disabled: Int) {
       accept: "Close it",
       decline: "Not yet",
     )
-    if is_sure {
-      await Server.production.move_to(@decision.seen, :closed, to_store)
+    if not is_sure { return }
+
+    await Server.production.move_to(@decision.seen, :closed, to_store) catch e {
+      // Once the page has drawn a new plan, it stops the call itself, so the server can't say why.
+      if e.code == "changed_elsewhere" {
+        week = await Server.weeks.one(plan.monday)
+        spare = week.book.spare_bags()
+        if week.stage is :in_production and spare != to_store {
+          fail calls.invalid(words.not_closed(spare))
+        }
+      }
+
+      fail e
     }
   }
 

@@ -1,7 +1,7 @@
 # Notes
 
 ## Open questions for the owner
-- **Should reducing an order count as cancelling the bags that come off?** The ticket doesn't say, so it does (rule 31). A reduction is refused if the trader's own later discount needs those bags, and taking off even one full-price bag gives up that grade's discount for the week. Otherwise a trader could reduce 30 bags of fine to 1 and buy the other 29 back at the discount, which rule 22 forbids.
+There are none.
 
 ## Who may see and do what
 - A **visitor** can sign in, reset a password and accept an invitation, and sees nothing else. The sign-in page tells them to ask the cooperative's manager for an invitation.

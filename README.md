@@ -73,6 +73,10 @@ It's also proved that the one function by which a query can open an order opens 
 
 **Only tested:**
 - Everything on the page, including that it sends the quote that it showed, and what the queries send it, such as the sums of several orders and the weight of roots. That covers the bags and total shown before a reduction, the words for a week that needs no batch, the warning before a discount is given up, and hiding it afterwards. It also covers the store's lists, the numbers in the question before closing, and the batches that the free bags would save.
+- Only the week that a manager was first shown, or then picked, is opened.
+- A printed list of orders has them all, or says that it doesn't.
+- Which orders are marked and counted as a disabled trader's, and that no trader can tell who is disabled.
+- A closing that's refused because the spare bags have changed gives the new numbers.
 - A trader can't read the store.
 - Data from before the store still opens, and its closed weeks add nothing. That test uses the files in src/before_the_store/, which that release saved.
 - Orders from before they could be reduced still open, and can be. That test uses the files in src/before_reducing/.

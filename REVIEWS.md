@@ -1,4 +1,5 @@
 # Reviews
+These say what each review found at the time. All three bugs have since been fixed. The owner has kept rule 31, and the sheet now marks a disabled trader's orders and says if its printout leaves any out.
 
 ## 8 January 2027, after orders became reducible
 There's one bug. The examples use a batch of 3 fine, 5 medium and 2 coarse, from 2,200 kg of roots, at ₦40,000, ₦34,000 and ₦30,000, with 15% off, 12 batches at most and no stock. Each starts from an empty week.

@@ -77,7 +77,10 @@ pub view NextStep(plan: Plan, book: Book, waiting: Int, for_disabled: Int) {
 }
 
 fn disabled_text(count: Int) -> Text {
-  if count == 1 { return "1 order is a disabled trader's. It counts until you cancel it." }
+  if count == 1 {
+    return "1 order is a disabled trader's. It counts until you cancel it."
+  }
+
   "{count.with_commas()} orders are disabled traders'. They count until you cancel them."
 }
 

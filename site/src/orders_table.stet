@@ -95,7 +95,12 @@ pub view OrdersTable(list: List<Order>, scope: Scope, empty: Str, for_disabled: 
     <data_table.Table table={@table} label="Orders">
       view cell(row, field) {
         if @by_id.get(row.id) is some(order) {
-          <Cell order={order} field={field} is_for_disabled={for_disabled.has(order.id)} on.reduce={@reducing = order}/>
+          <Cell
+            order={order}
+            field={field}
+            is_for_disabled={for_disabled.has(order.id)}
+            on.reduce={@reducing = order}
+          />
         }
       }
     </data_table.Table>

@@ -1,6 +1,6 @@
 import test_tabs { css, open_tab }
 import server/scenarios { anonymous, wait }
-import ../account { join_by_form, joined }
+import ../account { joined, sign_in_by_form }
 import ../main { play }
 import ../orders { buy }
 import ../planning { open_this_week }
@@ -12,7 +12,8 @@ test "a visitor has to sign in, and then finds that no week is open yet" with sc
   play(() => {
     expect anonymous().send(Server.weeks.list()) fails e and e.kind is :signed_out
     tab = open_tab("/")
-    join_by_form(tab, "ada")
+    _ = joined("ada")
+    sign_in_by_form(tab, "ada", "a-password")
     expect tab.is_visible("No week is taking orders yet.") and not tab.is_visible("People")
     tab.click("Account menu")
     tab.click("Sign out")

@@ -1,5 +1,6 @@
 // A batch of the sample terms makes 3 bags of fine, 5 of medium and 2 of coarse.
-import ./terms { sample_terms }
+import ./samples { Few, FewOrNone, offers, sample_terms, stock_of }
+import ./terms
 
 fn book_of(fine: BagCount, medium: BagCount, coarse: BagCount) -> Book {
   Book { terms: sample_terms, full_price: PerGrade { fine, medium, coarse } }
@@ -25,8 +26,6 @@ test "discounted bags have to be made too" {
   book = Book { ..book_of(3, 4, 0), discounted: PerGrade { fine: 0, medium: 2, coarse: 0 } }
   expect book.batches() == 2
 }
-
-fn offers(book: Book) -> List<Int> { Grade.all.map(grade => book.on_offer(grade)) }
 
 fn after(book: Book, grade: Grade, bags: OrderSize) -> Book {
   book.with_order(book.quote(grade, bags))
@@ -90,10 +89,6 @@ test "new prices don't change which grade got there first" {
 
 // ## Stock
 
-pub fn stock_of(fine: StockSize, medium: StockSize, coarse: StockSize) -> Stock {
-  PerGrade { fine, medium, coarse }
-}
-
 test "a grade needs batches only for the orders beyond its stock" {
   book = book_of(0, 0, 20).with_stock(stock_of(2, 27, 14))
   expect book.batches() == 3 and book.roots_kg() == 6_600 and offers(book) == [11, 42, 0]
@@ -136,8 +131,6 @@ test "setting the same stock doesn't change which grade got there first" {
 
 // ## Against a plain list
 
-type Some = Int where 0 <= it <= 9
-type Few = Int where 1 <= it <= 9
 type Step = place(Grade, Few) | cancel(u8)
 
 // Makes one batch after another until every order can be filled.
@@ -176,7 +169,7 @@ pub fn strike_out(edit bags: List<Grade>, grade: Grade, cancelled: Int) {
 
 test "a book agrees with a plain list of orders" (
   per_batch: PerGrade<Few>,
-  given: PerGrade<Some>?,
+  given: PerGrade<FewOrNone>?,
   steps: List<Step>,
 ) {
   stock = if given is some(it) { stock_of(it.fine, it.medium, it.coarse) } else { no_stock }

@@ -1,6 +1,4 @@
-// Scenes start on this Monday morning.
-pub const this_monday = Date { year: 2027, month: 3, day: 1 }
-pub const next_monday = Date { year: 2027, month: 3, day: 8 }
+import ./samples { next_monday, this_monday }
 
 test "a week ends at midnight in Nigeria, which is 23:00 on Sunday in UTC" {
   midnight = next_monday.start_of_day() - 1h

@@ -4,18 +4,22 @@ import server/access_test { Customer }
 import server/request_search
 import server/scenarios { TestClient, anonymous }
 import server/two_worlds
-import ../share/book { Book, no_stock, stock_of }
-import ../share/calendar { days_after, next_monday, this_monday }
+import ../share/book { Book, no_stock }
+import ../share/calendar { days_after }
 import ../share/grades { Grade }
-import ../share/terms { sample_terms, Terms }
-import ./account { joined, signed_in }
+import ../share/samples { next_monday, sample_terms, stock_of, this_monday }
+import ../share/terms { Terms }
+import ./account
+import ./helpers {
+  add_bags, buy, cancel_newest, give, invited, joined, move_through, open_this_week, orders_of,
+  reduce_newest, signed_in, write_off,
+}
 import ./main { play }
-import ./orders { buy, cancel_newest, orders_of, reduce_newest }
-import ./people { invited }
-import ./planning { open_this_week }
-import ./production { move_through }
+import ./orders
+import ./people
+import ./planning
+import ./production
 import ./roles { Role }
-import ./storehouse { add_bags, give, write_off }
 import ./weeks
 
 // This fails if a user can see or change what's another's, or use what's only for staff. It finds
@@ -149,7 +153,7 @@ fn trade_for_two_weeks(manager: TestClient, trader: TestClient, open: Date) {
     trader.send(Server.orders.place(closed, book.quote(grade, 2)))
   }
 
-  move_through(manager, closed, [:in_production, :closed])
+  move_through(manager, [:in_production, :closed], closed)
   manager.send(Server.production.set_collected(orders_of(trader)[0].id, true))
 
   // This one is handed over and taken back, so that the search can hand it over again.
@@ -166,7 +170,7 @@ fn manage_and_undo(manager: TestClient, open: Date) {
   tight.per_batch.fine = 4
   _ = manager.send(Server.planning.change_terms(open, Edit.of(sample_terms, tight)))
   _ = manager.send(Server.planning.change_terms(open, Edit.of(tight, sample_terms)))
-  move_through(manager, open, [:in_production, :open])
+  move_through(manager, [:in_production, :open], open)
   for stock in [stock_of(0, 0, 14), no_stock] { give(manager, stock, open) }
 
   (left_unopened, left_empty) = (days_after(open, 28), days_after(open, 42))

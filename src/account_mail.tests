@@ -1,7 +1,8 @@
 import server/scenarios { anonymous, checkpoint, kill, last_as_reply, start }
-import ./account { signed_in }
+import ./account
+import ./helpers { invited, signed_in }
 import ./main { play }
-import ./people { invited }
+import ./people
 import ./reset
 
 test "an invitation's mail says what it is, and how long its link lasts" with scenarios {

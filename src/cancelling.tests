@@ -1,8 +1,8 @@
 // A batch makes 3 bags of fine, 5 of medium and 2 of coarse.
-import ../share/book { leader_by_hand, no_stock, stock_of, strike_out }
-import ../share/calendar { this_monday }
+import ../share/book { leader_by_hand, no_stock, strike_out }
 import ../share/quote { OrderSize }
-import ../share/terms { sample_terms, Terms }
+import ../share/samples { Few, FewOrNone, sample_terms, stock_of, this_monday }
+import ../share/terms { Terms }
 import ./state { Status }
 
 // A book, and one trader's orders in it, oldest first. `saved` has the cancelled ones too.
@@ -254,8 +254,6 @@ test "bags that were taken off before a discount aren't counted against it" {
   expect ada.may_cancel(0)
 }
 
-type Some = Int where 0 <= it <= 9
-type Few = Int where 1 <= it <= 9
 type Step = place(Few, Grade) | cancel(u8) | reduce(u8, Few)
 
 // Gives the position of an order that may be reduced to that many bags, if there is one.
@@ -311,7 +309,7 @@ test "a trader alone never has a batch made for nothing but discounted bags" (st
 }
 
 test "cancelling or reducing never gets a trader a discount that ordering alone wouldn't" (
-  stock: (Some, Some, Some)?,
+  stock: (FewOrNone, FewOrNone, FewOrNone)?,
   others: List<(Few, Grade)>,
   steps: List<Step>,
 ) {
@@ -362,7 +360,7 @@ type Event =
   | others(Step)
   | manager_cancels(u8)
   | proportions(Few, Few, Few)
-  | stock(Some, Some, Some)
+  | stock(FewOrNone, FewOrNone, FewOrNone)
 
 type Events = List<Event> where it.size <= 60  // The model is too slow for hundreds.
 

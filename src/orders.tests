@@ -3,28 +3,19 @@
 import calls { Edit }
 import tasks
 import server/scenarios { TestClient, kill, start, wait }
-import ../share/book { stock_of }
-import ../share/calendar { next_monday, this_monday }
+import ../share/book
 import ../share/grades { Grade, PerGrade }
 import ../share/quote { Lot }
-import ../share/terms { sample_terms, Terms }
-import ./account { joined, signed_in }
-import ./main { play, play_on }
-import ./planning { open_this_week }
-import ./production { move_this_week }
-import ./storehouse { free_counts, open_with_stock }
-import ./weeks
-
-pub fn this_book(client: TestClient) -> Book { client.send(Server.weeks.list())[0].book }
-
-// Orders at the trader's present prices.
-pub fn buy(trader: TestClient, bags: OrderSize, grade: Grade, monday: Date = this_monday) {
-  week = trader.send(Server.weeks.one(monday))
-  quote = week.book.quote(grade, bags, has_given_up: week.has_given_up.get(grade))
-  trader.send(Server.orders.place(monday, quote))
+import ../share/samples { Few, next_monday, sample_terms, stock_of, this_monday }
+import ../share/terms { Terms }
+import ./helpers {
+  book_for, buy, cancel_newest, free_counts, joined, move_through, open_this_week, open_with_stock,
+  orders_of, reduce_newest, signed_in,
 }
-
-pub fn orders_of(trader: TestClient) -> List<Order> { trader.send(Server.orders.mine()) }
+import ./main { play, play_on }
+import ./planning
+import ./production
+import ./weeks
 
 test "one trader's order puts the other grades on offer to the next" with scenarios {
   play(() => {
@@ -33,7 +24,7 @@ test "one trader's order puts the other grades on offer to the next" with scenar
     buy(bola, 6, :coarse)
     expect orders_of(ada).map(order => order.quote.total()) == [280_000]
     expect orders_of(bola).map(order => order.quote.total()) == [153_000]
-    expect this_book(ada).batches() == 3
+    expect book_for(ada).batches() == 3
   })
 }
 
@@ -42,12 +33,12 @@ test "five traders race for six spare bags, and no batch is added" with scenario
     simulate(only: [], () => {
       (_, ada) = (open_this_week(), joined("ada"))
       buy(ada, 7, :fine)
-      two_bags = Server.orders.place(this_monday, this_book(ada).quote(:coarse, 2))
+      two_bags = Server.orders.place(this_monday, book_for(ada).quote(:coarse, 2))
       traders = ["bola", "chidi", "dayo", "efe", "femi"].map(name => joined(name))
       replies = tasks.map_index(traders.size, i => traders[i].post_call(two_bags))
       expect replies.count(reply => reply.status() == 200) == 3
       expect replies.count(reply => reply.contains("now ₦60,000 for 2 bags of coarse.")) == 2
-      expect this_book(ada).batches() == 3
+      expect book_for(ada).batches() == 3
     })
   })
 }
@@ -104,15 +95,15 @@ test "the largest orders are accepted, until they fill the largest week" with sc
     expect buy(ada, 1, :fine) fails e and e.message == "Fine is sold out for this week."
     buy(ada, 10_000, :coarse)
     expect orders_of(ada)[0].quote.total() == 10_000_000_000
-    expect this_book(ada).roots_kg() == 1_000_000_000
+    expect book_for(ada).roots_kg() == 1_000_000_000
 
     // The limit on a trader's orders leaves room to buy the whole week.
     for _ in 0..99 { buy(ada, 10_000, :coarse) }
-    medium = this_book(ada).quote(:medium, 10_000)
+    medium = book_for(ada).quote(:medium, 10_000)
     for _ in 0..100 { ada.send(Server.orders.place(this_monday, medium)) }
-    expect this_book(ada).total_ordered() == 3_000_000
+    expect book_for(ada).total_ordered() == 3_000_000
     for bags in [9_999, 1] { reduce_newest(ada, bags) }
-    expect this_book(ada).total_ordered() == 2_990_001
+    expect book_for(ada).total_ordered() == 2_990_001
   })
 }
 
@@ -120,7 +111,7 @@ test "a trader can't bury a week in cancelled orders" with scenarios {
   set_time_limit(2m)
   play(() => {
     (manager, ada) = (open_this_week(), joined("ada"))
-    (one_bag, two_bags) = (this_book(ada).quote(:fine, 1), this_book(ada).quote(:fine, 2))
+    (one_bag, two_bags) = (book_for(ada).quote(:fine, 1), book_for(ada).quote(:fine, 2))
     for round in 0..20 {
       for _ in 0..23 { ada.send(Server.orders.place(this_monday, one_bag)) }
 
@@ -160,11 +151,11 @@ test "an order keeps its price through a price rise and a restart" with scenario
 test "an order is saved once, even if the server crashes or its disk fails" with scenarios {
   play(() => {
     (_, ada) = (open_this_week(), joined("ada"))
-    placing = Server.orders.place(this_monday, this_book(ada).quote(:fine, 7))
+    placing = Server.orders.place(this_monday, book_for(ada).quote(:fine, 7))
     same_call = ada.with_header("idempotency-key", "first-order")
     _ = simulate(() => same_call.post_call(placing))
     same_call.send(placing)
-    expect orders_of(ada).size == 1 and this_book(ada).ordered(:fine) == 7
+    expect orders_of(ada).size == 1 and book_for(ada).ordered(:fine) == 7
   })
 }
 
@@ -175,16 +166,12 @@ test "managers can't order, and nobody can from a week that's over or not opened
     wait(24h * 7)
     ada = joined("ada")
     expect buy(ada, 1, :fine) fails e and e.message == "This week has ended."
-    expect ada.send(Server.orders.place(next_monday, this_book(ada).quote(:fine, 1))) fails e
+    expect ada.send(Server.orders.place(next_monday, book_for(ada).quote(:fine, 1))) fails e
       and e.kind is :not_found
   })
 }
 
 // ## Cancelling
-
-pub fn cancel_newest(trader: TestClient) {
-  trader.send(Server.orders.cancel(orders_of(trader)[0].id))
-}
 
 test "a discount is kept, and its bags are still made, when someone else cancels" with scenarios {
   play(() => {
@@ -193,7 +180,7 @@ test "a discount is kept, and its bags are still made, when someone else cancels
     buy(bola, 5, :coarse)
     cancel_newest(ada)
     expect orders_of(bola)[0].quote.discounted == Lot(5, 25_500)
-    expect this_book(bola).batches() == 3 and this_book(bola).on_offer(:fine) == 9
+    expect book_for(bola).batches() == 3 and book_for(bola).on_offer(:fine) == 9
     expect cancel_newest(ada) fails e and e.message == "That order has already been cancelled."
   })
 }
@@ -210,7 +197,7 @@ test "after a cancellation and a restart, a tie goes to the grade that got there
     kill()
     start([])
     cancel_newest(bola)
-    expect this_book(ada).on_offer(:fine) == 2 and this_book(ada).on_offer(:coarse) == 0
+    expect book_for(ada).on_offer(:fine) == 2 and book_for(ada).on_offer(:coarse) == 0
   })
 }
 
@@ -231,7 +218,7 @@ test "a trader gives up their own discount before the order that made it" with s
     }
 
     ada.send(cancel_fine)
-    expect this_book(ada).batches() == 0
+    expect book_for(ada).batches() == 0
   })
 }
 
@@ -302,7 +289,7 @@ test "a discounted order is held too, if it's all that made a later discount" wi
     cancelling = Server.orders.cancel(coarse.id)
     expect ada.send(cancelling) fails e and e.message.contains("Cancel those first")
     manager.send(cancelling)
-    expect this_book(ada).ordered(:coarse) == 1
+    expect book_for(ada).ordered(:coarse) == 1
   })
 }
 
@@ -318,7 +305,7 @@ test "cancelling bags of the discounted grade itself earns no credit" with scena
     expect orders_of(ada).map(order => order.quote.discounted.bags) == [18, 0, 4]
     ada.send(Server.orders.cancel(first_coarse.id))
     buy(joined("chidi"), 4, :coarse)
-    expect this_book(ada).discounted.coarse == 22 and this_book(ada).batches() == 11
+    expect book_for(ada).discounted.coarse == 22 and book_for(ada).batches() == 11
 
     // The eleventh batch would be made for discounted bags alone.
     expect ada.send(Server.orders.cancel(fine.id)) fails e
@@ -354,11 +341,11 @@ test "a trader who cancels full-price bags can't have them back at the discount"
     cancel_newest(ada)
     kill()
     start([])
-    expect this_book(ada).batches() == 10
+    expect book_for(ada).batches() == 10
     expect order_at(ada, :fine, Lot(30, 34_000), Lot(0, 0)) fails e
       and e.message.ends_with("It's now ₦1,200,000 for 30 bags of fine.")
     order_at(ada, :fine, Lot(0, 0), Lot(30, 40_000))
-    expect this_book(ada).batches() == 10
+    expect book_for(ada).batches() == 10
 
     // She still has the other grades' discounts.
     order_at(ada, :medium, Lot(50, 28_900), Lot(0, 0))
@@ -372,14 +359,14 @@ test "a trader can't take the discount first, and then cancel the full-price bag
     buy(bola, 12, :coarse)
     buy(ada, 12, :coarse)
     buy(ada, 18, :fine)
-    (placed, book) = (orders_of(ada), this_book(ada))
+    (placed, book) = (orders_of(ada), book_for(ada))
     expect placed.map(order => order.quote.total()) == [612_000, 360_000, 720_000]
     expect book.batches() == 12
 
     cancel_first = Server.orders.cancel(placed[2].id)
     expect ada.send(cancel_first) fails e
       and e.message.ends_with("Cancel that order first, or ask a manager.")
-    expect orders_of(ada) == placed and this_book(ada) == book
+    expect orders_of(ada) == placed and book_for(ada) == book
 
     cancel_newest(ada)
     ada.send(cancel_first)
@@ -415,10 +402,10 @@ test "cancelling a partly discounted order gives up the discount, for that week 
     (manager, ada, bola) = (open_this_week(), joined("ada"), joined("bola"))
     buy(bola, 30, :fine)
     buy(ada, 24, :coarse)
-    expect orders_of(ada)[0].quote.total() == 630_000 and this_book(ada).batches() == 12
+    expect orders_of(ada)[0].quote.total() == 630_000 and book_for(ada).batches() == 12
     cancel_newest(ada)
     buy(ada, 20, :coarse)
-    expect orders_of(ada)[0].quote.total() == 600_000 and this_book(ada).batches() == 10
+    expect orders_of(ada)[0].quote.total() == 600_000 and book_for(ada).batches() == 10
 
     manager.send(Server.planning.open_week(next_monday, sample_terms))
     bola.send(Server.orders.place(next_monday, Book { terms: sample_terms }.quote(:fine, 30)))
@@ -436,7 +423,7 @@ test "cancelling and taking the discount at the same time wins just one of them"
       buy(ada, 18, :fine)
       buy(joined("bola"), 24, :coarse)
       cancelling = Server.orders.cancel(orders_of(ada)[0].id)
-      placing = Server.orders.place(this_monday, this_book(ada).quote(:fine, 18))
+      placing = Server.orders.place(this_monday, book_for(ada).quote(:fine, 18))
       replies = tasks.map_index(2, i => ada.post_call(if i == 0 { cancelling } else { placing }))
       expect replies.count(reply => reply.status() == 200) == 1
       standing = orders_of(ada).filter(order => order.progress.stands)
@@ -447,10 +434,6 @@ test "cancelling and taking the discount at the same time wins just one of them"
 }
 
 // ## Reducing
-
-pub fn reduce_newest(trader: TestClient, bags: OrderSize) {
-  trader.send(Server.orders.reduce(orders_of(trader)[0].id, bags))
-}
 
 // Gives each order's bags, its total and what it was reduced from.
 fn summaries(trader: TestClient) -> List<(Int, Int, Int?)> {
@@ -468,11 +451,11 @@ test "an order loses its full-price bags first, and remembers its first size" wi
     (_, ada, bola) = (open_this_week(), joined("ada"), joined("bola"))
     buy(ada, 19, :fine)
     order_at(bola, :coarse, Lot(14, 25_500), Lot(2, 30_000))
-    expect summaries(bola) == [(16, 417_000, none)] and this_book(bola).batches() == 8
+    expect summaries(bola) == [(16, 417_000, none)] and book_for(bola).batches() == 8
     reduce_newest(bola, 15)
-    expect summaries(bola) == [(15, 387_000, 16)] and this_book(bola).batches() == 8
+    expect summaries(bola) == [(15, 387_000, 16)] and book_for(bola).batches() == 8
     reduce_newest(bola, 10)
-    expect summaries(bola) == [(10, 255_000, 16)] and this_book(bola).batches() == 7
+    expect summaries(bola) == [(10, 255_000, 16)] and book_for(bola).batches() == 7
     expect offered_to(joined("chidi")) == [0, 35, 4]
   })
 }
@@ -484,7 +467,7 @@ test "a discount is kept, and its bags are still made, when someone else reduces
     buy(bola, 20, :coarse)
     reduce_newest(ada, 3)
     expect summaries(ada) == [(3, 120_000, 30)] and summaries(bola) == [(20, 510_000, none)]
-    expect this_book(ada).batches() == 10 and this_book(ada).most_demanded() == :coarse
+    expect book_for(ada).batches() == 10 and book_for(ada).most_demanded() == :coarse
     expect offered_to(joined("chidi")) == [27, 50, 0]
   })
 }
@@ -498,7 +481,7 @@ test "only its trader reduces an order, to fewer bags at their old price, until 
     dearer.prices.fine = 45_000
     _ = manager.send(Server.planning.change_terms(this_monday, Edit.of(sample_terms, dearer)))
     reduce_newest(ada, 6)
-    (id, book) = (copy orders_of(ada)[0].id, this_book(ada))
+    (id, book) = (copy orders_of(ada)[0].id, book_for(ada))
     for bags in ["0", "-1", "6", "7", "2.5", "10001"] {
       expect ada.post("/_calls/orders/reduce", "\{\"id\":\"{id}\",\"bags\":{bags}\}").status()
         == 400
@@ -512,7 +495,7 @@ test "only its trader reduces an order, to fewer bags at their old price, until 
     wait(24h * 7)
     expect not orders_of(ada)[0].may_reduce
     expect ada.send(to_five) fails e and e.message.starts_with("That week has ended")
-    expect summaries(ada) == [(6, 240_000, 10)] and this_book(ada) == book
+    expect summaries(ada) == [(6, 240_000, 10)] and book_for(ada) == book
   })
 }
 
@@ -521,9 +504,9 @@ test "after a reduction, a tie goes to the grade that got there first" with scen
     (_, ada, bola, chidi) = (open_this_week(), joined("ada"), joined("bola"), joined("chidi"))
     buy(bola, 7, :coarse)
     buy(ada, 17, :fine)
-    expect summaries(ada) == [(17, 608_000, none)] and this_book(ada).batches() == 6
+    expect summaries(ada) == [(17, 608_000, none)] and book_for(ada).batches() == 6
     reduce_newest(ada, 12)
-    book = this_book(ada)
+    book = book_for(ada)
     expect summaries(ada) == [(12, 408_000, 17)] and book.spare(:coarse) == 1
     expect book.batches_for(:fine) == 4 and book.batches_for(:coarse) == 4
     order_at(chidi, :coarse, Lot(0, 0), Lot(1, 30_000))
@@ -535,11 +518,11 @@ test "stock that comes off an order goes back to the store when the week closes"
     (manager, ada) = (open_with_stock(stock_of(0, 0, 14)), joined("ada"))
     buy(ada, 14, :coarse)
     reduce_newest(ada, 9)
-    move_this_week(manager, :in_production)
+    move_through(manager, [:in_production])
     expect orders_of(ada)[0].progress.label == "Being packed"
     expect reduce_newest(ada, 8) fails e
       and e.message == "It's too late to reduce it, because the bags are being packed."
-    move_this_week(manager, :closed)
+    move_through(manager, [:closed])
     expect summaries(ada) == [(9, 229_500, 14)] and free_counts(manager) == [0, 0, 5]
   })
 }
@@ -619,10 +602,10 @@ test "reductions and a cancellation that race take each bag off once" with scena
 
       expect replies.all(reply => reply.status() is 200 | 400 | 403)
       if is_cancelled {
-        expect replies[4].status() == 200 and this_book(ada).ordered(:fine) == 0
+        expect replies[4].status() == 200 and book_for(ada).ordered(:fine) == 0
       } else {
         expect replies[1..3].count(reply => reply.status() == 200) == 1
-        expect summaries(ada) == [(6, 240_000, 19)] and this_book(ada).ordered(:fine) == 6
+        expect summaries(ada) == [(6, 240_000, 19)] and book_for(ada).ordered(:fine) == 6
       }
     })
   })
@@ -635,7 +618,7 @@ test "reducing and taking the discount at the same time wins just one of them" w
       buy(ada, 18, :fine)
       buy(joined("bola"), 24, :coarse)
       reducing = Server.orders.reduce(orders_of(ada)[0].id, 1)
-      placing = Server.orders.place(this_monday, this_book(ada).quote(:fine, 17))
+      placing = Server.orders.place(this_monday, book_for(ada).quote(:fine, 17))
       replies = tasks.map_index(2, i => ada.post_call(if i == 0 { reducing } else { placing }))
       expect replies.count(reply => reply.status() == 200) == 1
       expect orders_of(ada).map(order => order.quote.total())
@@ -652,7 +635,7 @@ test "a reduction is saved once, even if the server crashes or its disk fails" w
     same_call = ada.with_header("idempotency-key", "first-reduction")
     _ = simulate(() => same_call.post_call(reducing))
     same_call.send(reducing)
-    expect summaries(ada) == [(12, 480_000, 19)] and this_book(ada).ordered(:fine) == 12
+    expect summaries(ada) == [(12, 480_000, 19)] and book_for(ada).ordered(:fine) == 12
   })
 }
 
@@ -701,7 +684,7 @@ test "an order is held if the discounted grade would win the tie that it leaves"
     buy(bola, 3, :medium)
     expect ada.send(Server.orders.cancel(coarse)) fails e
       and e.message.starts_with("Without this order, the discounted bags")
-    expect this_book(ada).batches() == 2
+    expect book_for(ada).batches() == 2
 
     // With one bag left, coarse still leads.
     ada.send(Server.orders.reduce(coarse, 1))
@@ -732,7 +715,7 @@ test "a reduction is refused if the discounted grade would win the tie that it l
       and e.message.starts_with("Without the bags that would come off, the discounted bags")
     ada.send(Server.orders.reduce(fine, 4))
     expect summaries(ada) == [(2, 55_500, none), (3, 76_500, none), (4, 160_000, 5)]
-    expect this_book(ada).batches() == 3
+    expect book_for(ada).batches() == 3
   })
 }
 
@@ -751,7 +734,7 @@ test "an order can be cancelled if the rest of its grade would still win the tie
     }
 
     ada.send(Server.orders.cancel(fine))
-    expect this_book(ada).batches() == 1 and summaries(ada)[0] == (1, 25_500, none)
+    expect book_for(ada).batches() == 1 and summaries(ada)[0] == (1, 25_500, none)
   })
 }
 
@@ -764,14 +747,13 @@ test "an order can be reduced if the rest of its grade would still win the tie" 
     buy(ada, 1, :coarse)
     reduce_newest(bola, 3)
     ada.send(Server.orders.reduce(fine, 1))
-    expect this_book(ada).batches() == 2 and this_book(ada).roots_kg() == 4_400
+    expect book_for(ada).batches() == 2 and book_for(ada).roots_kg() == 4_400
   })
 }
 
 // ## Several traders, against a plain list
 
 type Who = ada | bola
-type Few = Int where 1 <= it <= 9
 
 type Action =
   | order(Who, Grade, Few)
@@ -805,7 +787,7 @@ test "a discount is given up just by withdrawing full-price bags, whoever else a
     var withdrawn = List.filled(2, List<Order>())
     for action in actions {
       match action {
-        :order(who, grade, bags) => if bags <= this_book(manager).room_for(grade) {
+        :order(who, grade, bags) => if bags <= book_for(manager).room_for(grade) {
           buy(traders[Int(who)], bags, grade)
         }
         :cancel(who, choice) => if standing_order(traders[Int(who)], choice) is some(order) {

@@ -1,16 +1,9 @@
-import server/scenarios { TestClient }
-import ../share/calendar { days_after, next_monday, this_monday }
-import ../share/terms { sample_terms }
-import ./account { joined, signed_in }
+import server/scenarios
+import ../share/calendar { days_after }
+import ../share/samples { next_monday, sample_terms, this_monday }
+import ./helpers { joined, open_this_week, signed_in }
 import ./main { play }
 import ./weeks
-
-// Opens this week on the sample terms, and returns the manager who did.
-pub fn open_this_week() -> TestClient {
-  manager = signed_in("admin")
-  manager.send(Server.planning.open_week(this_monday, sample_terms))
-  manager
-}
 
 test "a week is opened once, and the next one starts from its terms" with scenarios {
   play(() => {

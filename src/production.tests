@@ -1,44 +1,31 @@
 import calls { Edit }
 import tasks
 import server/scenarios { TestClient }
-import ../share/calendar { this_monday }
-import ../share/terms { sample_terms, Terms }
-import ./account { joined }
+import ../share/samples { sample_terms, this_monday }
+import ../share/terms { Terms }
+import ./helpers {
+  book_for, buy, cancel_newest, invited, joined, move_through, open_this_week, orders_of,
+}
 import ./main { play }
-import ./orders { buy, cancel_newest, orders_of, this_book }
-import ./people { invited }
-import ./planning { open_this_week }
+import ./orders
+import ./planning
 
 fn this_plan(manager: TestClient) -> Plan {
   manager.send(Server.production.sheet(this_monday)).plan
-}
-
-pub fn move_this_week(manager: TestClient, stage: Stage) {
-  move_through(manager, this_monday, [stage])
-}
-
-pub fn move_through(manager: TestClient, monday: Date, stages: [Stage]) {
-  for stage in stages {
-    plan = manager.send(Server.production.sheet(monday)).plan
-    spare = manager.send(Server.weeks.one(monday)).book.spare_bags()
-    manager.send(
-      Server.production.move_to(Seen.of(plan), stage, if stage is :closed { spare } else { none })
-    )
-  }
 }
 
 test "production freezes the orders until the week is reopened" with scenarios {
   play(() => {
     (manager, ada) = (open_this_week(), joined("ada"))
     buy(ada, 7, :fine)
-    move_this_week(manager, :in_production)
+    move_through(manager, [:in_production])
     expect buy(ada, 1, :fine) fails e and e.message.starts_with("Orders have stopped")
     cancelling = Server.orders.cancel(orders_of(ada)[0].id)
     for person in [ada, manager] {
       expect person.send(cancelling) fails e and e.message.starts_with("It's too late to cancel")
     }
 
-    move_this_week(manager, :open)
+    move_through(manager, [:open])
     cancel_newest(ada)
   })
 }
@@ -47,14 +34,13 @@ test "a week is closed only after production, and then for good" with scenarios 
   play(() => {
     (manager, ada) = (open_this_week(), joined("ada"))
     buy(ada, 7, :fine)
-    expect move_this_week(manager, :closed) fails e and e.message.starts_with("Stop the week's")
-    move_this_week(manager, :in_production)
-    move_this_week(manager, :closed)
+    expect move_through(manager, [:closed]) fails e and e.message.starts_with("Stop the week's")
+    move_through(manager, [:in_production, :closed])
 
     change = Edit.of(sample_terms, Terms { ..sample_terms, max_batches: 9 })
     expect manager.send(Server.planning.change_terms(this_monday, change)) fails e
       and e.message.starts_with("That week is closed")
-    expect move_this_week(manager, :open) fails e and e.message.starts_with("That week is closed")
+    expect move_through(manager, [:open]) fails e and e.message.starts_with("That week is closed")
     expect buy(ada, 1, :coarse) fails e and e.message.starts_with("This week is closed")
     expect cancel_newest(ada) fails e and e.message.starts_with("It's too late to cancel")
   })
@@ -65,7 +51,7 @@ test "if an order races with the stop, only the plan that was seen is frozen" wi
     simulate(only: [], () => {
       (manager, ada) = (open_this_week(), joined("ada"))
       stopping = Server.production.move_to(Seen.of(this_plan(manager)), :in_production)
-      placing = Server.orders.place(this_monday, this_book(ada).quote(:fine, 7))
+      placing = Server.orders.place(this_monday, book_for(ada).quote(:fine, 7))
       replies = tasks.map_index(2, i => if i == 0 {
         manager.post_call(stopping)
       } else {
@@ -97,8 +83,8 @@ test "a week isn't closed with other spare bags than the manager was told" with 
   play(() => {
     manager = open_this_week()
     buy(joined("ada"), 7, :fine)
-    move_this_week(manager, :in_production)
-    (seen, spare) = (Seen.of(this_plan(manager)), this_book(manager).spare_bags())
+    move_through(manager, [:in_production])
+    (seen, spare) = (Seen.of(this_plan(manager)), book_for(manager).spare_bags())
     var fewer = sample_terms
     fewer.per_batch.set(grade, per_batch)
     _ = manager.send(Server.planning.change_terms(this_monday, Edit.of(sample_terms, fewer)))
@@ -118,8 +104,7 @@ test "a manager ticks off a standing order once its week is closed" with scenari
     collecting = Server.production.set_collected(standing, true)
     expect manager.send(collecting) fails e and e.message.contains("until their week is closed")
 
-    move_this_week(manager, :in_production)
-    move_this_week(manager, :closed)
+    move_through(manager, [:in_production, :closed])
     expect ada.send(collecting) fails e and e.kind is :forbidden
     expect manager.send(Server.production.set_collected(cancelled, true)) fails e
       and e.message == "That order was cancelled."
@@ -133,8 +118,7 @@ test "if two managers hand over the same order, one is told that it's gone" with
     simulate(only: [], () => {
       (manager, (clerk, _), ada) = (open_this_week(), invited("clerk", :manager), joined("ada"))
       buy(ada, 7, :fine)
-      move_this_week(manager, :in_production)
-      move_this_week(manager, :closed)
+      move_through(manager, [:in_production, :closed])
       collecting = Server.production.set_collected(orders_of(ada)[0].id, true)
       managers = [manager, clerk]
       replies = tasks.map_index(2, i => managers[i].post_call(collecting))

@@ -1,9 +1,8 @@
 // These tests break each rule in `State.rules` on purpose. The mutations never do, so nothing else
 // would notice if a rule were weakened or removed.
-import ../share/calendar { next_monday, this_monday }
 import ../share/grades { Grade }
 import ../share/quote { Lot }
-import ../share/terms { sample_terms }
+import ../share/samples { next_monday, sample_terms, this_monday }
 
 // Ngozi is a manager, and everyone else is a trader.
 fn broken_rule(

@@ -3,34 +3,23 @@
 import calls { Seen }
 import tasks
 import server/scenarios { TestClient, kill, start, wait }
-import ../share/book { Book, no_stock, stock_of }
-import ../share/calendar { days_after, next_monday, this_monday }
+import ../share/book { no_stock }
+import ../share/calendar { days_after }
 import ../share/quote { Quote }
-import ../share/terms { sample_terms, Terms }
-import ./account { joined, signed_in }
-import ./main { play, play_on }
-import ./orders { Order, buy, cancel_newest, orders_of, this_book }
-import ./people { invited }
-import ./planning { open_this_week }
-import ./production { move_this_week, move_through }
-import ./weeks
-
-// Gives the fine, the medium and the coarse.
-pub fn free_counts(manager: TestClient) -> List<Int> {
-  free = manager.send(Server.storehouse.contents()).free
-  [free.fine, free.medium, free.coarse]
+import ../share/samples { Few, FewOrNone, next_monday, offers, sample_terms, stock_of, this_monday }
+import ../share/terms { Terms }
+import ./helpers {
+  add_bags, book_for, buy, cancel_newest, free_counts, give, invited, joined, make_first_week,
+  move_through, open_this_week, open_with_stock, orders_of, signed_in, write_off,
 }
+import ./main { play, play_on }
+import ./orders { Order }
+import ./planning
+import ./production
+import ./weeks
 
 fn movements(manager: TestClient) -> List<(Grade, Int, Cause)> {
   manager.send(Server.storehouse.contents()).lines.map(line => (line.grade, line.bags, line.cause))
-}
-
-pub fn add_bags(manager: TestClient, bags: CorrectionSize, grade: Grade) {
-  manager.send(Server.storehouse.correct(:add, bags, grade, "counted in the shed"))
-}
-
-pub fn write_off(manager: TestClient, bags: CorrectionSize, grade: Grade) {
-  manager.send(Server.storehouse.correct(:write_off, bags, grade, "damp"))
 }
 
 test "the store starts empty, and lists each correction with its date and manager" with scenarios {
@@ -98,20 +87,11 @@ test "a correction is saved once, even if the server crashes or its disk fails" 
 
 // ## Closing a week
 
-// Leaves this week in production, with 7 batches. Gives the manager and Ada.
-pub fn make_first_week() -> (TestClient, TestClient) {
-  (manager, ada) = (open_this_week(), joined("ada"))
-  buy(ada, 19, :fine)
-  buy(joined("bola"), 8, :medium)
-  move_this_week(manager, :in_production)
-  (manager, ada)
-}
-
 test "closing a week frees its spare bags, and never those awaiting collection" with scenarios {
   play(() => {
     (manager, ada) = make_first_week()
     expect free_counts(manager) == [0, 0, 0]
-    move_this_week(manager, :closed)
+    move_through(manager, [:closed])
     closed = Cause.week_closed(this_monday)
     expect free_counts(manager) == [2, 27, 14]
     for is_collected in [true, false] {
@@ -139,32 +119,13 @@ test "if two managers close a week at once, its bags are stored once" with scena
 
 // ## A week's stock
 
-fn book_for(client: TestClient, monday: Date) -> Book { client.send(Server.weeks.one(monday)).book }
-fn offers(book: Book) -> List<Int> { Grade.all.map(grade => book.on_offer(grade)) }
 fn totals(trader: TestClient) -> List<Int> { orders_of(trader).map(order => order.quote.total()) }
-
-pub fn give(manager: TestClient, stock: Stock, monday: Date = this_monday) {
-  change = Edit.of(book_for(manager, monday).stock, stock)
-  saved = manager.send(Server.storehouse.set_stock(monday, change))
-  expect saved == stock
-}
-
-// Opens this week with that stock, and leaves nothing free. Gives the manager.
-pub fn open_with_stock(stock: Stock) -> TestClient {
-  manager = open_this_week()
-  for grade in Grade.all {
-    if stock.get(grade) > 0 { add_bags(manager, stock.get(grade), grade) }
-  }
-
-  give(manager, stock)
-  manager
-}
 
 test "one week's leftovers save the next week's batches" with scenarios {
   play(() => {
     ((manager, _), chidi) = (make_first_week(), joined("chidi"))
-    move_this_week(manager, :closed)
-    (first_week, third_monday) = (this_book(manager), days_after(next_monday, 7))
+    move_through(manager, [:closed])
+    (first_week, third_monday) = (book_for(manager), days_after(next_monday, 7))
     for monday in [next_monday, third_monday] {
       manager.send(Server.planning.open_week(monday, sample_terms))
     }
@@ -178,8 +139,8 @@ test "one week's leftovers save the next week's batches" with scenarios {
     expect give(manager, stock_of(0, 0, 1), third_monday) fails e
       and e.message == "The store has no free bags of coarse."
 
-    move_through(manager, next_monday, [:in_production, :closed])
-    expect free_counts(manager) == [11, 42, 0] and this_book(manager) == first_week
+    move_through(manager, [:in_production, :closed], next_monday)
+    expect free_counts(manager) == [11, 42, 0] and book_for(manager) == first_week
     (given, closed) = (Cause.stock_set(next_monday), Cause.week_closed(next_monday))
     expect movements(manager)[..5] == [
       (:fine, 11, closed),
@@ -194,11 +155,11 @@ test "one week's leftovers save the next week's batches" with scenarios {
 test "stock is sold at the discount before any batch is needed" with scenarios {
   play(() => {
     (_, ada, bola) = (open_with_stock(stock_of(2, 27, 14)), joined("ada"), joined("bola"))
-    expect this_book(ada).batches() == 0 and offers(this_book(ada)) == [2, 27, 14]
+    expect book_for(ada).batches() == 0 and offers(book_for(ada)) == [2, 27, 14]
     buy(ada, 14, :coarse)
-    expect totals(ada) == [357_000] and this_book(ada).batches() == 0
+    expect totals(ada) == [357_000] and book_for(ada).batches() == 0
     buy(bola, 5, :fine)
-    book = this_book(bola)
+    book = book_for(bola)
     expect totals(bola) == [188_000] and book.batches() == 1 and book.most_demanded() == :fine
     expect offers(book) == [0, 32, 2]
     expect buy(bola, 34, :fine) fails e
@@ -211,10 +172,10 @@ test "taking stock back adds batches, as far as the week's limit" with scenarios
   play(() => {
     (manager, ada) = (open_with_stock(stock_of(0, 0, 14)), joined("ada"))
     buy(ada, 30, :coarse)
-    expect totals(ada) == [837_000] and this_book(ada).batches() == 8
+    expect totals(ada) == [837_000] and book_for(ada).batches() == 8
     expect give(manager, stock_of(0, 0, 5)) fails e and e.message.contains("would need 13 batches")
     give(manager, stock_of(0, 0, 6))
-    expect this_book(ada).batches() == 12 and free_counts(manager) == [0, 0, 8]
+    expect book_for(ada).batches() == 12 and free_counts(manager) == [0, 0, 8]
     expect totals(ada) == [837_000]
     expect write_off(manager, 9, :coarse) fails e and e.message.starts_with("The store has only 8")
     no_reason = `{"correction":"write_off","grade":"coarse","bags":8,"reason":""}`
@@ -232,7 +193,7 @@ test "an order isn't held by discounted bags that the stock alone covers" with s
     buy(ada, each(14, 15), :coarse)
     if totals(ada)[0] == 357_000 {
       ada.send(cancel_fine)
-      expect this_book(ada).batches() == 0
+      expect book_for(ada).batches() == 0
     } else {
       expect totals(ada)[0] == 382_500
       expect ada.send(cancel_fine) fails e and e.message.contains("Cancel those first")
@@ -245,10 +206,10 @@ test "the most demanded grade stays so when its stock brings a tie" with scenari
     (manager, ada, bola) = (open_this_week(), joined("ada"), joined("bola"))
     buy(bola, 7, :coarse)
     buy(ada, 17, :fine)
-    expect totals(ada) == [608_000] and this_book(ada).batches() == 6
+    expect totals(ada) == [608_000] and book_for(ada).batches() == 6
     add_bags(manager, 6, :fine)
     give(manager, stock_of(6, 0, 0))
-    book = this_book(ada)
+    book = book_for(ada)
     expect book.batches_for(:fine) == 4 and book.batches_for(:coarse) == 4
     expect book.most_demanded() == :fine and book.spare(:fine) == 1 and book.spare(:coarse) == 1
     for grade in [Grade.fine, Grade.coarse] { buy(bola, 1, grade) }
@@ -262,7 +223,7 @@ test "a trader who has given up a discount pays the list price for stock" with s
     buy(ada, 15, :coarse)
     cancel_newest(ada)
     buy(ada, 14, :coarse)
-    expect totals(ada)[0] == 420_000 and this_book(ada).batches() == 0
+    expect totals(ada)[0] == 420_000 and book_for(ada).batches() == 0
   })
 }
 
@@ -288,9 +249,9 @@ test "if two managers give the same bags to two weeks at once, one gets them" wi
 test "production freezes a week's stock, and removing the week frees it" with scenarios {
   play(() => {
     manager = open_with_stock(stock_of(0, 0, 14))
-    move_this_week(manager, :in_production)
+    move_through(manager, [:in_production])
     expect give(manager, no_stock) fails e and e.message.starts_with("That week is in production")
-    move_this_week(manager, :open)
+    move_through(manager, [:open])
     manager.send(Server.planning.remove_week(this_monday))
     expect free_counts(manager) == [0, 0, 14]
     expect movements(manager)[0] == (:coarse, 14, :week_removed(this_monday))
@@ -343,7 +304,7 @@ test "a week that was closed before there was a store adds nothing to it" with s
     }
 
     add_bags(manager, 40, :medium)
-    move_through(manager, next_monday, [:closed])
+    move_through(manager, [:closed], next_monday)
     expect free_counts(manager) == [2, 67, 14]
     kill()
     start([])
@@ -366,20 +327,17 @@ test "the largest week sells all of its stock too, or stores it" with scenarios 
     for order in orders_of(ada) { ada.send(Server.orders.cancel(order.id)) }
     for _ in 0..101 { buy(ada, 10_000, :fine) }
     expect buy(ada, 1, :fine) fails e and e.message == "Fine is sold out for this week."
-    move_through(manager, this_monday, [:in_production, :closed])
+    move_through(manager, [:in_production, :closed])
     expect free_counts(manager) == [0, 1_010_000, 1_010_000]
   })
 }
 
 // ## Three weeks, against a count of the bags
 
-type Few = Int where 1 <= it <= 9
-type Some = Int where 0 <= it <= 9
-
 type Action =
   | order(Grade, Few)
   | cancel_newest
-  | stock(Grade, Some)
+  | stock(Grade, FewOrNone)
   | correct(Correction, Grade, Few)
   | stop_or_reopen
   | close
@@ -470,8 +428,8 @@ fn attempt(manager: TestClient, ada: TestClient, monday: Date, action: Action) {
     :correct(correction, grade, bags) =>
       manager.send(Server.storehouse.correct(correction, bags, grade, "counted"))
     :stop_or_reopen =>
-      move_through(manager, monday, [if week.stage is :open { :in_production } else { :open }])
-    :close => move_through(manager, monday, [:in_production, :closed])
+      move_through(manager, [if week.stage is :open { :in_production } else { :open }], monday)
+    :close => move_through(manager, [:in_production, :closed], monday)
     :remove => {
       manager.send(Server.planning.remove_week(monday))
       manager.send(Server.planning.open_week(monday, small_terms))

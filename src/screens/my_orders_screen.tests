@@ -1,23 +1,14 @@
 import test_tabs { BrowserTab, css }
 import server/scenarios
-import ../../share/book { Book, stock_of }
-import ../../share/calendar { next_monday }
-import ../../share/terms { sample_terms }
-import ../account { joined }
-import ../main { play }
-import ../orders { buy, cancel_newest, orders_of }
-import ../planning { open_this_week }
-import ../production { move_this_week }
-import ../storehouse { open_with_stock }
-
-// Gives each row of the table on the screen, with bars between its cells.
-pub fn rows(tab: BrowserTab, within: Str = "") -> List<Text> {
-  List.filled_by(tab.count(css("{within} tbody tr")), i => {
-    tab.texts(css("{within} tbody tr:nth-child({i + 1}) > *"))
-      .filter(cell => cell != "")
-      .join(" | ")
-  })
+import ../../share/book { Book }
+import ../../share/samples { next_monday, sample_terms, stock_of }
+import ../helpers {
+  buy, cancel_newest, joined, move_through, open_this_week, open_with_stock, orders_of, rows,
 }
+import ../main { play }
+import ../orders
+import ../planning
+import ../production
 
 test "a trader sees their own orders, and totals that leave out the cancelled"
     with scenarios, test_tabs {
@@ -29,8 +20,7 @@ test "a trader sees their own orders, and totals that leave out the cancelled"
     buy(ada, 1, :medium)
     cancel_newest(ada)
     buy(ada, 2, :medium)
-    move_this_week(manager, :in_production)
-    move_this_week(manager, :closed)
+    move_through(manager, [:in_production, :closed])
     manager.send(Server.production.set_collected(orders_of(ada)[0].id, true))
     manager.send(Server.planning.open_week(next_monday, sample_terms))
     ada.send(Server.orders.place(next_monday, Book { terms: sample_terms }.quote(:fine, 4)))
@@ -120,7 +110,7 @@ test "bags are being packed, and not made, just if their week needs no batch"
   play(() => {
     (manager, ada) = (open_with_stock(stock_of(0, 0, 14)), joined("ada"))
     buy(ada, bags, :coarse)
-    move_this_week(manager, :in_production)
+    move_through(manager, [:in_production])
     tab = ada.open_tab("/")
     expect tab.texts(css(".badge")) == [badge]
     tab.visit("/weeks/2027-03-01")
@@ -131,7 +121,7 @@ test "bags are being packed, and not made, just if their week needs no batch"
     expect tab.texts(css(".stats dd"))[2..4] == ["{bags} bags", total]
     expect cancel_newest(ada) fails e and e.message.ends_with("the bags are being {work}.")
 
-    move_this_week(manager, :closed)
+    move_through(manager, [:closed])
     tab.reload()
     expect tab.texts(css("td .badge")) == ["Ready to collect"]
     expect cancel_newest(ada) fails e and e.message.ends_with("the bags have been {work}.")

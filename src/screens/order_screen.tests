@@ -2,11 +2,8 @@
 // discount is 15%, and at most 12 batches can be made.
 import test_tabs { BrowserTab, css }
 import server/scenarios { TestClient, becomes_true, wait }
-import ../account { joined }
+import ../helpers { buy, cancel_newest, joined, move_through, open_this_week, orders_of }
 import ../main { play }
-import ../orders { buy, cancel_newest, orders_of }
-import ../planning { open_this_week }
-import ../production { move_this_week }
 
 // Ada orders 7 bags of fine, which leaves 15 of medium and 6 of coarse. Bola then opens the week.
 fn market() -> (TestClient, TestClient, BrowserTab) {
@@ -93,7 +90,7 @@ test "the forms go, with the reason, when the manager stops orders" with scenari
     (manager, tab) = (open_this_week(), joined("ada").open_tab("/weeks/2027-03-01"))
     expect tab.texts(css(".offer")) == List.filled(3, "None spare right now")
     if needs_batch { buy(joined("bola"), 1, :fine) }
-    move_this_week(manager, :in_production)
+    move_through(manager, [:in_production])
     expect becomes_true(15s, () => tab.count(css("form")) == 0)
     expect tab.is_visible(reason)
     tab.visit("/weeks/2027-03-08")
@@ -124,7 +121,7 @@ test "a trader is told if orders stop while they're deciding" with scenarios, te
     (manager, tab) = (open_this_week(), joined("ada").open_tab("/weeks/2027-03-01"))
     tab.type("Bags of fine", "3")
     tab.click("Order fine")
-    move_this_week(manager, :in_production)
+    move_through(manager, [:in_production])
     wait(20s)
     expect not tab.is_visible("Place order")
     expect tab.has_text(css("body"), "This page changed before you could answer")

@@ -1,12 +1,10 @@
 import test_tabs { BrowserTab, css }
 import server/scenarios { becomes_true }
 import ../../share/grades { Grade }
-import ../account { joined }
+import ../helpers {
+  buy, figures, joined, move_through, open_this_week, orders_of, reduce_newest, rows,
+}
 import ../main { play }
-import ../orders { buy, orders_of, reduce_newest }
-import ../planning { open_this_week }
-import ../production { move_this_week }
-import ./my_orders_screen { rows }
 
 // Opens the dialog for that order, and gives the quote that it shows for keeping those bags.
 fn ask_to_reduce(tab: BrowserTab, order: Str, bags: Str) -> List<Text> {
@@ -33,7 +31,7 @@ test "a trader sees the new total, reduces their order, and the sheet follows"
     sheet = manager.open_tab("/weeks/2027-03-01/sheet")
     expect rows(sheet)
       == ["ada ada@example.com | Fine | 12 reduced from 19 | ₦40,000 | ₦480,000 | Ordered | Cancel"]
-    expect sheet.texts(css(".stats dt + dd")) == ["8,800 kg", "4", "12", "₦480,000"]
+    expect figures(sheet) == ["8,800 kg", "4", "12", "₦480,000"]
     expect joined("bola").open_tab("/weeks/2027-03-01").texts(css(".offer"))
       == ["Most in demand, so no discount", "20 bags spare, at 15% off", "8 bags spare, at 15% off"]
   })
@@ -101,7 +99,7 @@ test "the dialog says why, if the order can no longer be reduced that far"
     tab.click("Reduce order")
     expect tab.has_text(css("dialog"), "Enter 1 bag. To keep none, cancel the order.")
 
-    move_this_week(manager, :in_production)
+    move_through(manager, [:in_production])
     tab.type("Bags to keep", "1")
     tab.click("Reduce order")
     expect tab.has_text(css("dialog"), "too late to reduce it, because the bags are being made.")

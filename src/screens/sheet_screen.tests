@@ -1,19 +1,20 @@
 import calls { Edit }
 import test_tabs { BrowserTab, css }
 import server/scenarios { TestClient, becomes_true, wait }
-import ../../share/calendar { this_monday }
 import ../../share/grades { Grade }
-import ../../share/terms { sample_terms, Terms }
+import ../../share/samples { sample_terms, this_monday }
+import ../../share/terms { Terms }
 import ../../share/words
-import ../account { joined, signed_in }
+import ../helpers {
+  book_for, buy, cancel_newest, figures, free_counts, invited, joined, move_through, open_this_week,
+  orders_of, reduce_newest, rows, signed_in, small_print,
+}
 import ../main { play }
-import ../orders { buy, cancel_newest, orders_of, reduce_newest, this_book }
-import ../people { invited }
-import ../planning { open_this_week }
-import ../production { move_this_week }
-import ../storehouse { free_counts }
+import ../orders
+import ../people
+import ../planning
+import ../production
 import ../weeks
-import ./my_orders_screen { rows }
 
 // Ada has 10 bags of fine, and Bola 5 of coarse at the discount, having cancelled some medium.
 // Gives Ada and the manager's sheet.
@@ -27,9 +28,6 @@ fn busy_week() -> (TestClient, BrowserTab) {
   tab.click("Manage: Week of 1 March")
   (ada, tab)
 }
-
-fn figures(tab: BrowserTab) -> List<Text> { tab.texts(css(".stats dt + dd")) }
-fn small_print(tab: BrowserTab) -> List<Text> { tab.texts(css(".stats dd + dd")) }
 
 test "the sheet has the harvest, the sales and every order" with scenarios, test_tabs {
   play(() => {
@@ -184,7 +182,7 @@ test "each page of a week with over 1,000 orders says so on paper" with scenario
     manager = signed_in("admin")
     terms = Terms { ..sample_terms, max_batches: 1_000 }
     manager.send(Server.planning.open_week(this_monday, terms))
-    one_bag = Server.orders.place(this_monday, this_book(manager).quote(:fine, 1))
+    one_bag = Server.orders.place(this_monday, book_for(manager).quote(:fine, 1))
     for (name, count) in [("ada", 500), ("bola", 500), ("chidi", 40)] {
       trader = joined(name)
       for _ in 0..count { trader.send(one_bag) }
@@ -312,7 +310,7 @@ test "just the orders that still wait for a disabled trader are marked, at every
       match stage {
         "open" => {}
         "in production" => tab.click("Stop orders")
-        "closed" => move_this_week(manager, :closed)
+        "closed" => move_through(manager, [:closed])
         else => for id in to_collect {
           manager.send(Server.production.set_collected(id, stage == "collected"))
         }
@@ -401,20 +399,20 @@ test "a closing gives the new numbers just when they differ, whatever else has c
   has_page_heard = orders_are == "stopped" and each(false, true)
   play(() => {
     ((clerk, tab), bola) = (asked_to_close(), joined("bola"))
-    asked = this_book(clerk)
+    asked = book_for(clerk)
     if not has_page_heard {
       tab.set_network(:late_request(2s))
       tab.click("Close it")
     }
 
     set_terms(clerk, terms)
-    if orders_are != "stopped" { move_this_week(clerk, :open) }
+    if orders_are != "stopped" { move_through(clerk, [:open]) }
     if orders_are == "added to and stopped again" {
       buy(bola, 3, :fine)
-      move_this_week(clerk, :in_production)
+      move_through(clerk, [:in_production])
     }
 
-    now = this_book(clerk)
+    now = book_for(clerk)
     wait(10s)
     if has_page_heard { tab.click("Close it") }
     if orders_are != "reopened" and now.spare_bags() != asked.spare_bags() {

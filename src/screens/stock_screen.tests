@@ -1,14 +1,12 @@
 import test_tabs { BrowserTab, css }
 import server/scenarios { wait }
-import ../../share/book { stock_of }
-import ../../share/calendar { next_monday }
-import ../../share/terms { sample_terms }
-import ../account { joined }
+import ../../share/samples { next_monday, sample_terms, stock_of }
+import ../helpers {
+  add_bags, book_for, buy, figures, free_counts, give, joined, make_first_week, move_through,
+  open_with_stock,
+}
 import ../main { play }
-import ../orders { buy, this_book }
 import ../planning
-import ../production { move_this_week, move_through }
-import ../storehouse { add_bags, free_counts, give, make_first_week, open_with_stock }
 
 fn outcome(tab: BrowserTab) -> List<Text> { tab.texts(css("form p.alert[role=status]")) }
 
@@ -16,12 +14,12 @@ test "a manager is told what the free bags would save, and gives them to the wee
     with scenarios, test_tabs {
   play(() => {
     (manager, _) = make_first_week()
-    move_this_week(manager, :closed)
+    move_through(manager, [:closed])
     manager.send(Server.planning.open_week(next_monday, sample_terms))
     buy(joined("chidi"), 20, :coarse, next_monday)
 
     // A week that's in production can't be given them.
-    move_through(manager, next_monday, [:in_production])
+    move_through(manager, [:in_production], next_monday)
     tab = manager.open_tab("/weeks/2027-03-08/sheet")
     expect not tab.screen().contains("would save") and not tab.is_visible("Set the stock")
     tab.click("Reopen orders")
@@ -36,7 +34,7 @@ test "a manager is told what the free bags would save, and gives them to the wee
       "With this stock, the orders take 3 batches and 6,600 kg, in place of 10 batches and 22,000 kg.",
     ]
     tab.click("Save")
-    expect tab.texts(css(".stats dt + dd")) == ["6,600 kg", "3", "20", "₦600,000"]
+    expect figures(tab) == ["6,600 kg", "3", "20", "₦600,000"]
     expect not tab.screen().contains("would save") and free_counts(manager) == [0, 0, 0]
   })
 }
@@ -60,7 +58,7 @@ test "a stock that can't be saved is explained, before and after trying" with sc
     tab.type("Stock of coarse", typed)
     expect if warning == "" { outcome(tab).is_empty() } else { outcome(tab)[0].ends_with(warning) }
     tab.click("Save")
-    expect tab.is_visible(refusal) and this_book(manager).stock.coarse == 14
+    expect tab.is_visible(refusal) and book_for(manager).stock.coarse == 14
   })
 }
 
@@ -74,7 +72,7 @@ test "the form isn't saved if the week's stock has changed meanwhile" with scena
     give(manager, theirs)
     if each(false, true) { wait(20s) }
     tab.click("Save")
-    expect tab.address() == "/weeks/2027-03-01/stock" and this_book(manager).stock == theirs
+    expect tab.address() == "/weeks/2027-03-01/stock" and book_for(manager).stock == theirs
   })
 }
 

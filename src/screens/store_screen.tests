@@ -1,23 +1,19 @@
-import test_tabs { BrowserTab, css }
+import test_tabs { css }
 import server/scenarios
-import ../../share/book { stock_of }
-import ../../share/calendar { days_after, next_monday }
-import ../../share/terms { sample_terms }
-import ../account { joined, signed_in }
+import ../../share/calendar { days_after }
+import ../../share/samples { next_monday, sample_terms, stock_of }
+import ../helpers {
+  add_bags, figures, give, joined, make_first_week, move_through, rows, signed_in, small_print,
+}
 import ../main { play }
 import ../planning
-import ../production { move_this_week, move_through }
-import ../storehouse { add_bags, give, make_first_week }
-import ./my_orders_screen { rows }
-
-fn free(tab: BrowserTab) -> List<Text> { tab.texts(css(".stats dt + dd")) }
 
 test "the store is empty until a week is closed, and then names that week"
     with scenarios, test_tabs {
   play(() => {
     tab = make_first_week().0.open_tab("/")
     tab.click("Store")
-    expect free(tab) == ["0", "0", "0"] and tab.is_visible("No bags have come or gone yet.")
+    expect figures(tab) == ["0", "0", "0"] and tab.is_visible("No bags have come or gone yet.")
     tab.click("1 Mar 2027")
     tab.click("Close the week")
     expect tab.has_text(
@@ -26,7 +22,7 @@ test "the store is empty until a week is closed, and then names that week"
     )
     tab.click("Close it")
     tab.click("Store")
-    expect free(tab) == ["2", "27", "14"] and tab.is_visible("No week is open or in production.")
+    expect figures(tab) == ["2", "27", "14"] and tab.is_visible("No week is open or in production.")
     expect rows(tab, ".movements") == [
       "1 Mar 2027 | Admin | Fine | +2 | Left over from the week of 1 Mar 2027",
       "1 Mar 2027 | Admin | Medium | +27 | Left over from the week of 1 Mar 2027",
@@ -39,7 +35,7 @@ test "the store shows what each unclosed week holds, and how it got there"
     with scenarios, test_tabs {
   play(() => {
     (manager, _) = make_first_week()
-    move_this_week(manager, :closed)
+    move_through(manager, [:closed])
     (third, fourth) = (days_after(next_monday, 7), days_after(next_monday, 14))
     for (monday, medium) in [(next_monday, 10), (third, 8), (fourth, 1)] {
       manager.send(Server.planning.open_week(monday, sample_terms))
@@ -47,11 +43,11 @@ test "the store shows what each unclosed week holds, and how it got there"
     }
 
     give(manager, stock_of(2, 5, 3), third)
-    move_through(manager, next_monday, [:in_production])
+    move_through(manager, [:in_production], next_monday)
     manager.send(Server.planning.remove_week(fourth))
     tab = manager.open_tab("/store")
-    expect free(tab) == ["0", "12", "11"]
-    expect tab.texts(css(".stats dd + dd"))
+    expect figures(tab) == ["0", "12", "11"]
+    expect small_print(tab)
       == ["and 2 held by weeks", "and 15 held by weeks", "and 3 held by weeks"]
     expect rows(tab, ".holdings")
       == ["8 Mar 2027 | 0 | 10 | 0 | In production", "15 Mar 2027 | 2 | 5 | 3 | Open"]
@@ -77,14 +73,14 @@ test "a manager writes off bags, once the number and the reason are right"
       ("8", " ", "Give a reason, of up to 200 characters."),
       ("8", "damp", "The free bags have been corrected."),
     ] {
-      expect free(tab) == ["0", "0", "8"]
+      expect figures(tab) == ["0", "0", "8"]
       tab.type("Bags", bags)
       tab.type("Reason", reason)
       tab.click("Save the correction")
       expect tab.is_visible(message)
     }
 
-    expect free(tab) == ["0", "0", "0"] and tab.value("Bags") == ""
+    expect figures(tab) == ["0", "0", "0"] and tab.value("Bags") == ""
     expect rows(tab, ".movements") == [
       "1 Mar 2027 | Admin | Coarse | −8 | Written off: damp",
       "1 Mar 2027 | Admin | Coarse | +8 | Added: counted in the shed",

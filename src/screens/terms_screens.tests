@@ -1,13 +1,12 @@
 import test_tabs { BrowserTab, css }
 import time { Date }
 import server/scenarios { TestClient, kill, start, wait }
-import ../../share/calendar { days_after, next_monday, this_monday }
-import ../../share/terms { sample_terms }
-import ../account { joined, signed_in }
+import ../../share/calendar { days_after }
+import ../../share/samples { next_monday, sample_terms, this_monday }
+import ../../share/terms
+import ../helpers { book_for, buy, invited, joined, open_this_week, signed_in }
 import ../main { play }
-import ../orders { buy, this_book }
-import ../people { invited }
-import ../planning { open_this_week }
+import ../planning
 import ../weeks
 
 fn type_sample_terms(tab: BrowserTab) {
@@ -34,7 +33,7 @@ test "a manager opens the first week, after mending a mistake" with scenarios, t
     expect tab.is_visible("Enter from 1 to 1,000 bags.")
     tab.type("Bags of coarse", "2")
     tab.click("Open for orders")
-    expect tab.address() == "/weeks/2027-03-01/sheet" and this_book(manager).terms == sample_terms
+    expect tab.address() == "/weeks/2027-03-01/sheet" and book_for(manager).terms == sample_terms
   })
 }
 

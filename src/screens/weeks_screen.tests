@@ -1,12 +1,8 @@
 import test_tabs { css, open_tab }
 import server/scenarios { anonymous, wait }
-import ../account { joined, sign_in_by_form }
+import ../helpers { buy, joined, move_through, open_this_week, rows, sign_in_by_form }
 import ../main { play }
-import ../orders { buy }
-import ../planning { open_this_week }
-import ../production { move_this_week }
 import ../weeks
-import ./my_orders_screen { rows }
 
 test "a visitor has to sign in, and then finds that no week is open yet" with scenarios, test_tabs {
   play(() => {
@@ -41,7 +37,7 @@ test "no offer is shown for a week that's in production or has ended" with scena
     (manager, ada) = (open_this_week(), joined("ada"))
     buy(ada, 7, :fine)
     badge = each("In production", "Ended")
-    if badge == "Ended" { wait(24h * 7) } else { move_this_week(manager, :in_production) }
+    if badge == "Ended" { wait(24h * 7) } else { move_through(manager, [:in_production]) }
     tab = ada.open_tab("/")
     expect tab.texts(css(".badge")) == [badge] and tab.count(css(".offered")) == 0
     expect tab.texts(css(".bag-price strong, .bag-price del")) == ["₦40,000", "₦34,000", "₦30,000"]
@@ -54,9 +50,9 @@ test "a closed week goes in the manager's record, and its traders are told"
     (manager, ada) = (open_this_week(), joined("ada"))
     buy(ada, 7, :fine)
     buy(joined("bola"), 2, :coarse)
-    move_this_week(manager, :in_production)
+    move_through(manager, [:in_production])
     expect ada.open_tab("/").count(css(".alert")) == 0
-    move_this_week(manager, :closed)
+    move_through(manager, [:closed])
     expect ada.open_tab("/").is_visible("You have 7 bags ready to collect.")
 
     tab = manager.open_tab("/")

@@ -11,8 +11,8 @@ import ../share/samples { next_monday, sample_terms, stock_of, this_monday }
 import ../share/terms { Terms }
 import ./account
 import ./helpers {
-  add_bags, buy, cancel_newest, give, invited, joined, move_through, open_this_week, orders_of,
-  reduce_newest, signed_in, write_off,
+  add_bags, buy, cancel_newest, give, invited, joined, move_through, open_this_week, open_week,
+  orders_of, reduce_newest, set_terms, signed_in, write_off,
 }
 import ./main { play }
 import ./orders
@@ -20,7 +20,6 @@ import ./people
 import ./planning
 import ./production
 import ./roles { Role }
-import ./weeks
 
 // This fails if a user can see or change what's another's, or use what's only for staff. It finds
 // each export by itself.
@@ -142,17 +141,13 @@ fn set_up_users(name: Str) -> Customer {
 fn trade_for_two_weeks(manager: TestClient, trader: TestClient, open: Date) {
   closed = days_after(open, 14)
   for monday in [open, closed] {
-    manager.send(Server.planning.open_week(monday, sample_terms))
+    open_week(manager, monday)
     trader.send(Server.orders.place(monday, first_order))
   }
 
   buy(trader, 3, :medium, open)
   reduce_newest(trader, 2)
-  for grade in [Grade.medium, Grade.coarse] {
-    book = trader.send(Server.weeks.one(closed)).book
-    trader.send(Server.orders.place(closed, book.quote(grade, 2)))
-  }
-
+  for grade in [Grade.medium, Grade.coarse] { buy(trader, 2, grade, closed) }
   move_through(manager, [:in_production, :closed], closed)
   manager.send(Server.production.set_collected(orders_of(trader)[0].id, true))
 
@@ -168,16 +163,15 @@ fn manage_and_undo(manager: TestClient, open: Date) {
   // These terms only just cover the first order, so a few more requests can reach the limit.
   var tight = Terms { ..sample_terms, max_batches: 2 }
   tight.per_batch.fine = 4
-  _ = manager.send(Server.planning.change_terms(open, Edit.of(sample_terms, tight)))
-  _ = manager.send(Server.planning.change_terms(open, Edit.of(tight, sample_terms)))
+  for terms in [tight, sample_terms] { set_terms(manager, terms, open) }
   move_through(manager, [:in_production, :open], open)
   for stock in [stock_of(0, 0, 14), no_stock] { give(manager, stock, open) }
 
   (left_unopened, left_empty) = (days_after(open, 28), days_after(open, 42))
   for monday in [left_unopened, left_empty] {
-    manager.send(Server.planning.open_week(monday, sample_terms))
+    open_week(manager, monday)
     manager.send(Server.planning.remove_week(monday))
   }
 
-  manager.send(Server.planning.open_week(left_empty, sample_terms))
+  open_week(manager, left_empty)
 }

@@ -1,6 +1,6 @@
-import server/scenarios { anonymous, checkpoint, kill, last_as_reply, start }
+import server/scenarios { anonymous, checkpoint, last_as_reply }
 import ./account
-import ./helpers { invited, signed_in }
+import ./helpers { invited, restart, signed_in }
 import ./main { play }
 import ./people
 import ./reset
@@ -18,8 +18,7 @@ test "an invitation's mail says what it is, and how long its link lasts" with sc
 test "a site that can't send mail says so, and still lets nobody join" with scenarios {
   play(() => {
     (admin, _) = (signed_in("admin"), invited("ada"))
-    kill()
-    start(["MAIL_FROM=not an address"])
+    restart(["MAIL_FROM=not an address"])
     expect admin.send(Server.people.invite("bola", "bola@example.com", :trader)) fails e
       and e.message == "This site can't send email yet."
     expect anonymous().send(Server.reset.send_link("ada@example.com")) fails e

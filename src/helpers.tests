@@ -1,5 +1,5 @@
-// Every helper that the scenes of more than one file use. A scene begins with `play`, from
-// main.tests, and the sample terms and dates are in share/samples.tests.
+// The helpers that scenes share. A scene begins with `play`, from main.tests, and the sample terms
+// and dates are in share/samples.tests.
 //
 // `Server.FILE.NAME(…)` makes the call that the page would. A client's `send` sends it and returns
 // the result, or fails as it would on the page. `post_call` returns the whole reply.
@@ -11,8 +11,9 @@ import server/scenarios {
 }
 import ../share/book { Book, Stock }
 import ../share/grades { Grade }
-import ../share/quote { OrderSize }
+import ../share/quote { Lot, OrderSize, Quote }
 import ../share/samples { sample_terms, this_monday }
+import ../share/terms { Terms }
 import ./account
 import ./orders { Order }
 import ./people
@@ -22,6 +23,12 @@ import ./reset
 import ./roles { Role }
 import ./storehouse { CorrectionSize }
 import ./weeks { Stage }
+
+// Kills the server and starts it again, with any settings that change, as in "MAIL_FROM=…".
+pub fn restart(settings: [Text] = []) {
+  kill()
+  start(settings)
+}
 
 // ## People
 
@@ -57,15 +64,24 @@ pub fn mailed_code(name: Str, since: Checkpoint) -> Text {
 
 // ## Weeks
 
-// Opens this week on the sample terms, and gives the manager who did.
+pub fn open_week(manager: TestClient, monday: Date, terms: Terms = sample_terms) {
+  manager.send(Server.planning.open_week(monday, terms))
+}
+
+// Signs in the admin, has them open this week, and gives their client.
 pub fn open_this_week() -> TestClient {
   manager = signed_in("admin")
-  manager.send(Server.planning.open_week(this_monday, sample_terms))
+  open_week(manager, this_monday)
   manager
 }
 
 pub fn book_for(client: TestClient, monday: Date = this_monday) -> Book {
   client.send(Server.weeks.one(monday)).book
+}
+
+pub fn set_terms(manager: TestClient, terms: Terms, monday: Date = this_monday) {
+  change = Edit.of(book_for(manager, monday).terms, terms)
+  _ = manager.send(Server.planning.change_terms(monday, change))
 }
 
 pub fn move_through(manager: TestClient, stages: [Stage], monday: Date = this_monday) {
@@ -87,6 +103,17 @@ pub fn buy(trader: TestClient, bags: OrderSize, grade: Grade, monday: Date = thi
   trader.send(Server.orders.place(monday, quote))
 }
 
+// Does the same in this week, and gives the order's id.
+pub fn bought(trader: TestClient, bags: OrderSize, grade: Grade) -> Text {
+  buy(trader, bags, grade)
+  copy orders_of(trader)[0].id
+}
+
+// Orders at prices that the test names, so it fails unless they're the trader's.
+pub fn order_at(trader: TestClient, grade: Grade, discounted: Lot, full_price: Lot) {
+  trader.send(Server.orders.place(this_monday, Quote { grade, discounted, full_price }))
+}
+
 pub fn cancel_newest(trader: TestClient) {
   trader.send(Server.orders.cancel(orders_of(trader)[0].id))
 }
@@ -95,8 +122,21 @@ pub fn reduce_newest(trader: TestClient, bags: OrderSize) {
   trader.send(Server.orders.reduce(orders_of(trader)[0].id, bags))
 }
 
-// Gives the newest first.
+// This and the next two give the newest first.
 pub fn orders_of(trader: TestClient) -> List<Order> { trader.send(Server.orders.mine()) }
+
+pub fn totals(trader: TestClient) -> List<Int> { orders_of(trader).map(it => it.quote.total()) }
+
+// Gives each order's bags, its total and what it was reduced from.
+pub fn summaries(trader: TestClient) -> List<(Int, Int, Int?)> {
+  orders_of(trader).map(it => (it.quote.bags(), it.quote.total(), it.reduced_from))
+}
+
+// Gives this week's `offers`, less those that the trader has given up.
+pub fn offered_to(trader: TestClient) -> List<Int> {
+  week = trader.send(Server.weeks.one(this_monday))
+  Grade.all.map(grade => if week.has_given_up.get(grade) { 0 } else { week.book.on_offer(grade) })
+}
 
 // ## The store
 

@@ -1,19 +1,18 @@
 // A batch makes 3 bags of fine at ₦40,000, 5 of medium at ₦34,000 and 2 of coarse at ₦30,000. The
 // discount is 15%, and at most 12 batches can be made.
-import calls { Edit }
 import tasks
-import server/scenarios { TestClient, kill, start, wait }
+import server/scenarios { TestClient, wait }
 import ../share/book
 import ../share/grades { Grade, PerGrade }
 import ../share/quote { Lot }
 import ../share/samples { Few, next_monday, sample_terms, stock_of, this_monday }
 import ../share/terms { Terms }
 import ./helpers {
-  book_for, buy, cancel_newest, free_counts, joined, move_through, open_this_week, open_with_stock,
-  orders_of, reduce_newest, signed_in,
+  book_for, bought, buy, cancel_newest, free_counts, joined, move_through, offered_to,
+  open_this_week, open_week, open_with_stock, order_at, orders_of, reduce_newest, restart,
+  set_terms, signed_in, summaries, totals,
 }
 import ./main { play, play_on }
-import ./planning
 import ./production
 import ./weeks
 
@@ -22,8 +21,8 @@ test "one trader's order puts the other grades on offer to the next" with scenar
     (_, ada, bola) = (open_this_week(), joined("ada"), joined("bola"))
     buy(ada, 7, :fine)
     buy(bola, 6, :coarse)
-    expect orders_of(ada).map(order => order.quote.total()) == [280_000]
-    expect orders_of(bola).map(order => order.quote.total()) == [153_000]
+    expect totals(ada) == [280_000]
+    expect totals(bola) == [153_000]
     expect book_for(ada).batches() == 3
   })
 }
@@ -67,8 +66,7 @@ test "neither an order nor new terms can take a week past its limit" with scenar
       and e.message == "This week has room for only 4 bags of coarse."
     buy(ada, 4, :coarse)
     expect buy(ada, 1, :coarse) fails e and e.message == "Coarse is sold out for this week."
-    fewer = Edit.of(sample_terms, Terms { ..sample_terms, max_batches: 11 })
-    expect manager.send(Server.planning.change_terms(this_monday, fewer)) fails e
+    expect set_terms(manager, Terms { ..sample_terms, max_batches: 11 }) fails e
       and e.message.contains("would need 12 batches")
   })
 }
@@ -84,7 +82,7 @@ test "the largest orders are accepted, until they fill the largest week" with sc
       discount_percent: 90,
     }
 
-    signed_in("admin").send(Server.planning.open_week(this_monday, largest))
+    open_week(signed_in("admin"), this_monday, largest)
     ada = joined("ada")
     fine = Quote { grade: :fine, discounted: Lot(0, 0), full_price: Lot(10_000, 10_000_000) }
     too_large = Quote { ..fine, full_price: Lot(10_001, 10_000_000) }
@@ -129,7 +127,7 @@ test "a trader can't bury a week in cancelled orders" with scenarios {
     reduce_newest(ada, 1)
     cancel_newest(ada)
     buy(joined("bola"), 1, :fine)
-    manager.send(Server.planning.open_week(next_monday, sample_terms))
+    open_week(manager, next_monday)
     ada.send(Server.orders.place(next_monday, one_bag))
   })
 }
@@ -140,11 +138,10 @@ test "an order keeps its price through a price rise and a restart" with scenario
     buy(ada, 1, :fine)
     var dearer = sample_terms
     dearer.prices.fine = 45_000
-    _ = manager.send(Server.planning.change_terms(this_monday, Edit.of(sample_terms, dearer)))
-    kill()
-    start([])
+    set_terms(manager, dearer)
+    restart()
     buy(ada, 1, :fine)
-    expect orders_of(ada).map(order => order.quote.total()) == [45_000, 40_000]
+    expect totals(ada) == [45_000, 40_000]
   })
 }
 
@@ -194,8 +191,7 @@ test "after a cancellation and a restart, a tie goes to the grade that got there
     buy(bola, 7, :fine)
     buy(bola, 4, :fine)
     if has_order_between { buy(ada, 1, :medium) }
-    kill()
-    start([])
+    restart()
     cancel_newest(bola)
     expect book_for(ada).on_offer(:fine) == 2 and book_for(ada).on_offer(:coarse) == 0
   })
@@ -204,19 +200,14 @@ test "after a cancellation and a restart, a tie goes to the grade that got there
 test "a trader gives up their own discount before the order that made it" with scenarios {
   play(() => {
     (manager, ada) = (open_this_week(), joined("ada"))
-    manager.send(Server.planning.open_week(next_monday, sample_terms))
-    buy(ada, 9, :fine)
-    cancel_fine = Server.orders.cancel(orders_of(ada)[0].id)
+    open_week(manager, next_monday)
+    cancel_fine = Server.orders.cancel(bought(ada, 9, :fine))
     buy(ada, 6, :coarse)
     expect ada.send(cancel_fine) fails e and e.message.contains("Cancel those first")
     cancel_newest(ada)
 
     // A discount in another week has nothing to do with it.
-    for grade in [Grade.fine, Grade.coarse] {
-      next_book = ada.send(Server.weeks.list())[1].book
-      ada.send(Server.orders.place(next_monday, next_book.quote(grade, 2)))
-    }
-
+    for grade in [Grade.fine, Grade.coarse] { buy(ada, 2, grade, next_monday) }
     ada.send(cancel_fine)
     expect book_for(ada).batches() == 0
   })
@@ -242,8 +233,7 @@ test "a trader can't overtake the most demanded grade just to have it at the dis
   play(() => {
     (_, ada) = (open_this_week(), joined("ada"))
     buy(ada, 1, :fine)
-    buy(ada, 3, :coarse)
-    cancel_coarse = Server.orders.cancel(orders_of(ada)[0].id)
+    cancel_coarse = Server.orders.cancel(bought(ada, 3, :coarse))
     buy(ada, 2, :fine)
     expect orders_of(ada)[0].quote.discounted.bags == 2
     expect ada.send(cancel_coarse) fails e and e.message.contains("Cancel those first")
@@ -254,20 +244,17 @@ test "what others do later doesn't tie an order to a discount that never needed 
   play(() => {
     (manager, ada, bola) = (open_this_week(), joined("ada"), joined("bola"))
     buy(bola, 30, :fine)
-    buy(ada, 1, :fine)
-    cancel_fine = Server.orders.cancel(orders_of(ada)[0].id)
+    cancel_fine = Server.orders.cancel(bought(ada, 1, :fine))
     buy(ada, 20, :coarse)
     var more_fine = sample_terms
     more_fine.per_batch.fine = 6
     match each("a cancellation", "an order", "new proportions") {
       "a cancellation" => cancel_newest(bola)
       "an order" => buy(bola, 3, :coarse)
-      else => _ =
-        manager.send(Server.planning.change_terms(this_monday, Edit.of(sample_terms, more_fine)))
+      else => set_terms(manager, more_fine)
     }
 
-    kill()
-    start([])
+    restart()
     ada.send(cancel_fine)
     expect orders_of(ada)[0].quote.discounted == Lot(20, 25_500)
   })
@@ -316,8 +303,7 @@ test "cancelling bags of the discounted grade itself earns no credit" with scena
 test "only a manager can cancel another's order, or one whose week has ended" with scenarios {
   play(() => {
     (manager, ada, bola) = (open_this_week(), joined("ada"), joined("bola"))
-    buy(ada, 9, :fine)
-    cancel_fine = Server.orders.cancel(orders_of(ada)[0].id)
+    cancel_fine = Server.orders.cancel(bought(ada, 9, :fine))
     expect bola.send(cancel_fine) fails e and e.kind is :not_found
     wait(24h * 7)
     expect not orders_of(ada)[0].may_cancel
@@ -329,18 +315,13 @@ test "only a manager can cancel another's order, or one whose week has ended" wi
 
 // ## Giving up a discount
 
-fn order_at(trader: TestClient, grade: Grade, discounted: Lot, full_price: Lot) {
-  trader.send(Server.orders.place(this_monday, Quote { grade, discounted, full_price }))
-}
-
 test "a trader who cancels full-price bags can't have them back at the discount" with scenarios {
   play(() => {
     (_, ada, bola) = (open_this_week(), joined("ada"), joined("bola"))
     buy(ada, 30, :fine)
     order_at(bola, :coarse, Lot(20, 25_500), Lot(0, 0))
     cancel_newest(ada)
-    kill()
-    start([])
+    restart()
     expect book_for(ada).batches() == 10
     expect order_at(ada, :fine, Lot(30, 34_000), Lot(0, 0)) fails e
       and e.message.ends_with("It's now ₦1,200,000 for 30 bags of fine.")
@@ -377,9 +358,9 @@ test "a trader can't take the discount first, and then cancel the full-price bag
 test "a trader gives up nothing when a manager cancels their order" with scenarios {
   play(() => {
     (manager, ada) = (open_this_week(), joined("ada"))
-    buy(ada, 30, :fine)
+    fine = bought(ada, 30, :fine)
     buy(joined("bola"), 20, :coarse)
-    manager.send(Server.orders.cancel(orders_of(ada)[0].id))
+    manager.send(Server.orders.cancel(fine))
     buy(ada, 30, :fine)
     expect orders_of(ada)[0].quote.total() == 1_020_000
   })
@@ -392,7 +373,7 @@ test "cancelling a wholly discounted order gives up nothing" with scenarios {
     buy(ada, 10, :coarse)
     cancel_newest(ada)
     buy(ada, 10, :coarse)
-    expect orders_of(ada).map(order => order.quote.total()) == [255_000, 255_000]
+    expect totals(ada) == [255_000, 255_000]
   })
 }
 
@@ -407,7 +388,7 @@ test "cancelling a partly discounted order gives up the discount, for that week 
     buy(ada, 20, :coarse)
     expect orders_of(ada)[0].quote.total() == 600_000 and book_for(ada).batches() == 10
 
-    manager.send(Server.planning.open_week(next_monday, sample_terms))
+    open_week(manager, next_monday)
     bola.send(Server.orders.place(next_monday, Book { terms: sample_terms }.quote(:fine, 30)))
     next_week = ada.send(Server.weeks.one(next_monday))
     expect not next_week.has_given_up.coarse
@@ -420,9 +401,8 @@ test "cancelling and taking the discount at the same time wins just one of them"
   play(() => {
     simulate(only: [], () => {
       (_, ada) = (open_this_week(), joined("ada"))
-      buy(ada, 18, :fine)
+      cancelling = Server.orders.cancel(bought(ada, 18, :fine))
       buy(joined("bola"), 24, :coarse)
-      cancelling = Server.orders.cancel(orders_of(ada)[0].id)
       placing = Server.orders.place(this_monday, book_for(ada).quote(:fine, 18))
       replies = tasks.map_index(2, i => ada.post_call(if i == 0 { cancelling } else { placing }))
       expect replies.count(reply => reply.status() == 200) == 1
@@ -434,17 +414,6 @@ test "cancelling and taking the discount at the same time wins just one of them"
 }
 
 // ## Reducing
-
-// Gives each order's bags, its total and what it was reduced from.
-fn summaries(trader: TestClient) -> List<(Int, Int, Int?)> {
-  orders_of(trader).map(it => (it.quote.bags(), it.quote.total(), it.reduced_from))
-}
-
-// Gives the fine, the medium and the coarse.
-fn offered_to(trader: TestClient) -> List<Int> {
-  week = trader.send(Server.weeks.one(this_monday))
-  Grade.all.map(grade => if week.has_given_up.get(grade) { 0 } else { week.book.on_offer(grade) })
-}
 
 test "an order loses its full-price bags first, and remembers its first size" with scenarios {
   play(() => {
@@ -476,12 +445,12 @@ test "only its trader reduces an order, to fewer bags at their old price, until 
     with scenarios {
   play(() => {
     (manager, ada) = (open_this_week(), joined("ada"))
-    buy(ada, 10, :fine)
+    id = bought(ada, 10, :fine)
     var dearer = sample_terms
     dearer.prices.fine = 45_000
-    _ = manager.send(Server.planning.change_terms(this_monday, Edit.of(sample_terms, dearer)))
+    set_terms(manager, dearer)
     reduce_newest(ada, 6)
-    (id, book) = (copy orders_of(ada)[0].id, book_for(ada))
+    book = book_for(ada)
     for bags in ["0", "-1", "6", "7", "2.5", "10001"] {
       expect ada.post("/_calls/orders/reduce", "\{\"id\":\"{id}\",\"bags\":{bags}\}").status()
         == 400
@@ -530,12 +499,11 @@ test "stock that comes off an order goes back to the store when the week closes"
 test "a trader who takes off full-price bags can't have them back at the discount" with scenarios {
   play(() => {
     (manager, ada) = (open_this_week(), joined("ada"))
-    buy(ada, 30, :fine)
+    fine = bought(ada, 30, :fine)
     buy(joined("bola"), 20, :coarse)
     reduce_newest(ada, 3)
-    if each(false, true) { manager.send(Server.orders.cancel(orders_of(ada)[0].id)) }
-    kill()
-    start([])
+    if each(false, true) { manager.send(Server.orders.cancel(fine)) }
+    restart()
     expect offered_to(ada) == [0, 50, 0]
     expect order_at(ada, :fine, Lot(27, 34_000), Lot(0, 0)) fails e
       and e.message.ends_with("It's now ₦1,080,000 for 27 bags of fine.")
@@ -545,8 +513,7 @@ test "a trader who takes off full-price bags can't have them back at the discoun
 test "a trader can't take the discount first, and then take off full-price bags" with scenarios {
   play(() => {
     (_, ada) = (open_this_week(), joined("ada"))
-    buy(ada, 18, :fine)
-    to_one = Server.orders.reduce(orders_of(ada)[0].id, 1)
+    to_one = Server.orders.reduce(bought(ada, 18, :fine), 1)
     buy(joined("bola"), 24, :coarse)
     order_at(ada, :fine, Lot(17, 34_000), Lot(0, 0))
     expect ada.send(to_one) fails e
@@ -559,8 +526,7 @@ test "a trader can't take the discount first, and then take off full-price bags"
 test "a trader keeps the bags that their own later discount needs" with scenarios {
   play(() => {
     (_, ada) = (open_this_week(), joined("ada"))
-    buy(ada, 30, :fine)
-    fine = copy orders_of(ada)[0].id
+    fine = bought(ada, 30, :fine)
     buy(ada, 10, :coarse)
     ada.send(Server.orders.reduce(fine, 13))
     expect ada.send(Server.orders.reduce(fine, 12)) fails e
@@ -573,12 +539,10 @@ test "reducing a discount frees an order that only the bags taken off needed" wi
   play(() => {
     (_, ada, bola) = (open_this_week(), joined("ada"), joined("bola"))
     buy(bola, 3, :fine)
-    buy(ada, 27, :fine)
-    cancel_fine = Server.orders.cancel(orders_of(ada)[0].id)
+    cancel_fine = Server.orders.cancel(bought(ada, 27, :fine))
     buy(ada, 20, :coarse)
     cancel_newest(bola)
-    kill()
-    start([])
+    restart()
     reduce_newest(ada, 3)
     expect ada.send(cancel_fine) fails e and e.message.contains("Cancel those first")
 
@@ -593,8 +557,7 @@ test "reductions and a cancellation that race take each bag off once" with scena
   play(() => {
     simulate(only: [], () => {
       (manager, ada) = (open_this_week(), joined("ada"))
-      buy(ada, 19, :fine)
-      (id, kept) = (copy orders_of(ada)[0].id, [12, 6, 6, 9])
+      (id, kept) = (bought(ada, 19, :fine), [12, 6, 6, 9])
       replies = tasks.map_index(if is_cancelled { 5 } else { 4 }, i => {
         if i == 4 { return manager.post_call(Server.orders.cancel(id)) }
         ada.post_call(Server.orders.reduce(id, kept[i]))
@@ -615,14 +578,12 @@ test "reducing and taking the discount at the same time wins just one of them" w
   play(() => {
     simulate(only: [], () => {
       (_, ada) = (open_this_week(), joined("ada"))
-      buy(ada, 18, :fine)
+      reducing = Server.orders.reduce(bought(ada, 18, :fine), 1)
       buy(joined("bola"), 24, :coarse)
-      reducing = Server.orders.reduce(orders_of(ada)[0].id, 1)
       placing = Server.orders.place(this_monday, book_for(ada).quote(:fine, 17))
       replies = tasks.map_index(2, i => ada.post_call(if i == 0 { reducing } else { placing }))
       expect replies.count(reply => reply.status() == 200) == 1
-      expect orders_of(ada).map(order => order.quote.total())
-        == if replies[0].status() == 200 { [40_000] } else { [578_000, 720_000] }
+      expect totals(ada) == if replies[0].status() == 200 { [40_000] } else { [578_000, 720_000] }
     })
   })
 }
@@ -630,8 +591,7 @@ test "reducing and taking the discount at the same time wins just one of them" w
 test "a reduction is saved once, even if the server crashes or its disk fails" with scenarios {
   play(() => {
     (_, ada) = (open_this_week(), joined("ada"))
-    buy(ada, 19, :fine)
-    reducing = Server.orders.reduce(orders_of(ada)[0].id, 12)
+    reducing = Server.orders.reduce(bought(ada, 19, :fine), 12)
     same_call = ada.with_header("idempotency-key", "first-reduction")
     _ = simulate(() => same_call.post_call(reducing))
     same_call.send(reducing)
@@ -657,8 +617,7 @@ test "an order that the last release saved can be reduced, and then cancelled" w
     expect summaries(bola) == [(20, 578_000, none)]
     reduce_newest(bola, 5)
     expect summaries(bola) == [(5, 144_500, 20)]
-    kill()
-    start([])
+    restart()
     expect summaries(bola) == [(5, 144_500, 20)] and summaries(ada) == [(19, 760_000, none)]
     expect offered_to(chidi) == [0, 30, 14]
     cancel_newest(bola)
@@ -669,12 +628,6 @@ test "an order that the last release saved can be reduced, and then cancelled" w
 }
 
 // ## Ties, when a later discount is judged
-
-// Gives the order's id.
-fn bought(trader: TestClient, bags: OrderSize, grade: Grade) -> Text {
-  buy(trader, bags, grade)
-  copy orders_of(trader)[0].id
-}
 
 test "an order is held if the discounted grade would win the tie that it leaves" with scenarios {
   play(() => {
@@ -728,10 +681,7 @@ test "an order can be cancelled if the rest of its grade would still win the tie
     buy(bola, 4, :coarse)
     buy(ada, 1, :coarse)
     reduce_newest(bola, 1)
-    if is_restarted {
-      kill()
-      start([])
-    }
+    if is_restarted { restart() }
 
     ada.send(Server.orders.cancel(fine))
     expect book_for(ada).batches() == 1 and summaries(ada)[0] == (1, 25_500, none)
@@ -807,10 +757,7 @@ test "a discount is given up just by withdrawing full-price bags, whoever else a
             is some(order) {
           manager.send(Server.orders.cancel(order.id))
         }
-        :restart => {
-          kill()
-          start([])
-        }
+        :restart => restart()
       }
 
       for i, trader in traders { expect_no_discount_bought(trader, withdrawn[i]) }

@@ -1,6 +1,8 @@
 import test_tabs { css, open_tab }
-import server/scenarios { anonymous, checkpoint, kill, start }
-import ./helpers { buy, id_of, invited, mailed_code, open_this_week, sign_in_by_form, signed_in }
+import server/scenarios { anonymous, checkpoint }
+import ./helpers {
+  buy, id_of, invited, mailed_code, open_this_week, restart, sign_in_by_form, signed_in,
+}
 import ./main { play }
 import ./people
 import ./reset
@@ -55,8 +57,7 @@ test "a trader who was never invited still signs in, and sees their orders"
   play(() => {
     // This is the only way left to make such an account, as joining did in earlier releases.
     admin = open_this_week()
-    kill()
-    start(["ADMIN_EMAIL=ada@example.com"])
+    restart(["ADMIN_EMAIL=ada@example.com"])
     admin.send(Server.people.set_role(id_of(admin, "ada"), :trader))
     buy(signed_in("ada"), 3, :fine)
 

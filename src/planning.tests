@@ -1,7 +1,7 @@
 import server/scenarios
 import ../share/calendar { days_after }
 import ../share/samples { next_monday, sample_terms, this_monday }
-import ./helpers { joined, open_this_week, signed_in }
+import ./helpers { joined, open_this_week, open_week, signed_in }
 import ./main { play }
 import ./weeks
 
@@ -9,7 +9,7 @@ test "a week is opened once, and the next one starts from its terms" with scenar
   play(() => {
     manager = open_this_week()
     expect joined("ada").send(Server.weeks.list())[0].book.terms == sample_terms
-    expect manager.send(Server.planning.open_week(this_monday, sample_terms)) fails e
+    expect open_week(manager, this_monday) fails e
       and e.message == "That week has already been opened."
     next = manager.send(Server.planning.choices())
     expect next.mondays[0] == next_monday and next.latest_terms == sample_terms

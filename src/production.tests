@@ -1,14 +1,13 @@
-import calls { Edit }
 import tasks
 import server/scenarios { TestClient }
 import ../share/samples { sample_terms, this_monday }
 import ../share/terms { Terms }
 import ./helpers {
-  book_for, buy, cancel_newest, invited, joined, move_through, open_this_week, orders_of,
+  book_for, bought, buy, cancel_newest, invited, joined, move_through, open_this_week, orders_of,
+  set_terms,
 }
 import ./main { play }
 import ./orders
-import ./planning
 
 fn this_plan(manager: TestClient) -> Plan {
   manager.send(Server.production.sheet(this_monday)).plan
@@ -17,10 +16,9 @@ fn this_plan(manager: TestClient) -> Plan {
 test "production freezes the orders until the week is reopened" with scenarios {
   play(() => {
     (manager, ada) = (open_this_week(), joined("ada"))
-    buy(ada, 7, :fine)
+    cancelling = Server.orders.cancel(bought(ada, 7, :fine))
     move_through(manager, [:in_production])
     expect buy(ada, 1, :fine) fails e and e.message.starts_with("Orders have stopped")
-    cancelling = Server.orders.cancel(orders_of(ada)[0].id)
     for person in [ada, manager] {
       expect person.send(cancelling) fails e and e.message.starts_with("It's too late to cancel")
     }
@@ -37,8 +35,7 @@ test "a week is closed only after production, and then for good" with scenarios 
     expect move_through(manager, [:closed]) fails e and e.message.starts_with("Stop the week's")
     move_through(manager, [:in_production, :closed])
 
-    change = Edit.of(sample_terms, Terms { ..sample_terms, max_batches: 9 })
-    expect manager.send(Server.planning.change_terms(this_monday, change)) fails e
+    expect set_terms(manager, Terms { ..sample_terms, max_batches: 9 }) fails e
       and e.message.starts_with("That week is closed")
     expect move_through(manager, [:open]) fails e and e.message.starts_with("That week is closed")
     expect buy(ada, 1, :coarse) fails e and e.message.starts_with("This week is closed")
@@ -87,7 +84,7 @@ test "a week isn't closed with other spare bags than the manager was told" with 
     (seen, spare) = (Seen.of(this_plan(manager)), book_for(manager).spare_bags())
     var fewer = sample_terms
     fewer.per_batch.set(grade, per_batch)
-    _ = manager.send(Server.planning.change_terms(this_monday, Edit.of(sample_terms, fewer)))
+    set_terms(manager, fewer)
     expect manager.send(Server.production.move_to(seen, :closed, spare)) fails e
       and e.message.ends_with("It now has {now}.")
     expect this_plan(manager).stage is :in_production
@@ -97,10 +94,9 @@ test "a week isn't closed with other spare bags than the manager was told" with 
 test "a manager ticks off a standing order once its week is closed" with scenarios {
   play(() => {
     (manager, ada) = (open_this_week(), joined("ada"))
-    buy(ada, 1, :medium)
+    cancelled = bought(ada, 1, :medium)
     cancel_newest(ada)
-    buy(ada, 7, :fine)
-    (standing, cancelled) = (orders_of(ada)[0].id, orders_of(ada)[1].id)
+    standing = bought(ada, 7, :fine)
     collecting = Server.production.set_collected(standing, true)
     expect manager.send(collecting) fails e and e.message.contains("until their week is closed")
 
@@ -117,9 +113,8 @@ test "if two managers hand over the same order, one is told that it's gone" with
   play(() => {
     simulate(only: [], () => {
       (manager, (clerk, _), ada) = (open_this_week(), invited("clerk", :manager), joined("ada"))
-      buy(ada, 7, :fine)
+      collecting = Server.production.set_collected(bought(ada, 7, :fine), true)
       move_through(manager, [:in_production, :closed])
-      collecting = Server.production.set_collected(orders_of(ada)[0].id, true)
       managers = [manager, clerk]
       replies = tasks.map_index(2, i => managers[i].post_call(collecting))
       expect replies.count(reply => reply.status() == 200) == 1

@@ -2,15 +2,16 @@
 // 2,200 kg of roots. The discount is 15%, and at most 12 batches can be made.
 import calls { Seen }
 import tasks
-import server/scenarios { TestClient, kill, start, wait }
+import server/scenarios { TestClient, wait }
 import ../share/book { no_stock }
 import ../share/calendar { days_after }
 import ../share/quote { Quote }
 import ../share/samples { Few, FewOrNone, next_monday, offers, sample_terms, stock_of, this_monday }
 import ../share/terms { Terms }
 import ./helpers {
-  add_bags, book_for, buy, cancel_newest, free_counts, give, invited, joined, make_first_week,
-  move_through, open_this_week, open_with_stock, orders_of, signed_in, write_off,
+  add_bags, book_for, bought, buy, cancel_newest, free_counts, give, invited, joined,
+  make_first_week, move_through, open_this_week, open_week, open_with_stock, orders_of, restart,
+  set_terms, signed_in, totals, write_off,
 }
 import ./main { play, play_on }
 import ./orders { Order }
@@ -29,8 +30,7 @@ test "the store starts empty, and lists each correction with its date and manage
     add_bags(admin, 40, :medium)
     wait(14h + 30m)  // It's Tuesday in Nigeria, and still Monday in UTC.
     write_off(clerk, 3, :medium)
-    kill()
-    start([])
+    restart()
     expect free_counts(admin) == [0, 37, 0]
     expect movements(admin)
       == [(:medium, -3, :corrected("damp")), (:medium, 40, :corrected("counted in the shed"))]
@@ -119,16 +119,12 @@ test "if two managers close a week at once, its bags are stored once" with scena
 
 // ## A week's stock
 
-fn totals(trader: TestClient) -> List<Int> { orders_of(trader).map(order => order.quote.total()) }
-
 test "one week's leftovers save the next week's batches" with scenarios {
   play(() => {
     ((manager, _), chidi) = (make_first_week(), joined("chidi"))
     move_through(manager, [:closed])
     (first_week, third_monday) = (book_for(manager), days_after(next_monday, 7))
-    for monday in [next_monday, third_monday] {
-      manager.send(Server.planning.open_week(monday, sample_terms))
-    }
+    for monday in [next_monday, third_monday] { open_week(manager, monday) }
 
     buy(chidi, 20, :coarse, next_monday)
     expect book_for(chidi, next_monday).roots_kg() == 22_000
@@ -188,8 +184,7 @@ test "taking stock back adds batches, as far as the week's limit" with scenarios
 test "an order isn't held by discounted bags that the stock alone covers" with scenarios {
   play(() => {
     (_, ada) = (open_with_stock(stock_of(0, 0, 14)), joined("ada"))
-    buy(ada, 30, :fine)
-    cancel_fine = Server.orders.cancel(orders_of(ada)[0].id)
+    cancel_fine = Server.orders.cancel(bought(ada, 30, :fine))
     buy(ada, each(14, 15), :coarse)
     if totals(ada)[0] == 357_000 {
       ada.send(cancel_fine)
@@ -233,7 +228,7 @@ test "if two managers give the same bags to two weeks at once, one gets them" wi
       (managers, mondays) =
         ([open_this_week(), invited("clerk", :manager).0], [this_monday, next_monday])
       manager = managers[0]
-      manager.send(Server.planning.open_week(next_monday, sample_terms))
+      open_week(manager, next_monday)
       add_bags(manager, 14, :coarse)
       all = Edit.of(no_stock, stock_of(0, 0, 14))
       replies =
@@ -306,8 +301,7 @@ test "a week that was closed before there was a store adds nothing to it" with s
     add_bags(manager, 40, :medium)
     move_through(manager, [:closed], next_monday)
     expect free_counts(manager) == [2, 67, 14]
-    kill()
-    start([])
+    restart()
     expect free_counts(manager) == [2, 67, 14]
   })
 }
@@ -320,7 +314,7 @@ test "the largest week sells all of its stock too, or stores it" with scenarios 
     var largest = Terms { ..sample_terms, max_batches: 1_000 }
     largest.per_batch = PerGrade { fine: 1_000, medium: 1_000, coarse: 1_000 }
     (manager, ada) = (open_with_stock(stock_of(10_000, 10_000, 10_000)), joined("ada"))
-    _ = manager.send(Server.planning.change_terms(this_monday, Edit.of(sample_terms, largest)))
+    set_terms(manager, largest)
 
     // That gives up the discount, so that one total has all 1,010,000 bags.
     for bags in [10_000, 1] { buy(ada, bags, :fine) }
@@ -432,12 +426,9 @@ fn attempt(manager: TestClient, ada: TestClient, monday: Date, action: Action) {
     :close => move_through(manager, [:in_production, :closed], monday)
     :remove => {
       manager.send(Server.planning.remove_week(monday))
-      manager.send(Server.planning.open_week(monday, small_terms))
+      open_week(manager, monday, small_terms)
     }
-    :restart => {
-      kill()
-      start([])
-    }
+    :restart => restart()
   }
 }
 
@@ -447,7 +438,7 @@ test "every bag is accounted for, and only the impossible is refused" (actions: 
   play(() => {
     (manager, ada) = (signed_in("admin"), joined("ada"))
     mondays = [this_monday, next_monday, days_after(next_monday, 7)]
-    for monday in mondays { manager.send(Server.planning.open_week(monday, small_terms)) }
+    for monday in mondays { open_week(manager, monday, small_terms) }
     for grade in Grade.all { add_bags(manager, 9, grade) }
     var model = Cooperative { weeks: List.filled(3, PlainWeek {}), corrected: [9, 9, 9] }
     for (number, action) in actions {

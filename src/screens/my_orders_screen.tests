@@ -3,11 +3,11 @@ import server/scenarios
 import ../../share/book { Book }
 import ../../share/samples { next_monday, sample_terms, stock_of }
 import ../helpers {
-  buy, cancel_newest, joined, move_through, open_this_week, open_with_stock, orders_of, rows,
+  bought, buy, cancel_newest, joined, move_through, open_this_week, open_week, open_with_stock,
+  rows,
 }
 import ../main { play }
 import ../orders
-import ../planning
 import ../production
 
 test "a trader sees their own orders, and totals that leave out the cancelled"
@@ -19,10 +19,10 @@ test "a trader sees their own orders, and totals that leave out the cancelled"
     buy(ada, 9, :coarse)
     buy(ada, 1, :medium)
     cancel_newest(ada)
-    buy(ada, 2, :medium)
+    medium = bought(ada, 2, :medium)
     move_through(manager, [:in_production, :closed])
-    manager.send(Server.production.set_collected(orders_of(ada)[0].id, true))
-    manager.send(Server.planning.open_week(next_monday, sample_terms))
+    manager.send(Server.production.set_collected(medium, true))
+    open_week(manager, next_monday)
     ada.send(Server.orders.place(next_monday, Book { terms: sample_terms }.quote(:fine, 4)))
 
     tab = ada.open_tab("/")

@@ -2,7 +2,7 @@
 // discount is 15%, and at most 12 batches can be made.
 import test_tabs { BrowserTab, css }
 import server/scenarios { TestClient, becomes_true, wait }
-import ../helpers { buy, cancel_newest, joined, move_through, open_this_week, orders_of }
+import ../helpers { buy, cancel_newest, joined, move_through, open_this_week, orders_of, totals }
 import ../main { play }
 
 // Ada orders 7 bags of fine, which leaves 15 of medium and 6 of coarse. Bola then opens the week.
@@ -51,7 +51,7 @@ test "if an offer goes while a trader is deciding, they aren't charged more"
 
     tab.click("Order coarse")
     tab.click("Place order")
-    expect orders_of(bola).map(order => order.quote.total()) == [162_000]
+    expect totals(bola) == [162_000]
   })
 }
 

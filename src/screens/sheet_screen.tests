@@ -1,4 +1,3 @@
-import calls { Edit }
 import test_tabs { BrowserTab, css }
 import server/scenarios { TestClient, becomes_true, wait }
 import ../../share/grades { Grade }
@@ -6,13 +5,12 @@ import ../../share/samples { sample_terms, this_monday }
 import ../../share/terms { Terms }
 import ../../share/words
 import ../helpers {
-  book_for, buy, cancel_newest, figures, free_counts, invited, joined, move_through, open_this_week,
-  orders_of, reduce_newest, rows, signed_in, small_print,
+  book_for, bought, buy, cancel_newest, figures, free_counts, invited, joined, move_through,
+  open_this_week, open_week, reduce_newest, rows, set_terms, signed_in, small_print,
 }
 import ../main { play }
 import ../orders
 import ../people
-import ../planning
 import ../production
 import ../weeks
 
@@ -181,7 +179,7 @@ test "each page of a week with over 1,000 orders says so on paper" with scenario
   play(() => {
     manager = signed_in("admin")
     terms = Terms { ..sample_terms, max_batches: 1_000 }
-    manager.send(Server.planning.open_week(this_monday, terms))
+    open_week(manager, this_monday, terms)
     one_bag = Server.orders.place(this_monday, book_for(manager).quote(:fine, 1))
     for (name, count) in [("ada", 500), ("bola", 500), ("chidi", 40)] {
       trader = joined(name)
@@ -293,10 +291,8 @@ test "just the orders that still wait for a disabled trader are marked, at every
     for (trader, _) in traders {
       buy(trader, 1, :medium)
       cancel_newest(trader)
-      buy(trader, 1, :medium)
-      manager.send(Server.orders.cancel(orders_of(trader)[0].id))
-      buy(trader, 2, :fine)
-      to_collect.push(orders_of(trader)[0].id)
+      manager.send(Server.orders.cancel(bought(trader, 1, :medium)))
+      to_collect.push(bought(trader, 2, :fine))
       buy(trader, 3, :coarse)
       reduce_newest(trader, 2)
     }
@@ -350,10 +346,6 @@ fn asked_to_close() -> (TestClient, BrowserTab) {
     "The store gets 2 bags of fine, 35 of medium and 14 of coarse.",
   )
   (clerk, tab)
-}
-
-fn set_terms(manager: TestClient, terms: Terms) {
-  _ = manager.send(Server.planning.change_terms(this_monday, Edit.of(sample_terms, terms)))
 }
 
 fn stage_of(manager: TestClient) -> weeks.Stage {

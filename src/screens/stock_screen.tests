@@ -1,12 +1,11 @@
 import test_tabs { BrowserTab, css }
 import server/scenarios { wait }
-import ../../share/samples { next_monday, sample_terms, stock_of }
+import ../../share/samples { next_monday, stock_of }
 import ../helpers {
   add_bags, book_for, buy, figures, free_counts, give, joined, make_first_week, move_through,
-  open_with_stock,
+  open_week, open_with_stock,
 }
 import ../main { play }
-import ../planning
 
 fn outcome(tab: BrowserTab) -> List<Text> { tab.texts(css("form p.alert[role=status]")) }
 
@@ -15,7 +14,7 @@ test "a manager is told what the free bags would save, and gives them to the wee
   play(() => {
     (manager, _) = make_first_week()
     move_through(manager, [:closed])
-    manager.send(Server.planning.open_week(next_monday, sample_terms))
+    open_week(manager, next_monday)
     buy(joined("chidi"), 20, :coarse, next_monday)
 
     // A week that's in production can't be given them.

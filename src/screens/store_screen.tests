@@ -1,9 +1,10 @@
 import test_tabs { css }
 import server/scenarios
 import ../../share/calendar { days_after }
-import ../../share/samples { next_monday, sample_terms, stock_of }
+import ../../share/samples { next_monday, stock_of }
 import ../helpers {
-  add_bags, figures, give, joined, make_first_week, move_through, rows, signed_in, small_print,
+  add_bags, figures, give, joined, make_first_week, move_through, open_week, rows, signed_in,
+  small_print,
 }
 import ../main { play }
 import ../planning
@@ -38,7 +39,7 @@ test "the store shows what each unclosed week holds, and how it got there"
     move_through(manager, [:closed])
     (third, fourth) = (days_after(next_monday, 7), days_after(next_monday, 14))
     for (monday, medium) in [(next_monday, 10), (third, 8), (fourth, 1)] {
-      manager.send(Server.planning.open_week(monday, sample_terms))
+      open_week(manager, monday)
       give(manager, stock_of(0, medium, 0), monday)
     }
 

@@ -4,7 +4,7 @@ import server/scenarios { TestClient, kill, start, wait }
 import ../../share/calendar { days_after }
 import ../../share/samples { next_monday, sample_terms, this_monday }
 import ../../share/terms
-import ../helpers { book_for, buy, invited, joined, open_this_week, signed_in }
+import ../helpers { book_for, buy, invited, joined, open_this_week, open_week, signed_in }
 import ../main { play }
 import ../planning
 import ../weeks
@@ -104,7 +104,7 @@ test "a form whose week has ended opens nothing, and says why" with scenarios, t
 test "a form keeps its week when an earlier one is removed" with scenarios, test_tabs {
   play(() => {
     (manager, (clerk, _)) = (open_this_week(), invited("clerk", :manager))
-    clerk.send(Server.planning.open_week(next_monday, sample_terms))
+    open_week(clerk, next_monday)
     tab = manager.open_tab("/new-week")
     clerk.send(Server.planning.remove_week(next_monday))
     wait(10s)
@@ -121,7 +121,7 @@ test "a form that comes back with what was typed comes back with its week too"
     tab = manager.open_tab("/new-week")
     tab.type("Fine (₦)", "47000")
     if not is_reloaded { tab.click("Store") }
-    manager.send(Server.planning.open_week(next_monday, sample_terms))
+    open_week(manager, next_monday)
     if is_reloaded { tab.reload() } else { tab.back() }
     wait(5s)
     expect tab.value("Fine (₦)") == "47000"
@@ -159,7 +159,7 @@ test "on a phone, the reason that a week wasn't opened is in view" with scenario
     tab = manager.open_tab("/new-week")
     tab.resize(360, 640)
     tab.type("Fine (₦)", "47000")
-    manager.send(Server.planning.open_week(next_monday, sample_terms))
+    open_week(manager, next_monday)
     wait(10s)
     tab.click("Open for orders")
     wait(2s)
@@ -184,7 +184,7 @@ test "only the week that a manager was first shown or then picked is opened, wha
   play(() => {
     wait_until_sunday_night()
     manager = signed_in("admin")
-    manager.send(Server.planning.open_week(days_after(this_monday, 70), sample_terms))
+    open_week(manager, days_after(this_monday, 70))
     tab = manager.open_tab("/new-week")
     tab.type("Fine (₦)", "47000")
     var chosen = this_monday, has_ended = false

@@ -21,7 +21,7 @@ import ./planning
 import ./production
 import ./reset
 import ./roles { Role }
-import ./storehouse { CorrectionSize }
+import ./storehouse { Cause, CorrectionSize }
 import ./weeks { Stage }
 
 // Kills the server and starts it again, with any settings that change, as in "MAIL_FROM=…".
@@ -144,6 +144,11 @@ pub fn offered_to(trader: TestClient) -> List<Int> {
 pub fn free_counts(manager: TestClient) -> List<Int> {
   free = manager.send(Server.storehouse.contents()).free
   [free.fine, free.medium, free.coarse]
+}
+
+// Gives the newest first.
+pub fn movements(manager: TestClient) -> List<(Grade, Int, Cause)> {
+  manager.send(Server.storehouse.contents()).lines.map(line => (line.grade, line.bags, line.cause))
 }
 
 pub fn add_bags(manager: TestClient, bags: CorrectionSize, grade: Grade) {

@@ -5,8 +5,8 @@ import ./helpers { joined }  // so that stet eval has it
 // Starts the server and runs a scene. Put any settings that the server needs here, as in "LIMIT=5".
 pub fn play(scene: fn()) { play_on([], scene) }
 
-// The disk starts with these files.
-pub fn play_on(files: [(Str, [u8])], scene: fn()) {
+// The data folder starts with these files, each a name and its bytes.
+pub fn play_on(data: [(Str, [u8])], scene: fn()) {
   settings: [Str] = [
     "ADMIN_EMAIL=admin@example.com",
     "ADMIN_PASSWORD=a-password",
@@ -15,5 +15,7 @@ pub fn play_on(files: [(Str, [u8])], scene: fn()) {
     "SITE_URL=https://app.example",
   ]
 
+  paths = data.map(((name, _)) => "data/{name}")
+  files = List.filled_by(data.size, i => (paths[i][..], data[i].1))
   scenarios.run(main, settings: settings, files: files, scene)
 }

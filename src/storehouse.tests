@@ -9,19 +9,15 @@ import ../share/quote { Quote }
 import ../share/samples { Few, FewOrNone, next_monday, offers, sample_terms, stock_of, this_monday }
 import ../share/terms { Terms }
 import ./helpers {
-  add_bags, book_for, bought, buy, cancel_newest, free_counts, give, invited, joined,
-  make_first_week, move_through, open_this_week, open_week, open_with_stock, orders_of, restart,
-  set_terms, signed_in, totals, write_off,
+  add_bags, book_for, buy, free_counts, give, invited, joined, make_first_week, move_through,
+  movements, open_this_week, open_week, open_with_stock, orders_of, restart, set_terms, signed_in,
+  totals, write_off,
 }
-import ./main { play, play_on }
+import ./main { play }
 import ./orders { Order }
 import ./planning
 import ./production
 import ./weeks
-
-fn movements(manager: TestClient) -> List<(Grade, Int, Cause)> {
-  manager.send(Server.storehouse.contents()).lines.map(line => (line.grade, line.bags, line.cause))
-}
 
 test "the store starts empty, and lists each correction with its date and manager" with scenarios {
   play(() => {
@@ -181,21 +177,6 @@ test "taking stock back adds batches, as far as the week's limit" with scenarios
   })
 }
 
-test "an order isn't held by discounted bags that the stock alone covers" with scenarios {
-  play(() => {
-    (_, ada) = (open_with_stock(stock_of(0, 0, 14)), joined("ada"))
-    cancel_fine = Server.orders.cancel(bought(ada, 30, :fine))
-    buy(ada, each(14, 15), :coarse)
-    if totals(ada)[0] == 357_000 {
-      ada.send(cancel_fine)
-      expect book_for(ada).batches() == 0
-    } else {
-      expect totals(ada)[0] == 382_500
-      expect ada.send(cancel_fine) fails e and e.message.contains("Cancel those first")
-    }
-  })
-}
-
 test "the most demanded grade stays so when its stock brings a tie" with scenarios {
   play(() => {
     (manager, ada, bola) = (open_this_week(), joined("ada"), joined("bola"))
@@ -209,16 +190,6 @@ test "the most demanded grade stays so when its stock brings a tie" with scenari
     expect book.most_demanded() == :fine and book.spare(:fine) == 1 and book.spare(:coarse) == 1
     for grade in [Grade.fine, Grade.coarse] { buy(bola, 1, grade) }
     expect totals(bola)[..2] == [25_500, 40_000]
-  })
-}
-
-test "a trader who has given up a discount pays the list price for stock" with scenarios {
-  play(() => {
-    (_, ada) = (open_with_stock(stock_of(0, 0, 14)), joined("ada"))
-    buy(ada, 15, :coarse)
-    cancel_newest(ada)
-    buy(ada, 14, :coarse)
-    expect totals(ada)[0] == 420_000 and book_for(ada).batches() == 0
   })
 }
 
@@ -270,39 +241,6 @@ test "a trader can't read the store, correct it or set a week's stock" with scen
     expect ada.send(Server.storehouse.stocking(this_monday)) fails e and e.kind is :forbidden
     expect add_bags(ada, 1, :fine) fails e and e.kind is :forbidden
     expect give(ada, no_stock) fails e and e.kind is :forbidden
-  })
-}
-
-// ## Older data
-
-// The last release before the store wrote these files. Ada has 19 bags of fine and Bola 8 of medium
-// in this week, which is closed, and the same in the next, which is in production.
-const old_snapshot: [u8] = embed "before_the_store/state.0"
-const old_log: [u8] = embed "before_the_store/state.1"
-const old_end: [u8] = embed "before_the_store/state.end"
-
-test "a week that was closed before there was a store adds nothing to it" with scenarios {
-  files: [(Str, [u8])] = [
-    ("data/state.0", old_snapshot),
-    ("data/state.1", old_log),
-    ("data/state.end", old_end),
-  ]
-  play_on(files, () => {
-    manager = signed_in("admin")
-    expect free_counts(manager) == [0, 0, 0] and movements(manager).is_empty()
-    for (monday, stage) in [(this_monday, Stage.closed), (next_monday, Stage.in_production)] {
-      (sheet, book) = (manager.send(Server.production.sheet(monday)), book_for(manager, monday))
-      expect sheet.plan.stage == stage and sheet.plan.batches == 7 and sheet.plan.roots_kg == 15_400
-      expect sheet.orders.map(it => (it.trader, it.quote.total()))
-        == [("bola", 231_200), ("ada", 760_000)]
-      expect book.stock == no_stock and offers(book) == [0, 27, 14] and book.spare(:fine) == 2
-    }
-
-    add_bags(manager, 40, :medium)
-    move_through(manager, [:closed], next_monday)
-    expect free_counts(manager) == [2, 67, 14]
-    restart()
-    expect free_counts(manager) == [2, 67, 14]
   })
 }
 

@@ -7,7 +7,7 @@ import ../share/grades { Grade }
 import ../share/quote { Lot }
 import ../share/samples { next_monday, sample_terms, stock_of }
 import ./helpers {
-  book_for, bought, buy, cancel_newest, joined, open_this_week, open_week, open_with_stock,
+  book_for, bought, buy, cancel_newest, give, joined, open_this_week, open_week, open_with_stock,
   orders_of, reduce_newest, restart, set_terms, summaries, totals,
 }
 import ./main { play }
@@ -161,6 +161,28 @@ test "reducing a discount frees an order that only the bags taken off needed" wi
     // Bola's one batch had put 2 bags of coarse on offer.
     reduce_newest(ada, 2)
     ada.send(cancel_fine)
+  })
+}
+
+test "a reduced discount is judged by the stock that it was taken from, after a restart too"
+    with scenarios {
+  play(() => {
+    (manager, ada, bola) = (open_with_stock(stock_of(0, 0, 4)), joined("ada"), joined("bola"))
+    buy(bola, 6, :fine)
+    cancel_fine = Server.orders.cancel(bought(ada, 24, :fine))
+    buy(ada, 24, :coarse)
+    expect totals(ada)[0] == 612_000
+    cancel_newest(bola)
+    give(manager, stock_of(0, 0, 0))
+    expect book_for(ada).batches() == 12
+    restart()
+    reduce_newest(ada, 9)
+    expect ada.send(cancel_fine) fails e and e.message.contains("Cancel those first")
+
+    // The stock and Bola's two batches had put 8 bags of coarse on offer.
+    reduce_newest(ada, 8)
+    ada.send(cancel_fine)
+    expect book_for(ada).batches() == 4 and totals(ada)[0] == 204_000
   })
 }
 

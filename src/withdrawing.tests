@@ -8,12 +8,13 @@ import server/scenarios { wait }
 import ../share/quote { Lot }
 import ../share/samples { sample_terms, stock_of }
 import ./helpers {
-  book_for, bought, buy, cancel_newest, free_counts, joined, move_through, offered_to,
+  book_for, bought, buy, cancel_newest, free_counts, invited, joined, move_through, offered_to,
   open_this_week, open_with_stock, order_at, orders_of, reduce_newest, restart, set_terms,
-  summaries,
+  summaries, totals,
 }
 import ./main { play }
 import ./orders
+import ./people
 
 // ## Cancelling
 
@@ -170,5 +171,55 @@ test "a reduction is saved once, even if the server crashes or its disk fails" w
     _ = simulate(() => same_call.post_call(reducing))
     same_call.send(reducing)
     expect summaries(ada) == [(12, 480_000, 19)] and book_for(ada).ordered(:fine) == 12
+  })
+}
+
+// ## Which refusal is given
+
+test "if both rules about discounts forbid a withdrawal, rule 17 gives the reason" with scenarios {
+  play(() => {
+    (manager, ada) = (open_this_week(), joined("ada"))
+    (fine, coarse) = (bought(ada, 30, :fine), bought(ada, 20, :coarse))
+    buy(joined("bola"), 4, :coarse)
+    buy(ada, 6, :fine)
+    expect totals(ada)[0] == 204_000
+
+    depends = "the discounted bags that you took later wouldn't be on offer. "
+      + "Cancel those first, or ask a manager."
+    swaps = "This order has full-price bags, and you ordered fine at the discount after it. "
+      + "Cancel that order first, or ask a manager."
+    expect ada.send(Server.orders.cancel(fine)) fails e
+      and e.message == "Without this order, {depends}"
+    expect ada.send(Server.orders.reduce(fine, 1)) fails e
+      and e.message == "Without the bags that would come off, {depends}"
+    expect ada.send(Server.orders.reduce(fine, 29)) fails e and e.message == swaps
+    manager.send(Server.orders.cancel(coarse))
+    expect ada.send(Server.orders.cancel(fine)) fails e and e.message == swaps
+  })
+}
+
+test "a trader who is made a manager can only cancel, and gives up nothing by it" with scenarios {
+  play(() => {
+    (admin, (ada, adas_id)) = (open_this_week(), invited("ada"))
+    fine = bought(ada, 30, :fine)
+    buy(ada, 20, :coarse)
+    admin.send(Server.people.set_role(adas_id, :manager))
+    expect ada.send(Server.orders.reduce(fine, 29)) fails e
+      and e.message == "A manager can only cancel a whole order."
+    ada.send(Server.orders.cancel(fine))
+    expect orders_of(ada)[1].progress.label == "Cancelled by manager"
+
+    admin.send(Server.people.set_role(adas_id, :trader))
+    buy(ada, 30, :fine)
+    expect totals(ada)[0] == 1_020_000
+  })
+}
+
+test "an order of one bag can't be reduced" with scenarios {
+  play(() => {
+    (_, ada) = (open_this_week(), joined("ada"))
+    buy(ada, 1, :medium)
+    expect reduce_newest(ada, 1) fails e
+      and e.message == "This order has only 1 bag. To keep none, cancel it."
   })
 }

@@ -331,6 +331,26 @@ test "just the orders that still wait for a disabled trader are marked, at every
   })
 }
 
+test "a closed week counts everyone's orders to collect, and marks only a disabled trader's"
+    with scenarios, test_tabs {
+  play(() => {
+    (manager, (ada, adas_id)) = (open_this_week(), invited("ada"))
+    buy(ada, 19, :fine)
+    buy(joined("bola"), 4, :coarse)
+    manager.send(Server.people.set_disabled(adas_id, true))
+    move_through(manager, [:in_production, :closed])
+    tab = manager.open_tab("/weeks/2027-03-01/sheet")
+    expect tab.is_visible("This week is closed. 2 orders are waiting to be collected.")
+    expect marked(tab) == ["Fine"]
+    tab.click("Hand over bola's 4 bags of coarse")
+    expect tab.is_visible("This week is closed. 1 order is waiting to be collected.")
+    expect marked(tab) == ["Fine"]
+    tab.click("Hand over ada's 19 bags of fine")
+    expect tab.is_visible("This week is closed. No order is waiting to be collected.")
+    expect marked(tab) == []
+  })
+}
+
 // ## A question that goes out of date
 
 // Ada has 19 bags of fine. Gives another manager, and the sheet of one who is being asked whether

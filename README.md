@@ -21,7 +21,7 @@ While you work on it:
 Joining is by a manager's invitation only. Admins give out roles, and can demote or disable each other.
 
 ## Reading it
-NOTES.md has the rules. share/book.stet works out batches, offers and quotes, share/quote.stet what's left of a reduced order, and src/cancelling.stet whether a trader's later discount holds an order or part of one. src/storehouse.stet has the cooperative's store of bags. src/state.stet has the saved data and its rules, src/access.stet says who may do what, and src/requests.stet says when each request is valid and what it saves. The screens are in site/src/, and their tests in src/screens/.
+NOTES.md has the rules. share/book.stet works out batches, offers and quotes, share/quote.stet what's left of a reduced order, and src/dependence.stet whether a trader's later discount holds an order or part of one. src/storehouse.stet has the cooperative's store of bags. src/state.stet has the saved data and its rules, src/access.stet says who may do what, and src/requests.stet says when each request is valid and what it saves. The screens are in site/src/, and their tests in src/screens/.
 
 ## What's proved, and what's tested
 **Proved of the arithmetic,** for any terms, stock and totals:

@@ -2,7 +2,7 @@
 // The server decides with this, and the page uses it to show what an order or a change would do.
 import ./grades { BagCount, Grade, PerGrade, StockSize, max_bags, max_stock, per_grade }
 import ./quote { Lot, OrderSize, Quote }
-import ./terms { BagsPerBatch, Terms }
+import ./terms { Terms }
 
 pub type Stock = PerGrade<StockSize>
 
@@ -229,42 +229,6 @@ pub fn Book.quote(self, grade: Grade, bags: OrderSize, has_given_up: Bool = fals
   }
 }
 
-// As much of a book as decides one grade's offer. Unlike a book with its queues, it's small enough
-// to save with each order.
-pub data Offer {
-  per_batch: PerGrade<BagsPerBatch>,
-  stock: Stock,
-  ordered: PerGrade<Int>,
-  wins_tie: PerGrade<Bool>,  // whether each grade comes before the one on offer, at its last batch
-}
-
-pub fn Book.offer(self, grade: Grade) -> Offer {
-  Offer {
-    per_batch: @terms.per_batch,
-    stock: @stock,
-    ordered: per_grade(other => @ordered(other)),
-    wins_tie: per_grade(other => @wins_tie(other, grade, @batches_for(grade))),
-  }
-}
-
-// How many bags of `other` could be cancelled, with that grade alone still keeping the discounted
-// bags of `order` on offer. It's negative if that grade doesn't do so now. If the stock alone
-// covers them, every bag could go.
-pub fn Offer.slack(self, order: Quote, other: Grade) -> Int {
-  grade = order.grade
-  if other == grade { return -1 }
-  (to_make, per_batch) = (@ordered.get(grade) - @stock.get(grade), @per_batch.get(grade))
-  filled = max(0, to_make + order.discounted.bags).ceil_div(per_batch)
-  if filled == 0 { return @ordered.get(other) }
-  loses_tie = filled == max(0, to_make).ceil_div(per_batch) and not @wins_tie.get(other)
-  batches = if loses_tie { filled + 1 } else { filled }
-  @ordered.get(other) - (@stock.get(other) + (batches - 1) * @per_batch.get(other) + 1)
-}
-
-pub fn Book.slack(self, order: Quote, other: Grade) -> Int {
-  @offer(order.grade).slack(order, other)
-}
-
 // ## Orders
 
 // Whether this book has the terms, stock and bags of `smaller`, and the bags of `order` besides.
@@ -380,6 +344,11 @@ pub proof fn more_stock_adds_no_batch(book: Book, stock: Stock) {
   claim book.with_stock(stock).batches() <= book.batches()
 }
 
+// Discounted bags that the stock alone covers are on offer, whatever the other grades' orders are.
+pub proof fn stock_needs_no_other_order(book: Book, grade: Grade, bags: OrderSize) {
+  claim if book.ordered(grade) + bags <= book.stock.get(grade) { bags <= book.on_offer(grade) }
+}
+
 // Nobody can change the offers by placing an order and cancelling it straight away.
 pub fn a_cancelled_order_leaves_no_trace(book: Book, order: Quote, grade: Grade) -> Bool {
   claim result
@@ -393,65 +362,4 @@ pub fn a_cancelled_order_leaves_no_trace(book: Book, order: Quote, grade: Grade)
 
   prove cancelled.most_demanded() == book.most_demanded()
   cancelled.on_offer(grade) == book.on_offer(grade)
-}
-
-// ## What keeps an offer open
-
-// `slack` says exactly which cancellations in the other grades a discount would have survived.
-pub proof fn slack_is_exact(book: Book, smaller: Book, order: Quote) {
-  require order.discounted.bags > 0
-  require smaller.terms == book.terms and smaller.last_leader == book.last_leader
-  require smaller.stock == book.stock and identical(smaller.places, book.places)
-  require smaller.ordered(order.grade) == book.ordered(order.grade)
-
-  claim (order.discounted.bags <= smaller.on_offer(order.grade)) == any other: Grade {
-    book.ordered(other) - smaller.ordered(other) <= book.slack(order, other)
-  }
-
-  offered_if_a_grade_makes_it(smaller, order)
-  slack_keeps_the_offer(book, smaller, order, :fine)
-  slack_keeps_the_offer(book, smaller, order, :medium)
-  slack_keeps_the_offer(book, smaller, order, :coarse)
-}
-
-// Discounted bags that the stock alone covers are on offer, whatever the other grades' orders are.
-pub proof fn stock_needs_no_other_order(book: Book, grade: Grade, bags: OrderSize) {
-  claim if book.ordered(grade) + bags <= book.stock.get(grade) { bags <= book.on_offer(grade) }
-}
-
-// Whether `other` comes before the order's grade, and needs enough batches for its discounted bags.
-// Those that the stock covers need no grade to come before theirs.
-spec fn Book.makes_offer(self, order: Quote, other: Grade) -> Bool {
-  opaque
-  grade = order.grade
-  batches = @batches_for(other)
-  to_make = @ordered(grade) + order.discounted.bags - @stock.get(grade)
-  other != grade
-    and to_make <= batches * @terms.per_batch.get(grade)
-    and (to_make <= 0 or batches > @batches_for(grade) or @wins_tie(other, grade, batches))
-}
-
-proof fn offered_if_a_grade_makes_it(book: Book, order: Quote) {
-  require order.discounted.bags > 0
-
-  claim (order.discounted.bags <= book.on_offer(order.grade))
-    == (book.makes_offer(order, :fine)
-      or book.makes_offer(order, :medium)
-      or book.makes_offer(order, :coarse))
-
-  unfold book.makes_offer(order, :fine)
-  unfold book.makes_offer(order, :medium)
-  unfold book.makes_offer(order, :coarse)
-}
-
-proof fn slack_keeps_the_offer(book: Book, smaller: Book, order: Quote, other: Grade) {
-  require order.discounted.bags > 0
-  require smaller.terms == book.terms and smaller.last_leader == book.last_leader
-  require smaller.stock == book.stock and identical(smaller.places, book.places)
-  require smaller.ordered(order.grade) == book.ordered(order.grade)
-
-  claim smaller.makes_offer(order, other)
-    == (book.ordered(other) - smaller.ordered(other) <= book.slack(order, other))
-
-  unfold smaller.makes_offer(order, other)
 }

@@ -78,7 +78,7 @@ test "what others do later doesn't tie an order to a discount that never needed 
   })
 }
 
-test "a discounted order is held too, if it's all that made a later discount" with scenarios {
+test "a discount depends on a discounted order, if that's all that made it" with scenarios {
   has_paid = each(true, false)
   play(() => {
     (manager, ada, bola) = (open_this_week(), joined("ada"), joined("bola"))
@@ -118,7 +118,7 @@ test "cancelling bags of the discounted grade itself earns no credit" with scena
   })
 }
 
-test "an order isn't held by discounted bags that the stock alone covers" with scenarios {
+test "an order can be cancelled if the stock alone covers the later discount" with scenarios {
   play(() => {
     (_, ada) = (open_with_stock(stock_of(0, 0, 14)), joined("ada"))
     cancel_fine = Server.orders.cancel(bought(ada, 30, :fine))
@@ -188,7 +188,8 @@ test "a reduced discount is judged by the stock that it was taken from, after a 
 
 // ## Ties
 
-test "an order is held if the discounted grade would win the tie that it leaves" with scenarios {
+test "a cancellation is refused if the discounted grade would win the tie that it leaves"
+    with scenarios {
   play(() => {
     (_, ada, bola) = (open_this_week(), joined("ada"), joined("bola"))
     coarse = bought(ada, 3, :coarse)
@@ -204,7 +205,8 @@ test "an order is held if the discounted grade would win the tie that it leaves"
   })
 }
 
-test "an order isn't held if someone else's grade would win the tie that it leaves" with scenarios {
+test "an order can be cancelled if someone else's grade would win the tie that it leaves"
+    with scenarios {
   play(() => {
     (_, ada, bola) = (open_this_week(), joined("ada"), joined("bola"))
     coarse = bought(ada, 3, :coarse)

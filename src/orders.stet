@@ -9,6 +9,7 @@ import ../share/words
 import ./access { OpenedOrder }
 import ./account
 import ./cancelling
+import ./dependence { Offer }
 import ./requests
 import ./state { Stage, State, Status }
 
@@ -84,8 +85,8 @@ export mutation place(user: User, edit db: State, edit tx: Tx, monday: Date, acc
 
   var week = access.week_to_order_from(db, user, monday, tx.now)
   quote = current_quote(week.book, accepted, db.has_given_up(user.id, monday, accepted.grade))
-  leeway = cancelling.leeway(week.book, quote, access.own_orders_in(db, user, monday))
-  taken_from = week.book.offer(quote.grade)
+  taken_from = Offer(week.book, quote.grade)
+  leeway = dependence.first_leeway(taken_from, quote, access.own_orders_in(db, user, monday))
   spec before = week.book
   week.book = week.book.with_order(quote)
   proof book.an_order_fits_the_batches(before, quote, week.book)
@@ -102,8 +103,9 @@ export mutation place(user: User, edit db: State, edit tx: Tx, monday: Date, acc
     and saved.book.is_sum_of(was.book, accepted)
     and identical(saved.book, was.book.with_order(accepted))
   prove (old db).weeks.row(monday) is some(was)
-    and leeway == cancelling.leeway(was.book, accepted, access.own_orders_in(old db, user, monday))
-    and taken_from == was.book.offer(accepted.grade)
+    and taken_from == Offer(was.book, accepted.grade)
+    and leeway
+      == dependence.first_leeway(taken_from, accepted, access.own_orders_in(old db, user, monday))
   prove requests.is_placed(old db, db, id, user, monday, accepted)
 }
 
@@ -131,9 +133,9 @@ fn current_quote(book: Book, accepted: Quote, has_given_up: Bool) -> Quote {
 export mutation cancel(user: User, edit db: State, edit tx: Tx, id: Text) {
   spec is_allowed = requests.may_cancel(old db, user, id, old tx.now)
     and not requests.is_before_own_discount(old db, user, id)
-  claim succeeds == (is_allowed and not requests.is_held(old db, user, id, 0))
+  claim succeeds == (is_allowed and not requests.has_dependents(old db, user, id, 0))
 
-  // No rule about discounts can trap a trader, since their latest standing order is never held.
+  // No rule about discounts can trap a trader, since none applies to their latest standing order.
   claim if requests.may_cancel(old db, user, id, old tx.now)
       and requests.is_latest(old db, user, id) {
     succeeds
@@ -150,8 +152,8 @@ export mutation cancel(user: User, edit db: State, edit tx: Tx, id: Text) {
   var week = access.week(db, order.saved.monday)
   by_manager = access.is_manager(user)
   if not by_manager {
-    own = access.own_orders_in(db, user, order.saved.monday)
-    check_own_discounts(week.book, order, order.saved.quote, own)
+    own_orders = access.own_orders_in(db, user, order.saved.monday)
+    check_own_discounts(week.book, order, order.saved.quote, own_orders)
   }
 
   week.book = week.book.without_order(order.saved.quote)
@@ -166,7 +168,7 @@ export mutation cancel(user: User, edit db: State, edit tx: Tx, id: Text) {
 export mutation reduce(user: User, edit db: State, edit tx: Tx, id: Text, bags: OrderSize) {
   spec is_allowed = requests.may_reduce(old db, user, id, bags, old tx.now)
     and not requests.is_before_own_discount(old db, user, id)
-  claim succeeds == (is_allowed and not requests.is_held(old db, user, id, bags))
+  claim succeeds == (is_allowed and not requests.has_dependents(old db, user, id, bags))
 
   claim if requests.may_reduce(old db, user, id, bags, old tx.now)
       and requests.is_latest(old db, user, id) {
@@ -194,11 +196,11 @@ export mutation reduce(user: User, edit db: State, edit tx: Tx, id: Text, bags: 
 }
 
 // `bags` is all or part of `order`, which its trader wants to take out of the week.
-fn check_own_discounts(book: Book, order: OpenedOrder, bags: Quote, own: [OpenedOrder]) {
-  spec is_swap = cancelling.swaps_for_discount(order, own)
-  claim fails == (is_swap or cancelling.is_holding(book, order.id, bags, own))
+fn check_own_discounts(book: Book, order: OpenedOrder, bags: Quote, own_orders: [OpenedOrder]) {
+  spec is_swap = cancelling.swaps_for_discount(order, own_orders)
+  claim fails == (is_swap or dependence.has_dependents_by_rule(book, order.id, bags, own_orders))
 
-  if cancelling.strands_discounts(book, order.id, bags, own) {
+  if dependence.has_dependents(book, order.id, bags, own_orders) {
     gone = if bags == order.saved.quote { "this order" } else { "the bags that would come off" }
     fail calls.invalid(
       "Without {gone}, the discounted bags that you took later wouldn't be on offer. "
@@ -206,7 +208,7 @@ fn check_own_discounts(book: Book, order: OpenedOrder, bags: Quote, own: [Opened
     )
   }
 
-  if cancelling.swaps_for_discount(order, own) {
+  if cancelling.swaps_for_discount(order, own_orders) {
     fail calls.invalid(
       "This order has full-price bags, and you ordered {order.saved.quote.grade.name} at the "
         + "discount after it. Cancel that order first, or ask a manager."

@@ -10,7 +10,7 @@ import ../share/grades { Grade }
 import ../share/quote { Quote }
 import ../share/terms { Terms }
 import ./access
-import ./cancelling
+import ./dependence { Offer }
 import ./roles { Role }
 import ./rules { inside }
 import ./state { Cause, Order, Stage, State, Status, Week }
@@ -60,12 +60,12 @@ pub spec fn is_placed(
       monday,
       quote: accepted,
       status: :placed,
-      leeway: cancelling.leeway(
-        old_week.book,
+      leeway: dependence.first_leeway(
+        Offer(old_week.book, accepted.grade),
         accepted,
         access.own_orders_in(before, user, monday),
       ),
-      taken_from: old_week.book.offer(accepted.grade),
+      taken_from: Offer(old_week.book, accepted.grade),
       reduced_from: none,
     })
     and after.weeks.differs_only_at(before.weeks, monday)
@@ -86,14 +86,14 @@ pub spec fn may_cancel(db: State, user: User, id: Text, now: Moment) -> Bool {
 
 // Whether a trader has to give up their own discounts before they can cancel this order, or
 // reduce it to `kept` bags if that is more than 0.
-pub spec fn is_held(db: State, user: User, id: Text, kept: Int) -> Bool {
+pub spec fn has_dependents(db: State, user: User, id: Text, kept: Int) -> Bool {
   opaque
   stored = db.orders.row(id) else return false
   week = db.weeks.row(inside(stored).monday) else return false
-  own = access.own_orders_in(db, user, inside(stored).monday)
+  own_orders = access.own_orders_in(db, user, inside(stored).monday)
   quote = inside(stored).quote
-  bags = if quote.reduced_to(kept) is some(left) { quote.less(left) } else { quote }
-  not is_manager(user) and cancelling.is_holding(week.book, id, bags, own)
+  going = if quote.reduced_to(kept) is some(left) { quote.less(left) } else { quote }
+  not is_manager(user) and dependence.has_dependents_by_rule(week.book, id, going, own_orders)
 }
 
 // Whether a trader's order has full-price bags, and a later one of theirs stands with discounted

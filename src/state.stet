@@ -5,9 +5,10 @@ import server/members
 import server/private_rows { Private }
 import server/saved_state
 import server/store
-import ../share/book { Book, Offer }
+import ../share/book { Book }
 import ../share/grades { Grade, PerGrade }
 import ../share/quote { Quote }
+import ./dependence { Offer }
 import ./roles { Role }
 import ./rules
 
@@ -32,8 +33,9 @@ pub data Order {
   // Two traders can have the same name, so a manager needs the address to tell them apart.
   trader_email: Text,
 
-  // What its discount relied on (cancelling.stet). An order from an earlier release may have
-  // neither.
+  // What rule 17 needs to know of when it was placed: the offer that it was taken from, and the
+  // leeway that this gave its first quote. An older order has only the leeway, or neither, and
+  // `present_leeway` in dependence.stet says how each is judged.
   leeway: PerGrade<Int>? = none,
   taken_from: Offer? = none,
 

@@ -1,5 +1,5 @@
 // Cancelling and reducing. Their rules about discounts have tests of their own, in
-// cancelling.tests, dependence_scenes.tests and giving_up.tests.
+// dependence.tests, dependence_scenes.tests and giving_up.tests.
 //
 // A batch makes 3 bags of fine at ₦40,000, 5 of medium at ₦34,000 and 2 of coarse at ₦30,000. The
 // discount is 15%, and at most 12 batches can be made.

@@ -1,8 +1,12 @@
+// Rule 17, on a book with no server: by example, and then against slow models. A withdrawal has to
+// pass rule 20 as well, so these ask both. dependence_scenes.tests goes through the server.
+//
 // A batch makes 3 bags of fine, 5 of medium and 2 of coarse.
 import ../share/book { leader_by_hand, no_stock, strike_out }
 import ../share/quote { OrderSize }
 import ../share/samples { Few, FewOrNone, sample_terms, stock_of, this_monday }
 import ../share/terms { Terms }
+import ./cancelling { swaps_for_discount }
 import ./state { Status }
 
 // A book, and one trader's orders in it, oldest first. `saved` has the cancelled ones too.
@@ -21,13 +25,14 @@ fn Trader.place(edit self, bags: OrderSize, grade: Grade) {
 }
 
 fn Trader.accept(edit self, quote: Quote) {
+  taken_from = Offer(@book, quote.grade)
   order = Order {
     monday: this_monday,
     quote,
     status: :placed,
     trader_email: "",
-    leeway: leeway(@book, quote, @saved),
-    taken_from: @book.offer(quote.grade),
+    leeway: first_leeway(taken_from, quote, @saved),
+    taken_from,
   }
 
   @saved.push(OpenedOrder { id: @saved.size.zero_pad(6), trader_id: "ada", saved: order })
@@ -63,9 +68,9 @@ fn Trader.reduce(edit self, at: Int, bags: Int) {
   }
 }
 
-fn Trader.may_withdraw(self, at: Int, bags: Quote) -> Bool {
+fn Trader.may_withdraw(self, at: Int, going: Quote) -> Bool {
   order = @standing()[at]
-  not strands_discounts(@book, order.id, bags, @saved) and not swaps_for_discount(order, @saved)
+  not has_dependents(@book, order.id, going, @saved) and not swaps_for_discount(order, @saved)
 }
 
 fn Trader.may_cancel(self, at: Int) -> Bool { @may_withdraw(at, @orders()[at]) }
@@ -97,7 +102,7 @@ test "a newer order, which could be cancelled next, can't stand in for the first
   expect not ada.may_cancel(0) and ada.may_cancel(2)
 }
 
-test "a discounted order that a trader has built on is held too" {
+test "a later discount can depend on a discounted order too" {
   var ada = Trader {}
   _ = ada.sees_ordered(9, :fine)
   ada.place(6, :coarse)
@@ -115,7 +120,7 @@ test "someone else's cancellation doesn't trap a trader who only took offers" {
   expect ada.may_cancel(0) and ada.may_cancel(1)
 }
 
-test "the most demanded grade's odd bags hold the order that overtook it" {
+test "a discount on the leader's odd bags depends on the order that overtook it" {
   var ada = Trader {}
   _ = ada.sees_ordered(7, :fine)
   ada.place(7, :coarse)
@@ -123,7 +128,7 @@ test "the most demanded grade's odd bags hold the order that overtook it" {
   expect ada.orders()[1].discounted.bags == 2 and not ada.may_cancel(0)
 }
 
-test "in a tie, only the grade that got there first has its odd bags hold an order" {
+test "in a tie, only the odd bags of the grade that got there first depend on an order" {
   (first, second) = each((Grade.fine, Grade.medium), (Grade.medium, Grade.fine))
   var ada = Trader {}
   for grade in [first, second] { _ = ada.sees_ordered(1, grade) }
@@ -132,7 +137,7 @@ test "in a tie, only the grade that got there first has its odd bags hold an ord
   expect ada.may_cancel(0) == (first is :medium)
 }
 
-test "a discounted order is held if new proportions leave it behind a later discount" {
+test "new proportions can make a later discount depend on a discounted order" {
   var ada = Trader {}
   ada.place(1, :coarse)
   ada.place(2, :fine)
@@ -156,7 +161,7 @@ test "an order from before leeway was saved is judged by the book as it is now" 
   expect not ada.may_cancel(0)
 }
 
-test "a discount holds only the full-price bags of its grade that came before it" {
+test "a discount can't replace the full-price bags of its grade that came before it" {
   var ada = Trader {}
   _ = ada.sees_ordered(6, :coarse)
   ada.place(2, :fine)
@@ -375,20 +380,20 @@ type Market {
 }
 
 // An order of the same grade can't have made the offer, so it's left in.
-fn Market.taken_from_without(self, later: Int, gone: Quote) -> Book {
+fn Market.taken_from_without(self, later: Int, going: Quote) -> Book {
   book = @taken_from[later]
-  if gone.grade == @ada.orders()[later].grade { book } else { book.without_order(gone) }
+  if going.grade == @ada.orders()[later].grade { book } else { book.without_order(going) }
 }
 
 // Whether Ada's later order would have been offered its discount without those bags.
-fn Market.was_on_offer(self, later: Int, gone: Quote) -> Bool {
+fn Market.was_on_offer(self, later: Int, going: Quote) -> Bool {
   taken = @ada.orders()[later]
-  taken.discounted.bags <= @taken_from_without(later, gone).on_offer(taken.grade)
+  taken.discounted.bags <= @taken_from_without(later, going).on_offer(taken.grade)
 }
 
 // Takes bags of the order at `at` out of the books that her later ones were priced by.
-fn Market.forget(edit self, at: Int, gone: Quote) {
-  for later in at + 1..@taken_from.size { @taken_from[later] = @taken_from_without(later, gone) }
+fn Market.forget(edit self, at: Int, going: Quote) {
+  for later in at + 1..@taken_from.size { @taken_from[later] = @taken_from_without(later, going) }
 }
 
 fn Market.apply(edit self, event: Event) {
@@ -448,13 +453,13 @@ fn Market.act(edit self, event: Event) {
   }
 }
 
-// Whether her later order's discount is on offer now, less the bags `gone`, that order and her
+// Whether her later order's discount is on offer now, less the bags `going`, that order and her
 // orders after it. It goes bag by bag, and not by the book's queues.
-fn Market.is_on_offer_now(self, later: Int, gone: Quote) -> Bool {
+fn Market.is_on_offer_now(self, later: Int, going: Quote) -> Bool {
   (orders, terms, stock) = (@ada.orders(), @ada.book.terms, @ada.book.stock)
   var turns = @turns
   for grade in Grade.all {
-    bags = gone.bags_of(grade) + orders[later..].sum(order => order.bags_of(grade))
+    bags = going.bags_of(grade) + orders[later..].sum(order => order.bags_of(grade))
     strike_out(edit turns, grade, bags)
   }
 
@@ -471,17 +476,17 @@ fn Market.is_on_offer_now(self, later: Int, gone: Quote) -> Bool {
     <= stock.get(taken.grade) + batches * terms.per_batch.get(taken.grade)
 }
 
-fn Market.is_held(self, at: Int, gone: Quote) -> Bool {
+fn Market.is_refused(self, at: Int, going: Quote) -> Bool {
   orders = @ada.orders()
   for later in at + 1..orders.size {
-    if not @was_on_offer(later, gone) and not @is_on_offer_now(later, gone) { return true }
+    if not @was_on_offer(later, going) and not @is_on_offer_now(later, going) { return true }
   }
 
-  gone.full_price.bags > 0
-    and orders[at + 1..].any(it => it.grade == gone.grade and it.discounted.bags > 0)
+  going.full_price.bags > 0
+    and orders[at + 1..].any(it => it.grade == going.grade and it.discounted.bags > 0)
 }
 
-test "an order is held just when a discount needs it or would replace it, whatever others do" (
+test "a withdrawal is refused just when a discount depends on its bags or would replace them" (
   events: Events,
   kept: Few,
 ) {
@@ -489,10 +494,10 @@ test "an order is held just when a discount needs it or would replace it, whatev
   for event in events {
     market.apply(event)
     for at, order in market.ada.orders() {
-      expect market.ada.may_cancel(at) == not market.is_held(at, order)
+      expect market.ada.may_cancel(at) == not market.is_refused(at, order)
       if kept < order.bags() {
         expect market.ada.may_reduce(at, kept)
-          == not market.is_held(at, market.ada.taken_off(at, kept))
+          == not market.is_refused(at, market.ada.taken_off(at, kept))
       }
     }
   }

@@ -198,7 +198,8 @@ pub fn Book.room_for(self, grade: Grade) -> Int {
   @stock.get(grade) + @terms.max_batches * @terms.per_batch.get(grade) - @ordered(grade)
 }
 
-// `has_given_up` is for a trader who has given up this grade's discount by cancelling.
+// `has_given_up` is for a trader who has given up this grade's discount, by cancelling full-price
+// bags of it or taking some off an order (rule 20).
 pub fn Book.quote(self, grade: Grade, bags: OrderSize, has_given_up: Bool = false) -> Quote {
   spec discounted = result.discounted
   spec full_price = result.full_price

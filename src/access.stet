@@ -8,6 +8,7 @@ import ../share/calendar
 import ./roles { Role }
 import ./rules { inside }
 import ./state { Order, Stage, State, Week, max_orders_a_week }
+import ./withdrawing { Withdrawal }
 
 pub fn is_manager(user: User) -> Bool { user.role >= Role.manager.rank() }
 
@@ -147,39 +148,37 @@ pub fn order(db: State, user: User, id: Str) -> OpenedOrder {
   opened(user, id, stored) else fail calls.not_found("There's no such order.")
 }
 
-// Returns why `user` can't cancel an order that they may see, or none if they can.
-pub fn cancel_refusal(
+// Returns why `user` can't cancel or reduce an order that they may see, or none if they can. Anyone
+// but a manager sees only their own.
+pub fn withdrawal_refusal(
   db: State,
   user: User,
+  withdrawal: Withdrawal,
   saved: Order,
   now: Moment,
-  action: Str = "cancel",
 ) -> Text? {
+  if withdrawal is :reduction and is_manager(user) {
+    return "A manager can only cancel a whole order."
+  }
+
   if saved.status.is_cancelled() { return "That order has already been cancelled." }
   if saved.status is :collected { return "That order has already been collected." }
   found = week(db, saved.monday)
   needs_batch = found.book.batches() > 0
   match found.stage {
-    :closed if needs_batch => "It's too late to {action}, because the bags have been made."
-    :closed => "It's too late to {action}, because the bags have been packed."
-    :in_production if needs_batch => "It's too late to {action}, because the bags are being made."
-    :in_production => "It's too late to {action}, because the bags are being packed."
+    :closed if needs_batch => "{withdrawal.too_late}, because the bags have been made."
+    :closed => "{withdrawal.too_late}, because the bags have been packed."
+    :in_production if needs_batch => "{withdrawal.too_late}, because the bags are being made."
+    :in_production => "{withdrawal.too_late}, because the bags are being packed."
     :open if calendar.has_ended(saved.monday, now) and not is_manager(user) =>
       "That week has ended, so only a manager can cancel its orders."
     :open => none
   }
 }
 
-// Returns why `user` can't reduce an order that they may see, or none if they can. Anyone but a
-// manager sees only their own.
-pub fn reduction_refusal(db: State, user: User, saved: Order, now: Moment) -> Text? {
-  if is_manager(user) { return "A manager can only cancel a whole order." }
-  cancel_refusal(db, user, saved, now, action: "reduce it")
-}
-
 // Whether `user` would lose a discount that they still have, by cancelling or reducing an order
 // that they may.
-pub fn cancelling_gives_up_discount(db: State, user: User, saved: Order) -> Bool {
+pub fn withdrawing_gives_up_discount(db: State, user: User, saved: Order) -> Bool {
   not is_manager(user)
     and saved.quote.full_price.bags > 0
     and not db.has_given_up(user.id, saved.monday, saved.quote.grade)

@@ -6,8 +6,8 @@ import ../share/book { leader_by_hand, no_stock, strike_out }
 import ../share/quote { OrderSize }
 import ../share/samples { Few, FewOrNone, sample_terms, stock_of, this_monday }
 import ../share/terms { Terms }
-import ./cancelling { swaps_for_discount }
 import ./state { Status }
+import ./withdrawing { swaps_for_discount }
 
 // A book, and one trader's orders in it, oldest first. `saved` has the cancelled ones too.
 type Trader { book: Book = Book { terms: sample_terms }, saved: List<OpenedOrder> = [] }

@@ -191,7 +191,7 @@ fn expect_no_discount_bought(trader: TestClient, withdrawn: [Order]) {
     expect week.has_given_up.get(grade) == not lost.is_empty()
     for order in orders_of(trader).filter(it => it.progress.stands and it.quote.grade == grade) {
       expect order.quote.discounted.bags == 0 or lost.all(it => it.id >= order.id)
-      expect order.cancelling_gives_up_discount
+      expect order.withdrawing_gives_up_discount
         == (lost.is_empty() and order.quote.full_price.bags > 0)
     }
   }

@@ -1,5 +1,6 @@
 // A trader's orders.
 import calls
+import json { Json }
 import time { Date }
 import server/backend { Now, Tx, User }
 import server/private_rows { Private }
@@ -8,10 +9,10 @@ import ../share/quote { OrderSize, Quote }
 import ../share/words
 import ./access { OpenedOrder }
 import ./account
-import ./cancelling
 import ./dependence { Offer }
 import ./requests
 import ./state { Stage, State, Status }
+import ./withdrawing
 
 // How far an order has got, which depends on its week as well as on itself.
 pub table Progress     | label: Str             | stands: Bool {
@@ -35,8 +36,13 @@ pub data Order {
   progress: Progress,
   may_reduce: Bool,
   may_cancel: Bool,
-  cancelling_gives_up_discount: Bool,
+  withdrawing_gives_up_discount: Bool,
   may_tick_off: Bool,
+}
+
+// A page that's still open from an earlier release reads that field by its old name.
+pub Order is Json {
+  withdrawing_gives_up_discount as "cancelling_gives_up_discount"
 }
 
 pub fn shown(db: State, user: User, order: OpenedOrder, now: Moment) -> Order {
@@ -51,9 +57,10 @@ pub fn shown(db: State, user: User, order: OpenedOrder, now: Moment) -> Order {
     quote,
     reduced_from: reduced_from?.bags(),
     progress: progress_of(status, week.stage, week.book.batches() > 0),
-    may_reduce: quote.bags() > 1 and access.reduction_refusal(db, user, order.saved, now) is none,
-    may_cancel: access.cancel_refusal(db, user, order.saved, now) is none,
-    cancelling_gives_up_discount: access.cancelling_gives_up_discount(db, user, order.saved),
+    may_reduce: quote.bags() > 1
+      and access.withdrawal_refusal(db, user, :reduction, order.saved, now) is none,
+    may_cancel: access.withdrawal_refusal(db, user, :cancellation, order.saved, now) is none,
+    withdrawing_gives_up_discount: access.withdrawing_gives_up_discount(db, user, order.saved),
     may_tick_off: access.collection_refusal(db, user, order.saved) is none,
   }
 }
@@ -133,7 +140,7 @@ fn current_quote(book: Book, accepted: Quote, has_given_up: Bool) -> Quote {
 export mutation cancel(user: User, edit db: State, edit tx: Tx, id: Text) {
   spec is_allowed = requests.may_cancel(old db, user, id, old tx.now)
     and not requests.is_before_own_discount(old db, user, id)
-  claim succeeds == (is_allowed and not requests.has_dependents(old db, user, id, 0))
+  claim succeeds == (is_allowed and not requests.order_has_dependents(old db, user, id))
 
   // No rule about discounts can trap a trader, since none applies to their latest standing order.
   claim if requests.may_cancel(old db, user, id, old tx.now)
@@ -145,7 +152,7 @@ export mutation cancel(user: User, edit db: State, edit tx: Tx, id: Text) {
   claim requests.is_store_unchanged(old db, db)
 
   order = access.order(db, user, id)
-  if access.cancel_refusal(db, user, order.saved, tx.now) is some(reason) {
+  if access.withdrawal_refusal(db, user, :cancellation, order.saved, tx.now) is some(reason) {
     fail calls.forbidden(reason)
   }
 
@@ -153,7 +160,7 @@ export mutation cancel(user: User, edit db: State, edit tx: Tx, id: Text) {
   by_manager = access.is_manager(user)
   if not by_manager {
     own_orders = access.own_orders_in(db, user, order.saved.monday)
-    check_own_discounts(week.book, order, order.saved.quote, own_orders)
+    withdrawing.check_own_discounts(:cancellation, week.book, order, order.saved.quote, own_orders)
   }
 
   week.book = week.book.without_order(order.saved.quote)
@@ -168,7 +175,7 @@ export mutation cancel(user: User, edit db: State, edit tx: Tx, id: Text) {
 export mutation reduce(user: User, edit db: State, edit tx: Tx, id: Text, bags: OrderSize) {
   spec is_allowed = requests.may_reduce(old db, user, id, bags, old tx.now)
     and not requests.is_before_own_discount(old db, user, id)
-  claim succeeds == (is_allowed and not requests.has_dependents(old db, user, id, bags))
+  claim succeeds == (is_allowed and not requests.part_has_dependents(old db, user, id, bags))
 
   claim if requests.may_reduce(old db, user, id, bags, old tx.now)
       and requests.is_latest(old db, user, id) {
@@ -180,7 +187,7 @@ export mutation reduce(user: User, edit db: State, edit tx: Tx, id: Text, bags: 
   claim requests.is_store_unchanged(old db, db)
 
   order = access.order(db, user, id)
-  if access.reduction_refusal(db, user, order.saved, tx.now) is some(reason) {
+  if access.withdrawal_refusal(db, user, :reduction, order.saved, tx.now) is some(reason) {
     fail calls.forbidden(reason)
   }
 
@@ -188,32 +195,12 @@ export mutation reduce(user: User, edit db: State, edit tx: Tx, id: Text, bags: 
   left = quote.reduced_to(bags) else fail calls.invalid(words.reduction_range(quote.bags()))
   taken_off = quote.less(left)
   var week = access.week(db, monday)
-  check_own_discounts(week.book, order, taken_off, access.own_orders_in(db, user, monday))
+  own_orders = access.own_orders_in(db, user, monday)
+  withdrawing.check_own_discounts(:reduction, week.book, order, taken_off, own_orders)
 
   week.book = week.book.without_order(taken_off)
   db.weeks.put(monday, week)
   db.orders.put(id, Private(order.trader_id, order.saved.reduced_to(left)))
-}
-
-// `bags` is all or part of `order`, which its trader wants to take out of the week.
-fn check_own_discounts(book: Book, order: OpenedOrder, bags: Quote, own_orders: [OpenedOrder]) {
-  spec is_swap = cancelling.swaps_for_discount(order, own_orders)
-  claim fails == (is_swap or dependence.has_dependents_by_rule(book, order.id, bags, own_orders))
-
-  if dependence.has_dependents(book, order.id, bags, own_orders) {
-    gone = if bags == order.saved.quote { "this order" } else { "the bags that would come off" }
-    fail calls.invalid(
-      "Without {gone}, the discounted bags that you took later wouldn't be on offer. "
-        + "Cancel those first, or ask a manager."
-    )
-  }
-
-  if cancelling.swaps_for_discount(order, own_orders) {
-    fail calls.invalid(
-      "This order has full-price bags, and you ordered {order.saved.quote.grade.name} at the "
-        + "discount after it. Cancel that order first, or ask a manager."
-    )
-  }
 }
 
 pub fn set_status(edit db: State, order: OpenedOrder, status: Status) {

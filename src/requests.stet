@@ -74,30 +74,20 @@ pub spec fn is_placed(
     and identical(new_week.book, old_week.book.with_order(accepted))
 }
 
-// ## Cancelling
+// ## What cancelling and reducing share
 
-pub spec fn may_cancel(db: State, user: User, id: Text, now: Moment) -> Bool {
-  stored = db.orders.row(id) else return false
-  monday = inside(stored).monday
-  inside(stored).status is :placed
-    and db.weeks.row(monday)?.stage == :open
-    and (is_manager(user) or (stored.owner == user.id and not calendar.has_ended(monday, now)))
-}
-
-// Whether a trader has to give up their own discounts before they can cancel this order, or
-// reduce it to `kept` bags if that is more than 0.
-pub spec fn has_dependents(db: State, user: User, id: Text, kept: Int) -> Bool {
+// Rule 17, which dependence.stet spells out, for the bags `going` of a saved order. It doesn't bind
+// a manager.
+spec fn has_dependents(db: State, user: User, id: Text, going: Quote) -> Bool {
   opaque
   stored = db.orders.row(id) else return false
   week = db.weeks.row(inside(stored).monday) else return false
   own_orders = access.own_orders_in(db, user, inside(stored).monday)
-  quote = inside(stored).quote
-  going = if quote.reduced_to(kept) is some(left) { quote.less(left) } else { quote }
   not is_manager(user) and dependence.has_dependents_by_rule(week.book, id, going, own_orders)
 }
 
-// Whether a trader's order has full-price bags, and a later one of theirs stands with discounted
-// bags of the same grade and week.
+// Rule 20: whether a trader's order has full-price bags, and a later one of theirs stands with
+// discounted bags of the same grade and week.
 pub spec fn is_before_own_discount(db: State, user: User, id: Text) -> Bool {
   stored = db.orders.row(id) else return false
   order = inside(stored)
@@ -125,6 +115,22 @@ spec fn standing_quote(db: State, user: User, monday: Date, id: Text) -> Quote? 
   order = inside(stored)
   if stored.owner != user.id or order.monday != monday { return none }
   if order.status is :placed | :collected { order.quote } else { none }
+}
+
+// ## Cancelling
+
+pub spec fn may_cancel(db: State, user: User, id: Text, now: Moment) -> Bool {
+  stored = db.orders.row(id) else return false
+  monday = inside(stored).monday
+  inside(stored).status is :placed
+    and db.weeks.row(monday)?.stage == :open
+    and (is_manager(user) or (stored.owner == user.id and not calendar.has_ended(monday, now)))
+}
+
+// Whether a later discount of the trader's depends on that order.
+pub spec fn order_has_dependents(db: State, user: User, id: Text) -> Bool {
+  stored = db.orders.row(id) else return false
+  has_dependents(db, user, id, inside(stored).quote)
 }
 
 // Just that order is cancelled, and its bags leave its week's totals.
@@ -157,6 +163,13 @@ pub spec fn may_reduce(db: State, user: User, id: Text, bags: Int, now: Moment) 
   not is_manager(user)
     and may_cancel(db, user, id, now)
     and 1 <= bags < quote.full_price.bags + quote.discounted.bags
+}
+
+// Whether a later discount of the trader's depends on the bags that would come off that order.
+pub spec fn part_has_dependents(db: State, user: User, id: Text, kept: Int) -> Bool {
+  stored = db.orders.row(id) else return false
+  left = inside(stored).quote.reduced_to(kept) else return false
+  has_dependents(db, user, id, inside(stored).quote.less(left))
 }
 
 // Just that order changes. It keeps that many of its bags at their prices, and the rest leave its

@@ -223,3 +223,14 @@ test "an order of one bag can't be reduced" with scenarios {
       and e.message == "This order has only 1 bag. To keep none, cancel it."
   })
 }
+
+// ## Earlier releases
+
+test "a page from an earlier release can still tell that a discount would be given up"
+    with scenarios {
+  play(() => {
+    (_, ada) = (open_this_week(), joined("ada"))
+    buy(ada, 2, :fine)
+    expect ada.post_call(Server.orders.mine()).contains(`"cancelling_gives_up_discount":true`)
+  })
+}

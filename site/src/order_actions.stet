@@ -39,7 +39,7 @@ pub view OrderActions(order: Order, on.reduce) {
 }
 
 fn cancel(order: Order) {
-  warning = if order.cancelling_gives_up_discount {
+  warning = if order.withdrawing_gives_up_discount {
     " {words.giving_up_discount(order.quote.grade)}"
   } else if order.quote.discounted.bags > 0 {
     " Its discount may not be offered again."

@@ -32,7 +32,7 @@ pub view ReduceDialog(order: Order, on.close) {
       } else if @left is some(left) {
         <QuoteLines quote={left}/>
       }
-      if order.cancelling_gives_up_discount {
+      if order.withdrawing_gives_up_discount {
         <p class="alert warning">{words.giving_up_discount(order.quote.grade)}</p>
       }
       <footer>

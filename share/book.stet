@@ -54,7 +54,17 @@ pub fn Book.batches(self) -> Int {
 }
 
 pub fn Book.has_stock(self) -> Bool { @stock != no_stock }
-pub fn Book.is_all_from_stock(self) -> Bool { @has_stock() and @batches() == 0 }
+
+// Where a week's bags come from, which decides what's said about making them. There are two ways to
+// need no batch, and an empty week mustn't be told that its bags come from stock.
+pub type Supply =
+  | batches  // It needs at least one, whether or not it has stock too.
+  | stock    // It has stock, which covers any orders.
+  | empty    // It has no stock, and no bags are ordered.
+
+pub fn Book.supply(self) -> Supply {
+  if @batches() > 0 { :batches } else if @has_stock() { :stock } else { :empty }
+}
 
 pub fn Book.made(self, grade: Grade) -> Int { @batches() * @terms.per_batch.get(grade) }
 

@@ -103,6 +103,13 @@ test "while a week needs no batch, all of its stock is on offer" {
   expect book.quote(:fine, 2, has_given_up: true).full_price == Lot(2, 40_000)
 }
 
+test "a week needs no batch either because its stock covers it, or because it's empty" {
+  expect book_of(0, 0, 0).supply() is :empty and book_of(0, 0, 1).supply() is :batches
+  for (coarse, supply) in [(0, Supply.stock), (14, Supply.stock), (15, Supply.batches)] {
+    expect book_of(0, 0, coarse).with_stock(stock_of(0, 0, 14)).supply() == supply
+  }
+}
+
 test "free bags save batches only as far as a week may hold them" {
   book = book_of(0, 0, 20)
   expect book.batches_saved_by(PerGrade { fine: 2, medium: 27, coarse: 14 }) == 7

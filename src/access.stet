@@ -4,6 +4,7 @@ import calls
 import time { Date }
 import server/backend { User }
 import server/private_rows { Private }
+import ../share/book { Supply }
 import ../share/calendar
 import ./roles { Role }
 import ./rules { inside }
@@ -40,27 +41,19 @@ pub fn week_to_stock(db: State, monday: Date) -> Week {
 // Returns why `user` can't order from a week, or none if they can. The page is sent this too, so it
 // offers only what the server would allow.
 pub fn order_refusal(user: User, monday: Date, saved: Week, now: Moment) -> Str? {
-  if saved.book.is_all_from_stock() {
-    if saved.stage is :closed { return "This week is closed. Its bags came from stock." }
-    if saved.stage is :in_production {
-      return "Orders have stopped. This week's bags come from stock."
-    }
-  }
-
-  if saved.book.batches() == 0 {
-    if saved.stage is :closed { return "This week is closed. It needed no batch." }
-    if saved.stage is :in_production { return "Orders have stopped. This week needs no batch." }
-  }
-
-  order_rules(saved.stage, calendar.has_ended(monday, now), is_manager(user))
+  order_rules(saved.stage, saved.book.supply(), calendar.has_ended(monday, now), is_manager(user))
 }
 
-table order_rules(stage: Stage, has_ended: Bool, by_manager: Bool) -> Str? {
-  :closed        | _     | _     => "This week is closed. Its batches have been made."
-  :in_production | _     | _     => "Orders have stopped, because this week's batches are being made."
-  :open          | true  | _     => "This week has ended."
-  :open          | false | true  => "Managers set the prices, so they can't place orders."
-  :open          | false | false => none
+table order_rules(stage: Stage, supply: Supply, has_ended: Bool, by_manager: Bool) -> Str? {
+  :closed        | :batches | _     | _     => "This week is closed. Its batches have been made."
+  :closed        | :stock   | _     | _     => "This week is closed. Its bags came from stock."
+  :closed        | :empty   | _     | _     => "This week is closed. It needed no batch."
+  :in_production | :batches | _     | _     => "Orders have stopped, because this week's batches are being made."
+  :in_production | :stock   | _     | _     => "Orders have stopped. This week's bags come from stock."
+  :in_production | :empty   | _     | _     => "Orders have stopped. This week needs no batch."
+  :open          | _        | true  | _     => "This week has ended."
+  :open          | _        | false | true  => "Managers set the prices, so they can't place orders."
+  :open          | _        | false | false => none
 }
 
 pub fn week_to_order_from(db: State, user: User, monday: Date, now: Moment) -> Week {
@@ -164,16 +157,23 @@ pub fn withdrawal_refusal(
   if saved.status.is_cancelled() { return "That order has already been cancelled." }
   if saved.status is :collected { return "That order has already been collected." }
   found = week(db, saved.monday)
-  needs_batch = found.book.batches() > 0
-  match found.stage {
-    :closed if needs_batch => "{withdrawal.too_late}, because the bags have been made."
-    :closed => "{withdrawal.too_late}, because the bags have been packed."
-    :in_production if needs_batch => "{withdrawal.too_late}, because the bags are being made."
-    :in_production => "{withdrawal.too_late}, because the bags are being packed."
-    :open if calendar.has_ended(saved.monday, now) and not is_manager(user) =>
-      "That week has ended, so only a manager can cancel its orders."
-    :open => none
+  if why_too_late(found.stage, found.book.supply()) is some(reason) {
+    return "{withdrawal.too_late}, because {reason}."
   }
+
+  if calendar.has_ended(saved.monday, now) and not is_manager(user) {
+    return "That week has ended, so only a manager can cancel its orders."
+  }
+
+  none
+}
+
+table why_too_late(stage: Stage, supply: Supply) -> Str? {
+  :closed        | :batches         => "the bags have been made"
+  :closed        | :stock or :empty => "the bags have been packed"
+  :in_production | :batches         => "the bags are being made"
+  :in_production | :stock or :empty => "the bags are being packed"
+  :open          | _                => none
 }
 
 // Whether `user` would lose a discount that they still have, by cancelling or reducing an order

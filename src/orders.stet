@@ -4,7 +4,7 @@ import json { Json }
 import time { Date }
 import server/backend { Now, Tx, User }
 import server/private_rows { Private }
-import ../share/book { Book }
+import ../share/book { Book, Supply }
 import ../share/quote { OrderSize, Quote }
 import ../share/words
 import ./access { OpenedOrder }
@@ -56,7 +56,7 @@ pub fn shown(db: State, user: User, order: OpenedOrder, now: Moment) -> Order {
     monday,
     quote,
     reduced_from: reduced_from?.bags(),
-    progress: progress_of(status, week.stage, week.book.batches() > 0),
+    progress: progress_of(status, week.stage, week.book.supply()),
     may_reduce: quote.bags() > 1
       and access.withdrawal_refusal(db, user, :reduction, order.saved, now) is none,
     may_cancel: access.withdrawal_refusal(db, user, :cancellation, order.saved, now) is none,
@@ -65,14 +65,14 @@ pub fn shown(db: State, user: User, order: OpenedOrder, now: Moment) -> Order {
   }
 }
 
-table progress_of(status: Status, stage: Stage, needs_batch: Bool) -> Progress {
-  :placed               | :open          | _     => :ordered
-  :placed               | :in_production | true  => :being_made
-  :placed               | :in_production | false => :being_packed
-  :placed               | :closed        | _     => :ready
-  :collected            | _              | _     => :collected
-  :cancelled            | _              | _     => :cancelled
-  :cancelled_by_manager | _              | _     => :cancelled_by_manager
+table progress_of(status: Status, stage: Stage, supply: Supply) -> Progress {
+  :placed               | :open          | _                => :ordered
+  :placed               | :in_production | :batches         => :being_made
+  :placed               | :in_production | :stock or :empty => :being_packed
+  :placed               | :closed        | _                => :ready
+  :collected            | _              | _                => :collected
+  :cancelled            | _              | _                => :cancelled
+  :cancelled_by_manager | _              | _                => :cancelled_by_manager
 }
 
 // Gives the newest first.

@@ -21,7 +21,7 @@ pub view BatchChart(book: Book, is_made: Bool) {
         <p>"This week's stock is {words.bags_of_each(book.stock_bags())}, which is used first."</p>
       }
     </hgroup>
-    if book.batches() > 0 or book.has_stock() {
+    if book.supply() is not :empty {
       for grade in Grade.all {
         <GradeBar book={book} grade={grade} is_made={is_made}/>
       }

@@ -1,7 +1,7 @@
 // Tells a manager what a week needs next, and has the buttons that move it on.
 import calls
 import widgets/dialog
-import ../../share/book { Book }
+import ../../share/book { Book, Supply }
 import ../../share/words
 import ../../src/production { Plan }
 import ../../src/weeks
@@ -13,7 +13,7 @@ pub view NextStep(plan: Plan, book: Book, waiting: Int, for_disabled: Int) {
 
   fn close() {
     to_store = book.spare_bags()
-    made = if book.is_all_from_stock() { "no batch" } else { words.batches(plan.batches) }
+    made = if book.supply() is :stock { "no batch" } else { words.batches(plan.batches) }
     is_sure = await dialog.confirm(
       "Close this week?",
       detail: "This records {made} as made, and shows traders that their bags are ready. The store gets {words.bags_of_each(to_store)}. It can't be undone.",
@@ -40,13 +40,7 @@ pub view NextStep(plan: Plan, book: Book, waiting: Int, for_disabled: Int) {
     match plan.stage {
       :open => {
         <p>
-          <strong>
-            if book.is_all_from_stock() {
-              "Ready to hand over the stock? "
-            } else {
-              "Ready to harvest? "
-            }
-          </strong>
+          <strong>{ready_text(book.supply())}</strong>
           "Stop the orders first, so that these figures can't change."
         </p>
         if for_disabled > 0 { <p class="alert warning">{disabled_text(for_disabled)}</p> }
@@ -58,14 +52,7 @@ pub view NextStep(plan: Plan, book: Book, waiting: Int, for_disabled: Int) {
         </button>
       }
       :in_production => {
-        <p>
-          <strong>"Orders have stopped. "</strong>
-          if book.is_all_from_stock() {
-            "No batch is needed, so the week can be closed."
-          } else {
-            "Close the week once the batches are made."
-          }
-        </p>
+        <p><strong>"Orders have stopped. "</strong>{closing_advice(book.supply())}</p>
         <button on.click={await Server.production.move_to(@decision.seen, :open)}>
           "Reopen orders"
         </button>
@@ -74,6 +61,17 @@ pub view NextStep(plan: Plan, book: Book, waiting: Int, for_disabled: Int) {
       :closed => <p><strong>"This week is closed. "</strong>{collection_text(waiting)}</p>
     }
   </div>
+}
+
+// An empty week has no stock to hand over, so here it gets the usual words.
+table ready_text(supply: Supply) -> Str {
+  :batches or :empty => "Ready to harvest? "
+  :stock             => "Ready to hand over the stock? "
+}
+
+table closing_advice(supply: Supply) -> Str {
+  :batches or :empty => "Close the week once the batches are made."
+  :stock             => "No batch is needed, so the week can be closed."
 }
 
 fn disabled_text(count: Int) -> Text {

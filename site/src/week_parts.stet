@@ -1,4 +1,5 @@
 // What several screens say about a week.
+import ../../share/book { Supply }
 import ../../share/grades { Grade }
 import ../../share/words
 import ../../src/weeks { Week }
@@ -14,12 +15,14 @@ pub view StageBadge(week: Week) {
   match week.stage {
     :open if week.is_taking_orders => <span class="badge success">"Taking orders"</span>
     :open => <span class="badge danger">"Ended"</span>
-    :in_production if week.book.batches() == 0 => <span class="badge warning">
-      "Orders stopped"
-    </span>
-    :in_production => <span class="badge warning">"In production"</span>
+    :in_production => <span class="badge warning">{production_label(week.book.supply())}</span>
     :closed => <span class="badge">"Closed"</span>
   }
+}
+
+table production_label(supply: Supply) -> Str {
+  :batches         => "In production"
+  :stock or :empty => "Orders stopped"
 }
 
 // An offer isn't shown once nobody can take it, or to a trader who has given it up.

@@ -77,3 +77,8 @@ view Sections(is_manager: Bool) {
 // An input and its label. If what's typed is refused, Stet puts the reason after the label, inside
 // the div.
 pub view Field(label: Str, ...input) {<div><label>{label} <input .../></label></div>}
+
+// The same, for a whole number that has to be given.
+pub view NumberField(label: Str, ...input) {
+  <div><label>{label} <input inputmode="numeric" autocomplete="off" required .../></label></div>
+}

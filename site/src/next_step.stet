@@ -1,49 +1,26 @@
 // Tells a manager what a week needs next, and has the buttons that move it on.
 import calls
-import widgets/dialog
 import ../../share/book { Book, Supply }
-import ../../share/words
 import ../../src/production { Plan }
-import ../../src/weeks
+import ./closing
 
-// `waiting` is how many orders are ready to collect, and `for_disabled` how many are disabled
-// traders'.
-pub view NextStep(plan: Plan, book: Book, waiting: Int, for_disabled: Int) {
+// `ready_count` orders are ready to collect, and `marked_count` are marked as a disabled trader's.
+pub view NextStep(plan: Plan, book: Book, ready_count: Int, marked_count: Int) {
   live decision = calls.deciding_on(plan)
 
   fn close() {
-    to_store = book.spare_bags()
-    made = if book.supply() is :stock { "no batch" } else { words.batches(plan.batches) }
-    is_sure = await dialog.confirm(
-      "Close this week?",
-      detail: "This records {made} as made, and shows traders that their bags are ready. The store gets {words.bags_of_each(to_store)}. It can't be undone.",
-      accept: "Close it",
-      decline: "Not yet",
-    )
-    if not is_sure { return }
-
-    await Server.production.move_to(@decision.seen, :closed, to_store) catch e {
-      // Once the page has drawn a new plan, it stops the call itself, so the server can't say why.
-      if e.code == "changed_elsewhere" {
-        week = await Server.weeks.one(plan.monday)
-        spare = week.book.spare_bags()
-        if week.stage is :in_production and spare != to_store {
-          fail calls.invalid(words.not_closed(spare))
-        }
-      }
-
-      fail e
-    }
+    to_store = await closing.ask(plan, book) else return
+    await closing.close_week(@decision.seen, to_store)
   }
 
   <div class="card next-step screen-only">
     match plan.stage {
       :open => {
         <p>
-          <strong>{ready_text(book.supply())}</strong>
+          <strong>{stopping_question(book.supply())}</strong>
           "Stop the orders first, so that these figures can't change."
         </p>
-        if for_disabled > 0 { <p class="alert warning">{disabled_text(for_disabled)}</p> }
+        if marked_count > 0 { <p class="alert warning">{disabled_text(marked_count)}</p> }
         <button
           class="primary"
           on.click={await Server.production.move_to(@decision.seen, :in_production)}
@@ -58,13 +35,13 @@ pub view NextStep(plan: Plan, book: Book, waiting: Int, for_disabled: Int) {
         </button>
         <button class="primary" on.click={await close()}>"Close the week"</button>
       }
-      :closed => <p><strong>"This week is closed. "</strong>{collection_text(waiting)}</p>
+      :closed => <p><strong>"This week is closed. "</strong>{collection_text(ready_count)}</p>
     }
   </div>
 }
 
 // An empty week has no stock to hand over, so here it gets the usual words.
-table ready_text(supply: Supply) -> Str {
+table stopping_question(supply: Supply) -> Str {
   :batches or :empty => "Ready to harvest? "
   :stock             => "Ready to hand over the stock? "
 }
@@ -82,7 +59,7 @@ fn disabled_text(count: Int) -> Text {
   "{count.with_commas()} orders are disabled traders'. They count until you cancel them."
 }
 
-fn collection_text(waiting: Int) -> Text {
-  if waiting == 0 { return "No order is waiting to be collected." }
-  "{waiting.with_noun("order is", "orders are")} waiting to be collected."
+fn collection_text(count: Int) -> Text {
+  if count == 0 { return "No order is waiting to be collected." }
+  "{count.with_noun("order is", "orders are")} waiting to be collected."
 }

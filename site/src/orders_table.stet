@@ -61,8 +61,13 @@ fn columns_for(scope: Scope) -> List<Column> {
 // A few rows are easier to read than to search.
 const few_rows = 8
 
-// `for_disabled` has the ids of the orders to mark as a disabled trader's.
-pub view OrdersTable(list: List<Order>, scope: Scope, empty: Str, for_disabled: Set<Text> = Set()) {
+// The orders in `marked_order_ids` are marked "Trader disabled".
+pub view OrdersTable(
+  list: List<Order>,
+  scope: Scope,
+  empty: Str,
+  marked_order_ids: Set<Text> = Set(),
+) {
   live by_id = Map.of(list, order => (order.id, order))
 
   // The dialog keeps the order as it was shown, so it doesn't change under the trader's finger.
@@ -98,7 +103,7 @@ pub view OrdersTable(list: List<Order>, scope: Scope, empty: Str, for_disabled: 
           <Cell
             order={order}
             field={field}
-            is_for_disabled={for_disabled.has(order.id)}
+            is_marked={marked_order_ids.has(order.id)}
             on.reduce={@reducing = order}
           />
         }
@@ -122,7 +127,7 @@ fn choices_text(query: Query, columns: [Column]) -> Text {
   text
 }
 
-view Cell(order: Order, field: Str, is_for_disabled: Bool, on.reduce) {
+view Cell(order: Order, field: Str, is_marked: Bool, on.reduce) {
   live quote = order.quote
 
   match field {
@@ -130,7 +135,7 @@ view Cell(order: Order, field: Str, is_for_disabled: Bool, on.reduce) {
     "trader" => <span class="trader">
       {order.trader}
       <small>{order.trader_email}</small>
-      if is_for_disabled { <span class="badge danger">"Trader disabled"</span> }
+      if is_marked { <span class="badge danger">"Trader disabled"</span> }
     </span>
     "week" => <a href="/weeks/{order.monday}">{words.date(order.monday)}</a>
     "grade" => <span class="grade-name grade-{@quote.grade.name}">{@quote.grade.label}</span>

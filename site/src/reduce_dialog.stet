@@ -5,8 +5,8 @@ import widgets/toasts
 import ../../share/quote { Quote }
 import ../../share/words
 import ../../src/orders { Order }
+import ./layout { NumberField }
 import ./quote_lines { QuoteLines }
-import ./terms_fields { Number }
 
 pub view ReduceDialog(order: Order, on.close) {
   var bags = Draft<Int>.blank()
@@ -26,7 +26,7 @@ pub view ReduceDialog(order: Order, on.close) {
         <h2>{@title}</h2>
         <p>"{words.week_name(order.monday)}. The bags that you keep stay at their prices."</p>
       </hgroup>
-      <Number label="Bags to keep" autofocus value={edit @bags}/>
+      <NumberField label="Bags to keep" autofocus value={edit @bags}/>
       if @is_refused {
         <p class="danger" role="alert">{words.reduction_range(order.quote.bags())}</p>
       } else if @left is some(left) {

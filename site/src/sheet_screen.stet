@@ -21,8 +21,10 @@ import ./week_parts { WeekHeading }
 view SheetScreen(monday: Date) at "/weeks/{monday}/sheet" in Shell {
   live week = await Server.weeks.one(monday)
   live sheet = await Server.production.sheet(monday)
-  live disabled = await Server.people.disabled_ids()
-  live for_disabled = waiting_for(Set.of(@disabled), @sheet.orders)
+  live disabled_trader_ids = await Server.people.disabled_ids()
+
+  // These are marked in the table as a disabled trader's, and counted beside "Stop orders".
+  live marked_order_ids = outstanding_order_ids(Set.of(@disabled_trader_ids), @sheet.orders)
 
   <title>{words.week_name(monday)}</title>
   <header>
@@ -37,8 +39,8 @@ view SheetScreen(monday: Date) at "/weeks/{monday}/sheet" in Shell {
   <NextStep
     plan={@sheet.plan}
     book={@week.book}
-    waiting={@sheet.orders.count(order => order.progress is :ready)}
-    for_disabled={@for_disabled.size}
+    ready_count={@sheet.orders.count(order => order.progress is :ready)}
+    marked_count={@marked_order_ids.size}
   />
   <BatchChart book={@week.book} is_made={@week.stage is :closed}/>
   <section>
@@ -46,16 +48,16 @@ view SheetScreen(monday: Date) at "/weeks/{monday}/sheet" in Shell {
     <OrdersTable
       list={@sheet.orders}
       scope={:everyones_in_week}
-      for_disabled={@for_disabled}
+      marked_order_ids={@marked_order_ids}
       empty="Nobody has ordered from this week."
     />
   </section>
 }
 
 // Gives the ids of those traders' orders that aren't cancelled or collected.
-fn waiting_for(traders: Set<Text>, list: [Order]) -> Set<Text> {
-  waiting = list.filter(order => order.progress.stands and order.progress is not :collected)
-  Set.of(waiting.filter(order => traders.has(order.trader_id)).map(order => order.id))
+fn outstanding_order_ids(trader_ids: Set<Text>, list: [Order]) -> Set<Text> {
+  outstanding = list.filter(order => order.progress.stands and order.progress is not :collected)
+  Set.of(outstanding.filter(order => trader_ids.has(order.trader_id)).map(order => order.id))
 }
 
 view SheetTools(week: Week, may_remove: Bool) {

@@ -6,8 +6,7 @@ import ../../share/book { Book }
 import ../../share/grades { Grade, PerGrade }
 import ../../share/words
 import ../../src/storehouse
-import ./layout { Shell }
-import ./terms_fields { Number }
+import ./layout { NumberField, Shell }
 
 view StockScreen(monday: Date) at "/weeks/{monday}/stock" in Shell {
   live stocking = await Server.storehouse.stocking(monday)
@@ -32,9 +31,9 @@ view StockScreen(monday: Date) at "/weeks/{monday}/stock" in Shell {
       "It has {words.bags_of_each(@stocking.free)} free."
     </p>
     <div class="three-across">
-      <Number label="Stock of fine" value={edit @draft.fine}/>
-      <Number label="Stock of medium" value={edit @draft.medium}/>
-      <Number label="Stock of coarse" value={edit @draft.coarse}/>
+      <NumberField label="Stock of fine" value={edit @draft.fine}/>
+      <NumberField label="Stock of medium" value={edit @draft.medium}/>
+      <NumberField label="Stock of coarse" value={edit @draft.coarse}/>
     </div>
     if @draft.value() is some(typed) {
       <Outcome

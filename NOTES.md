@@ -69,7 +69,7 @@ A trader *withdraws* bags when they cancel their own order or take bags off it. 
 - The store's list has a line for each grade that moved, dated by Nigeria's clock. Its bags are what the free bags gained or lost.
 
 ### People and the manager's sheet
-- The sign-in page tells a visitor to ask the cooperative's manager for an invitation. Anyone who joined before that was needed is still a trader.
+- The sign-in page tells a visitor to ask the cooperative's manager for an invitation. Anyone who joined before that was needed keeps their account.
 - The sheet gives each order's trader by name and email address. It shows and prints up to 1,000 orders at a time, and only those that match its search and filters.
 - Disabling a trader leaves their orders in the book. They count until a manager cancels them, and don't prevent stopping orders. While the trader is disabled, the sheet marks those that aren't cancelled or collected "Trader disabled", on paper too, and an open week says beside "Stop orders" how many there are.
 - The app takes no payments, and sends no mail about orders.

@@ -1,89 +1,77 @@
 # Fine, Medium and Coarse
 
-A cassava cooperative's order book for gari. Every batch sifts into fine, medium and coarse bags, so the most demanded grade decides how many batches a week needs, and the other two are left over. Traders see that surplus at a discount as it appears, and can reduce or cancel an order while its week takes orders. The manager sees the roots to harvest, stops the orders, closes the week when the batches are made, and ticks off each order as it's collected. A closed week's spare bags go to the store, and the manager can give them to a later week as stock, which is sold before anything more is harvested.
+This is the order book of a Nigerian cooperative that makes gari, which is toasted cassava granules. Every batch sifts into fine, medium and coarse bags, so the grade that's most in demand decides how many batches a week needs, and bags of the other two are left spare. The app offers those spare bags at a discount, so that more of each harvest is sold.
 
-## Starting it
-It's written in Stet, and its tests and `stet run --watch` need Node 22.15 or later.
+A **trader** orders bags for a week, and can reduce or cancel an order while that week takes orders. A **manager** sets each week's terms, sees the roots to harvest, and closes the week when its batches are made. Bags that are still spare then go to the cooperative's **store**. The manager can give them to a later week as **stock**, which is used before anything more is harvested. An **admin** is a manager who also gives out roles, and can demote or disable another admin. People join only by invitation.
 
-    ADMIN_EMAIL=you@example.com ADMIN_PASSWORD=a-long-password stet run --watch
+## Running a first week
+The app is written in Stet. Start it from this folder, and it saves its data in data/.
 
-Sign in at http://127.0.0.1:8081 with those details, and open a week. Managers can't order, so to try that, you need a trader:
-1. Go to People, and invite someone as a trader, with any email address.
-2. With no mail relay, the invitation is printed in the terminal. Open its link, such as `http://127.0.0.1:8080/reset#…`, in a private window.
-3. Choose a password there, and sign in with that address.
+    ADMIN_EMAIL=you@example.com ADMIN_PASSWORD=a-long-password stet run
 
-While you work on it:
+1. Go to http://127.0.0.1:8080, and sign in with that address and password.
+2. Press "Open a week", type these terms, and press "Open for orders".
 
+   | Field | Type |
+   |-|-|
+   | Bags of fine | 3 |
+   | Bags of medium | 5 |
+   | Bags of coarse | 2 |
+   | Roots for a batch (kg) | 2200 |
+   | Most batches in the week | 12 |
+   | Fine (₦) | 40000 |
+   | Medium (₦) | 34000 |
+   | Coarse (₦) | 30000 |
+   | Discount on spare bags (%) | 15 |
+
+3. Managers can't order, so go to "People" and invite two traders, Ada at ada@example.com and Bola at bola@example.com. No mail is sent. The terminal prints each one's link instead, which looks like `http://127.0.0.1:8080/reset#…`.
+4. Open Ada's link in a private window, and set a password. Press "Sign in with it", and sign in as Ada.
+5. Press "Order bags", type 19 in "Bags of fine", and press "Order fine" and then "Place order". It costs ₦760,000. That takes 7 batches, which leave 35 bags of medium and 14 of coarse spare.
+6. In the same private window, open Bola's link and sign in as Bola in the same way. Press "Order bags", and coarse now says "14 bags spare, at 15% off". Order 4 of them. They cost ₦102,000 in place of ₦120,000, and add no batch.
+7. Back in the first window, go to "Weeks" and press "Manage". This is the week's sheet, which says to harvest 15,400 kg of roots for 7 batches.
+8. Press "Stop orders". Once the batches are made, press "Close the week" and then "Close it". The store gets 2 bags of fine, 35 of medium and 10 of coarse, and each order has a "Hand over" button for when its trader comes.
+
+## What's proved, and what's only tested
+Stet's prover checks a rule for every possible input, where a test tries only some. The three rules of the brief, SPEC.md, are proved.
+1. **The batch count is the smallest that covers every grade's orders,** once the week's stock is used.
+2. **Discounted bags never force an extra batch when they're ordered.**
+3. **A trader keeps the price that they accepted** for each bag, whoever cancels later.
+
+The first is proved of the arithmetic, and the totals that it's given are proved to be the sum of the week's orders. The other two are proved of every change that the server can save, even by a route that's added later. So are these:
+- A new order has its trader's prices of that moment, and no week goes over its limit of batches. A closed week never changes.
+- Only a trader orders, and only they reduce their order. Only they or a manager cancel it. Only a manager runs a week, hands over an order or moves bags in or out of the store.
+- No trader can swap their full-price bags for discounted ones of the same grade and week.
+- Every bag in the store or in a week's stock is accounted for, by a closed week or by a manager's correction.
+
+These are proved of today's code:
+- The most demanded grade is never discounted, and the others' spare bags all are, unless the trader has given up that discount (rule 20 in NOTES.md). In a tie, the grade that got there first is the most demanded.
+- Each request that changes a week, an order or the store is accepted just when it's valid, and then saves what was asked. So a trader can always cancel their latest order while its week takes orders.
+- A query can open an order only for its trader or a manager, and a request to join is always refused.
+
+**Where the proofs stop.**
+- A trader can't cancel or reduce an order if a later discount of theirs depends on it (rule 17). Whether that discount would be on offer now without those bags is proved. Whether it would have been when it was taken is only tested, and so is listing the trader's orders once each and oldest first.
+- Which Mondays can be opened is only tested. So is spotting that a manager's form, or the harvest that they saw, is out of date.
+- A new route wouldn't be bound by the proofs about today's requests. It could break rule 17, change who wins a tie, name the wrong week in the store's list, or close a week that's still open.
+- The proofs take it that Stet's database works as its authors say, that later orders get later ids, that sign-in finds the right person, and that the ranks in src/roles.stet are right. They're about calls that finish, so a valid request could still crash, which the tests look for.
+- The proofs are about changes, and not about data that an earlier release saved. When a new release starts, it only checks that the saved totals add up.
+- Two rules are checked as the server runs, and not proved. Only a manager sets someone else's name, and a week that's being removed has no bags ordered.
+
+**The screens are only tested,** with all that they show and print, such as the weight of roots, and that the page sends the price that it showed. So are accounts and mail, that there's no other way to join, and that a trader can't see the store or tell who else has ordered or is disabled. So are opening older data, races, lost replies and crashes.
+
+## Reading it
+NOTES.md has the rules, which the code's comments cite by number.
+- share/book.stet works out a week's batches, ties, offers and prices. share/quote.stet has an order's price, and what's left when it's reduced.
+- src/orders.stet places, cancels and reduces orders. src/withdrawing.stet has what cancelling and reducing share, and src/dependence.stet has rule 17.
+- src/planning.stet opens a week, src/production.stet closes it, and src/storehouse.stet keeps the store.
+- src/state.stet has the saved data and its rules, and src/access.stet says who may do what. src/requests.stet tells the prover when each request is valid, and what it saves.
+- The screens are in site/src/, and their tests in src/screens/. The helpers that tests share are in src/helpers.tests, and their sample values in share/samples.tests.
+
+Use these commands as you work. The first two need Node 22.15 or later.
+
+    stet run --watch    # serves the app at http://127.0.0.1:8081, and follows your edits
     stet test           # checks the code and runs its tests
     stet prove          # proves its claims
     stet accept         # records the stored types, after they change
-
-Joining is by a manager's invitation only. Admins give out roles, and can demote or disable each other.
-
-## Reading it
-NOTES.md has the rules. share/book.stet works out batches, offers and quotes, share/quote.stet what's left of a reduced order, and src/dependence.stet whether a trader's later discount holds an order or part of one. src/storehouse.stet has the cooperative's store of bags. src/state.stet has the saved data and its rules, src/access.stet says who may do what, and src/requests.stet says when each request is valid and what it saves. The screens are in site/src/, and their tests in src/screens/.
-
-## What's proved, and what's tested
-**Proved of the arithmetic,** for any terms, stock and totals:
-- The batch count is the smallest that, with the week's stock, covers every grade's total. More stock never adds a batch.
-- A grade's spare bags are its stock and what's made, less its orders. With no stock, the batches, the spare bags and the room for orders go by the batches alone, as they did before there was a store.
-- An order's discounted bags add no batch. Outside the most demanded grade, an order has full-price bags only if it does add one, unless its trader has given up the discount. A cancellation never adds one.
-- A quote's full-price bags cost the list price. Its discounted bags cost that less the week's percentage, rounded down, and are never free. Its total is the sum of the two.
-- Reducing an order leaves just the bags asked for, each at the price that it had, and takes the full-price ones off first. The total never rises, and reducing in two steps leaves the same as in one.
-- The most demanded grade is never offered at the discount. All the spare bags of the others are, except to a trader who has given up that discount. A week has a most demanded grade just when it needs a batch, and bags that the stock alone covers are always on offer.
-- In a tie for the most demanded grade, the one that came to need that many batches first wins. No order or cancellation takes that place from it while it still needs them.
-- After new proportions or a change of stock, the most demanded grade stays so, unless another needs more batches or none needs any. If there was none before a change of stock, the finer grade wins a tie.
-- An order that's cancelled straight away leaves the week's offers as they were, though its trader may have given up a discount.
-- A week ends as its Sunday does, by Nigeria's clock.
-
-**Proved of every change that the server can save,** by any route that's added later too:
-- A week's totals are the sum of the bags left in its orders that aren't cancelled, and every order has its week. So the arithmetic above is about the real orders.
-- Discounted bags never force an extra batch as they're added, and no week goes over its batch limit.
-- An order is never erased, and its trader, week and grade never change. It never gains a bag, and each bag that's left keeps the price that was accepted.
-- An order loses bags only if it stands and its own trader, who isn't a manager, takes them off while the week is open and hasn't ended. It keeps at least one, loses its full-price ones first, and remembers what was first ordered.
-- A new order is placed by a trader, in their own name, while the week is open, and has their quote of that moment. No trader gets past 500 orders in a week.
-- A trader gives up a grade's discount for a week by cancelling or taking off full-price bags of it, however long ago, and in no other way.
-- A trader can't swap full-price bags for discounted ones of the same grade and week, even by ordering the discounted ones before they cancel or reduce. Swaps that an earlier release allowed are kept.
-- Only its trader or a manager cancels an order, only while its week is open, and for good. Only a manager marks one as collected, once its week is closed.
-- Only a manager adds or removes a week or changes its terms, its stock or its stage. Its stock changes only while it's open, and a closed week never changes.
-- For each grade, the free bags plus the stock of unclosed weeks change by just what the weeks that close have made, less their orders, plus additions, less write-offs. The store starts empty, so every bag is accounted for. Free bags are never negative, since their type can't hold that.
-- The free bags are the sum of the movements. Each movement is made by a manager, has their id and the time, and is never changed or erased.
-
-**Proved of each request that changes a week, an order or the store:** if it's accepted, it saves what was asked, and touches no other week or order. These lines say just when it's accepted, apart from the gaps that they name.
-- A trader's order is accepted if it's for 1 to 10,000 bags at their present quote, the week is open and hasn't ended, they've placed fewer than 500 orders for it, and the stock and the batches that can be made cover it. It's saved with the quote that they sent.
-- While a week is open, a manager can cancel any standing order, but can't reduce one.
-- While a week takes orders, a trader can cancel their own standing order, or reduce it to between 1 bag and one fewer than it has. The bags that come off leave the week as a cancelled order's do, so a reduction never adds a batch. They can always do either to their latest standing order. An earlier one is refused only in these two cases:
-  - It has full-price bags, and a later order of theirs stands with discounted bags of the same grade and week. That's always refused.
-  - Discounted bags that they took later depend on the bags that would go, which means that without those they wouldn't have been on offer then, and wouldn't be now (rule 17 in NOTES.md).
-- **In that second case, only "now" is proved,** for ties too. Judging "then" is only tested, and so is listing the trader's orders once each and oldest first. Given those, a trader is refused just when they should be.
-- A week's stock can be set just if the week is open, the form is up to date, the free bags are there and the week stays within its limit. The difference comes out of the free bags or goes back to them, and no order changes.
-- A correction is refused just if it would write off more than is free. Its types limit its size and its reason.
-- Closing a week frees exactly its spare bags, which have to be the numbers that the request gave. Removing one frees its stock.
-- Setting stock, correcting the free bags, closing a week and removing one each record one movement, with its week or reason, if any bags moved. No other request about a week or an order touches the store.
-- A week is opened once, and can be removed only while it's open and nobody has ever ordered from it. Its terms can change until it's closed, if its limit still covers the orders. It can be closed only after its orders have stopped.
-- A standing order can be handed over once its week is closed, and not again unless that's undone.
-
-Which Mondays can be opened is only tested. So is spotting that a manager's form, or the harvest that they saw, is out of date.
-
-It's also proved that the one function by which a query can open an order opens it just for its trader or a manager, and that a visitor's request to join is always refused.
-
-**Where the proofs stop.** They take it that Stet's store works as its authors say, that later orders get later ids, that sign-in finds the right person, and that the ranks in src/roles.stet are right. They're about calls that finish, so a valid request could still panic. The tests look for that with generated requests, and with the largest orders and weeks. What's proved of each request wouldn't bind a new route, which could cancel or reduce an order that a discount depends on, change who wins a tie, name the wrong week in a movement, or close a week that's still open.
-
-**Checked at run time,** but not proved: only a manager sets someone else's name; a week that's being removed has no bags ordered; and the rows that a new release starts with have their weeks and add up, as do its movements. That every bag is accounted for is about changes, so it isn't checked at a start.
-
-**Only tested:**
-- Everything on the page, including that it sends the quote that it showed, and what the queries send it, such as the sums of several orders and the weight of roots. That covers the bags and total shown before a reduction, the words for a week that needs no batch, the warning before a discount is given up, and hiding it afterwards. It also covers the store's lists, the numbers in the question before closing, and the batches that the free bags would save.
-- Only the week that a manager was first shown, or then picked, is opened.
-- A printed list of orders has them all, or says that it doesn't.
-- Which orders are marked and counted as a disabled trader's, and that no trader can tell who is disabled.
-- A closing that's refused because the spare bags have changed gives the new numbers.
-- A trader can't read the store.
-- Data from before the store still opens, and its closed weeks add nothing. That test uses the files in src/before_the_store/, which that release saved.
-- Orders from before they could be reduced still open, and can be. That test uses the files in src/before_reducing/.
-- A trader who is alone in a week, on terms that don't change and with no stock, never has a batch started for a discounted bag. If nobody else acts meanwhile, cancelling or reducing never gets a trader a discount that ordering alone wouldn't, except that a grade keeps its place in a tie (rule 15).
-- A trader can't tell who else has ordered, or another's email address.
-- Accounts, including that no other request lets a visitor in without an invitation. The generated requests never manage to set a password by a link or to withdraw an invitation, so those have only a scene each.
-- What happens in races, lost replies and crashes.
 
 ## Stet's parts
 The page uses the starter's look, data_table, dialog, menus, toasts, avatar and icons. The batch chart and the pictures of the grades are drawn by hand, since there's no part for charts. Tabs were left out, so that the manager's sheet reads and prints as one page. People are in the starter's list and not a table, since each has only a name and a line under it.

@@ -194,6 +194,18 @@ pub fn sign_in_by_form(tab: BrowserTab, name: Str, password: Str) {
   tab.click("Sign in")
 }
 
+pub fn type_sample_terms(tab: BrowserTab) {
+  tab.type("Bags of fine", "3")
+  tab.type("Bags of medium", "5")
+  tab.type("Bags of coarse", "2")
+  tab.type("Roots for a batch (kg)", "2200")
+  tab.type("Most batches in the week", "12")
+  tab.type("Fine (₦)", "40,000")
+  tab.type("Medium (₦)", "34000")
+  tab.type("Coarse (₦)", "30000")
+  tab.type("Discount on spare bags (%)", "15")
+}
+
 // Gives each row of the table on the screen, with bars between its cells.
 pub fn rows(tab: BrowserTab, within: Str = "") -> List<Text> {
   List.filled_by(tab.count(css("{within} tbody tr")), i => {

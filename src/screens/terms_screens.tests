@@ -4,22 +4,12 @@ import server/scenarios { TestClient, kill, start, wait }
 import ../../share/calendar { days_after }
 import ../../share/samples { next_monday, sample_terms, this_monday }
 import ../../share/terms
-import ../helpers { book_for, buy, invited, joined, open_this_week, open_week, signed_in }
+import ../helpers {
+  book_for, buy, invited, joined, open_this_week, open_week, signed_in, type_sample_terms,
+}
 import ../main { play }
 import ../planning
 import ../weeks
-
-fn type_sample_terms(tab: BrowserTab) {
-  tab.type("Bags of fine", "3")
-  tab.type("Bags of medium", "5")
-  tab.type("Bags of coarse", "2")
-  tab.type("Roots for a batch (kg)", "2200")
-  tab.type("Most batches in the week", "12")
-  tab.type("Fine (₦)", "40,000")
-  tab.type("Medium (₦)", "34000")
-  tab.type("Coarse (₦)", "30000")
-  tab.type("Discount on spare bags (%)", "15")
-}
 
 test "a manager opens the first week, after mending a mistake" with scenarios, test_tabs {
   play(() => {
